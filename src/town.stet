@@ -7,7 +7,7 @@ pub type Thing = goat | hat | bicycle | tuba | medal | cake
 pub table Deed | ongoing: Str {
   sing         | "singing"
   dance        | "dancing"
-  strike       | "striking"
+  strike       | "on strike"
 }
 
 pub table Person | first_name: Str | surname: Str | trade: Trade {
