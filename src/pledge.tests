@@ -1,0 +1,32 @@
+import ./town { Source, personal_facts }
+
+fn goats() -> List<Fact> { personal_facts([:agnes, :barnaby], :has(:goat), true) }
+
+// Each baker has had a goat since the given time, or has none.
+fn is_met_by(extent: Extent, needs_change: Bool, agnes: Source?, barnaby: Source?) -> Bool {
+  var findings = List<Finding>()
+  for at, since in [agnes, barnaby] {
+    fact = if since is none { goats()[at].opposite() } else { goats()[at] }
+    findings.push(Finding { fact, source: since else :overnight })
+  }
+
+  Condition { facts: goats(), extent, needs_change }.is_met(findings)
+}
+
+test is_met_by {
+  :all, false, Source.yesterday, Source.yesterday => true
+  :all, false, Source.overnight, none             => false
+  :all, true, Source.yesterday, Source.yesterday  => false
+  :all, true, Source.yesterday, Source.step(0)    => true
+  :all, true, none, Source.step(0)                => false
+  :any_one, false, none, Source.yesterday         => true
+  :any_one, false, none, none                     => false
+  :any_one, true, none, Source.yesterday          => false
+  :any_one, true, Source.overnight, none          => true
+}
+
+test "terms read as a sentence" {
+  condition = Condition { facts: goats(), extent: :any_one, needs_change: true }
+  terms = Terms { conditions: [condition], effects: [town.place_fact(:pub_house, false)] }
+  expect terms.text() == "if any baker gets a goat, the pub will be closed"
+}
