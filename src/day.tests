@@ -1,0 +1,101 @@
+import ./pledge { Condition, Terms }
+import ./samples { Sample, pledges_of }
+import ./town { Matter, place_fact }
+
+const library_closes = place_fact(:library, false)
+const library_opens = place_fact(:library, true)
+const pool_opens = place_fact(:pool, true)
+const pub_closes = place_fact(:pub_house, false)
+
+fn when(cause: Fact, effect: Fact) -> Pledge {
+  condition = Condition { facts: [cause], extent: :all, needs_change: true }
+  Pledge {
+    words: "",
+    terms: Terms { conditions: [condition], effects: [effect] },
+    venue: "",
+    hearers: [],
+  }
+}
+
+fn order(pledges: [Pledge]) -> List<Size> {
+  live_through(town.dawn(), pledges).steps.map(step => step.pledge)
+}
+
+test "a chain runs whatever order it was promised in, and cites its grounds" {
+  day = live_through(town.dawn(), [when(pool_opens, pub_closes), when(library_closes, pool_opens)])
+  expect day.steps == [
+    Step {
+      pledge: 1,
+      grounds: [Finding { fact: library_closes, source: :overnight }],
+      changes: [pool_opens],
+    },
+    Step {
+      pledge: 0,
+      grounds: [Finding { fact: pool_opens, source: :step(0) }],
+      changes: [pub_closes],
+    },
+  ]
+}
+
+test "a circle takes effect once and stops" {
+  circle = [when(library_closes, library_opens), when(library_opens, library_closes)]
+  expect order(circle) == [0, 1]
+  expect holds(live_through(town.dawn(), circle).dusk, library_closes)
+}
+
+test "a circle can't start itself" {
+  expect order([when(pool_opens, pub_closes), when(pub_closes, pool_opens)]).is_empty()
+}
+
+test "a pledge that has fallen due stays due" {
+  expect order([when(library_closes, library_opens), when(library_closes, pool_opens)]) == [0, 1]
+}
+
+test "a place that's open already doesn't open" {
+  pub_opens = pub_closes.opposite()
+  expect order([when(library_closes, pub_opens), when(pub_opens, pool_opens)]) == [0]
+}
+
+// A plain model of the day, which shares none of its code.
+data Model { is_so: Map<Matter, Bool>, changed: Set<Matter> }
+
+fn Model.meets(self, condition: Condition) -> Bool {
+  true_ones = condition.facts.filter(fact => @is_so.get(fact.matter) == fact.is_so)
+  needed = if condition.extent is :all { condition.facts.size } else { 1 }
+  has_changed = true_ones.any(fact => @changed.has(fact.matter))
+  true_ones.size >= needed and (has_changed or not condition.needs_change)
+}
+
+test "the day agrees with a plain model" (samples: List<Sample>) {
+  pledges = pledges_of(samples)
+  day = live_through(town.dawn(), pledges)
+  var model = Model { is_so: Map(), changed: Set() }, queue = List<Size>(), done = 0
+  for finding in town.dawn() {
+    model.is_so[finding.fact.matter] = finding.fact.is_so
+    if finding.source is :overnight { model.changed.add(finding.fact.matter) }
+  }
+
+  loop {
+    for at, made in pledges {
+      if made.terms.conditions.all(condition => model.meets(condition)) {
+        _ = queue.push_unique(at)
+      }
+    }
+
+    if done == queue.size { break }
+    var changes = List<Fact>()
+    for fact in pledges[queue[done]].terms.effects {
+      if model.is_so.get(fact.matter) == fact.is_so { continue }
+      model.is_so[fact.matter] = fact.is_so
+      model.changed.add(fact.matter)
+      changes.push(fact)
+    }
+
+    expect day.steps[done].changes == changes
+    done += 1
+  }
+
+  expect day.steps.map(step => step.pledge) == queue
+  expect day.dusk.size == model.is_so.size
+  expect Map.of(day.dusk, finding => (finding.fact.matter, finding.fact.is_so)) == model.is_so
+}

@@ -1,0 +1,51 @@
+// Generated pledges about so few matters that they often set each other off and collide.
+import ./english { Extent }
+import ./pledge { Condition, Pledge, Terms }
+import ./town { Fact, Person, personal_facts, place_fact }
+
+pub type Subject = library | pool | agnes_goat | bakers_goats | all_goats
+pub data Trigger { subject: Subject, is_so: Bool, extent: Extent, needs_change: Bool }
+
+pub data Sample {
+  first_trigger: Trigger?,
+  second_trigger: Trigger?,
+  subject: Subject,
+  is_so: Bool,
+  also_pub: Bool?,
+  hearer: Person,
+}
+
+fn facts(subject: Subject, is_so: Bool) -> List<Fact> {
+  match subject {
+    :library => [place_fact(:library, is_so)]
+    :pool => [place_fact(:pool, is_so)]
+    :agnes_goat => personal_facts([:agnes], :has(:goat), is_so)
+    :bakers_goats => personal_facts([:agnes, :barnaby], :has(:goat), is_so)
+    :all_goats => personal_facts(Person.all, :has(:goat), is_so)
+  }
+}
+
+pub fn Sample.terms(self) -> Terms {
+  var conditions = List<Condition>(), effects = facts(@subject, @is_so)
+  for maybe in [@first_trigger, @second_trigger] {
+    trigger = maybe else continue
+    conditions.push(Condition {
+      facts: facts(trigger.subject, trigger.is_so),
+      extent: trigger.extent,
+      needs_change: trigger.needs_change,
+    })
+  }
+
+  if @also_pub is some(is_open) { effects.push(place_fact(:pub_house, is_open)) }
+  Terms { conditions, effects }
+}
+
+// Each pledge has words of its own, which are short enough to stay on one line.
+pub fn pledges_of(samples: [Sample]) -> List<Pledge> {
+  List.filled_by(samples.size, at => Pledge {
+    words: "sample-{at}",
+    terms: samples[at].terms(),
+    venue: "in a test",
+    hearers: [samples[at].hearer],
+  })
+}
