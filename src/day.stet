@@ -17,17 +17,55 @@ data Debt { pledge: Size, grounds: List<Finding> }
 
 // The debts in the order that they arose, and for each pledge, whether it's among them.
 type Ledger { debts: List<Debt>, is_listed: List<Bool> }
+  claim every debt in @debts { debt.pledge < @is_listed.size and @is_listed[debt.pledge] }
+  claim every at, is_listed in @is_listed {
+    if is_listed {
+      any debt in @debts { debt.pledge == at }
+    }
+  }
+  claim every j in 0..@debts.size {
+    every i in 0..j { @debts[i].pledge != @debts[j].pledge }
+  }
+  claim @debts.size == @is_listed.count(is_listed => is_listed)
+
+// The finding is a starting fact, or one of the first `count` steps brought it about.
+spec fn is_founded(finding: Finding, dawn: [Finding], steps: [Step], count: Int) -> Bool {
+  dawn.has(finding)
+    or (finding.source is :step(at)
+      and at < count
+      and at < steps.size
+      and steps[at].changes.has(finding.fact))
+}
 
 // Adds a debt for each pledge that has just fallen due, in the order that they were made.
 fn Ledger.call_in(edit self, pledges: [Pledge], now: [Finding]) {
+  proved require @is_listed.size == pledges.size
+  claim @is_listed.size == pledges.size
+  claim @debts.size >= old @debts.size
+  claim every i in 0..old @debts.size { @debts[i] == (old @debts)[i] }
+  claim every i in (old @debts.size)..@debts.size {
+    pledges[@debts[i].pledge].terms.is_due(@debts[i].grounds)
+      and every ground in @debts[i].grounds { now.has(ground) }
+  }
+
+  claim every at, made in pledges {
+    if made.terms.is_due(now) or (old @is_listed)[at] { @is_listed[at] }
+  }
+
   for at, made in pledges {
     if @is_listed[at] or not made.terms.is_due(now) { continue }
-    @debts.push(Debt { pledge: at, grounds: now.filter(finding => made.terms.rests_on(finding)) })
+    @debts.push(Debt { pledge: at, grounds: made.terms.grounds(now) })
     @is_listed[at] = true
   }
 }
 
 fn carry_out(edit now: List<Finding>, changes: [Fact], step: Size) {
+  claim every finding in now {
+    (old now).has(finding) or (finding.source == :step(step) and changes.has(finding.fact))
+  }
+
+  claim if changes.is_empty() { now == old now }
+
   now.retain(finding => not changes.has(finding.fact.opposite()))
   for fact in changes { now.push(Finding { fact, source: :step(step) }) }
 }
@@ -35,10 +73,60 @@ fn carry_out(edit now: List<Finding>, changes: [Fact], step: Size) {
 // Carries out the pledges one at a time, in the order that they fall due, until nothing more
 // follows.
 pub fn live_through(dawn: [Finding], pledges: [Pledge]) -> Day {
+  // Each consequence was promised by a pledge that was made.
+  claim every step in result.steps {
+    step.pledge < pledges.size
+      and every fact in step.changes { pledges[step.pledge].terms.effects.has(fact) }
+  }
+
+  // That pledge's conditions were met by starting facts, and by consequences that came before it.
+  claim every step in result.steps { pledges[step.pledge].terms.is_due(step.grounds) }
+  claim every at, step in result.steps {
+    every ground in step.grounds { is_founded(ground, dawn, result.steps, at) }
+  }
+
+  // Nothing is true at dusk for any other reason.
+  claim every finding in result.dusk { is_founded(finding, dawn, result.steps, result.steps.size) }
+
+  // No pledge takes effect twice, and the day ends.
+  claim every j in 0..result.steps.size {
+    every i in 0..j { result.steps[i].pledge != result.steps[j].pledge }
+  }
+
+  claim terminates
+
+  // It doesn't end early.
+  claim every at, made in pledges {
+    if made.terms.is_due(dawn) or made.terms.is_due(result.dusk) {
+      any step in result.steps { step.pledge == at }
+    }
+  }
+
   var now = copy dawn, steps = List<Step>()
   var ledger = Ledger { debts: [], is_listed: List.filled(pledges.size, false) }
   ledger.call_in(pledges, now)
   while steps.size < ledger.debts.size {
+    invariant ledger.is_listed.size == pledges.size and steps.size <= ledger.debts.size
+    invariant every at, step in steps {
+      step.pledge == ledger.debts[at].pledge and step.grounds == ledger.debts[at].grounds
+    }
+
+    invariant every step in steps {
+      every fact in step.changes { pledges[step.pledge].terms.effects.has(fact) }
+    }
+
+    invariant every owed in ledger.debts { pledges[owed.pledge].terms.is_due(owed.grounds) }
+    invariant every at, owed in ledger.debts {
+      every ground in owed.grounds { is_founded(ground, dawn, steps, at) }
+    }
+
+    invariant every finding in now { is_founded(finding, dawn, steps, steps.size) }
+    invariant every at, made in pledges {
+      if made.terms.is_due(dawn) or made.terms.is_due(now) { ledger.is_listed[at] }
+    }
+
+    decreases pledges.size - steps.size
+
     debt = ledger.debts[steps.size]
     changes = pledges[debt.pledge].terms.effects.filter(fact => not holds(now, fact))
     carry_out(edit now, changes, steps.size)

@@ -24,11 +24,19 @@ pub fn Terms.is_due(self, findings: [Finding]) -> Bool {
 }
 
 // Whether the finding helps to meet a condition.
-pub fn Terms.rests_on(self, finding: Finding) -> Bool {
+fn Terms.rests_on(self, finding: Finding) -> Bool {
   @conditions.any(condition => {
     is_stale = condition.needs_change and finding.source is :yesterday
     condition.facts.has(finding.fact) and not (is_stale and condition.extent is :any_one)
   })
+}
+
+// The findings that make the pledge due.
+pub fn Terms.grounds(self, findings: [Finding]) -> List<Finding> {
+  claim every ground in result { findings.has(ground) }
+  claim if @is_due(findings) { @is_due(result) }
+
+  findings.filter(finding => @rests_on(finding))
 }
 
 pub fn Condition.text(self) -> Text {
