@@ -1,0 +1,211 @@
+// Reads a pledge, such as "if the library closes, every baker gets a goat".
+import ./english { Extent }
+import ./lexicon { Token }
+import ./pledge { Condition, Terms }
+import ./town { Attribute, Fact, Person, Place, personal_facts, place_fact }
+
+pub type Muddle =
+  | no_subject
+  | no_place_verb
+  | no_personal_verb
+  | leftover_words
+  | nothing_promised
+  | vague_recipient
+  | double_negative
+  | self_contradiction(Fact)
+
+// Who a clause is about. It's negative in "nobody" and "no baker".
+data Subject { people: List<Person>, extent: Extent = :all, is_negative: Bool = false }
+
+// What a clause says of its subjects. It's negative in "gets no goat", and a loss in "loses a
+// goat".
+data Predicate { attributes: List<Attribute>, is_negative: Bool, is_loss: Bool, is_change: Bool }
+
+// Where a comma may separate the conditions from the promise, it can't also join two conditions.
+type Parser { tokens: List<Token>, at: Size = 0, listener: Person, commas_join: Bool = true }
+
+fn Parser.peek(self, ahead: Size = 0) -> Token? { @tokens.get(@at + ahead) }
+
+fn Parser.accept(edit self, token: Token) -> Bool {
+  if @peek() != token { return false }
+  @at += 1
+  true
+}
+
+fn Parser.is_at_list_mark(self) -> Bool { @peek() is :and_word | :comma }
+
+fn Parser.is_at_join(self) -> Bool { @peek() is :and_word or (@commas_join and @peek() is :comma) }
+
+fn Parser.subject(edit self) -> Subject {
+  quantifier = if @peek() is :every_word | :any_word | :no { @peek() } else { none }
+  if quantifier is not none { @at += 1 }
+  head = @peek() else fail Muddle.no_subject
+  @at += 1
+  match (quantifier, head) {
+    (:every_word, :trade(trade) | :trades(trade)) | (none, :trades(trade)) => {
+      Subject { people: trade.members() }
+    }
+    (:any_word, :trade(trade) | :trades(trade)) | (none, :trade(trade)) => {
+      Subject { people: trade.members(), extent: :any_one }
+    }
+    (:no, :trade(trade) | :trades(trade)) => Subject { people: trade.members(), is_negative: true }
+    (none, :everyone) => Subject { people: Person.all }
+    (none, :anyone) => Subject { people: Person.all, extent: :any_one }
+    (none, :nobody) => Subject { people: Person.all, is_negative: true }
+    (none, :person(person)) => Subject { people: [person] }
+    (none, :you) => Subject { people: [@listener] }
+    else => fail Muddle.no_subject
+  }
+}
+
+fn Parser.subjects(edit self) -> List<Subject> {
+  var found: List<Subject> = [@subject()]
+  while @is_at_list_mark() {
+    @at += 1
+    found.push(@subject())
+  }
+
+  found
+}
+
+fn attribute_of(token: Token?) -> Attribute? {
+  match token {
+    :thing(thing) => :has(thing)
+    :deed(deed) => :does(deed)
+    else => none
+  }
+}
+
+// Reads a list of things, as in "a goat and a hat", or of deeds, as in "sing and dance".
+fn Parser.attributes(edit self) -> List<Attribute> {
+  first = attribute_of(@peek()) else fail Muddle.no_personal_verb
+  var found: List<Attribute> = [first]
+  @at += 1
+  while @is_at_list_mark() and attribute_of(@peek(1)) is some(next) {
+    if (next is :has(_)) != (first is :has(_)) { break }
+    found.push(next)
+    @at += 2
+  }
+
+  found
+}
+
+fn Parser.predicate(edit self) -> Predicate {
+  has_leading_not = @accept(:not_word)
+  has_be = @accept(:be)
+  has_not = has_leading_not or @accept(:not_word)
+  verb = if @peek() is :get | :have | :keep | :lose | :stop { @peek() } else { none }
+  if verb is not none { @at += 1 }
+  has_no = @accept(:no)
+  if has_not and has_no { fail Muddle.double_negative }
+
+  is_thing = @peek() is :thing(_)
+  fits = if is_thing { verb is :get | :have | :keep | :lose } else { verb is none | :keep | :stop }
+  if not fits { fail Muddle.no_personal_verb }
+  Predicate {
+    attributes: @attributes(),
+    is_negative: has_not or has_no,
+    is_loss: verb is :lose | :stop,
+    is_change: if verb is none { not has_be } else { verb is :get | :lose | :stop },
+  }
+}
+
+fn statements(subjects: [Subject], said: Predicate) -> List<Condition> {
+  var found = List<Condition>()
+  for subject in subjects {
+    // "Nobody loses a goat" mustn't turn into a goat for everyone.
+    negatives = [subject.is_negative, said.is_negative, said.is_loss].count(is_so => is_so)
+    if negatives > 1 { fail Muddle.double_negative }
+    for attribute in said.attributes {
+      found.push(Condition {
+        facts: personal_facts(subject.people, attribute, negatives == 0),
+        extent: subject.extent,
+        needs_change: said.is_change and not subject.is_negative and not said.is_negative,
+      })
+    }
+  }
+
+  found
+}
+
+// Reads "every baker gets a goat", and any more that follows, such as "and sings".
+fn Parser.personal_clause(edit self) -> List<Condition> {
+  subjects = @subjects()
+  var found = statements(subjects, @predicate())
+  while @is_at_join() and @peek(1) is :not_word | :be | :get | :have | :lose | :stop | :deed(_) {
+    @at += 1
+    found.append(statements(subjects, @predicate()))
+  }
+
+  found
+}
+
+fn Parser.place(edit self) -> Place {
+  :place(place) = @peek() else fail Muddle.no_subject
+  @at += 1
+  place
+}
+
+fn place_statements(places: [Place], is_open: Bool, needs_change: Bool) -> List<Condition> {
+  places.map(place => Condition { facts: [place_fact(place, is_open)], extent: :all, needs_change })
+}
+
+// Reads "the pool and the pub close", or "the pub will not stay open".
+fn Parser.place_clause(edit self) -> List<Condition> {
+  var places: List<Place> = [@place()]
+  while @is_at_list_mark() {
+    @at += 1
+    places.push(@place())
+  }
+
+  has_leading_not = @accept(:not_word)
+  has_be = @accept(:be)
+  has_not = has_leading_not or @accept(:not_word)
+  _ = @accept(:get)
+  says_open = @accept(:open)
+  if not says_open and not @accept(:close) { fail Muddle.no_place_verb }
+  place_statements(places, says_open != has_not, not has_be and not has_not)
+}
+
+fn Parser.clause(edit self) -> List<Condition> {
+  if @peek() is :place(_) { @place_clause() } else { @personal_clause() }
+}
+
+fn Parser.clauses(edit self, commas_join: Bool) -> List<Condition> {
+  @commas_join = commas_join
+  var found = @clause()
+  while @is_at_join() {
+    @at += 1
+    found.append(@clause())
+  }
+
+  found
+}
+
+fn effects_of(promised: [Condition]) -> List<Fact> {
+  var effects = List<Fact>()
+  for statement in promised {
+    if statement.extent is :any_one { fail Muddle.vague_recipient }
+    for fact in statement.facts {
+      if effects.has(fact.opposite()) { fail Muddle.self_contradiction(fact) }
+      _ = effects.push_unique(fact)
+    }
+  }
+
+  effects
+}
+
+// The listener is the person that "you" means.
+pub fn terms(line: Str, listener: Person) -> Terms {
+  var parser = Parser { tokens: lexicon.tokens(line), listener }, conditions = List<Condition>()
+  if parser.accept(:if_word) {
+    conditions = parser.clauses(commas_join: parser.tokens.has(:then))
+    _ = parser.accept(:then) or parser.accept(:comma)
+  }
+
+  if parser.peek() is none { fail Muddle.nothing_promised }
+  promised = parser.clauses(commas_join: true)
+  if parser.accept(:if_word) { conditions.append(parser.clauses(commas_join: false)) }
+  if parser.peek() is not none { fail Muddle.leftover_words }
+  Terms { conditions, effects: effects_of(promised) }
+}

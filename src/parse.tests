@@ -1,0 +1,60 @@
+import ./samples { Sample }
+
+fn meaning(line: Str) -> Text { terms(line, :edith).text() }
+
+test "the spec's example" {
+  expect terms("if the library closes, every baker gets a goat,", :edith) == Terms {
+    conditions: [
+      Condition { facts: [place_fact(:library, false)], extent: :all, needs_change: true },
+    ],
+    effects: personal_facts([:agnes, :barnaby], :has(:goat), true),
+  }
+}
+
+test meaning {
+  "the pool opens"                             => "the pool will be open"
+  "the pub will not close"                     => "the pub will be open"
+  "you get a hat and a tuba"                   => "Edith will have a hat and Edith will have a tuba"
+  "no baker gets a goat"                       => "no baker will have a goat"
+  "farmers lose their goats and dance"         => "no farmer will have a goat and every farmer will be dancing"
+  "the plumbers come off strike"               => "no plumber will be on strike"
+  "Iris is given a medal if anyone sings"      => "if anyone starts singing, Iris will have a medal"
+  "if a baker has no hat the pub shuts"        => "if any baker has no hat, the pub will be closed"
+  "if the pub is closed, nobody sings"         => "if the pub is closed, nobody will be singing"
+  "if Iris and Cora sing, the pub opens"       => "if Iris starts singing and Cora starts singing, the pub will be open"
+  "if Iris sings, Cora sings, Gwen sings"      => "if Iris starts singing, Cora and Gwen will be singing"
+  "if Iris sings, Cora sings, then Gwen sings" => "if Iris starts singing and Cora starts singing, Gwen will be singing"
+}
+
+test "a muddle is refused, with its reason" {
+  expect meaning("if the pub closes") fails :nothing_promised
+  expect meaning("the pub") fails :no_place_verb
+  expect meaning("Agnes gets") fails :no_personal_verb
+  expect meaning("Agnes is a goat") fails :no_personal_verb
+  expect meaning("a goat gets Agnes") fails :no_subject
+  expect meaning("a baker gets a goat") fails :vague_recipient
+  expect meaning("nobody loses a goat") fails :double_negative
+  expect meaning("the pub opens and the pub closes") fails :self_contradiction(_)
+  expect meaning("the pub opens if Iris sings, the pool opens") fails :leftover_words
+}
+
+test "what the town says it understood means the same when it's typed back" (sample: Sample) {
+  said = sample.terms()
+  read_back = terms(said.text(), :edith)
+  expect Set.of(read_back.effects) == Set.of(said.effects)
+  expect read_back.text() == said.text()
+}
+
+const vocabulary =
+  "if then and , not no every any nobody you Agnes baker farmers pub pool goat hat "
+    + "sing is opens closes gets has keep loses stop give ban to"
+
+test "a garbled pledge is refused, or promises something possible" (sample: Sample, position: u8) {
+  for word in vocabulary.words() {
+    var words = sample.terms().text().words().map(each_word => "{each_word}")
+    words[position % words.size] = word
+    read = terms(words.join(" "), :edith) catch _ { continue }
+    expect not read.effects.is_empty()
+    expect read.effects.all(fact => not read.effects.has(fact.opposite()))
+  }
+}
