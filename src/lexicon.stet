@@ -14,6 +14,7 @@ pub type Token =
   | anyone
   | nobody
   | you
+  | me
   | person(Person)
   | trade(Trade)
   | trades(Trade)
@@ -35,9 +36,8 @@ pub type Token =
 pub type Unreadable = unknown_word(Text) | alternatives | several_sentences
 
 // Words that can be left out without changing what a pledge means.
-const fillers = "a an the their his her its your our my own free new also of i i'll we we'll "
-  + "promise pledge that will shall must do does go goes on start starts begin begins come comes "
-  + "again immediately"
+const fillers = "a an the their his her its your our my own free new also of that will shall must "
+  + "do does go goes on start starts begin begins come comes again immediately"
 
 table keyword(word: Str) -> Token? {
   "if" or "when" or "whenever" or "once" => :if_word
@@ -52,6 +52,7 @@ table keyword(word: Str) -> Token? {
   "anyone" or "anybody" or "someone" or "somebody" => :anyone
   "nobody" or "no-one"                   => :nobody
   "you" or "you'll"                      => :you
+  "i" or "i'll" or "we" or "we'll"       => :me
   "is" or "are" or "be" or "stay" or "stays" or "remain" or "remains" => :be
   "open" or "opens" or "opened" or "reopen" or "reopens" or "reopened" or "save" => :open
   "close" or "closes" or "closed" or "shut" or "shuts" => :close
@@ -102,6 +103,10 @@ const rewrites: List<(Text, Text)> = [
   (" if i am elected ", " "),
   (" if i'm elected ", " "),
   (" if i win ", " "),
+  (" i promise to ", " i "),
+  (" i promise ", " "),
+  (" i pledge to ", " i "),
+  (" i pledge ", " "),
   (" no one ", " nobody "),
   (" no longer ", " not "),
   (" isn't ", " is not "),
@@ -125,6 +130,7 @@ pub fn tidy(line: Str) -> Text {
 
 fn plain_words(line: Str) -> Text {
   var text = " {tidy(line).lower_ascii().replace(",", " , ").words().list().join(" ")} "
+  if text.strip_suffix(" for all ") is some(start) { text = "{start} for everyone " }
   for (phrase, meaning) in rewrites { text = text.replace(phrase, meaning) }
   for person in Person.all {
     text = text.replace(" {person.full_name().lower_ascii()} ", " {person.name} ")
@@ -177,5 +183,5 @@ test "what can't be read is refused, and never skipped" {
 }
 
 test "being elected goes without saying" {
-  expect tokens("If elected, I will open the pool") == [:open, :place(:pool)]
+  expect tokens("If elected, I will open the pool") == [:me, :open, :place(:pool)]
 }

@@ -58,6 +58,45 @@ fn Parser.subject(edit self) -> Subject {
   }
 }
 
+// Whether the next item of a list is followed by a verb, and so begins a clause of its own.
+fn Parser.is_before_clause(self) -> Bool {
+  length = if @peek(1) is :every_word | :any_word | :no { 2 } else { 1 }
+  @peek(1 + length) is :not_word
+    | :be
+    | :open
+    | :close
+    | :get
+    | :have
+    | :keep
+    | :lose
+    | :stop
+    | :deed(_)
+}
+
+fn is_start_of_subject(token: Token?) -> Bool {
+  token is :every_word
+    | :any_word
+    | :no
+    | :everyone
+    | :anyone
+    | :nobody
+    | :you
+    | :person(_)
+    | :trade(_)
+    | :trades(_)
+}
+
+// Reads the people at the end of a clause, as in "a goat for Iris and Cora".
+fn Parser.recipients(edit self) -> List<Subject> {
+  var found: List<Subject> = [@subject()]
+  while @is_at_join() and is_start_of_subject(@peek(1)) and not @is_before_clause() {
+    @at += 1
+    found.push(@subject())
+  }
+
+  found
+}
+
 fn Parser.subjects(edit self) -> List<Subject> {
   var found: List<Subject> = [@subject()]
   while @is_at_list_mark() {
@@ -76,13 +115,15 @@ fn attribute_of(token: Token?) -> Attribute? {
   }
 }
 
-// Reads a list of things, as in "a goat and a hat", or of deeds, as in "sing and dance".
-fn Parser.attributes(edit self) -> List<Attribute> {
+// Reads a list of things, as in "a goat and a hat", or of deeds, as in "sing and dance". Unless
+// the list is a gift, which is followed by who it's for, "a hat for Iris" isn't part of it.
+fn Parser.attributes(edit self, is_gift: Bool = false) -> List<Attribute> {
   first = attribute_of(@peek()) else fail Muddle.no_personal_verb
   var found: List<Attribute> = [first]
   @at += 1
   while @is_at_list_mark() and attribute_of(@peek(1)) is some(next) {
-    if (next is :has(_)) != (first is :has(_)) { break }
+    starts_slogan = @peek(2) is :to and not is_gift
+    if starts_slogan or (next is :has(_)) != (first is :has(_)) { break }
     found.push(next)
     @at += 2
   }
@@ -132,7 +173,7 @@ fn statements(subjects: [Subject], said: Predicate) -> List<Condition> {
 fn Parser.personal_clause(edit self) -> List<Condition> {
   subjects = @subjects()
   var found = statements(subjects, @predicate())
-  while @is_at_join() and @peek(1) is :not_word | :be | :get | :have | :lose | :stop | :deed(_) {
+  while @is_at_join() and @peek(1) is :be | :get | :have | :lose | :stop | :deed(_) {
     @at += 1
     found.append(statements(subjects, @predicate()))
   }
@@ -167,8 +208,68 @@ fn Parser.place_clause(edit self) -> List<Condition> {
   place_statements(places, says_open != has_not, not has_be and not has_not)
 }
 
+// Reads the places at the end of a clause, as in "close the pool and the pub".
+fn Parser.place_objects(edit self, is_kept: Bool) -> List<Place> {
+  var places: List<Place> = [@place()]
+  while @is_at_join() and @peek(1) is :place(_) and (is_kept or not @is_before_clause()) {
+    @at += 1
+    places.push(@place())
+  }
+
+  places
+}
+
+// Reads "goats for everyone", or what follows "give".
+fn Parser.gift(edit self, is_negative: Bool) -> List<Condition> {
+  early_subjects = if @peek() is :thing(_) { none } else { some(@subjects()) }
+  if @peek() is not :thing(_) { fail Muddle.no_personal_verb }
+  attributes = @attributes(is_gift: early_subjects is none)
+  if early_subjects is none and not @accept(:to) { fail Muddle.no_subject }
+  subjects = early_subjects else @recipients()
+  statements(subjects, Predicate { attributes, is_negative, is_loss: false, is_change: true })
+}
+
+// Reads something that the mayor will do, such as "open the pool" or "not give Iris a goat".
+fn Parser.undertaking(edit self) -> List<Condition> {
+  _ = @accept(:me)
+  has_not = @accept(:not_word)
+  verb = @peek() else fail Muddle.no_subject
+  @at += 1
+  match verb {
+    :open | :close =>
+      place_statements(@place_objects(false), (verb is :open) != has_not, not has_not)
+    :keep => {
+      places = @place_objects(true)
+      says_open = @accept(:open) or not @accept(:close)
+      place_statements(places, says_open != has_not, false)
+    }
+    :give => @gift(has_not)
+    :ban => {
+      ban = Predicate {
+        attributes: @attributes(),
+        is_negative: has_not,
+        is_loss: true,
+        is_change: true,
+      }
+
+      statements([Subject { people: Person.all }], ban)
+    }
+    else => fail Muddle.no_subject
+  }
+}
+
 fn Parser.clause(edit self) -> List<Condition> {
-  if @peek() is :place(_) { @place_clause() } else { @personal_clause() }
+  if @peek() is :no and @peek(1) is :thing(_) {
+    @at += 1
+    return @gift(is_negative: true)
+  }
+
+  match @peek() {
+    :place(_) => @place_clause()
+    :thing(_) => @gift(is_negative: false)
+    :me | :not_word | :open | :close | :keep | :give | :ban => @undertaking()
+    else => @personal_clause()
+  }
 }
 
 fn Parser.clauses(edit self, commas_join: Bool) -> List<Condition> {

@@ -26,6 +26,27 @@ test meaning {
   "if Iris sings, Cora sings, then Gwen sings" => "if Iris starts singing and Cora starts singing, Gwen will be singing"
 }
 
+test "the candidate may speak like a candidate" {
+  expect meaning("I promise to open the pool and the museum")
+    == "the pool and the museum will be open"
+  expect meaning("if I close the pub, the pool opens") == "if the pub closes, the pool will be open"
+  expect meaning("I will shut the pub and the pool will open")
+    == "the pub will be closed and the pool will be open"
+  expect meaning("we'll keep the pub and the pool closed") == "the pub and the pool will be closed"
+  expect meaning("I won't close the pub") == "the pub will be open"
+  expect meaning("give the bakers a hat") == "every baker will have a hat"
+  expect meaning("give a hat to Iris and Cora and Gwen sings")
+    == "Cora and Iris will have a hat, and Gwen will be singing"
+  expect meaning("if Iris gets a hat, goats for all!")
+    == "if Iris gets a hat, everyone will have a goat"
+  expect meaning("no goats for bakers") == "no baker will have a goat"
+  expect meaning("ban dancing") == "nobody will be dancing"
+}
+
+test "what the candidate does isn't pinned on a voter" {
+  expect meaning("Agnes gets a goat and I sing") fails :no_subject
+}
+
 test "a muddle is refused, with its reason" {
   expect meaning("if the pub closes") fails :nothing_promised
   expect meaning("the pub") fails :no_place_verb
