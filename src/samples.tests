@@ -1,5 +1,7 @@
 // Generated pledges about so few matters that they often set each other off and collide.
 import ./english { Extent }
+import ./page { Page }
+import ./parse
 import ./pledge { Condition, Pledge, Terms }
 import ./town { Fact, Person, personal_facts, place_fact }
 
@@ -49,3 +51,15 @@ pub fn pledges_of(samples: [Sample]) -> List<Pledge> {
     hearers: [samples[at].hearer],
   })
 }
+
+// Pledges as a player would type them, each heard by the next person in the town.
+pub fn typed(lines: [Str]) -> List<Pledge> {
+  List.filled_by(lines.size, at => {
+    hearer = Person.all[at % Person.all.size]
+    terms = parse.terms(lines[at], hearer) catch _ { panic("a test's pledge can be parsed") }
+    Pledge { words: lines[at], terms, venue: "in a test", hearers: [hearer] }
+  })
+}
+
+// The page as running text, so that a test needn't know where lines break.
+pub fn prose(page: Page) -> Text { page.lines.join(" ").words().list().join(" ") }
