@@ -1,0 +1,73 @@
+// Finds the pledges that collided, and reports them.
+import ./day { Day }
+import ./english { describe }
+import ./page { Page }
+import ./pledge { Pledge, number }
+import ./town { Fact, Matter, holds }
+
+// Each backer promised that these matters would be so, and each opponent that they wouldn't.
+// Listing the sides, and not every pair, keeps the report short when a promise has been repeated.
+pub data Collision { matters: List<Matter>, backers: List<Size>, opponents: List<Size> }
+
+// The pledges that took effect and promised the fact.
+fn promisers(day: Day, pledges: [Pledge], fact: Fact) -> List<Size> {
+  claim every at in result { day.carried_out(at) and pledges[at].terms.effects.has(fact) }
+  claim every step in day.steps {
+    if pledges[step.pledge].terms.effects.has(fact) { result.has(step.pledge) }
+  }
+
+  day.steps.map(step => step.pledge).filter(at => pledges[at].terms.effects.has(fact))
+}
+
+fn collision_over(day: Day, pledges: [Pledge], matter: Matter) -> Collision? {
+  backers = promisers(day, pledges, Fact { matter, is_so: true })
+  opponents = promisers(day, pledges, Fact { matter, is_so: false })
+  if backers.is_empty() or opponents.is_empty() { return none }
+  Collision { matters: [matter], backers, opponents }
+}
+
+// Matters that divide the same pledges, such as each baker's goat, make one collision.
+pub fn find(day: Day, pledges: [Pledge]) -> List<Collision> {
+  var found = List<Collision>()
+  for matter in town.all_matters() {
+    next = collision_over(day, pledges, matter) else continue
+    same =
+      found.find_where(other => other.backers == next.backers and other.opponents == next.opponents)
+    if same is some(at) { found[at].matters.push(matter) } else { found.push(next) }
+  }
+
+  found
+}
+
+fn Collision.facts(self, is_so: Bool) -> List<Fact> {
+  @matters.map(matter => Fact { matter, is_so })
+}
+
+fn report_side(edit page: Page, side: [Size], pledges: [Pledge]) {
+  for at in side {
+    made = pledges[at]
+    page.say(
+      "{made.quoted()}, heard {made.venue} by {english.full_names(made.hearers)}.",
+      "  Pledge {number(at)}: ",
+    )
+  }
+}
+
+pub fn report(edit page: Page, day: Day, pledges: [Pledge]) {
+  page.heading("PROMISES THAT COLLIDED")
+  found = find(day, pledges)
+  if found.is_empty() {
+    page.say("None. Veteran observers are asking what the mayor is hiding.")
+  }
+
+  for at, collision in found {
+    (ayes, noes) = (collision.facts(true), collision.facts(false))
+    if at > 0 { page.gap() }
+    page.say("The mayor's word is that {describe(ayes, :promised)}:")
+    report_side(edit page, collision.backers, pledges)
+    page.say("The mayor's other word is that {describe(noes, :promised)}:")
+    report_side(edit page, collision.opponents, pledges)
+    standing = (ayes + noes).filter(fact => holds(day.dusk, fact))
+    page.say("Each side had its turn. At dusk, {describe(standing, :stood)}.")
+  }
+}
