@@ -26,8 +26,43 @@ fn collision_over(day: Day, pledges: [Pledge], matter: Matter) -> Collision? {
   Collision { matters: [matter], backers, opponents }
 }
 
+spec fn promises(pledges: [Pledge], at: Int, matter: Matter, is_so: Bool) -> Bool {
+  0 <= at < pledges.size and pledges[at].terms.effects.has(Fact { matter, is_so })
+}
+
 // Matters that divide the same pledges, such as each baker's goat, make one collision.
 pub fn find(day: Day, pledges: [Pledge]) -> List<Collision> {
+  // Any two pledges that took effect and promised opposites are on the two sides of a collision.
+  claim every matter in town.all_matters() {
+    every one in day.steps {
+      every other in day.steps {
+        if promises(pledges, one.pledge, matter, true)
+            and promises(pledges, other.pledge, matter, false) {
+          any collision in result {
+            collision.matters.has(matter)
+              and collision.backers.has(one.pledge)
+              and collision.opponents.has(other.pledge)
+          }
+        }
+      }
+    }
+  }
+
+  // No collision is made up.
+  claim every collision in result {
+    collision.matters.size > 0
+      and collision.backers.size > 0
+      and collision.opponents.size > 0
+      and every matter in collision.matters {
+        (every at in collision.backers {
+          day.carried_out(at) and promises(pledges, at, matter, true)
+        })
+          and (every at in collision.opponents {
+            day.carried_out(at) and promises(pledges, at, matter, false)
+          })
+      }
+  }
+
   var found = List<Collision>()
   for matter in town.all_matters() {
     next = collision_over(day, pledges, matter) else continue

@@ -49,6 +49,8 @@ pub fn personal_facts(people: [Person], attribute: Attribute, is_so: Bool) -> Li
 }
 
 pub fn all_matters() -> List<Matter> {
+  claim every matter: Matter { result.has(matter) }
+
   var matters = Place.all.map(place => Matter.open(place))
   attributes =
     Thing.all.map(thing => Attribute.has(thing)) + Deed.all.map(deed => Attribute.does(deed))
