@@ -22,6 +22,13 @@ pub fn Page.heading(edit self, title: Str) {
   @lines.push("--- {title} ".pad_end(width, '-'))
 }
 
+pub fn Page.banner(edit self, title: Str, motto: Str) {
+  @gap()
+  @lines.push("=".repeat(width))
+  for line in [title, motto] { @lines.push(line.pad_start((width + line.size) / 2)) }
+  @lines.push("=".repeat(width))
+}
+
 test "a long paragraph hangs from its label" {
   var page = Page()
   page.say("goat ".repeat(20), "1. ")
