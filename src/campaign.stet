@@ -1,0 +1,41 @@
+// The campaign so far: what has been promised, who heard it, and the question that awaits an
+// answer.
+import random { Rng }
+import ./lexicon
+import ./parse
+import ./pledge { Pledge }
+import ./questions { Question, Voter }
+import ./tour { Tour }
+import ./town { Person }
+
+pub type Campaign {
+  pub readonly pledges: List<Pledge>,
+  pub readonly tour: Tour,
+  pub readonly question: Question,
+  voters: List<Voter>,  // in the order of Person.all
+  rng: Rng,
+}
+
+pub fn Campaign.new(seed: Int) -> Campaign {
+  var rng = random.new(seed), voters = Person.all.map(person => Voter { person })
+  route = Tour.new(edit rng)
+  question = voters[Int(route.asker())].ask(edit rng)
+  Campaign { pledges: [], tour: route, question, voters, rng }
+}
+
+// Makes the pledge to everyone in earshot, or fails with the reason that it can't be understood.
+pub fn Campaign.promise(edit self, line: Str) -> Pledge {
+  terms = parse.terms(line, @tour.asker())
+  made = Pledge { words: lexicon.tidy(line), terms, venue: @tour.venue(), hearers: @tour.crowd }
+  for edit voter in @voters {
+    if made.hearers.has(voter.person) { voter.heard.push(made) }
+  }
+
+  @pledges.push(made)
+  made
+}
+
+pub fn Campaign.take_next_question(edit self) {
+  @tour.advance(edit @rng)
+  @question = @voters[Int(@tour.asker())].ask(edit @rng)
+}

@@ -1,0 +1,33 @@
+import ./samples { Sample }
+
+test "the first question offers the spec's pledge" (seed: Int) {
+  expect Campaign(seed).question.offer == "if the library closes, every baker gets a goat"
+}
+
+test "a pledge is kept in the player's words, with who heard it" {
+  var run = Campaign(1)
+  made = run.promise("  \"You  get a GOAT.\" ")
+  expect made.words == "You get a GOAT" and made.terms.text() == "Agnes will have a goat"
+  expect made.hearers == run.tour.crowd and run.pledges == [made]
+  expect run.promise("you get a llama") fails :unknown_word("llama")
+  expect run.pledges == [made]
+}
+
+// A missing answer is a yes.
+test "every offer can be accepted, and voters quote only what they heard" (
+  seed: u16,
+  answers: List<Sample?>,
+) {
+  var run = Campaign(seed)
+  for answer in answers {
+    asker = run.tour.asker()
+    for made in run.pledges {
+      was_heard = run.pledges.any(same => same.words == made.words and same.hearers.has(asker))
+      expect was_heard or not run.question.text().contains(made.quoted())
+    }
+
+    expect parse.terms(run.question.offer, asker) succeeds
+    _ = run.promise(if answer is some(sample) { sample.terms().text() } else { run.question.offer })
+    run.take_next_question()
+  }
+}
