@@ -79,13 +79,7 @@ fn Collision.facts(self, is_so: Bool) -> List<Fact> {
 }
 
 fn report_side(edit page: Page, side: [Size], pledges: [Pledge]) {
-  for at in side {
-    made = pledges[at]
-    page.say(
-      "{made.quoted()}, heard {made.venue} by {english.full_names(made.hearers)}.",
-      "  Pledge {number(at)}: ",
-    )
-  }
+  for at in side { page.say(pledges[at].testimony(), "  Pledge {number(at)}: ") }
 }
 
 pub fn report(edit page: Page, day: Day, pledges: [Pledge]) {

@@ -1,6 +1,10 @@
 // What the player is told about the town and the game.
+import printf
+import unicode
 import ./english
+import ./lexicon { Unreadable }
 import ./page { Page }
+import ./parse { Muddle }
 import ./town { Deed, Finding, Place, Thing, Trade }
 
 pub fn introduce(edit page: Page) {
@@ -36,4 +40,67 @@ pub fn describe_town(edit page: Page) {
 fn is_worth_mentioning(finding: Finding) -> Bool {
   is_place = finding.fact.matter is :open(_)
   finding.source is :yesterday and finding.fact.is_so != is_place
+}
+
+pub fn explain(edit page: Page) {
+  page.heading("HOW TO CAMPAIGN")
+  page.say(
+    "Answer each question with any pledge you like, such as \"if the library closes, every baker "
+      + "gets a goat\". Everyone in earshot will remember it. Or type:"
+  )
+
+  page.say("promise what was asked, or duck the question", "  yes, no        ")
+  page.say("hold the election, and face the consequences", "  vote           ")
+  page.say("look over the town, or what you've said", "  town, pledges  ")
+  page.say("see more ways to put a pledge, or give up", "  help, quit     ")
+}
+
+const examples = [
+  "I will open the pool and the museum",
+  "if any baker gets a goat, the farmers go on strike",
+  "if the pub is closed and nobody is singing, Hamish loses his tuba",
+  "you get a medal if everyone dances",
+  "if the pool opens, no teacher gets a bicycle",
+  "hats for all!",
+]
+
+pub fn give_examples(edit page: Page) {
+  page.gap()
+  for example in examples { page.say(example, "  ") }
+  page.gap()
+  page.say(
+    "\"If the pool closes\" waits for it to happen. \"If the pool is closed\" only needs it to be so."
+  )
+}
+
+pub fn advice_on_words(problem: Unreadable) -> Text {
+  match problem {
+    :unknown_word(word) => {
+      shown = printf.replace_control_chars(unicode.truncate(word, 30))
+      "Nobody here knows what \"{shown}\" means. Type town for what they do know, or help."
+    }
+    :alternatives => "\"Or\" and \"unless\" sound like wriggling. Use \"if\", one pledge at a time."
+    :several_sentences => "One pledge at a time. The reporter has only one pencil."
+  }
+}
+
+pub fn advice_on_grammar(problem: Muddle) -> Text {
+  match problem {
+    :no_subject =>
+      "\"Who, or where?\" someone calls. Try \"the pub closes\" or \"Iris gets a hat\"."
+    :no_place_verb => "The crowd waits to hear whether it opens or closes."
+    :no_personal_verb => "People here can get, have or lose a thing, or sing, dance or strike."
+    :leftover_words => "You lost them near the end. Try \"if this and that, this and that\"."
+    :nothing_promised => "\"Then what?\" someone calls. Say it again, with the promise on the end."
+    :vague_recipient => "Several hands go up. Give a name, or say \"every\"."
+    :double_negative => "Nobody doesn't dislike a double negative. Say what will happen."
+    :self_contradiction(fact) => {
+      "You said that {english.describe([fact], :promised)}, and the opposite, in one breath. It's "
+        + "customary to use two pledges."
+    }
+  }
+}
+
+test "every example is a pledge" {
+  expect parse.terms(examples[each(0..examples.size)], :agnes) succeeds
 }

@@ -1,8 +1,42 @@
 // These tests run the real main on a simulated machine.
 import server/scenarios { run_command }
 
-test "the game opens by introducing the town" with scenarios {
+// Plays the lines, and checks what's printed as running text.
+fn after_typing(input: Str, check_output: fn(Str)) {
   scenarios.run(main, autostart: false, () => {
-    expect run_command("").stdout.contains("bakers (Agnes, Barnaby)")
+    played = run_command("--seed 1", input: input)
+    expect played.exit_code == 0 and played.stderr == ""
+    check_output(played.stdout.words().list().join(" "))
   })
+}
+
+test "the game opens by introducing the town" with scenarios {
+  after_typing("", text => { expect text.contains("bakers (Agnes, Barnaby)") })
+}
+
+test "pledges are taken until the vote, and then set each other off" with scenarios {
+  after_typing("yes\nif a baker gets a goat, the pub closes\nvote\nthe pool opens\n", text => {
+    expect text.contains("Pledge 1: If the library closes, every baker will have a goat.")
+    expect text.contains("The pub closed.") and text.contains("2 pledges, of which 2 took effect")
+  })
+}
+
+test "the end of the input holds the election, and quitting doesn't" with scenarios {
+  is_quitting = each(false, true)
+  after_typing(if is_quitting { "yes\nquit\n" } else { "yes" }, text => {
+    expect text.contains("Every baker got a goat.") != is_quitting
+  })
+}
+
+test "dodges, commands and muddles promise nothing" with scenarios {
+  after_typing("no\n\nhelp\ntown\npledges\nfree \u{1b}[2Jllamas\nif the pub closes\n", text => {
+    expect text.count("(Nothing was promised.)") == 2 and not text.contains("\u{1b}")
+    expect text.contains("took office with 0 pledges")
+  })
+}
+
+test "no line ends the game by accident" (line: Text) {
+  var session = Game(1), reply = Page()
+  session.respond(edit reply, "if {line}")
+  expect not session.is_over and not reply.lines.is_empty()
 }

@@ -54,3 +54,7 @@ pub fn Terms.text(self) -> Text {
 pub fn number(position: Size) -> Int { position + 1 }
 
 pub fn Pledge.quoted(self) -> Text { "\"{@words}\"" }
+
+pub fn Pledge.testimony(self) -> Text {
+  "{@quoted()}, heard {@venue} by {english.full_names(@hearers)}."
+}

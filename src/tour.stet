@@ -42,6 +42,8 @@ pub fn Tour.venue(self) -> Str { venues[@stop % venues.size] }
 
 pub fn Tour.asker(self) -> Person { @crowd[@turn] }
 
+pub fn Tour.answers_given(self) -> Int { @stop * crowd_size + @turn }
+
 pub fn Tour.has_just_arrived(self) -> Bool { @turn == 0 }
 
 // One voter follows the candidate to the next stop, and asks last, having heard both crowds'

@@ -1,0 +1,131 @@
+// Answers each line that the player types.
+import ./campaign { Campaign }
+import ./day
+import ./english { capitalized }
+import ./guide
+import ./lexicon
+import ./page { Page }
+import ./paper
+import ./parse
+import ./pledge { number }
+import ./town
+
+pub type Game { campaign: Campaign, pub readonly is_over: Bool = false }
+
+// The campaign has no fixed length, but this many answers make a good paper.
+const answers_between_nudges = 9
+
+type Command =
+  | accept
+  | dodge
+  | vote
+  | show_town
+  | show_pledges
+  | help
+  | quit
+  | repeat
+  | promise(Text)
+
+fn command(line: Str) -> Command {
+  words = lexicon.tidy(line)
+  match words.lower_ascii()[..] {
+    "yes" | "y" | "sure" | "of course" | "absolutely" | "ok" | "i promise" | "i will" => :accept
+    "no" | "n" | "pass" | "dodge" | "no comment" | "never" => :dodge
+    "vote" | "election" | "done" => :vote
+    "town" => :show_town
+    "pledges" => :show_pledges
+    "help" | "?" => :help
+    "quit" | "exit" => :quit
+    "" => :repeat
+    else => :promise(words)
+  }
+}
+
+pub fn Game.new(seed: Int) -> Game { Game { campaign: Campaign(seed) } }
+
+pub fn Game.open(self, edit page: Page) {
+  guide.introduce(edit page)
+  guide.describe_town(edit page)
+  guide.explain(edit page)
+  @announce_stop(edit page)
+  @show_question(edit page)
+}
+
+fn Game.announce_stop(self, edit page: Page) {
+  page.heading(@campaign.tour.venue().upper_ascii())
+  crowd = @campaign.tour.crowd.map(person => "{person.full_name()} ({person.trade.name})")
+  page.say("In earshot: {english.list(crowd)}.")
+}
+
+fn Game.show_question(self, edit page: Page) {
+  page.gap()
+  page.say(@campaign.question.text(), "{@campaign.tour.asker().first_name}: ")
+}
+
+fn Game.move_on(edit self, edit page: Page) {
+  @campaign.take_next_question()
+  if @campaign.tour.answers_given() % answers_between_nudges == 0 {
+    page.gap()
+    page.say("(Your agent, who has been taking notes, begs you to stop talking and type vote.)")
+  }
+
+  if @campaign.tour.has_just_arrived() { @announce_stop(edit page) }
+  @show_question(edit page)
+}
+
+fn Game.promise(edit self, edit page: Page, words: Str) {
+  made = @campaign.promise(words) catch problem {
+    advice = match problem {
+      lexicon.Unreadable(unreadable) => guide.advice_on_words(unreadable)
+      parse.Muddle(muddle) => guide.advice_on_grammar(muddle)
+    }
+
+    page.say("{advice} (Nothing was promised.)", "  ")
+    return
+  }
+
+  page.say("{capitalized(made.terms.text())}.", "  Pledge {@campaign.pledges.size}: ")
+  @move_on(edit page)
+}
+
+fn Game.list_pledges(self, edit page: Page) {
+  page.heading("ON THE RECORD")
+  if @campaign.pledges.is_empty() { page.say("Nothing yet. Enjoy it.") }
+  for at, made in @campaign.pledges { page.say(made.testimony(), "  Pledge {number(at)}: ") }
+}
+
+pub fn Game.hold_election(edit self, edit page: Page) {
+  pledges = @campaign.pledges
+  paper.print(edit page, day.live_through(town.dawn(), pledges), pledges)
+  @is_over = true
+}
+
+pub fn Game.respond(edit self, edit page: Page, line: Str) {
+  match command(line) {
+    :accept => @promise(edit page, @campaign.question.offer)
+    :promise(words) => @promise(edit page, words)
+    :dodge => {
+      page.say("You look round for a baby. There are none.", "  ")
+      @move_on(edit page)
+    }
+    :vote => @hold_election(edit page)
+    :show_town => {
+      guide.describe_town(edit page)
+      @show_question(edit page)
+    }
+    :show_pledges => {
+      @list_pledges(edit page)
+      @show_question(edit page)
+    }
+    :help => {
+      guide.explain(edit page)
+      guide.give_examples(edit page)
+      @show_question(edit page)
+    }
+    :repeat => @show_question(edit page)
+    :quit => {
+      page.say("You withdraw, to spend more time with other people's babies.")
+      @is_over = true
+    }
+  }
+}
