@@ -1,0 +1,96 @@
+// What a voter makes of the pledges that they've heard.
+import ./pledge { Condition, Pledge }
+import ./town { Fact, Person, Thing, holds }
+import ./wishes { Wish }
+
+pub type Concern =
+  | contradiction(earlier: Pledge, later: Pledge, disputed: List<Fact>)
+  | circle(earlier: Pledge, later: Pledge)
+  | threat(Pledge, Wish)
+  | chain(cause: Pledge, follower: Pledge)
+  | big_if(Pledge, Condition)
+  | envy(Pledge, Thing)
+  | what_then(Pledge)
+
+fn feeds(cause: Pledge, follower: Pledge) -> Bool {
+  follower.terms.conditions.any(
+    condition => condition.facts.any(fact => cause.terms.effects.has(fact))
+  )
+}
+
+fn between(earlier: Pledge, later: Pledge) -> Concern? {
+  disputed = earlier.terms.effects.filter(fact => later.terms.effects.has(fact.opposite()))
+  if not disputed.is_empty() { return :contradiction(earlier, later, disputed) }
+  match (feeds(earlier, later), feeds(later, earlier)) {
+    (true, true) => :circle(earlier, later)
+    (true, false) => :chain(earlier, later)
+    (false, true) => :chain(later, earlier)
+    (false, false) => none
+  }
+}
+
+// A condition that isn't met at dawn, and that no pledge they've heard would help to meet.
+fn far_fetched_condition(made: Pledge, heard: [Pledge]) -> Condition? {
+  dawn = town.dawn()
+  for condition in made.terms.conditions {
+    is_possible = condition.facts.any(fact => not holds(dawn, fact))
+    is_promised = heard.any(other => condition.facts.any(fact => other.terms.effects.has(fact)))
+    if not condition.is_met(dawn) and is_possible and not is_promised { return condition }
+  }
+
+  none
+}
+
+// Something that the pledge gives to someone else, and that the voter neither has nor was promised.
+fn coveted_thing(person: Person, made: Pledge, heard: [Pledge]) -> Thing? {
+  for fact in made.terms.effects {
+    Fact { matter: :personal(_, :has(thing)), is_so: true } = fact else continue
+    own = Fact { matter: :personal(person, :has(thing)), is_so: true }
+    if not holds(town.dawn(), own) and not heard.any(other => other.terms.effects.has(own)) {
+      return thing
+    }
+  }
+
+  none
+}
+
+// Lists what's troubling about the pledges from `first_new` on, alone or beside an earlier one.
+pub fn find(person: Person, heard: [Pledge], first_new: Size) -> List<Concern> {
+  var found = List<Concern>()
+  for at in reverse first_new..heard.size {
+    made = heard[at]
+    for earlier in heard[..at] {
+      if between(earlier, made) is some(concern) { found.push(concern) }
+    }
+
+    for wish in wishes.of(person) {
+      if wish.facts.any(fact => made.terms.effects.has(fact.opposite())) {
+        found.push(:threat(made, wish))
+      }
+    }
+
+    if far_fetched_condition(made, heard) is some(condition) {
+      found.push(:big_if(made, condition))
+    }
+
+    if coveted_thing(person, made, heard) is some(thing) { found.push(:envy(made, thing)) }
+    found.push(:what_then(made))
+  }
+
+  found.sorted_by(concern => Int(concern.kind()))
+}
+
+// The most pointed come first.
+pub type Kind = contradiction | circle | threat | big_if | chain | envy | what_then
+
+pub fn Concern.kind(self) -> Kind {
+  match self {
+    :contradiction(..) => :contradiction
+    :circle(..) => :circle
+    :threat(..) => :threat
+    :chain(..) => :chain
+    :big_if(..) => :big_if
+    :envy(..) => :envy
+    :what_then(..) => :what_then
+  }
+}
