@@ -19,7 +19,7 @@ pub type Campaign {
 pub fn Campaign.new(seed: Int) -> Campaign {
   var rng = random.new(seed), voters = Person.all.map(person => Voter { person })
   route = Tour.new(edit rng)
-  question = voters[Int(route.asker())].ask(edit rng)
+  question = voters[Int(route.asker())].ask(none, edit rng)
   Campaign { pledges: [], tour: route, question, voters, rng }
 }
 
@@ -35,7 +35,9 @@ pub fn Campaign.promise(edit self, line: Str) -> Pledge {
   made
 }
 
+pub fn Campaign.dodge(edit self) { @voters[Int(@tour.asker())].dodged_at = @tour.venue() }
+
 pub fn Campaign.take_next_question(edit self) {
   @tour.advance(edit @rng)
-  @question = @voters[Int(@tour.asker())].ask(edit @rng)
+  @question = @voters[Int(@tour.asker())].ask(@question.kind, edit @rng)
 }

@@ -105,6 +105,7 @@ pub fn Game.respond(edit self, edit page: Page, line: Str) {
     :accept => @promise(edit page, @campaign.question.offer)
     :promise(words) => @promise(edit page, words)
     :dodge => {
+      @campaign.dodge()
       page.say("You look round for a baby. There are none.", "  ")
       @move_on(edit page)
     }

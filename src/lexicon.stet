@@ -107,6 +107,7 @@ const rewrites: List<(Text, Text)> = [
   (" i promise ", " "),
   (" i pledge to ", " i "),
   (" i pledge ", " "),
+  (" after all ", " "),
   (" no one ", " nobody "),
   (" no longer ", " not "),
   (" isn't ", " is not "),
