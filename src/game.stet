@@ -85,6 +85,15 @@ fn Game.promise(edit self, edit page: Page, words: Str) {
   }
 
   page.say("{capitalized(made.terms.text())}.", "  Pledge {@campaign.pledges.size}: ")
+  for condition in made.terms.conditions {
+    if not condition.is_old_news(town.dawn()) { continue }
+    already = english.describe(condition.facts, :stands)
+    page.say(
+      "(Your agent whispers that {already} already, so that can't happen until it's undone.)",
+      "  ",
+    )
+  }
+
   @move_on(edit page)
 }
 

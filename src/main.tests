@@ -35,6 +35,13 @@ test "dodges, commands and muddles promise nothing" with scenarios {
   })
 }
 
+test "the agent warns of a condition that waits for what's so already" with scenarios {
+  after_typing("if the pub opens, Iris sings\nif the pub is open, Cora sings\nyes\n", text => {
+    expect text.count("Your agent whispers") == 1 and text.contains("the pub is open already")
+    expect text.contains("Cora started singing.") and not text.contains("Iris started singing")
+  })
+}
+
 test "no line ends the game by accident" (line: Text) {
   var session = Game(1), reply = Page()
   session.respond(edit reply, "if {line}")

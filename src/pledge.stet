@@ -31,6 +31,11 @@ fn Terms.rests_on(self, finding: Finding) -> Bool {
   })
 }
 
+// Whether the condition waits for a change to something that has been so all along.
+pub fn Condition.is_old_news(self, findings: [Finding]) -> Bool {
+  @facts.all(fact => holds(findings, fact)) and not @is_met(findings)
+}
+
 // The findings that make the pledge due.
 pub fn Terms.grounds(self, findings: [Finding]) -> List<Finding> {
   claim every ground in result { findings.has(ground) }
