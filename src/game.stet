@@ -4,6 +4,7 @@ import ./day
 import ./english { capitalized }
 import ./guide
 import ./lexicon
+import ./opinion
 import ./page { Page }
 import ./paper
 import ./parse
@@ -105,6 +106,7 @@ fn Game.list_pledges(self, edit page: Page) {
 
 pub fn Game.hold_election(edit self, edit page: Page) {
   pledges = @campaign.pledges
+  opinion.report_election(edit page, pledges)
   paper.print(edit page, day.live_through(town.dawn(), pledges), pledges)
   @is_over = true
 }

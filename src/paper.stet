@@ -4,6 +4,7 @@ import ./collisions
 import ./day { Day }
 import ./diary
 import ./english { capitalized, describe }
+import ./opinion
 import ./page { Page }
 import ./pledge { Pledge, number }
 
@@ -70,4 +71,5 @@ pub fn print(edit page: Page, day: Day, pledges: [Pledge]) {
   report_circles(edit page, day, pledges)
   collisions.report(edit page, day, pledges)
   diary.report_unmet(edit page, day, pledges)
+  opinion.report_letters(edit page, pledges, day.dusk)
 }
