@@ -41,7 +41,11 @@ fn front_page(edit page: Page, day: Day, pledges: [Pledge]) {
   page.banner("THE DITHERING ECHO", "\"We Heard You the First Time\"")
   page.say(headline(day, chain).upper_ascii())
   page.gap()
-  if not chain.is_empty() { page.say(lead_story(day, chain)) }
+  if not chain.is_empty() {
+    page.say(lead_story(day, chain))
+    page.gap()
+  }
+
   page.say(
     "The mayor took office with {pledges.size.with_noun("pledge", "pledges")}, of which "
       + "{day.steps.size} took effect."

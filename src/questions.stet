@@ -51,6 +51,24 @@ fn sure_thing(person: Person) -> Str {
   }
 }
 
+const speculations: List<Text> = [
+  "any baker gets a goat",
+  "the library opens",
+  "the pool opens",
+  "the museum opens",
+  "the pub closes",
+  "anyone gets a tuba",
+  "anyone starts singing",
+]
+
+// A voter with nothing to follow up often speculates about what other people are after. That links
+// the pledges of crowds who never met. Agnes, who opens the game, sticks to the sure thing.
+fn Voter.opening_condition(self, wish: Wish, edit rng: Rng) -> Text {
+  guess = speculations[rng.below(speculations.size)]
+  is_sure = @person is :agnes or guess == wish.words or rng.below(3) == 0
+  if is_sure { sure_thing(@person) } else { guess }
+}
+
 // Words a condition that the pledge would meet, so that accepting an offer lengthens a chain.
 fn once_kept(made: Pledge) -> Text {
   dawn = town.dawn()
@@ -127,7 +145,7 @@ pub fn Voter.ask(edit self, previous_kind: Kind?, edit rng: Rng) -> Question {
     @follow_up(concern, edit rng)
   } else {
     wish = @next_wish(edit rng)
-    (wish.pitch, "if {sure_thing(@person)}, {wish.words}")
+    (wish.pitch, "if {@opening_condition(wish, edit rng)}, {wish.words}")
   }
 
   if chosen is :contradiction(_, _, disputed) {
