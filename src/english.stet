@@ -47,7 +47,10 @@ pub fn full_names(people: [Person]) -> Text { list(people.map(person => person.f
 // Names the people in as few parts as it can, by using their trade if all of it is there.
 fn subjects(people: [Person], extent: Extent) -> List<Text> {
   quantifier = if extent is :all { "every" } else { "any" }
-  if Person.all.all(person => people.has(person)) { return ["{quantifier}one"] }
+  left_out =
+    Person.all.filter(person => not people.has(person)).map(person => "{person.first_name}")
+  if left_out.is_empty() { return ["{quantifier}one"] }
+  if left_out.size <= 3 { return ["{quantifier}one but {list(left_out)}"] }
 
   var parts = List<Text>()
   for trade in Trade.all {
@@ -106,6 +109,7 @@ fn personal_clause(
   if not is_so
       and not tense.is_change()
       and parts is [only]
+      and not only.contains(" but ")
       and only.strip_prefix("every") is some(rest) {
     subject = if rest == "one" { "nobody" } else { "no{rest}" }
     return "{subject} {predicate(attribute, true, tense, false)}"

@@ -5,6 +5,7 @@ pub type Token =
   | if_word
   | then
   | and_word
+  | but
   | comma
   | not_word
   | no
@@ -42,7 +43,8 @@ const fillers = "a an the their his her its your our my own free new also of tha
 table keyword(word: Str) -> Token? {
   "if" or "when" or "whenever" or "once" => :if_word
   "then"                                 => :then
-  "and" or "but" or "&"                  => :and_word
+  "and" or "&"                           => :and_word
+  "but" or "except"                      => :but
   ","                                    => :comma
   "not" or "never" or "won't" or "don't" or "doesn't" => :not_word
   "no"                                   => :no
@@ -118,7 +120,7 @@ const rewrites: List<(Text, Text)> = [
   (" close down ", " close "),
   (" shut down ", " shut "),
   (" , and ", " and "),
-  (" , but ", " and "),
+  (" , but ", " but "),
   (" , then ", " then "),
   (" and then ", " and "),
 ]

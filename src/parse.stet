@@ -34,7 +34,9 @@ fn Parser.accept(edit self, token: Token) -> Bool {
 
 fn Parser.is_at_list_mark(self) -> Bool { @peek() is :and_word | :comma }
 
-fn Parser.is_at_join(self) -> Bool { @peek() is :and_word or (@commas_join and @peek() is :comma) }
+fn Parser.is_at_join(self) -> Bool {
+  @peek() is :and_word | :but or (@commas_join and @peek() is :comma)
+}
 
 fn Parser.subject(edit self) -> Subject {
   quantifier = if @peek() is :every_word | :any_word | :no { @peek() } else { none }
@@ -89,15 +91,18 @@ fn is_start_of_subject(token: Token?) -> Bool {
 // Reads the people at the end of a clause, as in "a goat for Iris and Cora".
 fn Parser.recipients(edit self) -> List<Subject> {
   var found: List<Subject> = [@subject()]
-  while @is_at_join() and is_start_of_subject(@peek(1)) and not @is_before_clause() {
+  while @is_at_join()
+      and @peek() is not :but
+      and is_start_of_subject(@peek(1))
+      and not @is_before_clause() {
     @at += 1
     found.push(@subject())
   }
 
-  found
+  @without_exceptions(found)
 }
 
-fn Parser.subjects(edit self) -> List<Subject> {
+fn Parser.subject_list(edit self) -> List<Subject> {
   var found: List<Subject> = [@subject()]
   while @is_at_list_mark() {
     @at += 1
@@ -105,6 +110,31 @@ fn Parser.subjects(edit self) -> List<Subject> {
   }
 
   found
+}
+
+// Reads the "but Iris" of "everyone but Iris", if it's there.
+fn Parser.without_exceptions(edit self, subjects: [Subject]) -> List<Subject> {
+  if @peek() is not :but or not is_start_of_subject(@peek(1)) { return subjects }
+  @at += 1
+  exceptions = @subject_list()
+  if subjects.any(one => one.is_negative) or exceptions.any(one => one.is_negative) {
+    fail Muddle.double_negative
+  }
+
+  if exceptions.any(one => one.extent is :any_one) { fail Muddle.vague_recipient }
+  excepted = exceptions.flat_map(one => one.people)
+  rest = subjects.map(one => Subject {
+    ..one,
+    people: one.people.filter(person => not excepted.has(person)),
+  })
+
+  if rest.any(one => one.people.is_empty()) { fail Muddle.no_subject }
+  rest
+}
+
+fn Parser.subjects(edit self) -> List<Subject> {
+  listed = @subject_list()
+  @without_exceptions(listed)
 }
 
 fn attribute_of(token: Token?) -> Attribute? {
@@ -211,7 +241,10 @@ fn Parser.place_clause(edit self) -> List<Condition> {
 // Reads the places at the end of a clause, as in "close the pool and the pub".
 fn Parser.place_objects(edit self, is_kept: Bool) -> List<Place> {
   var places: List<Place> = [@place()]
-  while @is_at_join() and @peek(1) is :place(_) and (is_kept or not @is_before_clause()) {
+  while @is_at_join()
+      and @peek() is not :but
+      and @peek(1) is :place(_)
+      and (is_kept or not @is_before_clause()) {
     @at += 1
     places.push(@place())
   }

@@ -43,6 +43,18 @@ test "the candidate may speak like a candidate" {
   expect meaning("ban dancing") == "nobody will be dancing"
 }
 
+test "'but' makes an exception after people, and otherwise joins clauses" {
+  expect meaning("everyone but Hamish gets a tuba") == "everyone but Hamish will have a tuba"
+  expect meaning("hats for everyone except farmers")
+    == "everyone but Cora and Dennis will have a hat"
+  expect meaning("every baker but Agnes sings") == "Barnaby will be singing"
+  expect meaning("everyone but Iris loses their hat") == "everyone but Iris will have no hat"
+  expect meaning("Iris sings, but the pub closes")
+    == "the pub will be closed and Iris will be singing"
+  expect meaning("nobody but Iris sings") fails :double_negative
+  expect meaning("Iris but Iris sings") fails :no_subject
+}
+
 test "what the candidate does isn't pinned on a voter" {
   expect meaning("Agnes gets a goat and I sing") fails :no_subject
 }
