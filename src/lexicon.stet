@@ -31,6 +31,8 @@ pub type Token =
   | lose
   | stop
   | give
+  | seize
+  | from
   | ban
   | to
 
@@ -38,7 +40,7 @@ pub type Unreadable = unknown_word(Text) | alternatives | several_sentences
 
 // Words that can be left out without changing what a pledge means.
 const fillers = "a an the their his her its your our my own free new also of that will shall must "
-  + "do does go goes on start starts begin begins come comes again immediately"
+  + "do does go goes on start starts begin begins come comes again away immediately"
 
 table keyword(word: Str) -> Token? {
   "if" or "when" or "whenever" or "once" => :if_word
@@ -64,6 +66,8 @@ table keyword(word: Str) -> Token? {
   "lose" or "loses"                      => :lose
   "stop" or "stops" or "off"             => :stop
   "give"                                 => :give
+  "take"                                 => :seize
+  "from"                                 => :from
   "ban" or "abolish" or "confiscate"     => :ban
   "to" or "for"                          => :to
   "pub"                                  => :place(:pub_house)
@@ -133,6 +137,7 @@ pub fn tidy(line: Str) -> Text {
 
 fn plain_words(line: Str) -> Text {
   var text = " {tidy(line).lower_ascii().replace(",", " , ").words().list().join(" ")} "
+  text = "{text.trim_prefix(" yes ,").trim_prefix(" no ,")}"
   if text.strip_suffix(" for all ") is some(start) { text = "{start} for everyone " }
   for (phrase, meaning) in rewrites { text = text.replace(phrase, meaning) }
   for person in Person.all {
@@ -142,13 +147,16 @@ fn plain_words(line: Str) -> Text {
   text
 }
 
+fn last_place(found: [Token]) -> Token? { found.last_where(token => token is :place(_)) }
+
 pub fn tokens(line: Str) -> List<Token> {
   var found = List<Token>()
   for word in plain_words(line).words() {
     if fillers.words().has(word) { continue }
     if word is "or" | "either" | "unless" { fail Unreadable.alternatives }
     if word.ends_with(".") or word.contains(";") { fail Unreadable.several_sentences }
-    token = (keyword(word) else noun(word)) else fail Unreadable.unknown_word(word)
+    known = if word == "it" { last_place(found) } else { keyword(word) else noun(word) }
+    token = known else fail Unreadable.unknown_word(word)
 
     // A comma says nothing at the start, or before a condition.
     if token is :comma and found.is_empty() { continue }

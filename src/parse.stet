@@ -277,6 +277,16 @@ fn Parser.undertaking(edit self) -> List<Condition> {
       place_statements(places, says_open != has_not, false)
     }
     :give => @gift(has_not)
+    :seize => {
+      attributes = @attributes()
+      if not @accept(:from) { fail Muddle.no_subject }
+      statements(@recipients(), Predicate {
+        attributes,
+        is_negative: has_not,
+        is_loss: true,
+        is_change: true,
+      })
+    }
     :ban => {
       ban = Predicate {
         attributes: @attributes(),
@@ -300,7 +310,7 @@ fn Parser.clause(edit self) -> List<Condition> {
   match @peek() {
     :place(_) => @place_clause()
     :thing(_) => @gift(is_negative: false)
-    :me | :not_word | :open | :close | :keep | :give | :ban => @undertaking()
+    :me | :not_word | :open | :close | :keep | :give | :seize | :ban => @undertaking()
     else => @personal_clause()
   }
 }

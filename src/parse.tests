@@ -40,6 +40,8 @@ test "the candidate may speak like a candidate" {
   expect meaning("if Iris gets a hat, goats for all!")
     == "if Iris gets a hat, everyone will have a goat"
   expect meaning("no goats for bakers") == "no baker will have a goat"
+  expect meaning("take the goats away from the farmers") == "no farmer will have a goat"
+  expect meaning("Yes, if the pub closes it reopens") == "if the pub closes, the pub will be open"
   expect meaning("ban dancing") == "nobody will be dancing"
 }
 
@@ -80,7 +82,7 @@ test "what the town says it understood means the same when it's typed back" (sam
 
 const vocabulary =
   "if then and , not no every any nobody you Agnes baker farmers pub pool goat hat "
-    + "sing is opens closes gets has keep loses stop give ban to"
+    + "sing is opens closes gets has keep loses stop give ban to but take from it"
 
 test "a garbled pledge is refused, or promises something possible" (sample: Sample, position: u8) {
   for word in vocabulary.words() {
