@@ -76,11 +76,17 @@ fn place_clause(places: [Place], is_open: Bool, tense: Tense) -> Text {
   "{subject} {Verb.be.form(tense, is_plural)} {if is_open { "open" } else { "closed" }}"
 }
 
-fn predicate(attribute: Attribute, is_so: Bool, tense: Tense, is_plural: Bool) -> Text {
+fn predicate(
+  attribute: Attribute,
+  is_so: Bool,
+  tense: Tense,
+  is_plural: Bool,
+  possessive: Str = "their",
+) -> Text {
   form = Verb.be.form(tense, is_plural)
   (verb, rest): (Verb, Text) = match (attribute, tense.is_change(), is_so) {
     (:has(thing), true, true) => (:get, "a {thing.name}")
-    (:has(thing), true, false) => (:lose, "their {thing.name}")
+    (:has(thing), true, false) => (:lose, "{possessive} {thing.name}")
     (:has(thing), false, true) => (:have, "a {thing.name}")
     (:has(thing), false, false) => (:have, "no {thing.name}")
     (:does(:strike), true, true) => (:go, "on strike")
@@ -117,7 +123,8 @@ fn personal_clause(
 
   is_plural = extent is :all and parts.size > 1
   subject = list(parts, if extent is :all { "and" } else { "or" })
-  "{subject} {predicate(attribute, is_so, tense, is_plural)}"
+  possessive = if people is [person] { person.possessive } else { "their" }
+  "{subject} {predicate(attribute, is_so, tense, is_plural, possessive)}"
 }
 
 // Returns a clause for each group of facts that differ only in the place or the person.

@@ -31,6 +31,11 @@ test "part of a trade is named person by person" {
   expect describe(facts, :promised) == "every baker and Iris will not be on strike"
 }
 
+test "one person loses his or her own" {
+  expect describe(personal_facts([:hamish], :has(:tuba), false), :happened)
+    == "Hamish lost his tuba"
+}
+
 test "the whole town" {
   expect describe(personal_facts(Person.all, :does(:sing), false), :stands) == "nobody is singing"
   hats = personal_facts(Person.all, :has(:hat), true)

@@ -10,17 +10,17 @@ pub table Deed | ongoing: Str {
   strike       | "on strike"
 }
 
-pub table Person | first_name: Str | surname: Str | trade: Trade {
-  agnes          | "Agnes"         | "Crumb"      | :baker
-  barnaby        | "Barnaby"       | "Rye"        | :baker
-  cora           | "Cora"          | "Furrow"     | :farmer
-  dennis         | "Dennis"        | "Mudd"       | :farmer
-  edith          | "Edith"         | "Chalk"      | :teacher
-  felix          | "Felix"         | "Primer"     | :teacher
-  gwen           | "Gwen"          | "Stopcock"   | :plumber
-  hamish         | "Hamish"        | "Leek"       | :plumber
-  iris           | "Iris"          | "Dewey"      | :librarian
-  jasper         | "Jasper"        | "Hush"       | :librarian
+pub table Person | first_name: Str | surname: Str | trade: Trade | possessive: Str {
+  agnes          | "Agnes"         | "Crumb"      | :baker       | "her"
+  barnaby        | "Barnaby"       | "Rye"        | :baker       | "his"
+  cora           | "Cora"          | "Furrow"     | :farmer      | "her"
+  dennis         | "Dennis"        | "Mudd"       | :farmer      | "his"
+  edith          | "Edith"         | "Chalk"      | :teacher     | "her"
+  felix          | "Felix"         | "Primer"     | :teacher     | "his"
+  gwen           | "Gwen"          | "Stopcock"   | :plumber     | "her"
+  hamish         | "Hamish"        | "Leek"       | :plumber     | "his"
+  iris           | "Iris"          | "Dewey"      | :librarian   | "her"
+  jasper         | "Jasper"        | "Hush"       | :librarian   | "his"
 }
 
 pub fn Place.word(self) -> Str {
