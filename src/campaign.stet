@@ -15,6 +15,10 @@ pub type Campaign {
   voters: List<Voter>,  // in the order of Person.all
   rng: Rng,
 }
+  // Each voter remembers all that was promised in their hearing, and nothing else.
+  claim every voter in @voters {
+    voter.heard == @pledges.filter(made => made.hearers.has(voter.person))
+  }
 
 pub fn Campaign.new(seed: Int) -> Campaign {
   var rng = random.new(seed), voters = Person.all.map(person => Voter { person })
@@ -25,6 +29,11 @@ pub fn Campaign.new(seed: Int) -> Campaign {
 
 // Makes the pledge to everyone in earshot, or fails with the reason that it can't be understood.
 pub fn Campaign.promise(edit self, line: Str) -> Pledge {
+  claim if fails { @pledges == old @pledges }
+  claim if succeeds {
+    @pledges == old @pledges + [result] and result.hearers == @tour.crowd
+  }
+
   terms = parse.terms(line, @tour.asker())
   made = Pledge { words: lexicon.tidy(line), terms, venue: @tour.venue(), hearers: @tour.crowd }
   for edit voter in @voters {
