@@ -1,3 +1,4 @@
+import ./concerns { Kind }
 import ./samples { Sample }
 
 test "the first question offers the spec's pledge" (seed: Int) {
@@ -30,4 +31,30 @@ test "every offer can be accepted, and voters quote only what they heard" (
     _ = run.promise(if answer is some(sample) { sample.terms().text() } else { run.question.offer })
     run.take_next_question()
   }
+}
+
+test "a candidate who always says yes meets every kind of follow-up" {
+  var kinds = Set<Kind>()
+  for seed in 0..20 {
+    var run = Campaign(seed)
+    for _ in 0..40 {
+      if run.question.kind is some(kind) { kinds.add(kind) }
+      _ = run.promise(run.question.offer)
+      run.take_next_question()
+    }
+  }
+
+  expect kinds == Set.of(Kind.all)
+}
+
+test "a dodge is remembered by the voter who asked, and by nobody else" (seed: u16) {
+  var run = Campaign(seed)
+  run.dodge()
+  run.take_next_question()
+  while run.tour.asker() is not :agnes {
+    expect not run.question.remark.contains("ducked")
+    run.take_next_question()
+  }
+
+  expect run.question.remark.starts_with("You ducked my question at the market.")
 }
