@@ -17,3 +17,23 @@
    no collision that didn't happen.
 5. A voter only throws back at me what was said in their hearing.
 6. I'm never held to something that I didn't say: a line that isn't understood promises nothing.
+
+## Other rules
+
+- The town is the same in every game. The library closes and the plumbers go on strike overnight,
+  and those starting facts count as changes.
+- Pledges are carried out one at a time, in the order that they fall due, and ties go in the order
+  that they were made. One that has fallen due is carried out even if its grounds are undone first.
+- "If the pool closes" needs a real change, and "if the pool is closed" doesn't. A negative
+  condition, such as "if the school doesn't close", is read as a state, so it can be met at dawn.
+- Conditions joined by "and" have to be true at the same moment. "Or" and "unless" are refused.
+- A pledge promises a state. "No baker gets a goat" takes away any that they have, "the pool won't
+  close" opens it, and nobody has two goats. Each pledge is read back as it was understood.
+- "The bakers" means all of them. "A baker" means any one, and is allowed only in a condition.
+  "You" is the voter who asked, and "it" is the last place named.
+- A line with an unknown word, a double negative or opposite promises is refused, and the question
+  stays open.
+- Answering `yes` puts the voter's wording on the record as the candidate's.
+- Three voters hear each pledge, and they don't gossip. One of them follows to the next stop.
+- A pledge that changes nothing still counts as taking effect, and can collide.
+- The campaign has no fixed length. The end of the input holds the election, and `quit` doesn't.
