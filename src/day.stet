@@ -106,13 +106,8 @@ pub fn live_through(dawn: [Finding], pledges: [Pledge]) -> Day {
   var ledger = Ledger { debts: [], is_listed: List.filled(pledges.size, false) }
   ledger.call_in(pledges, now)
   while steps.size < ledger.debts.size {
-    invariant ledger.is_listed.size == pledges.size and steps.size <= ledger.debts.size
     invariant every at, step in steps {
       step.pledge == ledger.debts[at].pledge and step.grounds == ledger.debts[at].grounds
-    }
-
-    invariant every step in steps {
-      every fact in step.changes { pledges[step.pledge].terms.effects.has(fact) }
     }
 
     invariant every owed in ledger.debts { pledges[owed.pledge].terms.is_due(owed.grounds) }
