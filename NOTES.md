@@ -2,10 +2,7 @@
 
 ## Open questions about the spec
 
-- **Do pledges conflict if one of them never falls due?** Taken as no. Two pledges collide when both
-  take effect and they promise opposite things. Voters still challenge any opposites that they hear.
-- **Which of two conflicting pledges wins?** Both take effect, so the one carried out later stands.
-- **Can the candidate lose?** Taken as no, since the spec goes on to a first day in office.
+None.
 
 ## Rules that must always hold
 
@@ -35,5 +32,8 @@
   stays open.
 - Answering `yes` puts the voter's wording on the record as the candidate's.
 - Three voters hear each pledge, and they don't gossip. One of them follows to the next stop.
+- Two pledges collide only if both take effect and they promise opposite things, and the one carried
+  out later stands. Voters still challenge any opposites that they hear.
+- The candidate always takes office.
 - A pledge that changes nothing still counts as taking effect, and can collide.
 - The campaign has no fixed length. The end of the input holds the election, and `quit` doesn't.
