@@ -32,3 +32,50 @@ test "there's a paper even if nothing was promised" {
 test "every line fits a terminal" (samples: List<Sample>) {
   expect edition(pledges_of(samples)).lines.all(line => line.size < 80)
 }
+
+// What each pledge changed, in the order that they took effect.
+fn events(lines: [Str]) -> List<Text> {
+  lived = day.live_through(town.dawn(), typed(lines))
+  lived.steps.map(step => "{number(step.pledge)}: {describe(step.changes, :happened)}")
+}
+
+// The two sides of each collision, and what it was over.
+fn disputes(lines: [Str]) -> List<Text> {
+  pledges = typed(lines)
+  collisions.find(day.live_through(town.dawn(), pledges), pledges).map(found => {
+    facts = found.matters.map(matter => town.Fact { matter, is_so: true })
+    "{found.backers.map(number)} v {found.opponents.map(number)}: {describe(facts, :stands)}"
+  })
+}
+
+test "plumbers who stop striking and start dancing go on dancing" {
+  lines = [
+    "every plumber dances",
+    "if the library closes, the plumbers stop striking and start dancing",
+  ]
+
+  expect events(lines) == ["1: every plumber started dancing", "2: every plumber came off strike"]
+  expect disputes(lines).is_empty()
+}
+
+test "pledges that stop one deed and start another collide over both" {
+  lines = ["the plumbers come off strike and sing", "Hamish stops singing and goes on strike"]
+  expect events(lines) == [
+    "1: every plumber came off strike and every plumber started singing",
+    "2: Hamish stopped singing and Hamish went on strike",
+  ]
+
+  expect disputes(lines) == ["[1] v [2]: Hamish is singing", "[2] v [1]: Hamish is on strike"]
+}
+
+test "a negative first half leaves the second to happen" {
+  lines = [
+    "Agnes won't sing and will dance",
+    "Agnes gets no goat and a hat",
+    "everyone stops singing and dancing",
+  ]
+
+  expect events(lines)
+    == ["1: Agnes started dancing", "2: Agnes got a hat", "3: Agnes stopped dancing"]
+  expect disputes(lines) == ["[1] v [3]: Agnes is dancing"]
+}

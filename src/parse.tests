@@ -93,3 +93,8 @@ test "a garbled pledge is refused, or promises something possible" (sample: Samp
     expect read.effects.all(fact => not read.effects.has(fact.opposite()))
   }
 }
+
+test "a condition can ask for a state, and wait for a change" {
+  expect meaning("if Agnes is singing and starts dancing, the pub closes")
+    == "if Agnes is singing and Agnes starts dancing, the pub will be closed"
+}
