@@ -1,0 +1,83 @@
+// Joins the halves of a line with "and" in many ways, and says from the tables here what each line
+// has to mean.
+import ./parse
+import ./town { Attribute, Fact, Person, personal_facts }
+
+fn promised(line: Str) -> Set<Fact> { Set.of(parse.terms(line, :edith).effects) }
+
+// What can be said of one person and of several, and how it's read back in a condition.
+table Half   | of_one: Str            | of_several: Str      | attribute: Attribute | is_so: Bool | read_back: Str {
+  sings      | "sings"                | "sing"               | :does(:sing)         | true        | "starts singing"
+  dances     | "dances"               | "dance"              | :does(:dance)        | true        | "starts dancing"
+  strikes    | "strikes"              | "strike"             | :does(:strike)       | true        | "goes on strike"
+  will_dance | "will dance"           | "will dance"         | :does(:dance)        | true        | "starts dancing"
+  must_sing  | "must sing"            | "shall sing"         | :does(:sing)         | true        | "starts singing"
+  starts     | "starts dancing"       | "start dancing"      | :does(:dance)        | true        | "starts dancing"
+  begins     | "begins singing"       | "begin singing"      | :does(:sing)         | true        | "starts singing"
+  goes_on    | "goes on strike"       | "go on strike"       | :does(:strike)       | true        | "goes on strike"
+  is_singing | "is singing"           | "are singing"        | :does(:sing)         | true        | "is singing"
+  is_on      | "is on strike"         | "are on strike"      | :does(:strike)       | true        | "is on strike"
+  stops      | "stops singing"        | "stop singing"       | :does(:sing)         | false       | "stops singing"
+  will_stop  | "will stop striking"   | "will stop striking" | :does(:strike)       | false       | "comes off strike"
+  comes_off  | "comes off strike"     | "come off strike"    | :does(:strike)       | false       | "comes off strike"
+  is_not     | "isn't dancing"        | "aren't dancing"     | :does(:dance)        | false       | "is not dancing"
+  wont_sing  | "won't sing"           | "will not sing"      | :does(:sing)         | false       | "is not singing"
+  gets       | "gets a hat"           | "get hats"           | :has(:hat)           | true        | "gets a hat"
+  has_one    | "has a cake"           | "have cakes"         | :has(:cake)          | true        | "has a cake"
+  gets_no    | "gets no goat"         | "get no goats"       | :has(:goat)          | false       | "has no goat"
+  lacks      | "doesn't have a medal" | "don't have medals"  | :has(:medal)         | false       | "has no medal"
+  loses      | "loses her tuba"       | "lose their tubas"   | :has(:tuba)          | false       | "loses her tuba"
+}
+
+fn Half.facts(self, people: [Person]) -> List<Fact> { personal_facts(people, @attribute, @is_so) }
+
+fn Half.partners(self) -> List<Half> { Half.all.filter(other => other.attribute != @attribute) }
+
+test "each half about one person keeps its own meaning" {
+  first = each(Half.all)
+  for second in first.partners() {
+    line = "Agnes {first.of_one} and {second.of_one}"
+    expect promised(line) == Set.of(first.facts([:agnes]) + second.facts([:agnes]))
+    expect parse.terms("if {line}, the pub closes", :edith).text()
+      == "if Agnes {first.read_back} and Agnes {second.read_back}, the pub will be closed"
+  }
+}
+
+test "each half about a trade keeps its own meaning" {
+  first = each(Half.all)
+  bakers: List<Person> = [:agnes, :barnaby]
+  for second in first.partners() {
+    // "Will not sing and dance" promises neither, so there it takes "but" to begin a second half.
+    join = if first is :wont_sing { "but" } else { "and" }
+    expect promised("the bakers {first.of_several} {join} {second.of_several}")
+      == Set.of(first.facts(bakers) + second.facts(bakers))
+  }
+}
+
+test "what has no verb of its own shares the one before it" {
+  line = each(
+    "Agnes stops singing and striking",
+    "Agnes comes off strike and singing",
+    "Agnes stops singing and her strike",
+    "Agnes isn't singing and on strike",
+    "Agnes won't sing and strike",
+    "Agnes won't sing and go on strike",
+    "Agnes will not go on strike and sing",
+    "Agnes won't be on strike and sing",
+    "Agnes never sings and strikes",
+  )
+
+  expect promised(line) == Set.of(Half.stops.facts([:agnes]) + Half.comes_off.facts([:agnes]))
+}
+
+test "'no' covers a list of things as far as the next article" {
+  (goat, hat, tuba) = (Attribute.has(:goat), Attribute.has(:hat), Attribute.has(:tuba))
+  article = each("", "a", "a new", "the", "her own")
+  things = "no goat, tuba and {article} hat"
+  expected = [(goat, false), (tuba, false), (hat, article != "")].flat_map(
+    ((thing, is_so)) => personal_facts([:agnes], thing, is_so)
+  )
+  for line in ["Agnes gets {things}", "Agnes will have {things}", "{things} for Agnes"] {
+    expect promised(line) == Set.of(expected)
+  }
+}
