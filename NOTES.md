@@ -2,7 +2,9 @@
 
 ## Open questions about the spec
 
-None.
+- **How far does "won't" reach?** Taken as over a list, so "won't sing and dance" promises neither.
+  With a different verb, as in "won't sing and get a hat" or "I won't close the pub and open the
+  pool", it could be meant either way, so the line is refused.
 
 ## Rules that must always hold
 
@@ -13,7 +15,8 @@ None.
 4. Whenever two pledges collide, the paper quotes both and names exactly who heard each. It reports
    no collision that didn't happen.
 5. A voter only throws back at me what was said in their hearing.
-6. I'm never held to something that I didn't say: a line that isn't understood promises nothing.
+6. An accepted line promises what I said, and never its opposite. A line that can't be read that way
+   is refused, and promises nothing.
 
 ## Other rules
 
@@ -24,6 +27,9 @@ None.
 - "If the pool closes" needs a real change, and "if the pool is closed" doesn't. A negative
   condition, such as "if the school doesn't close", is read as a state, so it can be met at dawn.
 - Conditions joined by "and" have to be true at the same moment. "Or" and "unless" are refused.
+- After "and", a half with its own verb stands alone, as in "stop singing and dance", and one without
+  shares the verb before it, as in "stop singing and dancing". "No" covers a list of things as far
+  as the next article, so "no goat and a hat" gives a hat. "Nobody sings and dances" denies each.
 - A pledge promises a state. "No baker gets a goat" takes away any that they have, "the pool won't
   close" opens it, and nobody has two goats. Each pledge is read back as it was understood.
 - "The bakers" means all of them. "A baker" means any one, and is allowed only in a condition.

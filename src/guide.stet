@@ -94,6 +94,8 @@ pub fn advice_on_grammar(problem: Muddle) -> Text {
     :nothing_promised => "\"Then what?\" someone calls. Say it again, with the promise on the end."
     :vague_recipient => "Several hands go up. Give a name, or say \"every\"."
     :double_negative => "Nobody doesn't dislike a double negative. Say what will happen."
+    :unclear_negative =>
+      "The crowd can't tell how far that \"not\" goes. Give each half its own will or won't."
     :self_contradiction(fact) => {
       "You said that {english.describe([fact], :promised)}, and the opposite, in one breath. It's "
         + "customary to use two pledges."

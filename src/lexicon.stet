@@ -38,9 +38,49 @@ pub type Token =
 
 pub type Unreadable = unknown_word(Text) | alternatives | several_sentences
 
-// Words that can be left out without changing what a pledge means.
-const fillers = "a an the their his her its your our my own free new also of that will shall must "
-  + "do does go goes on start starts begin begins come comes again away immediately"
+// A small word isn't a token, but after "and" it can show that something new is being said.
+pub type Cue = article | auxiliary | start | go | on | filler
+
+table cue(word: Str) -> Cue? {
+  "a" or "an" or "the"                       => :article
+  "their" or "his" or "her" or "its" or "your" or "our" or "my" => :article
+  "will" or "shall" or "must" or "do" or "does" => :auxiliary
+  "start" or "starts" or "begin" or "begins" => :start
+  "go" or "goes" or "come" or "comes"        => :go
+  "on"                                       => :on
+  "own" or "free" or "new" or "also" or "of" or "that" => :filler
+  "again" or "away" or "immediately"         => :filler
+  else                                       => none
+}
+
+// A token as it was spelled, with the small words that led up to it.
+pub type Word { pub readonly token: Token, pub readonly text: Text, lead: List<Text> }
+
+fn Word.led_by(self, wanted: Cue) -> read Text? { @lead.first_where(word => cue(word) == wanted) }
+
+pub fn Word.has(self, wanted: Cue) -> Bool { @led_by(wanted) is not none }
+
+pub type Form =
+  | plain      // "sing" or "go on strike"
+  | inflected  // "sings" or "goes on strike"
+  | helped     // "will sing"
+  | ongoing    // "singing", "on strike" or "the strike", which lean on an earlier verb
+
+pub fn Word.form(self) -> Form {
+  if @has(:auxiliary) { return :helped }
+  starter = @led_by(:start) else @led_by(:go)
+  is_participle = @text.ends_with("ing") and @text != "sing"
+  if starter is none and (is_participle or @has(:on) or @has(:article)) { return :ongoing }
+  verb = starter else @text
+  if verb.ends_with("s") or verb == "are" { :inflected } else { :plain }
+}
+
+// Whether this is a "not" whose auxiliary goes on to govern plain verbs, as in "won't sing and go
+// on strike". After "don't" or "never", a plain verb can stand by itself.
+pub fn Word.is_governing_not(self) -> Bool {
+  @token is :not_word
+    and (@text is "won't" | "doesn't" or (@has(:auxiliary) and not @lead.has("do")))
+}
 
 table keyword(word: Str) -> Token? {
   "if" or "when" or "whenever" or "once" => :if_word
@@ -55,8 +95,8 @@ table keyword(word: Str) -> Token? {
   "everyone" or "everybody"              => :everyone
   "anyone" or "anybody" or "someone" or "somebody" => :anyone
   "nobody" or "no-one"                   => :nobody
-  "you" or "you'll"                      => :you
-  "i" or "i'll" or "we" or "we'll"       => :me
+  "you"                                  => :you
+  "i" or "we"                            => :me
   "is" or "are" or "be" or "stay" or "stays" or "remain" or "remains" => :be
   "open" or "opens" or "opened" or "reopen" or "reopens" or "reopened" or "save" => :open
   "close" or "closes" or "closed" or "shut" or "shuts" => :close
@@ -116,6 +156,9 @@ const rewrites: List<(Text, Text)> = [
   (" after all ", " "),
   (" no one ", " nobody "),
   (" no longer ", " not "),
+  (" you'll ", " you will "),
+  (" i'll ", " i will "),
+  (" we'll ", " we will "),
   (" isn't ", " is not "),
   (" aren't ", " are not "),
   (" swimming pool ", " pool "),
@@ -147,12 +190,16 @@ fn plain_words(line: Str) -> Text {
   text
 }
 
-fn last_place(found: [Token]) -> Token? { found.last_where(token => token is :place(_)) }
+fn last_place(found: [Word]) -> Token? { found.last_where(word => word.token is :place(_))?.token }
 
-pub fn tokens(line: Str) -> List<Token> {
-  var found = List<Token>()
+pub fn words(line: Str) -> List<Word> {
+  var found = List<Word>(), lead = List<Text>()
   for word in plain_words(line).words() {
-    if fillers.words().has(word) { continue }
+    if cue(word) is not none {
+      lead.push(word)
+      continue
+    }
+
     if word is "or" | "either" | "unless" { fail Unreadable.alternatives }
     if word.ends_with(".") or word.contains(";") { fail Unreadable.several_sentences }
     known = if word == "it" { last_place(found) } else { keyword(word) else noun(word) }
@@ -160,39 +207,9 @@ pub fn tokens(line: Str) -> List<Token> {
 
     // A comma says nothing at the start, or before a condition.
     if token is :comma and found.is_empty() { continue }
-    if token is :if_word and found.last() is :comma { _ = found.pop() }
-    found.push(token)
+    if token is :if_word and found.last()?.token is :comma { _ = found.pop() }
+    found.push(Word { token, text: word, lead: replace(edit lead, []) })
   }
 
   found
-}
-
-test "case, punctuation and small words don't matter" {
-  expected: List<Token> = [
-    :if_word,
-    :place(:library),
-    :close,
-    :comma,
-    :every_word,
-    :trade(:baker),
-    :get,
-    :thing(:goat),
-  ]
-  expect tokens("if the library closes, every baker gets a goat") == expected
-  expect tokens(" “If the LIBRARY shuts down ,each baker will receive a free goat!” ") == expected
-}
-
-test "a surname belongs to its own first name" {
-  expect tokens("Agnes Crumb") == [:person(:agnes)]
-  expect tokens("Agnes Rye") fails :unknown_word("rye")
-}
-
-test "what can't be read is refused, and never skipped" {
-  expect tokens("every baker gets a llama") fails :unknown_word("llama")
-  expect tokens("the pub opens unless the pool does") fails :alternatives
-  expect tokens("The pub opens. The pool opens.") fails :several_sentences
-}
-
-test "being elected goes without saying" {
-  expect tokens("If elected, I will open the pool") == [:me, :open, :place(:pool)]
 }

@@ -1,6 +1,6 @@
 // Reads a pledge, such as "if the library closes, every baker gets a goat".
 import ./english { Extent }
-import ./lexicon { Token }
+import ./lexicon { Token, Word }
 import ./pledge { Condition, Terms }
 import ./town { Attribute, Fact, Person, Place, personal_facts, place_fact }
 
@@ -12,19 +12,23 @@ pub type Muddle =
   | nothing_promised
   | vague_recipient
   | double_negative
+  | unclear_negative
   | self_contradiction(Fact)
 
 // Who a clause is about. It's negative in "nobody" and "no baker".
 data Subject { people: List<Person>, extent: Extent = :all, is_negative: Bool = false }
 
-// What a clause says of its subjects. It's negative in "gets no goat", and a loss in "loses a
+// A thing or a deed in a list. It has a "no" in "gets no goat".
+data Mention { attribute: Attribute, has_no: Bool }
+
+// What a clause says of its subjects. It's negative in "won't get a goat", and a loss in "loses a
 // goat".
-data Predicate { attributes: List<Attribute>, is_negative: Bool, is_loss: Bool, is_change: Bool }
+data Predicate { mentions: List<Mention>, is_negative: Bool, is_loss: Bool, is_change: Bool }
 
 // Where a comma may separate the conditions from the promise, it can't also join two conditions.
-type Parser { tokens: List<Token>, at: Size = 0, listener: Person, commas_join: Bool = true }
+type Parser { words: List<Word>, at: Size = 0, listener: Person, commas_join: Bool = true }
 
-fn Parser.peek(self, ahead: Size = 0) -> Token? { @tokens.get(@at + ahead) }
+fn Parser.peek(self, ahead: Size = 0) -> Token? { @words.get(@at + ahead)?.token }
 
 fn Parser.accept(edit self, token: Token) -> Bool {
   if @peek() != token { return false }
@@ -137,31 +141,73 @@ fn Parser.subjects(edit self) -> List<Subject> {
   @without_exceptions(listed)
 }
 
-fn attribute_of(token: Token?) -> Attribute? {
-  match token {
-    :thing(thing) => :has(thing)
-    :deed(deed) => :does(deed)
-    else => none
-  }
-}
-
-// Reads a list of things, as in "a goat and a hat", or of deeds, as in "sing and dance". Unless
-// the list is a gift, which is followed by who it's for, "a hat for Iris" isn't part of it.
-fn Parser.attributes(edit self, is_gift: Bool = false) -> List<Attribute> {
-  first = attribute_of(@peek()) else fail Muddle.no_personal_verb
-  var found: List<Attribute> = [first]
+// Reads a list such as "a goat and a hat". Unless it's a gift, which is followed by who it's for,
+// "a hat for Iris" isn't part of it.
+fn Parser.things(edit self, has_no: Bool, is_gift: Bool = false) -> List<Mention> {
+  :thing(first) = @peek() else fail Muddle.no_personal_verb
+  var found: List<Mention> = [Mention { attribute: :has(first), has_no }], is_denied = has_no
   @at += 1
-  while @is_at_list_mark() and attribute_of(@peek(1)) is some(next) {
-    starts_slogan = @peek(2) is :to and not is_gift
-    if starts_slogan or (next is :has(_)) != (first is :has(_)) { break }
-    found.push(next)
+  while @is_at_list_mark() and @peek(1) is :thing(next) and (is_gift or @peek(2) is not :to) {
+    // "No goat and hat" denies both, and "no goat and a hat" only the goat.
+    if @words[@at + 1].has(:article) { is_denied = false }
+    found.push(Mention { attribute: :has(next), has_no: is_denied })
     @at += 2
   }
 
   found
 }
 
+// Whether a deed after "and" shares the verb of the phrase, which ends with the first deed. It does
+// in "stop singing and dancing", and not in "stop singing and dance".
+fn shares_verb(phrase: [Word], next: Word) -> Bool {
+  tokens = phrase.map(word => word.token)
+
+  // "Is off strike and singing" shares the "is", and not the "off".
+  if next.form() is :ongoing { return not (tokens.has(:be) and tokens.has(:stop)) }
+  if next.form() is :helped or next.has(:start) { return false }
+  if phrase.any(word => word.is_governing_not()) { return next.form() is :plain }
+  if next.has(:go) or tokens.any(token => token is :be | :keep | :stop) { return false }
+
+  // What's banned is a noun, as in "ban singing and strikes".
+  is_noun = tokens.has(:ban) and next.form() is :inflected
+  is_noun or phrase.last()?.form() == next.form()
+}
+
+// Reads a list such as "sing and dance", whose verb began at the given position.
+fn Parser.deeds(edit self, verb_at: Size, has_no: Bool) -> List<Mention> {
+  :deed(first) = @peek() else fail Muddle.no_personal_verb
+  var found: List<Mention> = [Mention { attribute: :does(first), has_no }]
+  @at += 1
+  phrase = copy @words[verb_at..@at]
+  while @is_at_list_mark() and @peek(1) is :deed(next) and shares_verb(phrase, @words[@at + 1]) {
+    found.push(Mention { attribute: :does(next), has_no })
+    @at += 2
+  }
+
+  found
+}
+
+fn Parser.mentions(edit self, verb_at: Size, has_no: Bool = false) -> List<Mention> {
+  if @peek() is :thing(_) { @things(has_no) } else { @deeds(verb_at, has_no) }
+}
+
+fn is_personal_verb(token: Token?) -> Bool {
+  token is :be | :get | :have | :lose | :stop | :deed(_)
+}
+
+fn is_mayors_verb(token: Token?) -> Bool { token is :open | :close | :keep | :give | :seize | :ban }
+
+// Whether a "won't" since the given position may or may not cover the verb after the next "and", as
+// in "won't sing and get a hat".
+fn Parser.is_negative_unclear(self, verb_at: Size) -> Bool {
+  @is_at_join()
+    and @is_at_list_mark()
+    and @words[verb_at..@at].any(word => word.is_governing_not())
+    and @words.get(@at + 1)?.form() is :plain
+}
+
 fn Parser.predicate(edit self) -> Predicate {
+  verb_at = @at
   has_leading_not = @accept(:not_word)
   has_be = @accept(:be)
   has_not = has_leading_not or @accept(:not_word)
@@ -173,9 +219,11 @@ fn Parser.predicate(edit self) -> Predicate {
   is_thing = @peek() is :thing(_)
   fits = if is_thing { verb is :get | :have | :keep | :lose } else { verb is none | :keep | :stop }
   if not fits { fail Muddle.no_personal_verb }
+  mentions = @mentions(verb_at, has_no)
+  if is_personal_verb(@peek(1)) and @is_negative_unclear(verb_at) { fail Muddle.unclear_negative }
   Predicate {
-    attributes: @attributes(),
-    is_negative: has_not or has_no,
+    mentions,
+    is_negative: has_not,
     is_loss: verb is :lose | :stop,
     is_change: if verb is none { not has_be } else { verb is :get | :lose | :stop },
   }
@@ -184,14 +232,15 @@ fn Parser.predicate(edit self) -> Predicate {
 fn statements(subjects: [Subject], said: Predicate) -> List<Condition> {
   var found = List<Condition>()
   for subject in subjects {
-    // "Nobody loses a goat" mustn't turn into a goat for everyone.
-    negatives = [subject.is_negative, said.is_negative, said.is_loss].count(is_so => is_so)
-    if negatives > 1 { fail Muddle.double_negative }
-    for attribute in said.attributes {
+    for mention in said.mentions {
+      denials = [subject.is_negative, said.is_negative, mention.has_no].count(is_so => is_so)
+
+      // "Nobody loses a goat" mustn't turn into a goat for everyone.
+      if denials > 1 or (denials == 1 and said.is_loss) { fail Muddle.double_negative }
       found.push(Condition {
-        facts: personal_facts(subject.people, attribute, negatives == 0),
+        facts: personal_facts(subject.people, mention.attribute, denials == 0 and not said.is_loss),
         extent: subject.extent,
-        needs_change: said.is_change and not subject.is_negative and not said.is_negative,
+        needs_change: said.is_change and denials == 0,
       })
     }
   }
@@ -199,11 +248,18 @@ fn statements(subjects: [Subject], said: Predicate) -> List<Condition> {
   found
 }
 
+// Whether more is said of the same people. "Stops singing but not dancing" doesn't count, since its
+// "not" is about the stopping.
+fn Parser.is_before_predicate(self) -> Bool {
+  if @peek(1) is not :not_word { return is_personal_verb(@peek(1)) }
+  is_personal_verb(@peek(2)) and @words[@at + 2].form() is not :ongoing
+}
+
 // Reads "every baker gets a goat", and any more that follows, such as "and sings".
 fn Parser.personal_clause(edit self) -> List<Condition> {
   subjects = @subjects()
   var found = statements(subjects, @predicate())
-  while @is_at_join() and @peek(1) is :be | :get | :have | :lose | :stop | :deed(_) {
+  while @is_at_join() and @is_before_predicate() {
     @at += 1
     found.append(statements(subjects, @predicate()))
   }
@@ -253,22 +309,34 @@ fn Parser.place_objects(edit self, is_kept: Bool) -> List<Place> {
 }
 
 // Reads "goats for everyone", or what follows "give".
-fn Parser.gift(edit self, is_negative: Bool) -> List<Condition> {
+fn Parser.gift(edit self, has_not: Bool = false, has_no: Bool = false) -> List<Condition> {
   early_subjects = if @peek() is :thing(_) { none } else { some(@subjects()) }
-  if @peek() is not :thing(_) { fail Muddle.no_personal_verb }
-  attributes = @attributes(is_gift: early_subjects is none)
+  mentions = @things(has_no, is_gift: early_subjects is none)
   if early_subjects is none and not @accept(:to) { fail Muddle.no_subject }
   subjects = early_subjects else @recipients()
-  statements(subjects, Predicate { attributes, is_negative, is_loss: false, is_change: true })
+  statements(subjects, Predicate {
+    mentions,
+    is_negative: has_not,
+    is_loss: false,
+    is_change: true,
+  })
+}
+
+// Whether what follows, such as "and hats to the farmers", leans on an earlier "give".
+fn Parser.is_before_second_gift(self) -> Bool {
+  rest = @words[@at..]
+  after_things = rest.first_where(word => word.token is not :thing(_) | :and_word | :comma)
+  @is_at_join() and @peek(1) is :thing(_) and after_things is some(word) and word.text == "to"
 }
 
 // Reads something that the mayor will do, such as "open the pool" or "not give Iris a goat".
 fn Parser.undertaking(edit self) -> List<Condition> {
   _ = @accept(:me)
+  verb_at = @at
   has_not = @accept(:not_word)
   verb = @peek() else fail Muddle.no_subject
   @at += 1
-  match verb {
+  found = match verb {
     :open | :close =>
       place_statements(@place_objects(false), (verb is :open) != has_not, not has_not)
     :keep => {
@@ -277,40 +345,40 @@ fn Parser.undertaking(edit self) -> List<Condition> {
       place_statements(places, says_open != has_not, false)
     }
     :give => @gift(has_not)
-    :seize => {
-      attributes = @attributes()
-      if not @accept(:from) { fail Muddle.no_subject }
-      statements(@recipients(), Predicate {
-        attributes,
+    :seize | :ban => {
+      mentions = @mentions(verb_at)
+      if verb is :seize and not @accept(:from) { fail Muddle.no_subject }
+      losers: List<Subject> = if verb is :ban {
+        [Subject { people: Person.all }]
+      } else {
+        @recipients()
+      }
+
+      statements(losers, Predicate {
+        mentions,
         is_negative: has_not,
         is_loss: true,
         is_change: true,
       })
     }
-    :ban => {
-      ban = Predicate {
-        attributes: @attributes(),
-        is_negative: has_not,
-        is_loss: true,
-        is_change: true,
-      }
-
-      statements([Subject { people: Person.all }], ban)
-    }
     else => fail Muddle.no_subject
   }
+
+  if is_mayors_verb(@peek(1)) and @is_negative_unclear(verb_at) { fail Muddle.unclear_negative }
+  if verb is :give and has_not and @is_before_second_gift() { fail Muddle.unclear_negative }
+  found
 }
 
 fn Parser.clause(edit self) -> List<Condition> {
   if @peek() is :no and @peek(1) is :thing(_) {
     @at += 1
-    return @gift(is_negative: true)
+    return @gift(has_no: true)
   }
 
   match @peek() {
     :place(_) => @place_clause()
-    :thing(_) => @gift(is_negative: false)
-    :me | :not_word | :open | :close | :keep | :give | :seize | :ban => @undertaking()
+    :thing(_) => @gift()
+    first if first is :me | :not_word or is_mayors_verb(first) => @undertaking()
     else => @personal_clause()
   }
 }
@@ -341,9 +409,9 @@ fn effects_of(promised: [Condition]) -> List<Fact> {
 
 // The listener is the person that "you" means.
 pub fn terms(line: Str, listener: Person) -> Terms {
-  var parser = Parser { tokens: lexicon.tokens(line), listener }, conditions = List<Condition>()
+  var parser = Parser { words: lexicon.words(line), listener }, conditions = List<Condition>()
   if parser.accept(:if_word) {
-    conditions = parser.clauses(commas_join: parser.tokens.has(:then))
+    conditions = parser.clauses(commas_join: parser.words.any(word => word.token is :then))
     _ = parser.accept(:then) or parser.accept(:comma)
   }
 

@@ -98,3 +98,36 @@ test "a condition can ask for a state, and wait for a change" {
   expect meaning("if Agnes is singing and starts dancing, the pub closes")
     == "if Agnes is singing and Agnes starts dancing, the pub will be closed"
 }
+
+test "a 'not' that may or may not cover the second half is refused" {
+  line = each(
+    "Agnes won't sing and get a hat",
+    "Agnes will not get a goat and sing",
+    "the plumbers won't strike and start dancing",
+    "if Agnes doesn't have a goat and sing, the pub closes",
+    "I won't close the pub and ban singing",
+    "I'll never close the pub and close the school",
+    "I won't give goats to the bakers and hats to the farmers",
+  )
+
+  expect meaning(line) fails :unclear_negative
+}
+
+test "a half that plainly stands alone is free of the 'not' before it" {
+  expect meaning("I won't close the pub and will open the pool")
+    == "the pub and the pool will be open"
+  expect meaning("I won't give goats to bakers and hats for all")
+    == "no baker will have a goat and everyone will have a hat"
+  expect meaning("Hamish no longer sings and goes on strike")
+    == "Hamish will not be singing and Hamish will be on strike"
+  expect meaning("the plumbers don't strike and start dancing")
+    == "no plumber will be on strike and every plumber will be dancing"
+}
+
+test "'off', 'stop' and 'ban' don't spread to what they weren't said of" {
+  expect meaning("Gwen will be off strike and singing")
+    == "Gwen will not be on strike and Gwen will be singing"
+  expect meaning("Agnes stops singing but not dancing") fails :no_subject
+  expect meaning("I will ban singing and start dancing") fails :no_subject
+  expect meaning("ban singing and strikes") == "nobody will be singing and nobody will be on strike"
+}
