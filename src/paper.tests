@@ -79,3 +79,14 @@ test "a negative first half leaves the second to happen" {
     == ["1: Agnes started dancing", "2: Agnes got a hat", "3: Agnes stopped dancing"]
   expect disputes(lines) == ["[1] v [3]: Agnes is dancing"]
 }
+
+test "a comma shows which half a name is in" {
+  expect events([
+    "I will open the pool, and the pub and the school will close",
+    "hats for the bakers, and the teachers and the farmers dance",
+  ])
+    == [
+      "1: the pool opened, and the pub and the school closed",
+      "2: every baker got a hat, and every farmer and every teacher started dancing",
+    ]
+}

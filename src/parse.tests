@@ -131,3 +131,8 @@ test "'off', 'stop' and 'ban' don't spread to what they weren't said of" {
   expect meaning("I will ban singing and start dancing") fails :no_subject
   expect meaning("ban singing and strikes") == "nobody will be singing and nobody will be on strike"
 }
+
+test "a comma before the last item of a list doesn't end the half" {
+  expect meaning("I will open the pool, the museum, and the library")
+    == "the pool, the museum and the library will be open"
+}
