@@ -29,7 +29,10 @@
 - Conditions joined by "and" have to be true at the same moment. "Or" and "unless" are refused.
 - After "and", a half with its own verb stands alone, as in "stop singing and dance", and one without
   shares the verb before it, as in "stop singing and dancing". "No" covers a list of things as far
-  as the next article, so "no goat and a hat" gives a hat. "Nobody sings and dances" denies each.
+  as the next article or ", and", so "no goat and a hat" gives a hat. "Nobody sings and dances"
+  denies each.
+- A line is refused if it's unclear where the exceptions after "but" end, as in "every baker but
+  Agnes and the farmers dance".
 - A pledge promises a state. "No baker gets a goat" takes away any that they have, "the pool won't
   close" opens it, and nobody has two goats. Each pledge is read back as it was understood.
 - "The bakers" means all of them. "A baker" means any one, and is allowed only in a condition.

@@ -20,6 +20,14 @@ ten answers make a good paper. Then type `vote`. There are also `town`, `pledges
 Those lines make a chain, a circle and a collision. For a game, see how many of the ten voters you
 can leave happier at dusk. The paper's last line has the poll.
 
+## Where one half of a pledge ends
+
+Names can run from one half of a line into the next. Put ", and" between the halves, as in "I will
+open the pool, and the pub and the school will close". Without it, the first half keeps the longest
+whole list that it can, so "I will open the pool and the pub and the school will close" opens the
+pub. "A, B, and C" counts as one list, so another half after it needs another ", and". Check the
+read-back, which says how your line was taken.
+
 ## What's proved
 
 These are about the record of the day and the campaign, from which the text is written.

@@ -7,6 +7,7 @@ pub type Token =
   | and_word
   | but
   | comma
+  | comma_and
   | not_word
   | no
   | every_word
@@ -166,7 +167,6 @@ const rewrites: List<(Text, Text)> = [
   (" shuts down ", " shuts "),
   (" close down ", " close "),
   (" shut down ", " shut "),
-  (" , and ", " and "),
   (" , but ", " but "),
   (" , then ", " then "),
   (" and then ", " and "),
@@ -203,11 +203,16 @@ pub fn words(line: Str) -> List<Word> {
     if word is "or" | "either" | "unless" { fail Unreadable.alternatives }
     if word.ends_with(".") or word.contains(";") { fail Unreadable.several_sentences }
     known = if word == "it" { last_place(found) } else { keyword(word) else noun(word) }
-    token = known else fail Unreadable.unknown_word(word)
+    var token = known else fail Unreadable.unknown_word(word)
 
     // A comma says nothing at the start, or before a condition.
     if token is :comma and found.is_empty() { continue }
     if token is :if_word and found.last()?.token is :comma { _ = found.pop() }
+    if token is :and_word and found.last()?.token is :comma {
+      _ = found.pop()
+      token = :comma_and
+    }
+
     found.push(Word { token, text: word, lead: replace(edit lead, []) })
   }
 

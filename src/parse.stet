@@ -1,6 +1,7 @@
 // Reads a pledge, such as "if the library closes, every baker gets a goat".
 import ./english { Extent }
 import ./lexicon { Token, Word }
+import ./lists
 import ./pledge { Condition, Terms }
 import ./town { Attribute, Fact, Person, Place, personal_facts, place_fact }
 
@@ -11,6 +12,7 @@ pub type Muddle =
   | leftover_words
   | nothing_promised
   | vague_recipient
+  | stray_exception
   | double_negative
   | unclear_negative
   | self_contradiction(Fact)
@@ -36,10 +38,61 @@ fn Parser.accept(edit self, token: Token) -> Bool {
   true
 }
 
-fn Parser.is_at_list_mark(self) -> Bool { @peek() is :and_word | :comma }
+fn Parser.is_at_list_mark(self) -> Bool { lists.is_mark(@peek()) }
 
 fn Parser.is_at_join(self) -> Bool {
-  @peek() is :and_word | :but or (@commas_join and @peek() is :comma)
+  @peek() is :and_word | :comma_and | :but or (@commas_join and @peek() is :comma)
+}
+
+// Whether a ", and" ends a half here, after a list item of one word.
+fn Parser.is_at_break(self) -> Bool {
+  @peek() is :comma_and and @words.get(@at - 2)?.token is not :comma
+}
+
+// What's in a list at the end of a clause. Kept places are those of "keep the pub open".
+type Listed = people | exceptions | places | kept_places | things
+
+// How many words the item that's so far ahead has, if there is one.
+fn Parser.item_size(self, listed: Listed, ahead: Size) -> Size? {
+  match (listed, @peek(ahead)) {
+    (:places | :kept_places, :place(_)) | (:things, :thing(_)) => 1
+    (:people | :exceptions, :every_word | :any_word | :no) => {
+      if @peek(ahead + 1) is :trade(_) | :trades(_) { 2 } else { none }
+    }
+    (:people | :exceptions, first) if is_start_of_subject(first) => 1
+    else => none
+  }
+}
+
+// Whether the word after a list shows that its last items begin a clause of their own.
+fn begins_clause(listed: Listed, next: Word) -> Bool {
+  if listed is :things { return next.token is :to }
+  is_state = next.text is "open" | "opened" | "closed" | "shut" and next.form() is not :helped
+  if listed is :kept_places and is_state { return false }
+  next.token is :not_word | :open | :close | :keep or is_personal_verb(next.token)
+}
+
+// Where this clause's list ends, given that its first item has just been read.
+fn Parser.end_of_list(self, listed: Listed) -> Size {
+  has_commas = @commas_join or listed is :things | :exceptions
+  var positions = List<Size>(), ahead: Size = 0
+  while lists.is_mark(@peek(ahead))
+      and (has_commas or @peek(ahead) is not :comma)
+      and @item_size(listed, ahead + 1) is some(size) {
+    positions.push(@at + ahead)
+    ahead += 1 + size
+  }
+
+  end = @at + ahead
+  is_shared = @words.get(end) is some(next) and begins_clause(listed, next)
+  if positions.is_empty() or not is_shared { return end }
+  marks = positions.map(at => @words[at].token)
+  division = lists.division(marks)
+
+  // In "hats for everyone but Iris and Cora sing", the "but" may be joining two halves. Taking all
+  // the names leaves a verb with no subject, so that the line is refused.
+  if listed is :exceptions and not lists.is_break(marks, division) { return end }
+  positions[division]
 }
 
 fn Parser.subject(edit self) -> Subject {
@@ -64,21 +117,6 @@ fn Parser.subject(edit self) -> Subject {
   }
 }
 
-// Whether the next item of a list is followed by a verb, and so begins a clause of its own.
-fn Parser.is_before_clause(self) -> Bool {
-  length = if @peek(1) is :every_word | :any_word | :no { 2 } else { 1 }
-  @peek(1 + length) is :not_word
-    | :be
-    | :open
-    | :close
-    | :get
-    | :have
-    | :keep
-    | :lose
-    | :stop
-    | :deed(_)
-}
-
 fn is_start_of_subject(token: Token?) -> Bool {
   token is :every_word
     | :any_word
@@ -92,18 +130,21 @@ fn is_start_of_subject(token: Token?) -> Bool {
     | :trades(_)
 }
 
-// Reads the people at the end of a clause, as in "a goat for Iris and Cora".
-fn Parser.recipients(edit self) -> List<Subject> {
+fn Parser.closing_people(edit self, listed: Listed) -> List<Subject> {
   var found: List<Subject> = [@subject()]
-  while @is_at_join()
-      and @peek() is not :but
-      and is_start_of_subject(@peek(1))
-      and not @is_before_clause() {
+  end = @end_of_list(listed)
+  while @at < end {
     @at += 1
     found.push(@subject())
   }
 
-  @without_exceptions(found)
+  found
+}
+
+// Reads the people at the end of a clause, as in "a goat for Iris and Cora".
+fn Parser.recipients(edit self) -> List<Subject> {
+  found = @closing_people(:people)
+  if @accept_exception() { without(found, @closing_people(:exceptions)) } else { found }
 }
 
 fn Parser.subject_list(edit self) -> List<Subject> {
@@ -116,16 +157,22 @@ fn Parser.subject_list(edit self) -> List<Subject> {
   found
 }
 
-// Reads the "but Iris" of "everyone but Iris", if it's there.
-fn Parser.without_exceptions(edit self, subjects: [Subject]) -> List<Subject> {
-  if @peek() is not :but or not is_start_of_subject(@peek(1)) { return subjects }
-  @at += 1
-  exceptions = @subject_list()
+// Reads the "but" of "everyone but Iris", if it's there.
+fn Parser.accept_exception(edit self) -> Bool { is_start_of_subject(@peek(1)) and @accept(:but) }
+
+fn without(subjects: [Subject], exceptions: [Subject]) -> List<Subject> {
   if subjects.any(one => one.is_negative) or exceptions.any(one => one.is_negative) {
     fail Muddle.double_negative
   }
 
   if exceptions.any(one => one.extent is :any_one) { fail Muddle.vague_recipient }
+
+  // The farmers of "every baker but Agnes and the farmers" may be meant to join in.
+  included = subjects.flat_map(one => one.people)
+  if exceptions[1..].any(one => not one.people.any(person => included.has(person))) {
+    fail Muddle.stray_exception
+  }
+
   excepted = exceptions.flat_map(one => one.people)
   rest = subjects.map(one => Subject {
     ..one,
@@ -137,8 +184,8 @@ fn Parser.without_exceptions(edit self, subjects: [Subject]) -> List<Subject> {
 }
 
 fn Parser.subjects(edit self) -> List<Subject> {
-  listed = @subject_list()
-  @without_exceptions(listed)
+  found = @subject_list()
+  if @accept_exception() { without(found, @subject_list()) } else { found }
 }
 
 // Reads a list such as "a goat and a hat". Unless it's a gift, which is followed by who it's for,
@@ -147,9 +194,10 @@ fn Parser.things(edit self, has_no: Bool, is_gift: Bool = false) -> List<Mention
   :thing(first) = @peek() else fail Muddle.no_personal_verb
   var found: List<Mention> = [Mention { attribute: :has(first), has_no }], is_denied = has_no
   @at += 1
-  while @is_at_list_mark() and @peek(1) is :thing(next) and (is_gift or @peek(2) is not :to) {
+  end = if is_gift { @words.size } else { @end_of_list(:things) }
+  while @at < end and @is_at_list_mark() and @peek(1) is :thing(next) {
     // "No goat and hat" denies both, and "no goat and a hat" only the goat.
-    if @words[@at + 1].has(:article) { is_denied = false }
+    if @words[@at + 1].has(:article) or @is_at_break() { is_denied = false }
     found.push(Mention { attribute: :has(next), has_no: is_denied })
     @at += 2
   }
@@ -180,6 +228,11 @@ fn Parser.deeds(edit self, verb_at: Size, has_no: Bool) -> List<Mention> {
   @at += 1
   phrase = copy @words[verb_at..@at]
   while @is_at_list_mark() and @peek(1) is :deed(next) and shares_verb(phrase, @words[@at + 1]) {
+    // "The plumbers won't strike, and sing" may or may not have them sing.
+    if @is_at_break() and phrase.any(word => word.token is :not_word) {
+      fail Muddle.unclear_negative
+    }
+
     found.push(Mention { attribute: :does(next), has_no })
     @at += 2
   }
@@ -202,6 +255,7 @@ fn is_mayors_verb(token: Token?) -> Bool { token is :open | :close | :keep | :gi
 fn Parser.is_negative_unclear(self, verb_at: Size) -> Bool {
   @is_at_join()
     and @is_at_list_mark()
+    and not @is_at_break()
     and @words[verb_at..@at].any(word => word.is_governing_not())
     and @words.get(@at + 1)?.form() is :plain
 }
@@ -295,12 +349,10 @@ fn Parser.place_clause(edit self) -> List<Condition> {
 }
 
 // Reads the places at the end of a clause, as in "close the pool and the pub".
-fn Parser.place_objects(edit self, is_kept: Bool) -> List<Place> {
+fn Parser.place_objects(edit self, listed: Listed) -> List<Place> {
   var places: List<Place> = [@place()]
-  while @is_at_join()
-      and @peek() is not :but
-      and @peek(1) is :place(_)
-      and (is_kept or not @is_before_clause()) {
+  end = @end_of_list(listed)
+  while @at < end {
     @at += 1
     places.push(@place())
   }
@@ -325,7 +377,8 @@ fn Parser.gift(edit self, has_not: Bool = false, has_no: Bool = false) -> List<C
 // Whether what follows, such as "and hats to the farmers", leans on an earlier "give".
 fn Parser.is_before_second_gift(self) -> Bool {
   rest = @words[@at..]
-  after_things = rest.first_where(word => word.token is not :thing(_) | :and_word | :comma)
+  after_things =
+    rest.first_where(word => word.token is not :thing(_) and not lists.is_mark(word.token))
   @is_at_join() and @peek(1) is :thing(_) and after_things is some(word) and word.text == "to"
 }
 
@@ -338,9 +391,9 @@ fn Parser.undertaking(edit self) -> List<Condition> {
   @at += 1
   found = match verb {
     :open | :close =>
-      place_statements(@place_objects(false), (verb is :open) != has_not, not has_not)
+      place_statements(@place_objects(:places), (verb is :open) != has_not, not has_not)
     :keep => {
-      places = @place_objects(true)
+      places = @place_objects(:kept_places)
       says_open = @accept(:open) or not @accept(:close)
       place_statements(places, says_open != has_not, false)
     }

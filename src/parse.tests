@@ -136,3 +136,52 @@ test "a comma before the last item of a list doesn't end the half" {
   expect meaning("I will open the pool, the museum, and the library")
     == "the pool, the museum and the library will be open"
 }
+
+test "with no ', and' between the halves, the first keeps the longest whole list" {
+  expect meaning("I will open the pool and the pub and the school will close")
+    == "the pool and the pub will be open, and the school will be closed"
+  expect meaning("I will open the pool, the pub and the school will close")
+    == "the pool will be open, and the pub and the school will be closed"
+  expect meaning("I will open the pool, the museum, and the pub and the school will close")
+    == "the pool, the museum and the pub will be open, and the school will be closed"
+  expect meaning("I will keep the library and the pub will close")
+    == "the library will be open and the pub will be closed"
+  expect meaning("if Iris gets a goat, hats and cakes for all")
+    == "if Iris gets a goat, everyone will have a hat and everyone will have a cake"
+}
+
+test "a comma before the last name leaves the second half just that name" {
+  line = each(
+    "I will open the pool, the museum, and the pub will close",
+    "I will open the pool, and the museum, and the pub will close",
+    "I will open the pool, and the museum, the pub will close",
+  )
+
+  expect meaning(line) == "the pool and the museum will be open, and the pub will be closed"
+}
+
+test "a comma before 'and' changes nothing where no name is in doubt" {
+  line = each(
+    "I will keep the pub, and the pool closed",
+    "Agnes, and Cora get a hat, and a tuba",
+    "no goats for bakers, and farmers",
+    "everyone stops singing, and dancing",
+    "if Iris sings, and Cora sings, the pub closes, and then the pool opens",
+    "Agnes won't sing, dance, and strike",
+    "the bakers get no goats, hats, and tubas",
+  )
+
+  expect meaning(line) == meaning(line.replace(", and", " and"))
+}
+
+test "a negative doesn't cross the ', and' that ends its half" {
+  hats_alone = "no baker will have a goat and every baker will have a hat"
+  expect meaning("the bakers get no goats, and hats") == hats_alone
+  expect meaning("the bakers won't get goats, and get hats") == hats_alone
+  expect meaning("the plumbers won't strike, and sing") fails :unclear_negative
+}
+
+test "exceptions that have no clear end are refused" {
+  expect meaning("every baker but Agnes, and the farmers dance") fails :stray_exception
+  expect meaning("hats for everyone, but the teachers and the farmers dance") fails :leftover_words
+}
