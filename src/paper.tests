@@ -90,3 +90,36 @@ test "a comma shows which half a name is in" {
       "2: every baker got a hat, and every farmer and every teacher started dancing",
     ]
 }
+
+test "one baker's goat and another's hat don't make a baker with both" {
+  lines = [
+    "Agnes gets a goat",
+    "Barnaby gets a hat",
+    "if any baker gets a goat and a hat, the pub closes",
+    "if any baker gets a goat and any baker gets a hat, the school closes",
+  ]
+
+  expect events(lines) == ["1: Agnes got a goat", "2: Barnaby got a hat", "4: the school closed"]
+  expect prose(edition(typed(lines))).contains("finest work. Pledge 3: ")
+}
+
+test "the reason given is the deeds of the person who met the whole condition" {
+  lines = [
+    "Agnes sings",
+    "Barnaby dances",
+    "if anyone sings and dances, the pub closes",
+    "if Barnaby dances, Agnes dances",
+  ]
+
+  expect events(lines) == [
+    "1: Agnes started singing",
+    "2: Barnaby started dancing",
+    "4: Agnes started dancing",
+    "3: the pub closed",
+  ]
+
+  expect prose(edition(typed(lines))).contains(
+    "It fell due because Agnes started singing at 9:00 (pledge 1) and Agnes started dancing at "
+      + "13:00 (pledge 4)."
+  )
+}
