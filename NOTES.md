@@ -17,6 +17,7 @@
 5. A voter only throws back at me what was said in their hearing.
 6. An accepted line promises what I said, and never its opposite. A line that can't be read that way
    is refused, and promises nothing.
+7. A pledge takes effect only if its condition, as I worded it, came true.
 
 ## Other rules
 
@@ -26,7 +27,8 @@
   that they were made. One that has fallen due is carried out even if its grounds are undone first.
 - "If the pool closes" needs a real change, and "if the pool is closed" doesn't. A negative
   condition, such as "if the school doesn't close", is read as a state, so it can be met at dawn.
-- Conditions joined by "and" have to be true at the same moment. "Or" and "unless" are refused.
+- Conditions joined by "and" have to be true at the same moment, and "and then" asks for no order.
+  All that follows a trailing "if" is a condition. "Or" and "unless" are refused.
 - After "and", a half with its own verb stands alone, as in "stop singing and dance", and one without
   shares the verb before it, as in "stop singing and dancing". "No" covers a list of things as far
   as the next article or ", and", so "no goat and a hat" gives a hat. "Nobody sings and dances"
@@ -37,6 +39,9 @@
   close" opens it, and nobody has two goats. Each pledge is read back as it was understood.
 - "The bakers" means all of them. "A baker" means any one, and is allowed only in a condition.
   "You" is the voter who asked, and "it" is the last place named.
+- One person has to meet all that a condition says of one "any baker", "a baker" or "anyone", and
+  the paper gives only such people as the reason. If the subject is named twice, they may differ.
+  The read-back names it as often as the pledge did.
 - A line with an unknown word, a double negative or opposite promises is refused, and the question
   stays open.
 - Answering `yes` puts the voter's wording on the record as the candidate's.

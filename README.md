@@ -34,6 +34,8 @@ These are about the record of the day and the campaign, from which the text is w
 
 - Each consequence was promised by a pledge that was made, and that pledge's conditions were met by
   starting facts and earlier consequences. Nothing is true at dusk for any other reason.
+- A condition that says several things of "any baker" or "anyone" is met only if they're all true
+  of one person. That your line is read as such a condition is only tested.
 - No pledge takes effect twice, and the day ends.
 - Every pledge whose conditions are met at dawn or at dusk takes effect.
 - Any two pledges that took effect and promised opposites are found as a collision, and no
@@ -43,10 +45,10 @@ These are about the record of the day and the campaign, from which the text is w
 
 ## What's only tested
 
-- What meets a condition, the order of the day, that a pledge's grounds were all true at one
-  moment, and that a pledge which is due only in mid-afternoon still takes effect. The day is
-  compared with a plain model, on generated pledges.
-- Reading what you type.
+- The rest of what meets a condition, whose facts are given as its reason, the order of the day,
+  that a pledge's grounds were all true at one moment, and that a pledge which is due only in
+  mid-afternoon still takes effect. The day is compared with a plain model, on generated pledges.
+- Reading what you type, including many pairs of halves joined by "and".
 - All the wording, including that the paper quotes both sides of each collision and names who heard
   them, and that voters quote only what they remember.
 - Follow-ups, the lead story, the list of circles, the vote and the letters.

@@ -1,5 +1,5 @@
 // What a voter makes of the pledges that they've heard.
-import ./pledge { Condition, Pledge }
+import ./pledge { Condition, Pledge, Requirement }
 import ./town { Fact, Person, Thing, holds }
 import ./wishes { Wish }
 
@@ -8,13 +8,17 @@ pub type Concern =
   | circle(earlier: Pledge, later: Pledge)
   | threat(Pledge, Wish)
   | chain(cause: Pledge, follower: Pledge)
-  | big_if(Pledge, Condition)
+  | big_if(Pledge, Requirement)
   | envy(Pledge, Thing)
   | what_then(Pledge)
 
+fn helps_to_meet(made: Pledge, required: Requirement) -> Bool {
+  required.facts.any(fact => made.terms.effects.has(fact))
+}
+
 fn feeds(cause: Pledge, follower: Pledge) -> Bool {
   follower.terms.conditions.any(
-    condition => condition.facts.any(fact => cause.terms.effects.has(fact))
+    condition => condition.requirements.any(required => helps_to_meet(cause, required))
   )
 }
 
@@ -29,13 +33,16 @@ fn between(earlier: Pledge, later: Pledge) -> Concern? {
   }
 }
 
-// A condition that isn't met at dawn, and that no pledge they've heard would help to meet.
-fn far_fetched_condition(made: Pledge, heard: [Pledge]) -> Condition? {
+// A requirement that isn't met at dawn, and that no pledge they've heard would help to meet.
+fn far_fetched_requirement(made: Pledge, heard: [Pledge]) -> Requirement? {
   dawn = town.dawn()
   for condition in made.terms.conditions {
-    is_possible = condition.facts.any(fact => not holds(dawn, fact))
-    is_promised = heard.any(other => condition.facts.any(fact => other.terms.effects.has(fact)))
-    if not condition.is_met(dawn) and is_possible and not is_promised { return condition }
+    for required in condition.requirements {
+      is_met = Condition { requirements: [required], extent: condition.extent }.is_met(dawn)
+      is_possible = required.facts.any(fact => not holds(dawn, fact))
+      is_promised = heard.any(other => helps_to_meet(other, required))
+      if not is_met and is_possible and not is_promised { return required }
+    }
   }
 
   none
@@ -69,8 +76,8 @@ pub fn find(person: Person, heard: [Pledge], first_new: Size) -> List<Concern> {
       }
     }
 
-    if far_fetched_condition(made, heard) is some(condition) {
-      found.push(:big_if(made, condition))
+    if far_fetched_requirement(made, heard) is some(required) {
+      found.push(:big_if(made, required))
     }
 
     if coveted_thing(person, made, heard) is some(thing) { found.push(:envy(made, thing)) }

@@ -8,7 +8,7 @@ const pool_opens = place_fact(:pool, true)
 const pub_closes = place_fact(:pub_house, false)
 
 fn when(cause: Fact, effect: Fact) -> Pledge {
-  condition = Condition { facts: [cause], extent: :all, needs_change: true }
+  condition = Condition([cause], :all, needs_change: true)
   Pledge {
     words: "",
     terms: Terms { conditions: [condition], effects: [effect] },
@@ -59,11 +59,23 @@ test "a place that's open already doesn't open" {
 // A plain model of the day, which shares none of its code.
 data Model { is_so: Map<Matter, Bool>, changed: Set<Matter> }
 
+fn Model.has_all(self, facts: [Fact], needs_change: Bool) -> Bool {
+  has_changed = facts.any(fact => @changed.has(fact.matter))
+  facts.all(fact => @is_so.get(fact.matter) == fact.is_so) and (has_changed or not needs_change)
+}
+
 fn Model.meets(self, condition: Condition) -> Bool {
-  true_ones = condition.facts.filter(fact => @is_so.get(fact.matter) == fact.is_so)
-  needed = if condition.extent is :all { condition.facts.size } else { 1 }
-  has_changed = true_ones.any(fact => @changed.has(fact.matter))
-  true_ones.size >= needed and (has_changed or not condition.needs_change)
+  parts = condition.requirements
+  if condition.extent is :all {
+    return parts.all(part => @has_all(part.facts, part.needs_change))
+  }
+
+  // Each part lists the same people in the same order, and one of them has to meet them all.
+  for at in 0..parts[0].facts.size {
+    if parts.all(part => @has_all([part.facts[at]], part.needs_change)) { return true }
+  }
+
+  false
 }
 
 test "the day agrees with a plain model" (samples: List<Sample>) {

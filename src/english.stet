@@ -127,6 +127,14 @@ fn personal_clause(
   "{subject} {predicate(attribute, is_so, tense, is_plural, possessive)}"
 }
 
+// Says more of one of the people just named, as in "gets a hat". The facts differ only in the
+// person.
+pub fn without_subject(facts: [Fact], tense: Tense) -> Text {
+  :personal(person, attribute) = facts[0].matter else panic("only people have more said of them")
+  possessive = if facts.size == 1 { person.possessive } else { "their" }
+  predicate(attribute, facts[0].is_so, tense, false, possessive)
+}
+
 // Returns a clause for each group of facts that differ only in the place or the person.
 pub fn clauses(facts: [Fact], tense: Tense, extent: Extent = :all) -> List<Text> {
   var places = Map<Bool, List<Place>>(), people = Map<(Attribute, Bool), List<Person>>()

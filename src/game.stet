@@ -86,9 +86,9 @@ fn Game.promise(edit self, edit page: Page, words: Str) {
   }
 
   page.say("{capitalized(made.terms.text())}.", "  Pledge {@campaign.pledges.size}: ")
-  for condition in made.terms.conditions {
-    if not condition.is_old_news(town.dawn()) { continue }
-    already = english.describe(condition.facts, :stands)
+  for required in made.terms.conditions.flat_map(condition => condition.requirements) {
+    if not required.is_old_news(town.dawn()) { continue }
+    already = english.describe(required.facts, :stands)
     page.say(
       "(Your agent whispers that {already} already, so that can't happen until it's undone.)",
       "  ",

@@ -2,7 +2,7 @@
 import ./english { Extent }
 import ./lexicon { Token, Word }
 import ./lists
-import ./pledge { Condition, Terms }
+import ./pledge { Condition, Requirement, Terms }
 import ./town { Attribute, Fact, Person, Place, personal_facts, place_fact }
 
 pub type Muddle =
@@ -283,19 +283,35 @@ fn Parser.predicate(edit self) -> Predicate {
   }
 }
 
-fn statements(subjects: [Subject], said: Predicate) -> List<Condition> {
-  var found = List<Condition>()
-  for subject in subjects {
-    for mention in said.mentions {
-      denials = [subject.is_negative, said.is_negative, mention.has_no].count(is_so => is_so)
+fn Predicate.requirements(self, subject: Subject) -> List<Requirement> {
+  var found = List<Requirement>()
+  for mention in @mentions {
+    denials = [subject.is_negative, @is_negative, mention.has_no].count(is_so => is_so)
 
-      // "Nobody loses a goat" mustn't turn into a goat for everyone.
-      if denials > 1 or (denials == 1 and said.is_loss) { fail Muddle.double_negative }
-      found.push(Condition {
-        facts: personal_facts(subject.people, mention.attribute, denials == 0 and not said.is_loss),
-        extent: subject.extent,
-        needs_change: said.is_change and denials == 0,
-      })
+    // "Nobody loses a goat" mustn't turn into a goat for everyone.
+    if denials > 1 or (denials == 1 and @is_loss) { fail Muddle.double_negative }
+    found.push(Requirement {
+      facts: personal_facts(subject.people, mention.attribute, denials == 0 and not @is_loss),
+      needs_change: @is_change and denials == 0,
+    })
+  }
+
+  found
+}
+
+// All that's said of an "any baker" makes one condition, so that it's about one baker.
+fn statements(subjects: [Subject], predicates: [Predicate]) -> List<Condition> {
+  var found = List<Condition>()
+  for at, said in predicates {
+    for subject in subjects {
+      if subject.extent is :all {
+        for required in said.requirements(subject) {
+          found.push(Condition { requirements: [required], extent: :all })
+        }
+      } else if at == 0 {
+        requirements = predicates.flat_map(predicate => predicate.requirements(subject))
+        found.push(Condition { requirements, extent: :any_one })
+      }
     }
   }
 
@@ -312,13 +328,13 @@ fn Parser.is_before_predicate(self) -> Bool {
 // Reads "every baker gets a goat", and any more that follows, such as "and sings".
 fn Parser.personal_clause(edit self) -> List<Condition> {
   subjects = @subjects()
-  var found = statements(subjects, @predicate())
+  var predicates: List<Predicate> = [@predicate()]
   while @is_at_join() and @is_before_predicate() {
     @at += 1
-    found.append(statements(subjects, @predicate()))
+    predicates.push(@predicate())
   }
 
-  found
+  statements(subjects, predicates)
 }
 
 fn Parser.place(edit self) -> Place {
@@ -328,7 +344,7 @@ fn Parser.place(edit self) -> Place {
 }
 
 fn place_statements(places: [Place], is_open: Bool, needs_change: Bool) -> List<Condition> {
-  places.map(place => Condition { facts: [place_fact(place, is_open)], extent: :all, needs_change })
+  places.map(place => Condition([place_fact(place, is_open)], :all, needs_change))
 }
 
 // Reads "the pool and the pub close", or "the pub will not stay open".
@@ -366,12 +382,9 @@ fn Parser.gift(edit self, has_not: Bool = false, has_no: Bool = false) -> List<C
   mentions = @things(has_no, is_gift: early_subjects is none)
   if early_subjects is none and not @accept(:to) { fail Muddle.no_subject }
   subjects = early_subjects else @recipients()
-  statements(subjects, Predicate {
-    mentions,
-    is_negative: has_not,
-    is_loss: false,
-    is_change: true,
-  })
+  statements(subjects, [
+    Predicate { mentions, is_negative: has_not, is_loss: false, is_change: true },
+  ])
 }
 
 // Whether what follows, such as "and hats to the farmers", leans on an earlier "give".
@@ -407,12 +420,9 @@ fn Parser.undertaking(edit self) -> List<Condition> {
         @recipients()
       }
 
-      statements(losers, Predicate {
-        mentions,
-        is_negative: has_not,
-        is_loss: true,
-        is_change: true,
-      })
+      statements(losers, [
+        Predicate { mentions, is_negative: has_not, is_loss: true, is_change: true },
+      ])
     }
     else => fail Muddle.no_subject
   }
@@ -451,7 +461,7 @@ fn effects_of(promised: [Condition]) -> List<Fact> {
   var effects = List<Fact>()
   for statement in promised {
     if statement.extent is :any_one { fail Muddle.vague_recipient }
-    for fact in statement.facts {
+    for fact in statement.requirements.flat_map(part => part.facts) {
       if effects.has(fact.opposite()) { fail Muddle.self_contradiction(fact) }
       _ = effects.push_unique(fact)
     }

@@ -4,9 +4,7 @@ fn meaning(line: Str) -> Text { terms(line, :edith).text() }
 
 test "the spec's example" {
   expect terms("if the library closes, every baker gets a goat,", :edith) == Terms {
-    conditions: [
-      Condition { facts: [place_fact(:library, false)], extent: :all, needs_change: true },
-    ],
+    conditions: [Condition([place_fact(:library, false)], :all, needs_change: true)],
     effects: personal_facts([:agnes, :barnaby], :has(:goat), true),
   }
 }
@@ -184,4 +182,14 @@ test "a negative doesn't cross the ', and' that ends its half" {
 test "exceptions that have no clear end are refused" {
   expect meaning("every baker but Agnes, and the farmers dance") fails :stray_exception
   expect meaning("hats for everyone, but the teachers and the farmers dance") fails :leftover_words
+}
+
+test "each 'any' keeps together all that's said of it, however it's put" {
+  expect meaning("the pub closes if I give a baker a goat and a hat")
+    == "if any baker gets a goat and gets a hat, the pub will be closed"
+  expect meaning("the pub closes if I take goats and hats from anyone but Iris")
+    == "if anyone but Iris loses their goat and loses their hat, the pub will be closed"
+  expect meaning("the pub closes if a baker and a farmer sing and have hats")
+    == "if any baker starts singing and has a hat and any farmer starts singing and has a hat, the "
+      + "pub will be closed"
 }

@@ -1,39 +1,95 @@
 // What a pledge is, and when its conditions are met.
-import ./english { Extent }
+import ./english { Extent, Tense }
 import ./town { Fact, Finding, Person, holds }
 
-// "Every baker gets a goat" needs all of two facts, and a change. "Any baker has a goat" needs one,
-// however long it has been true.
-pub data Condition { facts: List<Fact>, extent: Extent, needs_change: Bool }
+// One thing that a condition says of its subject, with a fact for each person in that subject.
+// "Gets a goat" needs a change, and "has a goat" counts however long it has been true.
+pub data Requirement { facts: List<Fact>, needs_change: Bool }
+
+// "Every baker gets a goat" needs all of its facts. "Any baker gets a goat and a hat" has two
+// requirements, and needs one person to meet both.
+pub data Condition { requirements: List<Requirement>, extent: Extent }
+
+pub fn Condition.new(facts: [Fact], extent: Extent, needs_change: Bool) -> Condition {
+  Condition { requirements: [Requirement { facts, needs_change }], extent }
+}
 
 // A pledge with no conditions is due at once.
 pub data Terms { conditions: List<Condition>, effects: List<Fact> }
 
 pub data Pledge { words: Text, terms: Terms, venue: Text, hearers: List<Person> }
 
-pub fn Condition.is_met(self, findings: [Finding]) -> Bool {
-  has_witness = findings.any(finding => {
-    @facts.has(finding.fact) and not (@needs_change and finding.source is :yesterday)
-  })
+fn Requirement.is_shown_by(self, finding: Finding) -> Bool {
+  @facts.has(finding.fact) and not (@needs_change and finding.source is :yesterday)
+}
 
-  has_witness and (@extent is :any_one or @facts.all(fact => holds(findings, fact)))
+fn Requirement.is_met_by_all(self, findings: [Finding]) -> Bool {
+  findings.any(finding => @is_shown_by(finding)) and @facts.all(fact => holds(findings, fact))
+}
+
+// Whether the finding shows a requirement, for a person who meets all the others too.
+fn Condition.is_witness(self, finding: Finding, findings: [Finding]) -> Bool {
+  @requirements.any(required => required.is_shown_by(finding))
+    and @requirements.all(required => findings.any(other => {
+      required.is_shown_by(other) and other.fact.person() == finding.fact.person()
+    }))
+}
+
+pub fn Condition.is_met(self, findings: [Finding]) -> Bool {
+  // Two people are never counted as one.
+  claim if result and @extent is :any_one {
+    any one in findings {
+      every required in @requirements {
+        any fact in required.facts { fact.person() == one.fact.person() and holds(findings, fact) }
+      }
+    }
+  }
+
+  match @extent {
+    :all => @requirements.all(required => required.is_met_by_all(findings))
+    :any_one => findings.any(finding => @is_witness(finding, findings))
+  }
 }
 
 pub fn Terms.is_due(self, findings: [Finding]) -> Bool {
   @conditions.all(condition => condition.is_met(findings))
 }
 
-// Whether the finding helps to meet a condition.
-fn Terms.rests_on(self, finding: Finding) -> Bool {
-  @conditions.any(condition => {
-    is_stale = condition.needs_change and finding.source is :yesterday
-    condition.facts.has(finding.fact) and not (is_stale and condition.extent is :any_one)
-  })
+// Whether the finding helps to meet the condition.
+fn Condition.rests_on(self, finding: Finding, findings: [Finding]) -> Bool {
+  match @extent {
+    :all => @requirements.any(required => required.facts.has(finding.fact))
+    :any_one => @is_witness(finding, findings)
+  }
 }
 
-// Whether the condition waits for a change to something that has been so all along.
-pub fn Condition.is_old_news(self, findings: [Finding]) -> Bool {
-  @facts.all(fact => holds(findings, fact)) and not @is_met(findings)
+// Whether it waits for a change to something that has been so all along.
+pub fn Requirement.is_old_news(self, findings: [Finding]) -> Bool {
+  @facts.all(fact => holds(findings, fact)) and not @is_met_by_all(findings)
+}
+
+// A condition is still met by just the findings that it rests on.
+proof fn stays_met(condition: Condition, findings: [Finding], kept: [Finding]) {
+  require condition.is_met(findings)
+  require every finding in findings {
+    if condition.rests_on(finding, findings) { kept.has(finding) }
+  }
+
+  claim condition.is_met(kept)
+
+  if condition.extent is :any_one
+      and findings.first_where(finding => condition.is_witness(finding, findings)) is some(one) {
+    // All that's shown of the same person is kept too.
+    prove every required in condition.requirements {
+      every other in findings {
+        if required.is_shown_by(other) and other.fact.person() == one.fact.person() {
+          condition.is_witness(other, findings) and kept.has(other)
+        }
+      }
+    }
+
+    prove kept.has(one) and condition.is_witness(one, kept)
+  }
 }
 
 // The findings that make the pledge due.
@@ -41,11 +97,35 @@ pub fn Terms.grounds(self, findings: [Finding]) -> List<Finding> {
   claim every ground in result { findings.has(ground) }
   claim if @is_due(findings) { @is_due(result) }
 
-  findings.filter(finding => @rests_on(finding))
+  kept =
+    findings.filter(finding => @conditions.any(condition => condition.rests_on(finding, findings)))
+  prove every condition in @conditions {
+    if condition.is_met(findings) { condition.is_met(kept) }
+  } by {
+    if condition.is_met(findings) { stays_met(condition, findings, kept) }
+  }
+
+  kept
 }
 
+fn Requirement.tense(self) -> Tense {
+  if @needs_change { :happens } else { :stands }
+}
+
+// The subject is named once, since naming it again would let it be someone else.
 pub fn Condition.text(self) -> Text {
-  english.describe(@facts, if @needs_change { :happens } else { :stands }, @extent)
+  var parts = List<Text>()
+  for at, required in @requirements {
+    parts.push(
+      if at == 0 {
+        english.describe(required.facts, required.tense(), @extent)
+      } else {
+        english.without_subject(required.facts, required.tense())
+      }
+    )
+  }
+
+  parts.join(" and ")
 }
 
 // The pledge as the town understands it.

@@ -10,7 +10,7 @@ fn is_met_by(extent: Extent, needs_change: Bool, agnes: Source?, barnaby: Source
     findings.push(Finding { fact, source: since else :overnight })
   }
 
-  Condition { facts: goats(), extent, needs_change }.is_met(findings)
+  Condition(goats(), extent, needs_change).is_met(findings)
 }
 
 test is_met_by {
@@ -26,7 +26,7 @@ test is_met_by {
 }
 
 test "terms read as a sentence" {
-  condition = Condition { facts: goats(), extent: :any_one, needs_change: true }
+  condition = Condition(goats(), :any_one, needs_change: true)
   terms = Terms { conditions: [condition], effects: [town.place_fact(:pub_house, false)] }
   expect terms.text() == "if any baker gets a goat, the pub will be closed"
 }

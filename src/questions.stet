@@ -107,9 +107,9 @@ fn Voter.follow_up(self, concern: Concern, edit rng: Rng) -> (Text, Text) {
         "if {once_kept(made)}, {threatened.words} after all",
       )
     }
-    :big_if(made, condition) => (
+    :big_if(made, required) => (
       "You said {recall(made)}. That's a big if, and I've heard nothing about making it happen.",
-      "if {sure_thing(@person)}, {describe(condition.facts, :promised)}",
+      "if {sure_thing(@person)}, {describe(required.facts, :promised)}",
     )
     :chain(cause, follower) => {
       jab = one_of(edit rng, [

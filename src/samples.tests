@@ -2,11 +2,18 @@
 import ./english { Extent }
 import ./page { Page }
 import ./parse
-import ./pledge { Condition, Pledge, Terms }
+import ./pledge { Condition, Pledge, Requirement, Terms }
 import ./town { Fact, Person, personal_facts, place_fact }
 
-pub type Subject = library | pool | agnes_goat | bakers_goats | all_goats
-pub data Trigger { subject: Subject, is_so: Bool, extent: Extent, needs_change: Bool }
+pub type Subject = library | pool | agnes_goat | bakers_goats | all_goats | barnaby_hat
+
+pub data Trigger {
+  subject: Subject,
+  is_so: Bool,
+  extent: Extent,
+  needs_change: Bool,
+  also_hat: Bool?,
+}
 
 pub data Sample {
   first_trigger: Trigger?,
@@ -23,19 +30,28 @@ fn facts(subject: Subject, is_so: Bool) -> List<Fact> {
     :pool => [place_fact(:pool, is_so)]
     :agnes_goat => personal_facts([:agnes], :has(:goat), is_so)
     :bakers_goats => personal_facts([:agnes, :barnaby], :has(:goat), is_so)
+    :barnaby_hat => personal_facts([:barnaby], :has(:hat), is_so)
     :all_goats => personal_facts(Person.all, :has(:goat), is_so)
   }
+}
+
+fn Trigger.condition(self) -> Condition {
+  first = facts(@subject, @is_so)
+  people = first.filter_map(fact => fact.person())
+  var condition = Condition(first, @extent, @needs_change)
+  if @extent is :any_one and people.size > 1 and @also_hat is some(has_hat) {
+    hats = personal_facts(people, :has(:hat), has_hat)
+    condition.requirements.push(Requirement { facts: hats, needs_change: false })
+  }
+
+  condition
 }
 
 pub fn Sample.terms(self) -> Terms {
   var conditions = List<Condition>(), effects = facts(@subject, @is_so)
   for maybe in [@first_trigger, @second_trigger] {
     trigger = maybe else continue
-    conditions.push(Condition {
-      facts: facts(trigger.subject, trigger.is_so),
-      extent: trigger.extent,
-      needs_change: trigger.needs_change,
-    })
+    conditions.push(trigger.condition())
   }
 
   if @also_pub is some(is_open) { effects.push(place_fact(:pub_house, is_open)) }

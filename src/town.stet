@@ -40,6 +40,10 @@ pub data Fact { matter: Matter, is_so: Bool }
 
 pub fn Fact.opposite(self) -> Fact { Fact { matter: @matter, is_so: not @is_so } }
 
+pub fn Fact.person(self) -> Person? {
+  if @matter is :personal(person, _) { person } else { none }
+}
+
 pub fn place_fact(place: Place, is_open: Bool) -> Fact {
   Fact { matter: :open(place), is_so: is_open }
 }
