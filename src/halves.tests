@@ -97,17 +97,18 @@ const six_people = "the bakers,Cora,every plumber,the teachers,Dennis,every libr
 const six_things = "goats,hats,a tuba,medals,a cake,bicycles"
 
 // A first half that ends in a list, and a second that begins with a list of the same kind.
-table Seam | start: Str              | end: Str          | names: Str {
-  opened   | "I will open"           | "will close"      | six_places
-  spared   | "I won't close"         | "will be closed"  | six_places
-  kept     | "I will keep"           | "will shut"       | six_places
-  slogan   | "hats for"              | "will dance"      | six_people
-  given    | "give a hat to"         | "won't get a hat" | six_people
-  taken    | "take the goats from"   | "will get a goat" | six_people
-  excepted | "hats for everyone but" | "will sing"       | six_people
-  gets     | "Agnes gets"            | "for Iris"        | six_things
-  loses    | "Agnes loses"           | "for Iris"        | six_things
-  withheld | "I won't give Agnes"    | "for Iris"        | six_things
+table Seam     | start: Str              | end: Str          | names: Str {
+  opened       | "I will open"           | "will close"      | six_places
+  spared       | "I won't close"         | "will be closed"  | six_places
+  kept         | "I will keep"           | "will shut"       | six_places
+  kept_plainly | "I will keep"           | "close"           | six_places
+  slogan       | "hats for"              | "will dance"      | six_people
+  given        | "give a hat to"         | "won't get a hat" | six_people
+  taken        | "take the goats from"   | "will get a goat" | six_people
+  excepted     | "hats for everyone but" | "will sing"       | six_people
+  gets         | "Agnes gets"            | "for Iris"        | six_things
+  loses        | "Agnes loses"           | "for Iris"        | six_things
+  withheld     | "I won't give Agnes"    | "for Iris"        | six_things
 }
 
 test "halves joined by ', and' promise just what each does alone" {

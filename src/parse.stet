@@ -67,9 +67,14 @@ fn Parser.item_size(self, listed: Listed, ahead: Size) -> Size? {
 // Whether the word after a list shows that its last items begin a clause of their own.
 fn begins_clause(listed: Listed, next: Word) -> Bool {
   if listed is :things { return next.token is :to }
-  is_state = next.text is "open" | "opened" | "closed" | "shut" and next.form() is not :helped
-  if listed is :kept_places and is_state { return false }
   next.token is :not_word | :open | :close | :keep or is_personal_verb(next.token)
+}
+
+// Whether the word says how places are kept, as in "keep the pub and the pool shut". "Open" and
+// "shut" are verbs too, and are taken so after a list that a ", and" has set apart.
+fn is_kept_state(word: Word, is_set_apart: Bool) -> Bool {
+  word.form() is not :helped
+    and (word.text is "opened" | "closed" or (word.text is "open" | "shut" and not is_set_apart))
 }
 
 // Where this clause's list ends, given that its first item has just been read.
@@ -88,10 +93,13 @@ fn Parser.end_of_list(self, listed: Listed) -> Size {
   if positions.is_empty() or not is_shared { return end }
   marks = positions.map(at => @words[at].token)
   division = lists.division(marks)
+  is_break = lists.is_break(marks, division)
+  is_set_apart = is_break and division < marks.size - 1
+  if listed is :kept_places and is_kept_state(@words[end], is_set_apart) { return end }
 
   // In "hats for everyone but Iris and Cora sing", the "but" may be joining two halves. Taking all
   // the names leaves a verb with no subject, so that the line is refused.
-  if listed is :exceptions and not lists.is_break(marks, division) { return end }
+  if listed is :exceptions and not is_break { return end }
   positions[division]
 }
 

@@ -193,3 +193,8 @@ test "each 'any' keeps together all that's said of it, however it's put" {
     == "if any baker starts singing and has a hat and any farmer starts singing and has a hat, the "
       + "pub will be closed"
 }
+
+test "'shut' is a verb after a list that a comma sets apart from what's kept" {
+  expect meaning("I will keep the library, and the pub and the school shut")
+    == "the library will be open, and the pub and the school will be closed"
+}
