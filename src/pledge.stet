@@ -20,7 +20,7 @@ pub data Terms { conditions: List<Condition>, effects: List<Fact> }
 pub data Pledge { words: Text, terms: Terms, venue: Text, hearers: List<Person> }
 
 fn Requirement.is_shown_by(self, finding: Finding) -> Bool {
-  @facts.has(finding.fact) and not (@needs_change and finding.source is :yesterday)
+  not (@needs_change and finding.source is :yesterday) and @facts.has(finding.fact)
 }
 
 fn Requirement.is_met_by_all(self, findings: [Finding]) -> Bool {
@@ -31,7 +31,7 @@ fn Requirement.is_met_by_all(self, findings: [Finding]) -> Bool {
 fn Condition.is_witness(self, finding: Finding, findings: [Finding]) -> Bool {
   @requirements.any(required => required.is_shown_by(finding))
     and @requirements.all(required => findings.any(other => {
-      required.is_shown_by(other) and other.fact.person() == finding.fact.person()
+      other.fact.person() == finding.fact.person() and required.is_shown_by(other)
     }))
 }
 
@@ -47,7 +47,11 @@ pub fn Condition.is_met(self, findings: [Finding]) -> Bool {
 
   match @extent {
     :all => @requirements.all(required => required.is_met_by_all(findings))
-    :any_one => findings.any(finding => @is_witness(finding, findings))
+    :any_one => {
+      // The first test is only for speed. It turns away most pledges that are still waiting.
+      @requirements.all(required => findings.any(finding => required.is_shown_by(finding)))
+        and findings.any(finding => @is_witness(finding, findings))
+    }
   }
 }
 
