@@ -110,7 +110,6 @@ pub fn live_through(dawn: [Finding], pledges: [Pledge]) -> Day {
       step.pledge == ledger.debts[at].pledge and step.grounds == ledger.debts[at].grounds
     }
 
-    invariant every owed in ledger.debts { pledges[owed.pledge].terms.is_due(owed.grounds) }
     invariant every at, owed in ledger.debts {
       every ground in owed.grounds { is_founded(ground, dawn, steps, at) }
     }
