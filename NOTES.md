@@ -4,7 +4,7 @@
 
 - **How far does "won't" reach?** Taken as over a list, so "won't sing and dance" promises neither.
   With a different verb, as in "won't sing and get a hat" or "I won't close the pub and open the
-  pool", it could be meant either way, so the line is refused.
+  pool", it could be meant either way, so the line is refused. So is "won't strike, and sing".
 
 ## Rules that must always hold
 

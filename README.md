@@ -25,8 +25,9 @@ can leave happier at dusk. The paper's last line has the poll.
 Names can run from one half of a line into the next. Put ", and" between the halves, as in "I will
 open the pool, and the pub and the school will close". Without it, the first half keeps the longest
 whole list that it can, so "I will open the pool and the pub and the school will close" opens the
-pub. "A, B, and C" counts as one list, so another half after it needs another ", and". Check the
-read-back, which says how your line was taken.
+pub. "A, B, and C" counts as one list, so another half after it needs another ", and". If a comma
+comes before the very last name, the second half gets only that name. Check the read-back, which
+says how your line was taken.
 
 ## What's proved
 
