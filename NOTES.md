@@ -27,6 +27,8 @@
   that they were made. One that has fallen due is carried out even if its grounds are undone first.
 - "If the pool closes" needs a real change, and "if the pool is closed" doesn't. A negative
   condition, such as "if the school doesn't close", is read as a state, so it can be met at dawn.
+- "If everyone gets a goat" is met once they all have one, if that's new for at least one of them.
+  People or trades that are named separately each need a change of their own.
 - Conditions joined by "and" have to be true at the same moment, and "and then" asks for no order.
   All that follows a trailing "if" is a condition. "Or" and "unless" are refused.
 - After "and", a half with its own verb stands alone, as in "stop singing and dance", and one without

@@ -19,6 +19,38 @@ pub data Terms { conditions: List<Condition>, effects: List<Fact> }
 
 pub data Pledge { words: Text, terms: Terms, venue: Text, hearers: List<Person> }
 
+// The fact is true, and has become so since yesterday if it has to be a change.
+spec fn counts(fact: Fact, needs_change: Bool, findings: [Finding]) -> Bool {
+  any finding in findings {
+    finding.fact == fact and (if needs_change { finding.source is :overnight | :step(_) })
+  }
+}
+
+// All that the condition says is true of this one person. A place's facts are about nobody.
+spec fn Condition.is_true_of(self, person: Person?, findings: [Finding]) -> Bool {
+  @requirements.size > 0 and every required in @requirements {
+    any fact in required.facts {
+      fact.person() == person and counts(fact, required.needs_change, findings)
+    }
+  }
+}
+
+// What a condition means. Claims go by this, so it mustn't call the code below that it judges.
+spec fn Condition.is_true(self, findings: [Finding]) -> Bool {
+  match @extent {
+    // "Every baker gets a goat" is true once they all have one, if that's new for any of them.
+    :all => every required in @requirements {
+      (every fact in required.facts { counts(fact, false, findings) })
+        and (any fact in required.facts { counts(fact, required.needs_change, findings) })
+    }
+    :any_one => any person: Person? { @is_true_of(person, findings) }
+  }
+}
+
+pub spec fn Terms.has_come_true(self, findings: [Finding]) -> Bool {
+  every condition in @conditions { condition.is_true(findings) }
+}
+
 fn Requirement.is_shown_by(self, finding: Finding) -> Bool {
   not (@needs_change and finding.source is :yesterday) and @facts.has(finding.fact)
 }
@@ -36,6 +68,8 @@ fn Condition.is_witness(self, finding: Finding, findings: [Finding]) -> Bool {
 }
 
 pub fn Condition.is_met(self, findings: [Finding]) -> Bool {
+  claim result == @is_true(findings)
+
   // Two people are never counted as one.
   claim if result and @extent is :any_one {
     any one in findings {
@@ -56,7 +90,19 @@ pub fn Condition.is_met(self, findings: [Finding]) -> Bool {
 }
 
 pub fn Terms.is_due(self, findings: [Finding]) -> Bool {
+  claim result == @has_come_true(findings)
+
   @conditions.all(condition => condition.is_met(findings))
+}
+
+// A pledge that waits for a change is never set off by a town in which nothing has changed.
+pub proof fn old_news_sets_nothing_off(terms: Terms, findings: [Finding]) {
+  require every finding in findings { finding.source is :yesterday }
+  require any condition in terms.conditions {
+    any required in condition.requirements { required.needs_change }
+  }
+
+  claim not terms.is_due(findings)
 }
 
 // Whether the finding helps to meet the condition.
@@ -96,10 +142,19 @@ proof fn stays_met(condition: Condition, findings: [Finding], kept: [Finding]) {
   }
 }
 
+// The condition asks for the fact, and under "any", it's about a person who meets all of it.
+spec fn Condition.is_reason(self, finding: Finding, findings: [Finding]) -> Bool {
+  (any required in @requirements { required.facts.has(finding.fact) })
+    and (if @extent is :any_one { @is_true_of(finding.fact.person(), findings) })
+}
+
 // The findings that make the pledge due.
 pub fn Terms.grounds(self, findings: [Finding]) -> List<Finding> {
   claim every ground in result { findings.has(ground) }
   claim if @is_due(findings) { @is_due(result) }
+  claim every ground in result {
+    any condition in @conditions { condition.is_reason(ground, findings) }
+  }
 
   kept =
     findings.filter(finding => @conditions.any(condition => condition.rests_on(finding, findings)))
