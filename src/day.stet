@@ -9,7 +9,11 @@ pub data Step {
   changes: List<Fact>,     // what it promised that wasn't so already
 }
 
-pub data Day { steps: List<Step>, dusk: List<Finding> }
+pub data Day {
+  steps: List<Step>,
+  dusk: List<Finding>,
+  moments: ProofOnly<List<List<Finding>>>,  // the town at dawn, and after each step
+}
 
 // A pledge that has fallen due. It's owed from then on, even if its grounds are undone before its
 // turn.
@@ -37,6 +41,20 @@ spec fn is_founded(finding: Finding, dawn: [Finding], steps: [Step], count: Int)
       and steps[at].changes.has(finding.fact))
 }
 
+// The step's changes replace their opposites, and all else stays as it was.
+spec fn leads_to(earlier: [Finding], changes: [Fact], step: Int, later: [Finding]) -> Bool {
+  (every fact in changes {
+    any finding in later { finding.fact == fact }
+  })
+    and (every finding in earlier {
+      if not changes.has(finding.fact.opposite()) { later.has(finding) }
+    })
+    and (every finding in later {
+      (earlier.has(finding) and not changes.has(finding.fact.opposite()))
+        or (finding.source is :step(at) and at == step and changes.has(finding.fact))
+    })
+}
+
 // Adds a debt for each pledge that has just fallen due, in the order that they were made.
 fn Ledger.call_in(edit self, pledges: [Pledge], now: [Finding]) {
   proved require @is_listed.size == pledges.size
@@ -44,12 +62,12 @@ fn Ledger.call_in(edit self, pledges: [Pledge], now: [Finding]) {
   claim @debts.size >= old @debts.size
   claim every i in 0..old @debts.size { @debts[i] == (old @debts)[i] }
   claim every i in (old @debts.size)..@debts.size {
-    pledges[@debts[i].pledge].terms.is_due(@debts[i].grounds)
+    pledges[@debts[i].pledge].terms.has_come_true(@debts[i].grounds)
       and every ground in @debts[i].grounds { now.has(ground) }
   }
 
   claim every at, made in pledges {
-    if made.terms.is_due(now) or (old @is_listed)[at] { @is_listed[at] }
+    if made.terms.has_come_true(now) or (old @is_listed)[at] { @is_listed[at] }
   }
 
   for at, made in pledges {
@@ -60,10 +78,7 @@ fn Ledger.call_in(edit self, pledges: [Pledge], now: [Finding]) {
 }
 
 fn carry_out(edit now: List<Finding>, changes: [Fact], step: Size) {
-  claim every finding in now {
-    (old now).has(finding) or (finding.source == :step(step) and changes.has(finding.fact))
-  }
-
+  claim leads_to(old now, changes, step, now)
   claim if changes.is_empty() { now == old now }
 
   now.retain(finding => not changes.has(finding.fact.opposite()))
@@ -73,6 +88,13 @@ fn carry_out(edit now: List<Finding>, changes: [Fact], step: Size) {
 // Carries out the pledges one at a time, in the order that they fall due, until nothing more
 // follows.
 pub fn live_through(dawn: [Finding], pledges: [Pledge]) -> Day {
+  // The moments run from dawn to dusk, and only the recorded changes come between them.
+  claim result.moments.size == result.steps.size + 1
+  claim result.moments[0] == dawn and result.moments[result.steps.size] == result.dusk
+  claim every at, step in result.steps {
+    leads_to(result.moments[at], step.changes, at, result.moments[at + 1])
+  }
+
   // Each consequence was promised by a pledge that was made.
   claim every step in result.steps {
     step.pledge < pledges.size
@@ -80,7 +102,7 @@ pub fn live_through(dawn: [Finding], pledges: [Pledge]) -> Day {
   }
 
   // That pledge's conditions were met by starting facts, and by consequences that came before it.
-  claim every step in result.steps { pledges[step.pledge].terms.is_due(step.grounds) }
+  claim every step in result.steps { pledges[step.pledge].terms.has_come_true(step.grounds) }
   claim every at, step in result.steps {
     every ground in step.grounds { is_founded(ground, dawn, result.steps, at) }
   }
@@ -95,14 +117,17 @@ pub fn live_through(dawn: [Finding], pledges: [Pledge]) -> Day {
 
   claim terminates
 
-  // It doesn't end early.
-  claim every at, made in pledges {
-    if made.terms.is_due(dawn) or made.terms.is_due(result.dusk) {
-      any step in result.steps { step.pledge == at }
+  // It doesn't end early: a pledge takes effect if its conditions came true, however briefly.
+  claim every moment in result.moments {
+    every at, made in pledges {
+      if made.terms.has_come_true(moment) {
+        any step in result.steps { step.pledge == at }
+      }
     }
   }
 
   var now = copy dawn, steps = List<Step>()
+  var moments: ProofOnly<List<List<Finding>>> = proof_only([now])
   var ledger = Ledger { debts: [], is_listed: List.filled(pledges.size, false) }
   ledger.call_in(pledges, now)
   while steps.size < ledger.debts.size {
@@ -115,8 +140,12 @@ pub fn live_through(dawn: [Finding], pledges: [Pledge]) -> Day {
     }
 
     invariant every finding in now { is_founded(finding, dawn, steps, steps.size) }
-    invariant every at, made in pledges {
-      if made.terms.is_due(dawn) or made.terms.is_due(now) { ledger.is_listed[at] }
+    invariant moments.size == steps.size + 1 and moments[0] == dawn and moments[steps.size] == now
+    invariant every at, step in steps { leads_to(moments[at], step.changes, at, moments[at + 1]) }
+    invariant every moment in moments {
+      every at, made in pledges {
+        if made.terms.has_come_true(moment) { ledger.is_listed[at] }
+      }
     }
 
     decreases pledges.size - steps.size
@@ -125,10 +154,11 @@ pub fn live_through(dawn: [Finding], pledges: [Pledge]) -> Day {
     changes = pledges[debt.pledge].terms.effects.filter(fact => not holds(now, fact))
     carry_out(edit now, changes, steps.size)
     steps.push(Step { pledge: debt.pledge, grounds: debt.grounds, changes })
+    moments = proof_only(moments + [now])
     if not changes.is_empty() { ledger.call_in(pledges, now) }
   }
 
-  Day { steps, dusk: now }
+  Day { steps, dusk: now, moments }
 }
 
 pub fn Day.carried_out(self, position: Size) -> Bool { @steps.any(step => step.pledge == position) }

@@ -48,6 +48,7 @@ spec fn Condition.is_true(self, findings: [Finding]) -> Bool {
 }
 
 pub spec fn Terms.has_come_true(self, findings: [Finding]) -> Bool {
+  opaque
   every condition in @conditions { condition.is_true(findings) }
 }
 
