@@ -1,5 +1,5 @@
 // The first day in office, on which the pledges set each other off.
-import ./pledge { Pledge }
+import ./pledge { Pledge, Terms }
 import ./town { Fact, Finding, holds }
 
 // One pledge taking effect.
@@ -13,6 +13,7 @@ pub data Day {
   steps: List<Step>,
   dusk: List<Finding>,
   moments: ProofOnly<List<List<Finding>>>,  // the town at dawn, and after each step
+  due_at: ProofOnly<List<Size>>,  // for each step, the moment at which its pledge fell due
 }
 
 // A pledge that has fallen due. It's owed from then on, even if its grounds are undone before its
@@ -55,6 +56,19 @@ spec fn leads_to(earlier: [Finding], changes: [Fact], step: Int, later: [Finding
     })
 }
 
+// This is the first moment at which the conditions were true, and all the grounds were true then.
+spec fn fell_due_at(
+  moment: Int,
+  terms: Terms,
+  grounds: [Finding],
+  moments: [List<Finding>],
+) -> Bool {
+  0 <= moment < moments.size
+    and terms.has_come_true(moments[moment])
+    and (every earlier in 0..moment { not terms.has_come_true(moments[earlier]) })
+    and (every ground in grounds { moments[moment].has(ground) })
+}
+
 // Adds a debt for each pledge that has just fallen due, in the order that they were made.
 fn Ledger.call_in(edit self, pledges: [Pledge], now: [Finding]) {
   proved require @is_listed.size == pledges.size
@@ -66,11 +80,19 @@ fn Ledger.call_in(edit self, pledges: [Pledge], now: [Finding]) {
       and every ground in @debts[i].grounds { now.has(ground) }
   }
 
+  claim every i in (old @debts.size)..@debts.size {
+    pledges[@debts[i].pledge].terms.has_come_true(now) and not (old @is_listed)[@debts[i].pledge]
+  }
+
+  claim every i in (old @debts.size + 1)..@debts.size { @debts[i - 1].pledge < @debts[i].pledge }
+
   claim every at, made in pledges {
     if made.terms.has_come_true(now) or (old @is_listed)[at] { @is_listed[at] }
   }
 
   for at, made in pledges {
+    invariant every i in (old @debts.size)..@debts.size { @debts[i].pledge < at }
+
     if @is_listed[at] or not made.terms.is_due(now) { continue }
     @debts.push(Debt { pledge: at, grounds: made.terms.grounds(now) })
     @is_listed[at] = true
@@ -107,6 +129,20 @@ pub fn live_through(dawn: [Finding], pledges: [Pledge]) -> Day {
     every ground in step.grounds { is_founded(ground, dawn, result.steps, at) }
   }
 
+  // Those grounds were all true at one moment, before the step.
+  claim result.due_at.size == result.steps.size
+  claim every at, step in result.steps {
+    result.due_at[at] <= at
+      and fell_due_at(result.due_at[at], pledges[step.pledge].terms, step.grounds, result.moments)
+  }
+
+  // Pledges go in the order that they fell due, and ties in the order that they were made.
+  claim every at in 1..result.steps.size {
+    result.due_at[at - 1] < result.due_at[at]
+      or (result.due_at[at - 1] == result.due_at[at]
+        and result.steps[at - 1].pledge < result.steps[at].pledge)
+  }
+
   // Nothing is true at dusk for any other reason.
   claim every finding in result.dusk { is_founded(finding, dawn, result.steps, result.steps.size) }
 
@@ -130,6 +166,7 @@ pub fn live_through(dawn: [Finding], pledges: [Pledge]) -> Day {
   var moments: ProofOnly<List<List<Finding>>> = proof_only([now])
   var ledger = Ledger { debts: [], is_listed: List.filled(pledges.size, false) }
   ledger.call_in(pledges, now)
+  var due_at: ProofOnly<List<Size>> = proof_only(ledger.debts.map(_ => steps.size))
   while steps.size < ledger.debts.size {
     invariant every at, step in steps {
       step.pledge == ledger.debts[at].pledge and step.grounds == ledger.debts[at].grounds
@@ -139,6 +176,7 @@ pub fn live_through(dawn: [Finding], pledges: [Pledge]) -> Day {
       every ground in owed.grounds { is_founded(ground, dawn, steps, at) }
     }
 
+    invariant every owed in ledger.debts { pledges[owed.pledge].terms.has_come_true(owed.grounds) }
     invariant every finding in now { is_founded(finding, dawn, steps, steps.size) }
     invariant moments.size == steps.size + 1 and moments[0] == dawn and moments[steps.size] == now
     invariant every at, step in steps { leads_to(moments[at], step.changes, at, moments[at + 1]) }
@@ -146,6 +184,17 @@ pub fn live_through(dawn: [Finding], pledges: [Pledge]) -> Day {
       every at, made in pledges {
         if made.terms.has_come_true(moment) { ledger.is_listed[at] }
       }
+    }
+
+    invariant due_at.size == ledger.debts.size
+    invariant every at, owed in ledger.debts {
+      due_at[at] <= at
+        and fell_due_at(due_at[at], pledges[owed.pledge].terms, owed.grounds, moments)
+    }
+
+    invariant every at in 1..due_at.size {
+      due_at[at - 1] < due_at[at]
+        or (due_at[at - 1] == due_at[at] and ledger.debts[at - 1].pledge < ledger.debts[at].pledge)
     }
 
     decreases pledges.size - steps.size
@@ -156,9 +205,10 @@ pub fn live_through(dawn: [Finding], pledges: [Pledge]) -> Day {
     steps.push(Step { pledge: debt.pledge, grounds: debt.grounds, changes })
     moments = proof_only(moments + [now])
     if not changes.is_empty() { ledger.call_in(pledges, now) }
+    due_at = proof_only(due_at + ledger.debts[due_at.size..].map(_ => steps.size))
   }
 
-  Day { steps, dusk: now, moments }
+  Day { steps, dusk: now, moments, due_at }
 }
 
 pub fn Day.carried_out(self, position: Size) -> Bool { @steps.any(step => step.pledge == position) }
