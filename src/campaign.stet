@@ -15,6 +15,8 @@ pub type Campaign {
   voters: List<Voter>,  // in the order of Person.all
   rng: Rng,
 }
+  claim every made in @pledges { made.terms.can_be_kept() }
+
   // Each voter remembers all that was promised in their hearing, and nothing else.
   claim every voter in @voters {
     voter.heard == @pledges.filter(made => made.hearers.has(voter.person))

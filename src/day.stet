@@ -1,6 +1,6 @@
 // The first day in office, on which the pledges set each other off.
 import ./pledge { Pledge, Terms }
-import ./town { Fact, Finding, holds }
+import ./town { Fact, Finding, holds, is_consistent }
 
 // One pledge taking effect.
 pub data Step {
@@ -54,6 +54,13 @@ spec fn leads_to(earlier: [Finding], changes: [Fact], step: Int, later: [Finding
       (earlier.has(finding) and not changes.has(finding.fact.opposite()))
         or (finding.source is :step(at) and at == step and changes.has(finding.fact))
     })
+}
+
+// All that was promised is true afterward, and nothing that was so already is called a change.
+spec fn is_kept(terms: Terms, earlier: [Finding], changes: [Fact], later: [Finding]) -> Bool {
+  (every fact in terms.effects {
+    any finding in later { finding.fact == fact }
+  }) and (every finding in earlier { not changes.has(finding.fact) })
 }
 
 // This is the first moment at which the conditions were true, and all the grounds were true then.
@@ -110,6 +117,9 @@ fn carry_out(edit now: List<Finding>, changes: [Fact], step: Size) {
 // Carries out the pledges one at a time, in the order that they fall due, until nothing more
 // follows.
 pub fn live_through(dawn: [Finding], pledges: [Pledge]) -> Day {
+  proved require is_consistent(dawn)
+  proved require every made in pledges { made.terms.can_be_kept() }
+
   // The moments run from dawn to dusk, and only the recorded changes come between them.
   claim result.moments.size == result.steps.size + 1
   claim result.moments[0] == dawn and result.moments[result.steps.size] == result.dusk
@@ -122,6 +132,14 @@ pub fn live_through(dawn: [Finding], pledges: [Pledge]) -> Day {
     step.pledge < pledges.size
       and every fact in step.changes { pledges[step.pledge].terms.effects.has(fact) }
   }
+
+  // Each step keeps the whole of its pledge.
+  claim every at, step in result.steps {
+    is_kept(pledges[step.pledge].terms, result.moments[at], step.changes, result.moments[at + 1])
+  }
+
+  // However the pledges collide, the pub is never both open and closed.
+  claim every moment in result.moments { is_consistent(moment) }
 
   // That pledge's conditions were met by starting facts, and by consequences that came before it.
   claim every step in result.steps { pledges[step.pledge].terms.has_come_true(step.grounds) }
@@ -186,6 +204,11 @@ pub fn live_through(dawn: [Finding], pledges: [Pledge]) -> Day {
       }
     }
 
+    invariant every at, step in steps {
+      is_kept(pledges[step.pledge].terms, moments[at], step.changes, moments[at + 1])
+    }
+
+    invariant every moment in moments { is_consistent(moment) }
     invariant due_at.size == ledger.debts.size
     invariant every at, owed in ledger.debts {
       due_at[at] <= at

@@ -466,6 +466,10 @@ fn Parser.clauses(edit self, commas_join: Bool) -> List<Condition> {
 }
 
 fn effects_of(promised: [Condition]) -> List<Fact> {
+  claim if succeeds {
+    every fact in result { not result.has(fact.opposite()) }
+  }
+
   var effects = List<Fact>()
   for statement in promised {
     if statement.extent is :any_one { fail Muddle.vague_recipient }
@@ -480,6 +484,8 @@ fn effects_of(promised: [Condition]) -> List<Fact> {
 
 // The listener is the person that "you" means.
 pub fn terms(line: Str, listener: Person) -> Terms {
+  claim if succeeds { result.can_be_kept() }
+
   var parser = Parser { words: lexicon.words(line), listener }, conditions = List<Condition>()
   if parser.accept(:if_word) {
     conditions = parser.clauses(commas_join: parser.words.any(word => word.token is :then))

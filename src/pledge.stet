@@ -19,6 +19,11 @@ pub data Terms { conditions: List<Condition>, effects: List<Fact> }
 
 pub data Pledge { words: Text, terms: Terms, venue: Text, hearers: List<Person> }
 
+// It never promises both a thing and its opposite.
+pub spec fn Terms.can_be_kept(self) -> Bool {
+  every fact in @effects { not @effects.has(fact.opposite()) }
+}
+
 // The fact is true, and has become so since yesterday if it has to be a change.
 spec fn counts(fact: Fact, needs_change: Bool, findings: [Finding]) -> Bool {
   any finding in findings {

@@ -85,8 +85,17 @@ pub type Source = yesterday | overnight | step(Size)
 
 pub data Finding { fact: Fact, source: Source }
 
+// Nothing is both so and not so.
+pub spec fn is_consistent(findings: [Finding]) -> Bool {
+  every one in findings {
+    every other in findings { one.fact != other.fact.opposite() }
+  }
+}
+
 // The starting facts, with one finding for each matter.
 pub fn dawn() -> List<Finding> {
+  claim is_consistent(result)
+
   news = overnight_news()
   all_matters().map(matter => {
     fact = Fact { matter, is_so: was_so_yesterday(matter) }
