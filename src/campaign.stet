@@ -15,6 +15,7 @@ pub type Campaign {
   voters: List<Voter>,  // in the order of Person.all
   rng: Rng,
 }
+  // No pledge contradicts itself, which the day relies on.
   claim every made in @pledges { made.terms.can_be_kept() }
 
   // Each voter remembers all that was promised in their hearing, and nothing else.
@@ -31,9 +32,21 @@ pub fn Campaign.new(seed: Int) -> Campaign {
 
 // Makes the pledge to everyone in earshot, or fails with the reason that it can't be understood.
 pub fn Campaign.promise(edit self, line: Str) -> Pledge {
-  claim if fails { @pledges == old @pledges }
+  claim if fails { identical(self, old self) }
+  claim if succeeds { @pledges == old @pledges + [result] }
+
+  // The pledge has the line's words and terms, and "you" is the voter who asked.
   claim if succeeds {
-    @pledges == old @pledges + [result] and result.hearers == @tour.crowd
+    result.words == lexicon.tidy(line) and result.terms == parse.terms(line, @tour.asker())
+  }
+
+  // Only a line that can't be read is refused.
+  claim fails == (parse.terms(line, @tour.asker()) fails)
+
+  // It's made at this stop, to this crowd.
+  claim identical(@tour, old @tour)
+  claim if succeeds {
+    result.hearers == @tour.crowd and result.venue == @tour.venue()
   }
 
   terms = parse.terms(line, @tour.asker())

@@ -28,6 +28,8 @@ type Command =
   | promise(Text)
 
 fn command(line: Str) -> Command {
+  claim if result is :promise(words) { words == lexicon.tidy(line) }
+
   words = lexicon.tidy(line)
   match words.lower_ascii()[..] {
     "yes" | "y" | "sure" | "of course" | "absolutely" | "ok" | "i promise" | "i will" => :accept
@@ -111,7 +113,28 @@ pub fn Game.hold_election(edit self, edit page: Page) {
   @is_over = true
 }
 
+// The words went on the record for the crowd that was there, unless they couldn't be read.
+spec fn is_recorded(words: Str, earlier: Campaign, later: Campaign) -> Bool {
+  if parse.terms(words, earlier.tour.asker()) returns terms {
+    later.pledges.last() is some(made)
+      and later.pledges == earlier.pledges + [made]
+      and made.words == lexicon.tidy(words)
+      and made.terms == terms
+      and made.hearers == earlier.tour.crowd
+      and made.venue == earlier.tour.venue()
+  } else {
+    identical(later, earlier)
+  }
+}
+
 pub fn Game.respond(edit self, edit page: Page, line: Str) {
+  // The record gains what was typed, or the offer if that was a yes, and never anything else.
+  claim match command(line) {
+    :promise(words) => is_recorded(words, old @campaign, @campaign)
+    :accept => is_recorded(old @campaign.question.offer, old @campaign, @campaign)
+    else => @campaign.pledges == old @campaign.pledges
+  }
+
   match command(line) {
     :accept => @promise(edit page, @campaign.question.offer)
     :promise(words) => @promise(edit page, words)

@@ -29,3 +29,19 @@ test "what can't be read is refused, and never skipped" {
 test "being elected goes without saying" {
   expect tokens("If elected, I will open the pool") == [:me, :open, :place(:pool)]
 }
+
+test tidy {
+  "if Iris sings, the pub won't close" => "if Iris sings, the pub won't close"
+  "\t“The  PUB won’t\tclose!” \r"      => "The PUB won't close"
+  "'No, no goats.'"                    => "No, no goats"
+  " ... "                              => ""
+}
+
+// The claims on making a pledge say that its words are the tidied line, so they rest on this.
+test "tidying loses only blanks and punctuation, and a second time loses nothing" (line: Text) {
+  quoted = tidy(line)
+  expect quoted.bytes.filter(is_spelling) == line.bytes.filter(is_spelling)
+  expect tidy(quoted) == quoted
+}
+
+fn is_spelling(byte: u8) -> Bool { byte.is_letter() or byte.is_digit() }
