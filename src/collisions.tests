@@ -1,4 +1,4 @@
-import ./samples { Sample, pledges_of, prose, typed }
+import ./samples { Sample, pledges_of, prose, spelled_out, typed }
 
 fn report_of(pledges: [Pledge]) -> Text {
   var page = Page()
@@ -48,6 +48,57 @@ test "exactly the pairs that collided are reported, each with its hearers" (samp
 }
 
 fn testimony(made: Pledge) -> Text {
-  hearer = made.hearers[0]
-  "\"{made.words}\", heard in a test by {hearer.first_name} {hearer.surname}."
+  "\"{made.words}\", heard {made.venue} by {spelled_out(made.hearers)}."
+}
+
+// What the report should say, worked out from the order in which the pledges took effect.
+fn expected_stories(pledges: [Pledge], order: [Size]) -> List<Text> {
+  var disputes = Map<(List<Size>, List<Size>), List<Fact>>()
+  for matter in town.all_matters() {
+    aye = Fact { matter, is_so: true }
+    ayes = order.filter(at => pledges[at].terms.effects.has(aye))
+    noes = order.filter(at => pledges[at].terms.effects.has(Fact { matter, is_so: false }))
+    if ayes.size > 0 and noes.size > 0 { disputes.get_or_insert((ayes, noes), []).push(aye) }
+  }
+
+  disputes.map((sides, facts) => {
+    denials = facts.map(fact => Fact { ..fact, is_so: false })
+    last = order.last_where(at => sides.0.has(at) or sides.1.has(at)) else panic("sides have steps")
+    standing = if sides.0.has(last) { facts } else { denials }
+    "The mayor's word is that {describe(facts, :promised)}: {expected_side(pledges, sides.0)} "
+      + "The mayor's other word is that {describe(denials, :promised)}: "
+      + "{expected_side(pledges, sides.1)} "
+      + "Each side had its turn. At dusk, {describe(standing, :stood)}."
+  })
+}
+
+fn expected_side(pledges: [Pledge], side: [Size]) -> Text {
+  side.map(at => "Pledge {at + 1}: {testimony(pledges[at])}").join(" ")
+}
+
+test "the report says that and no more, and the later side stands" (samples: List<Sample>) {
+  pledges = pledges_of(samples)
+  order = day.live_through(town.dawn(), pledges).steps.map(step => step.pledge)
+  stories = expected_stories(pledges, order)
+  expect report_of(pledges).trim_prefix("--- PROMISES THAT COLLIDED").trim_chars(ascii_set("- "))
+    == if stories.is_empty() {
+      "None. Veteran observers are asking what the mayor is hiding."
+    } else {
+      stories.join(" ")
+    }
+}
+
+test "a promise that was repeated to another crowd is quoted with each of them" {
+  var pledges = typed(["the pub closes", "the pub opens", "the pub closes"])
+  pledges[0].hearers = [:agnes, :jasper, :cora]
+  pledges[1].hearers = [:gwen, :dennis, :agnes]
+  pledges[2].hearers = [:iris, :felix, :gwen]
+  expect report_of(pledges).ends_with(
+    "The mayor's word is that the pub will be open: "
+      + "Pledge 2: \"the pub opens\", heard in a test by Gwen Stopcock, Dennis Mudd and Agnes Crumb. "
+      + "The mayor's other word is that the pub will be closed: "
+      + "Pledge 1: \"the pub closes\", heard in a test by Agnes Crumb, Jasper Hush and Cora Furrow. "
+      + "Pledge 3: \"the pub closes\", heard in a test by Iris Dewey, Felix Primer and Gwen Stopcock. "
+      + "Each side had its turn. At dusk, the pub was closed."
+  )
 }

@@ -1,3 +1,4 @@
+import ./samples { Crowd, spelled_out }
 import ./town { Source, personal_facts }
 
 fn goats() -> List<Fact> { personal_facts([:agnes, :barnaby], :has(:goat), true) }
@@ -29,4 +30,12 @@ test "terms read as a sentence" {
   condition = Condition(goats(), :any_one, needs_change: true)
   terms = Terms { conditions: [condition], effects: [town.place_fact(:pub_house, false)] }
   expect terms.text() == "if any baker gets a goat, the pub will be closed"
+}
+
+test "testimony names all three hearers, for every crowd that there could be" {
+  crowd = Crowd { first: u8(each(0..10)), second: u8(each(0..9)), third: u8(each(0..8)) }
+  terms = Terms { conditions: [], effects: goats() }
+  made = Pledge { words: "Goats for bakers", terms, venue: "in a lift", hearers: crowd.people() }
+  expect made.testimony()
+    == "\"Goats for bakers\", heard in a lift by {spelled_out(crowd.people())}."
 }

@@ -15,13 +15,29 @@ pub data Trigger {
   also_hat: Bool?,
 }
 
+// Three different people in any order. Each is a position among those who are left.
+pub data Crowd { first: u8, second: u8, third: u8 }
+
+pub fn Crowd.people(self) -> List<Person> {
+  var left = copy Person.all[..], chosen = List<Person>()
+  for at in [@first, @second, @third] { chosen.push(left.remove(Int(at) % left.size)) }
+  chosen
+}
+
+// The names as the paper should spell them, written without the code that it uses.
+pub fn spelled_out(crowd: [Person]) -> Text {
+  names = crowd.map(person => "{person.first_name} {person.surname}")
+  [first, second, third] = names[..] else panic("three voters hear each pledge")
+  "{first}, {second} and {third}"
+}
+
 pub data Sample {
   first_trigger: Trigger?,
   second_trigger: Trigger?,
   subject: Subject,
   is_so: Bool,
   also_pub: Bool?,
-  hearer: Person,
+  crowd: Crowd,
 }
 
 fn facts(subject: Subject, is_so: Bool) -> List<Fact> {
@@ -58,13 +74,13 @@ pub fn Sample.terms(self) -> Terms {
   Terms { conditions, effects }
 }
 
-// Each pledge has words of its own, which are short enough to stay on one line.
+// Each pledge has a venue and words of its own, which are short enough to stay on one line.
 pub fn pledges_of(samples: [Sample]) -> List<Pledge> {
   List.filled_by(samples.size, at => Pledge {
     words: "sample-{at}",
     terms: samples[at].terms(),
-    venue: "in a test",
-    hearers: [samples[at].hearer],
+    venue: "at stop {at}",
+    hearers: samples[at].crowd.people(),
   })
 }
 
