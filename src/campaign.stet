@@ -12,11 +12,18 @@ pub type Campaign {
   pub readonly pledges: List<Pledge>,
   pub readonly tour: Tour,
   pub readonly question: Question,
-  voters: List<Voter>,  // in the order of Person.all
+  voters: List<Voter>,
   rng: Rng,
 }
   // No pledge contradicts itself, which the day relies on.
   claim every made in @pledges { made.terms.can_be_kept() }
+
+  // Each was heard by three different voters.
+  claim every made in @pledges { tour.is_crowd(made.hearers) }
+
+  // Looking a person up finds their own memory, and nobody else's.
+  claim @voters.size == Person.all.size
+  claim every person: Person { @voters[Int(person)].person == person }
 
   // Each voter remembers all that was promised in their hearing, and nothing else.
   claim every voter in @voters {

@@ -61,16 +61,43 @@ fn coveted_thing(person: Person, made: Pledge, heard: [Pledge]) -> Thing? {
   none
 }
 
+// Every pledge that the concern is about is one of these.
+spec fn Concern.is_among(self, heard: [Pledge]) -> Bool {
+  match self {
+    :contradiction(one, other, _) | :circle(one, other) | :chain(one, other) => {
+      heard.has(one) and heard.has(other)
+    }
+    :threat(made, _) | :big_if(made, _) | :envy(made, _) | :what_then(made) => heard.has(made)
+  }
+}
+
 // Lists what's troubling about the pledges from `first_new` on, alone or beside an earlier one.
 pub fn find(person: Person, heard: [Pledge], first_new: Size) -> List<Concern> {
+  claim every concern in result { concern.is_among(heard) }
+
+  // Nobody is accused of a contradiction that they didn't utter.
+  claim every concern in result {
+    if concern is :contradiction(earlier, later, disputed) {
+      disputed.size > 0 and every fact in disputed {
+        earlier.terms.effects.has(fact) and later.terms.effects.has(fact.opposite())
+      }
+    }
+  }
+
   var found = List<Concern>()
   for at in reverse first_new..heard.size {
+    invariant every concern in found { concern.is_among(heard) }
+
     made = heard[at]
     for earlier in heard[..at] {
+      invariant every concern in found { concern.is_among(heard) }
+
       if between(earlier, made) is some(concern) { found.push(concern) }
     }
 
     for wish in wishes.of(person) {
+      invariant every concern in found { concern.is_among(heard) }
+
       if wish.facts.any(fact => made.terms.effects.has(fact.opposite())) {
         found.push(:threat(made, wish))
       }

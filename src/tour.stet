@@ -17,25 +17,39 @@ const crowd_size = 3
 
 // Everyone in the crowd asks one question, in order. The deck holds those who are yet to turn up.
 pub type Tour { pub readonly crowd: List<Person>, stop: Size, turn: Size, deck: List<Person> }
+  // Three different voters hear each pledge, and the one who asked is among them.
+  claim is_crowd(@crowd) and @turn < @crowd.size
+
+pub spec fn is_crowd(people: [Person]) -> Bool {
+  people is [first, second, third] and first != second and first != third and second != third
+}
 
 // Agnes is always first, so that the first question shows what a pledge looks like.
 pub fn Tour.new(edit rng: Rng) -> Tour {
   var deck = Person.all.filter(person => person is not :agnes)
   rng.shuffle(edit deck)
-  var tour = Tour { crowd: [:agnes], stop: 0, turn: 0, deck }
-  tour.gather(edit rng)
-  tour
+  crowd = gather(:agnes, edit deck, edit rng)
+  Tour { crowd, stop: 0, turn: 0, deck }
 }
 
-fn Tour.gather(edit self, edit rng: Rng) {
-  while @crowd.size < crowd_size {
-    if @deck.is_empty() {
-      @deck = copy Person.all[..]
-      rng.shuffle(edit @deck)
+fn gather(first: Person, edit deck: List<Person>, edit rng: Rng) -> List<Person> {
+  claim is_crowd(result)
+
+  var crowd: List<Person> = [first]
+  while crowd.size < crowd_size {
+    invariant every j in 0..crowd.size {
+      every i in 0..j { crowd[i] != crowd[j] }
     }
 
-    if @deck.pop() is some(person) { _ = @crowd.push_unique(person) }
+    if deck.is_empty() {
+      deck = copy Person.all[..]
+      rng.shuffle(edit deck)
+    }
+
+    if deck.pop() is some(person) { _ = crowd.push_unique(person) }
   }
+
+  crowd
 }
 
 pub fn Tour.venue(self) -> Str { venues[@stop % venues.size] }
@@ -52,8 +66,7 @@ pub fn Tour.advance(edit self, edit rng: Rng) {
   @turn += 1
   if @turn < crowd_size { return }
   follower = @crowd[rng.below(crowd_size - 1)]
-  @crowd = [follower]
-  @gather(edit rng)
+  @crowd = gather(follower, edit @deck, edit rng)
   @crowd.reverse()
   @stop += 1
   @turn = 0
