@@ -79,10 +79,19 @@ fn Collision.facts(self, is_so: Bool) -> List<Fact> {
 }
 
 fn report_side(edit page: Page, side: [Size], pledges: [Pledge]) {
+  claim every at in side { Page.say(text: pledges[at].testimony()) called }
+
   for at in side { page.say(pledges[at].testimony(), "  Pledge {number(at)}: ") }
 }
 
 pub fn report(edit page: Page, day: Day, pledges: [Pledge]) {
+  // Both sides of each collision are quoted.
+  claim every collision in find(day, pledges) {
+    every at in collision.backers + collision.opponents {
+      Page.say(text: pledges[at].testimony()) called
+    }
+  }
+
   page.heading("PROMISES THAT COLLIDED")
   found = find(day, pledges)
   if found.is_empty() {

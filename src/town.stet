@@ -38,9 +38,17 @@ pub type Matter = open(Place) | personal(Person, Attribute)
 
 pub data Fact { matter: Matter, is_so: Bool }
 
-pub fn Fact.opposite(self) -> Fact { Fact { matter: @matter, is_so: not @is_so } }
+pub fn Fact.opposite(self) -> Fact {
+  claim result.matter == @matter and result.is_so != @is_so
+
+  Fact { matter: @matter, is_so: not @is_so }
+}
 
 pub fn Fact.person(self) -> Person? {
+  claim every person: Person {
+    (result == person) == (any attribute: Attribute { @matter == :personal(person, attribute) })
+  }
+
   if @matter is :personal(person, _) { person } else { none }
 }
 
@@ -95,6 +103,7 @@ pub spec fn is_consistent(findings: [Finding]) -> Bool {
 // The starting facts, with one finding for each matter.
 pub fn dawn() -> List<Finding> {
   claim is_consistent(result)
+  claim every finding in result { finding.source is :yesterday | :overnight }
 
   news = overnight_news()
   all_matters().map(matter => {
