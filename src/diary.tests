@@ -41,3 +41,46 @@ test "each pledge appears once, as carried out or as waiting" (samples: List<Sam
     expect text.contains("Pledge {at + 1} was {made.quoted()}") == was_carried_out
   }
 }
+
+// When the ground became true, as the diary should put it. The times are the entries' own.
+fn dated(lived: Day, times: [Text], facts: [Fact], source: Source) -> Text {
+  match source {
+    :yesterday => "{describe(facts, :stood)} to begin with"
+    :overnight => "{describe(facts, :happened)} overnight"
+    :step(at) => "{describe(facts, :happened)} at {times[at]} (pledge {lived.steps[at].pledge + 1})"
+  }
+}
+
+test "each entry has all of its step's changes, and all of its grounds" (samples: List<Sample>) {
+  pledges = pledges_of(samples)
+  lived = day.live_through(town.dawn(), pledges)
+  var page = Page()
+  report(edit page, lived, pledges)
+
+  // A blank line comes before the heading, and before each entry.
+  entries = page.lines.join("\n").split_text("\n\n").map(entry => entry.words().list().join(" "))
+  expect entries.size == 1 + lived.steps.size
+  times = entries[1..].map(entry => "{entry.cut(' ').0}")
+  for at, step in lived.steps {
+    (news, reason) =
+      entries[at + 1].cut_text(" Pledge {step.pledge + 1} was \"sample-{step.pledge}\". ")
+    outcome = if step.changes.is_empty() {
+      "No change was needed,"
+    } else {
+      "{capitalized(describe(step.changes, :happened))}."
+    }
+
+    expect news.starts_with("{times[at]} {outcome}")
+    accounts = Set.of(step.grounds.map(ground => ground.source)).map(source => {
+      found = step.grounds.filter(ground => ground.source == source)
+      dated(lived, times, found.map(ground => ground.fact), source)
+    })
+
+    expect reason
+      == if pledges[step.pledge].terms.conditions.is_empty() {
+        "It had no strings attached."
+      } else {
+        "It fell due because {english.join_clauses(accounts)}."
+      }
+  }
+}

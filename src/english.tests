@@ -1,3 +1,4 @@
+import ./parse
 import ./town { personal_facts, place_fact }
 
 fn in_each_tense(facts: [Fact]) -> List<Text> { Tense.all.map(tense => describe(facts, tense)) }
@@ -47,4 +48,15 @@ test capitalized {
   "the pub" => "The pub"
   ""        => ""
   "école"   => "école"
+}
+
+// The tests of the paper use `describe` too, so this checks it against the parser.
+test "any group of people is named exactly, with nobody added or left out" {
+  attribute: Attribute = each(:has(:goat), :does(:strike))
+  is_so = each(false, true)
+  for group in 1..(1 << Person.all.size) {
+    people = Person.all.filter(person => ((group >> Int(person)) & 1) == 1)
+    facts = personal_facts(people, attribute, is_so)
+    expect Set.of(parse.terms(describe(facts, :promised), :agnes).effects) == Set.of(facts)
+  }
 }
