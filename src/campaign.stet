@@ -69,6 +69,9 @@ pub fn Campaign.promise(edit self, line: Str) -> Pledge {
 pub fn Campaign.dodge(edit self) { @voters[Int(@tour.asker())].dodged_at = @tour.venue() }
 
 pub fn Campaign.take_next_question(edit self) {
+  // The question comes from the voter whose turn it is.
+  claim every Voter.ask(voter, _, _) returned _ { voter.person == @tour.asker() }
+
   @tour.advance(edit @rng)
   @question = @voters[Int(@tour.asker())].ask(@question.kind, edit @rng)
 }

@@ -63,7 +63,8 @@ spec fn is_kept(terms: Terms, earlier: [Finding], changes: [Fact], later: [Findi
   }) and (every finding in earlier { not changes.has(finding.fact) })
 }
 
-// This is the first moment at which the conditions were true, and all the grounds were true then.
+// This is the first moment at which the conditions were true. All the grounds were true then, and
+// none is beside the point.
 spec fn fell_due_at(
   moment: Int,
   terms: Terms,
@@ -74,6 +75,7 @@ spec fn fell_due_at(
     and terms.has_come_true(moments[moment])
     and (every earlier in 0..moment { not terms.has_come_true(moments[earlier]) })
     and (every ground in grounds { moments[moment].has(ground) })
+    and terms.is_explained_by(grounds, moments[moment])
 }
 
 // Adds a debt for each pledge that has just fallen due, in the order that they were made.
@@ -84,6 +86,7 @@ fn Ledger.call_in(edit self, pledges: [Pledge], now: [Finding]) {
   claim every i in 0..old @debts.size { @debts[i] == (old @debts)[i] }
   claim every i in (old @debts.size)..@debts.size {
     pledges[@debts[i].pledge].terms.has_come_true(@debts[i].grounds)
+      and pledges[@debts[i].pledge].terms.is_explained_by(@debts[i].grounds, now)
       and every ground in @debts[i].grounds { now.has(ground) }
   }
 

@@ -154,13 +154,19 @@ spec fn Condition.is_reason(self, finding: Finding, findings: [Finding]) -> Bool
     and (if @extent is :any_one { @is_true_of(finding.fact.person(), findings) })
 }
 
+// Each of the grounds is a reason for one of the conditions.
+pub spec fn Terms.is_explained_by(self, grounds: [Finding], findings: [Finding]) -> Bool {
+  opaque
+  every ground in grounds {
+    any condition in @conditions { condition.is_reason(ground, findings) }
+  }
+}
+
 // The findings that make the pledge due.
 pub fn Terms.grounds(self, findings: [Finding]) -> List<Finding> {
   claim every ground in result { findings.has(ground) }
   claim if @is_due(findings) { @is_due(result) }
-  claim every ground in result {
-    any condition in @conditions { condition.is_reason(ground, findings) }
-  }
+  claim @is_explained_by(result, findings)
 
   kept =
     findings.filter(finding => @conditions.any(condition => condition.rests_on(finding, findings)))

@@ -138,6 +138,8 @@ fn Voter.has_settled(self, concern: Concern) -> Bool {
 
 // Asks about the most pointed concern, but not of the same kind as the question just before.
 pub fn Voter.ask(edit self, previous_kind: Kind?, edit rng: Rng) -> Question {
+  claim before concerns.find(_, pledges, _) { pledges == old @heard }
+
   troubles = concerns.find(@person, @heard, @considered)
   chosen =
     troubles.first_where(concern => concern.kind() != previous_kind and not @has_settled(concern))
