@@ -31,25 +31,62 @@ says how your line was taken.
 
 ## What's proved
 
-These are about the record of the day and the campaign, from which the text is written.
+Most of these are about the record of the campaign and the day, from which the text is written.
 
-- Each consequence was promised by a pledge that was made, and that pledge's conditions were met by
-  starting facts and earlier consequences. Nothing is true at dusk for any other reason.
-- A condition that says several things of "any baker" or "anyone" is met only if they're all true
-  of one person. That your line is read as such a condition is only tested.
-- No pledge takes effect twice, and the day ends.
-- Every pledge whose conditions are met at dawn or at dusk takes effect.
+**The campaign**
+
+- A line that can be read goes on the record with its own words and the terms that were read from
+  it, for the stop and the crowd where it was said. `yes` does the same with the voter's offer.
+  Commands and refused lines add no pledge. Reading the line, tidying its blanks and punctuation,
+  and telling a command from a pledge are only tested.
+- No pledge promises both a thing and its opposite.
+- Three different voters hear each pledge. Each voter remembers all the pledges made in their
+  hearing, and no others.
+- The concern behind a follow-up is only ever about pledges that the asker heard, and a
+  contradiction that they raise is a real one. That they notice anything at all, and what they then
+  say, are only tested.
+
+**Conditions**
+
+- "Every baker has a goat" is met just when they all have one, and "every baker gets a goat" just
+  when that's also new since yesterday for at least one of them. The same goes for a place, or for
+  one person.
+- A condition on "any baker" or "anyone" is met just when all that it says is true of one person.
+- A pledge is due just when all its conditions are met at once. Which conditions your line is read
+  as is only tested.
+
+**The day**
+
+- A pledge takes effect if its conditions are met at dawn or after any step, however briefly, and
+  otherwise it doesn't.
+- Pledges go in the order that they fell due, and ties in the order that they were made. None takes
+  effect twice, and the day ends.
+- Straight after a step, all that its pledge promised is true. Its consequences are just the
+  promised facts that weren't so already, and nothing else in the town changes.
+- A step's grounds are starting facts and earlier consequences, which were all true at the moment
+  that its pledge fell due. They're enough to meet its conditions, and each is a fact that a
+  condition asks about. For "any baker", they're only about people who met all of that condition.
+- Nothing is ever both so and not so, and nothing is true at dusk without a starting fact or a step
+  behind it.
+
+**Collisions**
+
 - Any two pledges that took effect and promised opposites are found as a collision, and no
   collision is made up.
-- Each voter remembers all the pledges made in their hearing, and no others. A line that's refused
-  adds no pledge.
+- The report writes out the testimony of every pledge on both sides of each. That testimony spells
+  the right words and names, and that the report says nothing more, are only tested.
+
+The proofs don't rule out a panic. The checks on indexes and arithmetic are made at run time.
 
 ## What's only tested
 
-- The rest of what meets a condition, whose facts are given as its reason, the order of the day,
-  that a pledge's grounds were all true at one moment, and that a pledge which is due only in
-  mid-afternoon still takes effect. The day is compared with a plain model, on generated pledges.
 - Reading what you type, including many pairs of halves joined by "and".
-- All the wording, including that the paper quotes both sides of each collision and names who heard
-  them, and that voters quote only what they remember.
-- Follow-ups, the lead story, the list of circles, the vote and the letters.
+- Who the paper says heard a pledge. The wording is tried on all 720 possible crowds, and the whole
+  collision report is compared with a plain version, on generated pledges with three hearers each.
+  Generated games check it against who the screen said was in earshot.
+- That voters' questions and letters quote only what they heard, in the same generated games.
+- That the paper is written from this campaign's day, that its diary gives each step's consequences
+  and grounds, and all the rest of the wording.
+- The starting facts, follow-ups, the lead story, the list of circles, the vote and the letters.
+
+The day is also compared with a plain model, on generated pledges.
