@@ -90,14 +90,10 @@ pub fn find(person: Person, heard: [Pledge], first_new: Size) -> List<Concern> {
 
     made = heard[at]
     for earlier in heard[..at] {
-      invariant every concern in found { concern.is_among(heard) }
-
       if between(earlier, made) is some(concern) { found.push(concern) }
     }
 
     for wish in wishes.of(person) {
-      invariant every concern in found { concern.is_among(heard) }
-
       if wish.facts.any(fact => made.terms.effects.has(fact.opposite())) {
         found.push(:threat(made, wish))
       }

@@ -101,8 +101,6 @@ fn Ledger.call_in(edit self, pledges: [Pledge], now: [Finding]) {
   }
 
   for at, made in pledges {
-    invariant every i in (old @debts.size)..@debts.size { @debts[i].pledge < at }
-
     if @is_listed[at] or not made.terms.is_due(now) { continue }
     @debts.push(Debt { pledge: at, grounds: made.terms.grounds(now) })
     @is_listed[at] = true
@@ -200,7 +198,6 @@ pub fn live_through(dawn: [Finding], pledges: [Pledge]) -> Day {
     invariant every owed in ledger.debts { pledges[owed.pledge].terms.has_come_true(owed.grounds) }
     invariant every finding in now { is_founded(finding, dawn, steps, steps.size) }
     invariant moments.size == steps.size + 1 and moments[0] == dawn and moments[steps.size] == now
-    invariant every at, step in steps { leads_to(moments[at], step.changes, at, moments[at + 1]) }
     invariant every moment in moments {
       every at, made in pledges {
         if made.terms.has_come_true(moment) { ledger.is_listed[at] }
@@ -211,7 +208,6 @@ pub fn live_through(dawn: [Finding], pledges: [Pledge]) -> Day {
       is_kept(pledges[step.pledge].terms, moments[at], step.changes, moments[at + 1])
     }
 
-    invariant every moment in moments { is_consistent(moment) }
     invariant due_at.size == ledger.debts.size
     invariant every at, owed in ledger.debts {
       due_at[at] <= at

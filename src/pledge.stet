@@ -85,6 +85,15 @@ pub fn Condition.is_met(self, findings: [Finding]) -> Bool {
     }
   }
 
+  // The witness names that one person. Saying so makes the proof quicker and steadier.
+  prove every one in findings {
+    if @is_witness(one, findings) {
+      every required in @requirements {
+        any fact in required.facts { fact.person() == one.fact.person() and holds(findings, fact) }
+      }
+    }
+  }
+
   match @extent {
     :all => @requirements.all(required => required.is_met_by_all(findings))
     :any_one => {
