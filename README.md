@@ -37,8 +37,8 @@ Most of these are about the record of the campaign and the day, from which the t
 
 - A line that can be read goes on the record with its own words and the terms that were read from
   it, for the stop and the crowd where it was said. `yes` does the same with the voter's offer.
-  Commands and refused lines add no pledge. Reading the line, tidying its blanks and punctuation,
-  and telling a command from a pledge are only tested.
+  Other commands and refused lines add no pledge. Reading the line, tidying its blanks and
+  punctuation, and telling a command from a pledge are only tested.
 - No pledge promises both a thing and its opposite.
 - Three different voters hear each pledge. Each voter remembers all the pledges made in their
   hearing, and no others.
@@ -49,8 +49,8 @@ Most of these are about the record of the campaign and the day, from which the t
 **Conditions**
 
 - "Every baker has a goat" is met just when they all have one, and "every baker gets a goat" just
-  when that's also new since yesterday for at least one of them. The same goes for a place, or for
-  one person.
+  when at least one of them also came by it overnight or during the day. The same goes for a place,
+  or for one person.
 - A condition on "any baker" or "anyone" is met just when all that it says is true of one person.
 - A pledge is due just when all its conditions are met at once. Which conditions your line is read
   as is only tested.
