@@ -198,3 +198,13 @@ test "'shut' is a verb after a list that a comma sets apart from what's kept" {
   expect meaning("I will keep the library, and the pub and the school shut")
     == "the library will be open, and the pub and the school will be closed"
 }
+
+test "the rest of a listed condition isn't promised" {
+  line = each(
+    "if Agnes sings, Cora dances and Iris strikes, the pub closes",
+    "if I close the pub, the school and the market, the library will open",
+    "if I give a hat to Agnes, Cora and Iris, Gwen sings",
+  )
+
+  expect meaning(line) fails
+}
