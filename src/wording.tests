@@ -1,0 +1,66 @@
+// Puts a pledge in many ways, and holds each to a plain wording of the same pledge.
+import ./parse
+
+fn expect_same(line: Str, plain: Str) {
+  (read, meant) = (parse.terms(line, :edith), parse.terms(plain, :edith))
+  expect read.conditions == meant.conditions
+  expect Set.of(read.effects) == Set.of(meant.effects)
+}
+
+// A line may be refused, but it may never be taken to mean something else.
+fn expect_same_or_refused(line: Str, plain: Str) {
+  expect parse.terms(plain, :edith) succeeds
+  _ = parse.terms(line, :edith) catch _ { return }
+  expect_same(line, plain)
+}
+
+// Each way to write the items as a list.
+fn lists_of(items: [Str]) -> List<Text> {
+  (most, last) = (items[..items.size - 1].join(", "), items[items.size - 1])
+  if items.size < 3 { return [items.join(" and ")] }
+  [items.join(" and "), "{most} and {last}", "{most}, and {last}"]
+}
+
+// A condition that has a list in it.
+table Listing  | start: Str                    | items: Str                                 | end: Str {
+  clauses      | ""                            | "Agnes sings,the pool opens,Iris gets a hat,I ban tubas" | ""
+  undertakings | "I"                           | "close the pub,open the pool,ban singing,give Iris a hat" | ""
+  gifts        | "I give"                      | "a hat to Agnes,a goat to Iris,cakes to the farmers,a tuba to you" | ""
+  places       | "I close"                     | "the pub,the school,the market,the bridge" | ""
+  recipients   | "I give a hat to"             | "Agnes,the farmers,Iris,every teacher"     | ""
+  exceptions   | "I give hats to everyone but" | "Agnes,the farmers,Iris,Felix"             | ""
+  things       | "Agnes gets"                  | "a goat,a hat,a tuba,a medal"              | ""
+  deeds        | "Agnes"                       | "sings,dances,strikes,gets a hat"          | ""
+  subjects     | ""                            | "Agnes,the farmers,Iris,every teacher"     | "sing"
+}
+
+test "all of a listed condition is a condition, whatever the promise begins with" {
+  listing = each(Listing.all)
+  items = listing.items.split(',').list().first_items(each(2..5))
+  promise = each(
+    "the library will open",
+    "the library and the museum open",
+    "Gwen dances",
+    "Gwen and Hamish dance and the library opens",
+    "bicycles for all",
+    "I will open the library",
+  )
+
+  plain = "if {listing.start} {items.join(" and ")} {listing.end} then {promise}"
+  for listed in lists_of(items) {
+    condition = "if {listing.start} {listed} {listing.end}"
+    expect_same("{condition}, then {promise}", plain)
+    expect_same_or_refused("{condition}, {promise}", plain)
+    expect_same_or_refused("{promise} {condition}", plain)
+  }
+}
+
+test "all of a listed promise is promised, after a condition and a comma" {
+  listing = each(Listing.all)
+  items = listing.items.split(',').list().first_items(each(2..5))
+  condition = each("the library opens", "I open the library", "I give bicycles to Gwen")
+  for listed in lists_of(items) {
+    promise = "{listing.start} {listed} {listing.end}"
+    expect_same("if {condition}, {promise}", "if {condition} then {promise}")
+  }
+}
