@@ -31,6 +31,8 @@
   People or trades that are named separately each need a change of their own.
 - Conditions joined by "and" have to be true at the same moment, and "and then" asks for no order.
   All that follows a trailing "if" is a condition. "Or" and "unless" are refused.
+- Without "then", a condition ends at the comma after its first clause, so "if A, B, C" promises B
+  and C. "If A, B and C, D" is refused, since B and C may belong to the condition.
 - After "and", a half with its own verb stands alone, as in "stop singing and dance", and one without
   shares the verb before it, as in "stop singing and dancing". "No" covers a list of things as far
   as the next article or ", and", so "no goat and a hat" gives a hat. "Nobody sings and dances"

@@ -97,6 +97,7 @@ pub fn advice_on_grammar(problem: Muddle) -> Text {
     :double_negative => "Nobody doesn't dislike a double negative. Say what will happen."
     :unclear_negative =>
       "The crowd can't tell how far that \"not\" goes. Give each half its own will or won't."
+    :unclear_condition => "Nobody can tell where the \"if\" ends. Put \"then\" before the promise."
     :self_contradiction(fact) => {
       "You said that {english.describe([fact], :promised)}, and the opposite, in one breath. It's "
         + "customary to use two pledges."

@@ -13,6 +13,11 @@ pub fn is_break(marks: [Token], at: Size) -> Bool {
   marks[at] is :comma_and and follows_whole_list(marks, at)
 }
 
+// Whether the last mark is a comma after a list that "and" had finished, as in "A and B, C".
+pub fn has_run_on(marks: [Token]) -> Bool {
+  marks.size > 1 and marks.last() is :comma and follows_whole_list(marks, marks.size - 1)
+}
+
 // Which of the marks between the names ends the first half.
 pub fn division(marks: [Token]) -> Size {
   require not marks.is_empty()

@@ -15,6 +15,7 @@ pub type Muddle =
   | stray_exception
   | double_negative
   | unclear_negative
+  | unclear_condition
   | self_contradiction(Fact)
 
 // Who a clause is about. It's negative in "nobody" and "no baker".
@@ -27,8 +28,13 @@ data Mention { attribute: Attribute, has_no: Bool }
 // goat".
 data Predicate { mentions: List<Mention>, is_negative: Bool, is_loss: Bool, is_change: Bool }
 
-// Where a comma may separate the conditions from the promise, it can't also join two conditions.
-type Parser { words: List<Word>, at: Size = 0, listener: Person, commas_join: Bool = true }
+type Parser {
+  words: List<Word>,
+  at: Size = 0,
+  listener: Person,
+  commas_join: Bool = true,     // false in conditions that a comma may separate from the promise
+  is_past_comma: Bool = false,  // whether a comma has been taken to separate them
+}
 
 fn Parser.peek(self, ahead: Size = 0) -> Token? { @words.get(@at + ahead)?.token }
 
@@ -47,6 +53,15 @@ fn Parser.is_at_join(self) -> Bool {
 // Whether a ", and" ends a half here, after a list item of one word.
 fn Parser.is_at_break(self) -> Bool {
   @peek() is :comma_and and @words.get(@at - 2)?.token is not :comma
+}
+
+// Steps over the mark before a list's next item, and adds it to that list's marks.
+fn Parser.pass_mark(edit self, edit marks: List<Token>) {
+  marks.push(@words[@at].token)
+  @at += 1
+
+  // In "if A, B and C, D", the condition may run as far as the second comma.
+  if @is_past_comma and lists.has_run_on(marks) { fail Muddle.unclear_condition }
 }
 
 // What's in a list at the end of a clause. Kept places are those of "keep the pub open".
@@ -156,9 +171,9 @@ fn Parser.recipients(edit self) -> List<Subject> {
 }
 
 fn Parser.subject_list(edit self) -> List<Subject> {
-  var found: List<Subject> = [@subject()]
+  var found: List<Subject> = [@subject()], marks = List<Token>()
   while @is_at_list_mark() {
-    @at += 1
+    @pass_mark(edit marks)
     found.push(@subject())
   }
 
@@ -357,9 +372,9 @@ fn place_statements(places: [Place], is_open: Bool, needs_change: Bool) -> List<
 
 // Reads "the pool and the pub close", or "the pub will not stay open".
 fn Parser.place_clause(edit self) -> List<Condition> {
-  var places: List<Place> = [@place()]
+  var places: List<Place> = [@place()], marks = List<Token>()
   while @is_at_list_mark() {
-    @at += 1
+    @pass_mark(edit marks)
     places.push(@place())
   }
 
@@ -456,9 +471,9 @@ fn Parser.clause(edit self) -> List<Condition> {
 
 fn Parser.clauses(edit self, commas_join: Bool) -> List<Condition> {
   @commas_join = commas_join
-  var found = @clause()
+  var found = @clause(), marks = List<Token>()
   while @is_at_join() {
-    @at += 1
+    @pass_mark(edit marks)
     found.append(@clause())
   }
 
@@ -489,7 +504,7 @@ pub fn terms(line: Str, listener: Person) -> Terms {
   var parser = Parser { words: lexicon.words(line), listener }, conditions = List<Condition>()
   if parser.accept(:if_word) {
     conditions = parser.clauses(commas_join: parser.words.any(word => word.token is :then))
-    _ = parser.accept(:then) or parser.accept(:comma)
+    if not parser.accept(:then) { parser.is_past_comma = parser.accept(:comma) }
   }
 
   if parser.peek() is none { fail Muddle.nothing_promised }

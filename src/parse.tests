@@ -206,5 +206,5 @@ test "the rest of a listed condition isn't promised" {
     "if I give a hat to Agnes, Cora and Iris, Gwen sings",
   )
 
-  expect meaning(line) fails
+  expect meaning(line) fails :unclear_condition
 }
