@@ -208,3 +208,12 @@ test "the rest of a listed condition isn't promised" {
 
   expect meaning(line) fails :unclear_condition
 }
+
+test "dropping an aside doesn't turn a condition into a promise" {
+  line = each(
+    "after all the bakers sing, the pub closes",
+    "I will open the pool if I win and the bakers sing",
+  )
+
+  expect meaning(line) fails
+}
