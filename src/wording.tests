@@ -64,3 +64,46 @@ test "all of a listed promise is promised, after a condition and a comma" {
     expect_same("if {condition}, {promise}", "if {condition} then {promise}")
   }
 }
+
+test "what any word brings in as a condition is waited for, and isn't promised" {
+  opener = each(
+    "if",
+    "when",
+    "once",
+    "after",
+    "if elected and",
+    "if I win and then",
+    "if I am elected &",
+    "if I'm elected but",
+  )
+
+  condition = each(
+    "all the bakers sing",
+    "all of the farmers get hats",
+    "all plumbers dance",
+    "all but Hamish sing",
+    "all the goats go to Iris",
+    "all pubs close",
+    "Agnes sings",
+    "I promise to ban tubas",
+  )
+
+  for line in ["{opener} {condition}, the pool opens", "the pool opens {opener} {condition}"] {
+    read = parse.terms(line, :edith) catch _ { continue }
+    expect not read.conditions.is_empty()
+    expect read.effects == parse.terms("the pool opens", :edith).effects
+  }
+}
+
+test "an aside that brings in nothing changes nothing" {
+  aside = each("after all", "if elected", "if I win", "if I am elected", "if I'm elected")
+  line = each(
+    "{aside}, the pool opens and Iris sings if the pub closes",
+    "the pool opens {aside}, and Iris sings if the pub closes",
+    "the pool opens {aside}, but Iris sings if the pub closes",
+    "the pool opens and Iris sings {aside} if the pub closes",
+    "if the pub closes, the pool opens and Iris sings {aside}",
+  )
+
+  expect_same(line, "if the pub closes, the pool opens and Iris sings")
+}
