@@ -33,6 +33,8 @@
   All that follows a trailing "if" is a condition. "Or" and "unless" are refused.
 - Without "then", a condition ends at the comma after its first clause, so "if A, B, C" promises B
   and C. "If A, B and C, D" is refused, since B and C may belong to the condition.
+- "If elected" and "if I win" go without saying, but are refused straight before "and" or "but".
+  "After all" is ignored where it ends a clause, and "after" is otherwise an unknown word.
 - After "and", a half with its own verb stands alone, as in "stop singing and dance", and one without
   shares the verb before it, as in "stop singing and dancing". "No" covers a list of things as far
   as the next article or ", and", so "no goat and a hat" gives a hat. "Nobody sings and dances"

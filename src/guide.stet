@@ -81,6 +81,7 @@ pub fn advice_on_words(problem: Unreadable) -> Text {
     }
     :alternatives => "\"Or\" and \"unless\" sound like wriggling. Use \"if\", one pledge at a time."
     :several_sentences => "One pledge at a time. The reporter has only one pencil."
+    :joined_election => "Being elected goes without saying. Try it again without that \"if\"."
   }
 }
 

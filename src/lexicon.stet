@@ -37,7 +37,7 @@ pub type Token =
   | ban
   | to
 
-pub type Unreadable = unknown_word(Text) | alternatives | several_sentences
+pub type Unreadable = unknown_word(Text) | alternatives | several_sentences | joined_election
 
 // A small word isn't a token, but after "and" it can show that something new is being said.
 pub type Cue = article | auxiliary | start | go | on | filler
@@ -146,15 +146,10 @@ fn noun(word: Str) -> Token? {
 
 // Phrases that mean the same as other words, or as nothing.
 const rewrites: List<(Text, Text)> = [
-  (" if elected ", " "),
-  (" if i am elected ", " "),
-  (" if i'm elected ", " "),
-  (" if i win ", " "),
   (" i promise to ", " i "),
   (" i promise ", " "),
   (" i pledge to ", " i "),
   (" i pledge ", " "),
-  (" after all ", " "),
   (" no one ", " nobody "),
   (" no longer ", " not "),
   (" you'll ", " you will "),
@@ -172,6 +167,29 @@ const rewrites: List<(Text, Text)> = [
   (" and then ", " and "),
 ]
 
+const election_clauses = [" if elected ", " if i am elected ", " if i'm elected ", " if i win "]
+
+// The token for the word after each use of the phrase, unless that ends the line.
+fn followers(text: Str, phrase: Str) -> List<Token?> {
+  text.split_text(phrase).list()[1..].filter_map(rest => rest.words().first()).map(keyword)
+}
+
+// Drops "if elected" and "after all" where they can't be the start of a condition.
+fn without_asides(line: Str) -> Text {
+  var text = "{line}"
+  for phrase in election_clauses {
+    if followers(text, phrase).any(next => next is :and_word | :but) {
+      fail Unreadable.joined_election
+    }
+
+    text = text.replace(phrase, " ")
+  }
+
+  // It isn't an aside in "after all the bakers sing".
+  is_aside = followers(text, " after all ").all(next => next is :comma | :and_word | :if_word)
+  if is_aside { text.replace(" after all ", " ") } else { text }
+}
+
 // The line as it would be quoted: on one line, without the quotes or the full stop around it.
 pub fn tidy(line: Str) -> Text {
   plain = line.replace("’", "'").replace("“", "\"").replace("”", "\"")
@@ -182,6 +200,7 @@ fn plain_words(line: Str) -> Text {
   var text = " {tidy(line).lower_ascii().replace(",", " , ").words().list().join(" ")} "
   text = "{text.trim_prefix(" yes ,").trim_prefix(" no ,")}"
   if text.strip_suffix(" for all ") is some(start) { text = "{start} for everyone " }
+  text = without_asides(text)
   for (phrase, meaning) in rewrites { text = text.replace(phrase, meaning) }
   for person in Person.all {
     text = text.replace(" {person.full_name().lower_ascii()} ", " {person.name} ")

@@ -210,10 +210,6 @@ test "the rest of a listed condition isn't promised" {
 }
 
 test "dropping an aside doesn't turn a condition into a promise" {
-  line = each(
-    "after all the bakers sing, the pub closes",
-    "I will open the pool if I win and the bakers sing",
-  )
-
-  expect meaning(line) fails
+  expect meaning("after all the bakers sing, the pub closes") fails :unknown_word("after")
+  expect meaning("I will open the pool if I win and the bakers sing") fails :joined_election
 }
