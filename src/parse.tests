@@ -213,3 +213,7 @@ test "dropping an aside doesn't turn a condition into a promise" {
   expect meaning("after all the bakers sing, the pub closes") fails :unknown_word("after")
   expect meaning("I will open the pool if I win and the bakers sing") fails :joined_election
 }
+
+test "someone who is left out at the end of a half doesn't join the next" {
+  expect meaning("everyone gets a goat except Hamish, and the bakers sing") fails
+}
