@@ -107,3 +107,30 @@ test "an aside that brings in nothing changes nothing" {
 
   expect_same(line, "if the pub closes, the pool opens and Iris sings")
 }
+
+// A half about several people, and the same half with its exceptions straight after them.
+table Excepting | late: Str                          | early: Str {
+  gift          | "everyone gets a goat"             | "everyone but WHO gets a goat"
+  deeds         | "everyone sings and strikes"       | "everyone but WHO sings and strikes"
+  trades        | "the bakers and the plumbers sing" | "the bakers and the plumbers but WHO sing"
+  given         | "I will give everyone a goat"      | "I will give everyone but WHO a goat"
+  denial        | "nobody has a tuba"                | "everyone but WHO has no tuba"
+  ban           | "I will ban tubas"                 | "everyone but WHO loses their tuba"
+}
+
+test "an exception at the end of a half is kept or refused, whatever follows it" {
+  half = each(Excepting.all)
+  (word, who) = (each("but", "except", ", except"), each("Hamish", "the bakers", "Gwen and Agnes"))
+  (late, early) = ("{half.late} {word} {who}", half.early.replace("WHO", who))
+  expect_same_or_refused(late, early)
+  for join in [" and", ",", ", and"] {
+    for next in ["Cora dances", "the farmers and Iris will get hats", "the pub closes"] {
+      expect_same_or_refused("{late}{join} {next}", "{early}, and {next}")
+    }
+  }
+}
+
+test "'but' still begins a half about other people, or about one of the same" {
+  expect_same("the bakers sing but Cora and Iris dance", "the bakers sing and Cora and Iris dance")
+  expect_same("everyone sings but Hamish dances", "everyone sings and Hamish dances")
+}
