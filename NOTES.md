@@ -40,7 +40,8 @@
   as the next article or ", and", so "no goat and a hat" gives a hat. "Nobody sings and dances"
   denies each.
 - A line is refused if it's unclear where the exceptions after "but" end, as in "every baker but
-  Agnes and the farmers dance".
+  Agnes and the farmers dance". So is one whose exception may come after the verb, as in "everyone
+  sings but Hamish, and Cora dances".
 - A pledge promises a state. "No baker gets a goat" takes away any that they have, "the pool won't
   close" opens it, and nobody has two goats. Each pledge is read back as it was understood.
 - "The bakers" means all of them. "A baker" means any one, and is allowed only in a condition.

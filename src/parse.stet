@@ -13,6 +13,7 @@ pub type Muddle =
   | nothing_promised
   | vague_recipient
   | stray_exception
+  | late_exception
   | double_negative
   | unclear_negative
   | unclear_condition
@@ -469,10 +470,22 @@ fn Parser.clause(edit self) -> List<Condition> {
   }
 }
 
+// Whether the person named after a "but" may be left out of what was said, and not begin a new
+// half, as in "everyone sings but Hamish, and Cora dances".
+fn Parser.is_at_late_exception(self, said: [Condition]) -> Bool {
+  if @peek() is not :but { return false }
+  size = @item_size(:exceptions, 1) else return false
+  if not lists.is_mark(@peek(1 + size)) and @words[@at].text != "except" { return false }
+  var name = Parser { words: copy @words[@at + 1..=@at + size], listener: @listener }
+  people = name.subject().people
+  said.any(condition => people.any(person => condition.is_about(person)))
+}
+
 fn Parser.clauses(edit self, commas_join: Bool) -> List<Condition> {
   @commas_join = commas_join
   var found = @clause(), marks = List<Token>()
   while @is_at_join() {
+    if @is_at_late_exception(found) { fail Muddle.late_exception }
     @pass_mark(edit marks)
     found.append(@clause())
   }

@@ -215,5 +215,5 @@ test "dropping an aside doesn't turn a condition into a promise" {
 }
 
 test "someone who is left out at the end of a half doesn't join the next" {
-  expect meaning("everyone gets a goat except Hamish, and the bakers sing") fails
+  expect meaning("everyone gets a goat except Hamish, and the bakers sing") fails :late_exception
 }

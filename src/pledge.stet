@@ -128,6 +128,10 @@ fn Condition.rests_on(self, finding: Finding, findings: [Finding]) -> Bool {
   }
 }
 
+pub fn Condition.is_about(self, person: Person) -> Bool {
+  @requirements.any(required => required.facts.any(fact => fact.person() == person))
+}
+
 // Whether it waits for a change to something that has been so all along.
 pub fn Requirement.is_old_news(self, findings: [Finding]) -> Bool {
   @facts.all(fact => holds(findings, fact)) and not @is_met_by_all(findings)

@@ -112,7 +112,7 @@ test "an aside that brings in nothing changes nothing" {
 table Excepting | late: Str                          | early: Str {
   gift          | "everyone gets a goat"             | "everyone but WHO gets a goat"
   deeds         | "everyone sings and strikes"       | "everyone but WHO sings and strikes"
-  trades        | "the bakers and the plumbers sing" | "the bakers and the plumbers but WHO sing"
+  trades        | "the bakers and the plumbers sing" | "everyone but farmers, teachers, librarians and WHO sings"
   given         | "I will give everyone a goat"      | "I will give everyone but WHO a goat"
   denial        | "nobody has a tuba"                | "everyone but WHO has no tuba"
   ban           | "I will ban tubas"                 | "everyone but WHO loses their tuba"
