@@ -217,3 +217,13 @@ test "dropping an aside doesn't turn a condition into a promise" {
 test "someone who is left out at the end of a half doesn't join the next" {
   expect meaning("everyone gets a goat except Hamish, and the bakers sing") fails :late_exception
 }
+
+test "a ban on some people isn't read as a ban on everyone, or as a gift" {
+  line = each(
+    "if the bakers get goats, I will confiscate their goats",
+    "I will confiscate your goat",
+    "I will ban goats and tubas for the bakers",
+  )
+
+  expect meaning(line) fails
+}
