@@ -134,3 +134,31 @@ test "'but' still begins a half about other people, or about one of the same" {
   expect_same("the bakers sing but Cora and Iris dance", "the bakers sing and Cora and Iris dance")
   expect_same("everyone sings but Hamish dances", "everyone sings and Hamish dances")
 }
+
+test "a ban that says who it's for takes from just them, or is refused" {
+  verb = each("ban", "abolish", "confiscate")
+  items = each("goats", "goats,tubas", "goats,tubas,hats").split(',').list()
+  plain = "take {items.join(" and ")} from Edith"
+  for listed in lists_of(items) {
+    expect_same_or_refused("I will {verb} {listed} for Edith", plain)
+    expect_same_or_refused(
+      "the pub closes if I {verb} {listed} for you",
+      "the pub closes if {plain}",
+    )
+    expect_same_or_refused("{verb} singing and {listed} for you", "you stop singing and {plain}")
+    for owner in ["your", "her", "his", "their"] {
+      expect_same_or_refused("if Edith sings, {verb} {owner} {listed}", "if Edith sings, {plain}")
+      expect_same_or_refused("{verb} cakes and {owner} {listed}", "{verb} cakes and {plain}")
+      expect_same_or_refused("{verb} {owner} singing", "Edith stops singing")
+    }
+  }
+}
+
+test "a gift that's set apart from a ban is still given" {
+  line = each(
+    "ban the tubas, and hats for all",
+    "ban tubas but hats for all",
+    "ban tubas and give everyone hats",
+  )
+  expect_same(line, "nobody has a tuba and everyone gets a hat")
+}
