@@ -44,6 +44,8 @@
   sings but Hamish, and Cora dances".
 - A pledge promises a state. "No baker gets a goat" takes away any that they have, "the pool won't
   close" opens it, and nobody has two goats. Each pledge is read back as it was understood.
+- "Ban", "abolish" and "confiscate" are for the whole town, so "confiscate their goats" and "ban
+  goats and hats for the bakers" are refused.
 - "The bakers" means all of them. "A baker" means any one, and is allowed only in a condition.
   "You" is the voter who asked, and "it" is the last place named.
 - One person has to meet all that a condition says of one "any baker", "a baker" or "anyone", and

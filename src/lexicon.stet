@@ -40,11 +40,11 @@ pub type Token =
 pub type Unreadable = unknown_word(Text) | alternatives | several_sentences | joined_election
 
 // A small word isn't a token, but after "and" it can show that something new is being said.
-pub type Cue = article | auxiliary | start | go | on | filler
+pub type Cue = article | owner | auxiliary | start | go | on | filler
 
 table cue(word: Str) -> Cue? {
   "a" or "an" or "the"                       => :article
-  "their" or "his" or "her" or "its" or "your" or "our" or "my" => :article
+  "their" or "his" or "her" or "its" or "your" or "our" or "my" => :owner
   "will" or "shall" or "must" or "do" or "does" => :auxiliary
   "start" or "starts" or "begin" or "begins" => :start
   "go" or "goes" or "come" or "comes"        => :go
@@ -61,6 +61,8 @@ fn Word.led_by(self, wanted: Cue) -> read Text? { @lead.first_where(word => cue(
 
 pub fn Word.has(self, wanted: Cue) -> Bool { @led_by(wanted) is not none }
 
+pub fn Word.has_article(self) -> Bool { @has(:article) or @has(:owner) }
+
 pub type Form =
   | plain      // "sing" or "go on strike"
   | inflected  // "sings" or "goes on strike"
@@ -71,7 +73,7 @@ pub fn Word.form(self) -> Form {
   if @has(:auxiliary) { return :helped }
   starter = @led_by(:start) else @led_by(:go)
   is_participle = @text.ends_with("ing") and @text != "sing"
-  if starter is none and (is_participle or @has(:on) or @has(:article)) { return :ongoing }
+  if starter is none and (is_participle or @has(:on) or @has_article()) { return :ongoing }
   verb = starter else @text
   if verb.ends_with("s") or verb == "are" { :inflected } else { :plain }
 }

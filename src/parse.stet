@@ -14,6 +14,7 @@ pub type Muddle =
   | vague_recipient
   | stray_exception
   | late_exception
+  | personal_ban
   | double_negative
   | unclear_negative
   | unclear_condition
@@ -221,7 +222,7 @@ fn Parser.things(edit self, has_no: Bool, is_gift: Bool = false) -> List<Mention
   end = if is_gift { @words.size } else { @end_of_list(:things) }
   while @at < end and @is_at_list_mark() and @peek(1) is :thing(next) {
     // "No goat and hat" denies both, and "no goat and a hat" only the goat.
-    if @words[@at + 1].has(:article) or @is_at_break() { is_denied = false }
+    if @words[@at + 1].has_article() or @is_at_break() { is_denied = false }
     found.push(Mention { attribute: :has(next), has_no: is_denied })
     @at += 2
   }
@@ -411,12 +412,17 @@ fn Parser.gift(edit self, has_not: Bool = false, has_no: Bool = false) -> List<C
   ])
 }
 
-// Whether what follows, such as "and hats to the farmers", leans on an earlier "give".
-fn Parser.is_before_second_gift(self) -> Bool {
-  rest = @words[@at..]
-  after_things =
-    rest.first_where(word => word.token is not :thing(_) and not lists.is_mark(word.token))
-  @is_at_join() and @peek(1) is :thing(_) and after_things is some(word) and word.text == "to"
+// If more things are listed from here, the word after them, as in "and hats to the farmers".
+fn Parser.word_after_things(self) -> read Word? {
+  if not @is_at_join() or @peek(1) is not :thing(_) { return none }
+  @words[@at..].first_where(word => word.token is not :thing(_) and not lists.is_mark(word.token))
+}
+
+// Whether the ban that began at the given position may be meant for only some people, as in "ban
+// their goats" or "ban goats and hats for the bakers".
+fn Parser.is_ban_personal(self, verb_at: Size) -> Bool {
+  @words[verb_at..@at].any(word => word.has(:owner))
+    or (@word_after_things()?.token is :to and not @is_at_break())
 }
 
 // Reads something that the mayor will do, such as "open the pool" or "not give Iris a goat".
@@ -437,6 +443,7 @@ fn Parser.undertaking(edit self) -> List<Condition> {
     :give => @gift(has_not)
     :seize | :ban => {
       mentions = @mentions(verb_at)
+      if verb is :ban and @is_ban_personal(verb_at) { fail Muddle.personal_ban }
       if verb is :seize and not @accept(:from) { fail Muddle.no_subject }
       losers: List<Subject> = if verb is :ban {
         [Subject { people: Person.all }]
@@ -452,7 +459,12 @@ fn Parser.undertaking(edit self) -> List<Condition> {
   }
 
   if is_mayors_verb(@peek(1)) and @is_negative_unclear(verb_at) { fail Muddle.unclear_negative }
-  if verb is :give and has_not and @is_before_second_gift() { fail Muddle.unclear_negative }
+
+  // "And hats to the farmers" leans on the "give", and so perhaps on its "not".
+  if verb is :give and has_not and @word_after_things() is some(word) and word.text == "to" {
+    fail Muddle.unclear_negative
+  }
+
   found
 }
 

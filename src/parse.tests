@@ -225,5 +225,5 @@ test "a ban on some people isn't read as a ban on everyone, or as a gift" {
     "I will ban goats and tubas for the bakers",
   )
 
-  expect meaning(line) fails
+  expect meaning(line) fails :personal_ban
 }
