@@ -227,3 +227,10 @@ test "a ban on some people isn't read as a ban on everyone, or as a gift" {
 
   expect meaning(line) fails :personal_ban
 }
+
+test "'every' and 'no' reach the second trade of a list" {
+  expect meaning("no bakers and teachers get goats")
+    == "every baker and every teacher will have no goat"
+  expect meaning("if every baker and farmer gets a hat, the pub closes")
+    == "if every baker gets a hat and every farmer gets a hat, the pub will be closed"
+}
