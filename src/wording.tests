@@ -162,3 +162,26 @@ test "a gift that's set apart from a ban is still given" {
   )
   expect_same(line, "nobody has a tuba and everyone gets a hat")
 }
+
+test "a word such as 'every' covers a list of bare trades, as if it came before each" {
+  quantifier = each("every", "each", "all", "any", "no")
+  trades = each("baker,farmer", "bakers,farmers", "baker,farmer,teacher", "bakers,farmers,teachers")
+  names = trades.split(',').list()
+  line = each(
+    "if WHO get hats, the pub closes",
+    "if I give WHO hats, the pub closes",
+    "the pub closes if I give hats to WHO and Iris sings",
+    "if Iris and WHO and the plumbers sing, the pub closes",
+  )
+
+  plain = line.replace("WHO", names.map(name => "{quantifier} {name}").join(" and "))
+  for listed in lists_of(names) {
+    said = line.replace("WHO", "{quantifier} {listed}")
+    if names.size == 2 { expect_same(said, plain) } else { expect_same_or_refused(said, plain) }
+  }
+}
+
+test "it doesn't cover a trade with an article, or one in the next half" {
+  expect_same("no bakers and the farmers sing", "no bakers sing and the farmers sing")
+  expect_same("hats for no bakers and farmers sing", "no bakers get hats and the farmers sing")
+}
