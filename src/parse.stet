@@ -21,7 +21,12 @@ pub type Muddle =
   | self_contradiction(Fact)
 
 // Who a clause is about. It's negative in "nobody" and "no baker".
-data Subject { people: List<Person>, extent: Extent = :all, is_negative: Bool = false }
+data Subject {
+  people: List<Person>,
+  extent: Extent = :all,
+  is_negative: Bool = false,
+  quantifier: Token? = none,  // the "every", "any" or "no" before a trade
+}
 
 // A thing or a deed in a list. It has a "no" in "gets no goat".
 data Mention { attribute: Attribute, has_no: Bool }
@@ -120,19 +125,25 @@ fn Parser.end_of_list(self, listed: Listed) -> Size {
   positions[division]
 }
 
-fn Parser.subject(edit self) -> Subject {
-  quantifier = if @peek() is :every_word | :any_word | :no { @peek() } else { none }
-  if quantifier is not none { @at += 1 }
+// A bare trade shares the quantifier of the one before it in a list, as in "every baker and
+// farmer".
+fn Parser.subject(edit self, earlier: [Subject] = []) -> Subject {
+  own = if @peek() is :every_word | :any_word | :no { @peek() } else { none }
+  if own is not none { @at += 1 }
   head = @peek() else fail Muddle.no_subject
+  is_bare = head is :trade(_) | :trades(_) and not @words[@at].has_article()
+  quantifier = if own is none and is_bare { earlier.last()?.quantifier } else { own }
   @at += 1
   match (quantifier, head) {
     (:every_word, :trade(trade) | :trades(trade)) | (none, :trades(trade)) => {
-      Subject { people: trade.members() }
+      Subject { people: trade.members(), quantifier }
     }
     (:any_word, :trade(trade) | :trades(trade)) | (none, :trade(trade)) => {
-      Subject { people: trade.members(), extent: :any_one }
+      Subject { people: trade.members(), extent: :any_one, quantifier }
     }
-    (:no, :trade(trade) | :trades(trade)) => Subject { people: trade.members(), is_negative: true }
+    (:no, :trade(trade) | :trades(trade)) => {
+      Subject { people: trade.members(), is_negative: true, quantifier }
+    }
     (none, :everyone) => Subject { people: Person.all }
     (none, :anyone) => Subject { people: Person.all, extent: :any_one }
     (none, :nobody) => Subject { people: Person.all, is_negative: true }
@@ -160,7 +171,7 @@ fn Parser.closing_people(edit self, listed: Listed) -> List<Subject> {
   end = @end_of_list(listed)
   while @at < end {
     @at += 1
-    found.push(@subject())
+    found.push(@subject(found))
   }
 
   found
@@ -176,7 +187,7 @@ fn Parser.subject_list(edit self) -> List<Subject> {
   var found: List<Subject> = [@subject()], marks = List<Token>()
   while @is_at_list_mark() {
     @pass_mark(edit marks)
-    found.push(@subject())
+    found.push(@subject(found))
   }
 
   found
