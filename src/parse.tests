@@ -234,3 +234,7 @@ test "'every' and 'no' reach the second trade of a list" {
   expect meaning("if every baker and farmer gets a hat, the pub closes")
     == "if every baker gets a hat and every farmer gets a hat, the pub will be closed"
 }
+
+test "'not to anyone' isn't met by one person going without" {
+  expect meaning("if I don't give any baker a hat, the pub closes") fails
+}
