@@ -185,3 +185,26 @@ test "it doesn't cover a trade with an article, or one in the next half" {
   expect_same("no bakers and the farmers sing", "no bakers sing and the farmers sing")
   expect_same("hats for no bakers and farmers sing", "no bakers get hats and the farmers sing")
 }
+
+test "a negative before 'any' is about all of them, or is refused" {
+  (anyone, everyone) = each(
+    ("any baker", "every baker"),
+    ("a baker", "every baker"),
+    ("anybody", "everybody"),
+    ("anyone but Iris", "everyone but Iris"),
+    ("Iris and any farmer", "Iris and every farmer"),
+  )
+
+  half = each(
+    "I don't give WHO a hat",
+    "I never give a hat to WHO",
+    "I won't give hats for WHO",
+    "no hats go to WHO",
+    "no hats for WHO",
+  )
+
+  (said, plain) = (half.replace("WHO", anyone), "{everyone} has no hat")
+  expect_same_or_refused(said, plain)
+  expect_same_or_refused("if {said}, the pub closes", "if {plain}, the pub closes")
+  expect_same_or_refused("the pub closes if {said}", "if {plain}, the pub closes")
+}
