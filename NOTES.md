@@ -47,6 +47,7 @@
 - "Ban", "abolish" and "confiscate" are for the whole town, so "confiscate their goats" and "ban
   goats and hats for the bakers" are refused.
 - "The bakers" means all of them. "A baker" means any one, and is allowed only in a condition.
+  It's refused after a negative, as in "if I don't give a baker a hat".
   "Every", "any" and "no" cover a list of bare trades, as in "every baker and farmer".
   "You" is the voter who asked, and "it" is the last place named.
 - One person has to meet all that a condition says of one "any baker", "a baker" or "anyone", and

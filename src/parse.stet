@@ -12,6 +12,7 @@ pub type Muddle =
   | leftover_words
   | nothing_promised
   | vague_recipient
+  | vague_denial
   | stray_exception
   | late_exception
   | personal_ban
@@ -418,6 +419,12 @@ fn Parser.gift(edit self, has_not: Bool = false, has_no: Bool = false) -> List<C
   mentions = @things(has_no, is_gift: early_subjects is none)
   if early_subjects is none and not @accept(:to) { fail Muddle.no_subject }
   subjects = early_subjects else @recipients()
+
+  // "Not to any baker" is about all of them, but "not to some bakers" may not be.
+  if (has_not or has_no) and subjects.any(one => one.extent is :any_one) {
+    fail Muddle.vague_denial
+  }
+
   statements(subjects, [
     Predicate { mentions, is_negative: has_not, is_loss: false, is_change: true },
   ])

@@ -236,5 +236,5 @@ test "'every' and 'no' reach the second trade of a list" {
 }
 
 test "'not to anyone' isn't met by one person going without" {
-  expect meaning("if I don't give any baker a hat, the pub closes") fails
+  expect meaning("if I don't give any baker a hat, the pub closes") fails :vague_denial
 }
