@@ -238,3 +238,11 @@ test "'every' and 'no' reach the second trade of a list" {
 test "'not to anyone' isn't met by one person going without" {
   expect meaning("if I don't give any baker a hat, the pub closes") fails :vague_denial
 }
+
+test "a condition on a state doesn't wait for a change, and one on a change does" {
+  expect meaning("if the pool is closed and the pub open, Iris sings")
+    == "if the pool is closed and the pub is open, Iris will be singing"
+  expect meaning("if the bakers are off strike, Iris sings")
+    == "if no baker is on strike, Iris will be singing"
+  expect meaning("if the pub is reopened, Iris sings") == "if the pub opens, Iris will be singing"
+}
