@@ -208,3 +208,40 @@ test "a negative before 'any' is about all of them, or is refused" {
   expect_same_or_refused("if {said}, the pub closes", "if {plain}, the pub closes")
   expect_same_or_refused("the pub closes if {said}", "if {plain}, the pub closes")
 }
+
+// A way to put a condition, and the read-back's words for it.
+table Putting  | said: Str                             | plain: Str {
+  is_shut      | "the pool is shut"                    | "the pool is closed"
+  stays        | "the pub remains open"                | "the pub is open"
+  kept         | "I keep the museum closed"            | "the museum is closed"
+  is_singing   | "Iris is singing"                     | "Iris is singing"
+  is_off       | "Agnes is off strike"                 | "Agnes is not on strike"
+  stay_off     | "the bakers stay off strike"          | "no baker is on strike"
+  comes_off    | "Gwen comes off strike"               | "Gwen stops striking"
+  is_opened    | "the market is opened"                | "the market opens"
+  are_reopened | "the pub and the market are reopened" | "the pub opens and the market opens"
+  gets_shut    | "the pool gets shut"                  | "the pool closes"
+  is_given     | "Cora is given a goat"                | "Cora gets a goat"
+  will_open    | "the pub will open"                   | "the pub opens"
+  both_open    | "the pub and the market open"         | "the pub opens and the market opens"
+}
+
+test "each condition waits for a change just when its own words ask for one" {
+  first = each(Putting.all)
+  expect_same("if {first.said}, Edith dances", "if {first.plain}, Edith dances")
+  for second in Putting.all {
+    expect_same(
+      "if {first.said} and {second.said}, Edith dances",
+      "if {first.plain} and {second.plain}, Edith dances",
+    )
+  }
+}
+
+test "a place with no verb of its own shares the 'is' or 'keep' before it" {
+  first = each(Putting.is_shut, Putting.stays, Putting.kept, Putting.is_singing)
+  (school, bridge) = (each("open", "shut", "closed"), each("open", "shut", "closed"))
+  plain = "if {first.plain} and the school is {school} and the bridge is {bridge}, Edith dances"
+  for listed in lists_of([first.said, "the school {school}", "the bridge {bridge}"]) {
+    expect_same("if {listed}, then Edith dances", plain)
+  }
+}
