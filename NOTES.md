@@ -25,8 +25,10 @@
   and those starting facts count as changes.
 - Pledges are carried out one at a time, in the order that they fall due, and ties go in the order
   that they were made. One that has fallen due is carried out even if its grounds are undone first.
-- "If the pool closes" needs a real change, and "if the pool is closed" doesn't. A negative
-  condition, such as "if the school doesn't close", is read as a state, so it can be met at dawn.
+- "If the pool closes" and "if the pub is reopened" need a real change. "If the pool is closed",
+  "if Agnes is off strike" and both halves of "if the pool is closed and the pub open" don't. A
+  negative condition, such as "if the school doesn't close", is read as a state, so it can be met at
+  dawn.
 - "If everyone gets a goat" is met once they all have one, if that's new for at least one of them.
   People or trades that are named separately each need a change of their own.
 - Conditions joined by "and" have to be true at the same moment, and "and then" asks for no order.

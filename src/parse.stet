@@ -167,6 +167,10 @@ fn is_start_of_subject(token: Token?) -> Bool {
     | :trades(_)
 }
 
+fn is_in_subject(token: Token) -> Bool {
+  is_start_of_subject(token) or lists.is_mark(token) or token is :place(_) | :but
+}
+
 fn Parser.closing_people(edit self, listed: Listed) -> List<Subject> {
   var found: List<Subject> = [@subject()]
   end = @end_of_list(listed)
@@ -316,7 +320,7 @@ fn Parser.predicate(edit self) -> Predicate {
     mentions,
     is_negative: has_not,
     is_loss: verb is :lose | :stop,
-    is_change: if verb is none { not has_be } else { verb is :get | :lose | :stop },
+    is_change: if verb is none | :stop { not has_be } else { verb is :get | :lose },
   }
 }
 
@@ -384,8 +388,9 @@ fn place_statements(places: [Place], is_open: Bool, needs_change: Bool) -> List<
   places.map(place => Condition([place_fact(place, is_open)], :all, needs_change))
 }
 
-// Reads "the pool and the pub close", or "the pub will not stay open".
-fn Parser.place_clause(edit self) -> List<Condition> {
+// Reads "the pool and the pub close", or "the pub will not stay open". The "pub open" of "the pool
+// is closed and the pub open" shares its "is".
+fn Parser.place_clause(edit self, shares_be: Bool) -> List<Condition> {
   var places: List<Place> = [@place()], marks = List<Token>()
   while @is_at_list_mark() {
     @pass_mark(edit marks)
@@ -398,7 +403,8 @@ fn Parser.place_clause(edit self) -> List<Condition> {
   _ = @accept(:get)
   says_open = @accept(:open)
   if not says_open and not @accept(:close) { fail Muddle.no_place_verb }
-  place_statements(places, says_open != has_not, not has_be and not has_not)
+  is_state = (has_be or shares_be) and @words[@at - 1].text is not "opened" | "reopened"
+  place_statements(places, says_open != has_not, not is_state and not has_not)
 }
 
 // Reads the places at the end of a clause, as in "close the pool and the pub".
@@ -486,14 +492,26 @@ fn Parser.undertaking(edit self) -> List<Condition> {
   found
 }
 
-fn Parser.clause(edit self) -> List<Condition> {
+// Whether the next half has a subject but no verb, as in "the pub open" or "Cora dancing".
+fn Parser.is_before_verbless_half(self) -> Bool {
+  rest = @words[@at..]
+  size = rest.find_where(word => not is_in_subject(word.token)) else return false
+  match rest[size].token {
+    :deed(_) => rest[size].form() is :ongoing
+    :open | :close => size > 0 and is_kept_state(rest[size], is_set_apart: size > 1)
+    else => false
+  }
+}
+
+// A half with no verb is given the words that it leans on.
+fn Parser.clause(edit self, leaned_on: [Word] = []) -> List<Condition> {
   if @peek() is :no and @peek(1) is :thing(_) {
     @at += 1
     return @gift(has_no: true)
   }
 
   match @peek() {
-    :place(_) => @place_clause()
+    :place(_) => @place_clause(shares_be: leaned_on.any(word => word.token is :be | :keep))
     :thing(_) => @gift()
     first if first is :me | :not_word or is_mayors_verb(first) => @undertaking()
     else => @personal_clause()
@@ -513,11 +531,12 @@ fn Parser.is_at_late_exception(self, said: [Condition]) -> Bool {
 
 fn Parser.clauses(edit self, commas_join: Bool) -> List<Condition> {
   @commas_join = commas_join
-  var found = @clause(), marks = List<Token>()
+  var verb_half_at = @at, found = @clause(), marks = List<Token>()
   while @is_at_join() {
     if @is_at_late_exception(found) { fail Muddle.late_exception }
     @pass_mark(edit marks)
-    found.append(@clause())
+    if not @is_before_verbless_half() { verb_half_at = @at }
+    found.append(@clause(leaned_on: copy @words[verb_half_at..@at]))
   }
 
   found
