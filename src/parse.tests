@@ -246,3 +246,13 @@ test "a condition on a state doesn't wait for a change, and one on a change does
     == "if no baker is on strike, Iris will be singing"
   expect meaning("if the pub is reopened, Iris sings") == "if the pub opens, Iris will be singing"
 }
+
+test "what may be banned or stopped isn't promised" {
+  line = each(
+    "I will ban tubas and Hamish singing",
+    "Agnes stops singing and Cora dancing",
+    "I won't keep the pub open and the school closed",
+  )
+
+  expect meaning(line) fails
+}
