@@ -245,3 +245,30 @@ test "a place with no verb of its own shares the 'is' or 'keep' before it" {
     expect_same("if {listed}, then Edith dances", plain)
   }
 }
+
+test "a half with no verb takes on the negative before it, or is refused" {
+  (first, second, meant) = each(
+    ("I will ban tubas", "Hamish singing", "Hamish stops singing"),
+    ("abolish singing", "the bakers and Iris dancing", "the bakers and Iris stop dancing"),
+    ("Agnes stops singing", "everyone but Iris dancing", "everyone but Iris stops dancing"),
+    ("Agnes won't be singing", "the plumbers on strike", "the plumbers won't be on strike"),
+    ("I won't keep the pub open", "the school closed", "the school won't be closed"),
+    ("the pub will not stay open", "the school shut", "the school won't be shut"),
+  )
+
+  for join in [" and", ",", ", and"] {
+    (said, plain) = ("{first}{join} {second}", "{first}, and {meant}")
+    expect_same_or_refused(said, plain)
+    expect_same_or_refused("if {said}, then Cora gets a hat", "if {plain}, then Cora gets a hat")
+  }
+}
+
+test "a half with no verb is still read where no negative reaches it" {
+  line = each(
+    "the plumbers off strike and everyone dancing",
+    "the plumbers stop striking, Iris is dancing and everyone but Iris dancing",
+    "ban the strike and everyone starts dancing",
+  )
+
+  expect parse.terms(line, :edith).text().ends_with("and everyone will be dancing")
+}
