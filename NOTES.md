@@ -41,6 +41,8 @@
   shares the verb before it, as in "stop singing and dancing". "No" covers a list of things as far
   as the next article or ", and", so "no goat and a hat" gives a hat. "Nobody sings and dances"
   denies each.
+- After "ban", "stop" or "won't", a half with a new subject and no verb is refused, as in "ban tubas
+  and Hamish singing".
 - A line is refused if it's unclear where the exceptions after "but" end, as in "every baker but
   Agnes and the farmers dance". So is one whose exception may come after the verb, as in "everyone
   sings but Hamish, and Cora dances".

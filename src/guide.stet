@@ -102,6 +102,7 @@ pub fn advice_on_grammar(problem: Muddle) -> Text {
     :unclear_negative =>
       "The crowd can't tell how far that \"not\" goes. Give each half its own will or won't."
     :unclear_condition => "Nobody can tell where the \"if\" ends. Put \"then\" before the promise."
+    :missing_verb => "For it, or against it? Give each half its own verb, as in \"Iris sings\"."
     :self_contradiction(fact) => {
       "You said that {english.describe([fact], :promised)}, and the opposite, in one breath. It's "
         + "customary to use two pledges."

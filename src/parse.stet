@@ -19,6 +19,7 @@ pub type Muddle =
   | double_negative
   | unclear_negative
   | unclear_condition
+  | missing_verb
   | self_contradiction(Fact)
 
 // Who a clause is about. It's negative in "nobody" and "no baker".
@@ -503,8 +504,14 @@ fn Parser.is_before_verbless_half(self) -> Bool {
   }
 }
 
+// Whether the word would reverse a later half that shared it, as in "ban tubas and Hamish singing".
+fn is_reversing(word: Word) -> Bool {
+  word.is_governing_not() or word.token is :ban or (word.token is :stop and word.text != "off")
+}
+
 // A half with no verb is given the words that it leans on.
 fn Parser.clause(edit self, leaned_on: [Word] = []) -> List<Condition> {
+  if leaned_on.any(is_reversing) { fail Muddle.missing_verb }
   if @peek() is :no and @peek(1) is :thing(_) {
     @at += 1
     return @gift(has_no: true)

@@ -254,5 +254,5 @@ test "what may be banned or stopped isn't promised" {
     "I won't keep the pub open and the school closed",
   )
 
-  expect meaning(line) fails
+  expect meaning(line) fails :missing_verb
 }
