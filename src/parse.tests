@@ -256,3 +256,13 @@ test "what may be banned or stopped isn't promised" {
 
   expect meaning(line) fails :missing_verb
 }
+
+test "an end to the strike isn't read as a strike" {
+  line = each(
+    "the plumbers will be strike free",
+    "the plumbers will be free of strikes",
+    "the plumbers strike must go",
+  )
+
+  expect meaning(line) fails
+}
