@@ -272,3 +272,29 @@ test "a half with no verb is still read where no negative reaches it" {
 
   expect parse.terms(line, :edith).text().ends_with("and everyone will be dancing")
 }
+
+test "small words that undo a deed or a thing are never just skipped" {
+  (half, meant) = each(
+    ("the plumbers stay DEED free", "the plumbers aren't DEED"),
+    ("the plumbers are free of DEED", "the plumbers aren't DEED"),
+    ("the plumbers DEED must go", "the plumbers stop DEED"),
+    ("the plumbers DEED goes away", "the plumbers stop DEED"),
+    ("the farmers get free of their goats", "the farmers lose their goats"),
+  )
+
+  deed = each("singing", "dancing", "strike")
+  for frame in [
+    "HALF",
+    "HALF and the pub closes",
+    "if HALF, Iris sings",
+    "if HALF the pub closes",
+  ] {
+    (said, plain) = (frame.replace("HALF", half), frame.replace("HALF", meant))
+    expect_same_or_refused(said.replace("DEED", deed), plain.replace("DEED", deed))
+  }
+}
+
+test "a thing may still be free, and may go to someone" {
+  line = each("free new goats for all", "goats go free to everyone", "everyone gets a goat free")
+  expect_same("if Iris sings {line}", "if Iris sings, everyone gets a goat")
+}
