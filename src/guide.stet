@@ -79,6 +79,7 @@ pub fn advice_on_words(problem: Unreadable) -> Text {
       shown = printf.replace_control_chars(unicode.truncate(word, 30))
       "Nobody here knows what \"{shown}\" means. Type town for what they do know, or help."
     }
+    :loose_word(word) => "The crowd can't tell what \"{word}\" means there. Put it more plainly."
     :alternatives => "\"Or\" and \"unless\" sound like wriggling. Use \"if\", one pledge at a time."
     :several_sentences => "One pledge at a time. The reporter has only one pencil."
     :joined_election => "Being elected goes without saying. Try it again without that \"if\"."

@@ -37,7 +37,12 @@ pub type Token =
   | ban
   | to
 
-pub type Unreadable = unknown_word(Text) | alternatives | several_sentences | joined_election
+pub type Unreadable =
+  | unknown_word(Text)
+  | loose_word(Text)
+  | alternatives
+  | several_sentences
+  | joined_election
 
 // A small word isn't a token, but after "and" it can show that something new is being said.
 pub type Cue = article | owner | auxiliary | start | go | on | filler
@@ -213,6 +218,17 @@ fn plain_words(line: Str) -> Text {
 
 fn last_place(found: [Word]) -> Token? { found.last_where(word => word.token is :place(_))?.token }
 
+// Fails if a small word between the two tokens can't be skipped, as in "strike free" or "the strike
+// must go".
+fn check_small_words(previous: Token?, lead: [Text], next: Token?) {
+  is_gift = (previous is :thing(_) or next is :thing(_)) and not lead.has("of")
+  for word in lead {
+    if (word == "free" and not is_gift) or (cue(word) is :go and previous is :deed(_)) {
+      fail Unreadable.loose_word(word)
+    }
+  }
+}
+
 pub fn words(line: Str) -> List<Word> {
   var found = List<Word>(), lead = List<Text>()
   for word in plain_words(line).words() {
@@ -225,6 +241,7 @@ pub fn words(line: Str) -> List<Word> {
     if word.ends_with(".") or word.contains(";") { fail Unreadable.several_sentences }
     known = if word == "it" { last_place(found) } else { keyword(word) else noun(word) }
     var token = known else fail Unreadable.unknown_word(word)
+    check_small_words(found.last()?.token, lead, token)
 
     // A comma says nothing at the start, or before a condition.
     if token is :comma and found.is_empty() { continue }
@@ -237,5 +254,6 @@ pub fn words(line: Str) -> List<Word> {
     found.push(Word { token, text: word, lead: replace(edit lead, []) })
   }
 
+  check_small_words(found.last()?.token, lead, none)
   found
 }

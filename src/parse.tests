@@ -264,5 +264,5 @@ test "an end to the strike isn't read as a strike" {
     "the plumbers strike must go",
   )
 
-  expect meaning(line) fails
+  expect meaning(line) fails :loose_word(_)
 }
