@@ -97,7 +97,10 @@ pub fn advice_on_grammar(problem: Muddle) -> Text {
     :vague_recipient => "Several hands go up. Give a name, or say \"every\"."
     :vague_denial => "None of them, or only some? Try \"no baker gets a hat\", or give a name."
     :stray_exception => "Nobody can tell who's left out. Name all who are in, and then say \"but\"."
-    :late_exception => "To leave someone out, say so early, as in \"everyone but Iris sings\". To go on, say \"and\"."
+    :late_exception => {
+      "To leave someone out, say so early, as in \"everyone but Iris sings\". To go on to something "
+        + "else, say \"and\"."
+    }
     :personal_ban => "A ban is for the whole town. Otherwise, try \"the bakers lose their goats\"."
     :double_negative => "Nobody doesn't dislike a double negative. Say what will happen."
     :unclear_negative =>

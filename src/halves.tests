@@ -3,7 +3,7 @@
 import ./day
 import ./english
 import ./parse
-import ./samples { typed }
+import ./samples { lists_of, typed }
 import ./town { Attribute, Fact, Person, Trade, personal_facts }
 
 fn promised(line: Str) -> Set<Fact> { Set.of(parse.terms(line, :edith).effects) }
@@ -85,13 +85,6 @@ test "'no' covers a list of things as far as the next article" {
   }
 }
 
-// Each way to write the names as a list.
-fn lists_of(names: [Text]) -> List<Text> {
-  (most, last) = (names[..names.size - 1].join(", "), names[names.size - 1])
-  if names.size < 3 { return [names.join(" and ")] }
-  [names.join(" and "), "{most} and {last}", "{most}, and {last}"]
-}
-
 const six_places = "the pool,the museum,the library,the pub,the school,the market"
 const six_people = "the bakers,Cora,every plumber,the teachers,Dennis,every librarian"
 const six_things = "goats,hats,a tuba,medals,a cake,bicycles"
@@ -113,7 +106,7 @@ table Seam     | start: Str              | end: Str          | names: Str {
 
 test "halves joined by ', and' promise just what each does alone" {
   seam = each(Seam.all)
-  names = seam.names.split(',').map(name => "{name}")
+  names = seam.names.split(',').list()
   (first_size, second_size) = (each(1..4), each(1..4))
   for first_list in lists_of(names[..first_size]) {
     for second_list in lists_of(names[3..3 + second_size]) {

@@ -493,7 +493,8 @@ fn Parser.undertaking(edit self) -> List<Condition> {
   found
 }
 
-// Whether the next half has a subject but no verb, as in "the pub open" or "Cora dancing".
+// Whether the next half has a subject but no verb, as in "the pub open" or "Cora dancing". After
+// several places, "open" and "shut" are taken as verbs.
 fn Parser.is_before_verbless_half(self) -> Bool {
   rest = @words[@at..]
   size = rest.find_where(word => not is_in_subject(word.token)) else return false

@@ -93,5 +93,12 @@ pub fn typed(lines: [Str]) -> List<Pledge> {
   })
 }
 
+// Each way to write the items as a list.
+pub fn lists_of(items: [Str]) -> List<Text> {
+  (most, last) = (items[..items.size - 1].join(", "), items[items.size - 1])
+  if items.size < 3 { return [items.join(" and ")] }
+  [items.join(" and "), "{most} and {last}", "{most}, and {last}"]
+}
+
 // The page as running text, so that a test needn't know where lines break.
 pub fn prose(page: Page) -> Text { page.lines.join(" ").words().list().join(" ") }

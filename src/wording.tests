@@ -1,5 +1,6 @@
 // Puts a pledge in many ways, and holds each to a plain wording of the same pledge.
 import ./parse
+import ./samples { lists_of }
 
 fn expect_same(line: Str, plain: Str) {
   (read, meant) = (parse.terms(line, :edith), parse.terms(plain, :edith))
@@ -12,13 +13,6 @@ fn expect_same_or_refused(line: Str, plain: Str) {
   expect parse.terms(plain, :edith) succeeds
   _ = parse.terms(line, :edith) catch _ { return }
   expect_same(line, plain)
-}
-
-// Each way to write the items as a list.
-fn lists_of(items: [Str]) -> List<Text> {
-  (most, last) = (items[..items.size - 1].join(", "), items[items.size - 1])
-  if items.size < 3 { return [items.join(" and ")] }
-  [items.join(" and "), "{most} and {last}", "{most}, and {last}"]
 }
 
 // A condition that has a list in it.
