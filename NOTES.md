@@ -5,6 +5,19 @@
 - **How far does "won't" reach?** Taken as over a list, so "won't sing and dance" promises neither.
   With a different verb, as in "won't sing and get a hat" or "I won't close the pub and open the
   pool", it could be meant either way, so the line is refused. So is "won't strike, and sing".
+  "I won't give everyone a goat" is taken as "nobody will have one", and "no goats, hats for all"
+  denies hats. Should those be refused too?
+- **When is a negative condition judged?** At any moment, so "if no baker gets a goat" is met at
+  dawn even if they all get one later, and "if the library doesn't close" is met when it reopens.
+  They could be judged over the whole day, or refused.
+- **Should "again" and "and then" mean anything?** They're ignored, so "if the pub is open again" is
+  met at dawn, and "if A and then B" is met by B and then A.
+- **Do two pledges conflict if one never falls due?** Taken as no, so the paper is silent on "the pub
+  stays open" beside an unmet "if the pool opens, the pub closes". It could list near misses.
+- **Should a line be refused if a name or a clause could be on either side?** It's read by a fixed
+  rule. "I will open the pool and the pub and the school will close" opens the pub, "if A, B, C"
+  promises B, and "if A, B, then C" waits for it. Only the read-back shows a wrong guess.
+- **Does "give your goat to Agnes" take it from you?** Taken as no, since only the gift is promised.
 
 ## Rules that must always hold
 
@@ -33,8 +46,8 @@
   People or trades that are named separately each need a change of their own.
 - Conditions joined by "and" have to be true at the same moment, and "and then" asks for no order.
   All that follows a trailing "if" is a condition. "Or" and "unless" are refused.
-- Without "then", a condition ends at the comma after its first clause, so "if A, B, C" promises B
-  and C. "If A, B and C, D" is refused, since B and C may belong to the condition.
+- A condition runs as far as "then". Without one, it ends at the first bare comma after a clause.
+  "If A, B and C, D" is refused, since B and C may belong to the condition.
 - "If elected" and "if I win" go without saying, but are refused straight before "and" or "but".
   "After all" is ignored where it ends a clause, and "after" is otherwise an unknown word.
 - After "and", a half with its own verb stands alone, as in "stop singing and dance", and one without
@@ -51,9 +64,9 @@
 - "Ban", "abolish" and "confiscate" are for the whole town, so "confiscate their goats" and "ban
   goats and hats for the bakers" are refused.
 - "The bakers" means all of them. "A baker" means any one, and is allowed only in a condition.
-  It's refused after a negative, as in "if I don't give a baker a hat".
-  "Every", "any" and "no" cover a list of bare trades, as in "every baker and farmer".
-  "You" is the voter who asked, and "it" is the last place named.
+  It's refused after a negative, as in "if I don't give a baker a hat". "Every", "any" and "no"
+  cover a list of bare trades, as in "every baker and farmer".
+- "You" is the voter who asked, and "it" is the last place named.
 - One person has to meet all that a condition says of one "any baker", "a baker" or "anyone", and
   the paper gives only such people as the reason. If the subject is named twice, they may differ.
   The read-back names it as often as the pledge did.

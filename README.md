@@ -29,6 +29,9 @@ pub. "A, B, and C" counts as one list, so another half after it needs another ",
 comes before the very last name, the second half gets only that name. Check the read-back, which
 says how your line was taken.
 
+If a condition has commas of its own, put "then" before the promise, as in "if Agnes sings, Cora
+dances and Iris strikes, then the pub closes".
+
 ## What's proved
 
 Most of these are about the record of the campaign and the day, from which the text is written.
@@ -80,7 +83,8 @@ The proofs don't rule out a panic. The checks on indexes and arithmetic are made
 
 ## What's only tested
 
-- Reading what you type, including many pairs of halves joined by "and".
+- Reading what you type, including many pairs of halves joined by "and". Many other ways to put a
+  pledge are checked to mean the same as a plain wording of it, or else to be refused.
 - Who the paper says heard a pledge. The wording is tried on all 720 possible crowds, and the whole
   collision report is compared with a plain version, on generated pledges with three hearers each.
   Generated games check it against who the screen said was in earshot.
