@@ -47,3 +47,54 @@ test "no line ends the game by accident" (line: Text) {
   session.respond(edit reply, "if {line}")
   expect not session.is_over and not reply.lines.is_empty()
 }
+
+test "a pledge on what doesn't happen isn't set off when it does happen" with scenarios {
+  lines = [
+    "the school closes",
+    "if the school doesn't close, Iris sings",
+    "Iris sings if the school stays open",
+    "vote",
+  ]
+
+  after_typing(lines.join("\n"), text => {
+    expect not text.contains("Iris started singing")
+    expect text.count("(Nothing was promised.)") == 2 and text.contains("took office with 1 pledge")
+  })
+}
+
+test "a condition that something doesn't happen, or lasts, is refused" with scenarios {
+  line = each(
+    "if no baker gets a goat, the pub closes",
+    "if the pub closes and nobody sings, Iris dances",
+    "if Cora keeps her goat, Iris sings",
+    "Iris sings if I don't close the school",
+    "if the pool never opens, Iris sings",
+    "if the library doesn't close, Iris sings",
+  )
+
+  after_typing(line, text => {
+    expect text.contains("(Nothing was promised.)") and text.contains("took office with 0 pledges")
+  })
+}
+
+test "a condition on how things are, or on what stops, takes effect in its turn" with scenarios {
+  lines = [
+    "if no baker has a goat and the school isn't closed, the pub closes",
+    "if the plumbers stop striking, Iris sings",
+    "the plumbers stop striking",
+    "vote",
+  ]
+
+  after_typing(lines.join("\n"), text => {
+    order = text.split_text(" was \"").list().filter_map(part => part.words().last()?.to_int())
+    expect order == [1, 3, 2]
+  })
+}
+
+test "a promise may still say what stays, or what doesn't happen" with scenarios {
+  after_typing("if the library closes, the school stays open and no baker gets a goat", text => {
+    expect text.contains(
+      "Pledge 1: If the library closes, the school will be open and no baker will have a goat."
+    )
+  })
+}
