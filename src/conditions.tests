@@ -1,0 +1,85 @@
+// Holds a typed condition to what then happens in the day.
+import ./day
+import ./parse
+import ./samples { typed }
+import ./town
+
+// The places in a line where a condition can stand. The other condition is always met.
+const frames = [
+  "if WHAT, Edith gets a medal",
+  "if WHAT then Edith gets a medal",
+  "when WHAT Edith gets a medal",
+  "Edith gets a medal if WHAT",
+  "if the bakery is open and WHAT, Edith gets a medal",
+  "if WHAT, and the bakery is open, Edith gets a medal",
+  "if the bakery is open, WHAT, then Edith gets a medal",
+  "if the bakery is open, Edith gets a medal if WHAT",
+]
+
+// After the earlier pledges, the condition is false as it's worded, so it mustn't set anything off.
+fn expect_unmet_or_refused(condition: Str, earlier: [Str]) {
+  for frame in frames {
+    line = frame.replace("WHAT", condition)
+    _ = parse.terms(line, :edith) catch _ { continue }
+    lived = day.live_through(town.dawn(), typed(earlier + [line[..]]))
+    expect not lived.carried_out(earlier.size)
+  }
+}
+
+// A pledge, and ways to say that what it brings about doesn't happen.
+table Event | pledge: Str         | denials: Str {
+  closing   | "the school closes" | "the school NOT close;the school NOT get shut;I NOT close the pub and the school"
+  opening   | "the pool opens"    | "the pool NOT open;the pool NOT reopen;the pool isn't opened;I NOT open the pool"
+  overnight | "the library opens" | "the library NOT close;the library remains open"
+  gift      | "hats for all"      | "Agnes NOT get a hat;Agnes gets no hat;Agnes isn't given a hat;no baker gets a hat"
+  giving    | "hats for all"      | "I NOT give Agnes a hat;I give nobody a hat;no hats for Agnes;hats go to no baker"
+  second    | "hats for all"      | "Cora has a goat and gets no hat;any farmer has a goat and NOT get a hat"
+  deed      | "everyone sings"    | "Agnes NOT sing;nobody sings;no one starts singing;everyone but Iris NOT sing"
+  staying   | "the school closes" | "the school stays open;the pub and the school remain open;I keep the school open"
+  keeping   | "ban goats"         | "Cora keeps her goat;the farmers keep their goats;any farmer will keep a goat"
+  lasting   | "ban the strike"    | "Gwen stays on strike;Gwen keeps striking;Gwen has no hat and remains on strike"
+  never     | "the school closes" | "the school is never closed;the school will never be shut"
+  never_has | "hats for all"      | "Agnes never has a hat;any baker will never have a hat"
+}
+
+test "a pledge on what doesn't happen is never set off on a day when it does" {
+  event = each(Event.all)
+  denial = each(event.denials.split(';').list())
+  for negative in ["doesn't", "don't", "does not", "won't", "will not", "never", "no longer"] {
+    expect_unmet_or_refused(denial.replace("NOT", negative), [event.pledge])
+  }
+}
+
+test "a negative condition on how things are is read, and waits for no change" {
+  (said, plain) = each(
+    ("the school isn't closed", "the school is open"),
+    ("the pool won't be shut", "the pool is open"),
+    ("the pub is no longer open", "the pub is closed"),
+    ("the pool is closed and the pub not open", "the pool is closed and the pub is closed"),
+    ("Iris is singing and the pub no longer shut", "Iris is singing and the pub is open"),
+    ("Agnes doesn't have a hat", "Agnes has no hat"),
+    ("no baker has a goat", "every baker has no goat"),
+    ("nobody is singing", "everyone is not singing"),
+    ("any baker isn't on strike", "any baker is off strike"),
+  )
+
+  for frame in frames {
+    read = parse.terms(frame.replace("WHAT", said), :edith)
+    expect read == parse.terms(frame.replace("WHAT", plain), :edith)
+    expect read.conditions.all(one => one.requirements.all(required => not required.needs_change))
+  }
+}
+
+test "all of those words still make a promise, beside a condition or alone" {
+  event = each(Event.closing, Event.opening, Event.gift, Event.deed, Event.staying, Event.never)
+  promise = each(event.denials.split(';').list()).replace("NOT", "won't")
+  alone = parse.terms(promise, :edith)
+  for line in [
+    "if Iris dances, {promise}",
+    "if Iris dances then {promise}",
+    "if the pub closes {promise}",
+    "{promise} if Iris dances",
+  ] {
+    expect parse.terms(line, :edith).effects == alone.effects
+  }
+}
