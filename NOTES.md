@@ -7,9 +7,6 @@
   pool", it could be meant either way, so the line is refused. So is "won't strike, and sing".
   "I won't give everyone a goat" is taken as "nobody will have one", and "no goats, hats for all"
   denies hats. Should those be refused too?
-- **When is a negative condition judged?** At any moment, so "if no baker gets a goat" is met at
-  dawn even if they all get one later, and "if the library doesn't close" is met when it reopens.
-  They could be judged over the whole day, or refused.
 - **Should "again" and "and then" mean anything?** They're ignored, so "if the pub is open again" is
   met at dawn, and "if A and then B" is met by B and then A.
 - **Do two pledges conflict if one never falls due?** Taken as no, so the paper is silent on "the pub
@@ -39,9 +36,11 @@
 - Pledges are carried out one at a time, in the order that they fall due, and ties go in the order
   that they were made. One that has fallen due is carried out even if its grounds are undone first.
 - "If the pool closes" and "if the pub is reopened" need a real change. "If the pool is closed",
-  "if Agnes is off strike" and both halves of "if the pool is closed and the pub open" don't. A
-  negative condition, such as "if the school doesn't close", is read as a state, so it can be met at
-  dawn.
+  "if Agnes is off strike" and both halves of "if the pool is closed and the pub open" don't.
+- A negative in a condition is refused wherever the same words without it would wait for a change,
+  as in "doesn't close" or "gets no goat". One on how things are, such as "isn't closed", can be met
+  at dawn. "Stay", "remain", "keep" and "never" are refused in any condition, even in "never has a
+  goat", since they're about the whole day.
 - "If everyone gets a goat" is met once they all have one, if that's new for at least one of them.
   People or trades that are named separately each need a change of their own.
 - Conditions joined by "and" have to be true at the same moment, and "and then" asks for no order.

@@ -10,20 +10,25 @@ const frames = [
   "if WHAT then Edith gets a medal",
   "when WHAT Edith gets a medal",
   "Edith gets a medal if WHAT",
-  "if the bakery is open and WHAT, Edith gets a medal",
-  "if WHAT, and the bakery is open, Edith gets a medal",
-  "if the bakery is open, WHAT, then Edith gets a medal",
-  "if the bakery is open, Edith gets a medal if WHAT",
+  "if Hamish has a tuba and WHAT, Edith gets a medal",
+  "if WHAT, and Hamish has a tuba, Edith gets a medal",
+  "if Hamish has a tuba, WHAT, then Edith gets a medal",
+  "if Hamish has a tuba, Edith gets a medal if WHAT",
 ]
 
-// After the earlier pledges, the condition is false as it's worded, so it mustn't set anything off.
-fn expect_unmet_or_refused(condition: Str, earlier: [Str]) {
-  for frame in frames {
-    line = frame.replace("WHAT", condition)
-    _ = parse.terms(line, :edith) catch _ { continue }
-    lived = day.live_through(town.dawn(), typed(earlier + [line[..]]))
-    expect not lived.carried_out(earlier.size)
-  }
+// Whether the line takes effect after the earlier pledges. One that's refused doesn't.
+fn takes_effect(line: Str, earlier: [Str]) -> Bool {
+  _ = parse.terms(line, :edith) catch _ { return false }
+  day.live_through(town.dawn(), typed(earlier + [line])).carried_out(earlier.size)
+}
+
+// In how many of those places the condition sets its pledge off.
+fn times_met(condition: Str, earlier: [Str]) -> Int {
+  frames.count(frame => takes_effect(frame.replace("WHAT", condition), earlier))
+}
+
+test "a condition that came true is met wherever it stands" {
+  expect times_met("the school closes", ["the school closes"]) == frames.size
 }
 
 // A pledge, and ways to say that what it brings about doesn't happen.
@@ -46,7 +51,7 @@ test "a pledge on what doesn't happen is never set off on a day when it does" {
   event = each(Event.all)
   denial = each(event.denials.split(';').list())
   for negative in ["doesn't", "don't", "does not", "won't", "will not", "never", "no longer"] {
-    expect_unmet_or_refused(denial.replace("NOT", negative), [event.pledge])
+    expect times_met(denial.replace("NOT", negative), [event.pledge]) == 0
   }
 }
 

@@ -95,7 +95,7 @@ pub fn advice_on_grammar(problem: Muddle) -> Text {
     :leftover_words => "You lost them near the end. Try \"if this and that, this and that\"."
     :nothing_promised => "\"Then what?\" someone calls. Say it again, with the promise on the end."
     :vague_recipient => "Several hands go up. Give a name, or say \"every\"."
-    :vague_denial => "None of them, or only some? Try \"no baker gets a hat\", or give a name."
+    :vague_denial => "None of them, or only some? Try \"no baker has a hat\", or give a name."
     :stray_exception => "Nobody can tell who's left out. Name all who are in, and then say \"but\"."
     :late_exception => {
       "To leave someone out, say so early, as in \"everyone but Iris sings\". To go on to something "
@@ -106,6 +106,15 @@ pub fn advice_on_grammar(problem: Muddle) -> Text {
     :unclear_negative =>
       "The crowd can't tell how far that \"not\" goes. Give each half its own will or won't."
     :unclear_condition => "Nobody can tell where the \"if\" ends. Put \"then\" before the promise."
+    :denied_change => {
+      "An \"if\" can't wait for something not to happen. Say how things are, as in \"if the school "
+        + "isn't closed, Iris sings\" or \"if no baker has a goat, Iris sings\"."
+    }
+    :lasting_condition => {
+      "An \"if\" can't wait to see what stays, is kept or is never so. Say how things are, as in "
+        + "\"if the school is open, Iris sings\", or what changes, as in \"if Cora loses her goat, "
+        + "Iris sings\"."
+    }
     :missing_verb => "For it, or against it? Give each half its own verb, as in \"Iris sings\"."
     :self_contradiction(fact) => {
       "You said that {english.describe([fact], :promised)}, and the opposite, in one breath. It's "

@@ -36,12 +36,22 @@ fn Half.facts(self, people: [Person]) -> List<Fact> { personal_facts(people, @at
 
 fn Half.partners(self) -> List<Half> { Half.all.filter(other => other.attribute != @attribute) }
 
+// A condition can't deny a change, so there these two deny the state.
+fn Half.as_condition(self) -> Str {
+  match self {
+    :wont_sing => "won't be singing"
+    :gets_no => "has no goat"
+    else => @of_one
+  }
+}
+
 test "each half about one person keeps its own meaning" {
   first = each(Half.all)
   for second in first.partners() {
     line = "Agnes {first.of_one} and {second.of_one}"
     expect promised(line) == Set.of(first.facts([:agnes]) + second.facts([:agnes]))
-    expect parse.terms("if {line}, the pub closes", :edith).text()
+    condition = "Agnes {first.as_condition()} and {second.as_condition()}"
+    expect parse.terms("if {condition}, the pub closes", :edith).text()
       == "if Agnes {first.read_back} and Agnes {second.read_back}, the pub will be closed"
   }
 }

@@ -19,6 +19,8 @@ pub type Muddle =
   | double_negative
   | unclear_negative
   | unclear_condition
+  | denied_change
+  | lasting_condition
   | missing_verb
   | self_contradiction(Fact)
 
@@ -41,6 +43,7 @@ type Parser {
   words: List<Word>,
   at: Size = 0,
   listener: Person,
+  is_in_condition: Bool = false,
   commas_join: Bool = true,     // false in conditions that a comma may separate from the promise
   is_past_comma: Bool = false,  // whether a comma has been taken to separate them
 }
@@ -325,16 +328,22 @@ fn Parser.predicate(edit self) -> Predicate {
   }
 }
 
-fn Predicate.requirements(self, subject: Subject) -> List<Requirement> {
+// A condition is judged at one moment, and no moment shows that a change doesn't happen.
+fn Parser.needs_change(self, is_change: Bool, is_denied: Bool) -> Bool {
+  if @is_in_condition and is_change and is_denied { fail Muddle.denied_change }
+  is_change and not is_denied
+}
+
+fn Parser.requirements(self, said: Predicate, subject: Subject) -> List<Requirement> {
   var found = List<Requirement>()
-  for mention in @mentions {
-    denials = [subject.is_negative, @is_negative, mention.has_no].count(is_so => is_so)
+  for mention in said.mentions {
+    denials = [subject.is_negative, said.is_negative, mention.has_no].count(is_so => is_so)
 
     // "Nobody loses a goat" mustn't turn into a goat for everyone.
-    if denials > 1 or (denials == 1 and @is_loss) { fail Muddle.double_negative }
+    if denials > 1 or (denials == 1 and said.is_loss) { fail Muddle.double_negative }
     found.push(Requirement {
-      facts: personal_facts(subject.people, mention.attribute, denials == 0 and not @is_loss),
-      needs_change: @is_change and denials == 0,
+      facts: personal_facts(subject.people, mention.attribute, denials == 0 and not said.is_loss),
+      needs_change: @needs_change(said.is_change, is_denied: denials == 1),
     })
   }
 
@@ -342,16 +351,16 @@ fn Predicate.requirements(self, subject: Subject) -> List<Requirement> {
 }
 
 // All that's said of an "any baker" makes one condition, so that it's about one baker.
-fn statements(subjects: [Subject], predicates: [Predicate]) -> List<Condition> {
+fn Parser.statements(self, subjects: [Subject], predicates: [Predicate]) -> List<Condition> {
   var found = List<Condition>()
   for at, said in predicates {
     for subject in subjects {
       if subject.extent is :all {
-        for required in said.requirements(subject) {
+        for required in @requirements(said, subject) {
           found.push(Condition { requirements: [required], extent: :all })
         }
       } else if at == 0 {
-        requirements = predicates.flat_map(predicate => predicate.requirements(subject))
+        requirements = predicates.flat_map(predicate => @requirements(predicate, subject))
         found.push(Condition { requirements, extent: :any_one })
       }
     }
@@ -376,7 +385,7 @@ fn Parser.personal_clause(edit self) -> List<Condition> {
     predicates.push(@predicate())
   }
 
-  statements(subjects, predicates)
+  @statements(subjects, predicates)
 }
 
 fn Parser.place(edit self) -> Place {
@@ -405,7 +414,7 @@ fn Parser.place_clause(edit self, shares_be: Bool) -> List<Condition> {
   says_open = @accept(:open)
   if not says_open and not @accept(:close) { fail Muddle.no_place_verb }
   is_state = (has_be or shares_be) and @words[@at - 1].text is not "opened" | "reopened"
-  place_statements(places, says_open != has_not, not is_state and not has_not)
+  place_statements(places, says_open != has_not, @needs_change(not is_state, has_not))
 }
 
 // Reads the places at the end of a clause, as in "close the pool and the pub".
@@ -432,7 +441,7 @@ fn Parser.gift(edit self, has_not: Bool = false, has_no: Bool = false) -> List<C
     fail Muddle.vague_denial
   }
 
-  statements(subjects, [
+  @statements(subjects, [
     Predicate { mentions, is_negative: has_not, is_loss: false, is_change: true },
   ])
 }
@@ -458,8 +467,11 @@ fn Parser.undertaking(edit self) -> List<Condition> {
   verb = @peek() else fail Muddle.no_subject
   @at += 1
   found = match verb {
-    :open | :close =>
-      place_statements(@place_objects(:places), (verb is :open) != has_not, not has_not)
+    :open | :close => {
+      places = @place_objects(:places)
+      needs_change = @needs_change(is_change: true, is_denied: has_not)
+      place_statements(places, (verb is :open) != has_not, needs_change)
+    }
     :keep => {
       places = @place_objects(:kept_places)
       says_open = @accept(:open) or not @accept(:close)
@@ -476,7 +488,7 @@ fn Parser.undertaking(edit self) -> List<Condition> {
         @recipients()
       }
 
-      statements(losers, [
+      @statements(losers, [
         Predicate { mentions, is_negative: has_not, is_loss: true, is_change: true },
       ])
     }
@@ -493,14 +505,16 @@ fn Parser.undertaking(edit self) -> List<Condition> {
   found
 }
 
-// Whether the next half has a subject but no verb, as in "the pub open" or "Cora dancing". After
-// several places, "open" and "shut" are taken as verbs.
+// Whether the next half has a subject but no verb, as in "the pub open" or "Cora dancing", or a
+// condition's "the pub not open". After several places, "open" and "shut" are taken as verbs.
 fn Parser.is_before_verbless_half(self) -> Bool {
   rest = @words[@at..]
   size = rest.find_where(word => not is_in_subject(word.token)) else return false
-  match rest[size].token {
-    :deed(_) => rest[size].form() is :ongoing
-    :open | :close => size > 0 and is_kept_state(rest[size], is_set_apart: size > 1)
+  has_not = @is_in_condition and rest[size].text == "not" and not rest[size].has(:auxiliary)
+  said = rest.get(if has_not { size + 1 } else { size }) else return false
+  match said.token {
+    :deed(_) => said.form() is :ongoing
+    :open | :close => size > 0 and is_kept_state(said, is_set_apart: size > 1)
     else => false
   }
 }
@@ -519,7 +533,7 @@ fn Parser.clause(edit self, leaned_on: [Word] = []) -> List<Condition> {
   }
 
   match @peek() {
-    :place(_) => @place_clause(shares_be: leaned_on.any(word => word.token is :be | :keep))
+    :place(_) => @place_clause(shares_be: leaned_on.any(word => word.token is :be))
     :thing(_) => @gift()
     first if first is :me | :not_word or is_mayors_verb(first) => @undertaking()
     else => @personal_clause()
@@ -550,6 +564,21 @@ fn Parser.clauses(edit self, commas_join: Bool) -> List<Condition> {
   found
 }
 
+// Whether the word is about the whole day, which no one moment can show.
+fn is_lasting(word: Word) -> Bool {
+  word.token is :keep or word.text is "stay" | "stays" | "remain" | "remains" | "never"
+}
+
+// Reads what follows an "if".
+fn Parser.conditions(edit self, commas_join: Bool) -> List<Condition> {
+  start = @at
+  @is_in_condition = true
+  found = @clauses(commas_join)
+  @is_in_condition = false
+  if @words[start..@at].any(is_lasting) { fail Muddle.lasting_condition }
+  found
+}
+
 fn effects_of(promised: [Condition]) -> List<Fact> {
   claim if succeeds {
     every fact in result { not result.has(fact.opposite()) }
@@ -573,13 +602,13 @@ pub fn terms(line: Str, listener: Person) -> Terms {
 
   var parser = Parser { words: lexicon.words(line), listener }, conditions = List<Condition>()
   if parser.accept(:if_word) {
-    conditions = parser.clauses(commas_join: parser.words.any(word => word.token is :then))
+    conditions = parser.conditions(commas_join: parser.words.any(word => word.token is :then))
     if not parser.accept(:then) { parser.is_past_comma = parser.accept(:comma) }
   }
 
   if parser.peek() is none { fail Muddle.nothing_promised }
   promised = parser.clauses(commas_join: true)
-  if parser.accept(:if_word) { conditions.append(parser.clauses(commas_join: false)) }
+  if parser.accept(:if_word) { conditions.append(parser.conditions(commas_join: false)) }
   if parser.peek() is not none { fail Muddle.leftover_words }
   Terms { conditions, effects: effects_of(promised) }
 }

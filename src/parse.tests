@@ -266,3 +266,11 @@ test "an end to the strike isn't read as a strike" {
 
   expect meaning(line) fails :loose_word(_)
 }
+
+test "a condition on what doesn't happen, or on what lasts, is refused with its reason" {
+  expect meaning("if the school doesn't close, Iris sings") fails :denied_change
+  expect meaning("if the pool closes and the pub not open, Iris sings") fails :denied_change
+  expect meaning("if the pool is closed and the pub will not open, Iris sings") fails :denied_change
+  expect meaning("Iris sings if the school stays open") fails :lasting_condition
+  expect meaning("if the school is never closed, Iris sings") fails :lasting_condition
+}

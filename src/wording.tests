@@ -161,13 +161,19 @@ test "a word such as 'every' covers a list of bare trades, as if it came before 
   quantifier = each("every", "each", "all", "any", "no")
   trades = each("baker,farmer", "bakers,farmers", "baker,farmer,teacher", "bakers,farmers,teachers")
   names = trades.split(',').list()
-  line = each(
-    "if WHO get hats, the pub closes",
-    "if I give WHO hats, the pub closes",
-    "the pub closes if I give hats to WHO and Iris sings",
-    "if Iris and WHO and the plumbers sing, the pub closes",
+
+  // A condition can't deny a change, so each line has a second wording for "no".
+  (usual, for_no) = each(
+    ("if WHO get hats, the pub closes", "if WHO have hats, the pub closes"),
+    ("if I give WHO hats, the pub closes", "if the pub closes, I give WHO hats"),
+    ("the pub closes if I give hats to WHO and Iris sings", "I give hats to WHO and Iris sings"),
+    (
+      "if Iris and WHO and the plumbers sing, the pub closes",
+      "if Iris and WHO and the plumbers are singing, the pub closes",
+    ),
   )
 
+  line = if quantifier == "no" { for_no } else { usual }
   plain = line.replace("WHO", names.map(name => "{quantifier} {name}").join(" and "))
   for listed in lists_of(names) {
     said = line.replace("WHO", "{quantifier} {listed}")
@@ -206,11 +212,11 @@ test "a negative before 'any' is about all of them, or is refused" {
 // A way to put a condition, and the read-back's words for it.
 table Putting  | said: Str                             | plain: Str {
   is_shut      | "the pool is shut"                    | "the pool is closed"
-  stays        | "the pub remains open"                | "the pub is open"
-  kept         | "I keep the museum closed"            | "the museum is closed"
+  will_be      | "the pub will be open"                | "the pub is open"
+  must_be      | "the museum must be closed"           | "the museum is closed"
   is_singing   | "Iris is singing"                     | "Iris is singing"
   is_off       | "Agnes is off strike"                 | "Agnes is not on strike"
-  stay_off     | "the bakers stay off strike"          | "no baker is on strike"
+  are_off      | "the bakers are off strike"           | "no baker is on strike"
   comes_off    | "Gwen comes off strike"               | "Gwen stops striking"
   is_opened    | "the market is opened"                | "the market opens"
   are_reopened | "the pub and the market are reopened" | "the pub opens and the market opens"
@@ -231,8 +237,8 @@ test "each condition waits for a change just when its own words ask for one" {
   }
 }
 
-test "a place with no verb of its own shares the 'is' or 'keep' before it" {
-  first = each(Putting.is_shut, Putting.stays, Putting.kept, Putting.is_singing)
+test "a place with no verb of its own shares the 'is' before it" {
+  first = each(Putting.is_shut, Putting.will_be, Putting.must_be, Putting.is_singing)
   (school, bridge) = (each("open", "shut", "closed"), each("open", "shut", "closed"))
   plain = "if {first.plain} and the school is {school} and the bridge is {bridge}, Edith dances"
   for listed in lists_of([first.said, "the school {school}", "the bridge {bridge}"]) {
@@ -250,10 +256,14 @@ test "a half with no verb takes on the negative before it, or is refused" {
     ("the pub will not stay open", "the school shut", "the school won't be shut"),
   )
 
+  // A condition can't say "keep" or "stay".
+  condition = first.replace("I won't keep the pub", "the pub won't be").replace("stay", "be")
   for join in [" and", ",", ", and"] {
-    (said, plain) = ("{first}{join} {second}", "{first}, and {meant}")
-    expect_same_or_refused(said, plain)
-    expect_same_or_refused("if {said}, then Cora gets a hat", "if {plain}, then Cora gets a hat")
+    expect_same_or_refused("{first}{join} {second}", "{first}, and {meant}")
+    expect_same_or_refused(
+      "if {condition}{join} {second}, then Cora gets a hat",
+      "if {condition}, and {meant}, then Cora gets a hat",
+    )
   }
 }
 

@@ -1,0 +1,27 @@
+// The wordings that a refusal offers, which it quotes after "try", "as in" or "or".
+fn wordings(problem: Muddle) -> List<Text> {
+  advice = advice_on_grammar(problem)
+  parts = advice.split('"').list()
+  var found = List<Text>()
+  for at in 1..parts.size by 2 {
+    if parts[at - 1].words().last() is "Try" | "try" | "in" | "or" { found.push(parts[at]) }
+  }
+
+  found
+}
+
+test "the mend for a vague denial works in a condition too" {
+  offered = wordings(:vague_denial)
+  expect not offered.is_empty()
+  for wording in offered {
+    expect parse.terms("if {wording}, the pub closes", :agnes) succeeds
+  }
+}
+
+test "a refusal of the wrong kind of condition shows one that works" {
+  offered = wordings(each(Muddle.denied_change, Muddle.lasting_condition))
+  expect not offered.is_empty()
+  for wording in offered {
+    expect not parse.terms(wording, :agnes).conditions.is_empty()
+  }
+}
