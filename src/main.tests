@@ -98,3 +98,26 @@ test "a promise may still say what stays, or what doesn't happen" with scenarios
     )
   })
 }
+
+test "a condition that asks for a second time, or for an order, is refused" with scenarios {
+  lines = [
+    "Cora dances",
+    "Agnes sings",
+    "if the library closes again, Iris sings",
+    "if the pub is open again, Iris sings",
+    "if Agnes sings and then Cora dances, the pub closes",
+    "vote",
+  ]
+
+  after_typing(lines.join("\n"), text => {
+    expect not text.contains("Iris started singing") and not text.contains("The pub closed")
+    expect text.count("(Nothing was promised.)") == 3
+  })
+}
+
+test "a promise may still say 'again' and 'and then'" with scenarios {
+  line = "if the library closes, I will open the library again and then close the pub"
+  after_typing(line, text => {
+    expect text.contains("The library opened and the pub closed.")
+  })
+}
