@@ -7,8 +7,6 @@
   pool", it could be meant either way, so the line is refused. So is "won't strike, and sing".
   "I won't give everyone a goat" is taken as "nobody will have one", and "no goats, hats for all"
   denies hats. Should those be refused too?
-- **Should "again" and "and then" mean anything?** They're ignored, so "if the pub is open again" is
-  met at dawn, and "if A and then B" is met by B and then A.
 - **Do two pledges conflict if one never falls due?** Taken as no, so the paper is silent on "the pub
   stays open" beside an unmet "if the pool opens, the pub closes". It could list near misses.
 - **Should a line be refused if a name or a clause could be on either side?** It's read by a fixed
@@ -43,8 +41,10 @@
   goat", since they're about the whole day.
 - "If everyone gets a goat" is met once they all have one, if that's new for at least one of them.
   People or trades that are named separately each need a change of their own.
-- Conditions joined by "and" have to be true at the same moment, and "and then" asks for no order.
-  All that follows a trailing "if" is a condition. "Or" and "unless" are refused.
+- Conditions joined by "and" have to be true at the same moment. All that follows a trailing
+  "if" is a condition. "Or" and "unless" are refused.
+- "Again" and "and then" are refused in a condition, and ignored in a promise. An "again" between
+  the two belongs to the condition, unless a comma or "then" comes first. "Reopens" means "opens".
 - A condition runs as far as "then". Without one, it ends at the first bare comma after a clause.
   "If A, B and C, D" is refused, since B and C may belong to the condition.
 - "If elected" and "if I win" go without saying, but are refused straight before "and" or "but".

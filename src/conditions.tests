@@ -105,7 +105,7 @@ test "a condition with 'again' anywhere in it isn't met by the first time" {
     "I open the pool",
     "any baker gets a hat and sings",
     "Agnes sings , and Cora starts dancing",
-    "I give hats to everyone but Iris",
+    "I give everyone but Iris hats",
   )
 
   expect times_met(condition, one_of_each) == frames.size

@@ -115,6 +115,10 @@ pub fn advice_on_grammar(problem: Muddle) -> Text {
         + "\"if the school is open, Iris sings\", or what changes, as in \"if Cora loses her goat, "
         + "Iris sings\"."
     }
+    :ordered_condition => {
+      "\"Again\" and \"and then\" can't go in an \"if\", since nobody keeps track of what came "
+        + "before. Try \"if Agnes sings and Cora dances, the pub closes\", in either order."
+    }
     :missing_verb => "For it, or against it? Give each half its own verb, as in \"Iris sings\"."
     :self_contradiction(fact) => {
       "You said that {english.describe([fact], :promised)}, and the opposite, in one breath. It's "

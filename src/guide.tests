@@ -19,7 +19,7 @@ test "the mend for a vague denial works in a condition too" {
 }
 
 test "a refusal of the wrong kind of condition shows one that works" {
-  offered = wordings(each(Muddle.denied_change, Muddle.lasting_condition))
+  offered = wordings(each(Muddle.denied_change, Muddle.lasting_condition, Muddle.ordered_condition))
   expect not offered.is_empty()
   for wording in offered {
     expect not parse.terms(wording, :agnes).conditions.is_empty()

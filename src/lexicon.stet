@@ -55,12 +55,17 @@ table cue(word: Str) -> Cue? {
   "go" or "goes" or "come" or "comes"        => :go
   "on"                                       => :on
   "own" or "free" or "new" or "also" or "of" or "that" => :filler
-  "again" or "away" or "immediately"         => :filler
+  "away" or "immediately"                    => :filler
   else                                       => none
 }
 
 // A token as it was spelled, with the small words that led up to it.
-pub type Word { pub readonly token: Token, pub readonly text: Text, lead: List<Text> }
+pub type Word {
+  pub readonly token: Token,
+  pub readonly text: Text,
+  lead: List<Text>,
+  pub readonly has_sequel: Bool,  // whether "again", or the "then" of "and then", comes after it
+}
 
 fn Word.led_by(self, wanted: Cue) -> read Text? { @lead.first_where(word => cue(word) == wanted) }
 
@@ -171,7 +176,6 @@ const rewrites: List<(Text, Text)> = [
   (" shut down ", " shut "),
   (" , but ", " but "),
   (" , then ", " then "),
-  (" and then ", " and "),
 ]
 
 const election_clauses = [" if elected ", " if i am elected ", " if i'm elected ", " if i win "]
@@ -232,7 +236,10 @@ fn check_small_words(previous: Token?, lead: [Text], next: Token?) {
 pub fn words(line: Str) -> List<Word> {
   var found = List<Word>(), lead = List<Text>()
   for word in plain_words(line).words() {
-    if cue(word) is not none {
+    is_sequel =
+      word == "again" or (word == "then" and lead.is_empty() and found.last()?.text == "and")
+    if is_sequel and edit found.last() is some(previous) { previous.has_sequel = true }
+    if is_sequel or cue(word) is not none {
       lead.push(word)
       continue
     }
@@ -246,12 +253,14 @@ pub fn words(line: Str) -> List<Word> {
     // A comma says nothing at the start, or before a condition.
     if token is :comma and found.is_empty() { continue }
     if token is :if_word and found.last()?.token is :comma { _ = found.pop() }
+
+    var has_sequel = false
     if token is :and_word and found.last()?.token is :comma {
-      _ = found.pop()
+      has_sequel = found.pop()?.has_sequel == true
       token = :comma_and
     }
 
-    found.push(Word { token, text: word, lead: replace(edit lead, []) })
+    found.push(Word { token, text: word, lead: replace(edit lead, []), has_sequel })
   }
 
   check_small_words(found.last()?.token, lead, none)

@@ -21,6 +21,7 @@ pub type Muddle =
   | unclear_condition
   | denied_change
   | lasting_condition
+  | ordered_condition
   | missing_verb
   | self_contradiction(Fact)
 
@@ -569,13 +570,15 @@ fn is_lasting(word: Word) -> Bool {
   word.token is :keep or word.text is "stay" | "stays" | "remain" | "remains" | "never"
 }
 
-// Reads what follows an "if".
+// Reads the conditions after the "if" that has just been read.
 fn Parser.conditions(edit self, commas_join: Bool) -> List<Condition> {
-  start = @at
+  if_at = @at - 1
   @is_in_condition = true
   found = @clauses(commas_join)
   @is_in_condition = false
-  if @words[start..@at].any(is_lasting) { fail Muddle.lasting_condition }
+  said = @words[if_at..@at]
+  if said.any(is_lasting) { fail Muddle.lasting_condition }
+  if said.any(word => word.has_sequel) { fail Muddle.ordered_condition }
   found
 }
 

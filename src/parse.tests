@@ -274,3 +274,9 @@ test "a condition on what doesn't happen, or on what lasts, is refused with its 
   expect meaning("Iris sings if the school stays open") fails :lasting_condition
   expect meaning("if the school is never closed, Iris sings") fails :lasting_condition
 }
+
+test "'again' is in the condition as far as the promise's first word, or the comma before that" {
+  expect meaning("if the library closes again Iris sings") fails :ordered_condition
+  expect meaning("if the library reopens, again Iris sings")
+    == "if the library opens, Iris will be singing"
+}
