@@ -121,3 +121,17 @@ test "a promise may still say 'again' and 'and then'" with scenarios {
     expect text.contains("The library opened and the pub closed.")
   })
 }
+
+test "not giving everyone a goat doesn't take the farmers' goats" with scenarios {
+  lines = [
+    "I won't give everyone a goat",
+    "I won't give every farmer a goat",
+    "I won't give goats to all the farmers",
+    "vote",
+  ]
+
+  after_typing(lines.join("\n"), text => {
+    expect not text.contains("lost their goat")
+    expect text.count("(Nothing was promised.)") == 3
+  })
+}
