@@ -1,6 +1,7 @@
 // Puts a pledge in many ways, and holds each to a plain wording of the same pledge.
 import ./parse
 import ./samples { lists_of }
+import ./town { Fact }
 
 fn expect_same(line: Str, plain: Str) {
   (read, meant) = (parse.terms(line, :edith), parse.terms(plain, :edith))
@@ -301,4 +302,44 @@ test "small words that undo a deed or a thing are never just skipped" {
 test "a thing may still be free, and may go to someone" {
   line = each("free new goats for all", "goats go free to everyone", "everyone gets a goat free")
   expect_same("if Iris sings {line}", "if Iris sings, everyone gets a goat")
+}
+
+// What the line promises, which is nothing if it's refused.
+fn promised(line: Str) -> List<Fact> {
+  parse.terms(line, :edith).effects catch _ { [] }
+}
+
+test "a gift that won't go to all of them isn't denied to any one of them" {
+  negative = each("I won't", "I will not", "we'll never", "I don't", "never", "I no longer")
+  whom = each(
+    "everyone",
+    "everybody but Iris",
+    "every farmer",
+    "each farmer",
+    "all the farmers",
+    "all of the farmers",
+    "both farmers",
+    "every baker and farmer",
+    "Agnes and every farmer",
+  )
+
+  for gift in ["{whom} a goat", "{whom} hats and goats", "goats to {whom}", "a goat for {whom}"] {
+    for frame in ["WHAT", "if the pub closes, WHAT", "Iris sings, and WHAT if the pub closes"] {
+      effects = promised(frame.replace("WHAT", "{negative} give {gift}"))
+      expect not effects.has(Fact { matter: :personal(:cora, :has(:goat)), is_so: false })
+    }
+  }
+}
+
+test "a denial that's plainly for all of them is still read" {
+  (line, plain) = each(
+    ("nobody gets a goat", "everyone has no goat"),
+    ("no goats for everyone", "everyone has no goat"),
+    ("I won't give the farmers a goat", "no farmer has a goat"),
+    ("I won't give goats to farmers and everyone sings", "no farmer has a goat and everyone sings"),
+    ("everyone sings and I won't give Cora a goat", "everyone sings and Cora has no goat"),
+    ("I won't close the pub, and give everyone a hat", "the pub is open and everyone has a hat"),
+  )
+
+  expect_same(line, plain)
 }
