@@ -5,8 +5,7 @@
 - **How far does "won't" reach?** Taken as over a list, so "won't sing and dance" promises neither.
   With a different verb, as in "won't sing and get a hat" or "I won't close the pub and open the
   pool", it could be meant either way, so the line is refused. So is "won't strike, and sing".
-  "I won't give everyone a goat" is taken as "nobody will have one", and "no goats, hats for all"
-  denies hats. Should those be refused too?
+  "No goats, hats for all" denies hats. Should that be refused too?
 - **Do two pledges conflict if one never falls due?** Taken as no, so the paper is silent on "the pub
   stays open" beside an unmet "if the pool opens, the pub closes". It could list near misses.
 - **Should a line be refused if a name or a clause could be on either side?** It's read by a fixed
@@ -65,6 +64,9 @@
 - "The bakers" means all of them. "A baker" means any one, and is allowed only in a condition.
   It's refused after a negative, as in "if I don't give a baker a hat". "Every", "any" and "no"
   cover a list of bare trades, as in "every baker and farmer".
+- A negative before "give" is refused if anyone that the gift is for is named by "everyone",
+  "every", "each", "all" or "both". "No goats for everyone" and "I won't give the farmers a goat"
+  deny one to each of them.
 - "You" is the voter who asked, and "it" is the last place named.
 - One person has to meet all that a condition says of one "any baker", "a baker" or "anyone", and
   the paper gives only such people as the reason. If the subject is named twice, they may differ.

@@ -432,6 +432,7 @@ fn Parser.place_objects(edit self, listed: Listed) -> List<Place> {
 
 // Reads "goats for everyone", or what follows "give".
 fn Parser.gift(edit self, has_not: Bool = false, has_no: Bool = false) -> List<Condition> {
+  start = @at
   early_subjects = if @peek() is :thing(_) { none } else { some(@subjects()) }
   mentions = @things(has_no, is_gift: early_subjects is none)
   if early_subjects is none and not @accept(:to) { fail Muddle.no_subject }
@@ -439,6 +440,11 @@ fn Parser.gift(edit self, has_not: Bool = false, has_no: Bool = false) -> List<C
 
   // "Not to any baker" is about all of them, but "not to some bakers" may not be.
   if (has_not or has_no) and subjects.any(one => one.extent is :any_one) {
+    fail Muddle.vague_denial
+  }
+
+  // "I won't give everyone a goat" may only mean that some go without.
+  if has_not and @words[start..@at].any(word => word.token is :everyone | :every_word) {
     fail Muddle.vague_denial
   }
 

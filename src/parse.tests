@@ -280,3 +280,7 @@ test "'again' is in the condition as far as the promise's first word, or the com
   expect meaning("if the library reopens, again Iris sings")
     == "if the library opens, Iris will be singing"
 }
+
+test "a gift that won't go to everyone is refused as a denial to none or to some" {
+  expect meaning("I won't give everyone a goat") fails :vague_denial
+}
