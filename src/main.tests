@@ -135,3 +135,19 @@ test "not giving everyone a goat doesn't take the farmers' goats" with scenarios
     expect text.count("(Nothing was promised.)") == 3
   })
 }
+
+test "a slogan's second half isn't denied along with its first" with scenarios {
+  after_typing("no goats, hats for all\nno tubas, medals for everyone", text => {
+    expect not text.contains("nobody will have a hat")
+    expect text.count("(Nothing was promised.)") == 2 and text.count("\", and\"") == 2
+  })
+}
+
+test "'and' shows whether a 'no' covers the last thing" with scenarios {
+  after_typing("no goats, and hats for all\nno goats, hats and tubas for the bakers", text => {
+    expect text.contains("Pledge 1: Nobody will have a goat and everyone will have a hat.")
+    expect text.contains(
+      "Pledge 2: No baker will have a goat, no baker will have a hat and no baker will have a tuba."
+    )
+  })
+}
