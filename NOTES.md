@@ -5,7 +5,6 @@
 - **How far does "won't" reach?** Taken as over a list, so "won't sing and dance" promises neither.
   With a different verb, as in "won't sing and get a hat" or "I won't close the pub and open the
   pool", it could be meant either way, so the line is refused. So is "won't strike, and sing".
-  "No goats, hats for all" denies hats. Should that be refused too?
 - **Do two pledges conflict if one never falls due?** Taken as no, so the paper is silent on "the pub
   stays open" beside an unmet "if the pool opens, the pub closes". It could list near misses.
 - **Should a line be refused if a name or a clause could be on either side?** It's read by a fixed
@@ -52,6 +51,8 @@
   shares the verb before it, as in "stop singing and dancing". "No" covers a list of things as far
   as the next article or ", and", so "no goat and a hat" gives a hat. "Nobody sings and dances"
   denies each.
+- A list of things is refused if it ends without "and" and the last thing that "no" would cover
+  follows a bare comma, as in "no goats, hats for all". "No goats, a hat for everyone" gives the hat.
 - After "ban", "stop" or "won't", a half with a new subject and no verb is refused, as in "ban tubas
   and Hamish singing".
 - A line is refused if it's unclear where the exceptions after "but" end, as in "every baker but

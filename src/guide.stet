@@ -105,6 +105,10 @@ pub fn advice_on_grammar(problem: Muddle) -> Text {
     :double_negative => "Nobody doesn't dislike a double negative. Say what will happen."
     :unclear_negative =>
       "The crowd can't tell how far that \"not\" goes. Give each half its own will or won't."
+    :unfinished_denial => {
+      "The crowd can't tell how far that \"no\" goes. Put \", and\" where it stops, as in "
+        + "\"no goats, and hats for all\"."
+    }
     :unclear_condition => "Nobody can tell where the \"if\" ends. Put \"then\" before the promise."
     :denied_change => {
       "An \"if\" can't wait for something not to happen. Say how things are, as in \"if the school "

@@ -25,3 +25,8 @@ test "a refusal of the wrong kind of condition shows one that works" {
     expect not parse.terms(wording, :agnes).conditions.is_empty()
   }
 }
+
+test "the mend for an unfinished denial gives the second thing" {
+  expect wordings(:unfinished_denial).map(wording => parse.terms(wording, :agnes).text())
+    == ["nobody will have a goat and everyone will have a hat"]
+}

@@ -18,6 +18,7 @@ pub type Muddle =
   | personal_ban
   | double_negative
   | unclear_negative
+  | unfinished_denial
   | unclear_condition
   | denied_change
   | lasting_condition
@@ -239,15 +240,19 @@ fn Parser.subjects(edit self) -> List<Subject> {
 fn Parser.things(edit self, has_no: Bool, is_gift: Bool = false) -> List<Mention> {
   :thing(first) = @peek() else fail Muddle.no_personal_verb
   var found: List<Mention> = [Mention { attribute: :has(first), has_no }], is_denied = has_no
+  var is_unfinished = false  // whether the last thing that's denied follows a bare comma
   @at += 1
   end = if is_gift { @words.size } else { @end_of_list(:things) }
   while @at < end and @is_at_list_mark() and @peek(1) is :thing(next) {
     // "No goat and hat" denies both, and "no goat and a hat" only the goat.
     if @words[@at + 1].has_article() or @is_at_break() { is_denied = false }
+    if is_denied { is_unfinished = @peek() is :comma }
     found.push(Mention { attribute: :has(next), has_no: is_denied })
     @at += 2
   }
 
+  // "No goats, hats for all" may promise hats. A list that ends with "and" is plainly one list.
+  if is_unfinished and @words[@at - 2].token is :comma { fail Muddle.unfinished_denial }
   found
 }
 
