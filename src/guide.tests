@@ -30,3 +30,7 @@ test "the mend for an unfinished denial gives the second thing" {
   expect wordings(:unfinished_denial).map(wording => parse.terms(wording, :agnes).text())
     == ["nobody will have a goat and everyone will have a hat"]
 }
+
+test "every wording that a refusal offers is accepted" (problem: Muddle) {
+  for wording in wordings(problem) { expect parse.terms(wording, :agnes) succeeds }
+}
