@@ -92,7 +92,10 @@ pub fn advice_on_grammar(problem: Muddle) -> Text {
       "\"Who, or where?\" someone calls. Try \"the pub closes\" or \"Iris gets a hat\"."
     :no_place_verb => "The crowd waits to hear whether it opens or closes."
     :no_personal_verb => "People here can get, have or lose a thing, or sing, dance or strike."
-    :leftover_words => "You lost them near the end. Try \"if this and that, this and that\"."
+    :leftover_words => {
+      "You lost them near the end. Try \"if Iris sings and Cora dances, the pub closes and the "
+        + "pool opens\"."
+    }
     :nothing_promised => "\"Then what?\" someone calls. Say it again, with the promise on the end."
     :vague_recipient => "Several hands go up. Give a name, or say \"every\"."
     :vague_denial => "None of them, or only some? Try \"no baker has a hat\", or give a name."
