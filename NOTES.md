@@ -2,15 +2,7 @@
 
 ## Open questions about the spec
 
-- **How far does "won't" reach?** Taken as over a list, so "won't sing and dance" promises neither.
-  With a different verb, as in "won't sing and get a hat" or "I won't close the pub and open the
-  pool", it could be meant either way, so the line is refused. So is "won't strike, and sing".
-- **Do two pledges conflict if one never falls due?** Taken as no, so the paper is silent on "the pub
-  stays open" beside an unmet "if the pool opens, the pub closes". It could list near misses.
-- **Should a line be refused if a name or a clause could be on either side?** It's read by a fixed
-  rule. "I will open the pool and the pub and the school will close" opens the pub, "if A, B, C"
-  promises B, and "if A, B, then C" waits for it. Only the read-back shows a wrong guess.
-- **Does "give your goat to Agnes" take it from you?** Taken as no, since only the gift is promised.
+None.
 
 ## Rules that must always hold
 
@@ -24,6 +16,7 @@
 6. An accepted line promises what I said, and never its opposite. A line that can't be read that way
    is refused, and promises nothing.
 7. A pledge takes effect only if its condition, as I worded it, came true.
+8. Every wording that a voter, the help or a refusal offers me is accepted.
 
 ## Other rules
 
@@ -34,15 +27,14 @@
 - "If the pool closes" and "if the pub is reopened" need a real change. "If the pool is closed",
   "if Agnes is off strike" and both halves of "if the pool is closed and the pub open" don't.
 - A negative in a condition is refused wherever the same words without it would wait for a change,
-  as in "doesn't close" or "gets no goat". One on how things are, such as "isn't closed", can be met
-  at dawn. "Stay", "remain", "keep" and "never" are refused in any condition, even in "never has a
-  goat", since they're about the whole day.
+  as in "no longer sings" or "isn't given a hat". One on how things are can be met at dawn. "Never"
+  is refused even there, as in "never has a goat", since it's about the whole day.
 - "If everyone gets a goat" is met once they all have one, if that's new for at least one of them.
   People or trades that are named separately each need a change of their own.
 - Conditions joined by "and" have to be true at the same moment. All that follows a trailing
   "if" is a condition. "Or" and "unless" are refused.
-- "Again" and "and then" are refused in a condition, and ignored in a promise. An "again" between
-  the two belongs to the condition, unless a comma or "then" comes first. "Reopens" means "opens".
+- "Again" and "and then" are ignored in a promise. An "again" straight after a condition belongs to
+  it, unless a comma or "then" comes first. "Reopens" means "opens".
 - A condition runs as far as "then". Without one, it ends at the first bare comma after a clause.
   "If A, B and C, D" is refused, since B and C may belong to the condition.
 - "If elected" and "if I win" go without saying, but are refused straight before "and" or "but".
@@ -50,9 +42,9 @@
 - After "and", a half with its own verb stands alone, as in "stop singing and dance", and one without
   shares the verb before it, as in "stop singing and dancing". "No" covers a list of things as far
   as the next article or ", and", so "no goat and a hat" gives a hat. "Nobody sings and dances"
-  denies each.
-- A list of things is refused if it ends without "and" and the last thing that "no" would cover
-  follows a bare comma, as in "no goats, hats for all". "No goats, a hat for everyone" gives the hat.
+  denies each. "Won't strike, and sing" is refused.
+- A list that ends without "and" is refused if the last thing that "no" would cover follows a bare
+  comma, as in "Agnes gets no goat, hat". "No goats, a hat for everyone" gives the hat.
 - After "ban", "stop" or "won't", a half with a new subject and no verb is refused, as in "ban tubas
   and Hamish singing".
 - A line is refused if it's unclear where the exceptions after "but" end, as in "every baker but
@@ -78,8 +70,8 @@
   stays open.
 - Answering `yes` puts the voter's wording on the record as the candidate's.
 - Three voters hear each pledge, and they don't gossip. One of them follows to the next stop.
-- Two pledges collide only if both take effect and they promise opposite things, and the one carried
-  out later stands. Voters still challenge any opposites that they hear.
+- When two pledges collide, the one carried out later stands. Voters challenge any opposites that
+  they hear, whether or not those go on to collide.
 - The candidate always takes office.
 - A pledge that changes nothing still counts as taking effect, and can collide.
 - The campaign has no fixed length. The end of the input holds the election, and `quit` doesn't.

@@ -32,6 +32,27 @@ says how your line was taken.
 If a condition has commas of its own, put "then" before the promise, as in "if Agnes sings, Cora
 dances and Iris strikes, then the pub closes".
 
+## Wordings that are refused
+
+A refused line promises nothing, and the question stays open.
+
+- A condition on what doesn't happen, such as "if the school doesn't close" or "if no baker gets a
+  goat", or one with "stay", "remain", "keep" or "never". Say how things are, as in "if the school
+  isn't closed" or "if no baker has a goat". A promise can use all of those words.
+- "Again" or "and then" in a condition.
+- "I won't give everyone a goat", or the same with "every" or "all". Say "nobody gets a goat", or
+  name those who go without.
+- "No goats, hats for all". Say "no goats, and hats for all".
+
+## Four limits
+
+- "Won't" covers a list, so "won't sing and dance" promises neither. With a different verb, as in
+  "won't sing and get a hat", the line is refused.
+- Two pledges collide only if both take effect.
+- A name or a clause that could be on either side is placed by a fixed rule. Names are divided as
+  above. "If A, B, C" promises B, and "if A, B, then C" waits for it.
+- "Give your goat to Agnes" promises only the gift, and doesn't take yours.
+
 ## What's proved
 
 Most of these are about the record of the campaign and the day, from which the text is written.
@@ -85,6 +106,7 @@ The proofs don't rule out a panic. The checks on indexes and arithmetic are made
 
 - Reading what you type, including many pairs of halves joined by "and". Many other ways to put a
   pledge are checked to mean the same as a plain wording of it, or else to be refused.
+- The refusals above, and that the wordings which voters, the help and refusals offer are accepted.
 - Who the paper says heard a pledge. The wording is tried on all 720 possible crowds, and the whole
   collision report is compared with a plain version, on generated pledges with three hearers each.
   Generated games check it against who the screen said was in earshot.
