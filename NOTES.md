@@ -8,7 +8,8 @@ None.
 
 1. Nothing in the paper comes from nowhere: each consequence was promised by a pledge that I made,
    and that pledge was set off by starting facts or by earlier consequences.
-2. No pledge takes effect twice, so the day ends even if my promises go in a circle.
+2. No pledge takes effect twice, or twice for one person if it's to whoever qualifies, so the day
+   ends even if my promises go in a circle.
 3. The day doesn't end early: every pledge whose condition came true takes effect.
 4. Whenever two pledges collide, the paper quotes both and names exactly who heard each. It reports
    no collision that didn't happen.
@@ -17,6 +18,9 @@ None.
    is refused, and promises nothing.
 7. A pledge takes effect only if its condition, as I worded it, came true.
 8. Every wording that a voter, the help or a refusal offers me is accepted.
+9. A pledge to whoever qualifies serves exactly the people who qualified, each of them once.
+10. Every consequence and every collision in the paper follows from what was really owed to that
+    person.
 
 ## Other rules
 
@@ -75,3 +79,27 @@ None.
 - The candidate always takes office.
 - A pledge that changes nothing still counts as taking effect, and can collide.
 - The campaign has no fixed length. The end of the input holds the election, and `quit` doesn't.
+
+## Other rules for pledges to whoever qualifies
+
+- A person qualifies at the first moment when the qualification is true of them and the other
+  conditions are met, and is owed from then on. Those who qualify together share one step.
+- "Who" follows one group, which may be "the bakers". It's refused after a name, a list, "a baker",
+  "some" or "someone". It's refused after an exception too, unless that's "any" with names left out,
+  as in "anyone but Iris who sings".
+- "Without a goat and a hat" means with neither, as "doesn't have" does. A second "who", "with" or
+  "without" is a second qualification.
+- "I won't give a hat to anyone who sings" denies one to each singer. With "everyone", it's refused.
+- "They" is the one "any" among the conditions, even if those name other people too, or come last.
+  It can't refer to an "anyone who". Inside a condition, it can only go straight on from its "any",
+  as in "if anyone sings and they have a goat".
+- The read-back begins the qualification with "anyone" or "any baker", however it was put.
+- The diary gives the first names of all whom a step served, even if nothing changed for them. The
+  count of pledges that took effect, and a headline's count of a pile-up, count a pledge once.
+- Circles and collisions go by what a step owed to the people whom it served. Everyone over whom the
+  same pledges collided is in one story, whichever side stood for each of them.
+- Voters take it as a promise to everyone that it could cover, and treat the qualification as one
+  more "if": they see chains and circles through it, and may call it a big one.
+- A hearer whom it could cover asks, with no condition, for all that they lack at dawn and haven't
+  heard promised. That ranks just ahead of "that's a big if". Someone who has a goat already doesn't
+  ask for one, even if the pledge says "who gets a goat".
