@@ -1,12 +1,14 @@
 // The first day in office, on which the pledges set each other off.
 import ./pledge { Pledge, Terms }
-import ./town { Fact, Finding, holds, is_consistent }
+import ./town { Fact, Finding, Person, holds, is_consistent }
 
-// One pledge taking effect.
+// One pledge taking effect, for the people who qualified at one moment.
 pub data Step {
   pledge: Size,
-  grounds: List<Finding>,  // what met its conditions, at the moment that it fell due
-  changes: List<Fact>,     // what it promised that wasn't so already
+  served: List<Person>,    // everyone, if it has no qualification
+  grounds: List<Finding>,  // what met its conditions and qualified them, at that moment
+  owed: List<Fact>,        // what it promised them
+  changes: List<Fact>,     // what was owed that wasn't so already
 }
 
 pub data Day {
@@ -18,20 +20,30 @@ pub data Day {
 
 // A pledge that has fallen due. It's owed from then on, even if its grounds are undone before its
 // turn.
-data Debt { pledge: Size, grounds: List<Finding> }
+data Debt { pledge: Size, people: List<Person>, grounds: List<Finding> }
 
-// The debts in the order that they arose, and for each pledge, whether it's among them.
-type Ledger { debts: List<Debt>, is_listed: List<Bool> }
-  claim every debt in @debts { debt.pledge < @is_listed.size and @is_listed[debt.pledge] }
-  claim every at, is_listed in @is_listed {
-    if is_listed {
-      any debt in @debts { debt.pledge == at }
+spec fn is_apart(some_people: [Person], others: [Person]) -> Bool {
+  every person in some_people { not others.has(person) }
+}
+
+// The debts in the order that they arose, and for each pledge, who is in none of its debts.
+type Ledger { debts: List<Debt>, waiting: List<List<Person>> }
+  claim every debt in @debts {
+    debt.pledge < @waiting.size and is_apart(debt.people, @waiting[debt.pledge])
+  }
+  claim every at, people in @waiting {
+    every person: Person {
+      people.has(person) or any debt in @debts { debt.pledge == at and debt.people.has(person) }
     }
   }
   claim every j in 0..@debts.size {
-    every i in 0..j { @debts[i].pledge != @debts[j].pledge }
+    every i in 0..j {
+      if @debts[i].pledge == @debts[j].pledge { is_apart(@debts[i].people, @debts[j].people) }
+    }
   }
-  claim @debts.size == @is_listed.count(is_listed => is_listed)
+
+  // Each debt ends somebody's wait, so there can only be so many.
+  claim @debts.size + @waiting.sum(people => people.size) <= @waiting.size * Person.all.size
 
 // The finding is a starting fact, or one of the first `count` steps brought it about.
 spec fn is_founded(finding: Finding, dawn: [Finding], steps: [Step], count: Int) -> Bool {
@@ -56,54 +68,73 @@ spec fn leads_to(earlier: [Finding], changes: [Fact], step: Int, later: [Finding
     })
 }
 
-// All that was promised is true afterward, and nothing that was so already is called a change.
-spec fn is_kept(terms: Terms, earlier: [Finding], changes: [Fact], later: [Finding]) -> Bool {
-  (every fact in terms.effects {
+// All that was owed is true afterward, and nothing that was so already is called a change.
+spec fn is_kept(owed: [Fact], earlier: [Finding], changes: [Fact], later: [Finding]) -> Bool {
+  (every fact in owed {
     any finding in later { finding.fact == fact }
   }) and (every finding in earlier { not changes.has(finding.fact) })
 }
 
-// This is the first moment at which the conditions were true. All the grounds were true then, and
-// none is beside the point.
+// There is somebody, and the findings make the pledge due for each of them.
+spec fn is_due_for_each(terms: Terms, people: [Person], findings: [Finding]) -> Bool {
+  people.size > 0 and every person in people { terms.has_come_true_for(person, findings) }
+}
+
+// This is the first moment at which the pledge came true for each of these people, and for nobody
+// else. All the grounds were true then, and none is beside the point.
 spec fn fell_due_at(
   moment: Int,
   terms: Terms,
+  people: [Person],
   grounds: [Finding],
   moments: [List<Finding>],
 ) -> Bool {
   0 <= moment < moments.size
-    and terms.has_come_true(moments[moment])
-    and (every earlier in 0..moment { not terms.has_come_true(moments[earlier]) })
+    and (every person: Person {
+      people.has(person)
+        == (terms.has_come_true_for(person, moments[moment])
+          and every earlier in 0..moment { not terms.has_come_true_for(person, moments[earlier]) })
+    })
     and (every ground in grounds { moments[moment].has(ground) })
-    and terms.is_explained_by(grounds, moments[moment])
+    and terms.is_explained_by(grounds, people, moments[moment])
 }
 
-// Adds a debt for each pledge that has just fallen due, in the order that they were made.
+// Adds a debt for each pledge that has just fallen due for anyone, in the order that they were
+// made.
 fn Ledger.call_in(edit self, pledges: [Pledge], now: [Finding]) {
-  proved require @is_listed.size == pledges.size
-  claim @is_listed.size == pledges.size
+  proved require @waiting.size == pledges.size
+  claim @waiting.size == pledges.size
   claim @debts.size >= old @debts.size
   claim every i in 0..old @debts.size { @debts[i] == (old @debts)[i] }
   claim every i in (old @debts.size)..@debts.size {
-    pledges[@debts[i].pledge].terms.has_come_true(@debts[i].grounds)
-      and pledges[@debts[i].pledge].terms.is_explained_by(@debts[i].grounds, now)
+    is_due_for_each(pledges[@debts[i].pledge].terms, @debts[i].people, @debts[i].grounds)
+      and pledges[@debts[i].pledge].terms.is_explained_by(@debts[i].grounds, @debts[i].people, now)
       and every ground in @debts[i].grounds { now.has(ground) }
   }
 
   claim every i in (old @debts.size)..@debts.size {
-    pledges[@debts[i].pledge].terms.has_come_true(now) and not (old @is_listed)[@debts[i].pledge]
+    every person: Person {
+      @debts[i].people.has(person)
+        == ((old @waiting)[@debts[i].pledge].has(person)
+          and pledges[@debts[i].pledge].terms.has_come_true_for(person, now))
+    }
   }
 
   claim every i in (old @debts.size + 1)..@debts.size { @debts[i - 1].pledge < @debts[i].pledge }
 
   claim every at, made in pledges {
-    if made.terms.has_come_true(now) or (old @is_listed)[at] { @is_listed[at] }
+    every person: Person {
+      @waiting[at].has(person)
+        == ((old @waiting)[at].has(person) and not made.terms.has_come_true_for(person, now))
+    }
   }
 
   for at, made in pledges {
-    if @is_listed[at] or not made.terms.is_due(now) { continue }
-    @debts.push(Debt { pledge: at, grounds: made.terms.grounds(now) })
-    @is_listed[at] = true
+    if @waiting[at].is_empty() { continue }
+    people = made.terms.due_for(@waiting[at], now)
+    if people.is_empty() { continue }
+    @waiting[at].retain(person => not people.has(person))
+    @debts.push(Debt { pledge: at, people, grounds: made.terms.grounds(people, now) })
   }
 }
 
@@ -128,22 +159,32 @@ pub fn live_through(dawn: [Finding], pledges: [Pledge]) -> Day {
     leads_to(result.moments[at], step.changes, at, result.moments[at + 1])
   }
 
-  // Each consequence was promised by a pledge that was made.
+  // A step owes just what a pledge that was made promised to the people whom it served.
   claim every step in result.steps {
-    step.pledge < pledges.size
-      and every fact in step.changes { pledges[step.pledge].terms.effects.has(fact) }
+    step.pledge < pledges.size and every fact: Fact {
+      step.owed.has(fact) == pledges[step.pledge].terms.promises(fact, step.served)
+    }
   }
 
-  // Each step keeps the whole of its pledge.
+  // Each consequence was owed.
+  claim every step in result.steps {
+    every fact in step.changes { step.owed.has(fact) }
+  }
+
+  // Each step pays the whole of what it owes.
   claim every at, step in result.steps {
-    is_kept(pledges[step.pledge].terms, result.moments[at], step.changes, result.moments[at + 1])
+    is_kept(step.owed, result.moments[at], step.changes, result.moments[at + 1])
   }
 
   // However the pledges collide, the pub is never both open and closed.
   claim every moment in result.moments { is_consistent(moment) }
 
-  // That pledge's conditions were met by starting facts, and by consequences that came before it.
-  claim every step in result.steps { pledges[step.pledge].terms.has_come_true(step.grounds) }
+  // That pledge's conditions were met, and those people qualified, by starting facts and by
+  // consequences that came before it.
+  claim every step in result.steps {
+    is_due_for_each(pledges[step.pledge].terms, step.served, step.grounds)
+  }
+
   claim every at, step in result.steps {
     every ground in step.grounds { is_founded(ground, dawn, result.steps, at) }
   }
@@ -152,7 +193,13 @@ pub fn live_through(dawn: [Finding], pledges: [Pledge]) -> Day {
   claim result.due_at.size == result.steps.size
   claim every at, step in result.steps {
     result.due_at[at] <= at
-      and fell_due_at(result.due_at[at], pledges[step.pledge].terms, step.grounds, result.moments)
+      and fell_due_at(
+        result.due_at[at],
+        pledges[step.pledge].terms,
+        step.served,
+        step.grounds,
+        result.moments,
+      )
   }
 
   // Pledges go in the order that they fell due, and ties in the order that they were made.
@@ -165,53 +212,67 @@ pub fn live_through(dawn: [Finding], pledges: [Pledge]) -> Day {
   // Nothing is true at dusk for any other reason.
   claim every finding in result.dusk { is_founded(finding, dawn, result.steps, result.steps.size) }
 
-  // No pledge takes effect twice, and the day ends.
+  // A pledge only takes effect again if it has a qualification, and then for other people. The day
+  // ends.
   claim every j in 0..result.steps.size {
-    every i in 0..j { result.steps[i].pledge != result.steps[j].pledge }
+    every i in 0..j {
+      if result.steps[i].pledge == result.steps[j].pledge {
+        pledges[result.steps[j].pledge].terms.qualification is not none
+          and is_apart(result.steps[i].served, result.steps[j].served)
+      }
+    }
   }
 
   claim terminates
 
-  // It doesn't end early: a pledge takes effect if its conditions came true, however briefly.
+  // It doesn't end early: a pledge serves everyone for whom it came true, however briefly.
   claim every moment in result.moments {
     every at, made in pledges {
-      if made.terms.has_come_true(moment) {
-        any step in result.steps { step.pledge == at }
+      every person: Person {
+        if made.terms.has_come_true_for(person, moment) {
+          any step in result.steps { step.pledge == at and step.served.has(person) }
+        }
       }
     }
   }
 
   var now = copy dawn, steps = List<Step>()
   var moments: ProofOnly<List<List<Finding>>> = proof_only([now])
-  var ledger = Ledger { debts: [], is_listed: List.filled(pledges.size, false) }
+  var ledger = Ledger { debts: [], waiting: List.filled(pledges.size, copy Person.all[..]) }
   ledger.call_in(pledges, now)
   var due_at: ProofOnly<List<Size>> = proof_only(ledger.debts.map(_ => steps.size))
   while steps.size < ledger.debts.size {
     invariant every at, step in steps {
-      step.pledge == ledger.debts[at].pledge and step.grounds == ledger.debts[at].grounds
+      step.pledge == ledger.debts[at].pledge
+        and step.served == ledger.debts[at].people
+        and step.grounds == ledger.debts[at].grounds
     }
 
-    invariant every at, owed in ledger.debts {
-      every ground in owed.grounds { is_founded(ground, dawn, steps, at) }
+    invariant every at, debt in ledger.debts {
+      every ground in debt.grounds { is_founded(ground, dawn, steps, at) }
     }
 
-    invariant every owed in ledger.debts { pledges[owed.pledge].terms.has_come_true(owed.grounds) }
+    invariant every debt in ledger.debts {
+      is_due_for_each(pledges[debt.pledge].terms, debt.people, debt.grounds)
+    }
+
     invariant every finding in now { is_founded(finding, dawn, steps, steps.size) }
     invariant moments.size == steps.size + 1 and moments[0] == dawn and moments[steps.size] == now
-    invariant every moment in moments {
-      every at, made in pledges {
-        if made.terms.has_come_true(moment) { ledger.is_listed[at] }
+    invariant every at, made in pledges {
+      every person: Person {
+        ledger.waiting[at].has(person)
+          == every moment in moments { not made.terms.has_come_true_for(person, moment) }
       }
     }
 
     invariant every at, step in steps {
-      is_kept(pledges[step.pledge].terms, moments[at], step.changes, moments[at + 1])
+      is_kept(step.owed, moments[at], step.changes, moments[at + 1])
     }
 
     invariant due_at.size == ledger.debts.size
-    invariant every at, owed in ledger.debts {
+    invariant every at, debt in ledger.debts {
       due_at[at] <= at
-        and fell_due_at(due_at[at], pledges[owed.pledge].terms, owed.grounds, moments)
+        and fell_due_at(due_at[at], pledges[debt.pledge].terms, debt.people, debt.grounds, moments)
     }
 
     invariant every at in 1..due_at.size {
@@ -219,12 +280,20 @@ pub fn live_through(dawn: [Finding], pledges: [Pledge]) -> Day {
         or (due_at[at - 1] == due_at[at] and ledger.debts[at - 1].pledge < ledger.debts[at].pledge)
     }
 
-    decreases pledges.size - steps.size
+    decreases pledges.size * Person.all.size - steps.size
 
     debt = ledger.debts[steps.size]
-    changes = pledges[debt.pledge].terms.effects.filter(fact => not holds(now, fact))
+    owed = pledges[debt.pledge].terms.effects_for(debt.people)
+    changes = owed.filter(fact => not holds(now, fact))
     carry_out(edit now, changes, steps.size)
-    steps.push(Step { pledge: debt.pledge, grounds: debt.grounds, changes })
+    steps.push(Step {
+      pledge: debt.pledge,
+      served: debt.people,
+      grounds: debt.grounds,
+      owed,
+      changes,
+    })
+
     moments = proof_only(moments + [now])
     if not changes.is_empty() { ledger.call_in(pledges, now) }
     due_at = proof_only(due_at + ledger.debts[due_at.size..].map(_ => steps.size))

@@ -1,6 +1,6 @@
 import ./pledge { Condition, Terms }
 import ./samples { Sample, pledges_of }
-import ./town { Matter, place_fact }
+import ./town { Matter, personal_facts, place_fact }
 
 const library_closes = place_fact(:library, false)
 const library_opens = place_fact(:library, true)
@@ -26,12 +26,16 @@ test "a chain runs whatever order it was promised in, and cites its grounds" {
   expect day.steps == [
     Step {
       pledge: 1,
+      served: Person.all,
       grounds: [Finding { fact: library_closes, source: :overnight }],
+      owed: [pool_opens],
       changes: [pool_opens],
     },
     Step {
       pledge: 0,
+      served: Person.all,
       grounds: [Finding { fact: pool_opens, source: :step(0) }],
+      owed: [pub_closes],
       changes: [pub_closes],
     },
   ]
@@ -54,6 +58,59 @@ test "a pledge that has fallen due stays due" {
 test "a place that's open already doesn't open" {
   pub_opens = pub_closes.opposite()
   expect order([when(library_closes, pub_opens), when(pub_opens, pool_opens)]) == [0]
+}
+
+fn goats(people: [Person]) -> List<Fact> { personal_facts(people, :has(:goat), true) }
+
+fn hats(people: [Person]) -> List<Fact> { personal_facts(people, :has(:hat), true) }
+
+fn hats_for_goat_owners(conditions: [Condition]) -> Pledge {
+  qualification = Condition(goats(Person.all), :any_one, needs_change: false)
+  terms = Terms { conditions, effects: hats(Person.all), qualification }
+  Pledge { words: "", terms, venue: "", hearers: [] }
+}
+
+test "those who qualify together share a step, and anyone later gets one on their own grounds" {
+  pledges = [hats_for_goat_owners([]), when(library_closes, goats([:agnes])[0])]
+  [first, _, third] = live_through(town.dawn(), pledges).steps[..] else panic("three steps")
+  expect first == Step {
+    pledge: 0,
+    served: [:cora, :dennis],
+    grounds: goats([:cora, :dennis]).map(fact => Finding { fact, source: :yesterday }),
+    owed: hats([:cora, :dennis]),
+    changes: hats([:cora, :dennis]),
+  }
+
+  expect third == Step {
+    pledge: 0,
+    served: [:agnes],
+    grounds: [Finding { fact: goats([:agnes])[0], source: :step(1) }],
+    owed: hats([:agnes]),
+    changes: hats([:agnes]),
+  }
+}
+
+test "a person qualifies when the other conditions are met, and is owed from then on" {
+  pledges = [
+    hats_for_goat_owners([Condition([pub_closes], :all, needs_change: true)]),
+    when(library_closes, goats([:cora])[0].opposite()),
+    when(library_closes, pub_closes),
+    when(library_closes, goats([:dennis])[0].opposite()),
+  ]
+
+  expect order(pledges) == [1, 2, 3, 0]
+  expect live_through(town.dawn(), pledges).steps[3].changes == hats([:dennis])
+}
+
+test "nobody is served again for qualifying again" {
+  goat = goats([:cora])[0]
+  pledges = [
+    hats_for_goat_owners([]),
+    when(library_closes, goat.opposite()),
+    when(goat.opposite(), goat),
+  ]
+
+  expect order(pledges) == [0, 1, 2]
 }
 
 // A plain model of the day, which shares none of its code.

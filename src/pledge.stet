@@ -14,8 +14,13 @@ pub fn Condition.new(facts: [Fact], extent: Extent, needs_change: Bool) -> Condi
   Condition { requirements: [Requirement { facts, needs_change }], extent }
 }
 
-// A pledge with no conditions is due at once.
-pub data Terms { conditions: List<Condition>, effects: List<Fact> }
+// A pledge with no conditions is due at once. One with a qualification, as in "any baker who
+// sings", is a separate promise to each baker, and its effects are those for all of them.
+pub data Terms {
+  conditions: List<Condition>,
+  effects: List<Fact>,
+  qualification: Condition? = none,
+}
 
 pub data Pledge { words: Text, terms: Terms, venue: Text, hearers: List<Person> }
 
@@ -55,6 +60,19 @@ spec fn Condition.is_true(self, findings: [Finding]) -> Bool {
 pub spec fn Terms.has_come_true(self, findings: [Finding]) -> Bool {
   opaque
   every condition in @conditions { condition.is_true(findings) }
+}
+
+// With no qualification, a pledge falls due for the whole town at once.
+pub spec fn Terms.has_come_true_for(self, person: Person, findings: [Finding]) -> Bool {
+  opaque
+  @has_come_true(findings)
+    and (if @qualification is some(needed) { needed.is_true_of(person, findings) })
+}
+
+// Whether the fact is part of what's promised to these people.
+pub spec fn Terms.promises(self, fact: Fact, people: [Person]) -> Bool {
+  @effects.has(fact)
+    and (@qualification is none or (fact.person() is some(person) and people.has(person)))
 }
 
 fn Requirement.is_shown_by(self, finding: Finding) -> Bool {
@@ -108,6 +126,29 @@ pub fn Terms.is_due(self, findings: [Finding]) -> Bool {
   claim result == @has_come_true(findings)
 
   @conditions.all(condition => condition.is_met(findings))
+}
+
+fn Condition.is_met_by(self, person: Person, findings: [Finding]) -> Bool {
+  claim result == @is_true_of(person, findings)
+
+  findings.any(finding => finding.fact.person() == person and @is_witness(finding, findings))
+}
+
+// Those of the people for whom the pledge is due.
+pub fn Terms.due_for(self, people: [Person], findings: [Finding]) -> List<Person> {
+  claim every person: Person {
+    result.has(person) == (people.has(person) and @has_come_true_for(person, findings))
+  }
+
+  if not @is_due(findings) { return [] }
+  needed = @qualification else return people
+  people.filter(person => needed.is_met_by(person, findings))
+}
+
+pub fn Terms.effects_for(self, people: [Person]) -> List<Fact> {
+  claim every fact: Fact { result.has(fact) == @promises(fact, people) }
+
+  @effects.filter(fact => @qualification is none or fact.is_about_one_of(people))
 }
 
 // A pledge that waits for a change is never set off by a town in which nothing has changed.
@@ -167,22 +208,45 @@ spec fn Condition.is_reason(self, finding: Finding, findings: [Finding]) -> Bool
     and (if @extent is :any_one { @is_true_of(finding.fact.person(), findings) })
 }
 
-// Each of the grounds is a reason for one of the conditions.
-pub spec fn Terms.is_explained_by(self, grounds: [Finding], findings: [Finding]) -> Bool {
+// Each of the grounds is a reason for one of the conditions, or for why one of these people
+// qualifies.
+pub spec fn Terms.is_explained_by(
+  self,
+  grounds: [Finding],
+  people: [Person],
+  findings: [Finding],
+) -> Bool {
   opaque
   every ground in grounds {
-    any condition in @conditions { condition.is_reason(ground, findings) }
+    (any condition in @conditions { condition.is_reason(ground, findings) })
+      or (@qualification is some(needed)
+        and needed.is_reason(ground, findings)
+        and ground.fact.person() is some(person)
+        and people.has(person))
   }
 }
 
-// The findings that make the pledge due.
-pub fn Terms.grounds(self, findings: [Finding]) -> List<Finding> {
-  claim every ground in result { findings.has(ground) }
-  claim if @is_due(findings) { @is_due(result) }
-  claim @is_explained_by(result, findings)
+// Whether the finding helps one of these people to qualify.
+fn Terms.qualifies_on(self, finding: Finding, people: [Person], findings: [Finding]) -> Bool {
+  @qualification is some(needed)
+    and finding.fact.is_about_one_of(people)
+    and needed.is_witness(finding, findings)
+}
 
-  kept =
-    findings.filter(finding => @conditions.any(condition => condition.rests_on(finding, findings)))
+// The findings that make the pledge due for these people.
+pub fn Terms.grounds(self, people: [Person], findings: [Finding]) -> List<Finding> {
+  claim every ground in result { findings.has(ground) }
+  claim every person in people {
+    if @has_come_true_for(person, findings) { @has_come_true_for(person, result) }
+  }
+
+  claim @is_explained_by(result, people, findings)
+
+  kept = findings.filter(finding => {
+    @conditions.any(condition => condition.rests_on(finding, findings))
+      or @qualifies_on(finding, people, findings)
+  })
+
   prove every condition in @conditions {
     if condition.is_met(findings) { condition.is_met(kept) }
   } by {

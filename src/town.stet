@@ -52,6 +52,10 @@ pub fn Fact.person(self) -> Person? {
   if @matter is :personal(person, _) { person } else { none }
 }
 
+pub fn Fact.is_about_one_of(self, people: [Person]) -> Bool {
+  @person() is some(person) and people.has(person)
+}
+
 pub fn place_fact(place: Place, is_open: Bool) -> Fact {
   Fact { matter: :open(place), is_so: is_open }
 }
