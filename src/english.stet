@@ -42,6 +42,8 @@ pub fn capitalized(text: Str) -> Text {
   first.upper_ascii() + text.trim_prefix(first)
 }
 
+pub fn first_names(people: [Person]) -> Text { list(people.map(person => "{person.first_name}")) }
+
 pub fn full_names(people: [Person]) -> Text { list(people.map(person => person.full_name())) }
 
 // Names the people in as few parts as it can, by using their trade if all of it is there.
@@ -63,6 +65,18 @@ fn subjects(people: [Person], extent: Extent) -> List<Text> {
   }
 
   parts
+}
+
+// Names any one of the people in a single part, as in "any baker", so that a "who" can follow it.
+pub fn any_of(people: [Person]) -> Text {
+  trade = Trade.all.first_where(trade => people.all(person => person.trade == trade))
+  (name, group): (Text, List<Person>) = match trade {
+    some(shared) => ("any {shared.name}", shared.members())
+    none => ("anyone", Person.all)
+  }
+
+  left_out = group.filter(person => not people.has(person))
+  if left_out.is_empty() { name } else { "{name} but {first_names(left_out)}" }
 }
 
 fn place_clause(places: [Place], is_open: Bool, tense: Tense) -> Text {

@@ -88,7 +88,7 @@ fn Game.promise(edit self, edit page: Page, words: Str) {
   }
 
   page.say("{capitalized(made.terms.text())}.", "  Pledge {@campaign.pledges.size}: ")
-  for required in made.terms.conditions.flat_map(condition => condition.requirements) {
+  for required in made.terms.all_conditions().flat_map(condition => condition.requirements) {
     if not required.is_old_news(town.dawn()) { continue }
     already = english.describe(required.facts, :stands)
     page.say(

@@ -115,7 +115,8 @@ pub fn advice_on_grammar(problem: Muddle) -> Text {
     :unclear_condition => "Nobody can tell where the \"if\" ends. Put \"then\" before the promise."
     :denied_change => {
       "An \"if\" can't wait for something not to happen. Say how things are, as in \"if the school "
-        + "isn't closed, Iris sings\" or \"if no baker has a goat, Iris sings\"."
+        + "isn't closed, Iris sings\" or \"if no baker has a goat, Iris sings\". Nor can a "
+        + "\"who\". Try \"anyone who isn't singing gets a hat\"."
     }
     :lasting_condition => {
       "An \"if\" can't wait to see what stays, is kept or is never so. Say how things are, as in "
@@ -127,6 +128,21 @@ pub fn advice_on_grammar(problem: Muddle) -> Text {
         + "before. Try \"if Agnes sings and Cora dances, the pub closes\", in either order."
     }
     :missing_verb => "For it, or against it? Give each half its own verb, as in \"Iris sings\"."
+    :shared_qualification => {
+      "A pledge to whoever qualifies is about one group, and no place or name besides. Try \"any "
+        + "baker who sings gets a hat and dances\", and save the rest for another pledge."
+    }
+    :two_qualifications => {
+      "One \"who\" to a pledge. Try \"anyone who has a goat and sings gets a hat\"."
+    }
+    :qualified_condition => {
+      "\"Who\", \"with\" and \"without\" can't go in an \"if\". Try \"if anyone has a goat and sings, "
+        + "the pub closes\" or \"if the pub closes, anyone who has a goat sings\"."
+    }
+    :unclear_qualification => {
+      "Nobody can tell where the \"who\" ends, or who it's about. Join its parts with \"and\", and go "
+        + "straight on to the promise, as in \"anyone who has a goat and sings gets a hat\"."
+    }
     :self_contradiction(fact) => {
       "You said that {english.describe([fact], :promised)}, and the opposite, in one breath. It's "
         + "customary to use two pledges."

@@ -22,7 +22,7 @@ test "a refusal of the wrong kind of condition shows one that works" {
   offered = wordings(each(Muddle.denied_change, Muddle.lasting_condition, Muddle.ordered_condition))
   expect not offered.is_empty()
   for wording in offered {
-    expect not parse.terms(wording, :agnes).conditions.is_empty()
+    expect not parse.terms(wording, :agnes).all_conditions().is_empty()
   }
 }
 

@@ -15,6 +15,7 @@ pub type Token =
   | everyone
   | anyone
   | nobody
+  | who
   | you
   | me
   | person(Person)
@@ -108,6 +109,7 @@ table keyword(word: Str) -> Token? {
   "everyone" or "everybody"              => :everyone
   "anyone" or "anybody" or "someone" or "somebody" => :anyone
   "nobody" or "no-one"                   => :nobody
+  "who"                                  => :who
   "you"                                  => :you
   "i" or "we"                            => :me
   "is" or "are" or "be" or "stay" or "stays" or "remain" or "remains" => :be
@@ -164,6 +166,9 @@ const rewrites: List<(Text, Text)> = [
   (" i pledge ", " "),
   (" no one ", " nobody "),
   (" no longer ", " not "),
+  (" whoever ", " anyone who "),
+  (" with ", " who has "),
+  (" without ", " who don't have "),
   (" you'll ", " you will "),
   (" i'll ", " i will "),
   (" we'll ", " we will "),
@@ -223,11 +228,12 @@ fn plain_words(line: Str) -> Text {
 fn last_place(found: [Word]) -> Token? { found.last_where(word => word.token is :place(_))?.token }
 
 // Fails if a small word between the two tokens can't be skipped, as in "strike free" or "the strike
-// must go".
+// must go". The "goes" of "whoever sings goes on strike" belongs to what follows it.
 fn check_small_words(previous: Token?, lead: [Text], next: Token?) {
   is_gift = (previous is :thing(_) or next is :thing(_)) and not lead.has("of")
+  is_deed_over = previous is :deed(_) and next is not :deed(_) | :stop
   for word in lead {
-    if (word == "free" and not is_gift) or (cue(word) is :go and previous is :deed(_)) {
+    if (word == "free" and not is_gift) or (cue(word) is :go and is_deed_over) {
       fail Unreadable.loose_word(word)
     }
   }

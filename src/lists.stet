@@ -13,6 +13,15 @@ pub fn is_break(marks: [Token], at: Size) -> Bool {
   marks[at] is :comma_and and follows_whole_list(marks, at)
 }
 
+// Whether the marks make one finished list, with no ", and" that could end it early.
+pub fn is_one_list(marks: [Token]) -> Bool {
+  for at in 0..marks.size {
+    if is_break(marks, at) { return false }
+  }
+
+  follows_whole_list(marks, marks.size)
+}
+
 // Whether the last mark is a comma after a list that "and" had finished, as in "A and B, C".
 pub fn has_run_on(marks: [Token]) -> Bool {
   marks.size > 1 and marks.last() is :comma and follows_whole_list(marks, marks.size - 1)

@@ -24,6 +24,10 @@ pub type Muddle =
   | lasting_condition
   | ordered_condition
   | missing_verb
+  | shared_qualification
+  | two_qualifications
+  | qualified_condition
+  | unclear_qualification
   | self_contradiction(Fact)
 
 // Who a clause is about. It's negative in "nobody" and "no baker".
@@ -31,7 +35,8 @@ data Subject {
   people: List<Person>,
   extent: Extent = :all,
   is_negative: Bool = false,
-  quantifier: Token? = none,  // the "every", "any" or "no" before a trade
+  quantifier: Token? = none,   // the "every", "any" or "no" before a trade
+  is_qualified: Bool = false,  // whether it's only those of them who qualify
 }
 
 // A thing or a deed in a list. It has a "no" in "gets no goat".
@@ -48,6 +53,8 @@ type Parser {
   is_in_condition: Bool = false,
   commas_join: Bool = true,     // false in conditions that a comma may separate from the promise
   is_past_comma: Bool = false,  // whether a comma has been taken to separate them
+  qualification: Condition? = none,
+  for_qualified: List<Condition> = [],  // what's promised to whoever qualifies, and to nobody else
 }
 
 fn Parser.peek(self, ahead: Size = 0) -> Token? { @words.get(@at + ahead)?.token }
@@ -190,8 +197,10 @@ fn Parser.closing_people(edit self, listed: Listed) -> List<Subject> {
 
 // Reads the people at the end of a clause, as in "a goat for Iris and Cora".
 fn Parser.recipients(edit self) -> List<Subject> {
-  found = @closing_people(:people)
-  if @accept_exception() { without(found, @closing_people(:exceptions)) } else { found }
+  start = @at
+  var found = @closing_people(:people)
+  if @accept_exception() { found = without(found, @closing_people(:exceptions)) }
+  if @peek() is :who { [@qualified(found, start)] } else { found }
 }
 
 fn Parser.subject_list(edit self) -> List<Subject> {
@@ -231,8 +240,58 @@ fn without(subjects: [Subject], exceptions: [Subject]) -> List<Subject> {
 }
 
 fn Parser.subjects(edit self) -> List<Subject> {
-  found = @subject_list()
-  if @accept_exception() { without(found, @subject_list()) } else { found }
+  start = @at
+  var found = @subject_list()
+  if @accept_exception() { found = without(found, @subject_list()) }
+  if @peek() is not :who { return found }
+  group = @qualified(found, start)
+
+  // The promise begins with the first verb or gift that isn't joined to the qualification.
+  next = @words.get(@at) else fail Muddle.unclear_qualification
+  if not begins_promise(next) { fail Muddle.unclear_qualification }
+  [group]
+}
+
+// "Anyone with a goat on strike" may be all qualification, so a deed needs a verb of its own.
+fn begins_promise(word: Word) -> Bool {
+  if word.token is :deed(_) { return word.form() is not :ongoing }
+  is_personal_verb(word.token) or word.token is :not_word | :keep | :thing(_)
+}
+
+// Fails unless a "who" after these words plainly picks out all who qualify from one group.
+fn check_group(subjects: [Subject], named: [Word]) {
+  [group] = subjects else fail Muddle.shared_qualification
+  first = named[0]
+  is_name = first.token is :person(_) | :you
+  is_vague = first.token is :trade(_) or first.text is "some" | "someone" | "somebody"
+  if is_name { fail Muddle.shared_qualification }
+  if is_vague { fail Muddle.vague_recipient }
+
+  // In "everyone but Iris who sings" and "anyone but farmers who sing", the singers may be left
+  // out.
+  if named.any(word => word.token is :but)
+      and (group.extent is :all or named.last()?.token is not :person(_) | :you) {
+    fail Muddle.unclear_qualification
+  }
+}
+
+// Reads the "who has a goat" after the subjects, which were named from the given position.
+fn Parser.qualified(edit self, subjects: [Subject], start: Size) -> Subject {
+  if @is_in_condition { fail Muddle.qualified_condition }
+  if @words.count(word => word.token is :who) > 1 { fail Muddle.two_qualifications }
+  check_group(subjects, @words[start..@at])
+  who_at = @at
+  @at += 1
+  @is_in_condition = true
+  one = Subject { people: subjects[0].people, extent: :any_one }
+  predicates = @predicates()
+  @qualification = @statements([one], predicates)[0]
+  @end_condition(who_at)
+
+  // In "give a hat to anyone who has a goat, and a tuba", the tuba may be a gift.
+  marks = @words[who_at..@at].map(word => word.token).filter(token => lists.is_mark(token))
+  if not lists.is_one_list(marks) { fail Muddle.unclear_qualification }
+  Subject { ..subjects[0], extent: :all, is_qualified: true }
 }
 
 // Reads a list such as "a goat and a hat". Unless it's a gift, which is followed by who it's for,
@@ -357,13 +416,14 @@ fn Parser.requirements(self, said: Predicate, subject: Subject) -> List<Requirem
 }
 
 // All that's said of an "any baker" makes one condition, so that it's about one baker.
-fn Parser.statements(self, subjects: [Subject], predicates: [Predicate]) -> List<Condition> {
+fn Parser.statements(edit self, subjects: [Subject], predicates: [Predicate]) -> List<Condition> {
   var found = List<Condition>()
   for at, said in predicates {
     for subject in subjects {
       if subject.extent is :all {
         for required in @requirements(said, subject) {
-          found.push(Condition { requirements: [required], extent: :all })
+          statement = Condition { requirements: [required], extent: :all }
+          if subject.is_qualified { @for_qualified.push(statement) } else { found.push(statement) }
         }
       } else if at == 0 {
         requirements = predicates.flat_map(predicate => @requirements(predicate, subject))
@@ -382,15 +442,20 @@ fn Parser.is_before_predicate(self) -> Bool {
   is_personal_verb(@peek(2)) and @words[@at + 2].form() is not :ongoing
 }
 
-// Reads "every baker gets a goat", and any more that follows, such as "and sings".
-fn Parser.personal_clause(edit self) -> List<Condition> {
-  subjects = @subjects()
-  var predicates: List<Predicate> = [@predicate()]
+// Reads "gets a goat", and any more that follows, such as "and sings".
+fn Parser.predicates(edit self) -> List<Predicate> {
+  var found: List<Predicate> = [@predicate()]
   while @is_at_join() and @is_before_predicate() {
     @at += 1
-    predicates.push(@predicate())
+    found.push(@predicate())
   }
 
+  found
+}
+
+fn Parser.personal_clause(edit self) -> List<Condition> {
+  subjects = @subjects()
+  predicates = @predicates()
   @statements(subjects, predicates)
 }
 
@@ -567,6 +632,7 @@ fn Parser.clauses(edit self, commas_join: Bool) -> List<Condition> {
   @commas_join = commas_join
   var verb_half_at = @at, found = @clause(), marks = List<Token>()
   while @is_at_join() {
+    if @qualification is not none and not @is_in_condition { fail Muddle.shared_qualification }
     if @is_at_late_exception(found) { fail Muddle.late_exception }
     @pass_mark(edit marks)
     if not @is_before_verbless_half() { verb_half_at = @at }
@@ -581,15 +647,20 @@ fn is_lasting(word: Word) -> Bool {
   word.token is :keep or word.text is "stay" | "stays" | "remain" | "remains" | "never"
 }
 
+// Ends the condition that began at the given position, and fails if no one moment could meet it.
+fn Parser.end_condition(edit self, start: Size) {
+  @is_in_condition = false
+  said = @words[start..@at]
+  if said.any(is_lasting) { fail Muddle.lasting_condition }
+  if said.any(word => word.has_sequel) { fail Muddle.ordered_condition }
+}
+
 // Reads the conditions after the "if" that has just been read.
 fn Parser.conditions(edit self, commas_join: Bool) -> List<Condition> {
   if_at = @at - 1
   @is_in_condition = true
   found = @clauses(commas_join)
-  @is_in_condition = false
-  said = @words[if_at..@at]
-  if said.any(is_lasting) { fail Muddle.lasting_condition }
-  if said.any(word => word.has_sequel) { fail Muddle.ordered_condition }
+  @end_condition(if_at)
   found
 }
 
@@ -623,6 +694,19 @@ pub fn terms(line: Str, listener: Person) -> Terms {
   if parser.peek() is none { fail Muddle.nothing_promised }
   promised = parser.clauses(commas_join: true)
   if parser.accept(:if_word) { conditions.append(parser.conditions(commas_join: false)) }
-  if parser.peek() is not none { fail Muddle.leftover_words }
-  Terms { conditions, effects: effects_of(promised) }
+  if parser.peek() is not none {
+    fail if parser.qualification is none {
+      Muddle.leftover_words
+    } else {
+      Muddle.unclear_qualification
+    }
+  }
+
+  if parser.for_qualified.is_empty() { return Terms { conditions, effects: effects_of(promised) } }
+  if not promised.is_empty() { fail Muddle.shared_qualification }
+  Terms {
+    conditions,
+    effects: effects_of(parser.for_qualified),
+    qualification: parser.qualification,
+  }
 }

@@ -173,6 +173,13 @@ pub fn Condition.is_about(self, person: Person) -> Bool {
   @requirements.any(required => required.facts.any(fact => fact.person() == person))
 }
 
+pub fn Condition.people(self) -> List<Person> { Person.all.filter(person => @is_about(person)) }
+
+// The conditions, and then any qualification.
+pub fn Terms.all_conditions(self) -> List<Condition> {
+  if @qualification is some(needed) { @conditions + [needed] } else { @conditions }
+}
+
 // Whether it waits for a change to something that has been so all along.
 pub fn Requirement.is_old_news(self, findings: [Finding]) -> Bool {
   @facts.all(fact => holds(findings, fact)) and not @is_met_by_all(findings)
@@ -276,9 +283,20 @@ pub fn Condition.text(self) -> Text {
   parts.join(" and ")
 }
 
+// The promise, as in "anyone who has a goat will have a hat".
+fn Terms.promise_text(self) -> Text {
+  needed = @qualification else return english.describe(@effects, :promised)
+  people = needed.people()
+  asked = needed.requirements.map(part => english.without_subject(part.facts, part.tense()))
+
+  // Each of them is promised the same.
+  promised = @effects_for(people[..1]).map(fact => english.without_subject([fact], :promised))
+  "{english.any_of(people)} who {asked.join(" and ")} {promised.join(" and ")}"
+}
+
 // The pledge as the town understands it.
 pub fn Terms.text(self) -> Text {
-  effects = english.describe(@effects, :promised)
+  effects = @promise_text()
   if @conditions.is_empty() { return effects }
   "if {@conditions.map(condition => condition.text()).join(" and ")}, {effects}"
 }
