@@ -143,6 +143,10 @@ pub fn advice_on_grammar(problem: Muddle) -> Text {
       "Nobody can tell where the \"who\" ends, or who it's about. Join its parts with \"and\", and go "
         + "straight on to the promise, as in \"anyone who has a goat and sings gets a hat\"."
     }
+    :unclear_they => {
+      "\"Who's they?\" someone calls. There has to be just one \"any\" for it to mean, as in \"if any "
+        + "baker sings and has a goat, they get a hat\"."
+    }
     :self_contradiction(fact) => {
       "You said that {english.describe([fact], :promised)}, and the opposite, in one breath. It's "
         + "customary to use two pledges."

@@ -16,6 +16,7 @@ pub type Token =
   | anyone
   | nobody
   | who
+  | they
   | you
   | me
   | person(Person)
@@ -110,6 +111,7 @@ table keyword(word: Str) -> Token? {
   "anyone" or "anybody" or "someone" or "somebody" => :anyone
   "nobody" or "no-one"                   => :nobody
   "who"                                  => :who
+  "they" or "them"                       => :they
   "you"                                  => :you
   "i" or "we"                            => :me
   "is" or "are" or "be" or "stay" or "stays" or "remain" or "remains" => :be
@@ -170,6 +172,7 @@ const rewrites: List<(Text, Text)> = [
   (" with ", " who has "),
   (" without ", " who don't have "),
   (" you'll ", " you will "),
+  (" they'll ", " they will "),
   (" i'll ", " i will "),
   (" we'll ", " we will "),
   (" isn't ", " is not "),

@@ -28,6 +28,7 @@ pub type Muddle =
   | two_qualifications
   | qualified_condition
   | unclear_qualification
+  | unclear_they
   | self_contradiction(Fact)
 
 // Who a clause is about. It's negative in "nobody" and "no baker".
@@ -54,7 +55,7 @@ type Parser {
   commas_join: Bool = true,     // false in conditions that a comma may separate from the promise
   is_past_comma: Bool = false,  // whether a comma has been taken to separate them
   qualification: Condition? = none,
-  for_qualified: List<Condition> = [],  // what's promised to whoever qualifies, and to nobody else
+  for_qualified: List<Fact> = [],  // what's promised to whoever qualifies, and to nobody else
 }
 
 fn Parser.peek(self, ahead: Size = 0) -> Token? { @words.get(@at + ahead)?.token }
@@ -163,6 +164,10 @@ fn Parser.subject(edit self, earlier: [Subject] = []) -> Subject {
     (none, :nobody) => Subject { people: Person.all, is_negative: true }
     (none, :person(person)) => Subject { people: [person] }
     (none, :you) => Subject { people: [@listener] }
+
+    // Who "they" could be is settled once all the conditions have been read.
+    (none, :they) if not @is_in_condition => Subject { people: Person.all, is_qualified: true }
+    (none, :they) => fail Muddle.unclear_they
     else => fail Muddle.no_subject
   }
 }
@@ -175,6 +180,7 @@ fn is_start_of_subject(token: Token?) -> Bool {
     | :anyone
     | :nobody
     | :you
+    | :they
     | :person(_)
     | :trade(_)
     | :trades(_)
@@ -222,6 +228,7 @@ fn without(subjects: [Subject], exceptions: [Subject]) -> List<Subject> {
   }
 
   if exceptions.any(one => one.extent is :any_one) { fail Muddle.vague_recipient }
+  if (subjects + exceptions).any(one => one.is_qualified) { fail Muddle.shared_qualification }
 
   // The farmers of "every baker but Agnes and the farmers" may be meant to join in.
   included = subjects.flat_map(one => one.people)
@@ -261,6 +268,7 @@ fn begins_promise(word: Word) -> Bool {
 // Fails unless a "who" after these words plainly picks out all who qualify from one group.
 fn check_group(subjects: [Subject], named: [Word]) {
   [group] = subjects else fail Muddle.shared_qualification
+  if group.is_qualified { fail Muddle.two_qualifications }
   first = named[0]
   is_name = first.token is :person(_) | :you
   is_vague = first.token is :trade(_) or first.text is "some" | "someone" | "somebody"
@@ -422,8 +430,11 @@ fn Parser.statements(edit self, subjects: [Subject], predicates: [Predicate]) ->
     for subject in subjects {
       if subject.extent is :all {
         for required in @requirements(said, subject) {
-          statement = Condition { requirements: [required], extent: :all }
-          if subject.is_qualified { @for_qualified.push(statement) } else { found.push(statement) }
+          if subject.is_qualified {
+            @for_qualified.extend(required.facts)
+          } else {
+            found.push(Condition { requirements: [required], extent: :all })
+          }
         }
       } else if at == 0 {
         requirements = predicates.flat_map(predicate => @requirements(predicate, subject))
@@ -455,7 +466,15 @@ fn Parser.predicates(edit self) -> List<Predicate> {
 
 fn Parser.personal_clause(edit self) -> List<Condition> {
   subjects = @subjects()
-  predicates = @predicates()
+  var predicates = @predicates()
+
+  // "If anyone sings and they have a goat" is about one person.
+  is_any_one = @is_in_condition and subjects is [only] and only.extent is :any_one
+  while is_any_one and @is_at_join() and @peek(1) is :they {
+    @at += 2
+    predicates.append(@predicates())
+  }
+
   @statements(subjects, predicates)
 }
 
@@ -681,6 +700,12 @@ fn effects_of(promised: [Condition]) -> List<Fact> {
   effects
 }
 
+// The position of the one condition that "they" can refer to.
+fn antecedent(conditions: [Condition]) -> Size {
+  if conditions.count(one => one.extent is :any_one) > 1 { fail Muddle.unclear_they }
+  conditions.find_where(one => one.extent is :any_one) else fail Muddle.unclear_they
+}
+
 // The listener is the person that "you" means.
 pub fn terms(line: Str, listener: Person) -> Terms {
   claim if succeeds { result.can_be_kept() }
@@ -702,11 +727,16 @@ pub fn terms(line: Str, listener: Person) -> Terms {
     }
   }
 
-  if parser.for_qualified.is_empty() { return Terms { conditions, effects: effects_of(promised) } }
-  if not promised.is_empty() { fail Muddle.shared_qualification }
-  Terms {
-    conditions,
-    effects: effects_of(parser.for_qualified),
-    qualification: parser.qualification,
+  if parser.words.any(word => word.token is :they) {
+    at = antecedent(conditions)
+    if parser.qualification is not none { fail Muddle.two_qualifications }
+    if not parser.for_qualified.is_empty() { parser.qualification = conditions.remove(at) }
   }
+
+  needed = parser.qualification else return Terms { conditions, effects: effects_of(promised) }
+  if not promised.is_empty() { fail Muddle.shared_qualification }
+  people = needed.people()
+  facts = parser.for_qualified.filter(fact => fact.is_about_one_of(people))
+  effects = effects_of([Condition(facts, :all, needs_change: false)])
+  Terms { conditions, effects, qualification: needed }
 }

@@ -3,7 +3,7 @@ import ./english
 import ./parse
 import ./pledge { Condition, Terms }
 import ./samples { lists_of }
-import ./town { Person, personal_facts }
+import ./town { Fact, Person, personal_facts }
 
 fn read(line: Str) -> Terms { parse.terms(line, :edith) }
 
@@ -191,4 +191,78 @@ test "a promise to just one or some of those who qualify isn't made to them all"
   whom = each("someone", "somebody", "a baker", "some bakers")
   expect read("give a hat to {whom} with a goat") fails :vague_recipient
   expect read("I won't give a hat to everyone with a goat") fails :vague_denial
+}
+
+test "'they' is whoever met the condition on 'any'" {
+  group = each(Group.anyone, Group.any_baker, Group.not_iris, Group.barnaby)
+  qualification = qualifications[each(0..qualifications.size)]
+  for (promise, plain) in [
+    ("they get a hat", "WHO gets a hat"),
+    ("then they'll get a hat and they will dance", "WHO gets a hat and dances"),
+    ("they won't get a hat", "WHO has no hat"),
+    ("give them a hat", "WHO gets a hat"),
+    ("I won't give them a hat", "WHO has no hat"),
+    ("give a hat to them and take the goat away from them", "WHO gets a hat and has no goat"),
+  ] {
+    line = "if {group.said} {qualification}, {promise}"
+    expect_meaning(line, group, qualification, plain.replace("WHO", group.people))
+  }
+}
+
+test "the other conditions stay ordinary, wherever the 'any' stands" {
+  line = each(
+    "if the pub closes and a baker gets a goat, they get a hat",
+    "if a baker gets a goat and the pub closes they get a hat",
+    "if I give a goat to any baker, they get a hat if the pub closes",
+    "if the pub closes, give them a hat if any baker gets a goat",
+  )
+
+  expect read(line) == read("if the pub closes, any baker who gets a goat gets a hat")
+}
+
+test "in a condition, 'they' goes on with the same one person" {
+  promise = each("they get a hat", "the pub closes")
+  expect read("if anyone sings and they have a goat, {promise}")
+    == read("if anyone sings and has a goat, {promise}")
+}
+
+test "'they' is refused unless there's just one 'any' that it can mean" {
+  line = each(
+    "they sing",
+    "if the pub closes, they sing",
+    "if every baker sings, give them a hat",
+    "if any baker sings and any farmer dances, they get a hat",
+    "if any baker and farmer sing, they get a hat",
+    "if any baker sings and any baker dances, they get a hat",
+    "if any baker sings, they get a hat if anyone dances",
+    "if any baker sings and any farmer dances and they have hats, the pub closes",
+    "if anyone sings, the bakers get hats if they dance",
+    "anyone who sings gets a hat if they have a goat",
+  )
+
+  expect read(line) fails :unclear_they
+}
+
+test "a promise to 'them' can't be about a place, other people or another qualification" {
+  promise = each(
+    "they get a hat and the pub closes",
+    "Iris dances and they get a hat",
+    "they and Iris get hats",
+    "give hats to them but Iris",
+    "everyone but them gets a hat",
+    "they get a hat and I ban tubas",
+  )
+
+  expect read("if anyone sings, {promise}") fails :shared_qualification
+  expect read("if anyone sings, they get a hat and whoever dances sings") fails :two_qualifications
+  expect read("if anyone sings, give a hat to them who dance") fails :two_qualifications
+}
+
+test "opposite promises are refused, in the name of someone whom they could cover" {
+  line = each(
+    "any farmer who sings gets a hat and loses their hat",
+    "if any farmer sings, they get a hat and they lose their hat",
+  )
+
+  expect read(line) fails :self_contradiction(Fact { matter: :personal(:cora, _), .. })
 }
