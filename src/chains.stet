@@ -1,9 +1,8 @@
 // Follows the day's steps back through their causes, to find its longest chain and its circles.
 import ./day { Day, Step }
-import ./pledge { Pledge }
 import ./town { Fact }
 
-// Each step set off the next, and the last one's pledge promised a fact that set off the first.
+// Each step set off the next, and the last one owed a fact that set off the first.
 pub data Circle { steps: List<Size>, link: Fact }
 
 fn causes(step: Step) -> List<Size> {
@@ -31,12 +30,12 @@ pub fn longest(day: Day) -> List<Size> {
 }
 
 // Searches back from the step, nearest causes first, so that the circle is a shortest one.
-fn circle_closed_by(day: Day, last: Size, effects: [Fact]) -> Circle? {
+fn circle_closed_by(day: Day, last: Size) -> Circle? {
   var paths = Deque<List<Size>>(), seen = Set<Size>()
   paths.push_back([last])
   while paths.pop_front() is some(path) {
     first = day.steps[path[0]]
-    if first.grounds.first_where(ground => effects.has(ground.fact)) is some(ground) {
+    if first.grounds.first_where(ground => day.steps[last].owed.has(ground.fact)) is some(ground) {
       return Circle { steps: path, link: ground.fact }
     }
 
@@ -50,12 +49,10 @@ fn circle_closed_by(day: Day, last: Size, effects: [Fact]) -> Circle? {
   none
 }
 
-pub fn circles(day: Day, pledges: [Pledge]) -> List<Circle> {
+pub fn circles(day: Day) -> List<Circle> {
   var found = List<Circle>()
-  for at, step in day.steps {
-    if circle_closed_by(day, at, pledges[step.pledge].terms.effects) is some(circle) {
-      found.push(circle)
-    }
+  for at in 0..day.steps.size {
+    if circle_closed_by(day, at) is some(circle) { found.push(circle) }
   }
 
   found

@@ -1,8 +1,7 @@
 import ./samples { Sample, pledges_of, typed }
 
 fn circles_in(lines: [Str]) -> List<List<Size>> {
-  pledges = typed(lines)
-  circles(day.live_through(town.dawn(), pledges), pledges).map(circle => circle.steps)
+  circles(day.live_through(town.dawn(), typed(lines))).map(circle => circle.steps)
 }
 
 test "circles of one, two and three pledges are found, and a straight chain isn't one" {
@@ -14,6 +13,12 @@ test "circles of one, two and three pledges are found, and a straight chain isn'
   chain = ["if the library closes, Iris sings", "if Iris sings, Cora dances"]
   expect circles_in(chain).is_empty()
   expect circles_in([chain[0], chain[1], "if Cora dances, the library closes"]) == [[0, 1, 2]]
+}
+
+test "a circle closes on what was owed to those served, and not to all who could qualify" {
+  expect circles_in(["anyone who has a goat gets a hat", "whoever gets a hat gets a goat"])
+    == [[0, 1]]
+  expect circles_in(["if Cora has a goat, anyone who has a tuba gets a goat"]).is_empty()
 }
 
 test "the longest chain leaves out side branches, and steps that changed nothing" {
@@ -31,7 +36,7 @@ test "the longest chain leaves out side branches, and steps that changed nothing
 test "in a chain or a circle, each step set off the next" (samples: List<Sample>) {
   pledges = pledges_of(samples)
   lived = day.live_through(town.dawn(), pledges)
-  for run in circles(lived, pledges).map(circle => circle.steps) + [longest(lived)] {
+  for run in circles(lived).map(circle => circle.steps) + [longest(lived)] {
     for at in 1..run.size {
       expect lived.steps[run[at]].grounds.any(ground => ground.source == :step(run[at - 1]))
     }

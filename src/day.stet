@@ -303,3 +303,6 @@ pub fn live_through(dawn: [Finding], pledges: [Pledge]) -> Day {
 }
 
 pub fn Day.carried_out(self, position: Size) -> Bool { @steps.any(step => step.pledge == position) }
+
+// How many different pledges the steps are of.
+pub fn count_pledges(steps: [Step]) -> Size { Set.of(steps.map(step => step.pledge)).size }

@@ -1,6 +1,6 @@
 // The paper's account of the day: each pledge that took effect, what it changed and what set it
 // off.
-import ./day { Day, Step }
+import ./day { Day, Step, count_pledges }
 import ./english { capitalized, describe }
 import ./page { Page }
 import ./pledge { Pledge, number }
@@ -60,9 +60,9 @@ fn editorial(fact: Fact) -> Str? {
   }
 }
 
-fn outcome(step: Step, made: Pledge) -> Text {
+fn outcome(step: Step) -> Text {
   if not step.changes.is_empty() { return "{capitalized(describe(step.changes, :happened))}." }
-  "No change was needed, since {describe(made.terms.effects, :stood)}. The mayor took the credit."
+  "No change was needed, since {describe(step.owed, :stood)}. The mayor took the credit."
 }
 
 pub fn report(edit page: Page, day: Day, pledges: [Pledge]) {
@@ -72,7 +72,7 @@ pub fn report(edit page: Page, day: Day, pledges: [Pledge]) {
   var remarks_made = Set<Text>()
   for at, step in day.steps {
     made = pledges[step.pledge]
-    var news = outcome(step, made)
+    var news = outcome(step)
     if step.changes.first() is some(fact)
         and editorial(fact) is some(remark)
         and not remarks_made.has(remark) {
@@ -80,7 +80,9 @@ pub fn report(edit page: Page, day: Day, pledges: [Pledge]) {
       news.add(" {remark}")
     }
 
-    reason = if step.grounds.is_empty() {
+    reason = if made.terms.qualification is not none {
+      "It fell due for {english.first_names(step.served)} because {account_of(day, step.grounds)}."
+    } else if step.grounds.is_empty() {
       "It had no strings attached."
     } else {
       "It fell due because {account_of(day, step.grounds)}."
@@ -93,7 +95,7 @@ pub fn report(edit page: Page, day: Day, pledges: [Pledge]) {
 }
 
 pub fn report_unmet(edit page: Page, day: Day, pledges: [Pledge]) {
-  if day.steps.size == pledges.size { return }
+  if count_pledges(day.steps) == pledges.size { return }
   page.heading("STILL WAITING")
   page.say("These never fell due, and are regarded at the town hall as the mayor's finest work.")
   for at, made in pledges {

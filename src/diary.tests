@@ -84,3 +84,23 @@ test "each entry has all of its step's changes, and all of its grounds" (samples
       }
   }
 }
+
+test "an entry names all whom it served, and only what was owed to them" {
+  text = diary_of(typed([
+    "Cora gets a hat",
+    "if Cora has a hat, whoever has a goat gets a hat",
+    "whoever has a tuba has no cake",
+  ]))
+  expect text.contains("No change was needed, since Hamish had no cake.")
+  expect text.contains("14:20 Dennis got a hat.")
+  expect text.ends_with(
+    "It fell due for Cora and Dennis because every farmer had a goat to begin with and Cora got a "
+      + "hat at 9:00 (pledge 1)."
+  )
+}
+
+test "a pledge is still waiting though another's two steps make up the number" {
+  text =
+    diary_of(typed(["whoever has a goat sings", "Agnes gets a goat", "whoever dances gets a hat"]))
+  expect text.ends_with("finest work. Pledge 3: \"whoever dances gets a hat\"")
+}

@@ -10,6 +10,11 @@ fn after_typing(input: Str, check_output: fn(Str)) {
   })
 }
 
+// The number of the pledge in each of the diary's entries.
+fn diary_order(text: Str) -> List<Int> {
+  text.split_text(" was \"").list().filter_map(part => part.words().last()?.to_int())
+}
+
 test "the game opens by introducing the town" with scenarios {
   after_typing("", text => { expect text.contains("bakers (Agnes, Barnaby)") })
 }
@@ -85,10 +90,7 @@ test "a condition on how things are, or on what stops, takes effect in its turn"
     "vote",
   ]
 
-  after_typing(lines.join("\n"), text => {
-    order = text.split_text(" was \"").list().filter_map(part => part.words().last()?.to_int())
-    expect order == [1, 3, 2]
-  })
+  after_typing(lines.join("\n"), text => { expect diary_order(text) == [1, 3, 2] })
 }
 
 test "a promise may still say what stays, or what doesn't happen" with scenarios {
@@ -149,5 +151,119 @@ test "'and' shows whether a 'no' covers the last thing" with scenarios {
     expect text.contains(
       "Pledge 2: No baker will have a goat, no baker will have a hat and no baker will have a tuba."
     )
+  })
+}
+
+test "a pledge finds its people as the day unfolds" with scenarios {
+  line = each(
+    "anyone who has a goat gets a hat",
+    "everyone with a goat gets a hat",
+    "whoever has a goat gets a hat",
+    "give a hat to anyone who has a goat",
+    "if anyone has a goat, they get a hat",
+    "if anyone has a goat, give them a hat",
+  )
+
+  after_typing("{line}\nif the library closes, every baker gets a goat\nvote", text => {
+    expect text.contains("Pledge 1: Anyone who has a goat will have a hat.")
+    expect diary_order(text) == [1, 2, 1] and text.contains("2 pledges, of which 2 took effect")
+    expect text.contains(
+      "9:00 Every farmer got a hat. The town hall calls this a cap on spending. Pledge 1 was "
+        + "\"{line}\". It fell due for Cora and Dennis because every farmer had a goat to begin "
+        + "with. 11:40 Every baker got a goat."
+    )
+
+    expect text.contains(
+      "14:20 Every baker got a hat. Pledge 1 was \"{line}\". It fell due for Agnes and Barnaby "
+        + "because every baker got a goat at 11:40 (pledge 2). ---"
+    )
+
+    expect not text.contains("STILL WAITING")
+  })
+}
+
+test "'who gets' needs a change" with scenarios {
+  goats = "if the library closes, every baker gets a goat"
+  after_typing("anyone who gets a goat gets a hat\n{goats}", text => {
+    expect diary_order(text) == [2, 1] and text.contains("13:00 Every baker got a hat.")
+  })
+}
+
+test "a pledge for which nobody qualifies is still waiting" with scenarios {
+  line = "every farmer who gets a goat gets a hat"
+  after_typing("{line}\nif the library closes, every baker gets a goat", text => {
+    expect text.contains("Your agent whispers that every farmer has a goat already")
+    expect diary_order(text) == [2] and text.contains("finest work. Pledge 1: \"{line}\"")
+  })
+}
+
+test "pledges to whoever qualifies go round once for each person" with scenarios {
+  lines = [
+    "anyone who has a goat loses their goat and gets a hat",
+    "anyone who gets a hat gets a goat",
+    "if anyone gets a hat, Agnes gets a goat",
+    "vote",
+  ]
+
+  after_typing(lines.join("\n"), text => {
+    expect diary_order(text) == [1, 2, 3, 1, 2]
+    for entry in [
+      "9:00 Every farmer lost their goat and every farmer got a hat.",
+      "10:36 Every farmer got a goat.",
+      "12:12 Agnes got a goat.",
+      "13:48 Agnes lost her goat and Agnes got a hat.",
+      "15:24 Agnes got a goat.",
+    ] {
+      expect text.contains(entry)
+    }
+
+    expect text.count("* Pledge") == 2
+      and text.count("* Pledge 1 set off pledge 2, which promised") == 2
+  })
+}
+
+test "someone who has qualified is served even if they no longer would" with scenarios {
+  lines = [
+    "if the pub closes, anyone who has a goat sings",
+    "Cora loses her goat",
+    "the pub closes",
+    "Dennis loses his goat",
+    "vote",
+  ]
+
+  after_typing(lines.join("\n"), text => {
+    expect diary_order(text) == [2, 3, 4, 1] and text.contains("15:00 Dennis started singing.")
+    expect not text.contains("Cora started singing")
+  })
+}
+
+test "a qualification can deny, ask for a lack, or have two parts" with scenarios {
+  lines = [
+    "nobody who is on strike gets a tuba",
+    "every teacher without a hat dances",
+    "anyone who is on strike and has a bicycle gets a medal",
+    "vote",
+  ]
+
+  after_typing(lines.join("\n"), text => {
+    expect diary_order(text) == [1, 2] and text.contains("finest work. Pledge 3: ")
+    expect text.contains("9:00 Hamish lost his tuba.")
+      and text.contains("for Gwen and Hamish because")
+    expect text.contains("13:00 Every teacher started dancing.")
+  })
+}
+
+test "a muddled pledge to whoever qualifies promises nothing" with scenarios {
+  line = each(
+    "anyone who doesn't sing gets a hat",
+    "anyone who sings gets a hat and the pub closes",
+    "anyone who sings gets a hat and loses their hat",
+    "if everyone who has a goat sings, the pub closes",
+    "if the pub closes, they sing",
+    "if any baker sings and any farmer dances, they get a hat",
+  )
+
+  after_typing(line, text => {
+    expect text.contains("(Nothing was promised.)") and text.contains("took office with 0 pledges")
   })
 }

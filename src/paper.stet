@@ -1,7 +1,7 @@
 // The evening edition of the local paper.
 import ./chains
 import ./collisions
-import ./day { Day }
+import ./day { Day, count_pledges }
 import ./diary
 import ./english { capitalized, describe }
 import ./opinion
@@ -12,10 +12,11 @@ fn headline(day: Day, chain: [Size]) -> Text {
   last = chain.last() else return "New mayor changes nothing; town relieved"
   news = describe(day.steps[last].changes, :happens)
   if chain.size == 1 { return "{news}; mayor \"meant it\"" }
-  if chain.size < 4 {
+  count = count_pledges(chain.map(at => day.steps[at]))
+  if count < 4 {
     "{news} as one thing leads to another"
   } else {
-    "{news} in {chain.size}-pledge pile-up"
+    "{news} in {count}-pledge pile-up"
   }
 }
 
@@ -48,12 +49,12 @@ fn front_page(edit page: Page, day: Day, pledges: [Pledge]) {
 
   page.say(
     "The mayor took office with {pledges.size.with_noun("pledge", "pledges")}, of which "
-      + "{day.steps.size} took effect."
+      + "{count_pledges(day.steps)} took effect."
   )
 }
 
-fn report_circles(edit page: Page, day: Day, pledges: [Pledge]) {
-  circles = chains.circles(day, pledges)
+fn report_circles(edit page: Page, day: Day) {
+  circles = chains.circles(day)
   if circles.is_empty() { return }
   page.heading("ROUND IN CIRCLES")
   for circle in circles {
@@ -72,7 +73,7 @@ fn report_circles(edit page: Page, day: Day, pledges: [Pledge]) {
 pub fn print(edit page: Page, day: Day, pledges: [Pledge]) {
   front_page(edit page, day, pledges)
   diary.report(edit page, day, pledges)
-  report_circles(edit page, day, pledges)
+  report_circles(edit page, day)
   collisions.report(edit page, day, pledges)
   diary.report_unmet(edit page, day, pledges)
   opinion.report_letters(edit page, pledges, day.dusk)

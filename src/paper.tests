@@ -123,3 +123,15 @@ test "the reason given is the deeds of the person who met the whole condition" {
       + "13:00 (pledge 4)."
   )
 }
+
+test "a pledge that comes round again is counted once in a pile-up" {
+  text = prose(edition(typed([
+    "whoever has a goat sings",
+    "if Cora sings, the pub closes",
+    "if the pub closes, the pool opens",
+    "if the pool opens, Agnes gets a goat",
+  ])))
+
+  expect text.contains("AGNES STARTS SINGING IN 4-PLEDGE PILE-UP")
+  expect text.contains("4 pledges, of which 4 took effect")
+}
