@@ -9,35 +9,45 @@ import ./town { Fact, Matter, holds }
 // Listing the sides, and not every pair, keeps the report short when a promise has been repeated.
 pub data Collision { matters: List<Matter>, backers: List<Size>, opponents: List<Size> }
 
-// The pledges that took effect and promised the fact.
-fn promisers(day: Day, pledges: [Pledge], fact: Fact) -> List<Size> {
-  claim every at in result { day.carried_out(at) and pledges[at].terms.effects.has(fact) }
-  claim every step in day.steps {
-    if pledges[step.pledge].terms.effects.has(fact) { result.has(step.pledge) }
-  }
-
-  day.steps.map(step => step.pledge).filter(at => pledges[at].terms.effects.has(fact))
+// The pledge took effect, and that step owed this to somebody whom it served, or of a place.
+spec fn was_owed(day: Day, at: Int, fact: Fact) -> Bool {
+  any step in day.steps { step.pledge == at and step.owed.has(fact) }
 }
 
-fn collision_over(day: Day, pledges: [Pledge], matter: Matter) -> Collision? {
-  backers = promisers(day, pledges, Fact { matter, is_so: true })
-  opponents = promisers(day, pledges, Fact { matter, is_so: false })
+// The pledges that owed the fact.
+fn promisers(day: Day, fact: Fact) -> List<Size> {
+  claim every at in result { was_owed(day, at, fact) }
+  claim every step in day.steps {
+    if step.owed.has(fact) { result.has(step.pledge) }
+  }
+
+  day.steps.filter_map(step => if step.owed.has(fact) { some(step.pledge) } else { none })
+}
+
+fn collision_over(day: Day, matter: Matter) -> Collision? {
+  backers = promisers(day, Fact { matter, is_so: true })
+  opponents = promisers(day, Fact { matter, is_so: false })
   if backers.is_empty() or opponents.is_empty() { return none }
   Collision { matters: [matter], backers, opponents }
 }
 
-spec fn promises(pledges: [Pledge], at: Int, matter: Matter, is_so: Bool) -> Bool {
-  0 <= at < pledges.size and pledges[at].terms.effects.has(Fact { matter, is_so })
+// The same pledges may reach different people in different orders.
+fn is_same_side(one: [Size], other: [Size]) -> Bool {
+  claim if result {
+    every at: Size { one.has(at) == other.has(at) }
+  }
+
+  one.sorted() == other.sorted()
 }
 
 // Matters that divide the same pledges, such as each baker's goat, make one collision.
-pub fn find(day: Day, pledges: [Pledge]) -> List<Collision> {
-  // Any two pledges that took effect and promised opposites are on the two sides of a collision.
+pub fn find(day: Day) -> List<Collision> {
+  // Any two pledges that took effect and owed opposites are on the two sides of a collision.
   claim every matter in town.all_matters() {
     every one in day.steps {
       every other in day.steps {
-        if promises(pledges, one.pledge, matter, true)
-            and promises(pledges, other.pledge, matter, false) {
+        if one.owed.has(Fact { matter, is_so: true })
+            and other.owed.has(Fact { matter, is_so: false }) {
           any collision in result {
             collision.matters.has(matter)
               and collision.backers.has(one.pledge)
@@ -54,20 +64,18 @@ pub fn find(day: Day, pledges: [Pledge]) -> List<Collision> {
       and collision.backers.size > 0
       and collision.opponents.size > 0
       and every matter in collision.matters {
-        (every at in collision.backers {
-          day.carried_out(at) and promises(pledges, at, matter, true)
-        })
-          and (every at in collision.opponents {
-            day.carried_out(at) and promises(pledges, at, matter, false)
-          })
+        (every at in collision.backers { was_owed(day, at, Fact { matter, is_so: true }) })
+          and (every at in collision.opponents { was_owed(day, at, Fact { matter, is_so: false }) })
       }
   }
 
   var found = List<Collision>()
   for matter in town.all_matters() {
-    next = collision_over(day, pledges, matter) else continue
-    same =
-      found.find_where(other => other.backers == next.backers and other.opponents == next.opponents)
+    next = collision_over(day, matter) else continue
+    same = found.find_where(other => {
+      is_same_side(other.backers, next.backers) and is_same_side(other.opponents, next.opponents)
+    })
+
     if same is some(at) { found[at].matters.push(matter) } else { found.push(next) }
   }
 
@@ -86,14 +94,14 @@ fn report_side(edit page: Page, side: [Size], pledges: [Pledge]) {
 
 pub fn report(edit page: Page, day: Day, pledges: [Pledge]) {
   // Both sides of each collision are quoted.
-  claim every collision in find(day, pledges) {
+  claim every collision in find(day) {
     every at in collision.backers + collision.opponents {
       Page.say(text: pledges[at].testimony()) called
     }
   }
 
   page.heading("PROMISES THAT COLLIDED")
-  found = find(day, pledges)
+  found = find(day)
   if found.is_empty() {
     page.say("None. Veteran observers are asking what the mayor is hiding.")
   }

@@ -102,3 +102,35 @@ test "a promise that was repeated to another crowd is quoted with each of them" 
       + "Each side had its turn. At dusk, the pub was closed."
   )
 }
+
+test "a pledge to whoever qualifies collides only over those whom it served" {
+  (hats, no_hats) = ("anyone who has a goat gets a hat", "no baker gets a hat")
+  expect report_of(typed([hats, no_hats])).contains("None.")
+
+  pledges = typed([hats, no_hats, "Agnes gets a goat"])
+  expect day.live_through(town.dawn(), pledges).steps.map(step => step.pledge) == [0, 1, 2, 0]
+  expect report_of(pledges).ends_with(
+    "- The mayor's word is that Agnes will have a hat: "
+      + "Pledge 1: \"{hats}\", heard in a test by Agnes Crumb. "
+      + "The mayor's other word is that Agnes will have no hat: "
+      + "Pledge 2: \"{no_hats}\", heard in a test by Barnaby Rye. "
+      + "Each side had its turn. At dusk, Agnes had a hat."
+  )
+}
+
+test "it collides over someone whom it served, even if that changed nothing" {
+  text = report_of(typed(["nobody who is on strike gets a tuba", "Gwen and Iris get tubas"]))
+  expect text.contains("word is that Gwen will have a tuba:") and text.count("Each side") == 1
+}
+
+test "the same pledges make one story, in whatever order they reached each person" {
+  text = report_of(typed([
+    "whoever has a goat gets a hat",
+    "the farmers and Agnes get hats",
+    "nobody gets a hat",
+    "Agnes gets a goat",
+  ]))
+
+  expect text.count("Each side") == 1 and text.count("Pledge 1: ") == 1
+  expect text.ends_with("At dusk, Agnes had a hat and no farmer had a hat.")
+}

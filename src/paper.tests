@@ -41,8 +41,7 @@ fn events(lines: [Str]) -> List<Text> {
 
 // The two sides of each collision, and what it was over.
 fn disputes(lines: [Str]) -> List<Text> {
-  pledges = typed(lines)
-  collisions.find(day.live_through(town.dawn(), pledges), pledges).map(found => {
+  collisions.find(day.live_through(town.dawn(), typed(lines))).map(found => {
     facts = found.matters.map(matter => town.Fact { matter, is_so: true })
     "{found.backers.map(number)} v {found.opponents.map(number)}: {describe(facts, :stands)}"
   })
