@@ -33,7 +33,7 @@ test "every offer can be accepted, and voters quote only what they heard" (
   }
 }
 
-test "a candidate who always says yes meets every kind of follow-up" {
+test "a candidate who always says yes meets every follow-up that needs no 'who'" {
   var kinds = Set<Kind>()
   for seed in 0..20 {
     var run = Campaign(seed)
@@ -44,7 +44,7 @@ test "a candidate who always says yes meets every kind of follow-up" {
     }
   }
 
-  expect kinds == Set.of(Kind.all)
+  expect kinds == Set.of(Kind.all.filter(kind => kind is not :unqualified))
 }
 
 test "a dodge is remembered by the voter who asked, and by nobody else" (seed: u16) {

@@ -8,6 +8,7 @@ pub type Concern =
   | circle(earlier: Pledge, later: Pledge)
   | threat(Pledge, Wish)
   | chain(cause: Pledge, follower: Pledge)
+  | unqualified(Pledge, lacking: List<Fact>)
   | big_if(Pledge, Requirement)
   | envy(Pledge, Thing)
   | what_then(Pledge)
@@ -17,9 +18,8 @@ fn helps_to_meet(made: Pledge, required: Requirement) -> Bool {
 }
 
 fn feeds(cause: Pledge, follower: Pledge) -> Bool {
-  follower.terms.conditions.any(
-    condition => condition.requirements.any(required => helps_to_meet(cause, required))
-  )
+  follower.terms.all_conditions()
+    .any(condition => condition.requirements.any(required => helps_to_meet(cause, required)))
 }
 
 fn between(earlier: Pledge, later: Pledge) -> Concern? {
@@ -36,7 +36,7 @@ fn between(earlier: Pledge, later: Pledge) -> Concern? {
 // A requirement that isn't met at dawn, and that no pledge they've heard would help to meet.
 fn far_fetched_requirement(made: Pledge, heard: [Pledge]) -> Requirement? {
   dawn = town.dawn()
-  for condition in made.terms.conditions {
+  for condition in made.terms.all_conditions() {
     for required in condition.requirements {
       is_met = Condition { requirements: [required], extent: condition.extent }.is_met(dawn)
       is_possible = required.facts.any(fact => not holds(dawn, fact))
@@ -46,6 +46,17 @@ fn far_fetched_requirement(made: Pledge, heard: [Pledge]) -> Requirement? {
   }
 
   none
+}
+
+// What the voter would need to qualify, and neither has at dawn nor has heard promised.
+fn lacking_facts(person: Person, made: Pledge, heard: [Pledge]) -> List<Fact> {
+  needed = made.terms.qualification else return []
+  dawn = town.dawn()
+  needed.requirements.flat_map(required => required.facts).filter(fact => {
+    fact.person() == person
+      and not holds(dawn, fact)
+      and not heard.any(other => other.terms.effects.has(fact))
+  })
 }
 
 // Something that the pledge gives to someone else, and that the voter neither has nor was promised.
@@ -67,7 +78,11 @@ spec fn Concern.is_among(self, heard: [Pledge]) -> Bool {
     :contradiction(one, other, _) | :circle(one, other) | :chain(one, other) => {
       heard.has(one) and heard.has(other)
     }
-    :threat(made, _) | :big_if(made, _) | :envy(made, _) | :what_then(made) => heard.has(made)
+    :threat(made, _)
+      | :unqualified(made, _)
+      | :big_if(made, _)
+      | :envy(made, _)
+      | :what_then(made) => heard.has(made)
   }
 }
 
@@ -99,6 +114,8 @@ pub fn find(person: Person, heard: [Pledge], first_new: Size) -> List<Concern> {
       }
     }
 
+    lacking = lacking_facts(person, made, heard)
+    if not lacking.is_empty() { found.push(:unqualified(made, lacking)) }
     if far_fetched_requirement(made, heard) is some(required) {
       found.push(:big_if(made, required))
     }
@@ -111,7 +128,7 @@ pub fn find(person: Person, heard: [Pledge], first_new: Size) -> List<Concern> {
 }
 
 // The most pointed come first.
-pub type Kind = contradiction | circle | threat | big_if | chain | envy | what_then
+pub type Kind = contradiction | circle | threat | unqualified | big_if | chain | envy | what_then
 
 pub fn Concern.kind(self) -> Kind {
   match self {
@@ -119,6 +136,7 @@ pub fn Concern.kind(self) -> Kind {
     :circle(..) => :circle
     :threat(..) => :threat
     :chain(..) => :chain
+    :unqualified(..) => :unqualified
     :big_if(..) => :big_if
     :envy(..) => :envy
     :what_then(..) => :what_then

@@ -267,3 +267,12 @@ test "a muddled pledge to whoever qualifies promises nothing" with scenarios {
     expect text.contains("(Nothing was promised.)") and text.contains("took office with 0 pledges")
   })
 }
+
+test "a hearer who doesn't qualify asks for what they lack, and is then served" with scenarios {
+  after_typing("anyone who has a medal gets a cake\nyes\nvote", text => {
+    expect text.contains("Hamish: You said \"anyone who has a medal gets a cake\" at the market.")
+    expect text.contains("Will you promise that Hamish will have a medal?")
+    expect diary_order(text) == [2, 1]
+    expect text.contains("9:00 Hamish got a medal.") and text.contains("13:00 Hamish got a cake.")
+  })
+}

@@ -29,3 +29,9 @@ test "a promise that came to nothing is thrown back by someone who heard it" {
 
   expect not letters_after(["if Iris sings, the pool opens"]).contains("Dear Editor")
 }
+
+test "votes and letters take a qualification on trust" {
+  line = "any baker who sings gets a goat"
+  expect votes_for_you(:agnes, typed([line]))
+  expect letters_after([line]).contains("I heard \"{line}\" with my own ears.")
+}

@@ -107,6 +107,10 @@ fn Voter.follow_up(self, concern: Concern, edit rng: Rng) -> (Text, Text) {
         "if {once_kept(made)}, {threatened.words} after all",
       )
     }
+    :unqualified(made, lacking) => (
+      "You said {recall(made)}. As things stand, I don't qualify. Never mind the others.",
+      describe(lacking, :promised),
+    )
     :big_if(made, required) => (
       "You said {recall(made)}. That's a big if, and I've heard nothing about making it happen.",
       "if {sure_thing(@person)}, {describe(required.facts, :promised)}",

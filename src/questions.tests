@@ -27,3 +27,12 @@ test "a ducked question is brought up the next time, and then forgiven" {
   expect next_question(edit iris).remark.starts_with("You ducked my question at the market.")
   expect not next_question(edit iris).remark.contains("ducked")
 }
+
+test "a voter asks for all that they lack to qualify, for themselves alone" {
+  line = "anyone who has a bicycle and a hat and sings and has no goat gets a cake"
+  var cora = Voter { person: :cora, heard: typed(["Cora gets a hat", line]) }
+  question = next_question(edit cora)
+  expect question.remark.starts_with("You said \"{line}\" in a test.")
+  expect question.offer
+    == "Cora will have a bicycle, Cora will be singing and Cora will have no goat"
+}
