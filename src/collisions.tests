@@ -1,3 +1,4 @@
+import ./day { Step }
 import ./samples { Sample, pledges_of, prose, spelled_out, typed }
 
 fn report_of(pledges: [Pledge]) -> Text {
@@ -26,23 +27,30 @@ test "a pledge doesn't collide with a starting fact, or with one that never fell
   expect report_of(typed(["the pool opens", "if Iris sings, the pool closes"])).contains("None.")
 }
 
+// Whether the step's pledge promised the fact, and to someone who qualified if they had to.
+fn gave(step: Step, pledges: [Pledge], fact: Fact) -> Bool {
+  terms = pledges[step.pledge].terms
+  is_served = fact.matter is :personal(person, _) and step.served.has(person)
+  terms.effects.has(fact) and (is_served or terms.qualification is none)
+}
+
 test "exactly the pairs that collided are reported, each with its hearers" (samples: List<Sample>) {
   pledges = pledges_of(samples)
   lived = day.live_through(town.dawn(), pledges)
   stories = report_of(pledges).split_text("The mayor's word is").map(story => "{story}")
-  kept = lived.steps.map(step => pledges[step.pledge])
-  for one in pledges {
-    for other in pledges {
-      are_opposed = one.terms.effects.any(fact => {
-        fact.is_so and other.terms.effects.has(Fact { ..fact, is_so: false })
-      })
+  kept = List.filled_by(pledges.size, at => pledges[at].terms.effects.filter(fact => {
+    lived.steps.any(step => step.pledge == at and gave(step, pledges, fact))
+  }))
 
+  for i, one in pledges {
+    for j, other in pledges {
+      are_opposed = kept[i].any(fact => fact.is_so and kept[j].has(Fact { ..fact, is_so: false }))
       is_reported = stories.any(story => {
         (ayes, noes) = story.cut_text("The mayor's other word is")
         ayes.contains(testimony(one)) and noes is some(text) and text.contains(testimony(other))
       })
 
-      expect is_reported == (are_opposed and kept.has(one) and kept.has(other))
+      expect is_reported == are_opposed
     }
   }
 }
@@ -51,23 +59,34 @@ fn testimony(made: Pledge) -> Text {
   "\"{made.words}\", heard {made.venue} by {spelled_out(made.hearers)}."
 }
 
+// The sides are in the order that they reached the first matter.
+data Dispute { ayes: List<Size>, noes: List<Size>, facts: List<Fact> = [] }
+
 // What the report should say, worked out from the order in which the pledges took effect.
-fn expected_stories(pledges: [Pledge], order: [Size]) -> List<Text> {
-  var disputes = Map<(List<Size>, List<Size>), List<Fact>>()
+fn expected_stories(pledges: [Pledge], steps: [Step]) -> List<Text> {
+  var disputes = Map<(List<Size>, List<Size>), Dispute>()
   for matter in town.all_matters() {
     aye = Fact { matter, is_so: true }
-    ayes = order.filter(at => pledges[at].terms.effects.has(aye))
-    noes = order.filter(at => pledges[at].terms.effects.has(Fact { matter, is_so: false }))
-    if ayes.size > 0 and noes.size > 0 { disputes.get_or_insert((ayes, noes), []).push(aye) }
+    no = Fact { matter, is_so: false }
+    ayes = steps.filter(step => gave(step, pledges, aye)).map(step => step.pledge)
+    noes = steps.filter(step => gave(step, pledges, no)).map(step => step.pledge)
+    if ayes.is_empty() or noes.is_empty() { continue }
+    expect Set.of(ayes + noes).size == ayes.size + noes.size
+    disputes.get_or_insert((ayes.sorted(), noes.sorted()), Dispute { ayes, noes }).facts.push(aye)
   }
 
-  disputes.map((sides, facts) => {
+  disputes.map((_, dispute) => {
+    facts = dispute.facts
     denials = facts.map(fact => Fact { ..fact, is_so: false })
-    last = order.last_where(at => sides.0.has(at) or sides.1.has(at)) else panic("sides have steps")
-    standing = if sides.0.has(last) { facts } else { denials }
-    "The mayor's word is that {describe(facts, :promised)}: {expected_side(pledges, sides.0)} "
+    standing = (facts + denials).filter(fact => {
+      last =
+        steps.last_where(step => gave(step, pledges, fact) or gave(step, pledges, fact.opposite()))
+      last is some(step) and gave(step, pledges, fact)
+    })
+
+    "The mayor's word is that {describe(facts, :promised)}: {expected_side(pledges, dispute.ayes)} "
       + "The mayor's other word is that {describe(denials, :promised)}: "
-      + "{expected_side(pledges, sides.1)} "
+      + "{expected_side(pledges, dispute.noes)} "
       + "Each side had its turn. At dusk, {describe(standing, :stood)}."
   })
 }
@@ -78,8 +97,7 @@ fn expected_side(pledges: [Pledge], side: [Size]) -> Text {
 
 test "the report says that and no more, and the later side stands" (samples: List<Sample>) {
   pledges = pledges_of(samples)
-  order = day.live_through(town.dawn(), pledges).steps.map(step => step.pledge)
-  stories = expected_stories(pledges, order)
+  stories = expected_stories(pledges, day.live_through(town.dawn(), pledges).steps)
   expect report_of(pledges).trim_prefix("--- PROMISES THAT COLLIDED").trim_chars(ascii_set("- "))
     == if stories.is_empty() {
       "None. Veteran observers are asking what the mayor is hiding."

@@ -135,10 +135,28 @@ fn Model.meets(self, condition: Condition) -> Bool {
   false
 }
 
+// The pledge as a separate promise to one person, with only their own facts. There's none if it
+// couldn't cover them.
+fn promise_to(person: Person, terms: Terms) -> Terms? {
+  needed = terms.qualification else return terms
+  var conditions = copy terms.conditions
+  for part in needed.requirements {
+    own = try part.facts.first_where(fact => fact.matter is :personal(who, _) and who == person)
+    conditions.push(Condition([own], :all, part.needs_change))
+  }
+
+  effects = terms.effects.filter(fact => fact.matter is :personal(who, _) and who == person)
+  Terms { conditions, effects }
+}
+
+// A pledge's turn, with the people whom it's for and what they're owed.
+data Turn { pledge: Size, people: List<Person> = [], owed: Set<Fact> = Set() }
+
 test "the day agrees with a plain model" (samples: List<Sample>) {
   pledges = pledges_of(samples)
   day = live_through(town.dawn(), pledges)
-  var model = Model { is_so: Map(), changed: Set() }, queue = List<Size>(), done = 0
+  var model = Model { is_so: Map(), changed: Set() }, queue = List<Turn>(), done = 0
+  var promised = Set<(Size, Person)>()
   for finding in town.dawn() {
     model.is_so[finding.fact.matter] = finding.fact.is_so
     if finding.source is :overnight { model.changed.add(finding.fact.matter) }
@@ -146,15 +164,23 @@ test "the day agrees with a plain model" (samples: List<Sample>) {
 
   loop {
     for at, made in pledges {
-      if made.terms.conditions.all(condition => model.meets(condition)) {
-        _ = queue.push_unique(at)
+      var turn = Turn { pledge: at }
+      for person in Person.all {
+        if promised.has((at, person)) { continue }
+        own = promise_to(person, made.terms) else continue
+        if not own.conditions.all(condition => model.meets(condition)) { continue }
+        promised.add((at, person))
+        turn.people.push(person)
+        turn.owed.extend(own.effects)
       }
+
+      if not turn.people.is_empty() { queue.push(turn) }
     }
 
     if done == queue.size { break }
     var changes = List<Fact>()
-    for fact in pledges[queue[done]].terms.effects {
-      if model.is_so.get(fact.matter) == fact.is_so { continue }
+    for fact in pledges[queue[done].pledge].terms.effects {
+      if not queue[done].owed.has(fact) or model.is_so.get(fact.matter) == fact.is_so { continue }
       model.is_so[fact.matter] = fact.is_so
       model.changed.add(fact.matter)
       changes.push(fact)
@@ -164,7 +190,12 @@ test "the day agrees with a plain model" (samples: List<Sample>) {
     done += 1
   }
 
-  expect day.steps.map(step => step.pledge) == queue
+  expect queue == day.steps.map(step => Turn {
+    pledge: step.pledge,
+    people: step.served,
+    owed: Set.of(step.owed),
+  })
+
   expect day.dusk.size == model.is_so.size
   expect Map.of(day.dusk, finding => (finding.fact.matter, finding.fact.is_so)) == model.is_so
 }

@@ -31,13 +31,17 @@ test "only what changed is reported as a consequence" {
   expect text.contains("13:00 No change was needed, since the pub was open.")
 }
 
-test "each pledge appears once, as carried out or as waiting" (samples: List<Sample>) {
+test "each pledge appears once for each of its steps, or else once as waiting" (
+  samples: List<Sample>,
+) {
   pledges = pledges_of(samples)
   text = diary_of(pledges)
   lived = day.live_through(town.dawn(), pledges)
   for at, made in pledges {
     was_carried_out = lived.steps.any(step => step.pledge == at)
-    expect text.count(made.quoted()) == 1
+    turns = lived.steps.count(step => step.pledge == at)
+    expect text.count(made.quoted())
+      == if was_carried_out and made.terms.qualification is not none { turns } else { 1 }
     expect text.contains("Pledge {at + 1} was {made.quoted()}") == was_carried_out
   }
 }
@@ -76,8 +80,11 @@ test "each entry has all of its step's changes, and all of its grounds" (samples
       dated(lived, times, found.map(ground => ground.fact), source)
     })
 
+    names = english.list(step.served.map(person => "{person.first_name}"))
     expect reason
-      == if pledges[step.pledge].terms.conditions.is_empty() {
+      == if pledges[step.pledge].terms.qualification is not none {
+        "It fell due for {names} because {english.join_clauses(accounts)}."
+      } else if pledges[step.pledge].terms.conditions.is_empty() {
         "It had no strings attached."
       } else {
         "It fell due because {english.join_clauses(accounts)}."

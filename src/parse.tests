@@ -76,11 +76,12 @@ test "what the town says it understood means the same when it's typed back" (sam
   read_back = terms(said.text(), :edith)
   expect Set.of(read_back.effects) == Set.of(said.effects)
   expect read_back.text() == said.text()
+  expect read_back.qualification == said.qualification
 }
 
 const vocabulary =
   "if then and , not no every any nobody you Agnes baker farmers pub pool goat hat "
-    + "sing is opens closes gets has keep loses stop give ban to but take from it"
+    + "sing is opens closes gets has keep loses stop give ban to but take from it who with they"
 
 test "a garbled pledge is refused, or promises something possible" (sample: Sample, position: u8) {
   for word in vocabulary.words() {
@@ -89,6 +90,12 @@ test "a garbled pledge is refused, or promises something possible" (sample: Samp
     read = terms(words.join(" "), :edith) catch _ { continue }
     expect not read.effects.is_empty()
     expect read.effects.all(fact => not read.effects.has(fact.opposite()))
+
+    // A qualification covers just the people who are promised something, and no place.
+    if read.qualification is some(needed) {
+      expect Set.of(read.effects.map(fact => fact.person()))
+        == Set.of(needed.people().map(person => some(person)))
+    }
   }
 }
 

@@ -31,6 +31,21 @@ pub fn spelled_out(crowd: [Person]) -> Text {
   "{first}, {second} and {third}"
 }
 
+pub type Group = bakers | farmers | whole_town
+
+// Having a goat or a hat, or not.
+pub data Possession { is_hat: Bool, is_so: Bool }
+
+// Makes the sample a pledge to whoever qualifies, and takes the place of its effects.
+pub data Qualifier {
+  group: Group,
+  needed: Possession,
+  needs_change: Bool,
+  also_needed: Possession?,
+  promised: Possession,
+  also_other_thing: Bool?,
+}
+
 pub data Sample {
   first_trigger: Trigger?,
   second_trigger: Trigger?,
@@ -38,6 +53,7 @@ pub data Sample {
   is_so: Bool,
   also_pub: Bool?,
   crowd: Crowd,
+  qualifier: Qualifier?,
 }
 
 fn facts(subject: Subject, is_so: Bool) -> List<Fact> {
@@ -63,6 +79,30 @@ fn Trigger.condition(self) -> Condition {
   condition
 }
 
+fn Qualifier.facts(self, possession: Possession) -> List<Fact> {
+  people: List<Person> = match @group {
+    :bakers => [:agnes, :barnaby]
+    :farmers => [:cora, :dennis]
+    :whole_town => Person.all
+  }
+
+  personal_facts(people, :has(if possession.is_hat { :hat } else { :goat }), possession.is_so)
+}
+
+fn Qualifier.terms(self, conditions: [Condition]) -> Terms {
+  var qualification = Condition(@facts(@needed), :any_one, @needs_change)
+  if @also_needed is some(second) {
+    qualification.requirements.push(Requirement { facts: @facts(second), needs_change: false })
+  }
+
+  var effects = @facts(@promised)
+  if @also_other_thing is some(is_so) {
+    effects.append(@facts(Possession { is_hat: not @promised.is_hat, is_so }))
+  }
+
+  Terms { conditions, effects, qualification }
+}
+
 pub fn Sample.terms(self) -> Terms {
   var conditions = List<Condition>(), effects = facts(@subject, @is_so)
   for maybe in [@first_trigger, @second_trigger] {
@@ -70,6 +110,7 @@ pub fn Sample.terms(self) -> Terms {
     conditions.push(trigger.condition())
   }
 
+  if @qualifier is some(qualifier) { return qualifier.terms(conditions) }
   if @also_pub is some(is_open) { effects.push(place_fact(:pub_house, is_open)) }
   Terms { conditions, effects }
 }
