@@ -17,9 +17,13 @@ fn helps_to_meet(made: Pledge, required: Requirement) -> Bool {
   required.facts.any(fact => made.terms.effects.has(fact))
 }
 
+fn helps_with(made: Pledge, condition: Condition) -> Bool {
+  condition.requirements.any(required => helps_to_meet(made, required))
+}
+
 fn feeds(cause: Pledge, follower: Pledge) -> Bool {
-  follower.terms.all_conditions()
-    .any(condition => condition.requirements.any(required => helps_to_meet(cause, required)))
+  follower.terms.conditions.any(condition => helps_with(cause, condition))
+    or (follower.terms.qualification is some(needed) and helps_with(cause, needed))
 }
 
 fn between(earlier: Pledge, later: Pledge) -> Concern? {

@@ -131,7 +131,10 @@ pub fn Terms.is_due(self, findings: [Finding]) -> Bool {
 fn Condition.is_met_by(self, person: Person, findings: [Finding]) -> Bool {
   claim result == @is_true_of(person, findings)
 
-  findings.any(finding => finding.fact.person() == person and @is_witness(finding, findings))
+  @requirements.size > 0 and @requirements.all(required => required.facts.any(fact => {
+    fact.person() == person
+      and findings.any(finding => finding.fact == fact and required.is_shown_by(finding))
+  }))
 }
 
 // Those of the people for whom the pledge is due.
