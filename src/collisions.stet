@@ -11,6 +11,7 @@ pub data Collision { matters: List<Matter>, backers: List<Size>, opponents: List
 
 // The pledge took effect, and that step owed this to somebody whom it served, or of a place.
 spec fn was_owed(day: Day, at: Int, fact: Fact) -> Bool {
+  opaque
   any step in day.steps { step.pledge == at and step.owed.has(fact) }
 }
 
@@ -87,7 +88,9 @@ fn Collision.facts(self, is_so: Bool) -> List<Fact> {
 }
 
 fn report_side(edit page: Page, side: [Size], pledges: [Pledge]) {
-  claim every at in side { Page.say(text: pledges[at].testimony()) called }
+  claim every at in side {
+    at < pledges.size and Page.say(text: pledges[at].testimony()) called
+  }
 
   for at in side { page.say(pledges[at].testimony(), "  Pledge {number(at)}: ") }
 }
@@ -96,7 +99,7 @@ pub fn report(edit page: Page, day: Day, pledges: [Pledge]) {
   // Both sides of each collision are quoted.
   claim every collision in find(day) {
     every at in collision.backers + collision.opponents {
-      Page.say(text: pledges[at].testimony()) called
+      at < pledges.size and Page.say(text: pledges[at].testimony()) called
     }
   }
 

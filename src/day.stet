@@ -99,6 +99,25 @@ spec fn fell_due_at(
     and terms.is_explained_by(grounds, people, moments[moment])
 }
 
+// A pledge with no qualification falls due for the whole town at once, so it can't do so again.
+proof fn leaves_nobody_out(moment: Int, terms: Terms, step: Step, moments: [List<Finding>]) {
+  require step.served.size > 0 and fell_due_at(moment, terms, step.served, step.grounds, moments)
+
+  claim if terms.qualification is none {
+    every person: Person { step.served.has(person) }
+  }
+
+  prove step.served.has(step.served[0])
+  prove if terms.qualification is none {
+    every person: Person {
+      every findings in moments {
+        terms.has_come_true_for(person, findings)
+          == terms.has_come_true_for(step.served[0], findings)
+      }
+    }
+  }
+}
+
 // Adds a debt for each pledge that has just fallen due for anyone, in the order that they were
 // made.
 fn Ledger.call_in(edit self, pledges: [Pledge], now: [Finding]) {
@@ -130,10 +149,16 @@ fn Ledger.call_in(edit self, pledges: [Pledge], now: [Finding]) {
   }
 
   for at, made in pledges {
+    invariant @debts.size + @waiting.sum(people => people.size) <= @waiting.size * Person.all.size
+
     if @waiting[at].is_empty() { continue }
     people = made.terms.due_for(@waiting[at], now)
     if people.is_empty() { continue }
+    spec earlier = @waiting
+    prove @waiting[at].has(people[0])
     @waiting[at].retain(person => not people.has(person))
+    prove @waiting[at].size < earlier[at].size
+    prove @waiting.sum(left => left.size) < earlier.sum(left => left.size)
     @debts.push(Debt { pledge: at, people, grounds: made.terms.grounds(people, now) })
   }
 }
@@ -285,7 +310,9 @@ pub fn live_through(dawn: [Finding], pledges: [Pledge]) -> Day {
     debt = ledger.debts[steps.size]
     owed = pledges[debt.pledge].terms.effects_for(debt.people)
     changes = owed.filter(fact => not holds(now, fact))
+    spec earlier = now
     carry_out(edit now, changes, steps.size)
+    prove is_kept(owed, earlier, changes, now)
     steps.push(Step {
       pledge: debt.pledge,
       served: debt.people,
@@ -297,6 +324,12 @@ pub fn live_through(dawn: [Finding], pledges: [Pledge]) -> Day {
     moments = proof_only(moments + [now])
     if not changes.is_empty() { ledger.call_in(pledges, now) }
     due_at = proof_only(due_at + ledger.debts[due_at.size..].map(_ => steps.size))
+  }
+
+  prove every at, step in steps {
+    if pledges[step.pledge].terms.qualification is none { step.served.has(:agnes) }
+  } by {
+    leaves_nobody_out(due_at[at], pledges[step.pledge].terms, step, moments)
   }
 
   Day { steps, dusk: now, moments, due_at }
