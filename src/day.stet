@@ -106,16 +106,6 @@ proof fn leaves_nobody_out(moment: Int, terms: Terms, step: Step, moments: [List
   claim if terms.qualification is none {
     every person: Person { step.served.has(person) }
   }
-
-  prove step.served.has(step.served[0])
-  prove if terms.qualification is none {
-    every person: Person {
-      every findings in moments {
-        terms.has_come_true_for(person, findings)
-          == terms.has_come_true_for(step.served[0], findings)
-      }
-    }
-  }
 }
 
 // Adds a debt for each pledge that has just fallen due for anyone, in the order that they were
