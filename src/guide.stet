@@ -62,6 +62,8 @@ const examples = [
   "you get a medal if everyone dances",
   "if the pool opens, no teacher gets a bicycle",
   "hats for all!",
+  "anyone who has a goat gets a hat",
+  "if any baker sings, they get a medal",
 ]
 
 pub fn give_examples(edit page: Page) {

@@ -276,3 +276,9 @@ test "a hearer who doesn't qualify asks for what they lack, and is then served" 
     expect text.contains("9:00 Hamish got a medal.") and text.contains("13:00 Hamish got a cake.")
   })
 }
+
+test "the help shows both ways to promise to whoever qualifies" with scenarios {
+  after_typing("help", text => {
+    expect text.contains("anyone who has a goat gets a hat if any baker sings, they get a medal")
+  })
+}

@@ -8,3 +8,18 @@ grep -q 'days to go' out
 
 # Every offer was understood.
 if tr -s ' \n' ' ' < out | grep -q 'Nothing was promised'; then exit 1; fi
+
+# A cake reaches one voter at a time, so each of 600 pledges takes ten steps.
+{
+  echo 'Agnes gets a cake'
+  giver=Agnes
+  for name in Barnaby Cora Dennis Edith Felix Gwen Hamish Iris Jasper; do
+    echo "if $giver has a cake, $name gets a cake"
+    giver=$name
+  done
+  yes 'whoever has a cake gets a hat' | head -n 300
+  yes 'nobody with a cake gets a hat' | head -n 300
+} | timeout 60 "$PROGRAM" --seed 1 | tr -s ' \n' ' ' > out
+grep -q 'took office with 610 pledges, of which 610 took effect' out
+test "$(grep -o 'It fell due for' out | wc -l)" -eq 6000
+test "$(grep -o 'Each side had its turn' out | wc -l)" -eq 1
