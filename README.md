@@ -20,6 +20,37 @@ ten answers make a good paper. Then type `vote`. There are also `town`, `pledges
 Those lines make a chain, a circle and a collision. For a game, see how many of the ten voters you
 can leave happier at dusk. The paper's last line has the poll.
 
+## Pledges to whoever qualifies
+
+One pledge can find its people as the day unfolds.
+
+    anyone who has a goat gets a hat
+    every teacher without a hat dances
+    nobody who is on strike gets a tuba
+    if the pub closes, take the goats away from whoever sings
+    if any baker sings, they get a medal
+
+The qualification is a condition on one person, with the same rules as an "if": "has" is how things
+are, "gets" needs a change, and parts joined by "and" have to be true together. "With" and "without"
+mean "who has" and "who has no". "They" or "them" is whoever met the condition on "anyone", "any
+baker" or "a baker".
+
+It's a separate promise to each person, and is kept once at most for each. A person qualifies at the
+first moment when the qualification is true of them and any other conditions are met, and is owed
+from then on. Those who qualify together share a step in the diary, and anyone later gets a later
+one. The pledge collides only over people whom it served. Voters take it on trust, as a promise to
+everyone that it could cover, and one who doesn't qualify may ask you for what they lack.
+
+Such a pledge can't also promise something about a place or other people. It has one qualification,
+which can't be inside an "if", and "they" needs exactly one "any" to refer to.
+
+**Where the qualification ends.** It takes in every part that's joined to it by "and", "but" or the
+commas of a list such as "A, B and C". The promise has to follow straight on, with no comma or "and"
+before it, so "anyone who sings and gets a hat" and "anyone who sings, gets a hat" are refused. After
+"to" or "from", it runs to the end of the line or to an "if", so "give a hat to anyone who has a goat
+and a tuba" asks for both. Any other comma in it is refused, as in "who has a goat, and a tuba". So
+is "everyone but Iris who sings", where the singer may be Iris. Say "anyone but Iris who sings".
+
 ## Where one half of a pledge ends
 
 Names can run from one half of a line into the next. Put ", and" between the halves, as in "I will
@@ -76,29 +107,34 @@ Most of these are about the record of the campaign and the day, from which the t
   when at least one of them also came by it overnight or during the day. The same goes for a place,
   or for one person.
 - A condition on "any baker" or "anyone" is met just when all that it says is true of one person.
-- A pledge is due just when all its conditions are met at once. Which conditions your line is read
-  as is only tested.
+- A pledge is due for a person just when all its conditions are met at once, and all of any
+  qualification is true of that person. Which conditions and qualification your line is read as is
+  only tested.
 
 **The day**
 
-- A pledge takes effect if its conditions are met at dawn or after any step, however briefly, and
-  otherwise it doesn't.
-- Pledges go in the order that they fell due, and ties in the order that they were made. None takes
-  effect twice, and the day ends.
-- Straight after a step, all that its pledge promised is true. Its consequences are just the
-  promised facts that weren't so already, and nothing else in the town changes.
+- A pledge takes effect if it's due for anyone at dawn or after any step, however briefly, and
+  otherwise it doesn't. Each step serves exactly those for whom it first fell due at one moment.
+- Steps go in the order that they fell due, and ties in the order that their pledges were made. A
+  pledge with no qualification never takes effect twice, one with a qualification never serves a
+  person twice, and the day ends.
+- A step owes all that its pledge promised, or with a qualification, just what it promised to the
+  people served. Straight after the step, all of that is true. Its consequences are just the facts
+  owed that weren't so already, and nothing else in the town changes.
 - A step's grounds are starting facts and earlier consequences, which were all true at the moment
-  that its pledge fell due. They're enough to meet its conditions, and each is a fact that a
-  condition asks about. For "any baker", they're only about people who met all of that condition.
+  that its pledge fell due. They're enough to meet its conditions and to qualify each person served.
+  Each is a fact that a condition asks about, or that the qualification asks of someone served. For
+  "any baker", they're only about people who met all of that condition.
 - Nothing is ever both so and not so, and nothing is true at dusk without a starting fact or a step
   behind it.
 
 **Collisions**
 
-- Any two pledges that took effect and promised opposites are found as a collision, and no
-  collision is made up.
+- Any two pledges whose steps owed opposites are found as a collision, and every pledge in a
+  collision owed its side of each matter in it.
 - The report writes out the testimony of every pledge on both sides of each. That testimony spells
-  the right words and names, and that the report says nothing more, are only tested.
+  the right words and names, that each comes once in a story, and that the report says nothing more,
+  are only tested.
 
 The proofs don't rule out a panic. The checks on indexes and arithmetic are made at run time.
 
@@ -111,8 +147,8 @@ The proofs don't rule out a panic. The checks on indexes and arithmetic are made
   collision report is compared with a plain version, on generated pledges with three hearers each.
   Generated games check it against who the screen said was in earshot.
 - That voters' questions and letters quote only what they heard, in the same generated games.
-- That the paper is written from this campaign's day, that its diary gives each step's consequences
-  and grounds, and all the rest of the wording.
+- That the paper is written from this campaign's day, that its diary gives each step's people,
+  consequences and grounds, and all the rest of the wording.
 - The starting facts, follow-ups, the lead story, the list of circles, the vote and the letters.
 
-The day is also compared with a plain model, on generated pledges.
+The day is also compared with a plain model, on generated pledges with and without qualifications.
