@@ -13,10 +13,10 @@ pub fn is_break(marks: [Token], at: Size) -> Bool {
   marks[at] is :comma_and and follows_whole_list(marks, at)
 }
 
-// Whether the marks make one finished list, with no ", and" that could end it early.
+// Whether the marks make one finished list, with no comma that could end it early.
 pub fn is_one_list(marks: [Token]) -> Bool {
   for at in 0..marks.size {
-    if is_break(marks, at) { return false }
+    if is_break(marks, at) or has_run_on(marks[..=at]) { return false }
   }
 
   follows_whole_list(marks, marks.size)

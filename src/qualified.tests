@@ -180,6 +180,7 @@ test "a qualification with no clear end is refused" {
     "give anyone who has a goat and a hat",
     "give a hat to anyone who has a goat, and a tuba",
     "give a hat to anyone who has a goat, a tuba",
+    "give a hat to anyone who has a goat and a tuba, a cake and a medal",
     "hats for everyone but Iris who has a hat",
     "anyone but the farmers who have goats gets a hat",
   )
