@@ -69,7 +69,8 @@ None.
   the paper gives only such people as the reason. If the subject is named twice, they may differ.
   The read-back names it as often as the pledge did.
 - "Free" is ignored beside a thing, and refused elsewhere, as in "strike free". "Go" is refused
-  straight after a deed, as in "the plumbers strike must go".
+  straight after a deed, as in "the plumbers strike must go", unless it leads to another, as in
+  "whoever sings goes on strike".
 - A line with an unknown word, a double negative or opposite promises is refused, and the question
   stays open.
 - Answering `yes` puts the voter's wording on the record as the candidate's.

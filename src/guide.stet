@@ -138,16 +138,16 @@ pub fn advice_on_grammar(problem: Muddle) -> Text {
       "One \"who\" to a pledge. Try \"anyone who has a goat and sings gets a hat\"."
     }
     :qualified_condition => {
-      "\"Who\", \"with\" and \"without\" can't go in an \"if\". Try \"if anyone has a goat and sings, "
-        + "the pub closes\" or \"if the pub closes, anyone who has a goat sings\"."
+      "\"Who\", \"with\" and \"without\" can't go in an \"if\". Try \"if anyone has a goat and "
+        + "sings, the pub closes\" or \"if the pub closes, anyone who has a goat sings\"."
     }
     :unclear_qualification => {
-      "Nobody can tell where the \"who\" ends, or who it's about. Join its parts with \"and\", and go "
-        + "straight on to the promise, as in \"anyone who has a goat and sings gets a hat\"."
+      "Nobody can tell where the \"who\" ends, or who it's about. Join its parts with \"and\", "
+        + "and go straight on to the promise, as in \"anyone who has a goat and sings gets a hat\"."
     }
     :unclear_they => {
-      "\"Who's they?\" someone calls. There has to be just one \"any\" for it to mean, as in \"if any "
-        + "baker sings and has a goat, they get a hat\"."
+      "\"Who's they?\" someone calls. There has to be just one \"any\" for it to mean, as in \"if "
+        + "any baker sings and has a goat, they get a hat\"."
     }
     :self_contradiction(fact) => {
       "You said that {english.describe([fact], :promised)}, and the opposite, in one breath. It's "
