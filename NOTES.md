@@ -21,6 +21,8 @@ None.
 9. A pledge to whoever qualifies serves exactly the people who qualified, each of them once.
 10. Every consequence and every collision in the paper follows from what was really owed to that
     person.
+11. The same pledges make the same day, however often I repeat them.
+12. A voter counts a pledge once, however often they hear it.
 
 ## Other rules
 
@@ -64,7 +66,7 @@ None.
 - A negative before "give" is refused if anyone that the gift is for is named by "everyone",
   "every", "each", "all" or "both". "No goats for everyone" and "I won't give the farmers a goat"
   deny one to each of them.
-- "You" is the voter who asked, and "it" is the last place named.
+- "You" is the voter who asked when the pledge was first made, and "it" is the last place named.
 - One person has to meet all that a condition says of one "any baker", "a baker" or "anyone", and
   the paper gives only such people as the reason. If the subject is named twice, they may differ.
   The read-back names it as often as the pledge did.
@@ -74,7 +76,7 @@ None.
 - A line with an unknown word, a double negative or opposite promises is refused, and the question
   stays open.
 - Answering `yes` puts the voter's wording on the record as the candidate's.
-- Three voters hear each pledge, and they don't gossip. One of them follows to the next stop.
+- Three voters are in earshot at each stop, and they don't gossip. One of them follows to the next.
 - When two pledges collide, the one carried out later stands. Voters challenge any opposites that
   they hear, whether or not those go on to collide.
 - The candidate always takes office.
@@ -104,3 +106,13 @@ None.
 - A hearer whom it could cover asks, with no condition, for all that they lack at dawn and haven't
   heard promised. That ranks just ahead of "that's a big if". Someone who has a goat already doesn't
   ask for one, even if the pledge says "who gets a goat".
+
+## Other rules for repeating a pledge
+
+- The paper and `pledges` name each hearer once, at the stop where they first heard the pledge. That
+  is also the stop that a voter quotes it from.
+- A voter goes by the order in which they heard pledges, so "then you said" may quote an older one.
+  Hearing one again doesn't make it their latest, or give them more to ask about.
+- The read-back of a repeat brings the agent's whisper again, if the pledge had one.
+- A line is taken for the command if its first word is "repeat". The number may have leading zeros,
+  but no sign or comma. One that's too large is refused as no pledge's number.
