@@ -3,7 +3,7 @@
 import random { Rng }
 import ./lexicon
 import ./parse
-import ./pledge { Pledge }
+import ./pledge { Hearing, Pledge }
 import ./questions { Question, Voter }
 import ./tour { Tour }
 import ./town { Person }
@@ -19,7 +19,9 @@ pub type Campaign {
   claim every made in @pledges { made.terms.can_be_kept() }
 
   // Each was heard by three different voters.
-  claim every made in @pledges { tour.is_crowd(made.hearers) }
+  claim every made in @pledges {
+    made.hearings.first() is some(first) and tour.is_crowd(first.hearers)
+  }
 
   // Looking a person up finds their own memory, and nobody else's.
   claim @voters.size == Person.all.size
@@ -27,7 +29,7 @@ pub type Campaign {
 
   // Each voter remembers all that was promised in their hearing, and nothing else.
   claim every voter in @voters {
-    voter.heard == @pledges.filter(made => made.hearers.has(voter.person))
+    voter.heard == @pledges.filter(made => made.was_heard_by(voter.person))
   }
 
 pub fn Campaign.new(seed: Int) -> Campaign {
@@ -53,13 +55,14 @@ pub fn Campaign.promise(edit self, line: Str) -> Pledge {
   // It's made at this stop, to this crowd.
   claim identical(@tour, old @tour)
   claim if succeeds {
-    result.hearers == @tour.crowd and result.venue == @tour.venue()
+    result.hearings is [only] and only.hearers == @tour.crowd and only.venue == @tour.venue()
   }
 
   terms = parse.terms(line, @tour.asker())
-  made = Pledge { words: lexicon.tidy(line), terms, venue: @tour.venue(), hearers: @tour.crowd }
+  hearing = Hearing { venue: @tour.venue(), hearers: @tour.crowd }
+  made = Pledge { words: lexicon.tidy(line), terms, hearings: [hearing] }
   for edit voter in @voters {
-    if made.hearers.has(voter.person) { voter.heard.push(made) }
+    if made.was_heard_by(voter.person) { voter.heard.push(made) }
   }
 
   @pledges.push(made)

@@ -9,7 +9,8 @@ test "a pledge is kept in the player's words, with who heard it" {
   var run = Campaign(1)
   made = run.promise("  \"You  get a GOAT.\" ")
   expect made.words == "You get a GOAT" and made.terms.text() == "Agnes will have a goat"
-  expect made.hearers == run.tour.crowd and run.pledges == [made]
+  expect made.hearings == [Hearing { venue: "at the market", hearers: run.tour.crowd }]
+  expect run.pledges == [made]
   expect run.promise("you get a llama") fails :unknown_word("llama")
   expect run.pledges == [made]
 }
@@ -23,7 +24,7 @@ test "every offer can be accepted, and voters quote only what they heard" (
   for answer in answers {
     asker = run.tour.asker()
     for made in run.pledges {
-      was_heard = run.pledges.any(same => same.words == made.words and same.hearers.has(asker))
+      was_heard = run.pledges.any(same => same.words == made.words and same.was_heard_by(asker))
       expect was_heard or not run.question.text().contains(made.quoted())
     }
 

@@ -56,7 +56,8 @@ test "exactly the pairs that collided are reported, each with its hearers" (samp
 }
 
 fn testimony(made: Pledge) -> Text {
-  "\"{made.words}\", heard {made.venue} by {spelled_out(made.hearers)}."
+  [only] = made.hearings[..] else panic("a sample is said once")
+  "\"{made.words}\", heard {only.venue} by {spelled_out(only.hearers)}."
 }
 
 // The sides are in the order that they reached the first matter.
@@ -106,11 +107,11 @@ test "the report says that and no more, and the later side stands" (samples: Lis
     }
 }
 
-test "a promise that was repeated to another crowd is quoted with each of them" {
+test "a promise that was typed again for another crowd is quoted with each of them" {
   var pledges = typed(["the pub closes", "the pub opens", "the pub closes"])
-  pledges[0].hearers = [:agnes, :jasper, :cora]
-  pledges[1].hearers = [:gwen, :dennis, :agnes]
-  pledges[2].hearers = [:iris, :felix, :gwen]
+  pledges[0].hearings[0].hearers = [:agnes, :jasper, :cora]
+  pledges[1].hearings[0].hearers = [:gwen, :dennis, :agnes]
+  pledges[2].hearings[0].hearers = [:iris, :felix, :gwen]
   expect report_of(pledges).ends_with(
     "The mayor's word is that the pub will be open: "
       + "Pledge 2: \"the pub opens\", heard in a test by Gwen Stopcock, Dennis Mudd and Agnes Crumb. "

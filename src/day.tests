@@ -9,12 +9,7 @@ const pub_closes = place_fact(:pub_house, false)
 
 fn when(cause: Fact, effect: Fact) -> Pledge {
   condition = Condition([cause], :all, needs_change: true)
-  Pledge {
-    words: "",
-    terms: Terms { conditions: [condition], effects: [effect] },
-    venue: "",
-    hearers: [],
-  }
+  Pledge { words: "", terms: Terms { conditions: [condition], effects: [effect] }, hearings: [] }
 }
 
 fn order(pledges: [Pledge]) -> List<Size> {
@@ -67,7 +62,7 @@ fn hats(people: [Person]) -> List<Fact> { personal_facts(people, :has(:hat), tru
 fn hats_for_goat_owners(conditions: [Condition]) -> Pledge {
   qualification = Condition(goats(Person.all), :any_one, needs_change: false)
   terms = Terms { conditions, effects: hats(Person.all), qualification }
-  Pledge { words: "", terms, venue: "", hearers: [] }
+  Pledge { words: "", terms, hearings: [] }
 }
 
 test "those who qualify together share a step, and anyone later gets one on their own grounds" {

@@ -120,8 +120,9 @@ spec fn is_recorded(words: Str, earlier: Campaign, later: Campaign) -> Bool {
       and later.pledges == earlier.pledges + [made]
       and made.words == lexicon.tidy(words)
       and made.terms == terms
-      and made.hearers == earlier.tour.crowd
-      and made.venue == earlier.tour.venue()
+      and made.hearings is [only]
+      and only.hearers == earlier.tour.crowd
+      and only.venue == earlier.tour.venue()
   } else {
     identical(later, earlier)
   }

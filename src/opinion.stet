@@ -7,7 +7,7 @@ import ./wishes { Wish }
 
 // A voter goes by what they heard, and takes every "if" on trust.
 fn votes_for_you(person: Person, pledges: [Pledge]) -> Bool {
-  heard = pledges.filter(made => made.hearers.has(person))
+  heard = pledges.filter(made => made.was_heard_by(person))
   wanted = wishes.of(person).flat_map(wish => wish.facts)
   pleasing = heard.count(made => wanted.any(fact => made.terms.effects.has(fact)))
   alarming = heard.count(made => wanted.any(fact => made.terms.effects.has(fact.opposite())))
@@ -47,7 +47,7 @@ fn letter(mood: Mood, person: Person, wish: Wish, pledges: [Pledge], dusk: [Find
     }
     :let_down if not lacking.is_empty() => {
       made = try pledges.first_where(made => {
-        made.hearers.has(person) and wish.facts.all(fact => made.terms.effects.has(fact))
+        made.was_heard_by(person) and wish.facts.all(fact => made.terms.effects.has(fact))
       })
 
       "I heard {made.quoted()} with my own ears. Tonight {describe(lacking, :stands)}. I would like my baby unkissed."

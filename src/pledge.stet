@@ -22,7 +22,10 @@ pub data Terms {
   qualification: Condition? = none,
 }
 
-pub data Pledge { words: Text, terms: Terms, venue: Text, hearers: List<Person> }
+// A stop at which a pledge was said, and those who heard it there for the first time.
+pub data Hearing { venue: Text, hearers: List<Person> }
+
+pub data Pledge { words: Text, terms: Terms, hearings: List<Hearing> }
 
 // It never promises both a thing and its opposite.
 pub spec fn Terms.can_be_kept(self) -> Bool {
@@ -309,6 +312,11 @@ pub fn number(position: Size) -> Int { position + 1 }
 
 pub fn Pledge.quoted(self) -> Text { "\"{@words}\"" }
 
+pub fn Pledge.was_heard_by(self, person: Person) -> Bool {
+  @hearings.any(hearing => hearing.hearers.has(person))
+}
+
 pub fn Pledge.testimony(self) -> Text {
-  "{@quoted()}, heard {@venue} by {english.full_names(@hearers)}."
+  stops = @hearings.map(hearing => "{hearing.venue} by {english.full_names(hearing.hearers)}")
+  "{@quoted()}, heard {english.join_clauses(stops)}."
 }

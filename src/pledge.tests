@@ -35,7 +35,23 @@ test "terms read as a sentence" {
 test "testimony names all three hearers, for every crowd that there could be" {
   crowd = Crowd { first: u8(each(0..10)), second: u8(each(0..9)), third: u8(each(0..8)) }
   terms = Terms { conditions: [], effects: goats() }
-  made = Pledge { words: "Goats for bakers", terms, venue: "in a lift", hearers: crowd.people() }
+  hearing = Hearing { venue: "in a lift", hearers: crowd.people() }
+  made = Pledge { words: "Goats for bakers", terms, hearings: [hearing] }
   expect made.testimony()
     == "\"Goats for bakers\", heard in a lift by {spelled_out(crowd.people())}."
+}
+
+test "testimony gives each stop with those who first heard it there" {
+  hearings: List<Hearing> = [
+    Hearing { venue: "in a lift", hearers: [:agnes, :cora, :gwen] },
+    Hearing { venue: "on a bus", hearers: [:iris] },
+    Hearing { venue: "up a tree", hearers: [:felix, :dennis] },
+  ]
+
+  made = Pledge { words: "Goats", terms: Terms { conditions: [], effects: goats() }, hearings }
+  expect made.testimony()
+    == "\"Goats\", heard in a lift by Agnes Crumb, Cora Furrow and Gwen Stopcock, on a bus by Iris "
+      + "Dewey, and up a tree by Felix Primer and Dennis Mudd."
+  expect Person.all.filter(person => not made.was_heard_by(person))
+    == [:barnaby, :edith, :hamish, :jasper]
 }

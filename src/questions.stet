@@ -13,8 +13,8 @@ pub data Question { remark: Text, offer: Text, kind: Kind? = none }
 // hear.
 pub data Voter {
   person: Person,
-  heard: List<Pledge> = [],
-  considered: Size = 0,  // how many of those they'd heard when they last asked
+  heard: List<Pledge> = [],  // each with just the hearing that they were at
+  considered: Size = 0,      // how many of those they'd heard when they last asked
   questions_asked: Size = 0,
   settled: List<Fact> = [],  // contradictions that they've already had out with the candidate
   dodged_at: Text? = none,   // where their last question was ducked, if it was
@@ -84,7 +84,7 @@ fn Voter.side_in(self, disputed: [Fact]) -> List<Fact> {
   if prefers_later { opposites } else { disputed }
 }
 
-fn recall(made: Pledge) -> Text { "{made.quoted()} {made.venue}" }
+fn recall(made: Pledge) -> Text { "{made.quoted()} {made.hearings[0].venue}" }
 
 // Returns the remark and the offer.
 fn Voter.follow_up(self, concern: Concern, edit rng: Rng) -> (Text, Text) {

@@ -2,7 +2,7 @@
 import ./english { Extent }
 import ./page { Page }
 import ./parse
-import ./pledge { Condition, Pledge, Requirement, Terms }
+import ./pledge { Condition, Hearing, Pledge, Requirement, Terms }
 import ./town { Fact, Person, personal_facts, place_fact }
 
 pub type Subject = library | pool | agnes_goat | bakers_goats | all_goats | barnaby_hat
@@ -120,8 +120,7 @@ pub fn pledges_of(samples: [Sample]) -> List<Pledge> {
   List.filled_by(samples.size, at => Pledge {
     words: "sample-{at}",
     terms: samples[at].terms(),
-    venue: "at stop {at}",
-    hearers: samples[at].crowd.people(),
+    hearings: [Hearing { venue: "at stop {at}", hearers: samples[at].crowd.people() }],
   })
 }
 
@@ -130,7 +129,11 @@ pub fn typed(lines: [Str]) -> List<Pledge> {
   List.filled_by(lines.size, at => {
     hearer = Person.all[at % Person.all.size]
     terms = parse.terms(lines[at], hearer) catch _ { panic("a test's pledge can be parsed") }
-    Pledge { words: lines[at], terms, venue: "in a test", hearers: [hearer] }
+    Pledge {
+      words: lines[at],
+      terms,
+      hearings: [Hearing { venue: "in a test", hearers: [hearer] }],
+    }
   })
 }
 
