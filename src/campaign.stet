@@ -18,7 +18,7 @@ pub type Campaign {
   // No pledge contradicts itself, which the day relies on.
   claim every made in @pledges { made.terms.can_be_kept() }
 
-  // Each was heard by three different voters.
+  // Each was first heard by three different voters.
   claim every made in @pledges {
     made.hearings.first() is some(first) and tour.is_crowd(first.hearers)
   }
@@ -27,10 +27,12 @@ pub type Campaign {
   claim @voters.size == Person.all.size
   claim every person: Person { @voters[Int(person)].person == person }
 
-  // Each voter remembers all that was promised in their hearing, and nothing else.
+  // Each voter remembers all that was promised in their hearing, once, and nothing else.
   claim every voter in @voters {
-    voter.heard == @pledges.filter(made => made.was_heard_by(voter.person))
+    is_permutation(voter.heard, @pledges.filter_map(made => made.as_heard_by(voter.person)))
   }
+
+pub type BadRepeat = no_number | no_such_pledge | heard_already
 
 pub fn Campaign.new(seed: Int) -> Campaign {
   var rng = random.new(seed), voters = Person.all.map(person => Voter { person })
@@ -61,12 +63,29 @@ pub fn Campaign.promise(edit self, line: Str) -> Pledge {
   terms = parse.terms(line, @tour.asker())
   hearing = Hearing { venue: @tour.venue(), hearers: @tour.crowd }
   made = Pledge { words: lexicon.tidy(line), terms, hearings: [hearing] }
-  for edit voter in @voters {
-    if made.was_heard_by(voter.person) { voter.heard.push(made) }
-  }
-
+  tell(edit @voters, made)
   @pledges.push(made)
   made
+}
+
+// Says the pledge with this number again, for those in earshot who haven't heard it.
+pub fn Campaign.repeat(edit self, number: Int) -> Pledge {
+  if not (1 <= number <= @pledges.size) { fail BadRepeat.no_such_pledge }
+  edit made = @pledges[number - 1]
+  hearers = @tour.crowd.filter(person => not made.was_heard_by(person))
+  if hearers.is_empty() { fail BadRepeat.heard_already }
+
+  hearing = Hearing { venue: @tour.venue(), hearers }
+  tell(edit @voters, Pledge { ..made, hearings: [hearing] })
+  made.hearings.push(hearing)
+  made
+}
+
+// Makes this the latest thing that its hearers have heard.
+fn tell(edit voters: [Voter], said: Pledge) {
+  for edit voter in voters {
+    if said.was_heard_by(voter.person) { voter.heard.push(said) }
+  }
 }
 
 pub fn Campaign.dodge(edit self) { @voters[Int(@tour.asker())].dodged_at = @tour.venue() }

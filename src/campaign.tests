@@ -59,3 +59,53 @@ test "a dodge is remembered by the voter who asked, and by nobody else" (seed: u
 
   expect run.question.remark.starts_with("You ducked my question at the market.")
 }
+
+// Dennis, Iris and Hamish are in earshot, and only Hamish heard the pledge.
+fn in_the_bus_shelter(line: Str) -> Campaign {
+  var run = Campaign(1)
+  _ = run.promise(line)
+  for _ in 0..3 { run.take_next_question() }
+  run
+}
+
+fn Campaign.memory_of(self, person: Person) -> List<Text> {
+  @voters[Int(person)].heard.map(made => "{made.words} {made.hearings[0].venue}")
+}
+
+test "a repeat is the latest thing heard by those to whom it's new, and by nobody else" {
+  var run = in_the_bus_shelter("the pub closes")
+  _ = run.promise("Iris sings")
+  _ = run.repeat(1)
+  expect run.pledges.map(made => made.words) == ["the pub closes", "Iris sings"]
+  expect run.memory_of(each(Person.dennis, Person.iris))
+    == ["Iris sings in the bus shelter", "the pub closes in the bus shelter"]
+  expect run.memory_of(:hamish) == ["the pub closes at the market", "Iris sings in the bus shelter"]
+  expect run.memory_of(:agnes) == ["the pub closes at the market"]
+  expect run.memory_of(:cora).is_empty()
+}
+
+test "a repeat needs a pledge, and someone who hasn't heard it" {
+  var run = in_the_bus_shelter("the pub closes")
+  expect run.repeat(each(Int.min_value(), -1, 0, 2, Int.max_value())) fails :no_such_pledge
+  made = run.repeat(1)
+  expect run.repeat(1) fails :heard_already
+  expect run.pledges == [made]
+}
+
+test "having heard the same words in another pledge isn't having heard this one" {
+  var run = in_the_bus_shelter("the pub closes")
+  _ = run.promise("the pub closes")
+  _ = run.repeat(1)
+  expect run.memory_of(:iris).size == 2 and run.memory_of(:hamish).size == 2
+}
+
+test "a new hearer sets a repeat against what they heard before it" {
+  var run = in_the_bus_shelter("the pub closes")
+  _ = run.promise("the pub stays open")
+  _ = run.repeat(1)
+  run.take_next_question()
+  expect run.tour.asker() is :iris
+  expect run.question.remark.starts_with(
+    "You said \"the pub stays open\" in the bus shelter. Then you said \"the pub closes\"."
+  )
+}

@@ -316,6 +316,12 @@ pub fn Pledge.was_heard_by(self, person: Person) -> Bool {
   @hearings.any(hearing => hearing.hearers.has(person))
 }
 
+// The pledge as this person knows it, with just the hearing that they were at.
+pub spec fn Pledge.as_heard_by(self, person: Person) -> Pledge? {
+  hearing = try @hearings.first_where(hearing => hearing.hearers.has(person))
+  Pledge { ..self, hearings: [hearing] }
+}
+
 pub fn Pledge.testimony(self) -> Text {
   stops = @hearings.map(hearing => "{hearing.venue} by {english.full_names(hearing.hearers)}")
   "{@quoted()}, heard {english.join_clauses(stops)}."
