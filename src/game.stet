@@ -1,5 +1,5 @@
 // Answers each line that the player types.
-import ./campaign { Campaign }
+import ./campaign { BadRepeat, Campaign }
 import ./day
 import ./english { capitalized }
 import ./guide
@@ -8,7 +8,7 @@ import ./opinion
 import ./page { Page }
 import ./paper
 import ./parse
-import ./pledge { number }
+import ./pledge { Terms, number }
 import ./town
 
 pub type Game { campaign: Campaign, pub readonly is_over: Bool = false }
@@ -24,7 +24,9 @@ type Command =
   | show_pledges
   | help
   | quit
-  | repeat
+  | ask_again
+  | repeat(Int)
+  | bad_repeat(BadRepeat)
   | promise(Text)
 
 fn command(line: Str) -> Command {
@@ -39,9 +41,21 @@ fn command(line: Str) -> Command {
     "pledges" => :show_pledges
     "help" | "?" => :help
     "quit" | "exit" => :quit
-    "" => :repeat
-    else => :promise(words)
+    "" => :ask_again
+    lower => repeat_command(lower) else :promise(words)
   }
+}
+
+// Reads a tidied line, if its first word is "repeat".
+fn repeat_command(words: Str) -> Command? {
+  rest = try words.strip_prefix("repeat")
+  if rest.get(0) is some(next) and next is not ' ' | ',' { return none }
+  digits = rest.trim_start()
+  if digits.is_empty() or not digits.bytes.all(c => c.is_digit()) { return :bad_repeat(:no_number) }
+
+  // No campaign has more pledges than an Int can count.
+  wanted = digits.parse_digits(10) else return :bad_repeat(:no_such_pledge)
+  :repeat(wanted)
 }
 
 pub fn Game.new(seed: Int) -> Game { Game { campaign: Campaign(seed) } }
@@ -76,19 +90,11 @@ fn Game.move_on(edit self, edit page: Page) {
   @show_question(edit page)
 }
 
-fn Game.promise(edit self, edit page: Page, words: Str) {
-  made = @campaign.promise(words) catch problem {
-    advice = match problem {
-      lexicon.Unreadable(unreadable) => guide.advice_on_words(unreadable)
-      parse.Muddle(muddle) => guide.advice_on_grammar(muddle)
-    }
+fn refuse(edit page: Page, advice: Str) { page.say("{advice} (Nothing was promised.)", "  ") }
 
-    page.say("{advice} (Nothing was promised.)", "  ")
-    return
-  }
-
-  page.say("{capitalized(made.terms.text())}.", "  Pledge {@campaign.pledges.size}: ")
-  for required in made.terms.all_conditions().flat_map(condition => condition.requirements) {
+fn read_back(edit page: Page, terms: Terms, label: Str) {
+  page.say("{capitalized(terms.text())}.", "  {label}: ")
+  for required in terms.all_conditions().flat_map(condition => condition.requirements) {
     if not required.is_old_news(town.dawn()) { continue }
     already = english.describe(required.facts, :stands)
     page.say(
@@ -96,7 +102,30 @@ fn Game.promise(edit self, edit page: Page, words: Str) {
       "  ",
     )
   }
+}
 
+fn Game.promise(edit self, edit page: Page, words: Str) {
+  made = @campaign.promise(words) catch problem {
+    advice = match problem {
+      lexicon.Unreadable(unreadable) => guide.advice_on_words(unreadable)
+      parse.Muddle(muddle) => guide.advice_on_grammar(muddle)
+    }
+
+    refuse(edit page, advice)
+    return
+  }
+
+  read_back(edit page, made.terms, "Pledge {@campaign.pledges.size}")
+  @move_on(edit page)
+}
+
+fn Game.repeat(edit self, edit page: Page, wanted: Int) {
+  made = @campaign.repeat(wanted) catch problem {
+    refuse(edit page, guide.advice_on_repeating(problem))
+    return
+  }
+
+  read_back(edit page, made.terms, "Pledge {wanted}, again")
   @move_on(edit page)
 }
 
@@ -139,6 +168,8 @@ pub fn Game.respond(edit self, edit page: Page, line: Str) {
   match command(line) {
     :accept => @promise(edit page, @campaign.question.offer)
     :promise(words) => @promise(edit page, words)
+    :repeat(wanted) => @repeat(edit page, wanted)
+    :bad_repeat(problem) => refuse(edit page, guide.advice_on_repeating(problem))
     :dodge => {
       @campaign.dodge()
       page.say("You look round for a baby. There are none.", "  ")
@@ -158,7 +189,7 @@ pub fn Game.respond(edit self, edit page: Page, line: Str) {
       guide.give_examples(edit page)
       @show_question(edit page)
     }
-    :repeat => @show_question(edit page)
+    :ask_again => @show_question(edit page)
     :quit => {
       page.say("You withdraw, to spend more time with other people's babies.")
       @is_over = true

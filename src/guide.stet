@@ -1,6 +1,7 @@
 // What the player is told about the town and the game.
 import printf
 import unicode
+import ./campaign { BadRepeat }
 import ./english
 import ./lexicon { Unreadable }
 import ./page { Page }
@@ -50,6 +51,7 @@ pub fn explain(edit page: Page) {
   )
 
   page.say("promise what was asked, or duck the question", "  yes, no        ")
+  page.say("say your pledge number N again, to a new crowd", "  repeat N       ")
   page.say("hold the election, and face the consequences", "  vote           ")
   page.say("look over the town, or what you've said", "  town, pledges  ")
   page.say("see more ways to put a pledge, or give up", "  help, quit     ")
@@ -153,6 +155,15 @@ pub fn advice_on_grammar(problem: Muddle) -> Text {
       "You said that {english.describe([fact], :promised)}, and the opposite, in one breath. It's "
         + "customary to use two pledges."
     }
+  }
+}
+
+// None of these offers a number to try, since there may be none that would be accepted.
+pub fn advice_on_repeating(problem: BadRepeat) -> Str {
+  match problem {
+    :no_number => "Repeat which pledge? Give just its number, in digits. Type pledges for the list."
+    :no_such_pledge => "You've made no pledge with that number. Type pledges for the list."
+    :heard_already => "Everyone in earshot has heard that pledge already. Save it for a new crowd."
   }
 }
 

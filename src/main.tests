@@ -282,3 +282,120 @@ test "the help shows both ways to promise to whoever qualifies" with scenarios {
     expect text.contains("anyone who has a goat gets a hat if any baker sings, they get a medal")
   })
 }
+
+test "a repeat answers the question, wins over a new hearer and is still one pledge"
+    with scenarios {
+  line = each("repeat 1", "Repeat  1.", " REPEAT\t01 ")
+  after_typing("the pub stays open\nno\nno\n{line}\nvote", text => {
+    expect text.contains("Pledge 1, again: The pub will be open. Iris: ")
+    expect text.contains("You get 1 of the 10 votes")
+    expect text.contains("took office with 1 pledge,") and diary_order(text) == [1]
+  })
+}
+
+test "without a repeat, the next crowd neither votes on a pledge nor writes in" with scenarios {
+  line = each("the pub stays open", "if the pool closes, the museum opens")
+  after_typing("{line}\nno\nno\nvote", text => {
+    expect text.contains("You get 0 of the 10 votes") and not text.contains("Dear Editor")
+  })
+}
+
+test "a repeated pledge keeps its number and its place" with scenarios {
+  after_typing("the pool opens\nthe museum opens\nno\nrepeat 1\nthe school closes\nvote", text => {
+    expect text.contains("Pledge 3: The school will be closed.")
+    expect diary_order(text) == [1, 2, 3] and text.contains("3 pledges, of which 3 took effect")
+  })
+}
+
+test "a repeated pledge waits once, and a new hearer writes in about it" with scenarios {
+  line = "if the pool closes, the museum opens"
+  after_typing("{line}\nno\nno\nrepeat 1\nvote", text => {
+    expect text.contains("finest work. Pledge 1: \"{line}\" ---")
+    expect text.contains(
+      "I heard \"{line}\" with my own ears. Tonight the museum is closed. I would like my baby "
+        + "unkissed. Yours, Iris Dewey."
+    )
+  })
+}
+
+test "someone who hears a pledge twice counts it once" with scenarios {
+  lines = [
+    "every plumber dances",
+    "if the pool closes, no plumber dances",
+    "no",
+    "repeat 1",
+    "vote",
+  ]
+  after_typing(lines.join("\n"), text => {
+    expect text.contains("Pledge 1, again: ") and text.contains("You get 0 of the 10 votes")
+  })
+}
+
+test "a repeat's 'you' is still the voter who asked the first time" with scenarios {
+  after_typing("you get a medal\nno\nno\nrepeat 1\nvote", text => {
+    expect text.contains("Pledge 1, again: Agnes will have a medal.")
+    expect text.contains("9:00 Agnes got a medal.") and not text.contains("Dennis got")
+  })
+}
+
+test "a repeat is refused at the stop where the pledge was made" with scenarios {
+  after_typing("the pub closes\nrepeat 1\nyou sing", text => {
+    expect text.contains(
+      "Everyone in earshot has heard that pledge already. Save it for a new crowd. (Nothing was "
+        + "promised.) Pledge 2: Hamish will be singing."
+    )
+  })
+}
+
+test "a second repeat to the same crowd is refused" with scenarios {
+  after_typing("the pub stays open\nno\nno\nrepeat 1\nrepeat 1\nyou sing", text => {
+    expect text.count("Pledge 1, again: ") == 1 and text.contains("has heard that pledge already")
+    expect text.contains("(Nothing was promised.) Pledge 2: Iris will be singing.")
+  })
+}
+
+// The line is refused for this reason, and Dennis's question is still open.
+fn expect_bad_repeat(line: Str, reason: Str) {
+  after_typing("the pub closes\nno\nno\n{line}\nyou sing", text => {
+    expect text.contains(reason)
+    expect text.contains("(Nothing was promised.) Pledge 2: Dennis will be singing.")
+  })
+}
+
+test "a repeat needs just one number, in digits" with scenarios {
+  line = each("repeat", "repeat -1", "repeat +1", "repeat one", "repeat 1 1", "repeat, 1")
+  expect_bad_repeat(line, "Give just its number, in digits.")
+}
+
+test "a repeat needs the number of a pledge" with scenarios {
+  line = each("repeat 0", "repeat 2", "repeat 99999999999999999999", "repeat 18446744073709551617")
+  expect_bad_repeat(line, "You've made no pledge with that number.")
+}
+
+test "a longer word isn't the command" with scenarios {
+  word = each("repeats", "repeat1")
+  expect_bad_repeat("{word} 1", "Nobody here knows what \"{word}\" means.")
+}
+
+test "a repeat is quoted from where the voter heard it, and collides before all its hearers"
+    with scenarios {
+  after_typing("the pub closes\nthe pub opens\nno\nrepeat 1\nvote", text => {
+    expect text.contains("Iris: You said \"the pub closes\" in the bus shelter.")
+    expect text.contains(
+      "will be closed: Pledge 1: \"the pub closes\", heard at the market by Agnes Crumb, Hamish Leek "
+        + "and Felix Primer, and in the bus shelter by Dennis Mudd and Iris Dewey. Each side"
+    )
+  })
+}
+
+test "the agent's warning comes with a repeat too" with scenarios {
+  after_typing("if the pub opens, Iris sings\nno\nno\nrepeat 1", text => {
+    expect text.count("Your agent whispers") == 2
+  })
+}
+
+test "the list of commands has repeat" with scenarios {
+  after_typing("help", text => {
+    expect text.count("repeat N say your pledge number N again") == 2
+  })
+}
