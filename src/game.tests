@@ -2,10 +2,18 @@
 import ./samples { Sample, prose, spelled_out }
 import ./town { Person }
 
-type Answer = own_words(Sample) | same_again | yes | no | muddle | ask_for_pledges
+type Answer = own_words(Sample) | same_again | repeat(u8) | yes | no | muddle | ask_for_pledges
 
-// A pledge as the player saw it being made.
-data Witnessed { words: Text, venue: Text, crowd: List<Person> }
+// A stop, and all who were in earshot.
+data Scene { venue: Text, crowd: List<Person> }
+
+// A pledge as the player saw it being made, and then repeated.
+data Witnessed { words: Text, scenes: List<Scene> }
+
+// Where the person first heard it, if they did.
+fn Witnessed.venue_for(self, person: Person) -> Text? {
+  @scenes.first_where(scene => scene.crowd.has(person))?.venue
+}
 
 // The game, and what the player has read on its screen so far.
 data Player {
@@ -48,11 +56,16 @@ fn Player.read(edit self, page: Page) {
   }
 }
 
-// All that the person puts in quotes was said in their hearing, apart from Iris's own "shh".
+// All that the person puts in quotes was said in their hearing, apart from Iris's own "shh". If
+// they say where, it's where they first heard it.
 fn Player.expect_heard(self, person: Person, speech: Str) {
-  for at, part in speech.replace("\"shh\"", "shh").split('"').list() {
-    if at % 2 == 1 {
-      expect @record.any(seen => seen.words == part and seen.crowd.has(person))
+  parts = speech.replace("\"shh\"", "shh").split('"').map(part => "{part}")
+  for at in 1..parts.size by 2 {
+    venues =
+      @record.filter(seen => seen.words == parts[at]).filter_map(seen => seen.venue_for(person))
+    expect not venues.is_empty()
+    if parts[at + 1].words().first() is "at" | "in" | "on" | "by" {
+      expect venues.any(venue => parts[at + 1].starts_with(" {venue}."))
     }
   }
 }
@@ -62,7 +75,17 @@ fn Player.type_line(edit self, line: Str) -> Text {
   @session.respond(edit page, line)
   if prose(page).starts_with("Pledge {@record.size + 1}: ") {
     words = if line == "yes" { @offer } else { line }
-    @record.push(Witnessed { words, venue: @venue, crowd: @crowd })
+    @record.push(Witnessed { words, scenes: [Scene { venue: @venue, crowd: @crowd }] })
+  }
+
+  if line.strip_prefix("repeat ")?.to_int() is some(wanted) {
+    is_news =
+      @record.get(wanted - 1) is some(seen) and @crowd.any(person => seen.venue_for(person) is none)
+    expect prose(page).starts_with("Pledge {wanted}, again: ") == is_news
+    expect prose(page).contains("Will you promise") == is_news
+    if is_news {
+      @record[wanted - 1].scenes.push(Scene { venue: @venue, crowd: @crowd })
+    }
   }
 
   @read(page)
@@ -73,6 +96,7 @@ fn Player.answer(edit self, answer: Answer) {
   line: Text = match answer {
     :own_words(sample) => sample.terms().text()
     :same_again => @record.last()?.words else "the pub closes"
+    :repeat(choice) => "repeat {Int(choice) % (@record.size + 2)}"
     :yes => "yes"
     :no => "no"
     :muddle => "the pub closes and the pub opens"
@@ -89,7 +113,18 @@ fn Player.answer(edit self, answer: Answer) {
 
 fn Player.testimony(self, at: Size) -> Text {
   seen = @record[at]
-  "Pledge {at + 1}: \"{seen.words}\", heard {seen.venue} by {spelled_out(seen.crowd)}."
+  var text = "Pledge {at + 1}: \"{seen.words}\", heard", named = List<Person>()
+  for stop, scene in seen.scenes {
+    newcomers = scene.crowd.filter(person => not named.has(person))
+    named.extend(newcomers)
+    if stop > 0 {
+      text.add(if stop == seen.scenes.size - 1 { ", and" } else { "," })
+    }
+
+    text.add(" {scene.venue} by {spelled_out(newcomers)}")
+  }
+
+  "{text}."
 }
 
 // Holds the election, and returns how many pledges the paper quoted as having collided.
@@ -132,4 +167,37 @@ test "opposites said to every crowd on a long tour are all quoted" (seed: u16) {
   }
 
   expect player.check_paper() == 30
+}
+
+test "opposites repeated until the whole town has heard them name each voter once" (seed: u16) {
+  var player = Player(seed)
+  for line in ["the pub closes", "keep the pub open", "no"] { _ = player.type_line(line) }
+  for _ in 0..20 {
+    for line in ["repeat 2", "repeat 1", "no"] { _ = player.type_line(line) }
+  }
+
+  listed = player.type_line("pledges")
+  expect Person.all.all(person => listed.count(person.surname) == 2)
+  expect player.check_paper() == 2
+}
+
+// Holds the election, and returns the paper without the letters or who heard what.
+fn Player.story_of_the_day(edit self) -> Text {
+  var edition = @type_line("vote")
+  for at in 0..@record.size {
+    edition = edition.replace(@testimony(at), "Pledge {at + 1}.")
+  }
+
+  between(edition, "THE DITHERING ECHO", "--- LETTERS") else panic("there's a paper")
+}
+
+test "the same pledges make the same day, however often they're repeated" (
+  seed: u16,
+  answers: List<Answer>,
+) {
+  var player = Player(seed), plain = Player(seed)
+  for answer in answers { player.answer(answer) }
+  for at in reverse 0..player.record.size { _ = player.type_line("repeat {at + 1}") }
+  for seen in player.record { _ = plain.type_line(seen.words) }
+  expect player.story_of_the_day() == plain.story_of_the_day()
 }

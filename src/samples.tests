@@ -27,8 +27,12 @@ pub fn Crowd.people(self) -> List<Person> {
 // The names as the paper should spell them, written without the code that it uses.
 pub fn spelled_out(crowd: [Person]) -> Text {
   names = crowd.map(person => "{person.first_name} {person.surname}")
-  [first, second, third] = names[..] else panic("three voters hear each pledge")
-  "{first}, {second} and {third}"
+  match names[..] {
+    [only] => only
+    [first, second] => "{first} and {second}"
+    [first, second, third] => "{first}, {second} and {third}"
+    else => panic("one to three voters first hear a pledge at a stop")
+  }
 }
 
 pub type Group = bakers | farmers | whole_town
