@@ -158,10 +158,14 @@ spec fn is_recorded(words: Str, earlier: Campaign, later: Campaign) -> Bool {
 }
 
 pub fn Game.respond(edit self, edit page: Page, line: Str) {
-  // The record gains what was typed, or the offer if that was a yes, and never anything else.
+  // The record gains what was typed, the offer if that was a yes, or the new hearers of a repeat,
+  // and never anything else.
   claim match command(line) {
     :promise(words) => is_recorded(words, old @campaign, @campaign)
     :accept => is_recorded(old @campaign.question.offer, old @campaign, @campaign)
+    :repeat(wanted) if (old @campaign).can_repeat(wanted) => {
+      campaign.is_repeated(wanted, old @campaign, @campaign.pledges)
+    }
     else => @campaign.pledges == old @campaign.pledges
   }
 
