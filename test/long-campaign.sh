@@ -23,3 +23,21 @@ if tr -s ' \n' ' ' < out | grep -q 'Nothing was promised'; then exit 1; fi
 grep -q 'took office with 610 pledges, of which 610 took effect' out
 test "$(grep -o 'It fell due for' out | wc -l)" -eq 6000
 test "$(grep -o 'Each side had its turn' out | wc -l)" -eq 1
+
+# Each of 1,000 colliding pledges is tried on sixty more crowds. Ducking three questions moves the
+# tour on, even when a crowd has heard them all.
+{
+  yes 'the pub closes' | head -n 500
+  yes 'the pub opens' | head -n 500
+  for _ in $(seq 60); do
+    seq 1000 | sed 's/^/repeat /'
+    printf 'no\nno\nno\n'
+  done
+} | timeout 60 "$PROGRAM" --seed 1 | tr -s ' \n' ' ' > out
+grep -q 'took office with 1,000 pledges, of which 1000 took effect' out
+
+# By then the whole town has heard each, and the report names everyone once for it.
+sed 's/.*PROMISES THAT COLLIDED//; s/--- LETTERS.*//' out > report
+for surname in Crumb Rye Furrow Mudd Chalk Primer Stopcock Leek Dewey Hush; do
+  test "$(grep -o "$surname" report | wc -l)" -eq 1000
+done
