@@ -6,10 +6,11 @@ After the vote, your pledges set each other off, and the local paper reports wha
 and which promises collided.
 
     stet build
-    tmp/main             # --seed N meets the same voters in the same order
+    tmp/main             # --seed N plays the same game, given the same answers
 
 Answer each question with a pledge of your own, or `yes` to promise what was asked, or `no`. About
-ten answers make a good paper. Then type `vote`. There are also `town`, `pledges`, `help` and `quit`.
+ten answers make a good paper. Then type `vote`. There are also `repeat N`, `town`, `pledges`, `help`
+and `quit`.
 
     if the library closes, every baker gets a goat
     if any baker gets a goat, the pub closes and everyone but Hamish sings
@@ -19,6 +20,21 @@ ten answers make a good paper. Then type `vote`. There are also `town`, `pledges
 
 Those lines make a chain, a circle and a collision. For a game, see how many of the ten voters you
 can leave happier at dusk. The paper's last line has the poll.
+
+## Repeating a pledge
+
+`repeat N` says your pledge number N to the crowd in earshot, and counts as your answer. `pledges`
+lists the numbers.
+
+    Pledge 1, again: The pub will be open.
+
+It's still one pledge, with the same number, place and meaning, so its "you" is the voter who asked
+the first time, and the day is no different. Anyone who hadn't heard it can now follow it up, set it
+against other pledges, vote on it and write to the paper about it. Anyone who had counts it once.
+The paper names each hearer at the stop where they first heard it.
+
+The command is refused, and the question stays open, unless it has just one number, in digits, of a
+pledge that someone in earshot hasn't heard. Typing a pledge out again makes a new one.
 
 ## Pledges to whoever qualifies
 
@@ -95,9 +111,14 @@ Most of these are about the record of the campaign and the day, from which the t
   it, for the stop and the crowd where it was said. `yes` does the same with the voter's offer.
   Other commands and refused lines add no pledge. Reading the line, tidying its blanks and
   punctuation, and telling a command from a pledge are only tested.
+- A repeat is accepted just when a pledge has that number and someone in earshot hasn't heard it.
+  It adds just those people to that pledge's hearers, at this stop. It adds no pledge, and changes
+  no pledge's place, words or terms. A refused one leaves the record as it was. Reading the number
+  is only tested.
 - No pledge promises both a thing and its opposite.
-- Three different voters hear each pledge. Each voter remembers all the pledges made in their
-  hearing, and no others.
+- Three different voters hear each pledge when it's made, and nobody is on the record twice as its
+  hearer. Each voter remembers all the pledges said in their hearing, once each and with the stop
+  where they first heard it, and no others. A pledge that's new to them becomes their latest.
 - The concern behind a follow-up is only ever about pledges that the asker heard, and a
   contradiction that they raise is a real one. That they notice anything at all, and what they then
   say, are only tested.
@@ -146,8 +167,11 @@ The proofs don't rule out a panic. The checks on indexes and arithmetic are made
 - The refusals above, and that the wordings which voters, the help and refusals offer are accepted.
 - Who the paper says heard a pledge. The wording is tried on all 720 possible crowds, and the whole
   collision report is compared with a plain version, on generated pledges with three hearers each.
-  Generated games check it against who the screen said was in earshot.
-- That voters' questions and letters quote only what they heard, in the same generated games.
+  Generated games, with repeats, check it against who the screen said was in earshot.
+- That voters' questions and letters quote only what they heard, and from where they first heard it,
+  in the same generated games.
+- That the paper tells of the same day with and without repeats, and that a repeat moves on to the
+  next question.
 - That the paper is written from this campaign's day, that its diary gives each step's people,
   consequences and grounds, and all the rest of the wording.
 - The starting facts, follow-ups, the lead story, the list of circles, the vote and the letters.
