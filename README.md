@@ -9,8 +9,8 @@ and which promises collided.
     tmp/main             # --seed N plays the same game, given the same answers
 
 Answer each question with a pledge of your own, or `yes` to promise what was asked, or `no`. About
-ten answers make a good paper. Then type `vote`. There are also `repeat N`, `town`, `pledges`, `help`
-and `quit`.
+ten answers make a good paper. Then type `vote`. There are also `repeat N`, `town`, `pledges`,
+`help` and `quit`.
 
     if the library closes, every baker gets a goat
     if any baker gets a goat, the pub closes and everyone but Hamish sings
