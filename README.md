@@ -103,37 +103,38 @@ A refused line promises nothing, and the question stays open.
 
 ## What's proved
 
-Most of these are about the record of the campaign and the day, from which the text is written.
+The proofs are about the game's own record of the campaign and the day. They start from how your
+line was read, and stop short of the words that are printed. **That a line is read as you meant it
+is only tested,** so check the read-back. REVIEWS.md lists wordings that are known to be misread.
 
 **The campaign**
 
-- A line that can be read goes on the record with its own words and the terms that were read from
-  it, for the stop and the crowd where it was said. `yes` does the same with the voter's offer.
-  Other commands and refused lines add no pledge. Reading the line, tidying its blanks and
-  punctuation, and telling a command from a pledge are only tested.
+- An accepted pledge is recorded with your words, what they were read to mean, and the stop and the
+  crowd where you said them. `yes` does the same with the voter's offer. Other commands and refused
+  lines add no pledge.
 - A repeat is accepted just when a pledge has that number and someone in earshot hasn't heard it.
   It adds just those people to that pledge's hearers, at this stop. It adds no pledge, and changes
-  no pledge's place, words or terms. A refused one leaves the record as it was. Reading the number
-  is only tested.
+  no pledge's number, words or meaning. A refused one leaves the record as it was.
 - No pledge promises both a thing and its opposite.
-- Three different voters hear each pledge when it's made, and nobody is on the record twice as its
+- Three different voters hear each pledge when it's made, and nobody is recorded twice as its
   hearer. Each voter remembers all the pledges said in their hearing, once each and with the stop
   where they first heard it, and no others. A pledge that's new to them becomes their latest.
-- The concern behind a follow-up is only ever about pledges that the asker heard, and a
-  contradiction that they raise is a real one. That they notice anything at all, and what they then
-  say, are only tested.
+- A voter only picks pledges that they heard to follow up. If they pick two as a contradiction,
+  those do promise opposites, though their "if" or "who" may keep them from ever colliding.
 
 **Conditions**
 
-- "Every baker has a goat" is met just when they all have one, and "every baker gets a goat" just
-  when at least one of them also came by it overnight or during the day. The same goes for a place,
-  or for one person.
-- A condition on "any baker" or "anyone" is met just when all that it says is true of one person.
-- A pledge is due for a person just when all its conditions are met at once, and all of any
-  qualification is true of that person. Which conditions and qualification your line is read as is
-  only tested.
+- "Every baker has a goat" is met just when they all have one. "Every baker gets a goat" also needs
+  at least one of them to have come by it overnight or during the day. The same goes for a place, or
+  for one person.
+- "Any baker sings and dances" is met just when one baker does both, and so is any other condition
+  on "any". If you name the subject twice, even as "that baker", it may be two different people.
+- A pledge is due for a person just when all its conditions are met at once, and that person meets
+  all of its qualification, if it has one.
 
 **The day**
+
+A step is one entry in the paper's diary, in which one pledge takes effect.
 
 - A pledge takes effect if it's due for anyone at dawn or after any step, however briefly, and
   otherwise it doesn't. Each step serves exactly those for whom it first fell due at one moment.
@@ -141,29 +142,31 @@ Most of these are about the record of the campaign and the day, from which the t
   pledge with no qualification never takes effect twice, one with a qualification never serves a
   person twice, and the day ends.
 - A step owes all that its pledge promised, or with a qualification, just what it promised to the
-  people served. Straight after the step, all of that is true. Its consequences are just the facts
-  owed that weren't so already, and nothing else in the town changes.
-- A step's grounds are starting facts and earlier consequences, which were all true at the moment
-  that its pledge fell due. They're enough to meet its conditions and to qualify each person served.
-  Each is a fact that a condition asks about, or that the qualification asks of someone served. For
-  "any baker", they're only about people who met all of that condition.
+  people served. Straight after the step, all of that is true. Its consequences are just the parts
+  that weren't true already, and nothing else in the town changes.
+- The reasons recorded for a step are starting facts and earlier consequences, all true at the
+  moment that it fell due. They're enough to meet its conditions and to qualify each person served.
+  Each is something that a condition asks about, or that the qualification asks of someone served.
+  For "any baker", they're only about people who met all of that condition.
 - Nothing is ever both so and not so, and nothing is true at dusk without a starting fact or a step
   behind it.
 
 **Collisions**
 
-- Any two pledges whose steps owed opposites are found as a collision, and every pledge in a
-  collision owed its side of each matter in it.
-- The report writes out the testimony of every pledge on both sides of each. That testimony spells
-  the right words and names, that each comes once in a story, and that the report says nothing more,
+- Whenever two steps owed opposites, their pledges are found to have collided. No collision is made
+  up: every pledge in one did owe what its side stands for.
+- Every pledge in a collision gets an entry in the collision report. That the entry has the right
+  words and hearers, that it comes once in the right story, and that the report says nothing more,
   are only tested.
 
-The proofs don't rule out a panic. The checks on indexes and arithmetic are made at run time.
+The proofs don't rule out a crash. Indexes and arithmetic are checked as the game runs.
 
 ## What's only tested
 
-- Reading what you type, including many pairs of halves joined by "and". Many other ways to put a
-  pledge are checked to mean the same as a plain wording of it, or else to be refused.
+- Reading what you type: tidying its blanks and punctuation, telling a command from a pledge, the
+  number after `repeat`, and a pledge's conditions, qualification and promises. Many pairs of halves
+  joined by "and" are tried. Many other ways to put a pledge are checked to mean the same as a plain
+  wording of it, or else to be refused.
 - The refusals above, and that the wordings which voters, the help and refusals offer are accepted.
 - Who the paper says heard a pledge. The wording is tried on all 720 possible crowds, and the whole
   collision report is compared with a plain version, on generated pledges with three hearers each.
@@ -173,7 +176,8 @@ The proofs don't rule out a panic. The checks on indexes and arithmetic are made
 - That the paper tells of the same day with and without repeats, and that a repeat moves on to the
   next question.
 - That the paper is written from this campaign's day, that its diary gives each step's people,
-  consequences and grounds, and all the rest of the wording.
-- The starting facts, follow-ups, the lead story, the list of circles, the vote and the letters.
+  consequences and reasons, and all the rest of the wording.
+- That voters notice anything to follow up, and what they then say.
+- The starting facts, the lead story, the list of circles, the vote and the letters.
 
 The day is also compared with a plain model, on generated pledges with and without qualifications.
