@@ -74,3 +74,86 @@ These follow NOTES.md or README.md, but could catch a player out.
   and the school open" waits for both to be reopened. The agent does whisper a warning.
 
 README.md's four limits behave as it says. The owner has settled those already.
+
+## 2027-01-07, at 7f8e317
+
+The code is as it was for the review above, so its five bugs stand. The numbers here go on from it.
+
+**Tried.** 2,000 generated games, with about 13,500 answers of `yes`, against a separate reader of
+the game's English. That checked that an offer means what it says, and the vote, the diary's
+consequences, the lead story's links, the circles that are printed, the facts in letters and the
+poll. Those games had repeats, but no qualifications, which I tried in the paper by hand. Also
+extreme seeds, CRLF, control characters, unreadable input and a line of 40 MB. None showed a bug.
+
+Then about 80 wordings of kinds that the first review didn't list: replies to a voter, "it", small
+words inside a condition, and one half leaning on another. All the bugs are there. Each input is a
+new game with `--seed 1`, followed by "vote", and "rule" means one in NOTES.md.
+
+### Bugs, worst first
+
+**6. "Won't strike and close the school" closes the school.**
+
+| Input | Read back as |
+|-|-|
+| the teachers won't strike and close the school | The school will be closed and no teacher will be on strike. |
+| nobody will strike and close the school | The school will be closed and nobody will be on strike. |
+| the bakers won't dance and take the goats from the farmers | No baker will be dancing and no farmer will have a goat. |
+
+Each promises the opposite of its second half (rule 6). README.md says that "won't" before a
+different verb is refused, and "the teachers won't strike and get a hat" is. After the first, the
+headline is THE SCHOOL CLOSES; MAYOR "MEANT IT".
+
+**7. "Gets a goat and keeps it" opens a place.** Input: "if the library closes, every baker gets a
+goat and keeps it". It should promise only the goats, or be refused, as it is without the "if"
+(rules 1 and 6). It's read back as "If the library closes, the library will be open and every baker
+will have a goat", and the library opens. So it does after "if the library closes, I will take the
+tuba from Hamish and keep it". NOTES.md says that "it" is the last place named, but here "it" is
+plainly the goat, and nobody promised a library.
+
+**8. The last words of a condition are promised.**
+
+| Input | Read back as |
+|-|-|
+| if the plumbers strike on the bridge, the pub closes | If every plumber goes on strike, the bridge and the pub will be closed. |
+| if I close the school library, the pub closes | If the school closes, the library and the pub will be closed. |
+| if I give hats to you bakers, the farmers sing | If Agnes gets a hat, every baker and every farmer will be singing. |
+
+The condition runs as far as the comma, so only what follows that should be promised, or the line be
+refused (rules 1, 6 and 7). "If Agnes dances on the bridge, then the pub closes" is refused. After
+the first, the headline is THE BRIDGE AND THE PUB CLOSE; MAYOR "MEANT IT".
+
+**9. A reply that starts with "no" and no comma promises its opposite.** Input: "no the farmers keep
+their goats". With a comma after "no", it promises each farmer a goat. It should do the same without
+one, or be refused (rule 6), as "no the pub closes" is. It's read back as "No farmer will have a
+goat", and both lose theirs. "No the teachers will go on strike" and "no a goat for every baker" are
+reversed too.
+
+**10. The voter whom you address is put into the pledge.** Input: "no", "no", and then, to Felix's
+question, "Felix, the plumbers will lose their bicycles". It should be about the plumbers alone, or
+be refused (rule 6), as "Agnes, the pub will close" is. It's read back as "Felix and every plumber
+will have no bicycle", and the headline is FELIX LOSES HIS BICYCLE. "Medals for the farmers, Agnes",
+said to Agnes, promises her one too.
+
+**11. Only part of "loses A and B to someone" is lost.** Input: "Cora loses her hat and her goat to
+Agnes". Cora should lose both, or the line be refused (rule 6), as "Cora loses her goat to Agnes"
+is. It's read back as "Cora will have no hat and Agnes will have a goat", and Cora keeps her goat.
+
+### More inputs for bugs 1, 2 and 4
+
+A cure for just the inputs above could miss these.
+
+| Bug | Input | Read back as |
+|-|-|-|
+| 1, in the first half | the library must go, and the museum opens | The library and the museum will be open. |
+| 1, in the first half | the goats must go, and hats for everyone | Everyone will have a goat and everyone will have a hat. |
+| 1, in one clause | the bakers keep the goats away | Every baker will have a goat. |
+| 2, with no "that" | give a medal to the teachers and farmers on strike | Every teacher will have a medal and every farmer will be on strike. |
+| 4, with a new subject | if Agnes is singing and Cora off strike, the pub closes | If Agnes is singing and Cora comes off strike, the pub will be closed. |
+
+### For the owner to decide
+
+- "Done!", as an answer to "Will you promise...?", holds the election at once, and the campaign is
+  over. "Sure", "ok" and "absolutely" all mean yes. Neither the help nor README.md says that "done"
+  means `vote`.
+- "If everyone isn't singing" waits until nobody is, and "everyone won't get a goat" takes the
+  farmers' goats. "I won't give everyone a goat" is refused for the same doubt over "not all".
