@@ -399,3 +399,37 @@ test "the list of commands has repeat" with scenarios {
     expect text.count("repeat N say your pledge number N again") == 2
   })
 }
+
+// Each line is refused with this advice, and Agnes's question is still open after them.
+fn expect_refused(lines: [Str], advice: Str = "") {
+  after_typing("{lines.join("\n")}\nyou sing\nvote", text => {
+    expect text.count("{advice} (Nothing was promised.)") == lines.size
+    expect text.contains("Pledge 1: Agnes will be singing.")
+      and text.contains("took office with 1 pledge,")
+  })
+}
+
+fn expect_read_back(line: Str, meaning: Str) {
+  after_typing(line, text => { expect text.contains("Pledge 1: {meaning}.") })
+}
+
+test "a half doesn't take on the other half's meaning" with scenarios {
+  expect_refused([
+    "everyone gets a hat, and the goats must go",
+    "the library must go, and the museum opens",
+    "ban singing, and the dancing will begin",
+    "the bakers keep the goats away",
+    "if Cora gets a hat and her goat goes away, the pub closes",
+  ])
+}
+
+test "a plain list still shares its verb" with scenarios {
+  (line, meaning) = each(
+    ("everyone gets a hat and a goat", "Everyone will have a hat and everyone will have a goat"),
+    ("ban singing and dancing", "Nobody will be singing and nobody will be dancing"),
+    ("I will open the pool and the museum", "The pool and the museum will be open"),
+    ("take the goats away from the bakers", "No baker will have a goat"),
+  )
+
+  expect_read_back(line, meaning)
+}
