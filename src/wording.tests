@@ -343,3 +343,97 @@ test "a denial that's plainly for all of them is still read" {
 
   expect_same(line, plain)
 }
+
+fn is_refused(line: Str) -> Bool {
+  parse.terms(line, :edith).effects.is_empty() catch _ { true }
+}
+
+// A line in which HALF could pass for one more item of a list, and what such a half is about.
+table Neighbor | line: Str                         | noun: Str {
+  got          | "everyone gets a hat JOIN HALF"   | "the goats"
+  lost         | "Cora loses her hat JOIN HALF"    | "her goat"
+  gift         | "HALF JOIN hats for everyone"     | "the goats"
+  opened       | "I will open the pool JOIN HALF"  | "the pub"
+  opens        | "HALF JOIN the museum opens"      | "the library"
+  banned       | "ban singing JOIN HALF"           | "the dancing"
+  stopped      | "Gwen comes off strike JOIN HALF" | "the dancing"
+  recipient    | "hats for the bakers JOIN HALF"   | "the farmers"
+  sings        | "HALF JOIN Iris sings"            | "Hamish"
+}
+
+const condition_frames = [
+  "if WHAT, Edith dances",
+  "if WHAT then I ban tubas",
+  "if WHAT the school closes",
+  "Edith dances if WHAT",
+]
+
+test "a half that's refused by itself is refused beside any other" {
+  neighbor = each(Neighbor.all)
+  helper = each("", "must", "will", "does")
+  for verb in ["", "go", "goes", "come", "begin", "starts"] {
+    for last in ["", "away", "on", "again", "away immediately"] {
+      // "And the goats again" says nothing of its own.
+      if helper == "" and verb == "" and last is "" | "again" { continue }
+      half = "{neighbor.noun} {helper} {verb} {last}"
+      expect is_refused(half)
+      for join in ["and", ",", ", and"] {
+        line = neighbor.line.replace("HALF", half).replace("JOIN", join)
+        expect is_refused(line)
+        for frame in condition_frames { expect is_refused(frame.replace("WHAT", line)) }
+      }
+    }
+  }
+}
+
+test "a small word that changes what's said is never just skipped" {
+  line = each(
+    "the bakers keep the goats away",
+    "the bakers keep away the goats",
+    "the plumbers keep the strike away",
+    "give the bakers a hat, and the goats away",
+    "the goats must go for everyone",
+    "everyone gets on a bicycle",
+    "everyone loses their goats, and hats on",
+    "ban tubas and free the goats",
+    "close the pub and start a library",
+    "the bakers lose their hats and own goats",
+    "the bakers lose their hats and will own goats",
+    "the bakers start off singing",
+    "the bakers go off singing",
+    "give hats to Iris, her and Cora",
+  )
+
+  for frame in ["WHAT", "WHAT, and the bridge closes", "if Gwen sings, WHAT"] {
+    expect is_refused(frame.replace("WHAT", line))
+  }
+}
+
+test "a small word is still skipped where it changes nothing" {
+  (line, plain) = each(
+    ("take away the goats from the bakers", "the bakers lose their goats"),
+    ("give away goats to the bakers", "goats for the bakers"),
+    ("give the goats away to the bakers", "goats for the bakers"),
+    ("the goats must go to the bakers", "goats for the bakers"),
+    ("both of the bakers get a goat of their own", "goats for the bakers"),
+    ("a free new goat of their own for each of the bakers", "goats for the bakers"),
+    ("the bakers will also go get their own goats immediately", "goats for the bakers"),
+    ("Agnes has a hat and a medal on", "Agnes has a hat and a medal"),
+    ("anyone who has a hat on gets a goat", "anyone who has a hat gets a goat"),
+    ("Agnes will do a dance", "Agnes dances"),
+    ("Agnes will do no singing", "Agnes isn't singing"),
+    ("Agnes sings away", "Agnes sings"),
+    ("the plumbers will start a strike", "the plumbers strike"),
+    ("the plumbers must go off strike", "the plumbers stop striking"),
+  )
+
+  for frame in [
+    "WHAT",
+    "go on, WHAT",
+    "if the pub closes WHAT",
+    "WHAT if the pub closes",
+    "if the pub closes, I promise that WHAT",
+  ] {
+    expect_same(frame.replace("WHAT", line), frame.replace("WHAT", plain))
+  }
+}
