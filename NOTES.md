@@ -14,8 +14,8 @@ None.
 4. Whenever two pledges collide, the paper quotes both and names exactly who heard each. It reports
    no collision that didn't happen.
 5. A voter only throws back at me what was said in their hearing.
-6. An accepted line promises what I said, and never its opposite. A line that can't be read that way
-   is refused, and promises nothing.
+6. An accepted line promises what I said, and never its opposite or something besides. A line that
+   can't be read that way is refused, and promises nothing.
 7. A pledge takes effect only if its condition, as I worded it, came true.
 8. Every wording that a voter, the help or a refusal offers me is accepted.
 9. A pledge to whoever qualifies serves exactly the people who qualified, each of them once.
@@ -70,9 +70,10 @@ None.
 - One person has to meet all that a condition says of one "any baker", "a baker" or "anyone", and
   the paper gives only such people as the reason. If the subject is named twice, they may differ.
   The read-back names it as often as the pledge did.
-- "Free" is ignored beside a thing, and refused elsewhere, as in "strike free". "Go" is refused
-  straight after a deed, as in "the plumbers strike must go", unless it leads to another, as in
-  "whoever sings goes on strike".
+- A small word is skipped only where it changes nothing, and is refused elsewhere. "Will" and "go"
+  lead to a verb or to "go to Iris", and "start" to a deed. "Away" goes with "give" or "take". "On"
+  goes with a deed, a ban or a thing that someone has. "Free" goes beside a thing, but not as in
+  "free the goats". "Off" goes only with "strike", since someone who's "off singing" hasn't stopped.
 - A line with an unknown word, a double negative or opposite promises is refused, and the question
   stays open.
 - Answering `yes` puts the voter's wording on the record as the candidate's.

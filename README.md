@@ -91,6 +91,8 @@ A refused line promises nothing, and the question stays open.
 - "I won't give everyone a goat", or the same with "every" or "all". Say "nobody gets a goat", or
   name those who go without.
 - "No goats, hats for all". Say "no goats, and hats for all".
+- A half that rests on "go", "begin" or "away", such as "the goats must go" or "the bakers keep the
+  goats away". Say "ban goats" or "the bakers lose their goats".
 
 ## Four limits
 

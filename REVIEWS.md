@@ -13,22 +13,6 @@ new game with `--seed 1`, and "rule" means one in NOTES.md.
 
 ### Bugs, worst first
 
-**1. A second half that ends in "must go" or "begins" promises its opposite.**
-
-| Input | Read back as |
-|-|-|
-| everyone gets a hat, and the goats must go | Everyone will have a hat and everyone will have a goat. |
-| Hamish gets a medal and his tuba goes away | Hamish will have a medal and Hamish will have a tuba. |
-| I will open the pool, and the pub must go | The pool and the pub will be open. |
-| the plumbers come off strike, and the dancing begins | No plumber will be on strike and no plumber will be dancing. |
-| ban singing, and the dancing will begin | Nobody will be singing and nobody will be dancing. |
-
-Each should promise what it says, or be refused (rule 6), as "the goats must go" and "the pub must
-go" are by themselves. After the first, the paper reports that eight people got a goat. After
-"everyone dances", the fourth stops the plumbers dancing, and is reported as colliding with it.
-Conditions go wrong too: "if Cora gets a hat and her goat goes away, the pub closes" waits for her
-to get a goat.
-
 **2. A qualification with "that" for "who" is promised, and its people aren't picked out.**
 
 | Input | Read back as |
@@ -144,9 +128,6 @@ A cure for just the inputs above could miss these.
 
 | Bug | Input | Read back as |
 |-|-|-|
-| 1, in the first half | the library must go, and the museum opens | The library and the museum will be open. |
-| 1, in the first half | the goats must go, and hats for everyone | Everyone will have a goat and everyone will have a hat. |
-| 1, in one clause | the bakers keep the goats away | Every baker will have a goat. |
 | 2, with no "that" | give a medal to the teachers and farmers on strike | Every teacher will have a medal and every farmer will be on strike. |
 | 4, with a new subject | if Agnes is singing and Cora off strike, the pub closes | If Agnes is singing and Cora comes off strike, the pub will be closed. |
 

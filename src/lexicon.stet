@@ -39,6 +39,16 @@ pub type Token =
   | ban
   | to
 
+pub fn is_personal_verb(token: Token?) -> Bool {
+  token is :be | :get | :have | :lose | :stop | :deed(_)
+}
+
+pub fn is_mayors_verb(token: Token?) -> Bool {
+  token is :open | :close | :keep | :give | :seize | :ban
+}
+
+fn is_verb(token: Token?) -> Bool { is_personal_verb(token) or is_mayors_verb(token) }
+
 pub type Unreadable =
   | unknown_word(Text)
   | loose_word(Text)
@@ -47,7 +57,7 @@ pub type Unreadable =
   | joined_election
 
 // A small word isn't a token, but after "and" it can show that something new is being said.
-pub type Cue = article | owner | auxiliary | start | go | on | filler
+pub type Cue = article | owner | auxiliary | start | go | on | away | own | free | of | filler
 
 table cue(word: Str) -> Cue? {
   "a" or "an" or "the"                       => :article
@@ -56,8 +66,11 @@ table cue(word: Str) -> Cue? {
   "start" or "starts" or "begin" or "begins" => :start
   "go" or "goes" or "come" or "comes"        => :go
   "on"                                       => :on
-  "own" or "free" or "new" or "also" or "of" or "that" => :filler
-  "away" or "immediately"                    => :filler
+  "away"                                     => :away
+  "own"                                      => :own
+  "free"                                     => :free
+  "of"                                       => :of
+  "new" or "also" or "that" or "immediately" => :filler
   else                                       => none
 }
 
@@ -230,15 +243,69 @@ fn plain_words(line: Str) -> Text {
 
 fn last_place(found: [Word]) -> Token? { found.last_where(word => word.token is :place(_))?.token }
 
-// Fails if a small word between the two tokens can't be skipped, as in "strike free" or "the strike
-// must go". The "goes" of "whoever sings goes on strike" belongs to what follows it.
-fn check_small_words(previous: Token?, lead: [Text], next: Token?) {
-  is_gift = (previous is :thing(_) or next is :thing(_)) and not lead.has("of")
-  is_deed_over = previous is :deed(_) and next is not :deed(_) | :stop
-  for word in lead {
-    if (word == "free" and not is_gift) or (cue(word) is :go and is_deed_over) {
-      fail Unreadable.loose_word(word)
+fn is_end_of_half(token: Token?) -> Bool {
+  token is none | :comma | :and_word | :but | :if_word | :then
+}
+
+// Whether "on" can come between these words, as in "on strike", "a ban on goats" or "has a hat on".
+fn takes_on(said: [Word], next: Token?) -> Bool {
+  if next is :deed(_) { return true }
+  verb = said.last_where(word => word.token is not :thing(_) | :no | :and_word | :comma)?.token
+  if said.last()?.token is not :thing(_) {
+    return next is :thing(_) and verb is :ban | :have | :keep
+  }
+
+  verb is :have | :keep and (is_end_of_half(next) or is_verb(next))
+}
+
+// Whether the line means the same without this one of the small words between what's been said and
+// the next word. Each has its places. Anywhere else it may be a verb, as in "the goats must go", or
+// undo one, as in "keep the goats away".
+fn can_skip(small_word: Str, said: [Word], lead: [Text], next_word: Word?) -> Bool {
+  (previous, next) = (said.last()?.token, next_word?.token)
+  cues = lead.filter_map(cue)
+  is_to_someone = previous is :thing(_) and next_word?.text == "to"
+
+  // As in "Agnes sings on" and "Agnes sings away".
+  ends_deed = previous is :deed(_)
+    and said.last()?.form() is not :ongoing
+    and lead.size == 1
+    and is_end_of_half(next)
+
+  match cue(small_word) {
+    :article | :owner => cues.has(:own) or not is_end_of_half(next)
+    :auxiliary => is_verb(next) or next is :not_word | :no or (is_to_someone and cues.has(:go))
+    :start => next is :deed(_)
+    :go => {
+      is_after_noun = previous is :place(_) | :thing(_) | :deed(_)
+      next is :deed(_) | :stop or is_to_someone or (is_verb(next) and not is_after_noun)
     }
+    :on => takes_on(said, next) or ends_deed
+    :away => {
+      (previous is :give | :seize and next is :thing(_))
+        or next is :from
+        or is_to_someone
+        or ends_deed
+    }
+    :own => cues.has(:owner) or not is_end_of_half(previous)
+    :free => {
+      is_a_verb = next is :thing(_)
+        and cues.last_where(found => found is :free | :article | :owner) is not :free
+      (previous is :thing(_) or next is :thing(_)) and not cues.has(:of) and not is_a_verb
+    }
+    :of => previous is :every_word | :any_word | :ban | :stop or cues.has(:own)
+    :filler | none => true
+  }
+}
+
+fn check_small_words(said: [Word], lead: [Text], next: Word?) {
+  for word in Set.of(lead) {
+    if not can_skip(word, said, lead, next) { fail Unreadable.loose_word(word) }
+  }
+
+  // Someone who is "off singing" hasn't stopped.
+  if said.last()?.text == "off" and next?.token is :deed(:sing | :dance) {
+    fail Unreadable.loose_word("off")
   }
 }
 
@@ -256,22 +323,22 @@ pub fn words(line: Str) -> List<Word> {
     if word is "or" | "either" | "unless" { fail Unreadable.alternatives }
     if word.ends_with(".") or word.contains(";") { fail Unreadable.several_sentences }
     known = if word == "it" { last_place(found) } else { keyword(word) else noun(word) }
-    var token = known else fail Unreadable.unknown_word(word)
-    check_small_words(found.last()?.token, lead, token)
+    token = known else fail Unreadable.unknown_word(word)
+    var next = Word { token, text: word, lead: replace(edit lead, []), has_sequel: false }
 
-    // A comma says nothing at the start, or before a condition.
+    // A comma says nothing at the start, as in "go on, hats for all", or before a condition.
     if token is :comma and found.is_empty() { continue }
+    check_small_words(found, next.lead, next)
     if token is :if_word and found.last()?.token is :comma { _ = found.pop() }
 
-    var has_sequel = false
     if token is :and_word and found.last()?.token is :comma {
-      has_sequel = found.pop()?.has_sequel == true
-      token = :comma_and
+      next.has_sequel = found.pop()?.has_sequel == true
+      next.token = :comma_and
     }
 
-    found.push(Word { token, text: word, lead: replace(edit lead, []), has_sequel })
+    found.push(next)
   }
 
-  check_small_words(found.last()?.token, lead, none)
+  check_small_words(found, lead, none)
   found
 }

@@ -1,6 +1,6 @@
 // Reads a pledge, such as "if the library closes, every baker gets a goat".
 import ./english { Extent }
-import ./lexicon { Token, Word }
+import ./lexicon { Token, Word, is_mayors_verb, is_personal_verb }
 import ./lists
 import ./pledge { Condition, Requirement, Terms }
 import ./town { Attribute, Fact, Person, Place, personal_facts, place_fact }
@@ -361,12 +361,6 @@ fn Parser.deeds(edit self, verb_at: Size, has_no: Bool) -> List<Mention> {
 fn Parser.mentions(edit self, verb_at: Size, has_no: Bool = false) -> List<Mention> {
   if @peek() is :thing(_) { @things(has_no) } else { @deeds(verb_at, has_no) }
 }
-
-fn is_personal_verb(token: Token?) -> Bool {
-  token is :be | :get | :have | :lose | :stop | :deed(_)
-}
-
-fn is_mayors_verb(token: Token?) -> Bool { token is :open | :close | :keep | :give | :seize | :ban }
 
 // Whether a "won't" since the given position may or may not cover the verb after the next "and", as
 // in "won't sing and get a hat".

@@ -420,6 +420,7 @@ test "a small word is still skipped where it changes nothing" {
     ("the bakers will also go get their own goats immediately", "goats for the bakers"),
     ("Agnes has a hat and a medal on", "Agnes has a hat and a medal"),
     ("anyone who has a hat on gets a goat", "anyone who has a hat gets a goat"),
+    ("a ban on goats and on hats", "ban goats and hats"),
     ("Agnes will do a dance", "Agnes dances"),
     ("Agnes will do no singing", "Agnes isn't singing"),
     ("Agnes sings away", "Agnes sings"),
