@@ -433,3 +433,23 @@ test "a plain list still shares its verb" with scenarios {
 
   expect_read_back(line, meaning)
 }
+
+test "a reply of 'no' without its comma isn't reversed" with scenarios {
+  lines = [
+    "no the farmers keep their goats",
+    "no the teachers will go on strike",
+    "no a goat for every baker",
+  ]
+
+  expect_refused(lines, "put a comma after \"no\", as in \"no, the farmers keep their goats\".")
+}
+
+test "'no' with a comma is a reply, and before a trade or a thing it's a denial" with scenarios {
+  after_typing("no the farmers keep their goats\nno, the farmers keep their goats", text => {
+    expect text.contains("Pledge 1: Every farmer will have a goat.")
+    expect not text.contains("lost their goat")
+  })
+
+  line = each("no baker gets a goat", "no goats for the bakers")
+  expect_read_back(line, "No baker will have a goat")
+}
