@@ -438,3 +438,33 @@ test "a small word is still skipped where it changes nothing" {
     expect_same(frame.replace("WHAT", line), frame.replace("WHAT", plain))
   }
 }
+
+test "a 'no' that replies to the voter never denies the pledge after it" {
+  opening = each("", "also", "I promise", "I pledge that", "if elected", "if I win", "that")
+  pledge = each(
+    "the farmers keep their goats",
+    "the new teachers will go on strike",
+    "a goat for every baker",
+    "a free goat for every baker",
+    "your goats go to Iris",
+    "our bakers sing",
+    "farmers keep their goats",
+    "goats for the bakers",
+    "free goats for the bakers",
+    "every baker gets a goat",
+    "Agnes dances",
+    "I'll open the pool",
+    "the pub closes",
+    "nobody sings",
+    "whoever sings gets a hat",
+  )
+
+  // With nothing between them, these are the denials "no farmers" and "no goats".
+  if opening == "" and pledge.words().first() is "farmers" | "goats" | "free" { return }
+  for frame in ["WHAT", "WHAT if the pub closes", "if the pub closes, WHAT"] {
+    line = frame.replace("WHAT", "{opening} {pledge}")
+    expect_same("no, {line}", line)
+    expect_same_or_refused("no {line}", line)
+    expect_same_or_refused(frame.replace("WHAT", "no {opening} {pledge}"), line)
+  }
+}
