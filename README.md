@@ -93,8 +93,10 @@ A refused line promises nothing, and the question stays open.
 - "No goats, hats for all". Say "no goats, and hats for all".
 - A half that rests on "go", "begin" or "away", such as "the goats must go" or "the bakers keep the
   goats away". Say "ban goats" or "the bakers lose their goats".
+- "No the farmers keep their goats". A reply needs its comma, as in "no, the farmers keep their
+  goats".
 
-## Four limits
+## Limits
 
 - "Won't" covers a list, so "won't sing and dance" promises neither. With a different verb, as in
   "won't sing and get a hat", the line is refused.
@@ -102,6 +104,8 @@ A refused line promises nothing, and the question stays open.
 - A name or a clause that could be on either side is placed by a fixed rule. Names are divided as
   above. "If A, B, C" promises B, and "if A, B, then C" waits for it.
 - "Give your goat to Agnes" promises only the gift, and doesn't take yours.
+- "No" straight before a trade or a thing always denies it, so "no farmers keep their goats" takes
+  them away.
 
 ## What's proved
 

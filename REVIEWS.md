@@ -106,12 +106,6 @@ The condition runs as far as the comma, so only what follows that should be prom
 refused (rules 1, 6 and 7). "If Agnes dances on the bridge, then the pub closes" is refused. After
 the first, the headline is THE BRIDGE AND THE PUB CLOSE; MAYOR "MEANT IT".
 
-**9. A reply that starts with "no" and no comma promises its opposite.** Input: "no the farmers keep
-their goats". With a comma after "no", it promises each farmer a goat. It should do the same without
-one, or be refused (rule 6), as "no the pub closes" is. It's read back as "No farmer will have a
-goat", and both lose theirs. "No the teachers will go on strike" and "no a goat for every baker" are
-reversed too.
-
 **10. The voter whom you address is put into the pledge.** Input: "no", "no", and then, to Felix's
 question, "Felix, the plumbers will lose their bicycles". It should be about the plumbers alone, or
 be refused (rule 6), as "Agnes, the pub will close" is. It's read back as "Felix and every plumber

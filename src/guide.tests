@@ -1,6 +1,5 @@
 // The wordings that a refusal offers, which it quotes after "try", "as in" or "or".
-fn wordings(problem: Muddle) -> List<Text> {
-  advice = advice_on_grammar(problem)
+fn offered_by(advice: Str) -> List<Text> {
   parts = advice.split('"').list()
   var found = List<Text>()
   for at in 1..parts.size by 2 {
@@ -9,6 +8,8 @@ fn wordings(problem: Muddle) -> List<Text> {
 
   found
 }
+
+fn wordings(problem: Muddle) -> List<Text> { offered_by(advice_on_grammar(problem)) }
 
 test "the mend for a vague denial works in a condition too" {
   offered = wordings(:vague_denial)
@@ -33,4 +34,12 @@ test "the mend for an unfinished denial gives the second thing" {
 
 test "every wording that a refusal offers is accepted" (problem: Muddle) {
   for wording in wordings(problem) { expect parse.terms(wording, :agnes) succeeds }
+}
+
+test "every wording that the refusal of a word offers is accepted" (problem: Unreadable) {
+  // The advice quotes an unknown or a loose word, which may have quotes of its own.
+  if problem is :unknown_word(_) | :loose_word(_) { return }
+  for wording in offered_by(advice_on_words(problem)) {
+    expect parse.terms(wording, :agnes) succeeds
+  }
 }

@@ -55,6 +55,7 @@ pub type Unreadable =
   | alternatives
   | several_sentences
   | joined_election
+  | unmarked_no
 
 // A small word isn't a token, but after "and" it can show that something new is being said.
 pub type Cue = article | owner | auxiliary | start | go | on | away | own | free | of | filler
@@ -201,16 +202,16 @@ const rewrites: List<(Text, Text)> = [
 
 const election_clauses = [" if elected ", " if i am elected ", " if i'm elected ", " if i win "]
 
-// The token for the word after each use of the phrase, unless that ends the line.
-fn followers(text: Str, phrase: Str) -> List<Token?> {
-  text.split_text(phrase).list()[1..].filter_map(rest => rest.words().first()).map(keyword)
+// The word after each use of the phrase, unless that ends the line.
+fn followers(text: Str, phrase: Str) -> List<Text> {
+  text.split_text(phrase).list()[1..].filter_map(rest => rest.words().first()).map(word => "{word}")
 }
 
 // Drops "if elected" and "after all" where they can't be the start of a condition.
 fn without_asides(line: Str) -> Text {
   var text = "{line}"
   for phrase in election_clauses {
-    if followers(text, phrase).any(next => next is :and_word | :but) {
+    if followers(text, phrase).any(next => keyword(next) is :and_word | :but) {
       fail Unreadable.joined_election
     }
 
@@ -218,8 +219,18 @@ fn without_asides(line: Str) -> Text {
   }
 
   // It isn't an aside in "after all the bakers sing".
-  is_aside = followers(text, " after all ").all(next => next is :comma | :and_word | :if_word)
+  is_aside =
+    followers(text, " after all ").all(next => keyword(next) is :comma | :and_word | :if_word)
   if is_aside { text.replace(" after all ", " ") } else { text }
+}
+
+// Whether a "no" before this word can only be a reply, unlike those of "no baker" and "no new
+// goats".
+fn follows_reply(word: Str) -> Bool {
+  if cue(word) is not none { return word is not "new" | "free" | "own" }
+  token = keyword(word) else noun(word)
+  if token is none { return word is "again" | "whoever" or word.ends_with("'ll") }
+  token is not :trade(_) | :trades(_) | :thing(_) | :deed(_) | :place(_) | :comma
 }
 
 // The line as it would be quoted: on one line, without the quotes or the full stop around it.
@@ -231,6 +242,9 @@ pub fn tidy(line: Str) -> Text {
 fn plain_words(line: Str) -> Text {
   var text = " {tidy(line).lower_ascii().replace(",", " , ").words().list().join(" ")} "
   text = "{text.trim_prefix(" yes ,").trim_prefix(" no ,")}"
+
+  // This comes before any words are dropped, or "no I promise goats" would be "no goats".
+  if followers(text, " no ").any(next => follows_reply(next)) { fail Unreadable.unmarked_no }
   if text.strip_suffix(" for all ") is some(start) { text = "{start} for everyone " }
   text = without_asides(text)
   for (phrase, meaning) in rewrites { text = text.replace(phrase, meaning) }
