@@ -453,3 +453,23 @@ test "'no' with a comma is a reply, and before a trade or a thing it's a denial"
   line = each("no baker gets a goat", "no goats for the bakers")
   expect_read_back(line, "No baker will have a goat")
 }
+
+test "a \"won't\" isn't lost on the second verb" with scenarios {
+  expect_refused([
+    "the teachers won't strike and close the school",
+    "nobody will strike and close the school",
+    "the bakers won't dance and take the goats from the farmers",
+  ])
+}
+
+test "a second half with its own 'will' stands alone, and a list of deeds doesn't" with scenarios {
+  both = "The school will be closed and no teacher will be on strike"
+  neither = "No teacher will be singing and no teacher will be dancing"
+  (line, meaning) = each(
+    ("the teachers won't strike, and I will close the school", both),
+    ("the teachers won't strike and will close the school", both),
+    ("the teachers won't sing and dance", neither),
+  )
+
+  expect_read_back(line, meaning)
+}
