@@ -468,3 +468,80 @@ test "a 'no' that replies to the voter never denies the pledge after it" {
     expect_same_or_refused(frame.replace("WHAT", "no {opening} {pledge}"), line)
   }
 }
+
+// What the mayor can do, in the forms that follow "will" and "Edith".
+table Undertaking | plain: Str                        | inflected: Str {
+  close           | "close the school"                | "closes the school"
+  open            | "reopen the pool"                 | "reopens the pool"
+  keep            | "keep the pub shut"               | "keeps the pub shut"
+  give            | "give Iris a medal"               | ""
+  seize           | "take the goats from the farmers" | ""
+  ban             | "ban tubas"                       | ""
+}
+
+const joins = [" and", ",", ", and", " and then", " and also"]
+
+test "a verb that the negative before it may cover is never promised" {
+  second = each(Undertaking.all)
+  for said in [
+    "strike", "sing and dance", "get a hat", "be on strike", "go on strike", "do a dance",
+  ] {
+    for start in [
+      "the teachers won't",
+      "Edith will not",
+      "everyone but Iris must never",
+      "the teachers will get cakes but won't",
+      "the pub closes and the teachers will no longer",
+      "Edith doesn't",
+      "the teachers don't",
+      "the teachers never",
+      "nobody will",
+      "no teacher shall",
+      "no teachers",
+    ] {
+      for join in joins {
+        expect is_refused("{start} {said}{join} {second.plain}")
+        expect is_refused("if the library closes, {start} {said}{join} {second.plain}")
+      }
+    }
+  }
+
+  for join in joins {
+    expect is_refused("nobody will strike{join} will {second.plain}")
+    expect is_refused("no teachers are on strike{join} {second.plain}")
+    if second.inflected == "" { continue }
+    for first in ["nobody strikes", "no teacher is on strike", "Edith never strikes"] {
+      expect is_refused("{first}{join} {second.inflected}")
+    }
+  }
+
+  expect is_refused("the bridge won't close and {second.plain}")
+  expect is_refused("if the teachers won't be singing and {second.plain}, Iris dances")
+}
+
+test "a deed that leans on a \"won't\" isn't promised" {
+  second = each("singing", "on strike", "a dance", "do a dance")
+  expect is_refused("Agnes won't have a hat and {second}")
+}
+
+test "an undertaking that no negative can reach is still promised" {
+  second = each(Undertaking.all).plain
+  for (first, join) in [
+    ("the teachers won't strike", " and I will"),
+    ("nobody will strike", " and I will"),
+    ("the teachers won't strike", " and will"),
+    ("the teachers won't strike", " but"),
+    ("the teachers won't strike and will dance", " and"),
+    ("the teachers won't strike and Iris dances", " and"),
+    ("the teachers aren't on strike", " and"),
+    ("the teachers stop striking", " and"),
+    ("the teachers get no hats", " and"),
+    ("no hats for the teachers", " and"),
+    ("nobody strikes", " and"),
+    ("no teacher has a hat", ", and"),
+    ("the bridge won't close", ", and"),
+    ("don't close the bridge", " and"),
+  ] {
+    expect_same("{first}{join} {second}", "I will {second}, and {first}")
+  }
+}
