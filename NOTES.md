@@ -49,6 +49,9 @@ None.
   shares the verb before it, as in "stop singing and dancing". "No" covers a list of things as far
   as the next article or ", and", so "no goat and a hat" gives a hat. "Nobody sings and dances"
   denies each. "Won't strike, and sing" is refused.
+- After a negative about people, a verb of the mayor's with no "I" is refused if those people could
+  be doing it, even after ", and". So "the teachers don't strike and close the school" is refused,
+  and "nobody sings and close the pub" and "don't close the pub and open the pool" are not.
 - A list that ends without "and" is refused if the last thing that "no" would cover follows a bare
   comma, as in "Agnes gets no goat, hat". "No goats, a hat for everyone" gives the hat.
 - After "ban", "stop" or "won't", a half with a new subject and no verb is refused, as in "ban tubas

@@ -99,7 +99,8 @@ A refused line promises nothing, and the question stays open.
 ## Limits
 
 - "Won't" covers a list, so "won't sing and dance" promises neither. With a different verb, as in
-  "won't sing and get a hat", the line is refused.
+  "won't sing and get a hat" or "won't strike and close the school", the line is refused. So is
+  "nobody will strike and close the school". Say "and I will close the school".
 - Two pledges collide only if both take effect.
 - A name or a clause that could be on either side is placed by a fixed rule. Names are divided as
   above. "If A, B, C" promises B, and "if A, B, then C" waits for it.

@@ -75,18 +75,6 @@ new game with `--seed 1`, followed by "vote", and "rule" means one in NOTES.md.
 
 ### Bugs, worst first
 
-**6. "Won't strike and close the school" closes the school.**
-
-| Input | Read back as |
-|-|-|
-| the teachers won't strike and close the school | The school will be closed and no teacher will be on strike. |
-| nobody will strike and close the school | The school will be closed and nobody will be on strike. |
-| the bakers won't dance and take the goats from the farmers | No baker will be dancing and no farmer will have a goat. |
-
-Each promises the opposite of its second half (rule 6). README.md says that "won't" before a
-different verb is refused, and "the teachers won't strike and get a hat" is. After the first, the
-headline is THE SCHOOL CLOSES; MAYOR "MEANT IT".
-
 **7. "Gets a goat and keeps it" opens a place.** Input: "if the library closes, every baker gets a
 goat and keeps it". It should promise only the goats, or be refused, as it is without the "if"
 (rules 1 and 6). It's read back as "If the library closes, the library will be open and every baker

@@ -113,8 +113,10 @@ pub fn advice_on_grammar(problem: Muddle) -> Text {
     }
     :personal_ban => "A ban is for the whole town. Otherwise, try \"the bakers lose their goats\"."
     :double_negative => "Nobody doesn't dislike a double negative. Say what will happen."
-    :unclear_negative =>
-      "The crowd can't tell how far that \"not\" goes. Give each half its own will or won't."
+    :unclear_negative => {
+      "The crowd can't tell how far that \"not\" goes. Give each half its own will or won't. Try "
+        + "\"nobody will strike, and I will close the school\"."
+    }
     :unfinished_denial => {
       "The crowd can't tell how far that \"no\" goes. Put \", and\" where it stops, as in "
         + "\"no goats, and hats for all\"."

@@ -104,6 +104,11 @@ pub fn Word.form(self) -> Form {
   if verb.ends_with("s") or verb == "are" { :inflected } else { :plain }
 }
 
+// Whether a "won't" before it could govern it. The "do" of "do a dance" is no auxiliary.
+pub fn Word.can_be_governed(self) -> Bool {
+  @form() is :plain | :ongoing or (@led_by(:auxiliary) == "do" and @has(:article))
+}
+
 // Whether this is a "not" whose auxiliary goes on to govern plain verbs, as in "won't sing and go
 // on strike". After "don't" or "never", a plain verb can stand by itself.
 pub fn Word.is_governing_not(self) -> Bool {

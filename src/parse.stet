@@ -1,6 +1,6 @@
 // Reads a pledge, such as "if the library closes, every baker gets a goat".
 import ./english { Extent }
-import ./lexicon { Token, Word, is_mayors_verb, is_personal_verb }
+import ./lexicon { Form, Token, Word, is_mayors_verb, is_personal_verb }
 import ./lists
 import ./pledge { Condition, Requirement, Terms }
 import ./town { Attribute, Fact, Person, Place, personal_facts, place_fact }
@@ -369,7 +369,7 @@ fn Parser.is_negative_unclear(self, verb_at: Size) -> Bool {
     and @is_at_list_mark()
     and not @is_at_break()
     and @words[verb_at..@at].any(word => word.is_governing_not())
-    and @words.get(@at + 1)?.form() is :plain
+    and @words.get(@at + 1)?.can_be_governed() == true
 }
 
 fn Parser.predicate(edit self) -> Predicate {
@@ -641,13 +641,40 @@ fn Parser.is_at_late_exception(self, said: [Condition]) -> Bool {
   said.any(condition => people.any(person => condition.is_about(person)))
 }
 
+// Whether a negative in a half about people or places may also cover the verb after its mark, as in
+// "the teachers won't strike and close the school". The verb would otherwise be the mayor's.
+fn may_deny(half: [Word], mark: Token, next: Word) -> Bool {
+  size = half.find_where(word => not is_in_subject(word.token)) else return false
+  verb = half[size]
+  if size == 0 or verb.token is :thing(_) or not is_mayors_verb(next.token) { return false }
+
+  // The "close" of "nobody sings and close the pub" doesn't agree with its subject.
+  if half[..size].any(word => word.token is :nobody | :no) {
+    return next.form() is not :plain or verb.form() is :plain | :helped or verb.text == "are"
+  }
+
+  not_at = half.find_last_where(word => word.token is :not_word) else return false
+  is_over = mark is :but
+    or (mark is :comma_and and half[0].token is :place(_))
+    or half[not_at - 1].token is :be
+    or half[not_at + 2..].any(word => word.token is :but or word.form() is :helped)
+  denied_form: Form = if half[not_at + 1].form() is :inflected { :inflected } else { :plain }
+  not is_over and next.form() == denied_form
+}
+
 fn Parser.clauses(edit self, commas_join: Bool) -> List<Condition> {
   @commas_join = commas_join
-  var verb_half_at = @at, found = @clause(), marks = List<Token>()
+  var half_at = @at, verb_half_at = @at, found = @clause(), marks = List<Token>()
   while @is_at_join() {
     if @qualification is not none and not @is_in_condition { fail Muddle.shared_qualification }
     if @is_at_late_exception(found) { fail Muddle.late_exception }
+    if @words.get(@at + 1) is some(next)
+        and may_deny(@words[half_at..@at], @words[@at].token, next) {
+      fail Muddle.unclear_negative
+    }
+
     @pass_mark(edit marks)
+    half_at = @at
     if not @is_before_verbless_half() { verb_half_at = @at }
     found.append(@clause(leaned_on: copy @words[verb_half_at..@at]))
   }
