@@ -473,3 +473,20 @@ test "a second half with its own 'will' stands alone, and a list of deeds doesn'
 
   expect_read_back(line, meaning)
 }
+
+test "the end of a condition isn't promised" with scenarios {
+  expect_refused([
+    "if the plumbers strike on the bridge, the pub closes",
+    "if I close the school library, the pub closes",
+    "if I give hats to you bakers, the farmers sing",
+  ])
+}
+
+test "a condition still ends at its comma, or with none, where its words do" with scenarios {
+  (line, entry) = each(
+    ("if the plumbers strike, the bridge and the pub close", "The bridge and the pub closed."),
+    ("if the plumbers strike the pub closes", "The pub closed."),
+  )
+
+  after_typing(line, text => { expect text.contains("9:00 {entry}") })
+}
