@@ -545,3 +545,60 @@ test "an undertaking that no negative can reach is still promised" {
     expect_same("{first}{join} {second}", "I will {second}, and {first}")
   }
 }
+
+test "all that comes before a condition's comma is waited for, and isn't promised" {
+  condition = each(
+    "the plumbers strike",
+    "I close the school",
+    "the library closes",
+    "I give hats to you",
+    "I take the goats from the farmers",
+    "Cora gets a goat",
+    "Agnes is singing",
+  )
+
+  for tail in [
+    "library",
+    "the bridge",
+    "on the bridge",
+    "the bridge and the market",
+    "the bridge and the market shut",
+    "the bridge shut",
+    "bakers",
+    "Iris",
+    "every baker but Agnes",
+    "bakers on strike",
+    "bakers and the teachers sing",
+    "cake",
+    "no cakes",
+    "cakes and tubas",
+  ] {
+    for promise in [
+      "the pub closes",
+      "the pub and the bakery close",
+      "Gwen dances",
+      "the plumbers and Iris dance",
+      "medals for all",
+      "medals and bicycles for Iris",
+      "I will open the pool",
+    ] {
+      expect_same_or_refused("if {condition} {tail}, {promise}", "if {condition}, {promise}")
+    }
+  }
+}
+
+test "a promise that plainly begins with no comma before it may have commas of its own" {
+  condition = each("the plumbers strike", "I close the school", "Cora gets a goat")
+  for promise in [
+    "the pub and the bakery close",
+    "the pub closes, and the pool opens",
+    "the pub and the bakery close, and the pool opens",
+    "the pub closes, the pool opens and Iris sings",
+    "Iris gets a hat, a goat and a tuba",
+    "I will close the pub, the bakery and the bridge",
+    "hats for Iris, Gwen and Felix",
+    "everyone but Iris sings, dances and gets a hat",
+  ] {
+    expect_same("if {condition} {promise}", "if {condition}, {promise}")
+  }
+}
