@@ -78,7 +78,10 @@ comes before the very last name, the second half gets only that name. Check the 
 says how your line was taken.
 
 If a condition has commas of its own, put "then" before the promise, as in "if Agnes sings, Cora
-dances and Iris strikes, then the pub closes".
+dances and Iris strikes, then the pub closes". With neither a comma nor "then" after the condition,
+a later bare comma is allowed only if the promise's first name has its verb to itself. So "if Agnes
+sings the pub closes, the pool opens" promises both, and "if I close the school library, the pub
+closes" is refused.
 
 ## Wordings that are refused
 

@@ -82,18 +82,6 @@ will have a goat", and the library opens. So it does after "if the library close
 tuba from Hamish and keep it". NOTES.md says that "it" is the last place named, but here "it" is
 plainly the goat, and nobody promised a library.
 
-**8. The last words of a condition are promised.**
-
-| Input | Read back as |
-|-|-|
-| if the plumbers strike on the bridge, the pub closes | If every plumber goes on strike, the bridge and the pub will be closed. |
-| if I close the school library, the pub closes | If the school closes, the library and the pub will be closed. |
-| if I give hats to you bakers, the farmers sing | If Agnes gets a hat, every baker and every farmer will be singing. |
-
-The condition runs as far as the comma, so only what follows that should be promised, or the line be
-refused (rules 1, 6 and 7). "If Agnes dances on the bridge, then the pub closes" is refused. After
-the first, the headline is THE BRIDGE AND THE PUB CLOSE; MAYOR "MEANT IT".
-
 **10. The voter whom you address is put into the pledge.** Input: "no", "no", and then, to Felix's
 question, "Felix, the plumbers will lose their bicycles". It should be about the plumbers alone, or
 be refused (rule 6), as "Agnes, the pub will close" is. It's read back as "Felix and every plumber

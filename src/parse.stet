@@ -704,6 +704,23 @@ fn Parser.conditions(edit self, commas_join: Bool) -> List<Condition> {
   found
 }
 
+// Whether the words from here to a comma may be the end of the condition that has just been read,
+// as in "if I close the school library, the pub closes". They aren't if the first name has a verb.
+fn Parser.may_continue_condition(self) -> Bool {
+  rest = @words[@at..]
+  size = rest.find_where(word => not is_in_subject(word.token) and word.token is not :thing(_))
+  names = rest[..size else rest.size].map(word => word.token)
+  is_loose = names.any(token => lists.is_mark(token)) or @is_before_verbless_half()
+  names.has(:comma_and) or (is_loose and rest.any(word => word.token is :comma))
+}
+
+// Steps over the "then" or the comma that ends a leading condition, if there is one.
+fn Parser.begin_promise(edit self) {
+  if @accept(:then) { return }
+  @is_past_comma = @accept(:comma)
+  if not @is_past_comma and @may_continue_condition() { fail Muddle.unclear_condition }
+}
+
 fn effects_of(promised: [Condition]) -> List<Fact> {
   claim if succeeds {
     every fact in result { not result.has(fact.opposite()) }
@@ -734,7 +751,7 @@ pub fn terms(line: Str, listener: Person) -> Terms {
   var parser = Parser { words: lexicon.words(line), listener }, conditions = List<Condition>()
   if parser.accept(:if_word) {
     conditions = parser.conditions(commas_join: parser.words.any(word => word.token is :then))
-    if not parser.accept(:then) { parser.is_past_comma = parser.accept(:comma) }
+    parser.begin_promise()
   }
 
   if parser.peek() is none { fail Muddle.nothing_promised }
