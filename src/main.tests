@@ -490,3 +490,23 @@ test "a condition still ends at its comma, or with none, where its words do" wit
 
   after_typing(line, text => { expect text.contains("9:00 {entry}") })
 }
+
+test "a description of who qualifies isn't promised" with scenarios {
+  expect_refused(["give a medal to the teachers and farmers on strike"])
+  with_that = [
+    "give a medal to the teachers and the plumbers that don't strike",
+    "everyone that has a goat, gets a hat",
+    "everyone that sings gets a hat",
+  ]
+
+  expect_refused(with_that, "Say \"who\", as in \"anyone who sings gets a hat\".")
+}
+
+test "'who' still picks people out, and 'that' still follows 'I promise'" with scenarios {
+  (line, meaning) = each(
+    ("give a hat to the bakers who sing", "Any baker who starts singing will have a hat"),
+    ("I promise that the pool will open", "The pool will be open"),
+  )
+
+  expect_read_back(line, meaning)
+}
