@@ -156,6 +156,9 @@ pub fn advice_on_grammar(problem: Muddle) -> Text {
       "\"Who's they?\" someone calls. There has to be just one \"any\" for it to mean, as in \"if "
         + "any baker sings and has a goat, they get a hat\"."
     }
+    :that_for_who => {
+      "The crowd can't follow that \"that\". Say \"who\", as in \"anyone who sings gets a hat\"."
+    }
     :self_contradiction(fact) => {
       "You said that {english.describe([fact], :promised)}, and the opposite, in one breath. It's "
         + "customary to use two pledges."

@@ -29,6 +29,7 @@ pub type Muddle =
   | qualified_condition
   | unclear_qualification
   | unclear_they
+  | that_for_who
   | self_contradiction(Fact)
 
 // Who a clause is about. It's negative in "nobody" and "no baker".

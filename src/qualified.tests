@@ -267,3 +267,89 @@ test "opposite promises are refused, in the name of someone whom they could cove
 
   expect read(line) fails :self_contradiction(Fact { matter: :personal(:cora, _), .. })
 }
+
+// The places in a line where a group can be followed by what picks its people out.
+const described_frames = [
+  "WHO gets a cake",
+  "WHO, gets a cake",
+  "WHO, will get a cake and dance",
+  "WHO and the librarians get cakes",
+  "WHO, the librarians, and Cora get cakes",
+  "the pub closes and WHO and the librarians get cakes",
+  "give a cake to WHO",
+  "give a cake to the librarians and WHO",
+  "give a cake to the librarians, and WHO",
+  "cakes for Iris, Cora, and WHO if the pub closes",
+  "take the tubas from the librarians and WHO, and the pub closes",
+  "cakes for everyone but Iris, and WHO",
+  "give the librarians a cake, and WHO",
+  "everyone gets a cake but WHO",
+  "if I give cakes to the librarians and WHO, the pub closes",
+  "if I give cakes to you WHO, the librarians dance",
+]
+
+test "'that' for 'who' is refused with that advice, wherever it stands" {
+  group = each("everyone", "anyone but Iris", "every baker", "the plumbers", "plumbers", "all")
+  for qualification in qualifications[..] + ["don't strike", "will keep a goat", "own goats"] {
+    for link in [" that", ", that", " that also"] {
+      for frame in described_frames {
+        expect read(frame.replace("WHO", "{group}{link} {qualification}")) fails :that_for_who
+      }
+    }
+  }
+}
+
+test "a description with no 'who' is refused, wherever it stands" {
+  group = each("everyone", "every baker", "the plumbers", "plumbers", "the bakers and plumbers")
+  for description in [
+    "on strike",
+    "striking",
+    "singing and dancing",
+    "off strike",
+    "not on strike",
+    "no longer singing",
+    "given a goat",
+    "not given a goat",
+  ] {
+    for frame in described_frames {
+      expect read(frame.replace("WHO", "{group} {description}")) fails _
+    }
+  }
+}
+
+test "what 'that' says of a place or a thing isn't promised either" {
+  line = each(
+    "I will open the pool and the pub that is closed",
+    "I will close the pub and the school that opens",
+    "anyone who has a goat that sings",
+    "everyone gets a hat, that doesn't sing",
+    "if I close the pub that closes the school, Iris sings",
+    "if I give hats to the bakers that close the pub, Iris sings",
+  )
+
+  expect read(line) fails _
+}
+
+test "'that' and a half with no verb are still read where they describe nobody" {
+  (line, plain) = each(
+    ("if I give Iris a hat I promise that Cora sings", "if Iris gets a hat, Cora sings"),
+    ("if I give hats to Iris I pledge that Cora sings", "if Iris gets a hat, Cora sings"),
+    ("I promise that Iris sings and that Cora sings", "Iris sings and Cora sings"),
+    ("if the pub closes, that opens the pool", "if the pub closes, the pool opens"),
+    ("if the pub closes, that will keep the pool open", "if the pub closes, the pool opens"),
+    ("if Iris sings, that won't close the pool", "if Iris sings, the pool opens"),
+    ("give Iris that hat", "Iris gets a hat"),
+    ("ban dancing and that singing", "ban dancing and singing"),
+    ("the plumbers stop that strike", "the plumbers stop striking"),
+    ("hats for everyone and everyone dancing", "everyone gets a hat and dances"),
+    ("hats for Iris and the farmers go on strike", "Iris gets a hat and the farmers strike"),
+    ("hats for Iris and the farmers are on strike", "Iris gets a hat and the farmers strike"),
+    ("everyone dancing and the pub closes", "everyone dances and the pub closes"),
+    ("everyone dancing and no hats for Iris", "everyone dances and Iris has no hat"),
+    ("everyone dancing, and Iris gets a hat", "everyone dances and Iris gets a hat"),
+    ("Iris is singing, Cora dancing and Gwen sings", "Iris sings, Cora dances and Gwen sings"),
+  )
+
+  expect Set.of(read(line).effects) == Set.of(read(plain).effects)
+  expect read(line).conditions == read(plain).conditions
+}
