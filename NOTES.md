@@ -56,6 +56,9 @@ None.
   comma, as in "Agnes gets no goat, hat". "No goats, a hat for everyone" gives the hat.
 - After "ban", "stop" or "won't", a half with a new subject and no verb is refused, as in "ban tubas
   and Hamish singing".
+- A half such as "the farmers on strike" is refused after "but", or after a half that ends with a
+  thing or with people other than "everyone", though "nobody on strike" isn't. Before a half that
+  gives people a verb, it needs ", and" or an earlier "is". Anywhere else it's promised.
 - A line is refused if it's unclear where the exceptions after "but" end, as in "every baker but
   Agnes and the farmers dance". So is one whose exception may come after the verb, as in "everyone
   sings but Hamish, and Cora dances".

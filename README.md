@@ -98,6 +98,10 @@ A refused line promises nothing, and the question stays open.
   goats away". Say "ban goats" or "the bakers lose their goats".
 - "No the farmers keep their goats". A reply needs its comma, as in "no, the farmers keep their
   goats".
+- "That" for "who", as in "everyone that sings gets a hat".
+- People with no verb, where that may be who the other half is for, as in "medals for the teachers
+  and the farmers on strike" or "the farmers on strike and the teachers get medals". Say "go on
+  strike", or use "who" in a pledge of its own.
 
 ## Limits
 

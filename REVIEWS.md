@@ -13,19 +13,6 @@ new game with `--seed 1`, and "rule" means one in NOTES.md.
 
 ### Bugs, worst first
 
-**2. A qualification with "that" for "who" is promised, and its people aren't picked out.**
-
-| Input | Read back as |
-|-|-|
-| give a medal to the teachers and the plumbers that don't strike | Every teacher will have a medal and no plumber will be on strike. |
-| take the tubas from the teachers and plumbers that go on strike | No teacher will have a tuba and every plumber will be on strike. |
-| hats for the bakers and farmers that sing | Every baker will have a hat and every farmer will be singing. |
-| everyone that has a goat, gets a hat | Everyone will have a goat and everyone will have a hat. |
-
-Each should be read as a qualification, or be refused (rules 1 and 6), as the first and last are
-with "who". The first ends the strike, which nobody promised. The second leaves Hamish his tuba, and
-the last hands out eight goats.
-
 **3. "That baker" is met by a different baker.** Input: "Agnes sings", "Barnaby dances", "if a baker
 sings and that baker dances, the pub closes", "vote". No baker does both, so the pub should stay
 open, or the line be refused (rule 7). It closes, "because Agnes started singing ... and Barnaby
@@ -98,7 +85,6 @@ A cure for just the inputs above could miss these.
 
 | Bug | Input | Read back as |
 |-|-|-|
-| 2, with no "that" | give a medal to the teachers and farmers on strike | Every teacher will have a medal and every farmer will be on strike. |
 | 4, with a new subject | if Agnes is singing and Cora off strike, the pub closes | If Agnes is singing and Cora comes off strike, the pub will be closed. |
 
 ### For the owner to decide

@@ -159,6 +159,10 @@ pub fn advice_on_grammar(problem: Muddle) -> Text {
     :that_for_who => {
       "The crowd can't follow that \"that\". Say \"who\", as in \"anyone who sings gets a hat\"."
     }
+    :bare_description => {
+      "Is that a promise, or who it's for? Give it a verb, as in \"the farmers go on strike\", or "
+        + "say \"who\", as in \"give a medal to any farmer who is on strike\"."
+    }
     :self_contradiction(fact) => {
       "You said that {english.describe([fact], :promised)}, and the opposite, in one breath. It's "
         + "customary to use two pledges."

@@ -58,7 +58,19 @@ pub type Unreadable =
   | unmarked_no
 
 // A small word isn't a token, but after "and" it can show that something new is being said.
-pub type Cue = article | owner | auxiliary | start | go | on | away | own | free | of | filler
+pub type Cue =
+  | article
+  | owner
+  | auxiliary
+  | start
+  | go
+  | on
+  | away
+  | own
+  | free
+  | of
+  | that
+  | filler
 
 table cue(word: Str) -> Cue? {
   "a" or "an" or "the"                       => :article
@@ -71,7 +83,8 @@ table cue(word: Str) -> Cue? {
   "own"                                      => :own
   "free"                                     => :free
   "of"                                       => :of
-  "new" or "also" or "that" or "immediately" => :filler
+  "that"                                     => :that
+  "new" or "also" or "immediately"           => :filler
   else                                       => none
 }
 
@@ -182,8 +195,10 @@ fn noun(word: Str) -> Token? {
 // Phrases that mean the same as other words, or as nothing.
 const rewrites: List<(Text, Text)> = [
   (" i promise to ", " i "),
+  (" i promise that ", " "),
   (" i promise ", " "),
   (" i pledge to ", " i "),
+  (" i pledge that ", " "),
   (" i pledge ", " "),
   (" no one ", " nobody "),
   (" no longer ", " not "),
@@ -306,13 +321,14 @@ fn can_skip(small_word: Str, said: [Word], lead: [Text], next_word: Word?) -> Bo
         or is_to_someone
         or ends_deed
     }
-    :own => cues.has(:owner) or not is_end_of_half(previous)
+    :own => cues.has(:owner) or cues.has(:that) or not is_end_of_half(previous)
     :free => {
       is_a_verb = next is :thing(_)
         and cues.last_where(found => found is :free | :article | :owner) is not :free
       (previous is :thing(_) or next is :thing(_)) and not cues.has(:of) and not is_a_verb
     }
     :of => previous is :every_word | :any_word | :ban | :stop or cues.has(:own)
+    :that => previous is not :place(_) or not (is_verb(next) or next is :not_word)
     :filler | none => true
   }
 }

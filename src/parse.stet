@@ -30,6 +30,7 @@ pub type Muddle =
   | unclear_qualification
   | unclear_they
   | that_for_who
+  | bare_description
   | self_contradiction(Fact)
 
 // Who a clause is about. It's negative in "nobody" and "no baker".
@@ -448,11 +449,24 @@ fn Parser.is_before_predicate(self) -> Bool {
   is_personal_verb(@peek(2)) and @words[@at + 2].form() is not :ongoing
 }
 
+// Whether the words begin with something that's said of people with no verb, as in "on strike",
+// "not singing" or "given a goat". That may be a slogan, or may pick some of them out.
+fn is_description(words: [Word]) -> Bool {
+  first = words.first() else return false
+  said = if first.text is "not" | "never" and words.size > 1 { words[1] } else { first }
+  if first.has(:auxiliary) or first.has(:go) { return false }
+  if said.token is :deed(_) { said.form() is :ongoing } else { said.text is "off" | "given" }
+}
+
 // Reads "gets a goat", and any more that follows, such as "and sings".
 fn Parser.predicates(edit self) -> List<Predicate> {
+  is_described = is_description(@words[@at..])
   var found: List<Predicate> = [@predicate()]
   while @is_at_join() and @is_before_predicate() {
     @at += 1
+
+    // "The plumbers on strike, get a medal" may be only for those on strike.
+    if is_described and not is_description(@words[@at..]) { fail Muddle.bare_description }
     found.push(@predicate())
   }
 
@@ -642,12 +656,41 @@ fn Parser.is_at_late_exception(self, said: [Condition]) -> Bool {
   said.any(condition => people.any(person => condition.is_about(person)))
 }
 
+// How many words name the people or places that the half begins with, if it does.
+fn subject_size(half: [Word]) -> Size? {
+  size = try half.find_where(word => not is_in_subject(word.token))
+  if size == 0 or half[size].token is :thing(_) { none } else { size }
+}
+
+// Whether the half begins with people and a description, as in "the farmers on strike".
+fn is_described_group(half: [Word]) -> Bool {
+  subject_size(half) is some(size) and is_description(half[size..])
+}
+
+// Whether the second half may be more of those whom the first is for, or those left out, as in
+// "medals for the teachers and the farmers on strike". Nobody can be added to "everyone".
+fn may_add_people(first: [Word], mark: Token, second: [Word]) -> Bool {
+  last = first.last()?.token
+  is_described_group(second)
+    and second[0].token is not :nobody | :no
+    and (mark is :but or last is :thing(_) or (is_start_of_subject(last) and last is not :everyone))
+}
+
+// Whether the first half may be only part of the second's subject, as in "the farmers on strike and
+// the teachers get medals".
+fn may_share_subject(first: [Word], second: [Word]) -> Bool {
+  is_described_group(first)
+    and is_start_of_subject(second[0].token)
+    and subject_size(second) is not none
+    and not is_described_group(second)
+}
+
 // Whether a negative in a half about people or places may also cover the verb after its mark, as in
 // "the teachers won't strike and close the school". The verb would otherwise be the mayor's.
 fn may_deny(half: [Word], mark: Token, next: Word) -> Bool {
-  size = half.find_where(word => not is_in_subject(word.token)) else return false
+  if not is_mayors_verb(next.token) { return false }
+  size = subject_size(half) else return false
   verb = half[size]
-  if size == 0 or verb.token is :thing(_) or not is_mayors_verb(next.token) { return false }
 
   // The "close" of "nobody sings and close the pub" doesn't agree with its subject.
   if half[..size].any(word => word.token is :nobody | :no) {
@@ -663,21 +706,30 @@ fn may_deny(half: [Word], mark: Token, next: Word) -> Bool {
   not is_over and next.form() == denied_form
 }
 
+// Fails if either half may be meant as part of the other. The last of the marks comes between them.
+// A first half that has or shares an "is" describes nobody.
+fn check_seam(first: [Word], marks: [Token], second: [Word], has_be: Bool) {
+  last = marks.size - 1
+  if may_deny(first, marks[last], second[0]) { fail Muddle.unclear_negative }
+  if may_add_people(first, marks[last], second)
+      or (may_share_subject(first, second) and not has_be and not lists.is_break(marks, last)) {
+    fail Muddle.bare_description
+  }
+}
+
 fn Parser.clauses(edit self, commas_join: Bool) -> List<Condition> {
   @commas_join = commas_join
   var half_at = @at, verb_half_at = @at, found = @clause(), marks = List<Token>()
   while @is_at_join() {
     if @qualification is not none and not @is_in_condition { fail Muddle.shared_qualification }
     if @is_at_late_exception(found) { fail Muddle.late_exception }
-    if @words.get(@at + 1) is some(next)
-        and may_deny(@words[half_at..@at], @words[@at].token, next) {
-      fail Muddle.unclear_negative
-    }
-
+    first = copy @words[half_at..@at]
+    has_be = @words[verb_half_at..@at].any(word => word.token is :be)
     @pass_mark(edit marks)
     half_at = @at
     if not @is_before_verbless_half() { verb_half_at = @at }
     found.append(@clause(leaned_on: copy @words[verb_half_at..@at]))
+    check_seam(first, marks, @words[half_at..@at], has_be)
   }
 
   found
@@ -711,7 +763,9 @@ fn Parser.may_continue_condition(self) -> Bool {
   rest = @words[@at..]
   size = rest.find_where(word => not is_in_subject(word.token) and word.token is not :thing(_))
   names = rest[..size else rest.size].map(word => word.token)
-  is_loose = names.any(token => lists.is_mark(token)) or @is_before_verbless_half()
+  is_loose = names.any(token => lists.is_mark(token))
+    or @is_before_verbless_half()
+    or is_described_group(rest)
   names.has(:comma_and) or (is_loose and rest.any(word => word.token is :comma))
 }
 
@@ -745,11 +799,39 @@ fn antecedent(conditions: [Condition]) -> Size {
   conditions.find_where(one => one.extent is :any_one) else fail Muddle.unclear_they
 }
 
+// Whether a "that" before this word begins to say which people are meant, as in "the bakers that
+// sing". It doesn't in "give Iris that hat" or "if the pub closes, that opens the pool".
+fn is_that_for_who(previous: Token, rest: [Word]) -> Bool {
+  at = if rest[0].token is :not_word and rest.size > 1 { 1 } else { 0 }
+  verb = rest[at]
+  is_personal = match verb.token {
+    :deed(_) => verb.form() is not :ongoing
+    :keep => rest.get(at + 1)?.token is not :place(_)
+    :thing(_) => verb.has(:own) and not verb.has(:owner)
+    other => is_personal_verb(other)
+  }
+
+  if is_start_of_subject(previous) or previous is :thing(_) {
+    return is_personal or is_mayors_verb(verb.token)
+  }
+
+  is_personal and (lists.is_mark(previous) or previous is :deed(_) | :but)
+}
+
+fn check_thats(words: [Word]) {
+  for at, word in words {
+    if at > 0 and word.has(:that) and is_that_for_who(words[at - 1].token, words[at..]) {
+      fail Muddle.that_for_who
+    }
+  }
+}
+
 // The listener is the person that "you" means.
 pub fn terms(line: Str, listener: Person) -> Terms {
   claim if succeeds { result.can_be_kept() }
 
   var parser = Parser { words: lexicon.words(line), listener }, conditions = List<Condition>()
+  check_thats(parser.words)
   if parser.accept(:if_word) {
     conditions = parser.conditions(commas_join: parser.words.any(word => word.token is :then))
     parser.begin_promise()

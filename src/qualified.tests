@@ -342,6 +342,7 @@ test "'that' and a half with no verb are still read where they describe nobody" 
     ("ban dancing and that singing", "ban dancing and singing"),
     ("the plumbers stop that strike", "the plumbers stop striking"),
     ("hats for everyone and everyone dancing", "everyone gets a hat and dances"),
+    ("hats for Iris, and nobody singing", "Iris gets a hat and nobody sings"),
     ("hats for Iris and the farmers go on strike", "Iris gets a hat and the farmers strike"),
     ("hats for Iris and the farmers are on strike", "Iris gets a hat and the farmers strike"),
     ("everyone dancing and the pub closes", "everyone dances and the pub closes"),
