@@ -510,3 +510,21 @@ test "'who' still picks people out, and 'that' still follows 'I promise'" with s
 
   expect_read_back(line, meaning)
 }
+
+test "keeping a goat doesn't open a place" with scenarios {
+  expect_refused([
+    "if the library closes, every baker gets a goat and I will keep it",
+    "if the library closes, every baker gets a goat and keeps it",
+  ])
+}
+
+test "'it' is still the place that's reopened or kept open" with scenarios {
+  after_typing("if the library closes, I will give every baker a goat and reopen it", text => {
+    expect text.contains("9:00 The library opened and every baker got a goat.")
+  })
+
+  expect_read_back(
+    "if the pub closes, I will keep it open",
+    "If the pub closes, the pub will be open",
+  )
+}
