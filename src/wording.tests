@@ -602,3 +602,36 @@ test "a promise that plainly begins with no comma before it may have commas of i
     expect_same("if {condition} {promise}", "if {condition}, {promise}")
   }
 }
+
+test "'it' is taken for a place only if nothing named since would suit its verb" {
+  between = each(
+    "every baker gets a goat",
+    "I take the tuba from Hamish",
+    "a medal for Iris",
+    "the teachers go on strike",
+    "I ban singing",
+  )
+
+  for start in ["if the library closes, {between}", "the pub opens, and {between}"] {
+    place = if start.starts_with("if") { "the library" } else { "the pub" }
+    for verb in [
+      "keeps IT",
+      "I will keep IT",
+      "I won't keep IT",
+      "we save IT",
+      "keep the pool and IT",
+    ] {
+      expect is_refused("{start}, and {verb.replace("IT", "it")}")
+    }
+
+    for verb in ["I will reopen IT", "IT opens", "I will keep IT open", "IT stays open"] {
+      line = "{start}, and {verb}"
+      expect_same(line.replace("IT", "it"), line.replace("IT", place))
+    }
+  }
+
+  for verb in ["keep", "save"] {
+    line = "if {between}, the pool opens and I will {verb}"
+    expect_same("{line} it", "{line} the pool")
+  }
+}
