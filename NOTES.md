@@ -72,7 +72,7 @@ None.
 - A negative before "give" is refused if anyone that the gift is for is named by "everyone",
   "every", "each", "all" or "both". "No goats for everyone" and "I won't give the farmers a goat"
   deny one to each of them.
-- "You" is the voter who asked when the pledge was first made, and "it" is the last place named.
+- "You" is the voter who asked when the pledge was first made.
 - One person has to meet all that a condition says of one "any baker", "a baker" or "anyone", and
   the paper gives only such people as the reason. If the subject is named twice, they may differ.
   The read-back names it as often as the pledge did.

@@ -114,6 +114,8 @@ A refused line promises nothing, and the question stays open.
 - "Give your goat to Agnes" promises only the gift, and doesn't take yours.
 - "No" straight before a trade or a thing always denies it, so "no farmers keep their goats" takes
   them away.
+- "It" is the last place named. "Keep it" and "save it" are refused if a thing or a deed has been
+  named since, as in "if the library closes, every baker gets a goat and keeps it".
 
 ## What's proved
 

@@ -62,13 +62,6 @@ new game with `--seed 1`, followed by "vote", and "rule" means one in NOTES.md.
 
 ### Bugs, worst first
 
-**7. "Gets a goat and keeps it" opens a place.** Input: "if the library closes, every baker gets a
-goat and keeps it". It should promise only the goats, or be refused, as it is without the "if"
-(rules 1 and 6). It's read back as "If the library closes, the library will be open and every baker
-will have a goat", and the library opens. So it does after "if the library closes, I will take the
-tuba from Hamish and keep it". NOTES.md says that "it" is the last place named, but here "it" is
-plainly the goat, and nobody promised a library.
-
 **10. The voter whom you address is put into the pledge.** Input: "no", "no", and then, to Felix's
 question, "Felix, the plumbers will lose their bicycles". It should be about the plumbers alone, or
 be refused (rule 6), as "Agnes, the pub will close" is. It's read back as "Felix and every plumber

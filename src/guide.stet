@@ -156,6 +156,10 @@ pub fn advice_on_grammar(problem: Muddle) -> Text {
       "\"Who's they?\" someone calls. There has to be just one \"any\" for it to mean, as in \"if "
         + "any baker sings and has a goat, they get a hat\"."
     }
+    :unclear_it => {
+      "\"What's it?\" someone calls. Name it, as in \"the bakers keep their goats\" or \"I will "
+        + "keep the library open\"."
+    }
     :that_for_who => {
       "The crowd can't follow that \"that\". Say \"who\", as in \"anyone who sings gets a hat\"."
     }

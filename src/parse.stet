@@ -29,6 +29,7 @@ pub type Muddle =
   | qualified_condition
   | unclear_qualification
   | unclear_they
+  | unclear_it
   | that_for_who
   | bare_description
   | self_contradiction(Fact)
@@ -564,6 +565,18 @@ fn Parser.is_ban_personal(self, verb_at: Size) -> Bool {
     or (@word_after_things()?.token is :to and not @is_at_break())
 }
 
+// Whether an "it" since the given position may be a thing or a deed, as in "gets a goat and keeps
+// it". Only a place can be opened, closed or kept open.
+fn Parser.is_it_unclear(self, verb_at: Size) -> Bool {
+  said = @words[verb_at..@at]
+  said.any(word => word.text == "it")
+    and said.any(word => word.token is :keep or word.text == "save")
+    and said.last()?.token is :place(_)
+    and @words[..verb_at].last_where(
+      word => word.token is :place(_) | :thing(_) | :deed(_)
+    )?.token is :thing(_) | :deed(_)
+}
+
 // Reads something that the mayor will do, such as "open the pool" or "not give Iris a goat".
 fn Parser.undertaking(edit self) -> List<Condition> {
   _ = @accept(:me)
@@ -600,6 +613,7 @@ fn Parser.undertaking(edit self) -> List<Condition> {
     else => fail Muddle.no_subject
   }
 
+  if @is_it_unclear(verb_at) { fail Muddle.unclear_it }
   if is_mayors_verb(@peek(1)) and @is_negative_unclear(verb_at) { fail Muddle.unclear_negative }
 
   // "And hats to the farmers" leans on the "give", and so perhaps on its "not".
