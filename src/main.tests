@@ -528,3 +528,16 @@ test "'it' is still the place that's reopened or kept open" with scenarios {
     "If the pub closes, the pub will be open",
   )
 }
+
+test "going on singing isn't starting to sing" with scenarios {
+  expect_refused(
+    ["if Agnes goes on singing, the pub closes", "if Agnes keeps singing, the pub closes"],
+    "\"if Cora loses her goat, Iris sings\".",
+  )
+}
+
+test "going on strike is still a change" with scenarios {
+  after_typing("if the plumbers go on strike, the pub closes", text => {
+    expect text.contains("9:00 The pub closed.")
+  })
+}
