@@ -143,3 +143,25 @@ test "in a promise, 'again' and 'and then' change nothing" {
       == parse.terms(frame.replace("WHAT", plain), :edith)
   }
 }
+
+test "a deed that goes on is refused as a condition, and is still a promise" {
+  (verb, ongoing) = each(("sings", "singing"), ("dances", "dancing"), ("strikes", "striking"))
+  said = each(
+    "goes on {ongoing}",
+    "will go on {ongoing}",
+    "keeps on {ongoing}",
+    "{verb} on",
+    "gets a hat and goes on {ongoing}",
+    "{verb} on and gets a hat",
+  )
+
+  for frame in frames {
+    // With no comma, "sings on Edith" is refused for its "on".
+    if frame.starts_with("when") and said.ends_with(" on") { continue }
+    expect parse.terms(frame.replace("WHAT", "Agnes {said}"), :edith) fails :lasting_condition
+  }
+
+  expect parse.terms("give a medal to whoever {said}", :edith) fails :lasting_condition
+  promised = parse.terms("Agnes {verb}", :edith).effects[0]
+  expect parse.terms("if Iris sings, Agnes {said}", :edith).effects.has(promised)
+}
