@@ -88,8 +88,8 @@ closes" is refused.
 A refused line promises nothing, and the question stays open.
 
 - A condition on what doesn't happen, such as "if the school doesn't close" or "if no baker gets a
-  goat", or one with "stay", "remain", "keep" or "never". Say how things are, as in "if the school
-  isn't closed" or "if no baker has a goat". A promise can use all of those words.
+  goat", or one with "stay", "remain", "keep", "never" or "goes on singing". Say how things are, as
+  in "if the school isn't closed" or "if no baker has a goat". A promise can use all of those words.
 - "Again" or "and then" in a condition.
 - "I won't give everyone a goat", or the same with "every" or "all". Say "nobody gets a goat", or
   name those who go without.

@@ -94,6 +94,7 @@ pub type Word {
   pub readonly text: Text,
   lead: List<Text>,
   pub readonly has_sequel: Bool,  // whether "again", or the "then" of "and then", comes after it
+  has_on_after: Bool = false,
 }
 
 fn Word.led_by(self, wanted: Cue) -> read Text? { @lead.first_where(word => cue(word) == wanted) }
@@ -108,11 +109,17 @@ pub type Form =
   | helped     // "will sing"
   | ongoing    // "singing", "on strike" or "the strike", which lean on an earlier verb
 
+fn Word.is_participle(self) -> Bool { @text.ends_with("ing") and @text != "sing" }
+
+// As in "goes on singing" and "sings on". To "go on strike" is to start one.
+pub fn Word.is_continued(self) -> Bool {
+  @token is :deed(_) and (@has_on_after or (@has(:go) and @has(:on) and @is_participle()))
+}
+
 pub fn Word.form(self) -> Form {
   if @has(:auxiliary) { return :helped }
   starter = @led_by(:start) else @led_by(:go)
-  is_participle = @text.ends_with("ing") and @text != "sing"
-  if starter is none and (is_participle or @has(:on) or @has_article()) { return :ongoing }
+  if starter is none and (@is_participle() or @has(:on) or @has_article()) { return :ongoing }
   verb = starter else @text
   if verb.ends_with("s") or verb == "are" { :inflected } else { :plain }
 }
@@ -350,6 +357,10 @@ pub fn words(line: Str) -> List<Word> {
     is_sequel =
       word == "again" or (word == "then" and lead.is_empty() and found.last()?.text == "and")
     if is_sequel and edit found.last() is some(previous) { previous.has_sequel = true }
+    if word == "on" and lead.is_empty() and edit found.last() is some(previous) {
+      previous.has_on_after = true
+    }
+
     if is_sequel or cue(word) is not none {
       lead.push(word)
       continue

@@ -751,7 +751,9 @@ fn Parser.clauses(edit self, commas_join: Bool) -> List<Condition> {
 
 // Whether the word is about the whole day, which no one moment can show.
 fn is_lasting(word: Word) -> Bool {
-  word.token is :keep or word.text is "stay" | "stays" | "remain" | "remains" | "never"
+  word.token is :keep
+    or word.is_continued()
+    or word.text is "stay" | "stays" | "remain" | "remains" | "never"
 }
 
 // Ends the condition that began at the given position, and fails if no one moment could meet it.
