@@ -541,3 +541,20 @@ test "going on strike is still a change" with scenarios {
     expect text.contains("9:00 The pub closed.")
   })
 }
+
+const advice_on_yes =
+  "Type \"yes\" alone, or with a comma before a pledge, as in \"yes, the pub closes\"."
+
+test "'yes please' is told how to say yes, and the offer stays open" with scenarios {
+  after_typing("yes please\nyes", text => {
+    expect text.contains(
+      "{advice_on_yes} (Nothing was promised.) Pledge 1: If the library closes, every baker will "
+        + "have a goat."
+    )
+  })
+}
+
+test "nobody is told that 'yes' is an unknown word" with scenarios {
+  lines = ["yes the pub closes", "Yes I will", "yes! goats for all", "yes?", "the pub closes, yes"]
+  expect_refused(lines, advice_on_yes)
+}
