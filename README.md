@@ -96,8 +96,8 @@ A refused line promises nothing, and the question stays open.
 - "No goats, hats for all". Say "no goats, and hats for all".
 - A half that rests on "go", "begin" or "away", such as "the goats must go" or "the bakers keep the
   goats away". Say "ban goats" or "the bakers lose their goats".
-- "No the farmers keep their goats". A reply needs its comma, as in "no, the farmers keep their
-  goats".
+- "Yes please", or "no the farmers keep their goats". A reply stands alone, or has a comma before
+  its pledge, as in "no, the farmers keep their goats".
 - "That" for "who", as in "everyone that sings gets a hat".
 - People with no verb, where that may be who the other half is for, as in "medals for the teachers
   and the farmers on strike" or "the farmers on strike and the teachers get medals". Say "go on

@@ -87,6 +87,9 @@ pub fn advice_on_words(problem: Unreadable) -> Text {
     :alternatives => "\"Or\" and \"unless\" sound like wriggling. Use \"if\", one pledge at a time."
     :several_sentences => "One pledge at a time. The reporter has only one pencil."
     :joined_election => "Being elected goes without saying. Try it again without that \"if\"."
+    :unmarked_yes => {
+      "Type \"yes\" alone, or with a comma before a pledge, as in \"yes, the pub closes\"."
+    }
     :unmarked_no => {
       "If that's your reply, put a comma after \"no\", as in \"no, the farmers keep their goats\"."
     }

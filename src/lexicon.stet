@@ -56,6 +56,7 @@ pub type Unreadable =
   | several_sentences
   | joined_election
   | unmarked_no
+  | unmarked_yes
 
 // A small word isn't a token, but after "and" it can show that something new is being said.
 pub type Cue =
@@ -367,6 +368,7 @@ pub fn words(line: Str) -> List<Word> {
     }
 
     if word is "or" | "either" | "unless" { fail Unreadable.alternatives }
+    if word.trim_chars(ascii_set("!?:")) == "yes" { fail Unreadable.unmarked_yes }
     if word.ends_with(".") or word.contains(";") { fail Unreadable.several_sentences }
     known = if word == "it" { last_place(found) } else { keyword(word) else noun(word) }
     token = known else fail Unreadable.unknown_word(word)
