@@ -558,3 +558,10 @@ test "nobody is told that 'yes' is an unknown word" with scenarios {
   lines = ["yes the pub closes", "Yes I will", "yes! goats for all", "yes?", "the pub closes, yes"]
   expect_refused(lines, advice_on_yes)
 }
+
+test "--help says that the same seed needs the same answers" with scenarios {
+  scenarios.run(main, autostart: false, () => {
+    help = run_command("--help").stdout.words().list().join(" ")
+    expect help.contains("as any other game with this seed, given the same answers")
+  })
+}
