@@ -26,11 +26,6 @@ and 9). NOTES.md says that "is off strike" needs no change, and that a half with
 one before it. Both pledges are read as "comes off strike", and are listed as still waiting. "Is off
 strike and singing" and "is singing and is off strike" both work.
 
-**5. `--help` is wrong about `--seed`.** It says that you "meet the same voters in the same order as
-any other game with this seed". With seed 1, six answers of "no" bring Barnaby, Edith and Dennis to
-the third stop, and six of "yes" bring Barnaby, Edith and Iris. Either the crowds should match, or
-the help should say "given the same answers", as README.md does.
-
 ### For the owner to decide
 
 These follow NOTES.md or README.md, but could catch a player out.

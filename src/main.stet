@@ -5,7 +5,7 @@ import ./page { Page }
 
 // Promises to Everyone: run for mayor, and then live with what you said.
 data Options {
-  seed: Int?,  // meet the same voters in the same order as any other game with this seed
+  seed: Int?,  // meet the same voters as any other game with this seed, given the same answers
 }
 
 Options is cli.Cli { seed as "--seed N" }
