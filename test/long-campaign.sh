@@ -9,6 +9,9 @@ grep -q 'days to go' out
 # Every offer was understood.
 if tr -s ' \n' ' ' < out | grep -q 'Nothing was promised'; then exit 1; fi
 
+yes yes | head -n 1000 | timeout 60 "$PROGRAM" --seed 1 | tr -s ' \n' ' ' > out
+grep -q 'took office with 1,000 pledges, of which 1,000 took effect' out
+
 # A cake reaches one voter at a time, so each of 600 pledges takes ten steps.
 {
   echo 'Agnes gets a cake'
@@ -34,7 +37,7 @@ test "$(grep -o 'Each side had its turn' out | wc -l)" -eq 1
     printf 'no\nno\nno\n'
   done
 } | timeout 60 "$PROGRAM" --seed 1 | tr -s ' \n' ' ' > out
-grep -q 'took office with 1,000 pledges, of which 1000 took effect' out
+grep -q 'took office with 1,000 pledges, of which 1,000 took effect' out
 
 # By then the whole town has heard each, and the report names everyone once for it.
 sed 's/.*PROMISES THAT COLLIDED//; s/--- LETTERS.*//' out > report
