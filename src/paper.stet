@@ -49,7 +49,7 @@ fn front_page(edit page: Page, day: Day, pledges: [Pledge]) {
 
   page.say(
     "The mayor took office with {pledges.size.with_noun("pledge", "pledges")}, of which "
-      + "{count_pledges(day.steps)} took effect."
+      + "{count_pledges(day.steps).with_commas()} took effect."
   )
 }
 
