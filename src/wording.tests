@@ -635,3 +635,37 @@ test "'it' is taken for a place only if nothing named since would suit its verb"
     expect_same("{line} it", "{line} the pool")
   }
 }
+
+test "what may be lost along with the rest isn't only given" {
+  things = each("her hat,her goat", "her hat,her tuba,her goat").split(',').list()
+  for listed in lists_of(things) {
+    for frame in ["WHAT", "if WHAT, the pub closes", "Iris sings and WHAT"] {
+      expect is_refused(frame.replace("WHAT", "Cora loses {listed} to Agnes"))
+    }
+  }
+
+  for gift in [" and a goat for Agnes", " and the goats go to Agnes", ", and a goat to Agnes"] {
+    expect_same("Cora loses her hat{gift}", "Cora loses her hat and Agnes gets a goat")
+  }
+}
+
+test "a slogan's 'off' doesn't stop the deed after the strike" {
+  for join in joins {
+    for deed in ["singing", "dancing"] {
+      expect_same_or_refused(
+        "the plumbers off strike{join} {deed}",
+        "the plumbers are off strike and are {deed}",
+      )
+    }
+  }
+}
+
+test "'that baker' is never met by a different baker" {
+  line = each(
+    "if a baker sings and that baker dances, the pub closes",
+    "if any baker sings, the pub closes if that baker dances",
+    "if any farmer sings and I give that farmer a hat, the pub closes",
+  )
+
+  expect is_refused(line)
+}
