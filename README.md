@@ -98,7 +98,10 @@ A refused line promises nothing, and the question stays open.
   goats away". Say "ban goats" or "the bakers lose their goats".
 - "Yes please", or "no the farmers keep their goats". A reply stands alone, or has a comma before
   its pledge, as in "no, the farmers keep their goats".
-- "That" for "who", as in "everyone that sings gets a hat".
+- "That" for "who", as in "everyone that sings gets a hat". Nor can you say "that baker". Say "if a
+  baker sings and dances".
+- "Cora loses her hat and her goat to Agnes", and "the plumbers off strike and dancing". Give each
+  half its own verb.
 - People with no verb, where that may be who the other half is for, as in "medals for the teachers
   and the farmers on strike" or "the farmers on strike and the teachers get medals". Say "go on
   strike", or use "who" in a pledge of its own.
@@ -144,7 +147,7 @@ is only tested,** so check the read-back. REVIEWS.md lists wordings that are kno
   at least one of them to have come by it overnight or during the day. The same goes for a place, or
   for one person.
 - "Any baker sings and dances" is met just when one baker does both, and so is any other condition
-  on "any". If you name the subject twice, even as "that baker", it may be two different people.
+  on "any". If you name the subject twice, it may be two different people.
 - A pledge is due for a person just when all its conditions are met at once, and that person meets
   all of its qualification, if it has one.
 

@@ -13,12 +13,6 @@ new game with `--seed 1`, and "rule" means one in NOTES.md.
 
 ### Bugs, worst first
 
-**3. "That baker" is met by a different baker.** Input: "Agnes sings", "Barnaby dances", "if a baker
-sings and that baker dances, the pub closes", "vote". No baker does both, so the pub should stay
-open, or the line be refused (rule 7). It closes, "because Agnes started singing ... and Barnaby
-started dancing". NOTES.md lets a subject that's named twice differ, but "that baker" says that it's
-the same one.
-
 **4. "Is singing and off strike" waits for a strike to end.** Input: "Agnes sings", "anyone who is
 singing and off strike gets a medal", "if Agnes is singing and off strike, the pub closes", "vote".
 Agnes is singing and isn't on strike, so she should get a medal and the pub should close (rules 3
@@ -62,10 +56,6 @@ question, "Felix, the plumbers will lose their bicycles". It should be about the
 be refused (rule 6), as "Agnes, the pub will close" is. It's read back as "Felix and every plumber
 will have no bicycle", and the headline is FELIX LOSES HIS BICYCLE. "Medals for the farmers, Agnes",
 said to Agnes, promises her one too.
-
-**11. Only part of "loses A and B to someone" is lost.** Input: "Cora loses her hat and her goat to
-Agnes". Cora should lose both, or the line be refused (rule 6), as "Cora loses her goat to Agnes"
-is. It's read back as "Cora will have no hat and Agnes will have a goat", and Cora keeps her goat.
 
 ### More inputs for bugs 1, 2 and 4
 

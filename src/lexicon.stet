@@ -336,7 +336,11 @@ fn can_skip(small_word: Str, said: [Word], lead: [Text], next_word: Word?) -> Bo
       (previous is :thing(_) or next is :thing(_)) and not cues.has(:of) and not is_a_verb
     }
     :of => previous is :every_word | :any_word | :ban | :stop or cues.has(:own)
-    :that => previous is not :place(_) or not (is_verb(next) or next is :not_word)
+    :that => {
+      // "That baker" is one who was named before, which no condition can ask for.
+      is_of_place = previous is :place(_) and (is_verb(next) or next is :not_word)
+      not is_of_place and next is not :trade(_)
+    }
     :filler | none => true
   }
 }

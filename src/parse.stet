@@ -193,6 +193,8 @@ fn is_in_subject(token: Token) -> Bool {
   is_start_of_subject(token) or lists.is_mark(token) or token is :place(_) | :but
 }
 
+fn is_in_things(token: Token) -> Bool { token is :thing(_) or lists.is_mark(token) }
+
 fn Parser.closing_people(edit self, listed: Listed) -> List<Subject> {
   var found: List<Subject> = [@subject()]
   end = @end_of_list(listed)
@@ -354,6 +356,8 @@ fn Parser.deeds(edit self, verb_at: Size, has_no: Bool) -> List<Mention> {
       fail Muddle.unclear_negative
     }
 
+    // "The plumbers off strike and dancing" are likelier to be dancing than to have stopped.
+    if phrase[0].text == "off" and is_description(phrase) { fail Muddle.missing_verb }
     found.push(Mention { attribute: :does(next), has_no })
     @at += 2
   }
@@ -375,6 +379,14 @@ fn Parser.is_negative_unclear(self, verb_at: Size) -> Bool {
     and @words.get(@at + 1)?.can_be_governed() == true
 }
 
+// Whether the things listed from here may be lost as well as given, as in "loses her hat and her
+// goat to Agnes". After the comma of a condition, only someone's own may be.
+fn Parser.may_lose_gift(self) -> Bool {
+  if not @is_at_list_mark() or @is_at_break() or @peek(1) is not :thing(_) { return false }
+  next = @words[@at..].first_where(word => not is_in_things(word.token)) else return false
+  next.text == "to" and not next.has(:go) and (@is_at_join() or @words[@at + 1].has(:owner))
+}
+
 fn Parser.predicate(edit self) -> Predicate {
   verb_at = @at
   has_leading_not = @accept(:not_word)
@@ -390,6 +402,7 @@ fn Parser.predicate(edit self) -> Predicate {
   if not fits { fail Muddle.no_personal_verb }
   mentions = @mentions(verb_at, has_no)
   if is_personal_verb(@peek(1)) and @is_negative_unclear(verb_at) { fail Muddle.unclear_negative }
+  if verb is :lose and @may_lose_gift() { fail Muddle.missing_verb }
   Predicate {
     mentions,
     is_negative: has_not,
@@ -555,7 +568,7 @@ fn Parser.gift(edit self, has_not: Bool = false, has_no: Bool = false) -> List<C
 // If more things are listed from here, the word after them, as in "and hats to the farmers".
 fn Parser.word_after_things(self) -> read Word? {
   if not @is_at_join() or @peek(1) is not :thing(_) { return none }
-  @words[@at..].first_where(word => word.token is not :thing(_) and not lists.is_mark(word.token))
+  @words[@at..].first_where(word => not is_in_things(word.token))
 }
 
 // Whether the ban that began at the given position may be meant for only some people, as in "ban
