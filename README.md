@@ -79,9 +79,10 @@ says how your line was taken.
 
 If a condition has commas of its own, put "then" before the promise, as in "if Agnes sings, Cora
 dances and Iris strikes, then the pub closes". With neither a comma nor "then" after the condition,
-a later bare comma is allowed only if the promise's first name has its verb to itself. So "if Agnes
-sings the pub closes, the pool opens" promises both, and "if I close the school library, the pub
-closes" is refused.
+the line is refused if the condition could run on to a later comma, as in "if I close the school
+library, the pub closes". It can't once the promise's first name has had a verb to itself, so "if
+Agnes sings the pub closes, the pool opens" promises both. Nor can it in a whole list that couldn't
+go on from its last word, as in "if Agnes sings Cora, Iris and Gwen dance".
 
 ## Wordings that are refused
 

@@ -329,7 +329,11 @@ fn can_skip(small_word: Str, said: [Word], lead: [Text], next_word: Word?) -> Bo
         or is_to_someone
         or ends_deed
     }
-    :own => cues.has(:owner) or cues.has(:that) or not is_end_of_half(previous)
+    :own => {
+      // The parser refuses "that own goats", with better advice.
+      is_a_verb = is_end_of_half(next) or (is_end_of_half(previous) and not cues.has(:that))
+      cues.has(:owner) or not is_a_verb
+    }
     :free => {
       is_a_verb = next is :thing(_)
         and cues.last_where(found => found is :free | :article | :owner) is not :free

@@ -726,7 +726,7 @@ fn may_deny(half: [Word], mark: Token, next: Word) -> Bool {
 
   not_at = half.find_last_where(word => word.token is :not_word) else return false
   is_over = mark is :but
-    or (mark is :comma_and and half[0].token is :place(_))
+    or (mark is not :and_word and half[0].token is :place(_))
     or half[not_at - 1].token is :be
     or half[not_at + 2..].any(word => word.token is :but or word.form() is :helped)
   denied_form: Form = if half[not_at + 1].form() is :inflected { :inflected } else { :plain }
@@ -786,16 +786,31 @@ fn Parser.conditions(edit self, commas_join: Bool) -> List<Condition> {
   found
 }
 
+// Whether the name could go on from the word before it, as in "the school library", "you bakers" or
+// "strike the bridge".
+fn may_follow(previous: Token, name: Word) -> Bool {
+  match name.token {
+    :place(_) => previous is :open | :close | :deed(:strike) or not name.has_article()
+    :trade(_) | :trades(_) if not name.has_article() => true
+    :thing(_) | :no => true
+    else => is_start_of_subject(previous)
+  }
+}
+
 // Whether the words from here to a comma may be the end of the condition that has just been read,
-// as in "if I close the school library, the pub closes". They aren't if the first name has a verb.
+// as in "if I close the school library, the pub closes". They aren't if the first name has its verb
+// to itself, or plainly begins a whole list.
 fn Parser.may_continue_condition(self) -> Bool {
   rest = @words[@at..]
-  size = rest.find_where(word => not is_in_subject(word.token) and word.token is not :thing(_))
-  names = rest[..size else rest.size].map(word => word.token)
-  is_loose = names.any(token => lists.is_mark(token))
-    or @is_before_verbless_half()
-    or is_described_group(rest)
-  names.has(:comma_and) or (is_loose and rest.any(word => word.token is :comma))
+  size = rest.find_where(word => not is_in_subject(word.token) and not is_in_things(word.token))
+    else return false
+  marks =
+    rest[..size].map(word => word.token).filter(token => lists.is_mark(token) or token is :but)
+  has_later_comma = rest[size..].any(word => word.token is :comma)
+  has_no_verb = @is_before_verbless_half() or is_described_group(rest)
+  if has_later_comma and (has_no_verb or marks.any(mark => mark is not :but)) { return true }
+  if not marks.any(mark => mark is :comma | :comma_and) { return false }
+  marks.has(:but) or not lists.is_one_list(marks) or may_follow(@words[@at - 1].token, rest[0])
 }
 
 // Steps over the "then" or the comma that ends a leading condition, if there is one.

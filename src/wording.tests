@@ -540,6 +540,7 @@ test "an undertaking that no negative can reach is still promised" {
     ("nobody strikes", " and"),
     ("no teacher has a hat", ", and"),
     ("the bridge won't close", ", and"),
+    ("the bridge won't close", ","),
     ("don't close the bridge", " and"),
   ] {
     expect_same("{first}{join} {second}", "I will {second}, and {first}")
@@ -567,6 +568,7 @@ test "all that comes before a condition's comma is waited for, and isn't promise
     "bakers",
     "Iris",
     "every baker but Agnes",
+    "the bakers own",
     "bakers on strike",
     "bakers and the teachers sing",
     "cake",
@@ -582,7 +584,12 @@ test "all that comes before a condition's comma is waited for, and isn't promise
       "medals and bicycles for Iris",
       "I will open the pool",
     ] {
-      expect_same_or_refused("if {condition} {tail}, {promise}", "if {condition}, {promise}")
+      // A goat can't go on into "the bridge", so there it begins one whole list of places.
+      is_list = tail == "the bridge"
+        and promise.starts_with("the pub and")
+        and condition.words().last() is not "strike" | "closes"
+      meant = if is_list { "{tail}, {promise}" } else { promise }
+      expect_same_or_refused("if {condition} {tail}, {promise}", "if {condition}, {meant}")
     }
   }
 }
@@ -600,6 +607,15 @@ test "a promise that plainly begins with no comma before it may have commas of i
     "everyone but Iris sings, dances and gets a hat",
   ] {
     expect_same("if {condition} {promise}", "if {condition}, {promise}")
+  }
+
+  for (start, promise) in [
+    (condition, "Iris, Gwen and the bakers sing"),
+    (condition, "the bakers, Iris, and Gwen get hats"),
+    ("Agnes sings", "the pub, the bakery and the bridge close"),
+    ("I close the school", "the pub, the bakery and the bridge close"),
+  ] {
+    expect_same("if {start} {promise}", "if {start}, {promise}")
   }
 }
 
