@@ -80,9 +80,9 @@ says how your line was taken.
 If a condition has commas of its own, put "then" before the promise, as in "if Agnes sings, Cora
 dances and Iris strikes, then the pub closes". With neither a comma nor "then" after the condition,
 the line is refused if the condition could run on to a later comma, as in "if I close the school
-library, the pub closes". It can't once the promise's first name has had a verb to itself, so "if
-Agnes sings the pub closes, the pool opens" promises both. Nor can it in a whole list that couldn't
-go on from its last word, as in "if Agnes sings Cora, Iris and Gwen dance".
+library, the pub closes". The promise has plainly begun once its first name has a verb to itself, as
+in "if Agnes sings the pub closes, the pool opens". So it has with a whole list that can't be part
+of the condition, as in "if Agnes sings Cora, Iris and Gwen dance".
 
 ## Wordings that are refused
 
@@ -120,6 +120,8 @@ A refused line promises nothing, and the question stays open.
   them away.
 - "It" is the last place named. "Keep it" and "save it" are refused if a thing or a deed has been
   named since, as in "if the library closes, every baker gets a goat and keeps it".
+- A name in a list is always part of the pledge, even if it's the voter whom you're talking to. So
+  "Felix, the plumbers will lose their bicycles" takes his too.
 
 ## What's proved
 

@@ -1,5 +1,7 @@
 # Reviews
 
+Bugs that have been fixed are taken out, and the rest keep their numbers.
+
 ## 2027-01-07, at f1800a6
 
 **Tried.** About 330 hand-written wordings, checked by their read-backs. 1,500 generated games with
@@ -8,8 +10,8 @@ and their hearers. 2,292 different offers from voters, all accepted. 200,000 gar
 bytes, odd numbers after "repeat", empty input and the game piped into itself, with no panic. 3,000
 pledges, and a line of 5,000 clauses, each in about a second or less.
 
-The day, the collisions and "repeat" held up. Bugs 1 to 4 are in how a line is read. Each input is a
-new game with `--seed 1`, and "rule" means one in NOTES.md.
+The day, the collisions and "repeat" held up. Bug 4 is in how a line is read. Each input is a new
+game with `--seed 1`, and "rule" means one in NOTES.md.
 
 ### Bugs, worst first
 
@@ -18,7 +20,8 @@ singing and off strike gets a medal", "if Agnes is singing and off strike, the p
 Agnes is singing and isn't on strike, so she should get a medal and the pub should close (rules 3
 and 9). NOTES.md says that "is off strike" needs no change, and that a half with no verb shares the
 one before it. Both pledges are read as "comes off strike", and are listed as still waiting. "Is off
-strike and singing" and "is singing and is off strike" both work.
+strike and singing" and "is singing and is off strike" both work. It goes wrong with a new subject
+too, as in "if Agnes is singing and Cora off strike, the pub closes".
 
 ### For the owner to decide
 
@@ -33,11 +36,11 @@ These follow NOTES.md or README.md, but could catch a player out.
 - "If the pool is closed and the pub open" is met at dawn, but "if the pool is closed and the pub
   and the school open" waits for both to be reopened. The agent does whisper a warning.
 
-README.md's four limits behave as it says. The owner has settled those already.
+README.md's first four limits behave as it says. The owner has settled those already.
 
 ## 2027-01-07, at 7f8e317
 
-The code is as it was for the review above, so its five bugs stand. The numbers here go on from it.
+The code was as it was for the review above. The numbers here go on from it.
 
 **Tried.** 2,000 generated games, with about 13,500 answers of `yes`, against a separate reader of
 the game's English. That checked that an offer means what it says, and the vote, the diary's
@@ -56,14 +59,6 @@ question, "Felix, the plumbers will lose their bicycles". It should be about the
 be refused (rule 6), as "Agnes, the pub will close" is. It's read back as "Felix and every plumber
 will have no bicycle", and the headline is FELIX LOSES HIS BICYCLE. "Medals for the farmers, Agnes",
 said to Agnes, promises her one too.
-
-### More inputs for bugs 1, 2 and 4
-
-A cure for just the inputs above could miss these.
-
-| Bug | Input | Read back as |
-|-|-|-|
-| 4, with a new subject | if Agnes is singing and Cora off strike, the pub closes | If Agnes is singing and Cora comes off strike, the pub will be closed. |
 
 ### For the owner to decide
 
