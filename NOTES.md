@@ -6,23 +6,19 @@ None.
 
 ## Rules that must always hold
 
-1. Nothing in the paper comes from nowhere: each consequence was promised by a pledge that I made,
-   and that pledge was set off by starting facts or by earlier consequences.
-2. No pledge takes effect twice, or twice for one person if it's to whoever qualifies, so the day
-   ends even if my promises go in a circle.
-3. The day doesn't end early: every pledge whose condition came true takes effect.
-4. Whenever two pledges collide, the paper quotes both and names exactly who heard each. It reports
-   no collision that didn't happen.
-5. A voter only throws back at me what was said in their hearing.
-6. An accepted line promises what I said, and never its opposite or something besides. A line that
+1. Nothing in the paper comes from nowhere. Each consequence was really owed, to that person or of
+   that place, by a pledge that I made, and that pledge was set off by starting facts or by earlier
+   consequences.
+2. A pledge takes effect if its condition, as I worded it, came true, and otherwise it doesn't. It
+   does so once, or if it's to whoever qualifies, once for each person who qualified and for nobody
+   else. So the day doesn't end early, and it does end, even if my promises go in a circle.
+3. Whenever two pledges collide, the paper quotes both and names exactly who heard each. It reports
+   a collision only over what was really owed.
+4. A voter only throws back at me what was said in their hearing.
+5. An accepted line promises what I said, and never its opposite or something besides. A line that
    can't be read that way is refused, and promises nothing.
-7. A pledge takes effect only if its condition, as I worded it, came true.
-8. Every wording that a voter, the help or a refusal offers me is accepted.
-9. A pledge to whoever qualifies serves exactly the people who qualified, each of them once.
-10. Every consequence and every collision in the paper follows from what was really owed to that
-    person.
-11. The same pledges make the same day, however often I repeat them.
-12. A voter counts a pledge once, however often they hear it.
+6. Every wording that a voter, the help or a refusal offers me is accepted.
+7. However often I repeat my pledges, they make the same day, and a voter counts each of them once.
 
 ## Other rules
 
