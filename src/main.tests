@@ -1,13 +1,15 @@
 // These tests run the real main on a simulated machine.
 import server/scenarios { run_command }
 
-// Plays the lines, and checks what's printed as running text.
+// What a new game prints for these lines, as running text.
+fn transcript(input: Str) -> Text {
+  played = run_command("--seed 1", input: input)
+  expect played.exit_code == 0 and played.stderr == ""
+  played.stdout.words().list().join(" ")
+}
+
 fn after_typing(input: Str, check_output: fn(Str)) {
-  scenarios.run(main, autostart: false, () => {
-    played = run_command("--seed 1", input: input)
-    expect played.exit_code == 0 and played.stderr == ""
-    check_output(played.stdout.words().list().join(" "))
-  })
+  scenarios.run(main, autostart: false, () => check_output(transcript(input)))
 }
 
 // The number of the pledge in each of the diary's entries.
@@ -37,6 +39,70 @@ test "dodges, commands and muddles promise nothing" with scenarios {
   after_typing("no\n\nhelp\ntown\npledges\nfree \u{1b}[2Jllamas\nif the pub closes\n", text => {
     expect text.count("(Nothing was promised.)") == 2 and not text.contains("\u{1b}")
     expect text.contains("took office with 0 pledges")
+  })
+}
+
+test "a short reply prints just what its command does" with scenarios {
+  (command, replies) = each(
+    ("yes", "y,sure,of course,absolutely,ok,I promise,I will"),
+    ("no", "n,pass,dodge,no comment,never"),
+    ("vote", "election,done"),
+    ("help", "?"),
+    ("quit", "exit"),
+  )
+
+  // The second line shows whether the game went on, and with whose question.
+  scenarios.run(main, autostart: false, () => {
+    expected = transcript("{command}\nyou sing")
+    for reply in replies.split(',') { expect transcript("{reply}\nyou sing") == expected }
+  })
+}
+
+const nudge = "(Your agent, who has been taking notes, begs you to stop talking and type vote.)"
+
+test "the agent begs for a vote at every ninth answer, and counts only answers" with scenarios {
+  eight_answers = "the pub closes\nno\nno\nrepeat 1\n{"no\n".repeat(4)}help\nllamas\n"
+  after_typing(eight_answers, text => { expect text.count(nudge) == 0 })
+  after_typing("{eight_answers}no", text => { expect text.count(nudge) == 1 })
+  after_typing("no\n".repeat(18), text => { expect text.count(nudge) == 2 })
+}
+
+test "the tour comes back to the market after eight stops" with scenarios {
+  (answers, stop) = each((23, "BY THE DUCK POND"), (24, "AT THE MARKET"))
+  after_typing("no\n".repeat(answers), text => {
+    headings = text.split_text("--- In earshot: ").list()
+    expect headings[headings.size - 2].contains("--- {stop} ---")
+  })
+}
+
+test "it takes more than half of the votes to be carried shoulder-high" with scenarios {
+  line = "the library and the museum open, the school closes, the bakers get goats, the farmers "
+    + "get medals and the plumbers dance"
+  (repeats, result) = each(
+    (1, "You get 5 of the 10 votes. Your opponent is shown the town's accounts"),
+    (2, "You get 6 of the 10 votes. You are carried shoulder-high"),
+  )
+
+  after_typing("{line}\n{"no\nno\nrepeat 1\n".repeat(repeats)}vote", text => {
+    expect text.contains(result)
+  })
+}
+
+test "the record starts empty, and one kept promise makes the front page" with scenarios {
+  after_typing("pledges\nthe pub closes\nvote", text => {
+    expect text.contains("Nothing yet. Enjoy it.")
+    expect text.contains(
+      "THE PUB CLOSES; MAYOR \"MEANT IT\" It began when the new mayor, against all advice, kept a "
+        + "promise."
+    )
+  })
+}
+
+test "the paper makes a remark only the first time" with scenarios {
+  after_typing("the pub closes\nthe pub opens\nthe pub closes\nvote", text => {
+    expect text.contains("9:00 The pub closed. Our editor is too upset to comment.")
+    expect text.contains("14:20 The pub closed. Pledge 3 was")
+    expect text.count("Our editor is too upset") == 1
   })
 }
 
@@ -411,6 +477,40 @@ fn expect_refused(lines: [Str], advice: Str = "") {
 
 fn expect_read_back(line: Str, meaning: Str) {
   after_typing(line, text => { expect text.contains("Pledge 1: {meaning}.") })
+}
+
+test "full names and other words for the same things are read back plainly" with scenarios {
+  expect_read_back(
+    "whenever Iris Dewey receives a bike, the swimming pool reopens & the pub shuts down",
+    "If Iris gets a bicycle, the pool will be open and the pub will be closed",
+  )
+}
+
+test "\"everyone won't\" and \"if everyone isn't\" mean nobody" with scenarios {
+  expect_read_back("everyone won't get a goat", "Nobody will have a goat")
+  expect_read_back(
+    "if everyone isn't singing, the pub closes",
+    "If nobody is singing, the pub will be closed",
+  )
+}
+
+test "all that follows a trailing 'if' is a condition, even after ', and'" with scenarios {
+  expect_read_back(
+    "the pub closes if the pool opens, and the museum opens",
+    "If the pool opens and the museum opens, the pub will be closed",
+  )
+}
+
+test "'off strike' and a list of places don't share the 'is' before them" with scenarios {
+  expect_read_back(
+    "if Agnes is singing and off strike, the pub closes",
+    "If Agnes is singing and Agnes comes off strike, the pub will be closed",
+  )
+
+  expect_read_back(
+    "if the pool is closed and the pub and the school open, Iris sings",
+    "If the pool is closed and the pub opens and the school opens, Iris will be singing",
+  )
 }
 
 test "a half doesn't take on the other half's meaning" with scenarios {
