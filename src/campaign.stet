@@ -1,10 +1,10 @@
 // The campaign so far: what has been promised, who heard it, and the question that awaits an
 // answer.
 import random { Rng }
-import ./lexicon
-import ./parse
 import ./pledge { Hearing, Pledge }
 import ./questions { Question, Voter }
+import ./reading/lexicon
+import ./reading/parse
 import ./tour { Tour }
 import ./town { Person }
 

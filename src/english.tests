@@ -1,4 +1,4 @@
-import ./parse
+import ./reading/parse
 import ./town { personal_facts, place_fact }
 
 fn in_each_tense(facts: [Fact]) -> List<Text> { Tense.all.map(tense => describe(facts, tense)) }

@@ -3,12 +3,12 @@ import ./campaign { BadRepeat, Campaign }
 import ./day
 import ./english { capitalized }
 import ./guide
-import ./lexicon
 import ./opinion
 import ./page { Page }
 import ./paper
-import ./parse
 import ./pledge { Terms, number }
+import ./reading/lexicon
+import ./reading/parse
 import ./town
 
 pub type Game { campaign: Campaign, pub readonly is_over: Bool = false }

@@ -3,9 +3,9 @@ import printf
 import unicode
 import ./campaign { BadRepeat }
 import ./english
-import ./lexicon { Unreadable }
 import ./page { Page }
-import ./parse { Muddle }
+import ./reading/lexicon { Unreadable }
+import ./reading/parse { Muddle }
 import ./town { Deed, Finding, Place, Thing, Trade }
 
 pub fn introduce(edit page: Page) {

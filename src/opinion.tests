@@ -1,5 +1,5 @@
-import ./samples { prose, typed }
 import ./day
+import ./samples { prose, typed }
 
 fn letters_after(lines: [Str]) -> Text {
   var page = Page()

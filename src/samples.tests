@@ -1,8 +1,8 @@
 // Generated pledges about so few matters that they often set each other off and collide.
 import ./english { Extent }
 import ./page { Page }
-import ./parse
 import ./pledge { Condition, Hearing, Pledge, Requirement, Terms }
+import ./reading/parse
 import ./town { Fact, Person, personal_facts, place_fact }
 
 pub type Subject = library | pool | agnes_goat | bakers_goats | all_goats | barnaby_hat

@@ -1,5 +1,5 @@
 // What each voter wants. Many of the wishes are opposites, so nobody can please everyone.
-import ./parse
+import ./reading/parse
 import ./town { Fact, Person }
 
 // The words are a pledge that would grant the wish, and the pitch is the voter's case for it.

@@ -1,8 +1,8 @@
 // Holds a typed condition to what then happens in the day.
-import ./day
+import ../day
+import ../samples { typed }
+import ../town
 import ./parse
-import ./samples { typed }
-import ./town
 
 // The places in a line where a condition can stand. The other condition is always met.
 const frames = [

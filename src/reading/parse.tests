@@ -1,4 +1,4 @@
-import ./samples { Sample }
+import ../samples { Sample }
 
 fn meaning(line: Str) -> Text { terms(line, :edith).text() }
 

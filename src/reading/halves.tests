@@ -1,10 +1,10 @@
 // Joins the halves of a line with "and" in many ways, and says from the tables here what each line
 // has to mean.
-import ./day
-import ./english
+import ../day
+import ../english
+import ../samples { lists_of, typed }
+import ../town { Attribute, Fact, Person, Trade, personal_facts }
 import ./parse
-import ./samples { lists_of, typed }
-import ./town { Attribute, Fact, Person, Trade, personal_facts }
 
 fn promised(line: Str) -> Set<Fact> { Set.of(parse.terms(line, :edith).effects) }
 

@@ -1,9 +1,9 @@
 // Reads a pledge, such as "if the library closes, every baker gets a goat".
-import ./english { Extent }
+import ../english { Extent }
+import ../pledge { Condition, Requirement, Terms }
+import ../town { Attribute, Fact, Person, Place, personal_facts, place_fact }
 import ./lexicon { Form, Token, Word, is_mayors_verb, is_personal_verb }
 import ./lists
-import ./pledge { Condition, Requirement, Terms }
-import ./town { Attribute, Fact, Person, Place, personal_facts, place_fact }
 
 pub type Muddle =
   | no_subject

@@ -1,7 +1,7 @@
 // Puts a pledge in many ways, and holds each to a plain wording of the same pledge.
+import ../samples { lists_of }
+import ../town { Fact }
 import ./parse
-import ./samples { lists_of }
-import ./town { Fact }
 
 fn expect_same(line: Str, plain: Str) {
   (read, meant) = (parse.terms(line, :edith), parse.terms(plain, :edith))

@@ -1,9 +1,9 @@
 // Puts a pledge to whoever qualifies in many ways, and says what each has to mean.
-import ./english
+import ../english
+import ../pledge { Condition, Terms }
+import ../samples { lists_of }
+import ../town { Fact, Person, personal_facts }
 import ./parse
-import ./pledge { Condition, Terms }
-import ./samples { lists_of }
-import ./town { Fact, Person, personal_facts }
 
 fn read(line: Str) -> Terms { parse.terms(line, :edith) }
 

@@ -1,5 +1,5 @@
 // Turns a typed line into the words that the game knows.
-import ./town { Deed, Person, Place, Thing, Trade }
+import ../town { Deed, Person, Place, Thing, Trade }
 
 pub type Token =
   | if_word
