@@ -39,6 +39,28 @@ pub type Token =
   | ban
   | to
 
+// What sets a word apart from the others that have its token, where that matters to a reader.
+pub type Nuance =
+  | usual
+  | excepting        // "except", which never begins a half as "but" can
+  | bare_not         // "not" by itself, which needs no verb after it
+  | governing        // "won't" and "doesn't", which reach the plain verbs after them
+  | lasting          // "stay", "remain" and "never", which are about the whole day
+  | vague            // "some" and "someone", which may be fewer than "any"
+  | plural           // "are", which agrees with a plain verb
+  | describing       // "off" and "given", which can be said of people with no verb
+  | state            // "closed", which only says how a place is
+  | state_or_verb    // "open" and "shut"
+  | state_or_change  // "opened", which is a state after "keep" and a change after "is"
+  | change           // "reopened", which is a change even after "is"
+  | keeping          // "save", which can be done to a thing as well as a place
+  | toward           // "to", which may go with an earlier verb, where "for" can make a slogan
+  | pronoun          // "it", for the last place named
+
+data Sense { token: Token, nuance: Nuance }
+
+fn Sense.new(token: Token, nuance: Nuance = :usual) -> Sense { Sense { token, nuance } }
+
 pub fn is_personal_verb(token: Token?) -> Bool {
   token is :be | :get | :have | :lose | :stop | :deed(_)
 }
@@ -89,10 +111,11 @@ table cue(word: Str) -> Cue? {
   else                                       => none
 }
 
-// A token as it was spelled, with the small words that led up to it.
+// A token, with what its spelling and the small words that led up to it add.
 pub type Word {
   pub readonly token: Token,
-  pub readonly text: Text,
+  pub readonly nuance: Nuance,
+  text: Text,
   lead: List<Text>,
   pub readonly has_sequel: Bool,  // whether "again", or the "then" of "and then", comes after it
   has_on_after: Bool = false,
@@ -103,6 +126,8 @@ fn Word.led_by(self, wanted: Cue) -> read Text? { @lead.first_where(word => cue(
 pub fn Word.has(self, wanted: Cue) -> Bool { @led_by(wanted) is not none }
 
 pub fn Word.has_article(self) -> Bool { @has(:article) or @has(:owner) }
+
+pub fn Word.is_off(self) -> Bool { @token is :stop and @nuance is :describing }
 
 pub type Form =
   | plain      // "sing" or "go on strike"
@@ -133,44 +158,60 @@ pub fn Word.can_be_governed(self) -> Bool {
 // Whether this is a "not" whose auxiliary goes on to govern plain verbs, as in "won't sing and go
 // on strike". After "don't" or "never", a plain verb can stand by itself.
 pub fn Word.is_governing_not(self) -> Bool {
-  @token is :not_word
-    and (@text is "won't" | "doesn't" or (@has(:auxiliary) and not @lead.has("do")))
+  @token is :not_word and (@nuance is :governing or (@has(:auxiliary) and not @lead.has("do")))
 }
 
-table keyword(word: Str) -> Token? {
-  "if" or "when" or "whenever" or "once" => :if_word
-  "then"                                 => :then
-  "and" or "&"                           => :and_word
-  "but" or "except"                      => :but
-  ","                                    => :comma
-  "not" or "never" or "won't" or "don't" or "doesn't" => :not_word
-  "no"                                   => :no
-  "every" or "each" or "all" or "both"   => :every_word
-  "any" or "some"                        => :any_word
-  "everyone" or "everybody"              => :everyone
-  "anyone" or "anybody" or "someone" or "somebody" => :anyone
-  "nobody" or "no-one"                   => :nobody
-  "who"                                  => :who
-  "they" or "them"                       => :they
-  "you"                                  => :you
-  "i" or "we"                            => :me
-  "is" or "are" or "be" or "stay" or "stays" or "remain" or "remains" => :be
-  "open" or "opens" or "opened" or "reopen" or "reopens" or "reopened" or "save" => :open
-  "close" or "closes" or "closed" or "shut" or "shuts" => :close
-  "get" or "gets" or "receive" or "receives" or "given" => :get
-  "have" or "has" or "owns"              => :have
-  "keep" or "keeps"                      => :keep
-  "lose" or "loses"                      => :lose
-  "stop" or "stops" or "off"             => :stop
-  "give"                                 => :give
-  "take"                                 => :seize
-  "from"                                 => :from
-  "ban" or "abolish" or "confiscate"     => :ban
-  "to" or "for"                          => :to
-  "pub"                                  => :place(:pub_house)
-  "bike" or "bikes"                      => :thing(:bicycle)
-  "striking"                             => :deed(:strike)
-  else                                   => none
+table keyword(word: Str) -> Sense? {
+  "if" or "when" or "whenever" or "once"     => Sense(:if_word)
+  "then"                                     => Sense(:then)
+  "and" or "&"                               => Sense(:and_word)
+  "but"                                      => Sense(:but)
+  "except"                                   => Sense(:but, :excepting)
+  ","                                        => Sense(:comma)
+  "not"                                      => Sense(:not_word, :bare_not)
+  "never"                                    => Sense(:not_word, :lasting)
+  "won't" or "doesn't"                       => Sense(:not_word, :governing)
+  "don't"                                    => Sense(:not_word)
+  "no"                                       => Sense(:no)
+  "every" or "each" or "all" or "both"       => Sense(:every_word)
+  "any"                                      => Sense(:any_word)
+  "some"                                     => Sense(:any_word, :vague)
+  "everyone" or "everybody"                  => Sense(:everyone)
+  "anyone" or "anybody"                      => Sense(:anyone)
+  "someone" or "somebody"                    => Sense(:anyone, :vague)
+  "nobody" or "no-one"                       => Sense(:nobody)
+  "who"                                      => Sense(:who)
+  "they" or "them"                           => Sense(:they)
+  "you"                                      => Sense(:you)
+  "i" or "we"                                => Sense(:me)
+  "is" or "be"                               => Sense(:be)
+  "are"                                      => Sense(:be, :plural)
+  "stay" or "stays" or "remain" or "remains" => Sense(:be, :lasting)
+  "open"                                     => Sense(:open, :state_or_verb)
+  "opens" or "reopen" or "reopens"           => Sense(:open)
+  "opened"                                   => Sense(:open, :state_or_change)
+  "reopened"                                 => Sense(:open, :change)
+  "save"                                     => Sense(:open, :keeping)
+  "close" or "closes" or "shuts"             => Sense(:close)
+  "closed"                                   => Sense(:close, :state)
+  "shut"                                     => Sense(:close, :state_or_verb)
+  "get" or "gets" or "receive" or "receives" => Sense(:get)
+  "given"                                    => Sense(:get, :describing)
+  "have" or "has" or "owns"                  => Sense(:have)
+  "keep" or "keeps"                          => Sense(:keep)
+  "lose" or "loses"                          => Sense(:lose)
+  "stop" or "stops"                          => Sense(:stop)
+  "off"                                      => Sense(:stop, :describing)
+  "give"                                     => Sense(:give)
+  "take"                                     => Sense(:seize)
+  "from"                                     => Sense(:from)
+  "ban" or "abolish" or "confiscate"         => Sense(:ban)
+  "to"                                       => Sense(:to, :toward)
+  "for"                                      => Sense(:to)
+  "pub"                                      => Sense(:place(:pub_house))
+  "bike" or "bikes"                          => Sense(:thing(:bicycle))
+  "striking"                                 => Sense(:deed(:strike))
+  else                                       => none
 }
 
 fn is_form_of(word: Str, stem: Str) -> Bool { word == stem or word.strip_suffix("s") == stem }
@@ -199,6 +240,8 @@ fn noun(word: Str) -> Token? {
 
   none
 }
+
+fn sense(word: Str) -> Sense? { keyword(word) else noun(word).map(token => Sense(token)) }
 
 // Phrases that mean the same as other words, or as nothing.
 const rewrites: List<(Text, Text)> = [
@@ -239,7 +282,7 @@ fn followers(text: Str, phrase: Str) -> List<Text> {
 fn without_asides(line: Str) -> Text {
   var text = "{line}"
   for phrase in election_clauses {
-    if followers(text, phrase).any(next => keyword(next) is :and_word | :but) {
+    if followers(text, phrase).any(next => keyword(next)?.token is :and_word | :but) {
       fail Unreadable.joined_election
     }
 
@@ -247,8 +290,8 @@ fn without_asides(line: Str) -> Text {
   }
 
   // It isn't an aside in "after all the bakers sing".
-  is_aside =
-    followers(text, " after all ").all(next => keyword(next) is :comma | :and_word | :if_word)
+  is_aside = followers(text, " after all ")
+    .all(next => keyword(next)?.token is :comma | :and_word | :if_word)
   if is_aside { text.replace(" after all ", " ") } else { text }
 }
 
@@ -256,7 +299,7 @@ fn without_asides(line: Str) -> Text {
 // goats".
 fn follows_reply(word: Str) -> Bool {
   if cue(word) is not none { return word is not "new" | "free" | "own" }
-  token = keyword(word) else noun(word)
+  token = sense(word)?.token
   if token is none { return word is "again" | "whoever" or word.ends_with("'ll") }
   token is not :trade(_) | :trades(_) | :thing(_) | :deed(_) | :place(_) | :comma
 }
@@ -283,7 +326,10 @@ fn plain_words(line: Str) -> Text {
   text
 }
 
-fn last_place(found: [Word]) -> Token? { found.last_where(word => word.token is :place(_))?.token }
+fn last_place(found: [Word]) -> Sense? {
+  place = try found.last_where(word => word.token is :place(_))
+  Sense(place.token, :pronoun)
+}
 
 fn is_end_of_half(token: Token?) -> Bool {
   token is none | :comma | :and_word | :but | :if_word | :then
@@ -306,7 +352,7 @@ fn takes_on(said: [Word], next: Token?) -> Bool {
 fn can_skip(small_word: Str, said: [Word], lead: [Text], next_word: Word?) -> Bool {
   (previous, next) = (said.last()?.token, next_word?.token)
   cues = lead.filter_map(cue)
-  is_to_someone = previous is :thing(_) and next_word?.text == "to"
+  is_to_someone = previous is :thing(_) and next_word?.nuance is :toward
 
   // As in "Agnes sings on" and "Agnes sings away".
   ends_deed = previous is :deed(_)
@@ -355,7 +401,7 @@ fn check_small_words(said: [Word], lead: [Text], next: Word?) {
   }
 
   // Someone who is "off singing" hasn't stopped.
-  if said.last()?.text == "off" and next?.token is :deed(:sing | :dance) {
+  if said.last() is some(word) and word.is_off() and next?.token is :deed(:sing | :dance) {
     fail Unreadable.loose_word("off")
   }
 }
@@ -378,9 +424,9 @@ pub fn words(line: Str) -> List<Word> {
     if word is "or" | "either" | "unless" { fail Unreadable.alternatives }
     if word.trim_chars(ascii_set("!?:")) == "yes" { fail Unreadable.unmarked_yes }
     if word.ends_with(".") or word.contains(";") { fail Unreadable.several_sentences }
-    known = if word == "it" { last_place(found) } else { keyword(word) else noun(word) }
-    token = known else fail Unreadable.unknown_word(word)
-    var next = Word { token, text: word, lead: replace(edit lead, []), has_sequel: false }
+    known = if word == "it" { last_place(found) } else { sense(word) }
+    Sense { token, nuance } = known else fail Unreadable.unknown_word(word)
+    var next = Word { token, nuance, text: word, lead: replace(edit lead, []), has_sequel: false }
 
     // A comma says nothing at the start, as in "go on, hats for all", or before a condition.
     if token is :comma and found.is_empty() { continue }

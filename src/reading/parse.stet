@@ -114,7 +114,8 @@ fn begins_clause(listed: Listed, next: Word) -> Bool {
 // "shut" are verbs too, and are taken so after a list that a ", and" has set apart.
 fn is_kept_state(word: Word, is_set_apart: Bool) -> Bool {
   word.form() is not :helped
-    and (word.text is "opened" | "closed" or (word.text is "open" | "shut" and not is_set_apart))
+    and (word.nuance is :state | :state_or_change
+      or (word.nuance is :state_or_verb and not is_set_apart))
 }
 
 // Where this clause's list ends, given that its first item has just been read.
@@ -276,7 +277,7 @@ fn check_group(subjects: [Subject], named: [Word]) {
   if group.is_qualified { fail Muddle.two_qualifications }
   first = named[0]
   is_name = first.token is :person(_) | :you
-  is_vague = first.token is :trade(_) or first.text is "some" | "someone" | "somebody"
+  is_vague = first.token is :trade(_) or first.nuance is :vague
   if is_name { fail Muddle.shared_qualification }
   if is_vague { fail Muddle.vague_recipient }
 
@@ -357,7 +358,7 @@ fn Parser.deeds(edit self, verb_at: Size, has_no: Bool) -> List<Mention> {
     }
 
     // "The plumbers off strike and dancing" are likelier to be dancing than to have stopped.
-    if phrase[0].text == "off" and is_description(phrase) { fail Muddle.missing_verb }
+    if phrase[0].is_off() and is_description(phrase) { fail Muddle.missing_verb }
     found.push(Mention { attribute: :does(next), has_no })
     @at += 2
   }
@@ -384,7 +385,7 @@ fn Parser.is_negative_unclear(self, verb_at: Size) -> Bool {
 fn Parser.may_lose_gift(self) -> Bool {
   if not @is_at_list_mark() or @is_at_break() or @peek(1) is not :thing(_) { return false }
   next = @words[@at..].first_where(word => not is_in_things(word.token)) else return false
-  next.text == "to" and not next.has(:go) and (@is_at_join() or @words[@at + 1].has(:owner))
+  next.nuance is :toward and not next.has(:go) and (@is_at_join() or @words[@at + 1].has(:owner))
 }
 
 fn Parser.predicate(edit self) -> Predicate {
@@ -467,9 +468,10 @@ fn Parser.is_before_predicate(self) -> Bool {
 // "not singing" or "given a goat". That may be a slogan, or may pick some of them out.
 fn is_description(words: [Word]) -> Bool {
   first = words.first() else return false
-  said = if first.text is "not" | "never" and words.size > 1 { words[1] } else { first }
+  has_not = first.token is :not_word and first.nuance is :bare_not | :lasting
+  said = if has_not and words.size > 1 { words[1] } else { first }
   if first.has(:auxiliary) or first.has(:go) { return false }
-  if said.token is :deed(_) { said.form() is :ongoing } else { said.text is "off" | "given" }
+  if said.token is :deed(_) { said.form() is :ongoing } else { said.nuance is :describing }
 }
 
 // Reads "gets a goat", and any more that follows, such as "and sings".
@@ -526,7 +528,7 @@ fn Parser.place_clause(edit self, shares_be: Bool) -> List<Condition> {
   _ = @accept(:get)
   says_open = @accept(:open)
   if not says_open and not @accept(:close) { fail Muddle.no_place_verb }
-  is_state = (has_be or shares_be) and @words[@at - 1].text is not "opened" | "reopened"
+  is_state = (has_be or shares_be) and @words[@at - 1].nuance is not :change | :state_or_change
   place_statements(places, says_open != has_not, @needs_change(not is_state, has_not))
 }
 
@@ -582,8 +584,8 @@ fn Parser.is_ban_personal(self, verb_at: Size) -> Bool {
 // it". Only a place can be opened, closed or kept open.
 fn Parser.is_it_unclear(self, verb_at: Size) -> Bool {
   said = @words[verb_at..@at]
-  said.any(word => word.text == "it")
-    and said.any(word => word.token is :keep or word.text == "save")
+  said.any(word => word.nuance is :pronoun)
+    and said.any(word => word.token is :keep or word.nuance is :keeping)
     and said.last()?.token is :place(_)
     and @words[..verb_at].last_where(
       word => word.token is :place(_) | :thing(_) | :deed(_)
@@ -630,7 +632,7 @@ fn Parser.undertaking(edit self) -> List<Condition> {
   if is_mayors_verb(@peek(1)) and @is_negative_unclear(verb_at) { fail Muddle.unclear_negative }
 
   // "And hats to the farmers" leans on the "give", and so perhaps on its "not".
-  if verb is :give and has_not and @word_after_things() is some(word) and word.text == "to" {
+  if verb is :give and has_not and @word_after_things() is some(word) and word.nuance is :toward {
     fail Muddle.unclear_negative
   }
 
@@ -642,7 +644,7 @@ fn Parser.undertaking(edit self) -> List<Condition> {
 fn Parser.is_before_verbless_half(self) -> Bool {
   rest = @words[@at..]
   size = rest.find_where(word => not is_in_subject(word.token)) else return false
-  has_not = @is_in_condition and rest[size].text == "not" and not rest[size].has(:auxiliary)
+  has_not = @is_in_condition and rest[size].nuance is :bare_not and not rest[size].has(:auxiliary)
   said = rest.get(if has_not { size + 1 } else { size }) else return false
   match said.token {
     :deed(_) => said.form() is :ongoing
@@ -653,7 +655,7 @@ fn Parser.is_before_verbless_half(self) -> Bool {
 
 // Whether the word would reverse a later half that shared it, as in "ban tubas and Hamish singing".
 fn is_reversing(word: Word) -> Bool {
-  word.is_governing_not() or word.token is :ban or (word.token is :stop and word.text != "off")
+  word.is_governing_not() or word.token is :ban or (word.token is :stop and not word.is_off())
 }
 
 // A half with no verb is given the words that it leans on.
@@ -677,7 +679,7 @@ fn Parser.clause(edit self, leaned_on: [Word] = []) -> List<Condition> {
 fn Parser.is_at_late_exception(self, said: [Condition]) -> Bool {
   if @peek() is not :but { return false }
   size = @item_size(:exceptions, 1) else return false
-  if not lists.is_mark(@peek(1 + size)) and @words[@at].text != "except" { return false }
+  if not lists.is_mark(@peek(1 + size)) and @words[@at].nuance is not :excepting { return false }
   var name = Parser { words: copy @words[@at + 1..=@at + size], listener: @listener }
   people = name.subject().people
   said.any(condition => people.any(person => condition.is_about(person)))
@@ -721,7 +723,7 @@ fn may_deny(half: [Word], mark: Token, next: Word) -> Bool {
 
   // The "close" of "nobody sings and close the pub" doesn't agree with its subject.
   if half[..size].any(word => word.token is :nobody | :no) {
-    return next.form() is not :plain or verb.form() is :plain | :helped or verb.text == "are"
+    return next.form() is not :plain or verb.form() is :plain | :helped or verb.nuance is :plural
   }
 
   not_at = half.find_last_where(word => word.token is :not_word) else return false
@@ -764,9 +766,7 @@ fn Parser.clauses(edit self, commas_join: Bool) -> List<Condition> {
 
 // Whether the word is about the whole day, which no one moment can show.
 fn is_lasting(word: Word) -> Bool {
-  word.token is :keep
-    or word.is_continued()
-    or word.text is "stay" | "stays" | "remain" | "remains" | "never"
+  word.token is :keep or word.is_continued() or word.nuance is :lasting
 }
 
 // Ends the condition that began at the given position, and fails if no one moment could meet it.
