@@ -80,54 +80,48 @@ pub type Unreadable =
   | unmarked_no
   | unmarked_yes
 
-// A small word isn't a token, but after "and" it can show that something new is being said.
+// The kind of a small word, which has no token and is kept with the next word that has one. Cues
+// do three jobs. They show that something new is being said, as in "no goat and a hat". They give a
+// verb its form, as in "will sing". And each has its places, so that a line is refused where
+// skipping one could change the meaning.
 pub type Cue =
   | article
   | owner
   | auxiliary
+  | do_word  // an auxiliary, except in "do a dance"
   | start
   | go
   | on
   | away
   | own
   | free
+  | new
   | of
   | that
+  | sequel  // "again", or the "then" of "and then"
   | filler
 
 table cue(word: Str) -> Cue? {
   "a" or "an" or "the"                       => :article
   "their" or "his" or "her" or "its" or "your" or "our" or "my" => :owner
-  "will" or "shall" or "must" or "do" or "does" => :auxiliary
+  "will" or "shall" or "must" or "does"      => :auxiliary
+  "do"                                       => :do_word
   "start" or "starts" or "begin" or "begins" => :start
   "go" or "goes" or "come" or "comes"        => :go
   "on"                                       => :on
   "away"                                     => :away
   "own"                                      => :own
   "free"                                     => :free
+  "new"                                      => :new
   "of"                                       => :of
   "that"                                     => :that
-  "new" or "also" or "immediately"           => :filler
+  "again"                                    => :sequel
+  "also" or "immediately"                    => :filler
   else                                       => none
 }
 
-// A token, with what its spelling and the small words that led up to it add.
-pub type Word {
-  pub readonly token: Token,
-  pub readonly nuance: Nuance,
-  text: Text,
-  lead: List<Text>,
-  pub readonly has_sequel: Bool,  // whether "again", or the "then" of "and then", comes after it
-  has_on_after: Bool = false,
-}
-
-fn Word.led_by(self, wanted: Cue) -> read Text? { @lead.first_where(word => cue(word) == wanted) }
-
-pub fn Word.has(self, wanted: Cue) -> Bool { @led_by(wanted) is not none }
-
-pub fn Word.has_article(self) -> Bool { @has(:article) or @has(:owner) }
-
-pub fn Word.is_off(self) -> Bool { @token is :stop and @nuance is :describing }
+// The spelling is only kept until the word after it has been read.
+data SmallWord { cue: Cue, spelling: Str }
 
 pub type Form =
   | plain      // "sing" or "go on strike"
@@ -135,30 +129,59 @@ pub type Form =
   | helped     // "will sing"
   | ongoing    // "singing", "on strike" or "the strike", which lean on an earlier verb
 
-fn Word.is_participle(self) -> Bool { @text.ends_with("ing") and @text != "sing" }
+fn is_participle(spelling: Str) -> Bool { spelling.ends_with("ing") and spelling != "sing" }
 
-// As in "goes on singing" and "sings on". To "go on strike" is to start one.
-pub fn Word.is_continued(self) -> Bool {
-  @token is :deed(_) and (@has_on_after or (@has(:go) and @has(:on) and @is_participle()))
-}
-
-pub fn Word.form(self) -> Form {
-  if @has(:auxiliary) { return :helped }
-  starter = @led_by(:start) else @led_by(:go)
-  if starter is none and (@is_participle() or @has(:on) or @has_article()) { return :ongoing }
-  verb = starter else @text
+fn form_of(spelling: Str, lead: [SmallWord]) -> Form {
+  if lead.any(small => small.cue is :auxiliary | :do_word) { return :helped }
+  starter =
+    lead.first_where(small => small.cue is :start) else lead.first_where(small => small.cue is :go)
+  is_ongoing = is_participle(spelling) or lead.any(small => small.cue is :on | :article | :owner)
+  if starter is none and is_ongoing { return :ongoing }
+  verb = starter?.spelling else spelling
   if verb.ends_with("s") or verb == "are" { :inflected } else { :plain }
 }
 
+// All that the grammar knows of a word. It has no spelling, so whatever tells two words apart has
+// to be in the tables here.
+pub data Word {
+  token: Token,
+  nuance: Nuance,
+  form: Form,
+  cues: List<Cue>,     // of the small words that led up to it
+  has_sequel: Bool,    // whether one comes after it
+  is_continued: Bool,  // as in "goes on singing" and "sings on". To "go on strike" is to start one.
+}
+
+// The lead and the trail are the small words on either side of it.
+fn Word.new(known: Sense, spelling: Str, lead: [SmallWord], trail: [SmallWord]) -> Word {
+  cues = lead.map(small => small.cue)
+  goes_on = cues.has(:go) and cues.has(:on) and is_participle(spelling)
+  Word {
+    token: known.token,
+    nuance: known.nuance,
+    form: form_of(spelling, lead),
+    cues,
+    has_sequel: trail.any(small => small.cue is :sequel),
+    is_continued: known.token is :deed(_) and (goes_on or trail.first()?.cue is :on),
+  }
+}
+
+pub fn Word.has(self, wanted: Cue) -> Bool { @cues.has(wanted) }
+
+pub fn Word.has_article(self) -> Bool { @has(:article) or @has(:owner) }
+
+pub fn Word.is_off(self) -> Bool { @token is :stop and @nuance is :describing }
+
 // Whether a "won't" before it could govern it. The "do" of "do a dance" is no auxiliary.
 pub fn Word.can_be_governed(self) -> Bool {
-  @form() is :plain | :ongoing or (@led_by(:auxiliary) == "do" and @has(:article))
+  @form is :plain | :ongoing
+    or (@cues.first_where(found => found is :auxiliary | :do_word) is :do_word and @has(:article))
 }
 
 // Whether this is a "not" whose auxiliary goes on to govern plain verbs, as in "won't sing and go
 // on strike". After "don't" or "never", a plain verb can stand by itself.
 pub fn Word.is_governing_not(self) -> Bool {
-  @token is :not_word and (@nuance is :governing or (@has(:auxiliary) and not @lead.has("do")))
+  @token is :not_word and (@nuance is :governing or (@has(:auxiliary) and not @has(:do_word)))
 }
 
 table keyword(word: Str) -> Sense? {
@@ -298,9 +321,9 @@ fn without_asides(line: Str) -> Text {
 // Whether a "no" before this word can only be a reply, unlike those of "no baker" and "no new
 // goats".
 fn follows_reply(word: Str) -> Bool {
-  if cue(word) is not none { return word is not "new" | "free" | "own" }
+  if cue(word) is some(found) { return found is not :new | :free | :own }
   token = sense(word)?.token
-  if token is none { return word is "again" | "whoever" or word.ends_with("'ll") }
+  if token is none { return word == "whoever" or word.ends_with("'ll") }
   token is not :trade(_) | :trades(_) | :thing(_) | :deed(_) | :place(_) | :comma
 }
 
@@ -326,11 +349,6 @@ fn plain_words(line: Str) -> Text {
   text
 }
 
-fn last_place(found: [Word]) -> Sense? {
-  place = try found.last_where(word => word.token is :place(_))
-  Sense(place.token, :pronoun)
-}
-
 fn is_end_of_half(token: Token?) -> Bool {
   token is none | :comma | :and_word | :but | :if_word | :then
 }
@@ -349,20 +367,21 @@ fn takes_on(said: [Word], next: Token?) -> Bool {
 // Whether the line means the same without this one of the small words between what's been said and
 // the next word. Each has its places. Anywhere else it may be a verb, as in "the goats must go", or
 // undo one, as in "keep the goats away".
-fn can_skip(small_word: Str, said: [Word], lead: [Text], next_word: Word?) -> Bool {
+fn can_skip(small_word: Cue, said: [Word], cues: [Cue], next_word: Word?) -> Bool {
   (previous, next) = (said.last()?.token, next_word?.token)
-  cues = lead.filter_map(cue)
   is_to_someone = previous is :thing(_) and next_word?.nuance is :toward
 
   // As in "Agnes sings on" and "Agnes sings away".
   ends_deed = previous is :deed(_)
-    and said.last()?.form() is not :ongoing
-    and lead.size == 1
+    and said.last()?.form is not :ongoing
+    and cues.size == 1
     and is_end_of_half(next)
 
-  match cue(small_word) {
+  match small_word {
     :article | :owner => cues.has(:own) or not is_end_of_half(next)
-    :auxiliary => is_verb(next) or next is :not_word | :no or (is_to_someone and cues.has(:go))
+    :auxiliary | :do_word => {
+      is_verb(next) or next is :not_word | :no or (is_to_someone and cues.has(:go))
+    }
     :start => next is :deed(_)
     :go => {
       is_after_noun = previous is :place(_) | :thing(_) | :deed(_)
@@ -391,13 +410,17 @@ fn can_skip(small_word: Str, said: [Word], lead: [Text], next_word: Word?) -> Bo
       is_of_place = previous is :place(_) and (is_verb(next) or next is :not_word)
       not is_of_place and next is not :trade(_)
     }
-    :filler | none => true
+    :new | :sequel | :filler => true
   }
 }
 
-fn check_small_words(said: [Word], lead: [Text], next: Word?) {
-  for word in Set.of(lead) {
-    if not can_skip(word, said, lead, next) { fail Unreadable.loose_word(word) }
+fn check_small_words(said: [Word], lead: [SmallWord], next: Word?) {
+  cues = lead.map(small => small.cue)
+  for at, small in lead {
+    is_first_of_kind = cues.find(small.cue) == at
+    if is_first_of_kind and not can_skip(small.cue, said, cues, next) {
+      fail Unreadable.loose_word(small.spelling)
+    }
   }
 
   // Someone who is "off singing" hasn't stopped.
@@ -406,41 +429,69 @@ fn check_small_words(said: [Word], lead: [Text], next: Word?) {
   }
 }
 
-pub fn words(line: Str) -> List<Word> {
-  var found = List<Word>(), lead = List<Text>()
-  for word in plain_words(line).words() {
-    is_sequel =
-      word == "again" or (word == "then" and lead.is_empty() and found.last()?.text == "and")
-    if is_sequel and edit found.last() is some(previous) { previous.has_sequel = true }
-    if word == "on" and lead.is_empty() and edit found.last() is some(previous) {
-      previous.has_on_after = true
+// A line's main words, and the small words in the gap before each and after the last.
+data Split { spellings: List<Str>, gaps: List<List<SmallWord>> }
+
+fn split(text: Str) -> Split {
+  var spellings = List<Str>(), gaps: List<List<SmallWord>> = [[]]
+  for spelling in text.words() {
+    is_and_then =
+      spelling == "then" and gaps[spellings.size].is_empty() and spellings.last() == "and"
+    small: Cue? = if is_and_then { :sequel } else { cue(spelling) }
+    if small is some(found) {
+      gaps[spellings.size].push(SmallWord { cue: found, spelling })
+    } else {
+      spellings.push(spelling)
+      gaps.push([])
     }
-
-    if is_sequel or cue(word) is not none {
-      lead.push(word)
-      continue
-    }
-
-    if word is "or" | "either" | "unless" { fail Unreadable.alternatives }
-    if word.trim_chars(ascii_set("!?:")) == "yes" { fail Unreadable.unmarked_yes }
-    if word.ends_with(".") or word.contains(";") { fail Unreadable.several_sentences }
-    known = if word == "it" { last_place(found) } else { sense(word) }
-    Sense { token, nuance } = known else fail Unreadable.unknown_word(word)
-    var next = Word { token, nuance, text: word, lead: replace(edit lead, []), has_sequel: false }
-
-    // A comma says nothing at the start, as in "go on, hats for all", or before a condition.
-    if token is :comma and found.is_empty() { continue }
-    check_small_words(found, next.lead, next)
-    if token is :if_word and found.last()?.token is :comma { _ = found.pop() }
-
-    if token is :and_word and found.last()?.token is :comma {
-      next.has_sequel = found.pop()?.has_sequel == true
-      next.token = :comma_and
-    }
-
-    found.push(next)
   }
 
-  check_small_words(found, lead, none)
-  found
+  Split { spellings, gaps }
+}
+
+// Why a word that has no sense is refused.
+fn refusal(spelling: Str) -> Unreadable {
+  if spelling is "or" | "either" | "unless" { return :alternatives }
+  if spelling.trim_chars(ascii_set("!?:")) == "yes" { return :unmarked_yes }
+  if spelling.ends_with(".") or spelling.contains(";") { return :several_sentences }
+  :unknown_word(spelling)
+}
+
+// "It" is the last place named.
+fn sense_after(said: [Word], spelling: Str) -> Sense? {
+  if spelling != "it" { return sense(spelling) }
+  place = try said.last_where(word => word.token is :place(_))
+  Sense(place.token, :pronoun)
+}
+
+// A comma says nothing before a condition, and makes one mark with an "and".
+fn add(edit said: List<Word>, take word: Word) {
+  if word.token is :if_word | :and_word and said.last()?.token is :comma {
+    comma = said.remove(said.size - 1)
+    if word.token is :and_word {
+      word.token = :comma_and
+      word.has_sequel = word.has_sequel or comma.has_sequel
+    }
+  }
+
+  said.push(word)
+}
+
+// The words are checked one at a time, so that a refusal is about the first that's wrong.
+pub fn words(line: Str) -> List<Word> {
+  text = plain_words(line)
+  Split { spellings, gaps } = split(text)
+  var said = List<Word>()
+  for at, spelling in spellings {
+    known = sense_after(said, spelling) else fail refusal(spelling)
+    word = Word(known, spelling, lead: gaps[at], trail: gaps[at + 1])
+
+    // A comma says nothing at the start, as in "go on, hats for all".
+    if word.token is :comma and said.is_empty() { continue }
+    check_small_words(said, gaps[at], word)
+    add(edit said, word)
+  }
+
+  check_small_words(said, gaps[spellings.size], none)
+  said
 }

@@ -113,7 +113,7 @@ fn begins_clause(listed: Listed, next: Word) -> Bool {
 // Whether the word says how places are kept, as in "keep the pub and the pool shut". "Open" and
 // "shut" are verbs too, and are taken so after a list that a ", and" has set apart.
 fn is_kept_state(word: Word, is_set_apart: Bool) -> Bool {
-  word.form() is not :helped
+  word.form is not :helped
     and (word.nuance is :state | :state_or_change
       or (word.nuance is :state_or_verb and not is_set_apart))
 }
@@ -267,7 +267,7 @@ fn Parser.subjects(edit self) -> List<Subject> {
 
 // "Anyone with a goat on strike" may be all qualification, so a deed needs a verb of its own.
 fn begins_promise(word: Word) -> Bool {
-  if word.token is :deed(_) { return word.form() is not :ongoing }
+  if word.token is :deed(_) { return word.form is not :ongoing }
   is_personal_verb(word.token) or word.token is :not_word | :keep | :thing(_)
 }
 
@@ -335,14 +335,14 @@ fn shares_verb(phrase: [Word], next: Word) -> Bool {
   tokens = phrase.map(word => word.token)
 
   // "Is off strike and singing" shares the "is", and not the "off".
-  if next.form() is :ongoing { return not (tokens.has(:be) and tokens.has(:stop)) }
-  if next.form() is :helped or next.has(:start) { return false }
-  if phrase.any(word => word.is_governing_not()) { return next.form() is :plain }
+  if next.form is :ongoing { return not (tokens.has(:be) and tokens.has(:stop)) }
+  if next.form is :helped or next.has(:start) { return false }
+  if phrase.any(word => word.is_governing_not()) { return next.form is :plain }
   if next.has(:go) or tokens.any(token => token is :be | :keep | :stop) { return false }
 
   // What's banned is a noun, as in "ban singing and strikes".
-  is_noun = tokens.has(:ban) and next.form() is :inflected
-  is_noun or phrase.last()?.form() == next.form()
+  is_noun = tokens.has(:ban) and next.form is :inflected
+  is_noun or phrase.last()?.form == next.form
 }
 
 // Reads a list such as "sing and dance", whose verb began at the given position.
@@ -461,7 +461,7 @@ fn Parser.statements(edit self, subjects: [Subject], predicates: [Predicate]) ->
 // "not" is about the stopping.
 fn Parser.is_before_predicate(self) -> Bool {
   if @peek(1) is not :not_word { return is_personal_verb(@peek(1)) }
-  is_personal_verb(@peek(2)) and @words[@at + 2].form() is not :ongoing
+  is_personal_verb(@peek(2)) and @words[@at + 2].form is not :ongoing
 }
 
 // Whether the words begin with something that's said of people with no verb, as in "on strike",
@@ -470,8 +470,8 @@ fn is_description(words: [Word]) -> Bool {
   first = words.first() else return false
   has_not = first.token is :not_word and first.nuance is :bare_not | :lasting
   said = if has_not and words.size > 1 { words[1] } else { first }
-  if first.has(:auxiliary) or first.has(:go) { return false }
-  if said.token is :deed(_) { said.form() is :ongoing } else { said.nuance is :describing }
+  if first.form is :helped or first.has(:go) { return false }
+  if said.token is :deed(_) { said.form is :ongoing } else { said.nuance is :describing }
 }
 
 // Reads "gets a goat", and any more that follows, such as "and sings".
@@ -644,10 +644,10 @@ fn Parser.undertaking(edit self) -> List<Condition> {
 fn Parser.is_before_verbless_half(self) -> Bool {
   rest = @words[@at..]
   size = rest.find_where(word => not is_in_subject(word.token)) else return false
-  has_not = @is_in_condition and rest[size].nuance is :bare_not and not rest[size].has(:auxiliary)
+  has_not = @is_in_condition and rest[size].nuance is :bare_not and rest[size].form is not :helped
   said = rest.get(if has_not { size + 1 } else { size }) else return false
   match said.token {
-    :deed(_) => said.form() is :ongoing
+    :deed(_) => said.form is :ongoing
     :open | :close => size > 0 and is_kept_state(said, is_set_apart: size > 1)
     else => false
   }
@@ -723,16 +723,16 @@ fn may_deny(half: [Word], mark: Token, next: Word) -> Bool {
 
   // The "close" of "nobody sings and close the pub" doesn't agree with its subject.
   if half[..size].any(word => word.token is :nobody | :no) {
-    return next.form() is not :plain or verb.form() is :plain | :helped or verb.nuance is :plural
+    return next.form is not :plain or verb.form is :plain | :helped or verb.nuance is :plural
   }
 
   not_at = half.find_last_where(word => word.token is :not_word) else return false
   is_over = mark is :but
     or (mark is not :and_word and half[0].token is :place(_))
     or half[not_at - 1].token is :be
-    or half[not_at + 2..].any(word => word.token is :but or word.form() is :helped)
-  denied_form: Form = if half[not_at + 1].form() is :inflected { :inflected } else { :plain }
-  not is_over and next.form() == denied_form
+    or half[not_at + 2..].any(word => word.token is :but or word.form is :helped)
+  denied_form: Form = if half[not_at + 1].form is :inflected { :inflected } else { :plain }
+  not is_over and next.form == denied_form
 }
 
 // Fails if either half may be meant as part of the other. The last of the marks comes between them.
@@ -766,7 +766,7 @@ fn Parser.clauses(edit self, commas_join: Bool) -> List<Condition> {
 
 // Whether the word is about the whole day, which no one moment can show.
 fn is_lasting(word: Word) -> Bool {
-  word.token is :keep or word.is_continued() or word.nuance is :lasting
+  word.token is :keep or word.is_continued or word.nuance is :lasting
 }
 
 // Ends the condition that began at the given position, and fails if no one moment could meet it.
@@ -849,7 +849,7 @@ fn is_that_for_who(previous: Token, rest: [Word]) -> Bool {
   at = if rest[0].token is :not_word and rest.size > 1 { 1 } else { 0 }
   verb = rest[at]
   is_personal = match verb.token {
-    :deed(_) => verb.form() is not :ongoing
+    :deed(_) => verb.form is not :ongoing
     :keep => rest.get(at + 1)?.token is not :place(_)
     :thing(_) => verb.has(:own) and not verb.has(:owner)
     other => is_personal_verb(other)
