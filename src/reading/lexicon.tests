@@ -1,3 +1,5 @@
+import ./vocabulary { Token }
+
 fn tokens(line: Str) -> List<Token> { words(line).map(word => word.token) }
 
 test "case, punctuation and small words don't matter" {

@@ -1,6 +1,6 @@
 // Divides a list that runs from the end of one half of a line into the start of the next, as in "I
 // will open the pool, and the pub and the school will close".
-import ./lexicon { Token }
+import ./vocabulary { Token }
 
 pub fn is_mark(token: Token?) -> Bool { token is :and_word | :comma | :comma_and }
 

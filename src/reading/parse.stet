@@ -2,8 +2,9 @@
 import ../english { Extent }
 import ../pledge { Condition, Requirement, Terms }
 import ../town { Attribute, Fact, Person, Place, personal_facts, place_fact }
-import ./lexicon { Form, Token, Word, is_mayors_verb, is_personal_verb }
+import ./lexicon
 import ./lists
+import ./vocabulary { Form, Token, Word, is_mayors_verb, is_personal_verb }
 
 pub type Muddle =
   | no_subject
@@ -403,6 +404,7 @@ fn Parser.predicate(edit self) -> Predicate {
   if not fits { fail Muddle.no_personal_verb }
   mentions = @mentions(verb_at, has_no)
   if is_personal_verb(@peek(1)) and @is_negative_unclear(verb_at) { fail Muddle.unclear_negative }
+
   if verb is :lose and @may_lose_gift() { fail Muddle.missing_verb }
   Predicate {
     mentions,
@@ -732,6 +734,7 @@ fn may_deny(half: [Word], mark: Token, next: Word) -> Bool {
     or half[not_at - 1].token is :be
     or half[not_at + 2..].any(word => word.token is :but or word.form is :helped)
   denied_form: Form = if half[not_at + 1].form is :inflected { :inflected } else { :plain }
+
   not is_over and next.form == denied_form
 }
 

@@ -79,12 +79,12 @@ test "what the town says it understood means the same when it's typed back" (sam
   expect read_back.qualification == said.qualification
 }
 
-const vocabulary =
+const spare_words =
   "if then and , not no every any nobody you Agnes baker farmers pub pool goat hat "
     + "sing is opens closes gets has keep loses stop give ban to but take from it who with they"
 
 test "a garbled pledge is refused, or promises something possible" (sample: Sample, position: u8) {
-  for word in vocabulary.words() {
+  for word in spare_words.words() {
     var words = sample.terms().text().words().map(each_word => "{each_word}")
     words[position % words.size] = word
     read = terms(words.join(" "), :edith) catch _ { continue }
