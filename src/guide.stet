@@ -93,6 +93,9 @@ pub fn advice_on_words(problem: Unreadable) -> Text {
     :unmarked_no => {
       "If that's your reply, put a comma after \"no\", as in \"no, the farmers keep their goats\"."
     }
+    :that_for_who => {
+      "The crowd can't follow that \"that\". Say \"who\", as in \"anyone who sings gets a hat\"."
+    }
   }
 }
 
@@ -162,9 +165,6 @@ pub fn advice_on_grammar(problem: Muddle) -> Text {
     :unclear_it => {
       "\"What's it?\" someone calls. Name it, as in \"the bakers keep their goats\" or \"I will "
         + "keep the library open\"."
-    }
-    :that_for_who => {
-      "The crowd can't follow that \"that\". Say \"who\", as in \"anyone who sings gets a hat\"."
     }
     :bare_description => {
       "Is that a promise, or who it's for? Give it a verb, as in \"the farmers go on strike\", or "

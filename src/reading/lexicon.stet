@@ -1,6 +1,7 @@
 // Turns a typed line into the words that the game knows.
 import ./phrases
 import ./small_words
+import ./that
 import ./vocabulary { Cue, Sense, SmallWord, Word }
 
 pub type Unreadable =
@@ -11,6 +12,7 @@ pub type Unreadable =
   | joined_election
   | unmarked_no
   | unmarked_yes
+  | that_for_who
 
 // The line as it would be quoted: on one line, without the quotes or the full stop around it.
 pub fn tidy(line: Str) -> Text {
@@ -82,5 +84,6 @@ pub fn words(line: Str) -> List<Word> {
   }
 
   small_words.check(said, gaps[spellings.size], none)
+  that.check_for_who(said)
   said
 }

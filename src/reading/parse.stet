@@ -4,7 +4,7 @@ import ../pledge { Condition, Requirement, Terms }
 import ../town { Attribute, Fact, Person, Place, personal_facts, place_fact }
 import ./lexicon
 import ./lists
-import ./vocabulary { Form, Token, Word, is_mayors_verb, is_personal_verb }
+import ./vocabulary { Form, Token, Word, is_mayors_verb, is_personal_verb, is_start_of_subject }
 
 pub type Muddle =
   | no_subject
@@ -31,7 +31,6 @@ pub type Muddle =
   | unclear_qualification
   | unclear_they
   | unclear_it
-  | that_for_who
   | bare_description
   | self_contradiction(Fact)
 
@@ -175,20 +174,6 @@ fn Parser.subject(edit self, earlier: [Subject] = []) -> Subject {
     (none, :they) => fail Muddle.unclear_they
     else => fail Muddle.no_subject
   }
-}
-
-fn is_start_of_subject(token: Token?) -> Bool {
-  token is :every_word
-    | :any_word
-    | :no
-    | :everyone
-    | :anyone
-    | :nobody
-    | :you
-    | :they
-    | :person(_)
-    | :trade(_)
-    | :trades(_)
 }
 
 fn is_in_subject(token: Token) -> Bool {
@@ -846,39 +831,11 @@ fn antecedent(conditions: [Condition]) -> Size {
   conditions.find_where(one => one.extent is :any_one) else fail Muddle.unclear_they
 }
 
-// Whether a "that" before this word begins to say which people are meant, as in "the bakers that
-// sing". It doesn't in "give Iris that hat" or "if the pub closes, that opens the pool".
-fn is_that_for_who(previous: Token, rest: [Word]) -> Bool {
-  at = if rest[0].token is :not_word and rest.size > 1 { 1 } else { 0 }
-  verb = rest[at]
-  is_personal = match verb.token {
-    :deed(_) => verb.form is not :ongoing
-    :keep => rest.get(at + 1)?.token is not :place(_)
-    :thing(_) => verb.has(:own) and not verb.has(:owner)
-    other => is_personal_verb(other)
-  }
-
-  if is_start_of_subject(previous) or previous is :thing(_) {
-    return is_personal or is_mayors_verb(verb.token)
-  }
-
-  is_personal and (lists.is_mark(previous) or previous is :deed(_) | :but)
-}
-
-fn check_thats(words: [Word]) {
-  for at, word in words {
-    if at > 0 and word.has(:that) and is_that_for_who(words[at - 1].token, words[at..]) {
-      fail Muddle.that_for_who
-    }
-  }
-}
-
 // The listener is the person that "you" means.
 pub fn terms(line: Str, listener: Person) -> Terms {
   claim if succeeds { result.can_be_kept() }
 
   var parser = Parser { words: lexicon.words(line), listener }, conditions = List<Condition>()
-  check_thats(parser.words)
   if parser.accept(:if_word) {
     conditions = parser.conditions(commas_join: parser.words.any(word => word.token is :then))
     parser.begin_promise()

@@ -2,16 +2,11 @@
 // phrases that mean the same as other words.
 import ../town { Person }
 import ./lexicon { Unreadable }
+import ./that
 import ./vocabulary
 
-// Phrases that mean the same as other words, or as nothing.
+// Phrases that mean the same as other words.
 const rewrites: List<(Text, Text)> = [
-  (" i promise to ", " i "),
-  (" i promise that ", " "),
-  (" i promise ", " "),
-  (" i pledge to ", " i "),
-  (" i pledge that ", " "),
-  (" i pledge ", " "),
   (" no one ", " nobody "),
   (" no longer ", " not "),
   (" whoever ", " anyone who "),
@@ -74,7 +69,7 @@ pub fn plain_words(line: Str) -> Text {
   if followers(text, " no ").any(next => follows_reply(next)) { fail Unreadable.unmarked_no }
 
   if text.strip_suffix(" for all ") is some(start) { text = "{start} for everyone " }
-  text = without_asides(text)
+  text = that.without_preambles(without_asides(text))
   for (phrase, meaning) in rewrites { text = text.replace(phrase, meaning) }
   for person in Person.all {
     text = text.replace(" {person.full_name().lower_ascii()} ", " {person.name} ")

@@ -1,5 +1,6 @@
 // Where each small word may be skipped.
 import ./lexicon { Unreadable }
+import ./that
 import ./vocabulary { Cue, SmallWord, Token, Word, is_verb }
 
 fn is_end_of_half(token: Token?) -> Bool {
@@ -48,7 +49,7 @@ fn can_skip(small_word: Cue, said: [Word], cues: [Cue], next_word: Word?) -> Boo
         or ends_deed
     }
     :own => {
-      // The parser refuses "that own goats", with better advice.
+      // "That own goats" is refused later, with the advice to say "who".
       is_a_verb = is_end_of_half(next) or (is_end_of_half(previous) and not cues.has(:that))
       cues.has(:owner) or not is_a_verb
     }
@@ -58,11 +59,7 @@ fn can_skip(small_word: Cue, said: [Word], cues: [Cue], next_word: Word?) -> Boo
       (previous is :thing(_) or next is :thing(_)) and not cues.has(:of) and not is_a_verb
     }
     :of => previous is :every_word | :any_word | :ban | :stop or cues.has(:own)
-    :that => {
-      // "That baker" is one who was named before, which no condition can ask for.
-      is_of_place = previous is :place(_) and (is_verb(next) or next is :not_word)
-      not is_of_place and next is not :trade(_)
-    }
+    :that => not that.is_loose(previous, next)
     :new | :sequel | :filler => true
   }
 }

@@ -71,6 +71,20 @@ pub fn is_mayors_verb(token: Token?) -> Bool {
 
 pub fn is_verb(token: Token?) -> Bool { is_personal_verb(token) or is_mayors_verb(token) }
 
+pub fn is_start_of_subject(token: Token?) -> Bool {
+  token is :every_word
+    | :any_word
+    | :no
+    | :everyone
+    | :anyone
+    | :nobody
+    | :you
+    | :they
+    | :person(_)
+    | :trade(_)
+    | :trades(_)
+}
+
 // The kind of a small word, which has no token and is kept with the next word that has one. Cues
 // do three jobs. They show that something new is being said, as in "no goat and a hat". They give a
 // verb its form, as in "will sing". And each has its places, so that a line is refused where
