@@ -8,6 +8,7 @@ import ./page { Page }
 import ./paper
 import ./pledge { Terms, number }
 import ./reading/lexicon
+import ./reading/muddle { Muddle }
 import ./reading/parse
 import ./town
 
@@ -108,7 +109,7 @@ fn Game.promise(edit self, edit page: Page, words: Str) {
   made = @campaign.promise(words) catch problem {
     advice = match problem {
       lexicon.Unreadable(unreadable) => guide.advice_on_words(unreadable)
-      parse.Muddle(muddle) => guide.advice_on_grammar(muddle)
+      Muddle(muddle) => guide.advice_on_grammar(muddle)
     }
 
     refuse(edit page, advice)

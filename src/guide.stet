@@ -5,7 +5,8 @@ import ./campaign { BadRepeat }
 import ./english
 import ./page { Page }
 import ./reading/lexicon { Unreadable }
-import ./reading/parse { Muddle }
+import ./reading/muddle { Muddle }
+import ./reading/parse
 import ./town { Deed, Finding, Place, Thing, Trade }
 
 pub fn introduce(edit page: Page) {

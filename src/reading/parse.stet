@@ -2,37 +2,11 @@
 import ../english { Extent }
 import ../pledge { Condition, Requirement, Terms }
 import ../town { Attribute, Fact, Person, Place, personal_facts, place_fact }
+import ./cursor { Cursor }
 import ./lexicon
-import ./lists
+import ./lists { Listed }
+import ./muddle { Muddle }
 import ./vocabulary { Form, Token, Word, is_mayors_verb, is_personal_verb, is_start_of_subject }
-
-pub type Muddle =
-  | no_subject
-  | no_place_verb
-  | no_personal_verb
-  | leftover_words
-  | nothing_promised
-  | vague_recipient
-  | vague_denial
-  | stray_exception
-  | late_exception
-  | personal_ban
-  | double_negative
-  | unclear_negative
-  | unfinished_denial
-  | unclear_condition
-  | denied_change
-  | lasting_condition
-  | ordered_condition
-  | missing_verb
-  | shared_qualification
-  | two_qualifications
-  | qualified_condition
-  | unclear_qualification
-  | unclear_they
-  | unclear_it
-  | bare_description
-  | self_contradiction(Fact)
 
 // Who a clause is about. It's negative in "nobody" and "no baker".
 data Subject {
@@ -51,108 +25,30 @@ data Mention { attribute: Attribute, has_no: Bool }
 data Predicate { mentions: List<Mention>, is_negative: Bool, is_loss: Bool, is_change: Bool }
 
 type Parser {
-  words: List<Word>,
-  at: Size = 0,
+  line: Cursor,
   listener: Person,
-  is_in_condition: Bool = false,
-  commas_join: Bool = true,     // false in conditions that a comma may separate from the promise
-  is_past_comma: Bool = false,  // whether a comma has been taken to separate them
   qualification: Condition? = none,
   for_qualified: List<Fact> = [],  // what's promised to whoever qualifies, and to nobody else
 }
 
-fn Parser.peek(self, ahead: Size = 0) -> Token? { @words.get(@at + ahead)?.token }
-
-fn Parser.accept(edit self, token: Token) -> Bool {
-  if @peek() != token { return false }
-  @at += 1
-  true
-}
-
-fn Parser.is_at_list_mark(self) -> Bool { lists.is_mark(@peek()) }
-
-fn Parser.is_at_join(self) -> Bool {
-  @peek() is :and_word | :comma_and | :but or (@commas_join and @peek() is :comma)
-}
-
-// Whether a ", and" ends a half here, after a list item of one word.
-fn Parser.is_at_break(self) -> Bool {
-  @peek() is :comma_and and @words.get(@at - 2)?.token is not :comma
-}
-
 // Steps over the mark before a list's next item, and adds it to that list's marks.
 fn Parser.pass_mark(edit self, edit marks: List<Token>) {
-  marks.push(@words[@at].token)
-  @at += 1
+  marks.push(@line.word().token)
+  @line.skip()
 
   // In "if A, B and C, D", the condition may run as far as the second comma.
-  if @is_past_comma and lists.has_run_on(marks) { fail Muddle.unclear_condition }
-}
-
-// What's in a list at the end of a clause. Kept places are those of "keep the pub open".
-type Listed = people | exceptions | places | kept_places | things
-
-// How many words the item that's so far ahead has, if there is one.
-fn Parser.item_size(self, listed: Listed, ahead: Size) -> Size? {
-  match (listed, @peek(ahead)) {
-    (:places | :kept_places, :place(_)) | (:things, :thing(_)) => 1
-    (:people | :exceptions, :every_word | :any_word | :no) => {
-      if @peek(ahead + 1) is :trade(_) | :trades(_) { 2 } else { none }
-    }
-    (:people | :exceptions, first) if is_start_of_subject(first) => 1
-    else => none
-  }
-}
-
-// Whether the word after a list shows that its last items begin a clause of their own.
-fn begins_clause(listed: Listed, next: Word) -> Bool {
-  if listed is :things { return next.token is :to }
-  next.token is :not_word | :open | :close | :keep or is_personal_verb(next.token)
-}
-
-// Whether the word says how places are kept, as in "keep the pub and the pool shut". "Open" and
-// "shut" are verbs too, and are taken so after a list that a ", and" has set apart.
-fn is_kept_state(word: Word, is_set_apart: Bool) -> Bool {
-  word.form is not :helped
-    and (word.nuance is :state | :state_or_change
-      or (word.nuance is :state_or_verb and not is_set_apart))
-}
-
-// Where this clause's list ends, given that its first item has just been read.
-fn Parser.end_of_list(self, listed: Listed) -> Size {
-  has_commas = @commas_join or listed is :things | :exceptions
-  var positions = List<Size>(), ahead: Size = 0
-  while lists.is_mark(@peek(ahead))
-      and (has_commas or @peek(ahead) is not :comma)
-      and @item_size(listed, ahead + 1) is some(size) {
-    positions.push(@at + ahead)
-    ahead += 1 + size
-  }
-
-  end = @at + ahead
-  is_shared = @words.get(end) is some(next) and begins_clause(listed, next)
-  if positions.is_empty() or not is_shared { return end }
-  marks = positions.map(at => @words[at].token)
-  division = lists.division(marks)
-  is_break = lists.is_break(marks, division)
-  is_set_apart = is_break and division < marks.size - 1
-  if listed is :kept_places and is_kept_state(@words[end], is_set_apart) { return end }
-
-  // In "hats for everyone but Iris and Cora sing", the "but" may be joining two halves. Taking all
-  // the names leaves a verb with no subject, so that the line is refused.
-  if listed is :exceptions and not is_break { return end }
-  positions[division]
+  if @line.is_past_comma and lists.has_run_on(marks) { fail Muddle.unclear_condition }
 }
 
 // A bare trade shares the quantifier of the one before it in a list, as in "every baker and
 // farmer".
 fn Parser.subject(edit self, earlier: [Subject] = []) -> Subject {
-  own = if @peek() is :every_word | :any_word | :no { @peek() } else { none }
-  if own is not none { @at += 1 }
-  head = @peek() else fail Muddle.no_subject
-  is_bare = head is :trade(_) | :trades(_) and not @words[@at].has_article()
+  own = if @line.peek() is :every_word | :any_word | :no { @line.peek() } else { none }
+  if own is not none { @line.skip() }
+  head = @line.peek() else fail Muddle.no_subject
+  is_bare = head is :trade(_) | :trades(_) and not @line.word().has_article()
   quantifier = if own is none and is_bare { earlier.last()?.quantifier } else { own }
-  @at += 1
+  @line.skip()
   match (quantifier, head) {
     (:every_word, :trade(trade) | :trades(trade)) | (none, :trades(trade)) => {
       Subject { people: trade.members(), quantifier }
@@ -170,23 +66,17 @@ fn Parser.subject(edit self, earlier: [Subject] = []) -> Subject {
     (none, :you) => Subject { people: [@listener] }
 
     // Who "they" could be is settled once all the conditions have been read.
-    (none, :they) if not @is_in_condition => Subject { people: Person.all, is_qualified: true }
+    (none, :they) if not @line.is_in_condition => Subject { people: Person.all, is_qualified: true }
     (none, :they) => fail Muddle.unclear_they
     else => fail Muddle.no_subject
   }
 }
 
-fn is_in_subject(token: Token) -> Bool {
-  is_start_of_subject(token) or lists.is_mark(token) or token is :place(_) | :but
-}
-
-fn is_in_things(token: Token) -> Bool { token is :thing(_) or lists.is_mark(token) }
-
 fn Parser.closing_people(edit self, listed: Listed) -> List<Subject> {
   var found: List<Subject> = [@subject()]
-  end = @end_of_list(listed)
-  while @at < end {
-    @at += 1
+  end = lists.end(@line, listed)
+  while @line.at < end {
+    @line.skip()
     found.push(@subject(found))
   }
 
@@ -195,15 +85,15 @@ fn Parser.closing_people(edit self, listed: Listed) -> List<Subject> {
 
 // Reads the people at the end of a clause, as in "a goat for Iris and Cora".
 fn Parser.recipients(edit self) -> List<Subject> {
-  start = @at
+  start = @line.at
   var found = @closing_people(:people)
   if @accept_exception() { found = without(found, @closing_people(:exceptions)) }
-  if @peek() is :who { [@qualified(found, start)] } else { found }
+  if @line.peek() is :who { [@qualified(found, start)] } else { found }
 }
 
 fn Parser.subject_list(edit self) -> List<Subject> {
   var found: List<Subject> = [@subject()], marks = List<Token>()
-  while @is_at_list_mark() {
+  while @line.is_at_list_mark() {
     @pass_mark(edit marks)
     found.push(@subject(found))
   }
@@ -212,7 +102,9 @@ fn Parser.subject_list(edit self) -> List<Subject> {
 }
 
 // Reads the "but" of "everyone but Iris", if it's there.
-fn Parser.accept_exception(edit self) -> Bool { is_start_of_subject(@peek(1)) and @accept(:but) }
+fn Parser.accept_exception(edit self) -> Bool {
+  is_start_of_subject(@line.peek(1)) and @line.accept(:but)
+}
 
 fn without(subjects: [Subject], exceptions: [Subject]) -> List<Subject> {
   if subjects.any(one => one.is_negative) or exceptions.any(one => one.is_negative) {
@@ -239,14 +131,14 @@ fn without(subjects: [Subject], exceptions: [Subject]) -> List<Subject> {
 }
 
 fn Parser.subjects(edit self) -> List<Subject> {
-  start = @at
+  start = @line.at
   var found = @subject_list()
   if @accept_exception() { found = without(found, @subject_list()) }
-  if @peek() is not :who { return found }
+  if @line.peek() is not :who { return found }
   group = @qualified(found, start)
 
   // The promise begins with the first verb or gift that isn't joined to the qualification.
-  next = @words.get(@at) else fail Muddle.unclear_qualification
+  next = @line.words.get(@line.at) else fail Muddle.unclear_qualification
   if not begins_promise(next) { fail Muddle.unclear_qualification }
   [group]
 }
@@ -277,19 +169,19 @@ fn check_group(subjects: [Subject], named: [Word]) {
 
 // Reads the "who has a goat" after the subjects, which were named from the given position.
 fn Parser.qualified(edit self, subjects: [Subject], start: Size) -> Subject {
-  if @is_in_condition { fail Muddle.qualified_condition }
-  if @words.count(word => word.token is :who) > 1 { fail Muddle.two_qualifications }
-  check_group(subjects, @words[start..@at])
-  who_at = @at
-  @at += 1
-  @is_in_condition = true
+  if @line.is_in_condition { fail Muddle.qualified_condition }
+  if @line.words.count(word => word.token is :who) > 1 { fail Muddle.two_qualifications }
+  check_group(subjects, @line.since(start))
+  who_at = @line.at
+  @line.skip()
+  @line.is_in_condition = true
   one = Subject { people: subjects[0].people, extent: :any_one }
   predicates = @predicates()
   @qualification = @statements([one], predicates)[0]
   @end_condition(who_at)
 
   // In "give a hat to anyone who has a goat, and a tuba", the tuba may be a gift.
-  marks = @words[who_at..@at].map(word => word.token).filter(token => lists.is_mark(token))
+  marks = lists.marks_in(@line.since(who_at))
   if not lists.is_one_list(marks) { fail Muddle.unclear_qualification }
   Subject { ..subjects[0], extent: :all, is_qualified: true }
 }
@@ -297,21 +189,21 @@ fn Parser.qualified(edit self, subjects: [Subject], start: Size) -> Subject {
 // Reads a list such as "a goat and a hat". Unless it's a gift, which is followed by who it's for,
 // "a hat for Iris" isn't part of it.
 fn Parser.things(edit self, has_no: Bool, is_gift: Bool = false) -> List<Mention> {
-  :thing(first) = @peek() else fail Muddle.no_personal_verb
+  :thing(first) = @line.peek() else fail Muddle.no_personal_verb
   var found: List<Mention> = [Mention { attribute: :has(first), has_no }], is_denied = has_no
   var is_unfinished = false  // whether the last thing that's denied follows a bare comma
-  @at += 1
-  end = if is_gift { @words.size } else { @end_of_list(:things) }
-  while @at < end and @is_at_list_mark() and @peek(1) is :thing(next) {
+  @line.skip()
+  end = if is_gift { @line.words.size } else { lists.end(@line, :things) }
+  while @line.at < end and @line.is_at_list_mark() and @line.peek(1) is :thing(next) {
     // "No goat and hat" denies both, and "no goat and a hat" only the goat.
-    if @words[@at + 1].has_article() or @is_at_break() { is_denied = false }
-    if is_denied { is_unfinished = @peek() is :comma }
+    if @line.word(1).has_article() or @line.is_at_break() { is_denied = false }
+    if is_denied { is_unfinished = @line.peek() is :comma }
     found.push(Mention { attribute: :has(next), has_no: is_denied })
-    @at += 2
+    @line.skip(2)
   }
 
   // "No goats, hats for all" may promise hats. A list that ends with "and" is plainly one list.
-  if is_unfinished and @words[@at - 2].token is :comma { fail Muddle.unfinished_denial }
+  if is_unfinished and @line.words[@line.at - 2].token is :comma { fail Muddle.unfinished_denial }
   found
 }
 
@@ -333,62 +225,68 @@ fn shares_verb(phrase: [Word], next: Word) -> Bool {
 
 // Reads a list such as "sing and dance", whose verb began at the given position.
 fn Parser.deeds(edit self, verb_at: Size, has_no: Bool) -> List<Mention> {
-  :deed(first) = @peek() else fail Muddle.no_personal_verb
+  :deed(first) = @line.peek() else fail Muddle.no_personal_verb
   var found: List<Mention> = [Mention { attribute: :does(first), has_no }]
-  @at += 1
-  phrase = copy @words[verb_at..@at]
-  while @is_at_list_mark() and @peek(1) is :deed(next) and shares_verb(phrase, @words[@at + 1]) {
+  @line.skip()
+  phrase = copy @line.since(verb_at)
+  while @line.is_at_list_mark()
+      and @line.peek(1) is :deed(next)
+      and shares_verb(phrase, @line.word(1)) {
     // "The plumbers won't strike, and sing" may or may not have them sing.
-    if @is_at_break() and phrase.any(word => word.token is :not_word) {
+    if @line.is_at_break() and phrase.any(word => word.token is :not_word) {
       fail Muddle.unclear_negative
     }
 
     // "The plumbers off strike and dancing" are likelier to be dancing than to have stopped.
     if phrase[0].is_off() and is_description(phrase) { fail Muddle.missing_verb }
     found.push(Mention { attribute: :does(next), has_no })
-    @at += 2
+    @line.skip(2)
   }
 
   found
 }
 
 fn Parser.mentions(edit self, verb_at: Size, has_no: Bool = false) -> List<Mention> {
-  if @peek() is :thing(_) { @things(has_no) } else { @deeds(verb_at, has_no) }
+  if @line.peek() is :thing(_) { @things(has_no) } else { @deeds(verb_at, has_no) }
 }
 
 // Whether a "won't" since the given position may or may not cover the verb after the next "and", as
 // in "won't sing and get a hat".
 fn Parser.is_negative_unclear(self, verb_at: Size) -> Bool {
-  @is_at_join()
-    and @is_at_list_mark()
-    and not @is_at_break()
-    and @words[verb_at..@at].any(word => word.is_governing_not())
-    and @words.get(@at + 1)?.can_be_governed() == true
+  @line.is_at_join()
+    and @line.is_at_list_mark()
+    and not @line.is_at_break()
+    and @line.since(verb_at).any(word => word.is_governing_not())
+    and @line.words.get(@line.at + 1)?.can_be_governed() == true
 }
 
 // Whether the things listed from here may be lost as well as given, as in "loses her hat and her
 // goat to Agnes". After the comma of a condition, only someone's own may be.
 fn Parser.may_lose_gift(self) -> Bool {
-  if not @is_at_list_mark() or @is_at_break() or @peek(1) is not :thing(_) { return false }
-  next = @words[@at..].first_where(word => not is_in_things(word.token)) else return false
-  next.nuance is :toward and not next.has(:go) and (@is_at_join() or @words[@at + 1].has(:owner))
+  next = @line.word_after_things() else return false
+  next.nuance is :toward
+    and not next.has(:go)
+    and not @line.is_at_break()
+    and (@line.is_at_join() or @line.word(1).has(:owner))
 }
 
 fn Parser.predicate(edit self) -> Predicate {
-  verb_at = @at
-  has_leading_not = @accept(:not_word)
-  has_be = @accept(:be)
-  has_not = has_leading_not or @accept(:not_word)
-  verb = if @peek() is :get | :have | :keep | :lose | :stop { @peek() } else { none }
-  if verb is not none { @at += 1 }
-  has_no = @accept(:no)
+  verb_at = @line.at
+  has_leading_not = @line.accept(:not_word)
+  has_be = @line.accept(:be)
+  has_not = has_leading_not or @line.accept(:not_word)
+  verb = if @line.peek() is :get | :have | :keep | :lose | :stop { @line.peek() } else { none }
+  if verb is not none { @line.skip() }
+  has_no = @line.accept(:no)
   if has_not and has_no { fail Muddle.double_negative }
 
-  is_thing = @peek() is :thing(_)
+  is_thing = @line.peek() is :thing(_)
   fits = if is_thing { verb is :get | :have | :keep | :lose } else { verb is none | :keep | :stop }
   if not fits { fail Muddle.no_personal_verb }
   mentions = @mentions(verb_at, has_no)
-  if is_personal_verb(@peek(1)) and @is_negative_unclear(verb_at) { fail Muddle.unclear_negative }
+  if is_personal_verb(@line.peek(1)) and @is_negative_unclear(verb_at) {
+    fail Muddle.unclear_negative
+  }
 
   if verb is :lose and @may_lose_gift() { fail Muddle.missing_verb }
   Predicate {
@@ -401,7 +299,7 @@ fn Parser.predicate(edit self) -> Predicate {
 
 // A condition is judged at one moment, and no moment shows that a change doesn't happen.
 fn Parser.needs_change(self, is_change: Bool, is_denied: Bool) -> Bool {
-  if @is_in_condition and is_change and is_denied { fail Muddle.denied_change }
+  if @line.is_in_condition and is_change and is_denied { fail Muddle.denied_change }
   is_change and not is_denied
 }
 
@@ -447,8 +345,8 @@ fn Parser.statements(edit self, subjects: [Subject], predicates: [Predicate]) ->
 // Whether more is said of the same people. "Stops singing but not dancing" doesn't count, since its
 // "not" is about the stopping.
 fn Parser.is_before_predicate(self) -> Bool {
-  if @peek(1) is not :not_word { return is_personal_verb(@peek(1)) }
-  is_personal_verb(@peek(2)) and @words[@at + 2].form is not :ongoing
+  if @line.peek(1) is not :not_word { return is_personal_verb(@line.peek(1)) }
+  is_personal_verb(@line.peek(2)) and @line.word(2).form is not :ongoing
 }
 
 // Whether the words begin with something that's said of people with no verb, as in "on strike",
@@ -463,13 +361,13 @@ fn is_description(words: [Word]) -> Bool {
 
 // Reads "gets a goat", and any more that follows, such as "and sings".
 fn Parser.predicates(edit self) -> List<Predicate> {
-  is_described = is_description(@words[@at..])
+  is_described = is_description(@line.rest())
   var found: List<Predicate> = [@predicate()]
-  while @is_at_join() and @is_before_predicate() {
-    @at += 1
+  while @line.is_at_join() and @is_before_predicate() {
+    @line.skip()
 
     // "The plumbers on strike, get a medal" may be only for those on strike.
-    if is_described and not is_description(@words[@at..]) { fail Muddle.bare_description }
+    if is_described and not is_description(@line.rest()) { fail Muddle.bare_description }
     found.push(@predicate())
   }
 
@@ -481,9 +379,9 @@ fn Parser.personal_clause(edit self) -> List<Condition> {
   var predicates = @predicates()
 
   // "If anyone sings and they have a goat" is about one person.
-  is_any_one = @is_in_condition and subjects is [only] and only.extent is :any_one
-  while is_any_one and @is_at_join() and @peek(1) is :they {
-    @at += 2
+  is_any_one = @line.is_in_condition and subjects is [only] and only.extent is :any_one
+  while is_any_one and @line.is_at_join() and @line.peek(1) is :they {
+    @line.skip(2)
     predicates.append(@predicates())
   }
 
@@ -491,8 +389,8 @@ fn Parser.personal_clause(edit self) -> List<Condition> {
 }
 
 fn Parser.place(edit self) -> Place {
-  :place(place) = @peek() else fail Muddle.no_subject
-  @at += 1
+  :place(place) = @line.peek() else fail Muddle.no_subject
+  @line.skip()
   place
 }
 
@@ -504,27 +402,27 @@ fn place_statements(places: [Place], is_open: Bool, needs_change: Bool) -> List<
 // is closed and the pub open" shares its "is".
 fn Parser.place_clause(edit self, shares_be: Bool) -> List<Condition> {
   var places: List<Place> = [@place()], marks = List<Token>()
-  while @is_at_list_mark() {
+  while @line.is_at_list_mark() {
     @pass_mark(edit marks)
     places.push(@place())
   }
 
-  has_leading_not = @accept(:not_word)
-  has_be = @accept(:be)
-  has_not = has_leading_not or @accept(:not_word)
-  _ = @accept(:get)
-  says_open = @accept(:open)
-  if not says_open and not @accept(:close) { fail Muddle.no_place_verb }
-  is_state = (has_be or shares_be) and @words[@at - 1].nuance is not :change | :state_or_change
+  has_leading_not = @line.accept(:not_word)
+  has_be = @line.accept(:be)
+  has_not = has_leading_not or @line.accept(:not_word)
+  _ = @line.accept(:get)
+  says_open = @line.accept(:open)
+  if not says_open and not @line.accept(:close) { fail Muddle.no_place_verb }
+  is_state = (has_be or shares_be) and @line.previous().nuance is not :change | :state_or_change
   place_statements(places, says_open != has_not, @needs_change(not is_state, has_not))
 }
 
 // Reads the places at the end of a clause, as in "close the pool and the pub".
 fn Parser.place_objects(edit self, listed: Listed) -> List<Place> {
   var places: List<Place> = [@place()]
-  end = @end_of_list(listed)
-  while @at < end {
-    @at += 1
+  end = lists.end(@line, listed)
+  while @line.at < end {
+    @line.skip()
     places.push(@place())
   }
 
@@ -533,10 +431,10 @@ fn Parser.place_objects(edit self, listed: Listed) -> List<Place> {
 
 // Reads "goats for everyone", or what follows "give".
 fn Parser.gift(edit self, has_not: Bool = false, has_no: Bool = false) -> List<Condition> {
-  start = @at
-  early_subjects = if @peek() is :thing(_) { none } else { some(@subjects()) }
+  start = @line.at
+  early_subjects = if @line.peek() is :thing(_) { none } else { some(@subjects()) }
   mentions = @things(has_no, is_gift: early_subjects is none)
-  if early_subjects is none and not @accept(:to) { fail Muddle.no_subject }
+  if early_subjects is none and not @line.accept(:to) { fail Muddle.no_subject }
   subjects = early_subjects else @recipients()
 
   // "Not to any baker" is about all of them, but "not to some bakers" may not be.
@@ -545,7 +443,7 @@ fn Parser.gift(edit self, has_not: Bool = false, has_no: Bool = false) -> List<C
   }
 
   // "I won't give everyone a goat" may only mean that some go without.
-  if has_not and @words[start..@at].any(word => word.token is :everyone | :every_word) {
+  if has_not and @line.since(start).any(word => word.token is :everyone | :every_word) {
     fail Muddle.vague_denial
   }
 
@@ -554,38 +452,32 @@ fn Parser.gift(edit self, has_not: Bool = false, has_no: Bool = false) -> List<C
   ])
 }
 
-// If more things are listed from here, the word after them, as in "and hats to the farmers".
-fn Parser.word_after_things(self) -> read Word? {
-  if not @is_at_join() or @peek(1) is not :thing(_) { return none }
-  @words[@at..].first_where(word => not is_in_things(word.token))
-}
-
 // Whether the ban that began at the given position may be meant for only some people, as in "ban
 // their goats" or "ban goats and hats for the bakers".
 fn Parser.is_ban_personal(self, verb_at: Size) -> Bool {
-  @words[verb_at..@at].any(word => word.has(:owner))
-    or (@word_after_things()?.token is :to and not @is_at_break())
+  @line.since(verb_at).any(word => word.has(:owner))
+    or (@line.is_at_join() and @line.word_after_things()?.token is :to and not @line.is_at_break())
 }
 
 // Whether an "it" since the given position may be a thing or a deed, as in "gets a goat and keeps
 // it". Only a place can be opened, closed or kept open.
 fn Parser.is_it_unclear(self, verb_at: Size) -> Bool {
-  said = @words[verb_at..@at]
+  said = @line.since(verb_at)
   said.any(word => word.nuance is :pronoun)
     and said.any(word => word.token is :keep or word.nuance is :keeping)
     and said.last()?.token is :place(_)
-    and @words[..verb_at].last_where(
+    and @line.words[..verb_at].last_where(
       word => word.token is :place(_) | :thing(_) | :deed(_)
     )?.token is :thing(_) | :deed(_)
 }
 
 // Reads something that the mayor will do, such as "open the pool" or "not give Iris a goat".
 fn Parser.undertaking(edit self) -> List<Condition> {
-  _ = @accept(:me)
-  verb_at = @at
-  has_not = @accept(:not_word)
-  verb = @peek() else fail Muddle.no_subject
-  @at += 1
+  _ = @line.accept(:me)
+  verb_at = @line.at
+  has_not = @line.accept(:not_word)
+  verb = @line.peek() else fail Muddle.no_subject
+  @line.skip()
   found = match verb {
     :open | :close => {
       places = @place_objects(:places)
@@ -594,14 +486,14 @@ fn Parser.undertaking(edit self) -> List<Condition> {
     }
     :keep => {
       places = @place_objects(:kept_places)
-      says_open = @accept(:open) or not @accept(:close)
+      says_open = @line.accept(:open) or not @line.accept(:close)
       place_statements(places, says_open != has_not, false)
     }
     :give => @gift(has_not)
     :seize | :ban => {
       mentions = @mentions(verb_at)
       if verb is :ban and @is_ban_personal(verb_at) { fail Muddle.personal_ban }
-      if verb is :seize and not @accept(:from) { fail Muddle.no_subject }
+      if verb is :seize and not @line.accept(:from) { fail Muddle.no_subject }
       losers: List<Subject> = if verb is :ban {
         [Subject { people: Person.all }]
       } else {
@@ -616,10 +508,15 @@ fn Parser.undertaking(edit self) -> List<Condition> {
   }
 
   if @is_it_unclear(verb_at) { fail Muddle.unclear_it }
-  if is_mayors_verb(@peek(1)) and @is_negative_unclear(verb_at) { fail Muddle.unclear_negative }
+  if is_mayors_verb(@line.peek(1)) and @is_negative_unclear(verb_at) {
+    fail Muddle.unclear_negative
+  }
 
   // "And hats to the farmers" leans on the "give", and so perhaps on its "not".
-  if verb is :give and has_not and @word_after_things() is some(word) and word.nuance is :toward {
+  if verb is :give
+      and has_not
+      and @line.is_at_join()
+      and @line.word_after_things()?.nuance is :toward {
     fail Muddle.unclear_negative
   }
 
@@ -629,13 +526,14 @@ fn Parser.undertaking(edit self) -> List<Condition> {
 // Whether the next half has a subject but no verb, as in "the pub open" or "Cora dancing", or a
 // condition's "the pub not open". After several places, "open" and "shut" are taken as verbs.
 fn Parser.is_before_verbless_half(self) -> Bool {
-  rest = @words[@at..]
-  size = rest.find_where(word => not is_in_subject(word.token)) else return false
-  has_not = @is_in_condition and rest[size].nuance is :bare_not and rest[size].form is not :helped
+  rest = @line.rest()
+  size = rest.find_where(word => not lists.is_in_subject(word.token)) else return false
+  has_not =
+    @line.is_in_condition and rest[size].nuance is :bare_not and rest[size].form is not :helped
   said = rest.get(if has_not { size + 1 } else { size }) else return false
   match said.token {
     :deed(_) => said.form is :ongoing
-    :open | :close => size > 0 and is_kept_state(said, is_set_apart: size > 1)
+    :open | :close => size > 0 and lists.is_kept_state(said, is_set_apart: size > 1)
     else => false
   }
 }
@@ -648,12 +546,12 @@ fn is_reversing(word: Word) -> Bool {
 // A half with no verb is given the words that it leans on.
 fn Parser.clause(edit self, leaned_on: [Word] = []) -> List<Condition> {
   if leaned_on.any(is_reversing) { fail Muddle.missing_verb }
-  if @peek() is :no and @peek(1) is :thing(_) {
-    @at += 1
+  if @line.peek() is :no and @line.peek(1) is :thing(_) {
+    @line.skip()
     return @gift(has_no: true)
   }
 
-  match @peek() {
+  match @line.peek() {
     :place(_) => @place_clause(shares_be: leaned_on.any(word => word.token is :be))
     :thing(_) => @gift()
     first if first is :me | :not_word or is_mayors_verb(first) => @undertaking()
@@ -664,17 +562,20 @@ fn Parser.clause(edit self, leaned_on: [Word] = []) -> List<Condition> {
 // Whether the person named after a "but" may be left out of what was said, and not begin a new
 // half, as in "everyone sings but Hamish, and Cora dances".
 fn Parser.is_at_late_exception(self, said: [Condition]) -> Bool {
-  if @peek() is not :but { return false }
-  size = @item_size(:exceptions, 1) else return false
-  if not lists.is_mark(@peek(1 + size)) and @words[@at].nuance is not :excepting { return false }
-  var name = Parser { words: copy @words[@at + 1..=@at + size], listener: @listener }
+  if @line.peek() is not :but { return false }
+  size = lists.item_size(@line, :exceptions, 1) else return false
+  if not lists.is_mark(@line.peek(1 + size)) and @line.word().nuance is not :excepting {
+    return false
+  }
+
+  var name = Parser { line: Cursor(copy @line.rest()[1..=size]), listener: @listener }
   people = name.subject().people
   said.any(condition => people.any(person => condition.is_about(person)))
 }
 
 // How many words name the people or places that the half begins with, if it does.
 fn subject_size(half: [Word]) -> Size? {
-  size = try half.find_where(word => not is_in_subject(word.token))
+  size = try half.find_where(word => not lists.is_in_subject(word.token))
   if size == 0 or half[size].token is :thing(_) { none } else { size }
 }
 
@@ -735,18 +636,18 @@ fn check_seam(first: [Word], marks: [Token], second: [Word], has_be: Bool) {
 }
 
 fn Parser.clauses(edit self, commas_join: Bool) -> List<Condition> {
-  @commas_join = commas_join
-  var half_at = @at, verb_half_at = @at, found = @clause(), marks = List<Token>()
-  while @is_at_join() {
-    if @qualification is not none and not @is_in_condition { fail Muddle.shared_qualification }
+  @line.commas_join = commas_join
+  var half_at = @line.at, verb_half_at = @line.at, found = @clause(), marks = List<Token>()
+  while @line.is_at_join() {
+    if @qualification is not none and not @line.is_in_condition { fail Muddle.shared_qualification }
     if @is_at_late_exception(found) { fail Muddle.late_exception }
-    first = copy @words[half_at..@at]
-    has_be = @words[verb_half_at..@at].any(word => word.token is :be)
+    first = copy @line.since(half_at)
+    has_be = @line.since(verb_half_at).any(word => word.token is :be)
     @pass_mark(edit marks)
-    half_at = @at
-    if not @is_before_verbless_half() { verb_half_at = @at }
-    found.append(@clause(leaned_on: copy @words[verb_half_at..@at]))
-    check_seam(first, marks, @words[half_at..@at], has_be)
+    half_at = @line.at
+    if not @is_before_verbless_half() { verb_half_at = @line.at }
+    found.append(@clause(leaned_on: copy @line.since(verb_half_at)))
+    check_seam(first, marks, @line.since(half_at), has_be)
   }
 
   found
@@ -759,16 +660,16 @@ fn is_lasting(word: Word) -> Bool {
 
 // Ends the condition that began at the given position, and fails if no one moment could meet it.
 fn Parser.end_condition(edit self, start: Size) {
-  @is_in_condition = false
-  said = @words[start..@at]
+  @line.is_in_condition = false
+  said = @line.since(start)
   if said.any(is_lasting) { fail Muddle.lasting_condition }
   if said.any(word => word.has_sequel) { fail Muddle.ordered_condition }
 }
 
 // Reads the conditions after the "if" that has just been read.
 fn Parser.conditions(edit self, commas_join: Bool) -> List<Condition> {
-  if_at = @at - 1
-  @is_in_condition = true
+  if_at = @line.at - 1
+  @line.is_in_condition = true
   found = @clauses(commas_join)
   @end_condition(if_at)
   found
@@ -789,23 +690,24 @@ fn may_follow(previous: Token, name: Word) -> Bool {
 // as in "if I close the school library, the pub closes". They aren't if the first name has its verb
 // to itself, or plainly begins a whole list.
 fn Parser.may_continue_condition(self) -> Bool {
-  rest = @words[@at..]
-  size = rest.find_where(word => not is_in_subject(word.token) and not is_in_things(word.token))
-    else return false
+  rest = @line.rest()
+  size = rest.find_where(
+    word => not lists.is_in_subject(word.token) and not lists.is_in_things(word.token)
+  ) else return false
   marks =
     rest[..size].map(word => word.token).filter(token => lists.is_mark(token) or token is :but)
   has_later_comma = rest[size..].any(word => word.token is :comma)
   has_no_verb = @is_before_verbless_half() or is_described_group(rest)
   if has_later_comma and (has_no_verb or marks.any(mark => mark is not :but)) { return true }
   if not marks.any(mark => mark is :comma | :comma_and) { return false }
-  marks.has(:but) or not lists.is_one_list(marks) or may_follow(@words[@at - 1].token, rest[0])
+  marks.has(:but) or not lists.is_one_list(marks) or may_follow(@line.previous().token, rest[0])
 }
 
 // Steps over the "then" or the comma that ends a leading condition, if there is one.
 fn Parser.begin_promise(edit self) {
-  if @accept(:then) { return }
-  @is_past_comma = @accept(:comma)
-  if not @is_past_comma and @may_continue_condition() { fail Muddle.unclear_condition }
+  if @line.accept(:then) { return }
+  @line.is_past_comma = @line.accept(:comma)
+  if not @line.is_past_comma and @may_continue_condition() { fail Muddle.unclear_condition }
 }
 
 fn effects_of(promised: [Condition]) -> List<Fact> {
@@ -835,16 +737,17 @@ fn antecedent(conditions: [Condition]) -> Size {
 pub fn terms(line: Str, listener: Person) -> Terms {
   claim if succeeds { result.can_be_kept() }
 
-  var parser = Parser { words: lexicon.words(line), listener }, conditions = List<Condition>()
-  if parser.accept(:if_word) {
-    conditions = parser.conditions(commas_join: parser.words.any(word => word.token is :then))
+  var parser = Parser { line: Cursor(lexicon.words(line)), listener }
+  var conditions = List<Condition>()
+  if parser.line.accept(:if_word) {
+    conditions = parser.conditions(commas_join: parser.line.words.any(word => word.token is :then))
     parser.begin_promise()
   }
 
-  if parser.peek() is none { fail Muddle.nothing_promised }
+  if parser.line.peek() is none { fail Muddle.nothing_promised }
   promised = parser.clauses(commas_join: true)
-  if parser.accept(:if_word) { conditions.append(parser.conditions(commas_join: false)) }
-  if parser.peek() is not none {
+  if parser.line.accept(:if_word) { conditions.append(parser.conditions(commas_join: false)) }
+  if parser.line.peek() is not none {
     fail if parser.qualification is none {
       Muddle.leftover_words
     } else {
@@ -852,7 +755,7 @@ pub fn terms(line: Str, listener: Person) -> Terms {
     }
   }
 
-  if parser.words.any(word => word.token is :they) {
+  if parser.line.words.any(word => word.token is :they) {
     at = antecedent(conditions)
     if parser.qualification is not none { fail Muddle.two_qualifications }
     if not parser.for_qualified.is_empty() { parser.qualification = conditions.remove(at) }
