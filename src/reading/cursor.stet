@@ -23,6 +23,9 @@ pub fn Cursor.since(self, start: Size) -> [Word] { @words[start..@at] }
 
 pub fn Cursor.rest(self) -> [Word] { @words[@at..] }
 
+// Whether the token is anywhere in the line.
+pub fn Cursor.has(self, token: Token) -> Bool { @words.any(word => word.token == token) }
+
 pub fn Cursor.skip(edit self, count: Size = 1) { @at += count }
 
 pub fn Cursor.accept(edit self, token: Token) -> Bool {

@@ -1,35 +1,14 @@
 // Reads a pledge, such as "if the library closes, every baker gets a goat".
-import ../english { Extent }
-import ../pledge { Condition, Requirement, Terms }
-import ../town { Attribute, Fact, Person, Place, personal_facts, place_fact }
+import ../pledge { Condition, Terms }
+import ../town { Person, Place }
 import ./cursor { Cursor }
 import ./lexicon
 import ./lists { Listed }
+import ./meaning { Draft, Mention, Predicate, Subject }
 import ./muddle { Muddle }
 import ./vocabulary { Form, Token, Word, is_mayors_verb, is_personal_verb, is_start_of_subject }
 
-// Who a clause is about. It's negative in "nobody" and "no baker".
-data Subject {
-  people: List<Person>,
-  extent: Extent = :all,
-  is_negative: Bool = false,
-  quantifier: Token? = none,   // the "every", "any" or "no" before a trade
-  is_qualified: Bool = false,  // whether it's only those of them who qualify
-}
-
-// A thing or a deed in a list. It has a "no" in "gets no goat".
-data Mention { attribute: Attribute, has_no: Bool }
-
-// What a clause says of its subjects. It's negative in "won't get a goat", and a loss in "loses a
-// goat".
-data Predicate { mentions: List<Mention>, is_negative: Bool, is_loss: Bool, is_change: Bool }
-
-type Parser {
-  line: Cursor,
-  listener: Person,
-  qualification: Condition? = none,
-  for_qualified: List<Fact> = [],  // what's promised to whoever qualifies, and to nobody else
-}
+type Parser { line: Cursor, listener: Person, draft: Draft = Draft {} }
 
 // Steps over the mark before a list's next item, and adds it to that list's marks.
 fn Parser.pass_mark(edit self, edit marks: List<Token>) {
@@ -49,27 +28,8 @@ fn Parser.subject(edit self, earlier: [Subject] = []) -> Subject {
   is_bare = head is :trade(_) | :trades(_) and not @line.word().has_article()
   quantifier = if own is none and is_bare { earlier.last()?.quantifier } else { own }
   @line.skip()
-  match (quantifier, head) {
-    (:every_word, :trade(trade) | :trades(trade)) | (none, :trades(trade)) => {
-      Subject { people: trade.members(), quantifier }
-    }
-    (:any_word, :trade(trade) | :trades(trade)) | (none, :trade(trade)) => {
-      Subject { people: trade.members(), extent: :any_one, quantifier }
-    }
-    (:no, :trade(trade) | :trades(trade)) => {
-      Subject { people: trade.members(), is_negative: true, quantifier }
-    }
-    (none, :everyone) => Subject { people: Person.all }
-    (none, :anyone) => Subject { people: Person.all, extent: :any_one }
-    (none, :nobody) => Subject { people: Person.all, is_negative: true }
-    (none, :person(person)) => Subject { people: [person] }
-    (none, :you) => Subject { people: [@listener] }
-
-    // Who "they" could be is settled once all the conditions have been read.
-    (none, :they) if not @line.is_in_condition => Subject { people: Person.all, is_qualified: true }
-    (none, :they) => fail Muddle.unclear_they
-    else => fail Muddle.no_subject
-  }
+  if quantifier is none and head is :they and @line.is_in_condition { fail Muddle.unclear_they }
+  meaning.subject(quantifier, head, @listener)
 }
 
 fn Parser.closing_people(edit self, listed: Listed) -> List<Subject> {
@@ -87,7 +47,7 @@ fn Parser.closing_people(edit self, listed: Listed) -> List<Subject> {
 fn Parser.recipients(edit self) -> List<Subject> {
   start = @line.at
   var found = @closing_people(:people)
-  if @accept_exception() { found = without(found, @closing_people(:exceptions)) }
+  if @accept_exception() { found = meaning.without(found, @closing_people(:exceptions)) }
   if @line.peek() is :who { [@qualified(found, start)] } else { found }
 }
 
@@ -106,34 +66,10 @@ fn Parser.accept_exception(edit self) -> Bool {
   is_start_of_subject(@line.peek(1)) and @line.accept(:but)
 }
 
-fn without(subjects: [Subject], exceptions: [Subject]) -> List<Subject> {
-  if subjects.any(one => one.is_negative) or exceptions.any(one => one.is_negative) {
-    fail Muddle.double_negative
-  }
-
-  if exceptions.any(one => one.extent is :any_one) { fail Muddle.vague_recipient }
-  if (subjects + exceptions).any(one => one.is_qualified) { fail Muddle.shared_qualification }
-
-  // The farmers of "every baker but Agnes and the farmers" may be meant to join in.
-  included = subjects.flat_map(one => one.people)
-  if exceptions[1..].any(one => not one.people.any(person => included.has(person))) {
-    fail Muddle.stray_exception
-  }
-
-  excepted = exceptions.flat_map(one => one.people)
-  rest = subjects.map(one => Subject {
-    ..one,
-    people: one.people.filter(person => not excepted.has(person)),
-  })
-
-  if rest.any(one => one.people.is_empty()) { fail Muddle.no_subject }
-  rest
-}
-
 fn Parser.subjects(edit self) -> List<Subject> {
   start = @line.at
   var found = @subject_list()
-  if @accept_exception() { found = without(found, @subject_list()) }
+  if @accept_exception() { found = meaning.without(found, @subject_list()) }
   if @line.peek() is not :who { return found }
   group = @qualified(found, start)
 
@@ -177,7 +113,7 @@ fn Parser.qualified(edit self, subjects: [Subject], start: Size) -> Subject {
   @line.is_in_condition = true
   one = Subject { people: subjects[0].people, extent: :any_one }
   predicates = @predicates()
-  @qualification = @statements([one], predicates)[0]
+  @draft.qualification = @statements([one], predicates)[0]
   @end_condition(who_at)
 
   // In "give a hat to anyone who has a goat, and a tuba", the tuba may be a gift.
@@ -297,49 +233,8 @@ fn Parser.predicate(edit self) -> Predicate {
   }
 }
 
-// A condition is judged at one moment, and no moment shows that a change doesn't happen.
-fn Parser.needs_change(self, is_change: Bool, is_denied: Bool) -> Bool {
-  if @line.is_in_condition and is_change and is_denied { fail Muddle.denied_change }
-  is_change and not is_denied
-}
-
-fn Parser.requirements(self, said: Predicate, subject: Subject) -> List<Requirement> {
-  var found = List<Requirement>()
-  for mention in said.mentions {
-    denials = [subject.is_negative, said.is_negative, mention.has_no].count(is_so => is_so)
-
-    // "Nobody loses a goat" mustn't turn into a goat for everyone.
-    if denials > 1 or (denials == 1 and said.is_loss) { fail Muddle.double_negative }
-    found.push(Requirement {
-      facts: personal_facts(subject.people, mention.attribute, denials == 0 and not said.is_loss),
-      needs_change: @needs_change(said.is_change, is_denied: denials == 1),
-    })
-  }
-
-  found
-}
-
-// All that's said of an "any baker" makes one condition, so that it's about one baker.
 fn Parser.statements(edit self, subjects: [Subject], predicates: [Predicate]) -> List<Condition> {
-  var found = List<Condition>()
-  for at, said in predicates {
-    for subject in subjects {
-      if subject.extent is :all {
-        for required in @requirements(said, subject) {
-          if subject.is_qualified {
-            @for_qualified.extend(required.facts)
-          } else {
-            found.push(Condition { requirements: [required], extent: :all })
-          }
-        }
-      } else if at == 0 {
-        requirements = predicates.flat_map(predicate => @requirements(predicate, subject))
-        found.push(Condition { requirements, extent: :any_one })
-      }
-    }
-  }
-
-  found
+  @draft.statements(subjects, predicates, @line.is_in_condition)
 }
 
 // Whether more is said of the same people. "Stops singing but not dancing" doesn't count, since its
@@ -394,10 +289,6 @@ fn Parser.place(edit self) -> Place {
   place
 }
 
-fn place_statements(places: [Place], is_open: Bool, needs_change: Bool) -> List<Condition> {
-  places.map(place => Condition([place_fact(place, is_open)], :all, needs_change))
-}
-
 // Reads "the pool and the pub close", or "the pub will not stay open". The "pub open" of "the pool
 // is closed and the pub open" shares its "is".
 fn Parser.place_clause(edit self, shares_be: Bool) -> List<Condition> {
@@ -414,7 +305,8 @@ fn Parser.place_clause(edit self, shares_be: Bool) -> List<Condition> {
   says_open = @line.accept(:open)
   if not says_open and not @line.accept(:close) { fail Muddle.no_place_verb }
   is_state = (has_be or shares_be) and @line.previous().nuance is not :change | :state_or_change
-  place_statements(places, says_open != has_not, @needs_change(not is_state, has_not))
+  needs_change = meaning.needs_change(not is_state, has_not, @line.is_in_condition)
+  meaning.place_statements(places, says_open != has_not, needs_change)
 }
 
 // Reads the places at the end of a clause, as in "close the pool and the pub".
@@ -481,13 +373,13 @@ fn Parser.undertaking(edit self) -> List<Condition> {
   found = match verb {
     :open | :close => {
       places = @place_objects(:places)
-      needs_change = @needs_change(is_change: true, is_denied: has_not)
-      place_statements(places, (verb is :open) != has_not, needs_change)
+      needs_change = meaning.needs_change(true, has_not, @line.is_in_condition)
+      meaning.place_statements(places, (verb is :open) != has_not, needs_change)
     }
     :keep => {
       places = @place_objects(:kept_places)
       says_open = @line.accept(:open) or not @line.accept(:close)
-      place_statements(places, says_open != has_not, false)
+      meaning.place_statements(places, says_open != has_not, false)
     }
     :give => @gift(has_not)
     :seize | :ban => {
@@ -568,8 +460,8 @@ fn Parser.is_at_late_exception(self, said: [Condition]) -> Bool {
     return false
   }
 
-  var name = Parser { line: Cursor(copy @line.rest()[1..=size]), listener: @listener }
-  people = name.subject().people
+  quantifier = if size == 2 { @line.peek(1) } else { none }
+  people = meaning.subject(quantifier, @line.word(size).token, @listener).people
   said.any(condition => people.any(person => condition.is_about(person)))
 }
 
@@ -639,7 +531,10 @@ fn Parser.clauses(edit self, commas_join: Bool) -> List<Condition> {
   @line.commas_join = commas_join
   var half_at = @line.at, verb_half_at = @line.at, found = @clause(), marks = List<Token>()
   while @line.is_at_join() {
-    if @qualification is not none and not @line.is_in_condition { fail Muddle.shared_qualification }
+    if @draft.qualification is not none and not @line.is_in_condition {
+      fail Muddle.shared_qualification
+    }
+
     if @is_at_late_exception(found) { fail Muddle.late_exception }
     first = copy @line.since(half_at)
     has_be = @line.since(verb_half_at).any(word => word.token is :be)
@@ -710,27 +605,25 @@ fn Parser.begin_promise(edit self) {
   if not @line.is_past_comma and @may_continue_condition() { fail Muddle.unclear_condition }
 }
 
-fn effects_of(promised: [Condition]) -> List<Fact> {
-  claim if succeeds {
-    every fact in result { not result.has(fact.opposite()) }
+fn Parser.pledge(edit self) {
+  if @line.accept(:if_word) {
+    @draft.conditions = @conditions(commas_join: @line.has(:then))
+    @begin_promise()
   }
 
-  var effects = List<Fact>()
-  for statement in promised {
-    if statement.extent is :any_one { fail Muddle.vague_recipient }
-    for fact in statement.requirements.flat_map(part => part.facts) {
-      if effects.has(fact.opposite()) { fail Muddle.self_contradiction(fact) }
-      _ = effects.push_unique(fact)
-    }
+  if @line.peek() is none { fail Muddle.nothing_promised }
+  @draft.promised = @clauses(commas_join: true)
+  if @line.accept(:if_word) {
+    trailing = @conditions(commas_join: false)
+    @draft.conditions.append(trailing)
   }
 
-  effects
-}
-
-// The position of the one condition that "they" can refer to.
-fn antecedent(conditions: [Condition]) -> Size {
-  if conditions.count(one => one.extent is :any_one) > 1 { fail Muddle.unclear_they }
-  conditions.find_where(one => one.extent is :any_one) else fail Muddle.unclear_they
+  if @line.peek() is none { return }
+  fail if @draft.qualification is none {
+    Muddle.leftover_words
+  } else {
+    Muddle.unclear_qualification
+  }
 }
 
 // The listener is the person that "you" means.
@@ -738,33 +631,7 @@ pub fn terms(line: Str, listener: Person) -> Terms {
   claim if succeeds { result.can_be_kept() }
 
   var parser = Parser { line: Cursor(lexicon.words(line)), listener }
-  var conditions = List<Condition>()
-  if parser.line.accept(:if_word) {
-    conditions = parser.conditions(commas_join: parser.line.words.any(word => word.token is :then))
-    parser.begin_promise()
-  }
-
-  if parser.line.peek() is none { fail Muddle.nothing_promised }
-  promised = parser.clauses(commas_join: true)
-  if parser.line.accept(:if_word) { conditions.append(parser.conditions(commas_join: false)) }
-  if parser.line.peek() is not none {
-    fail if parser.qualification is none {
-      Muddle.leftover_words
-    } else {
-      Muddle.unclear_qualification
-    }
-  }
-
-  if parser.line.words.any(word => word.token is :they) {
-    at = antecedent(conditions)
-    if parser.qualification is not none { fail Muddle.two_qualifications }
-    if not parser.for_qualified.is_empty() { parser.qualification = conditions.remove(at) }
-  }
-
-  needed = parser.qualification else return Terms { conditions, effects: effects_of(promised) }
-  if not promised.is_empty() { fail Muddle.shared_qualification }
-  people = needed.people()
-  facts = parser.for_qualified.filter(fact => fact.is_about_one_of(people))
-  effects = effects_of([Condition(facts, :all, needs_change: false)])
-  Terms { conditions, effects, qualification: needed }
+  parser.pledge()
+  if parser.line.has(:they) { parser.draft.settle_they() }
+  parser.draft.into_terms()
 }

@@ -1,6 +1,7 @@
 import ../samples { Sample }
+import ../town { personal_facts, place_fact }
 
-fn meaning(line: Str) -> Text { terms(line, :edith).text() }
+fn read_back(line: Str) -> Text { terms(line, :edith).text() }
 
 test "the spec's example" {
   expect terms("if the library closes, every baker gets a goat,", :edith) == Terms {
@@ -9,7 +10,7 @@ test "the spec's example" {
   }
 }
 
-test meaning {
+test read_back {
   "the pool opens"                             => "the pool will be open"
   "the pub will not close"                     => "the pub will be open"
   "you get a hat and a tuba"                   => "Edith will have a hat and Edith will have a tuba"
@@ -25,58 +26,60 @@ test meaning {
 }
 
 test "the candidate may speak like a candidate" {
-  expect meaning("I promise to open the pool and the museum")
+  expect read_back("I promise to open the pool and the museum")
     == "the pool and the museum will be open"
-  expect meaning("if I close the pub, the pool opens") == "if the pub closes, the pool will be open"
-  expect meaning("I will shut the pub and the pool will open")
+  expect read_back("if I close the pub, the pool opens")
+    == "if the pub closes, the pool will be open"
+  expect read_back("I will shut the pub and the pool will open")
     == "the pub will be closed and the pool will be open"
-  expect meaning("we'll keep the pub and the pool closed") == "the pub and the pool will be closed"
-  expect meaning("I won't close the pub") == "the pub will be open"
-  expect meaning("give the bakers a hat") == "every baker will have a hat"
-  expect meaning("give a hat to Iris and Cora and Gwen sings")
+  expect read_back("we'll keep the pub and the pool closed")
+    == "the pub and the pool will be closed"
+  expect read_back("I won't close the pub") == "the pub will be open"
+  expect read_back("give the bakers a hat") == "every baker will have a hat"
+  expect read_back("give a hat to Iris and Cora and Gwen sings")
     == "Cora and Iris will have a hat, and Gwen will be singing"
-  expect meaning("if Iris gets a hat, goats for all!")
+  expect read_back("if Iris gets a hat, goats for all!")
     == "if Iris gets a hat, everyone will have a goat"
-  expect meaning("no goats for bakers") == "no baker will have a goat"
-  expect meaning("take the goats away from the farmers") == "no farmer will have a goat"
-  expect meaning("Yes, if the pub closes it reopens") == "if the pub closes, the pub will be open"
-  expect meaning("ban dancing") == "nobody will be dancing"
+  expect read_back("no goats for bakers") == "no baker will have a goat"
+  expect read_back("take the goats away from the farmers") == "no farmer will have a goat"
+  expect read_back("Yes, if the pub closes it reopens") == "if the pub closes, the pub will be open"
+  expect read_back("ban dancing") == "nobody will be dancing"
 }
 
 test "'but' makes an exception after people, and otherwise joins clauses" {
-  expect meaning("everyone but Hamish gets a tuba") == "everyone but Hamish will have a tuba"
-  expect meaning("hats for everyone except farmers")
+  expect read_back("everyone but Hamish gets a tuba") == "everyone but Hamish will have a tuba"
+  expect read_back("hats for everyone except farmers")
     == "everyone but Cora and Dennis will have a hat"
-  expect meaning("every baker but Agnes sings") == "Barnaby will be singing"
-  expect meaning("everyone but Iris loses their hat") == "everyone but Iris will have no hat"
-  expect meaning("Iris sings, but the pub closes")
+  expect read_back("every baker but Agnes sings") == "Barnaby will be singing"
+  expect read_back("everyone but Iris loses their hat") == "everyone but Iris will have no hat"
+  expect read_back("Iris sings, but the pub closes")
     == "the pub will be closed and Iris will be singing"
-  expect meaning("nobody but Iris sings") fails :double_negative
-  expect meaning("Iris but Iris sings") fails :no_subject
+  expect read_back("nobody but Iris sings") fails :double_negative
+  expect read_back("Iris but Iris sings") fails :no_subject
 }
 
 test "what the candidate does isn't pinned on a voter" {
-  expect meaning("Agnes gets a goat and I sing") fails :no_subject
+  expect read_back("Agnes gets a goat and I sing") fails :no_subject
 }
 
 test "a muddle is refused, with its reason" {
-  expect meaning("if the pub closes") fails :nothing_promised
-  expect meaning("the pub") fails :no_place_verb
-  expect meaning("Agnes gets") fails :no_personal_verb
-  expect meaning("Agnes is a goat") fails :no_personal_verb
-  expect meaning("a goat gets Agnes") fails :no_subject
-  expect meaning("a baker gets a goat") fails :vague_recipient
-  expect meaning("nobody loses a goat") fails :double_negative
-  expect meaning("the pub opens and the pub closes") fails :self_contradiction(_)
-  expect meaning("the pub opens if Iris sings, the pool opens") fails :leftover_words
+  expect read_back("if the pub closes") fails :nothing_promised
+  expect read_back("the pub") fails :no_place_verb
+  expect read_back("Agnes gets") fails :no_personal_verb
+  expect read_back("Agnes is a goat") fails :no_personal_verb
+  expect read_back("a goat gets Agnes") fails :no_subject
+  expect read_back("a baker gets a goat") fails :vague_recipient
+  expect read_back("nobody loses a goat") fails :double_negative
+  expect read_back("the pub opens and the pub closes") fails :self_contradiction(_)
+  expect read_back("the pub opens if Iris sings, the pool opens") fails :leftover_words
 }
 
 test "what the town says it understood means the same when it's typed back" (sample: Sample) {
   said = sample.terms()
-  read_back = terms(said.text(), :edith)
-  expect Set.of(read_back.effects) == Set.of(said.effects)
-  expect read_back.text() == said.text()
-  expect read_back.qualification == said.qualification
+  again = terms(said.text(), :edith)
+  expect Set.of(again.effects) == Set.of(said.effects)
+  expect again.text() == said.text()
+  expect again.qualification == said.qualification
 }
 
 const spare_words =
@@ -100,7 +103,7 @@ test "a garbled pledge is refused, or promises something possible" (sample: Samp
 }
 
 test "a condition can ask for a state, and wait for a change" {
-  expect meaning("if Agnes is singing and starts dancing, the pub closes")
+  expect read_back("if Agnes is singing and starts dancing, the pub closes")
     == "if Agnes is singing and Agnes starts dancing, the pub will be closed"
 }
 
@@ -115,43 +118,44 @@ test "a 'not' that may or may not cover the second half is refused" {
     "I won't give goats to the bakers and hats to the farmers",
   )
 
-  expect meaning(line) fails :unclear_negative
+  expect read_back(line) fails :unclear_negative
 }
 
 test "a half that plainly stands alone is free of the 'not' before it" {
-  expect meaning("I won't close the pub and will open the pool")
+  expect read_back("I won't close the pub and will open the pool")
     == "the pub and the pool will be open"
-  expect meaning("I won't give goats to bakers and hats for all")
+  expect read_back("I won't give goats to bakers and hats for all")
     == "no baker will have a goat and everyone will have a hat"
-  expect meaning("Hamish no longer sings and goes on strike")
+  expect read_back("Hamish no longer sings and goes on strike")
     == "Hamish will not be singing and Hamish will be on strike"
-  expect meaning("the plumbers don't strike and start dancing")
+  expect read_back("the plumbers don't strike and start dancing")
     == "no plumber will be on strike and every plumber will be dancing"
 }
 
 test "'off', 'stop' and 'ban' don't spread to what they weren't said of" {
-  expect meaning("Gwen will be off strike and singing")
+  expect read_back("Gwen will be off strike and singing")
     == "Gwen will not be on strike and Gwen will be singing"
-  expect meaning("Agnes stops singing but not dancing") fails :no_subject
-  expect meaning("I will ban singing and start dancing") fails :no_subject
-  expect meaning("ban singing and strikes") == "nobody will be singing and nobody will be on strike"
+  expect read_back("Agnes stops singing but not dancing") fails :no_subject
+  expect read_back("I will ban singing and start dancing") fails :no_subject
+  expect read_back("ban singing and strikes")
+    == "nobody will be singing and nobody will be on strike"
 }
 
 test "a comma before the last item of a list doesn't end the half" {
-  expect meaning("I will open the pool, the museum, and the library")
+  expect read_back("I will open the pool, the museum, and the library")
     == "the pool, the museum and the library will be open"
 }
 
 test "with no ', and' between the halves, the first keeps the longest whole list" {
-  expect meaning("I will open the pool and the pub and the school will close")
+  expect read_back("I will open the pool and the pub and the school will close")
     == "the pool and the pub will be open, and the school will be closed"
-  expect meaning("I will open the pool, the pub and the school will close")
+  expect read_back("I will open the pool, the pub and the school will close")
     == "the pool will be open, and the pub and the school will be closed"
-  expect meaning("I will open the pool, the museum, and the pub and the school will close")
+  expect read_back("I will open the pool, the museum, and the pub and the school will close")
     == "the pool, the museum and the pub will be open, and the school will be closed"
-  expect meaning("I will keep the library and the pub will close")
+  expect read_back("I will keep the library and the pub will close")
     == "the library will be open and the pub will be closed"
-  expect meaning("if Iris gets a goat, hats and cakes for all")
+  expect read_back("if Iris gets a goat, hats and cakes for all")
     == "if Iris gets a goat, everyone will have a hat and everyone will have a cake"
 }
 
@@ -162,7 +166,7 @@ test "a comma before the last name leaves the second half just that name" {
     "I will open the pool, and the museum, the pub will close",
   )
 
-  expect meaning(line) == "the pool and the museum will be open, and the pub will be closed"
+  expect read_back(line) == "the pool and the museum will be open, and the pub will be closed"
 }
 
 test "a comma before 'and' changes nothing where no name is in doubt" {
@@ -176,33 +180,35 @@ test "a comma before 'and' changes nothing where no name is in doubt" {
     "the bakers get no goats, hats, and tubas",
   )
 
-  expect meaning(line) == meaning(line.replace(", and", " and"))
+  expect read_back(line) == read_back(line.replace(", and", " and"))
 }
 
 test "a negative doesn't cross the ', and' that ends its half" {
   hats_alone = "no baker will have a goat and every baker will have a hat"
-  expect meaning("the bakers get no goats, and hats") == hats_alone
-  expect meaning("the bakers won't get goats, and get hats") == hats_alone
-  expect meaning("the plumbers won't strike, and sing") fails :unclear_negative
+  expect read_back("the bakers get no goats, and hats") == hats_alone
+  expect read_back("the bakers won't get goats, and get hats") == hats_alone
+  expect read_back("the plumbers won't strike, and sing") fails :unclear_negative
 }
 
 test "exceptions that have no clear end are refused" {
-  expect meaning("every baker but Agnes, and the farmers dance") fails :stray_exception
-  expect meaning("hats for everyone, but the teachers and the farmers dance") fails :leftover_words
+  expect read_back("every baker but Agnes, and the farmers dance") fails :stray_exception
+  expect read_back(
+    "hats for everyone, but the teachers and the farmers dance"
+  ) fails :leftover_words
 }
 
 test "each 'any' keeps together all that's said of it, however it's put" {
-  expect meaning("the pub closes if I give a baker a goat and a hat")
+  expect read_back("the pub closes if I give a baker a goat and a hat")
     == "if any baker gets a goat and gets a hat, the pub will be closed"
-  expect meaning("the pub closes if I take goats and hats from anyone but Iris")
+  expect read_back("the pub closes if I take goats and hats from anyone but Iris")
     == "if anyone but Iris loses their goat and loses their hat, the pub will be closed"
-  expect meaning("the pub closes if a baker and a farmer sing and have hats")
+  expect read_back("the pub closes if a baker and a farmer sing and have hats")
     == "if any baker starts singing and has a hat and any farmer starts singing and has a hat, the "
       + "pub will be closed"
 }
 
 test "'shut' is a verb after a list that a comma sets apart from what's kept" {
-  expect meaning("I will keep the library, and the pub and the school shut")
+  expect read_back("I will keep the library, and the pub and the school shut")
     == "the library will be open, and the pub and the school will be closed"
 }
 
@@ -213,16 +219,16 @@ test "the rest of a listed condition isn't promised" {
     "if I give a hat to Agnes, Cora and Iris, Gwen sings",
   )
 
-  expect meaning(line) fails :unclear_condition
+  expect read_back(line) fails :unclear_condition
 }
 
 test "dropping an aside doesn't turn a condition into a promise" {
-  expect meaning("after all the bakers sing, the pub closes") fails :unknown_word("after")
-  expect meaning("I will open the pool if I win and the bakers sing") fails :joined_election
+  expect read_back("after all the bakers sing, the pub closes") fails :unknown_word("after")
+  expect read_back("I will open the pool if I win and the bakers sing") fails :joined_election
 }
 
 test "someone who is left out at the end of a half doesn't join the next" {
-  expect meaning("everyone gets a goat except Hamish, and the bakers sing") fails :late_exception
+  expect read_back("everyone gets a goat except Hamish, and the bakers sing") fails :late_exception
 }
 
 test "a ban on some people isn't read as a ban on everyone, or as a gift" {
@@ -232,26 +238,26 @@ test "a ban on some people isn't read as a ban on everyone, or as a gift" {
     "I will ban goats and tubas for the bakers",
   )
 
-  expect meaning(line) fails :personal_ban
+  expect read_back(line) fails :personal_ban
 }
 
 test "'every' and 'no' reach the second trade of a list" {
-  expect meaning("no bakers and teachers get goats")
+  expect read_back("no bakers and teachers get goats")
     == "every baker and every teacher will have no goat"
-  expect meaning("if every baker and farmer gets a hat, the pub closes")
+  expect read_back("if every baker and farmer gets a hat, the pub closes")
     == "if every baker gets a hat and every farmer gets a hat, the pub will be closed"
 }
 
 test "'not to anyone' isn't met by one person going without" {
-  expect meaning("if I don't give any baker a hat, the pub closes") fails :vague_denial
+  expect read_back("if I don't give any baker a hat, the pub closes") fails :vague_denial
 }
 
 test "a condition on a state doesn't wait for a change, and one on a change does" {
-  expect meaning("if the pool is closed and the pub open, Iris sings")
+  expect read_back("if the pool is closed and the pub open, Iris sings")
     == "if the pool is closed and the pub is open, Iris will be singing"
-  expect meaning("if the bakers are off strike, Iris sings")
+  expect read_back("if the bakers are off strike, Iris sings")
     == "if no baker is on strike, Iris will be singing"
-  expect meaning("if the pub is reopened, Iris sings") == "if the pub opens, Iris will be singing"
+  expect read_back("if the pub is reopened, Iris sings") == "if the pub opens, Iris will be singing"
 }
 
 test "what may be banned or stopped isn't promised" {
@@ -261,7 +267,7 @@ test "what may be banned or stopped isn't promised" {
     "I won't keep the pub open and the school closed",
   )
 
-  expect meaning(line) fails :missing_verb
+  expect read_back(line) fails :missing_verb
 }
 
 test "an end to the strike isn't read as a strike" {
@@ -271,23 +277,25 @@ test "an end to the strike isn't read as a strike" {
     "the plumbers strike must go",
   )
 
-  expect meaning(line) fails :loose_word(_)
+  expect read_back(line) fails :loose_word(_)
 }
 
 test "a condition on what doesn't happen, or on what lasts, is refused with its reason" {
-  expect meaning("if the school doesn't close, Iris sings") fails :denied_change
-  expect meaning("if the pool closes and the pub not open, Iris sings") fails :denied_change
-  expect meaning("if the pool is closed and the pub will not open, Iris sings") fails :denied_change
-  expect meaning("Iris sings if the school stays open") fails :lasting_condition
-  expect meaning("if the school is never closed, Iris sings") fails :lasting_condition
+  expect read_back("if the school doesn't close, Iris sings") fails :denied_change
+  expect read_back("if the pool closes and the pub not open, Iris sings") fails :denied_change
+  expect read_back(
+    "if the pool is closed and the pub will not open, Iris sings"
+  ) fails :denied_change
+  expect read_back("Iris sings if the school stays open") fails :lasting_condition
+  expect read_back("if the school is never closed, Iris sings") fails :lasting_condition
 }
 
 test "'again' is in the condition as far as the promise's first word, or the comma before that" {
-  expect meaning("if the library closes again Iris sings") fails :ordered_condition
-  expect meaning("if the library reopens, again Iris sings")
+  expect read_back("if the library closes again Iris sings") fails :ordered_condition
+  expect read_back("if the library reopens, again Iris sings")
     == "if the library opens, Iris will be singing"
 }
 
 test "a gift that won't go to everyone is refused as a denial to none or to some" {
-  expect meaning("I won't give everyone a goat") fails :vague_denial
+  expect read_back("I won't give everyone a goat") fails :vague_denial
 }
