@@ -11,6 +11,12 @@ pub fn is_in_subject(token: Token) -> Bool {
 
 pub fn is_in_things(token: Token) -> Bool { token is :thing(_) or is_mark(token) }
 
+// How many words name the people or places that the half begins with, if it does.
+pub fn subject_size(half: [Word]) -> Size? {
+  size = try half.find_where(word => not is_in_subject(word.token))
+  if size == 0 or half[size].token is :thing(_) { none } else { size }
+}
+
 pub fn marks_in(words: [Word]) -> List<Token> {
   words.map(word => word.token).filter(token => is_mark(token))
 }

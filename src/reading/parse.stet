@@ -6,7 +6,8 @@ import ./lexicon
 import ./lists { Listed }
 import ./meaning { Draft, Mention, Predicate, Subject }
 import ./muddle { Muddle }
-import ./vocabulary { Form, Token, Word, is_mayors_verb, is_personal_verb, is_start_of_subject }
+import ./negatives
+import ./vocabulary { Token, Word, is_mayors_verb, is_personal_verb, is_start_of_subject }
 
 type Parser { line: Cursor, listener: Person, draft: Draft = Draft {} }
 
@@ -125,21 +126,18 @@ fn Parser.qualified(edit self, subjects: [Subject], start: Size) -> Subject {
 // Reads a list such as "a goat and a hat". Unless it's a gift, which is followed by who it's for,
 // "a hat for Iris" isn't part of it.
 fn Parser.things(edit self, has_no: Bool, is_gift: Bool = false) -> List<Mention> {
+  start = @line.at
   :thing(first) = @line.peek() else fail Muddle.no_personal_verb
   var found: List<Mention> = [Mention { attribute: :has(first), has_no }], is_denied = has_no
-  var is_unfinished = false  // whether the last thing that's denied follows a bare comma
   @line.skip()
   end = if is_gift { @line.words.size } else { lists.end(@line, :things) }
   while @line.at < end and @line.is_at_list_mark() and @line.peek(1) is :thing(next) {
-    // "No goat and hat" denies both, and "no goat and a hat" only the goat.
-    if @line.word(1).has_article() or @line.is_at_break() { is_denied = false }
-    if is_denied { is_unfinished = @line.peek() is :comma }
+    if negatives.is_at_end_of_no(@line) { is_denied = false }
     found.push(Mention { attribute: :has(next), has_no: is_denied })
     @line.skip(2)
   }
 
-  // "No goats, hats for all" may promise hats. A list that ends with "and" is plainly one list.
-  if is_unfinished and @line.words[@line.at - 2].token is :comma { fail Muddle.unfinished_denial }
+  negatives.check_denied_things(@line.since(start), found)
   found
 }
 
@@ -168,10 +166,7 @@ fn Parser.deeds(edit self, verb_at: Size, has_no: Bool) -> List<Mention> {
   while @line.is_at_list_mark()
       and @line.peek(1) is :deed(next)
       and shares_verb(phrase, @line.word(1)) {
-    // "The plumbers won't strike, and sing" may or may not have them sing.
-    if @line.is_at_break() and phrase.any(word => word.token is :not_word) {
-      fail Muddle.unclear_negative
-    }
+    negatives.check_reach(phrase, @line, :deed)
 
     // "The plumbers off strike and dancing" are likelier to be dancing than to have stopped.
     if phrase[0].is_off() and is_description(phrase) { fail Muddle.missing_verb }
@@ -184,16 +179,6 @@ fn Parser.deeds(edit self, verb_at: Size, has_no: Bool) -> List<Mention> {
 
 fn Parser.mentions(edit self, verb_at: Size, has_no: Bool = false) -> List<Mention> {
   if @line.peek() is :thing(_) { @things(has_no) } else { @deeds(verb_at, has_no) }
-}
-
-// Whether a "won't" since the given position may or may not cover the verb after the next "and", as
-// in "won't sing and get a hat".
-fn Parser.is_negative_unclear(self, verb_at: Size) -> Bool {
-  @line.is_at_join()
-    and @line.is_at_list_mark()
-    and not @line.is_at_break()
-    and @line.since(verb_at).any(word => word.is_governing_not())
-    and @line.words.get(@line.at + 1)?.can_be_governed() == true
 }
 
 // Whether the things listed from here may be lost as well as given, as in "loses her hat and her
@@ -220,10 +205,7 @@ fn Parser.predicate(edit self) -> Predicate {
   fits = if is_thing { verb is :get | :have | :keep | :lose } else { verb is none | :keep | :stop }
   if not fits { fail Muddle.no_personal_verb }
   mentions = @mentions(verb_at, has_no)
-  if is_personal_verb(@line.peek(1)) and @is_negative_unclear(verb_at) {
-    fail Muddle.unclear_negative
-  }
-
+  negatives.check_reach(@line.since(verb_at), @line, :predicate)
   if verb is :lose and @may_lose_gift() { fail Muddle.missing_verb }
   Predicate {
     mentions,
@@ -328,15 +310,8 @@ fn Parser.gift(edit self, has_not: Bool = false, has_no: Bool = false) -> List<C
   mentions = @things(has_no, is_gift: early_subjects is none)
   if early_subjects is none and not @line.accept(:to) { fail Muddle.no_subject }
   subjects = early_subjects else @recipients()
-
-  // "Not to any baker" is about all of them, but "not to some bakers" may not be.
-  if (has_not or has_no) and subjects.any(one => one.extent is :any_one) {
-    fail Muddle.vague_denial
-  }
-
-  // "I won't give everyone a goat" may only mean that some go without.
-  if has_not and @line.since(start).any(word => word.token is :everyone | :every_word) {
-    fail Muddle.vague_denial
+  if has_not or has_no {
+    negatives.check_denied_gift(@line.since(start), subjects, has_not)
   }
 
   @statements(subjects, [
@@ -400,18 +375,7 @@ fn Parser.undertaking(edit self) -> List<Condition> {
   }
 
   if @is_it_unclear(verb_at) { fail Muddle.unclear_it }
-  if is_mayors_verb(@line.peek(1)) and @is_negative_unclear(verb_at) {
-    fail Muddle.unclear_negative
-  }
-
-  // "And hats to the farmers" leans on the "give", and so perhaps on its "not".
-  if verb is :give
-      and has_not
-      and @line.is_at_join()
-      and @line.word_after_things()?.nuance is :toward {
-    fail Muddle.unclear_negative
-  }
-
+  negatives.check_reach(@line.since(verb_at), @line, :undertaking)
   found
 }
 
@@ -430,14 +394,9 @@ fn Parser.is_before_verbless_half(self) -> Bool {
   }
 }
 
-// Whether the word would reverse a later half that shared it, as in "ban tubas and Hamish singing".
-fn is_reversing(word: Word) -> Bool {
-  word.is_governing_not() or word.token is :ban or (word.token is :stop and not word.is_off())
-}
-
 // A half with no verb is given the words that it leans on.
 fn Parser.clause(edit self, leaned_on: [Word] = []) -> List<Condition> {
-  if leaned_on.any(is_reversing) { fail Muddle.missing_verb }
+  negatives.check_leaned_on(leaned_on)
   if @line.peek() is :no and @line.peek(1) is :thing(_) {
     @line.skip()
     return @gift(has_no: true)
@@ -465,15 +424,9 @@ fn Parser.is_at_late_exception(self, said: [Condition]) -> Bool {
   said.any(condition => people.any(person => condition.is_about(person)))
 }
 
-// How many words name the people or places that the half begins with, if it does.
-fn subject_size(half: [Word]) -> Size? {
-  size = try half.find_where(word => not lists.is_in_subject(word.token))
-  if size == 0 or half[size].token is :thing(_) { none } else { size }
-}
-
 // Whether the half begins with people and a description, as in "the farmers on strike".
 fn is_described_group(half: [Word]) -> Bool {
-  subject_size(half) is some(size) and is_description(half[size..])
+  lists.subject_size(half) is some(size) and is_description(half[size..])
 }
 
 // Whether the second half may be more of those whom the first is for, or those left out, as in
@@ -490,37 +443,15 @@ fn may_add_people(first: [Word], mark: Token, second: [Word]) -> Bool {
 fn may_share_subject(first: [Word], second: [Word]) -> Bool {
   is_described_group(first)
     and is_start_of_subject(second[0].token)
-    and subject_size(second) is not none
+    and lists.subject_size(second) is not none
     and not is_described_group(second)
-}
-
-// Whether a negative in a half about people or places may also cover the verb after its mark, as in
-// "the teachers won't strike and close the school". The verb would otherwise be the mayor's.
-fn may_deny(half: [Word], mark: Token, next: Word) -> Bool {
-  if not is_mayors_verb(next.token) { return false }
-  size = subject_size(half) else return false
-  verb = half[size]
-
-  // The "close" of "nobody sings and close the pub" doesn't agree with its subject.
-  if half[..size].any(word => word.token is :nobody | :no) {
-    return next.form is not :plain or verb.form is :plain | :helped or verb.nuance is :plural
-  }
-
-  not_at = half.find_last_where(word => word.token is :not_word) else return false
-  is_over = mark is :but
-    or (mark is not :and_word and half[0].token is :place(_))
-    or half[not_at - 1].token is :be
-    or half[not_at + 2..].any(word => word.token is :but or word.form is :helped)
-  denied_form: Form = if half[not_at + 1].form is :inflected { :inflected } else { :plain }
-
-  not is_over and next.form == denied_form
 }
 
 // Fails if either half may be meant as part of the other. The last of the marks comes between them.
 // A first half that has or shares an "is" describes nobody.
 fn check_seam(first: [Word], marks: [Token], second: [Word], has_be: Bool) {
   last = marks.size - 1
-  if may_deny(first, marks[last], second[0]) { fail Muddle.unclear_negative }
+  negatives.check_reach_across(first, marks[last], second[0])
   if may_add_people(first, marks[last], second)
       or (may_share_subject(first, second) and not has_be and not lists.is_break(marks, last)) {
     fail Muddle.bare_description
