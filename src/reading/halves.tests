@@ -3,7 +3,8 @@
 import ../day
 import ../english
 import ../samples { lists_of, typed }
-import ../town { Attribute, Fact, Person, Trade, personal_facts }
+import ../town { Attribute, Fact, Trade, personal_facts, place_fact }
+import ./lexicon
 import ./parse
 
 fn promised(line: Str) -> Set<Fact> { Set.of(parse.terms(line, :edith).effects) }
@@ -157,7 +158,7 @@ test "a typed condition is met by one person, unless its subject is named again"
 ) {
   subject = each("any {trade.name}", "a {trade.name}", "anyone")
   group: List<Person> = if subject == "anyone" { Person.all } else { trade.members() }
-  var granted: List<Fact> = [town.place_fact(:pool, true)]
+  var granted: List<Fact> = [place_fact(:pool, true)]
   for part in parts {
     for at, person in trade.members() {
       fact = part.wanted.fact(person)
@@ -235,4 +236,21 @@ test "a bare comma after 'no' still ends a half that has its own subject" {
   for line in ["Agnes gets no goat, hats for all", "if Agnes has no goat, hats for all"] {
     expect promised(line).has_all(promised("hats for all"))
   }
+}
+
+// Whether the half leans on an earlier verb, and whether it describes people.
+fn kinds(half: Str, is_in_condition: Bool) -> (Bool, Bool) {
+  var line = Cursor(lexicon.words(half))
+  line.is_in_condition = is_in_condition
+  (leans_on_verb(line), describes_people(line.words))
+}
+
+test kinds {
+  "Cora dancing", false     => (true, true)
+  "the pub open", false     => (true, false)
+  "Cora off strike", false  => (false, true)
+  "Cora given a hat", false => (false, true)
+  "Cora not dancing", false => (false, true)
+  "Cora not dancing", true  => (true, true)
+  "Cora dances", false      => (false, false)
 }

@@ -1,6 +1,6 @@
 // How far a negative reaches. A "not" covers the list that it begins, as in "won't sing and dance",
-// and stops at a half with its own subject or "will". Whatever comes between those may or may not
-// be covered, and is refused here.
+// and stops at a half with its own subject or "will". A line is refused here if it could be taken
+// either way.
 import ./cursor { Cursor }
 import ./lists
 import ./meaning { Mention, Subject }

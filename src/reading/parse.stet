@@ -2,6 +2,7 @@
 import ../pledge { Condition, Terms }
 import ../town { Person, Place }
 import ./cursor { Cursor }
+import ./halves
 import ./lexicon
 import ./lists { Listed }
 import ./meaning { Draft, Mention, Predicate, Subject }
@@ -141,22 +142,6 @@ fn Parser.things(edit self, has_no: Bool, is_gift: Bool = false) -> List<Mention
   found
 }
 
-// Whether a deed after "and" shares the verb of the phrase, which ends with the first deed. It does
-// in "stop singing and dancing", and not in "stop singing and dance".
-fn shares_verb(phrase: [Word], next: Word) -> Bool {
-  tokens = phrase.map(word => word.token)
-
-  // "Is off strike and singing" shares the "is", and not the "off".
-  if next.form is :ongoing { return not (tokens.has(:be) and tokens.has(:stop)) }
-  if next.form is :helped or next.has(:start) { return false }
-  if phrase.any(word => word.is_governing_not()) { return next.form is :plain }
-  if next.has(:go) or tokens.any(token => token is :be | :keep | :stop) { return false }
-
-  // What's banned is a noun, as in "ban singing and strikes".
-  is_noun = tokens.has(:ban) and next.form is :inflected
-  is_noun or phrase.last()?.form == next.form
-}
-
 // Reads a list such as "sing and dance", whose verb began at the given position.
 fn Parser.deeds(edit self, verb_at: Size, has_no: Bool) -> List<Mention> {
   :deed(first) = @line.peek() else fail Muddle.no_personal_verb
@@ -165,11 +150,9 @@ fn Parser.deeds(edit self, verb_at: Size, has_no: Bool) -> List<Mention> {
   phrase = copy @line.since(verb_at)
   while @line.is_at_list_mark()
       and @line.peek(1) is :deed(next)
-      and shares_verb(phrase, @line.word(1)) {
+      and halves.shares_verb(phrase, @line.word(1)) {
     negatives.check_reach(phrase, @line, :deed)
-
-    // "The plumbers off strike and dancing" are likelier to be dancing than to have stopped.
-    if phrase[0].is_off() and is_description(phrase) { fail Muddle.missing_verb }
+    halves.check_shared_off(phrase)
     found.push(Mention { attribute: :does(next), has_no })
     @line.skip(2)
   }
@@ -226,25 +209,13 @@ fn Parser.is_before_predicate(self) -> Bool {
   is_personal_verb(@line.peek(2)) and @line.word(2).form is not :ongoing
 }
 
-// Whether the words begin with something that's said of people with no verb, as in "on strike",
-// "not singing" or "given a goat". That may be a slogan, or may pick some of them out.
-fn is_description(words: [Word]) -> Bool {
-  first = words.first() else return false
-  has_not = first.token is :not_word and first.nuance is :bare_not | :lasting
-  said = if has_not and words.size > 1 { words[1] } else { first }
-  if first.form is :helped or first.has(:go) { return false }
-  if said.token is :deed(_) { said.form is :ongoing } else { said.nuance is :describing }
-}
-
 // Reads "gets a goat", and any more that follows, such as "and sings".
 fn Parser.predicates(edit self) -> List<Predicate> {
-  is_described = is_description(@line.rest())
+  start = @line.at
   var found: List<Predicate> = [@predicate()]
   while @line.is_at_join() and @is_before_predicate() {
     @line.skip()
-
-    // "The plumbers on strike, get a medal" may be only for those on strike.
-    if is_described and not is_description(@line.rest()) { fail Muddle.bare_description }
+    halves.check_more_said(@line, start)
     found.push(@predicate())
   }
 
@@ -379,21 +350,6 @@ fn Parser.undertaking(edit self) -> List<Condition> {
   found
 }
 
-// Whether the next half has a subject but no verb, as in "the pub open" or "Cora dancing", or a
-// condition's "the pub not open". After several places, "open" and "shut" are taken as verbs.
-fn Parser.is_before_verbless_half(self) -> Bool {
-  rest = @line.rest()
-  size = rest.find_where(word => not lists.is_in_subject(word.token)) else return false
-  has_not =
-    @line.is_in_condition and rest[size].nuance is :bare_not and rest[size].form is not :helped
-  said = rest.get(if has_not { size + 1 } else { size }) else return false
-  match said.token {
-    :deed(_) => said.form is :ongoing
-    :open | :close => size > 0 and lists.is_kept_state(said, is_set_apart: size > 1)
-    else => false
-  }
-}
-
 // A half with no verb is given the words that it leans on.
 fn Parser.clause(edit self, leaned_on: [Word] = []) -> List<Condition> {
   negatives.check_leaned_on(leaned_on)
@@ -410,54 +366,6 @@ fn Parser.clause(edit self, leaned_on: [Word] = []) -> List<Condition> {
   }
 }
 
-// Whether the person named after a "but" may be left out of what was said, and not begin a new
-// half, as in "everyone sings but Hamish, and Cora dances".
-fn Parser.is_at_late_exception(self, said: [Condition]) -> Bool {
-  if @line.peek() is not :but { return false }
-  size = lists.item_size(@line, :exceptions, 1) else return false
-  if not lists.is_mark(@line.peek(1 + size)) and @line.word().nuance is not :excepting {
-    return false
-  }
-
-  quantifier = if size == 2 { @line.peek(1) } else { none }
-  people = meaning.subject(quantifier, @line.word(size).token, @listener).people
-  said.any(condition => people.any(person => condition.is_about(person)))
-}
-
-// Whether the half begins with people and a description, as in "the farmers on strike".
-fn is_described_group(half: [Word]) -> Bool {
-  lists.subject_size(half) is some(size) and is_description(half[size..])
-}
-
-// Whether the second half may be more of those whom the first is for, or those left out, as in
-// "medals for the teachers and the farmers on strike". Nobody can be added to "everyone".
-fn may_add_people(first: [Word], mark: Token, second: [Word]) -> Bool {
-  last = first.last()?.token
-  is_described_group(second)
-    and second[0].token is not :nobody | :no
-    and (mark is :but or last is :thing(_) or (is_start_of_subject(last) and last is not :everyone))
-}
-
-// Whether the first half may be only part of the second's subject, as in "the farmers on strike and
-// the teachers get medals".
-fn may_share_subject(first: [Word], second: [Word]) -> Bool {
-  is_described_group(first)
-    and is_start_of_subject(second[0].token)
-    and lists.subject_size(second) is not none
-    and not is_described_group(second)
-}
-
-// Fails if either half may be meant as part of the other. The last of the marks comes between them.
-// A first half that has or shares an "is" describes nobody.
-fn check_seam(first: [Word], marks: [Token], second: [Word], has_be: Bool) {
-  last = marks.size - 1
-  negatives.check_reach_across(first, marks[last], second[0])
-  if may_add_people(first, marks[last], second)
-      or (may_share_subject(first, second) and not has_be and not lists.is_break(marks, last)) {
-    fail Muddle.bare_description
-  }
-}
-
 fn Parser.clauses(edit self, commas_join: Bool) -> List<Condition> {
   @line.commas_join = commas_join
   var half_at = @line.at, verb_half_at = @line.at, found = @clause(), marks = List<Token>()
@@ -466,14 +374,14 @@ fn Parser.clauses(edit self, commas_join: Bool) -> List<Condition> {
       fail Muddle.shared_qualification
     }
 
-    if @is_at_late_exception(found) { fail Muddle.late_exception }
+    halves.check_late_exception(@line, found, @listener)
     first = copy @line.since(half_at)
     has_be = @line.since(verb_half_at).any(word => word.token is :be)
     @pass_mark(edit marks)
     half_at = @line.at
-    if not @is_before_verbless_half() { verb_half_at = @line.at }
+    if not halves.leans_on_verb(@line) { verb_half_at = @line.at }
     found.append(@clause(leaned_on: copy @line.since(verb_half_at)))
-    check_seam(first, marks, @line.since(half_at), has_be)
+    halves.check_seam(first, marks, @line.since(half_at), has_be)
   }
 
   found
@@ -523,8 +431,10 @@ fn Parser.may_continue_condition(self) -> Bool {
   marks =
     rest[..size].map(word => word.token).filter(token => lists.is_mark(token) or token is :but)
   has_later_comma = rest[size..].any(word => word.token is :comma)
-  has_no_verb = @is_before_verbless_half() or is_described_group(rest)
-  if has_later_comma and (has_no_verb or marks.any(mark => mark is not :but)) { return true }
+  if has_later_comma and (halves.has_no_verb(@line) or marks.any(mark => mark is not :but)) {
+    return true
+  }
+
   if not marks.any(mark => mark is :comma | :comma_and) { return false }
   marks.has(:but) or not lists.is_one_list(marks) or may_follow(@line.previous().token, rest[0])
 }
