@@ -2,6 +2,7 @@
 import ../pledge { Condition, Terms }
 import ../town { Person, Place }
 import ./cursor { Cursor }
+import ./doubts
 import ./halves
 import ./lexicon
 import ./lists { Listed }
@@ -16,9 +17,7 @@ type Parser { line: Cursor, listener: Person, draft: Draft = Draft {} }
 fn Parser.pass_mark(edit self, edit marks: List<Token>) {
   marks.push(@line.word().token)
   @line.skip()
-
-  // In "if A, B and C, D", the condition may run as far as the second comma.
-  if @line.is_past_comma and lists.has_run_on(marks) { fail Muddle.unclear_condition }
+  doubts.check_run_on(@line, marks)
 }
 
 // A bare trade shares the quantifier of the one before it in a list, as in "every baker and
@@ -74,53 +73,21 @@ fn Parser.subjects(edit self) -> List<Subject> {
   if @accept_exception() { found = meaning.without(found, @subject_list()) }
   if @line.peek() is not :who { return found }
   group = @qualified(found, start)
-
-  // The promise begins with the first verb or gift that isn't joined to the qualification.
-  next = @line.words.get(@line.at) else fail Muddle.unclear_qualification
-  if not begins_promise(next) { fail Muddle.unclear_qualification }
+  doubts.check_promise_follows(@line)
   [group]
-}
-
-// "Anyone with a goat on strike" may be all qualification, so a deed needs a verb of its own.
-fn begins_promise(word: Word) -> Bool {
-  if word.token is :deed(_) { return word.form is not :ongoing }
-  is_personal_verb(word.token) or word.token is :not_word | :keep | :thing(_)
-}
-
-// Fails unless a "who" after these words plainly picks out all who qualify from one group.
-fn check_group(subjects: [Subject], named: [Word]) {
-  [group] = subjects else fail Muddle.shared_qualification
-  if group.is_qualified { fail Muddle.two_qualifications }
-  first = named[0]
-  is_name = first.token is :person(_) | :you
-  is_vague = first.token is :trade(_) or first.nuance is :vague
-  if is_name { fail Muddle.shared_qualification }
-  if is_vague { fail Muddle.vague_recipient }
-
-  // In "everyone but Iris who sings" and "anyone but farmers who sing", the singers may be left
-  // out.
-  if named.any(word => word.token is :but)
-      and (group.extent is :all or named.last()?.token is not :person(_) | :you) {
-    fail Muddle.unclear_qualification
-  }
 }
 
 // Reads the "who has a goat" after the subjects, which were named from the given position.
 fn Parser.qualified(edit self, subjects: [Subject], start: Size) -> Subject {
-  if @line.is_in_condition { fail Muddle.qualified_condition }
-  if @line.words.count(word => word.token is :who) > 1 { fail Muddle.two_qualifications }
-  check_group(subjects, @line.since(start))
+  doubts.check_who(@line, subjects, start)
   who_at = @line.at
   @line.skip()
   @line.is_in_condition = true
   one = Subject { people: subjects[0].people, extent: :any_one }
   predicates = @predicates()
   @draft.qualification = @statements([one], predicates)[0]
-  @end_condition(who_at)
-
-  // In "give a hat to anyone who has a goat, and a tuba", the tuba may be a gift.
-  marks = lists.marks_in(@line.since(who_at))
-  if not lists.is_one_list(marks) { fail Muddle.unclear_qualification }
+  @line.is_in_condition = false
+  doubts.check_qualification(@line.since(who_at))
   Subject { ..subjects[0], extent: :all, is_qualified: true }
 }
 
@@ -164,16 +131,6 @@ fn Parser.mentions(edit self, verb_at: Size, has_no: Bool = false) -> List<Menti
   if @line.peek() is :thing(_) { @things(has_no) } else { @deeds(verb_at, has_no) }
 }
 
-// Whether the things listed from here may be lost as well as given, as in "loses her hat and her
-// goat to Agnes". After the comma of a condition, only someone's own may be.
-fn Parser.may_lose_gift(self) -> Bool {
-  next = @line.word_after_things() else return false
-  next.nuance is :toward
-    and not next.has(:go)
-    and not @line.is_at_break()
-    and (@line.is_at_join() or @line.word(1).has(:owner))
-}
-
 fn Parser.predicate(edit self) -> Predicate {
   verb_at = @line.at
   has_leading_not = @line.accept(:not_word)
@@ -189,7 +146,7 @@ fn Parser.predicate(edit self) -> Predicate {
   if not fits { fail Muddle.no_personal_verb }
   mentions = @mentions(verb_at, has_no)
   negatives.check_reach(@line.since(verb_at), @line, :predicate)
-  if verb is :lose and @may_lose_gift() { fail Muddle.missing_verb }
+  if verb is :lose { doubts.check_loss(@line) }
   Predicate {
     mentions,
     is_negative: has_not,
@@ -290,25 +247,6 @@ fn Parser.gift(edit self, has_not: Bool = false, has_no: Bool = false) -> List<C
   ])
 }
 
-// Whether the ban that began at the given position may be meant for only some people, as in "ban
-// their goats" or "ban goats and hats for the bakers".
-fn Parser.is_ban_personal(self, verb_at: Size) -> Bool {
-  @line.since(verb_at).any(word => word.has(:owner))
-    or (@line.is_at_join() and @line.word_after_things()?.token is :to and not @line.is_at_break())
-}
-
-// Whether an "it" since the given position may be a thing or a deed, as in "gets a goat and keeps
-// it". Only a place can be opened, closed or kept open.
-fn Parser.is_it_unclear(self, verb_at: Size) -> Bool {
-  said = @line.since(verb_at)
-  said.any(word => word.nuance is :pronoun)
-    and said.any(word => word.token is :keep or word.nuance is :keeping)
-    and said.last()?.token is :place(_)
-    and @line.words[..verb_at].last_where(
-      word => word.token is :place(_) | :thing(_) | :deed(_)
-    )?.token is :thing(_) | :deed(_)
-}
-
 // Reads something that the mayor will do, such as "open the pool" or "not give Iris a goat".
 fn Parser.undertaking(edit self) -> List<Condition> {
   _ = @line.accept(:me)
@@ -330,7 +268,7 @@ fn Parser.undertaking(edit self) -> List<Condition> {
     :give => @gift(has_not)
     :seize | :ban => {
       mentions = @mentions(verb_at)
-      if verb is :ban and @is_ban_personal(verb_at) { fail Muddle.personal_ban }
+      if verb is :ban { doubts.check_ban(@line, verb_at) }
       if verb is :seize and not @line.accept(:from) { fail Muddle.no_subject }
       losers: List<Subject> = if verb is :ban {
         [Subject { people: Person.all }]
@@ -345,7 +283,7 @@ fn Parser.undertaking(edit self) -> List<Condition> {
     else => fail Muddle.no_subject
   }
 
-  if @is_it_unclear(verb_at) { fail Muddle.unclear_it }
+  doubts.check_it(@line, verb_at)
   negatives.check_reach(@line.since(verb_at), @line, :undertaking)
   found
 }
@@ -370,10 +308,7 @@ fn Parser.clauses(edit self, commas_join: Bool) -> List<Condition> {
   @line.commas_join = commas_join
   var half_at = @line.at, verb_half_at = @line.at, found = @clause(), marks = List<Token>()
   while @line.is_at_join() {
-    if @draft.qualification is not none and not @line.is_in_condition {
-      fail Muddle.shared_qualification
-    }
-
+    doubts.check_next_half(@line, @draft)
     halves.check_late_exception(@line, found, @listener)
     first = copy @line.since(half_at)
     has_be = @line.since(verb_half_at).any(word => word.token is :be)
@@ -387,63 +322,21 @@ fn Parser.clauses(edit self, commas_join: Bool) -> List<Condition> {
   found
 }
 
-// Whether the word is about the whole day, which no one moment can show.
-fn is_lasting(word: Word) -> Bool {
-  word.token is :keep or word.is_continued or word.nuance is :lasting
-}
-
-// Ends the condition that began at the given position, and fails if no one moment could meet it.
-fn Parser.end_condition(edit self, start: Size) {
-  @line.is_in_condition = false
-  said = @line.since(start)
-  if said.any(is_lasting) { fail Muddle.lasting_condition }
-  if said.any(word => word.has_sequel) { fail Muddle.ordered_condition }
-}
-
 // Reads the conditions after the "if" that has just been read.
 fn Parser.conditions(edit self, commas_join: Bool) -> List<Condition> {
   if_at = @line.at - 1
   @line.is_in_condition = true
   found = @clauses(commas_join)
-  @end_condition(if_at)
+  @line.is_in_condition = false
+  doubts.check_condition(@line.since(if_at))
   found
-}
-
-// Whether the name could go on from the word before it, as in "the school library", "you bakers" or
-// "strike the bridge".
-fn may_follow(previous: Token, name: Word) -> Bool {
-  match name.token {
-    :place(_) => previous is :open | :close | :deed(:strike) or not name.has_article()
-    :trade(_) | :trades(_) if not name.has_article() => true
-    :thing(_) | :no => true
-    else => is_start_of_subject(previous)
-  }
-}
-
-// Whether the words from here to a comma may be the end of the condition that has just been read,
-// as in "if I close the school library, the pub closes". They aren't if the first name has its verb
-// to itself, or plainly begins a whole list.
-fn Parser.may_continue_condition(self) -> Bool {
-  rest = @line.rest()
-  size = rest.find_where(
-    word => not lists.is_in_subject(word.token) and not lists.is_in_things(word.token)
-  ) else return false
-  marks =
-    rest[..size].map(word => word.token).filter(token => lists.is_mark(token) or token is :but)
-  has_later_comma = rest[size..].any(word => word.token is :comma)
-  if has_later_comma and (halves.has_no_verb(@line) or marks.any(mark => mark is not :but)) {
-    return true
-  }
-
-  if not marks.any(mark => mark is :comma | :comma_and) { return false }
-  marks.has(:but) or not lists.is_one_list(marks) or may_follow(@line.previous().token, rest[0])
 }
 
 // Steps over the "then" or the comma that ends a leading condition, if there is one.
 fn Parser.begin_promise(edit self) {
   if @line.accept(:then) { return }
   @line.is_past_comma = @line.accept(:comma)
-  if not @line.is_past_comma and @may_continue_condition() { fail Muddle.unclear_condition }
+  if not @line.is_past_comma { doubts.check_unmarked_promise(@line) }
 }
 
 fn Parser.pledge(edit self) {
