@@ -46,25 +46,44 @@ pub fn first_names(people: [Person]) -> Text { list(people.map(person => "{perso
 
 pub fn full_names(people: [Person]) -> Text { list(people.map(person => person.full_name())) }
 
-// Names the people in as few parts as it can, by using their trade if all of it is there.
-fn subjects(people: [Person], extent: Extent) -> List<Text> {
-  quantifier = if extent is :all { "every" } else { "any" }
-  left_out =
-    Person.all.filter(person => not people.has(person)).map(person => "{person.first_name}")
-  if left_out.is_empty() { return ["{quantifier}one"] }
-  if left_out.size <= 3 { return ["{quantifier}one but {list(left_out)}"] }
+// People who can be named in one part of a subject.
+type Party = town(left_out: List<Person>) | trade(Trade) | person(Person)
 
-  var parts = List<Text>()
+// Divides the people into as few parties as it can, by using their trade if all of it is there.
+fn parties(people: [Person]) -> List<Party> {
+  left_out = Person.all.filter(person => not people.has(person))
+  if left_out.size <= 3 { return [:town(left_out)] }
+
+  var found = List<Party>()
   for trade in Trade.all {
     members = trade.members().filter(person => people.has(person))
     if members == trade.members() {
-      parts.push("{quantifier} {trade.name}")
+      found.push(:trade(trade))
     } else {
-      for person in members { parts.push(person.first_name) }
+      for person in members { found.push(:person(person)) }
     }
   }
 
-  parts
+  found
+}
+
+fn Party.text(self, extent: Extent) -> Text {
+  quantifier = if extent is :all { "every" } else { "any" }
+  match self {
+    :town([]) => "{quantifier}one"
+    :town(left_out) => "{quantifier}one but {first_names(left_out)}"
+    :trade(trade) => "{quantifier} {trade.name}"
+    :person(person) => person.first_name
+  }
+}
+
+// Only the whole town and a whole trade have a name for none of them.
+fn Party.none_of(self) -> Text? {
+  match self {
+    :town([]) => "nobody"
+    :trade(trade) => "no {trade.name}"
+    :town(_) | :person(_) => none
+  }
 }
 
 // Names any one of the people in a single part, as in "any baker", so that a "who" can follow it.
@@ -123,20 +142,19 @@ fn personal_clause(
   tense: Tense,
   extent: Extent,
 ) -> Text {
-  parts = subjects(people, extent)
+  parts = parties(people)
 
   // "Nobody has a hat" reads better than "everyone has no hat".
   if not is_so
       and not tense.is_change()
+      and extent is :all
       and parts is [only]
-      and not only.contains(" but ")
-      and only.strip_prefix("every") is some(rest) {
-    subject = if rest == "one" { "nobody" } else { "no{rest}" }
+      and only.none_of() is some(subject) {
     return "{subject} {predicate(attribute, true, tense, false)}"
   }
 
   is_plural = extent is :all and parts.size > 1
-  subject = list(parts, if extent is :all { "and" } else { "or" })
+  subject = list(parts.map(party => party.text(extent)), if extent is :all { "and" } else { "or" })
   possessive = if people is [person] { person.possessive } else { "their" }
   "{subject} {predicate(attribute, is_so, tense, is_plural, possessive)}"
 }

@@ -44,6 +44,15 @@ test "the whole town" {
   expect describe(hats, :happens, :any_one) == "anyone gets a hat"
 }
 
+test "a lack is put as 'no' or 'nobody' only if it's said of a whole trade or the whole town" {
+  bakers = personal_facts([:agnes, :barnaby], :has(:hat), false)
+  expect describe(bakers, :stands) == "no baker has a hat"
+  expect describe(bakers, :stands, :any_one) == "any baker has no hat"
+  expect describe(bakers[..1], :stands) == "Agnes has no hat"
+  expect describe(personal_facts(Person.all[1..], :has(:hat), false), :stands)
+    == "everyone but Agnes has no hat"
+}
+
 test capitalized {
   "the pub" => "The pub"
   ""        => ""
