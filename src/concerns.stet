@@ -22,8 +22,7 @@ fn helps_with(made: Pledge, condition: Condition) -> Bool {
 }
 
 fn feeds(cause: Pledge, follower: Pledge) -> Bool {
-  follower.terms.conditions.any(condition => helps_with(cause, condition))
-    or (follower.terms.qualification is some(needed) and helps_with(cause, needed))
+  follower.terms.any_condition(condition => helps_with(cause, condition))
 }
 
 fn between(earlier: Pledge, later: Pledge) -> Concern? {

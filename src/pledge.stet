@@ -188,6 +188,12 @@ pub fn Terms.all_conditions(self) -> List<Condition> {
   if @qualification is some(needed) { @conditions + [needed] } else { @conditions }
 }
 
+// Whether any of `all_conditions` passes the test. This doesn't copy them, which would slow a long
+// campaign, where a voter asks it of every pair of pledges.
+pub fn Terms.any_condition(self, passes: fn(Condition) -> Bool) -> Bool {
+  @conditions.any(passes) or (@qualification is some(needed) and passes(needed))
+}
+
 // Whether it waits for a change to something that has been so all along.
 pub fn Requirement.is_old_news(self, findings: [Finding]) -> Bool {
   @facts.all(fact => holds(findings, fact)) and not @is_met_by_all(findings)
