@@ -6,7 +6,7 @@ import ./pledge { Pledge, number }
 import ./town { Fact, Matter, holds }
 
 // Each backer promised that these matters would be so, and each opponent that they wouldn't.
-// Listing the sides, and not every pair, keeps the report short when a promise has been repeated.
+// Listing the sides, and not every pair, keeps the report short when many pledges say the same.
 pub data Collision { matters: List<Matter>, backers: List<Size>, opponents: List<Size> }
 
 // The pledge took effect, and that step owed this to somebody whom it served, or of a place.

@@ -316,6 +316,8 @@ pub fn live_through(dawn: [Finding], pledges: [Pledge]) -> Day {
     due_at = proof_only(due_at + ledger.debts[due_at.size..].map(_ => steps.size))
   }
 
+  // A pledge with no qualification can't have two steps, since both would serve the whole town, and
+  // its steps never share a person. The prover needs one such person named, and anyone would do.
   prove every at, step in steps {
     if pledges[step.pledge].terms.qualification is none { step.served.has(:agnes) }
   } by {

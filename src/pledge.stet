@@ -99,7 +99,8 @@ fn Condition.is_witness(self, finding: Finding, findings: [Finding]) -> Bool {
 pub fn Condition.is_met(self, findings: [Finding]) -> Bool {
   claim result == @is_true(findings)
 
-  // Two people are never counted as one.
+  // Two people are never counted as one. This follows from the claim above as `is_true` stands, but
+  // it doesn't use `is_true`, so it still catches a slip that's made both there and here.
   claim if result and @extent is :any_one {
     any one in findings {
       every required in @requirements {
