@@ -25,6 +25,9 @@ data Split { spellings: List<Str>, gaps: List<List<SmallWord>> }
 
 fn split(text: Str) -> Split {
   var spellings = List<Str>(), gaps: List<List<SmallWord>> = [[]]
+  most = text.count(" ")
+  spellings.reserve(most)
+  gaps.reserve(most)
   for spelling in text.words() {
     is_and_then =
       spelling == "then" and gaps[spellings.size].is_empty() and spellings.last() == "and"
@@ -73,6 +76,7 @@ pub fn words(line: Str) -> List<Word> {
   text = phrases.plain_words(tidy(line))
   Split { spellings, gaps } = split(text)
   var said = List<Word>()
+  said.reserve(spellings.size)
   for at, spelling in spellings {
     known = sense_after(said, spelling) else fail refusal(spelling)
     word = Word(known, spelling, lead: gaps[at], trail: gaps[at + 1])

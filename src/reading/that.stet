@@ -15,8 +15,7 @@ const preambles: List<(Text, Text)> = [
 ]
 
 // Drops "I promise" and "I pledge", with their "that" or "to".
-pub fn without_preambles(line: Str) -> Text {
-  var text = "{line}"
+pub fn without_preambles(take text: Text) -> Text {
   for (phrase, rest) in preambles { text = text.replace(phrase, rest) }
   text
 }
