@@ -1,34 +1,8 @@
 // Holds a typed condition to what then happens in the day.
-import ../day
-import ../samples { typed }
-import ../town
-import ./parse
-
-// The places in a line where a condition can stand. The other condition is always met.
-const frames = [
-  "if WHAT, Edith gets a medal",
-  "if WHAT then Edith gets a medal",
-  "when WHAT Edith gets a medal",
-  "Edith gets a medal if WHAT",
-  "if Hamish has a tuba and WHAT, Edith gets a medal",
-  "if WHAT, and Hamish has a tuba, Edith gets a medal",
-  "if Hamish has a tuba, WHAT, then Edith gets a medal",
-  "if Hamish has a tuba, Edith gets a medal if WHAT",
-]
-
-// Whether the line takes effect after the earlier pledges. One that's refused doesn't.
-fn takes_effect(line: Str, earlier: [Str]) -> Bool {
-  _ = parse.terms(line, :edith) catch _ { return false }
-  day.live_through(town.dawn(), typed(earlier + [line])).carried_out(earlier.size)
-}
-
-// In how many of those places the condition sets its pledge off.
-fn times_met(condition: Str, earlier: [Str]) -> Int {
-  frames.count(frame => takes_effect(frame.replace("WHAT", condition), earlier))
-}
+import ./helpers { condition_frames, read, times_met }
 
 test "a condition that came true is met wherever it stands" {
-  expect times_met("the school closes", ["the school closes"]) == frames.size
+  expect times_met("the school closes", ["the school closes"]) == condition_frames.size
 }
 
 // A pledge, and ways to say that what it brings about doesn't happen.
@@ -68,24 +42,24 @@ test "a negative condition on how things are is read, and waits for no change" {
     ("any baker isn't on strike", "any baker is off strike"),
   )
 
-  for frame in frames {
-    read = parse.terms(frame.replace("WHAT", said), :edith)
-    expect read == parse.terms(frame.replace("WHAT", plain), :edith)
-    expect read.conditions.all(one => one.requirements.all(required => not required.needs_change))
+  for frame in condition_frames {
+    taken = read(frame.replace("WHAT", said))
+    expect taken == read(frame.replace("WHAT", plain))
+    expect taken.conditions.all(one => one.requirements.all(required => not required.needs_change))
   }
 }
 
 test "all of those words still make a promise, beside a condition or alone" {
   event = each(Event.closing, Event.opening, Event.gift, Event.deed, Event.staying, Event.never)
   promise = each(event.denials.split(';').list()).replace("NOT", "won't")
-  alone = parse.terms(promise, :edith)
+  alone = read(promise)
   for line in [
     "if Iris dances, {promise}",
     "if Iris dances then {promise}",
     "if the pub closes {promise}",
     "{promise} if Iris dances",
   ] {
-    expect parse.terms(line, :edith).effects == alone.effects
+    expect read(line).effects == alone.effects
   }
 }
 
@@ -108,7 +82,7 @@ test "a condition with 'again' anywhere in it isn't met by the first time" {
     "I give everyone but Iris hats",
   )
 
-  expect times_met(condition, one_of_each) == frames.size
+  expect times_met(condition, one_of_each) == condition_frames.size
   for worded in with_again(condition) { expect times_met(worded, one_of_each) == 0 }
 }
 
@@ -121,7 +95,7 @@ test "a condition with 'and then' isn't met in the other order" {
     ("the pool opens", "the library is closed"),
   )
 
-  expect times_met("{first} and {second}", one_of_each) == frames.size
+  expect times_met("{first} and {second}", one_of_each) == condition_frames.size
   for join in [" and then", ", and then", " and, then", " & then", " but then", " and then also"] {
     expect times_met("{first}{join} {second}", one_of_each) == 0
   }
@@ -139,8 +113,7 @@ test "in a promise, 'again' and 'and then' change nothing" {
   )
 
   for worded in with_again(plain) + [plain.replace("and", "and then")] {
-    expect parse.terms(frame.replace("WHAT", worded), :edith)
-      == parse.terms(frame.replace("WHAT", plain), :edith)
+    expect read(frame.replace("WHAT", worded)) == read(frame.replace("WHAT", plain))
   }
 }
 
@@ -155,13 +128,14 @@ test "a deed that goes on is refused as a condition, and is still a promise" {
     "{verb} on and gets a hat",
   )
 
-  for frame in frames {
+  for frame in condition_frames {
     // With no comma, "sings on Edith" is refused for its "on".
-    if frame.starts_with("when") and said.ends_with(" on") { continue }
-    expect parse.terms(frame.replace("WHAT", "Agnes {said}"), :edith) fails :lasting_condition
+    is_unmarked = frame.starts_with("when") or frame.starts_with("if WHAT the school")
+    if is_unmarked and said.ends_with(" on") { continue }
+    expect read(frame.replace("WHAT", "Agnes {said}")) fails :lasting_condition
   }
 
-  expect parse.terms("give a medal to whoever {said}", :edith) fails :lasting_condition
-  promised = parse.terms("Agnes {verb}", :edith).effects[0]
-  expect parse.terms("if Iris sings, Agnes {said}", :edith).effects.has(promised)
+  expect read("give a medal to whoever {said}") fails :lasting_condition
+  deed = read("Agnes {verb}").effects[0]
+  expect read("if Iris sings, Agnes {said}").effects.has(deed)
 }

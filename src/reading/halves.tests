@@ -4,10 +4,8 @@ import ../day
 import ../english
 import ../samples { lists_of, typed }
 import ../town { Attribute, Fact, Trade, personal_facts, place_fact }
+import ./helpers { is_accepted_with, promised, read, read_back }
 import ./lexicon
-import ./parse
-
-fn promised(line: Str) -> Set<Fact> { Set.of(parse.terms(line, :edith).effects) }
 
 // What can be said of one person and of several, and how it's read back in a condition.
 table Half   | of_one: Str            | of_several: Str      | attribute: Attribute | is_so: Bool | read_back: Str {
@@ -52,7 +50,7 @@ test "each half about one person keeps its own meaning" {
     line = "Agnes {first.of_one} and {second.of_one}"
     expect promised(line) == Set.of(first.facts([:agnes]) + second.facts([:agnes]))
     condition = "Agnes {first.as_condition()} and {second.as_condition()}"
-    expect parse.terms("if {condition}, the pub closes", :edith).text()
+    expect read_back("if {condition}, the pub closes")
       == "if Agnes {first.read_back} and Agnes {second.read_back}, the pub will be closed"
   }
 }
@@ -186,7 +184,7 @@ test "a typed condition is met by one person, unless its subject is named again"
   }
 
   expect pledges[1].terms.text() != pledges[2].terms.text()
-  for made in pledges[1..] { expect parse.terms(made.terms.text(), :edith) == made.terms }
+  for made in pledges[1..] { expect read(made.terms.text()) == made.terms }
 }
 
 // A line with a list of things after "no", which Agnes is the one to get or go without.
@@ -202,10 +200,7 @@ table Denial | line: Str {
 
 const agnes_has_hat = Fact { matter: :personal(:agnes, :has(:hat)), is_so: true }
 
-fn denies_hat(line: Str) -> Bool {
-  effects = promised(line) catch _ { return false }
-  effects.has(agnes_has_hat.opposite())
-}
+fn denies_hat(line: Str) -> Bool { is_accepted_with(line, agnes_has_hat.opposite()) }
 
 test "a thing that may be promised after a bare comma is never denied" {
   line = each(Denial.all).line

@@ -1,10 +1,9 @@
 import ../samples { Sample }
 import ../town { personal_facts, place_fact }
-
-fn read_back(line: Str) -> Text { terms(line, :edith).text() }
+import ./helpers { read, read_back }
 
 test "the spec's example" {
-  expect terms("if the library closes, every baker gets a goat,", :edith) == Terms {
+  expect read("if the library closes, every baker gets a goat,") == Terms {
     conditions: [Condition([place_fact(:library, false)], :all, needs_change: true)],
     effects: personal_facts([:agnes, :barnaby], :has(:goat), true),
   }
@@ -76,10 +75,10 @@ test "a muddle is refused, with its reason" {
 
 test "what the town says it understood means the same when it's typed back" (sample: Sample) {
   said = sample.terms()
-  again = terms(said.text(), :edith)
-  expect Set.of(again.effects) == Set.of(said.effects)
-  expect again.text() == said.text()
-  expect again.qualification == said.qualification
+  typed_back = read(said.text())
+  expect Set.of(typed_back.effects) == Set.of(said.effects)
+  expect typed_back.text() == said.text()
+  expect typed_back.qualification == said.qualification
 }
 
 const spare_words =
@@ -90,13 +89,13 @@ test "a garbled pledge is refused, or promises something possible" (sample: Samp
   for word in spare_words.words() {
     var words = sample.terms().text().words().map(each_word => "{each_word}")
     words[position % words.size] = word
-    read = terms(words.join(" "), :edith) catch _ { continue }
-    expect not read.effects.is_empty()
-    expect read.effects.all(fact => not read.effects.has(fact.opposite()))
+    taken = read(words.join(" ")) catch _ { continue }
+    expect not taken.effects.is_empty()
+    expect taken.effects.all(fact => not taken.effects.has(fact.opposite()))
 
     // A qualification covers just the people who are promised something, and no place.
-    if read.qualification is some(needed) {
-      expect Set.of(read.effects.map(fact => fact.person()))
+    if taken.qualification is some(needed) {
+      expect Set.of(taken.effects.map(fact => fact.person()))
         == Set.of(needed.people().map(person => some(person)))
     }
   }

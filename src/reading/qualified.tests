@@ -3,11 +3,7 @@ import ../english
 import ../pledge { Condition, Terms }
 import ../samples { lists_of }
 import ../town { Fact, Person, personal_facts }
-import ./parse
-
-fn read(line: Str) -> Terms { parse.terms(line, :edith) }
-
-fn meaning(line: Str) -> Text { read(line).text() }
+import ./helpers { expect_same, read, read_back }
 
 // A way to name those who could qualify.
 table Group    | said: Str                | people: Str {
@@ -33,7 +29,7 @@ test "the plainest wording promises a hat to each, and asks each for a goat" {
   }
 }
 
-test meaning {
+test read_back {
   "anyone who has a goat gets a hat"                => "anyone who has a goat will have a hat"
   "whoever gets a goat sings and loses their goat"  => "anyone who gets a goat will be singing and will have no goat"
   "every teacher without a hat dances"              => "any teacher who has no hat will be dancing"
@@ -351,6 +347,5 @@ test "'that' and a half with no verb are still read where they describe nobody" 
     ("Iris is singing, Cora dancing and Gwen sings", "Iris sings, Cora dances and Gwen sings"),
   )
 
-  expect Set.of(read(line).effects) == Set.of(read(plain).effects)
-  expect read(line).conditions == read(plain).conditions
+  expect_same(line, plain)
 }

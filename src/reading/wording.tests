@@ -1,20 +1,10 @@
 // Puts a pledge in many ways, and holds each to a plain wording of the same pledge.
+import ./helpers {
+  expect_same, expect_same_or_refused, is_accepted_with, is_refused, joins, lone_frames, read,
+  read_back,
+}
 import ../samples { lists_of }
 import ../town { Fact }
-import ./parse
-
-fn expect_same(line: Str, plain: Str) {
-  (read, meant) = (parse.terms(line, :edith), parse.terms(plain, :edith))
-  expect read.conditions == meant.conditions
-  expect Set.of(read.effects) == Set.of(meant.effects)
-}
-
-// A line may be refused, but it may never be taken to mean something else.
-fn expect_same_or_refused(line: Str, plain: Str) {
-  expect parse.terms(plain, :edith) succeeds
-  _ = parse.terms(line, :edith) catch _ { return }
-  expect_same(line, plain)
-}
 
 // A condition that has a list in it.
 table Listing  | start: Str                    | items: Str                                 | end: Str {
@@ -84,9 +74,9 @@ test "what any word brings in as a condition is waited for, and isn't promised" 
   )
 
   for line in ["{opener} {condition}, the pool opens", "the pool opens {opener} {condition}"] {
-    read = parse.terms(line, :edith) catch _ { continue }
-    expect not read.conditions.is_empty()
-    expect read.effects == parse.terms("the pool opens", :edith).effects
+    taken = read(line) catch _ { continue }
+    expect not taken.conditions.is_empty()
+    expect taken.effects == read("the pool opens").effects
   }
 }
 
@@ -275,7 +265,7 @@ test "a half with no verb is still read where no negative reaches it" {
     "ban the strike and everyone starts dancing",
   )
 
-  expect parse.terms(line, :edith).text().ends_with("and everyone will be dancing")
+  expect read_back(line).ends_with("and everyone will be dancing")
 }
 
 test "small words that undo a deed or a thing are never just skipped" {
@@ -304,11 +294,6 @@ test "a thing may still be free, and may go to someone" {
   expect_same("if Iris sings {line}", "if Iris sings, everyone gets a goat")
 }
 
-// What the line promises, which is nothing if it's refused.
-fn promised(line: Str) -> List<Fact> {
-  parse.terms(line, :edith).effects catch _ { [] }
-}
-
 test "a gift that won't go to all of them isn't denied to any one of them" {
   negative = each("I won't", "I will not", "we'll never", "I don't", "never", "I no longer")
   whom = each(
@@ -325,8 +310,11 @@ test "a gift that won't go to all of them isn't denied to any one of them" {
 
   for gift in ["{whom} a goat", "{whom} hats and goats", "goats to {whom}", "a goat for {whom}"] {
     for frame in ["WHAT", "if the pub closes, WHAT", "Iris sings, and WHAT if the pub closes"] {
-      effects = promised(frame.replace("WHAT", "{negative} give {gift}"))
-      expect not effects.has(Fact { matter: :personal(:cora, :has(:goat)), is_so: false })
+      line = frame.replace("WHAT", "{negative} give {gift}")
+      expect not is_accepted_with(line, Fact {
+        matter: :personal(:cora, :has(:goat)),
+        is_so: false,
+      })
     }
   }
 }
@@ -344,10 +332,6 @@ test "a denial that's plainly for all of them is still read" {
   expect_same(line, plain)
 }
 
-fn is_refused(line: Str) -> Bool {
-  parse.terms(line, :edith).effects.is_empty() catch _ { true }
-}
-
 // A line in which HALF could pass for one more item of a list, and what such a half is about.
 table Neighbor | line: Str                         | noun: Str {
   got          | "everyone gets a hat JOIN HALF"   | "the goats"
@@ -361,13 +345,6 @@ table Neighbor | line: Str                         | noun: Str {
   sings        | "HALF JOIN Iris sings"            | "Hamish"
 }
 
-const condition_frames = [
-  "if WHAT, Edith dances",
-  "if WHAT then I ban tubas",
-  "if WHAT the school closes",
-  "Edith dances if WHAT",
-]
-
 test "a half that's refused by itself is refused beside any other" {
   neighbor = each(Neighbor.all)
   helper = each("", "must", "will", "does")
@@ -380,7 +357,7 @@ test "a half that's refused by itself is refused beside any other" {
       for join in ["and", ",", ", and"] {
         line = neighbor.line.replace("HALF", half).replace("JOIN", join)
         expect is_refused(line)
-        for frame in condition_frames { expect is_refused(frame.replace("WHAT", line)) }
+        for frame in lone_frames { expect is_refused(frame.replace("WHAT", line)) }
       }
     }
   }
@@ -478,8 +455,6 @@ table Undertaking | plain: Str                        | inflected: Str {
   seize           | "take the goats from the farmers" | ""
   ban             | "ban tubas"                       | ""
 }
-
-const joins = [" and", ",", ", and", " and then", " and also"]
 
 test "a verb that the negative before it may cover is never promised" {
   second = each(Undertaking.all)
