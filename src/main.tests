@@ -1,16 +1,6 @@
 // These tests run the real main on a simulated machine.
 import server/scenarios { run_command }
-
-// What a new game prints for these lines, as running text.
-fn transcript(input: Str) -> Text {
-  played = run_command("--seed 1", input: input)
-  expect played.exit_code == 0 and played.stderr == ""
-  played.stdout.words().list().join(" ")
-}
-
-fn after_typing(input: Str, check_output: fn(Str)) {
-  scenarios.run(main, autostart: false, () => check_output(transcript(input)))
-}
+import ./playing { after_typing, expect_read_back, expect_refused, transcript }
 
 // The number of the pledge in each of the diary's entries.
 fn diary_order(text: Str) -> List<Int> {
@@ -464,19 +454,6 @@ test "the list of commands has repeat" with scenarios {
   after_typing("help", text => {
     expect text.count("repeat N say your pledge number N again") == 2
   })
-}
-
-// Each line is refused with this advice, and Agnes's question is still open after them.
-fn expect_refused(lines: [Str], advice: Str = "") {
-  after_typing("{lines.join("\n")}\nyou sing\nvote", text => {
-    expect text.count("{advice} (Nothing was promised.)") == lines.size
-    expect text.contains("Pledge 1: Agnes will be singing.")
-      and text.contains("took office with 1 pledge,")
-  })
-}
-
-fn expect_read_back(line: Str, meaning: Str) {
-  after_typing(line, text => { expect text.contains("Pledge 1: {meaning}.") })
 }
 
 test "full names and other words for the same things are read back plainly" with scenarios {

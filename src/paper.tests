@@ -1,3 +1,4 @@
+import ./playing { disputes, events }
 import ./samples { Sample, pledges_of, prose, typed }
 import ./town
 
@@ -31,20 +32,6 @@ test "there's a paper even if nothing was promised" {
 
 test "every line fits a terminal" (samples: List<Sample>) {
   expect edition(pledges_of(samples)).lines.all(line => line.size < 80)
-}
-
-// What each pledge changed, in the order that they took effect.
-fn events(lines: [Str]) -> List<Text> {
-  lived = day.live_through(town.dawn(), typed(lines))
-  lived.steps.map(step => "{number(step.pledge)}: {describe(step.changes, :happened)}")
-}
-
-// The two sides of each collision, and what it was over.
-fn disputes(lines: [Str]) -> List<Text> {
-  collisions.find(day.live_through(town.dawn(), typed(lines))).map(found => {
-    facts = found.matters.map(matter => town.Fact { matter, is_so: true })
-    "{found.backers.map(number)} v {found.opponents.map(number)}: {describe(facts, :stands)}"
-  })
 }
 
 test "plumbers who stop striking and start dancing go on dancing" {
