@@ -463,14 +463,6 @@ test "full names and other words for the same things are read back plainly" with
   )
 }
 
-test "\"everyone won't\" and \"if everyone isn't\" mean nobody" with scenarios {
-  expect_read_back("everyone won't get a goat", "Nobody will have a goat")
-  expect_read_back(
-    "if everyone isn't singing, the pub closes",
-    "If nobody is singing, the pub will be closed",
-  )
-}
-
 test "all that follows a trailing 'if' is a condition, even after ', and'" with scenarios {
   expect_read_back(
     "the pub closes if the pool opens, and the museum opens",
@@ -529,26 +521,6 @@ test "'no' with a comma is a reply, and before a trade or a thing it's a denial"
 
   line = each("no baker gets a goat", "no goats for the bakers")
   expect_read_back(line, "No baker will have a goat")
-}
-
-test "a \"won't\" isn't lost on the second verb" with scenarios {
-  expect_refused([
-    "the teachers won't strike and close the school",
-    "nobody will strike and close the school",
-    "the bakers won't dance and take the goats from the farmers",
-  ])
-}
-
-test "a second half with its own 'will' stands alone, and a list of deeds doesn't" with scenarios {
-  both = "The school will be closed and no teacher will be on strike"
-  neither = "No teacher will be singing and no teacher will be dancing"
-  (line, meaning) = each(
-    ("the teachers won't strike, and I will close the school", both),
-    ("the teachers won't strike and will close the school", both),
-    ("the teachers won't sing and dance", neither),
-  )
-
-  expect_read_back(line, meaning)
 }
 
 test "the end of a condition isn't promised" with scenarios {

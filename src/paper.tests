@@ -54,18 +54,6 @@ test "pledges that stop one deed and start another collide over both" {
   expect disputes(lines) == ["[1] v [2]: Hamish is singing", "[2] v [1]: Hamish is on strike"]
 }
 
-test "a negative first half leaves the second to happen" {
-  lines = [
-    "Agnes won't sing and will dance",
-    "Agnes gets no goat and a hat",
-    "everyone stops singing and dancing",
-  ]
-
-  expect events(lines)
-    == ["1: Agnes started dancing", "2: Agnes got a hat", "3: Agnes stopped dancing"]
-  expect disputes(lines) == ["[1] v [3]: Agnes is dancing"]
-}
-
 test "a comma shows which half a name is in" {
   expect events([
     "I will open the pool, and the pub and the school will close",

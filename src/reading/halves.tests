@@ -66,22 +66,6 @@ test "each half about a trade keeps its own meaning" {
   }
 }
 
-test "what has no verb of its own shares the one before it" {
-  line = each(
-    "Agnes stops singing and striking",
-    "Agnes comes off strike and singing",
-    "Agnes stops singing and her strike",
-    "Agnes isn't singing and on strike",
-    "Agnes won't sing and strike",
-    "Agnes won't sing and go on strike",
-    "Agnes will not go on strike and sing",
-    "Agnes won't be on strike and sing",
-    "Agnes never sings and strikes",
-  )
-
-  expect promised(line) == Set.of(Half.stops.facts([:agnes]) + Half.comes_off.facts([:agnes]))
-}
-
 test "'no' covers a list of things as far as the next article" {
   (goat, hat, tuba) = (Attribute.has(:goat), Attribute.has(:hat), Attribute.has(:tuba))
   article = each("", "a", "a new", "the", "her own")

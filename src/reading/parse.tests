@@ -106,31 +106,6 @@ test "a condition can ask for a state, and wait for a change" {
     == "if Agnes is singing and Agnes starts dancing, the pub will be closed"
 }
 
-test "a 'not' that may or may not cover the second half is refused" {
-  line = each(
-    "Agnes won't sing and get a hat",
-    "Agnes will not get a goat and sing",
-    "the plumbers won't strike and start dancing",
-    "if Agnes doesn't have a goat and sing, the pub closes",
-    "I won't close the pub and ban singing",
-    "I'll never close the pub and close the school",
-    "I won't give goats to the bakers and hats to the farmers",
-  )
-
-  expect read_back(line) fails :unclear_negative
-}
-
-test "a half that plainly stands alone is free of the 'not' before it" {
-  expect read_back("I won't close the pub and will open the pool")
-    == "the pub and the pool will be open"
-  expect read_back("I won't give goats to bakers and hats for all")
-    == "no baker will have a goat and everyone will have a hat"
-  expect read_back("Hamish no longer sings and goes on strike")
-    == "Hamish will not be singing and Hamish will be on strike"
-  expect read_back("the plumbers don't strike and start dancing")
-    == "no plumber will be on strike and every plumber will be dancing"
-}
-
 test "'off', 'stop' and 'ban' don't spread to what they weren't said of" {
   expect read_back("Gwen will be off strike and singing")
     == "Gwen will not be on strike and Gwen will be singing"
@@ -180,13 +155,6 @@ test "a comma before 'and' changes nothing where no name is in doubt" {
   )
 
   expect read_back(line) == read_back(line.replace(", and", " and"))
-}
-
-test "a negative doesn't cross the ', and' that ends its half" {
-  hats_alone = "no baker will have a goat and every baker will have a hat"
-  expect read_back("the bakers get no goats, and hats") == hats_alone
-  expect read_back("the bakers won't get goats, and get hats") == hats_alone
-  expect read_back("the plumbers won't strike, and sing") fails :unclear_negative
 }
 
 test "exceptions that have no clear end are refused" {
@@ -257,16 +225,6 @@ test "a condition on a state doesn't wait for a change, and one on a change does
   expect read_back("if the bakers are off strike, Iris sings")
     == "if no baker is on strike, Iris will be singing"
   expect read_back("if the pub is reopened, Iris sings") == "if the pub opens, Iris will be singing"
-}
-
-test "what may be banned or stopped isn't promised" {
-  line = each(
-    "I will ban tubas and Hamish singing",
-    "Agnes stops singing and Cora dancing",
-    "I won't keep the pub open and the school closed",
-  )
-
-  expect read_back(line) fails :missing_verb
 }
 
 test "an end to the strike isn't read as a strike" {

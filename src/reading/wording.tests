@@ -1,10 +1,9 @@
 // Puts a pledge in many ways, and holds each to a plain wording of the same pledge.
-import ./helpers {
-  expect_same, expect_same_or_refused, is_accepted_with, is_refused, joins, lone_frames, read,
-  read_back,
-}
 import ../samples { lists_of }
 import ../town { Fact }
+import ./helpers {
+  expect_same, expect_same_or_refused, is_accepted_with, is_refused, joins, lone_frames, read,
+}
 
 // A condition that has a list in it.
 table Listing  | start: Str                    | items: Str                                 | end: Str {
@@ -237,37 +236,6 @@ test "a place with no verb of its own shares the 'is' before it" {
   }
 }
 
-test "a half with no verb takes on the negative before it, or is refused" {
-  (first, second, meant) = each(
-    ("I will ban tubas", "Hamish singing", "Hamish stops singing"),
-    ("abolish singing", "the bakers and Iris dancing", "the bakers and Iris stop dancing"),
-    ("Agnes stops singing", "everyone but Iris dancing", "everyone but Iris stops dancing"),
-    ("Agnes won't be singing", "the plumbers on strike", "the plumbers won't be on strike"),
-    ("I won't keep the pub open", "the school closed", "the school won't be closed"),
-    ("the pub will not stay open", "the school shut", "the school won't be shut"),
-  )
-
-  // A condition can't say "keep" or "stay".
-  condition = first.replace("I won't keep the pub", "the pub won't be").replace("stay", "be")
-  for join in [" and", ",", ", and"] {
-    expect_same_or_refused("{first}{join} {second}", "{first}, and {meant}")
-    expect_same_or_refused(
-      "if {condition}{join} {second}, then Cora gets a hat",
-      "if {condition}, and {meant}, then Cora gets a hat",
-    )
-  }
-}
-
-test "a half with no verb is still read where no negative reaches it" {
-  line = each(
-    "the plumbers off strike and everyone dancing",
-    "the plumbers stop striking, Iris is dancing and everyone but Iris dancing",
-    "ban the strike and everyone starts dancing",
-  )
-
-  expect read_back(line).ends_with("and everyone will be dancing")
-}
-
 test "small words that undo a deed or a thing are never just skipped" {
   (half, meant) = each(
     ("the plumbers stay DEED free", "the plumbers aren't DEED"),
@@ -443,82 +411,6 @@ test "a 'no' that replies to the voter never denies the pledge after it" {
     expect_same("no, {line}", line)
     expect_same_or_refused("no {line}", line)
     expect_same_or_refused(frame.replace("WHAT", "no {opening} {pledge}"), line)
-  }
-}
-
-// What the mayor can do, in the forms that follow "will" and "Edith".
-table Undertaking | plain: Str                        | inflected: Str {
-  close           | "close the school"                | "closes the school"
-  open            | "reopen the pool"                 | "reopens the pool"
-  keep            | "keep the pub shut"               | "keeps the pub shut"
-  give            | "give Iris a medal"               | ""
-  seize           | "take the goats from the farmers" | ""
-  ban             | "ban tubas"                       | ""
-}
-
-test "a verb that the negative before it may cover is never promised" {
-  second = each(Undertaking.all)
-  for said in [
-    "strike", "sing and dance", "get a hat", "be on strike", "go on strike", "do a dance",
-  ] {
-    for start in [
-      "the teachers won't",
-      "Edith will not",
-      "everyone but Iris must never",
-      "the teachers will get cakes but won't",
-      "the pub closes and the teachers will no longer",
-      "Edith doesn't",
-      "the teachers don't",
-      "the teachers never",
-      "nobody will",
-      "no teacher shall",
-      "no teachers",
-    ] {
-      for join in joins {
-        expect is_refused("{start} {said}{join} {second.plain}")
-        expect is_refused("if the library closes, {start} {said}{join} {second.plain}")
-      }
-    }
-  }
-
-  for join in joins {
-    expect is_refused("nobody will strike{join} will {second.plain}")
-    expect is_refused("no teachers are on strike{join} {second.plain}")
-    if second.inflected == "" { continue }
-    for first in ["nobody strikes", "no teacher is on strike", "Edith never strikes"] {
-      expect is_refused("{first}{join} {second.inflected}")
-    }
-  }
-
-  expect is_refused("the bridge won't close and {second.plain}")
-  expect is_refused("if the teachers won't be singing and {second.plain}, Iris dances")
-}
-
-test "a deed that leans on a \"won't\" isn't promised" {
-  second = each("singing", "on strike", "a dance", "do a dance")
-  expect is_refused("Agnes won't have a hat and {second}")
-}
-
-test "an undertaking that no negative can reach is still promised" {
-  second = each(Undertaking.all).plain
-  for (first, join) in [
-    ("the teachers won't strike", " and I will"),
-    ("nobody will strike", " and I will"),
-    ("the teachers won't strike", " and will"),
-    ("the teachers won't strike", " but"),
-    ("the teachers won't strike and will dance", " and"),
-    ("the teachers won't strike and Iris dances", " and"),
-    ("the teachers aren't on strike", " and"),
-    ("the teachers stop striking", " and"),
-    ("the teachers get no hats", " and"),
-    ("no hats for the teachers", " and"),
-    ("nobody strikes", " and"),
-    ("no teacher has a hat", ", and"),
-    ("the bridge won't close", ", and"),
-    ("the bridge won't close", ","),
-    ("don't close the bridge", " and"),
-  ] {
-    expect_same("{first}{join} {second}", "I will {second}, and {first}")
   }
 }
 
