@@ -109,35 +109,6 @@ test "no line ends the game by accident" (line: Text) {
   expect not session.is_over and not reply.lines.is_empty()
 }
 
-test "a pledge on what doesn't happen isn't set off when it does happen" with scenarios {
-  lines = [
-    "the school closes",
-    "if the school doesn't close, Iris sings",
-    "Iris sings if the school stays open",
-    "vote",
-  ]
-
-  after_typing(lines.join("\n"), text => {
-    expect not text.contains("Iris started singing")
-    expect text.count("(Nothing was promised.)") == 2 and text.contains("took office with 1 pledge")
-  })
-}
-
-test "a condition that something doesn't happen, or lasts, is refused" with scenarios {
-  line = each(
-    "if no baker gets a goat, the pub closes",
-    "if the pub closes and nobody sings, Iris dances",
-    "if Cora keeps her goat, Iris sings",
-    "Iris sings if I don't close the school",
-    "if the pool never opens, Iris sings",
-    "if the library doesn't close, Iris sings",
-  )
-
-  after_typing(line, text => {
-    expect text.contains("(Nothing was promised.)") and text.contains("took office with 0 pledges")
-  })
-}
-
 test "a condition on how things are, or on what stops, takes effect in its turn" with scenarios {
   lines = [
     "if no baker has a goat and the school isn't closed, the pub closes",
@@ -147,14 +118,6 @@ test "a condition on how things are, or on what stops, takes effect in its turn"
   ]
 
   after_typing(lines.join("\n"), text => { expect diary_order(text) == [1, 3, 2] })
-}
-
-test "a promise may still say what stays, or what doesn't happen" with scenarios {
-  after_typing("if the library closes, the school stays open and no baker gets a goat", text => {
-    expect text.contains(
-      "Pledge 1: If the library closes, the school will be open and no baker will have a goat."
-    )
-  })
 }
 
 test "a condition that asks for a second time, or for an order, is refused" with scenarios {
@@ -177,36 +140,6 @@ test "a promise may still say 'again' and 'and then'" with scenarios {
   line = "if the library closes, I will open the library again and then close the pub"
   after_typing(line, text => {
     expect text.contains("The library opened and the pub closed.")
-  })
-}
-
-test "not giving everyone a goat doesn't take the farmers' goats" with scenarios {
-  lines = [
-    "I won't give everyone a goat",
-    "I won't give every farmer a goat",
-    "I won't give goats to all the farmers",
-    "vote",
-  ]
-
-  after_typing(lines.join("\n"), text => {
-    expect not text.contains("lost their goat")
-    expect text.count("(Nothing was promised.)") == 3
-  })
-}
-
-test "a slogan's second half isn't denied along with its first" with scenarios {
-  after_typing("no goats, hats for all\nno tubas, medals for everyone", text => {
-    expect not text.contains("nobody will have a hat")
-    expect text.count("(Nothing was promised.)") == 2 and text.count("\", and\"") == 2
-  })
-}
-
-test "'and' shows whether a 'no' covers the last thing" with scenarios {
-  after_typing("no goats, and hats for all\nno goats, hats and tubas for the bakers", text => {
-    expect text.contains("Pledge 1: Nobody will have a goat and everyone will have a hat.")
-    expect text.contains(
-      "Pledge 2: No baker will have a goat, no baker will have a hat and no baker will have a tuba."
-    )
   })
 }
 

@@ -4,7 +4,7 @@ import ../day
 import ../english
 import ../samples { lists_of, typed }
 import ../town { Attribute, Fact, Trade, personal_facts, place_fact }
-import ./helpers { is_accepted_with, promised, read, read_back }
+import ./helpers { promised, read, read_back }
 import ./lexicon
 
 // What can be said of one person and of several, and how it's read back in a condition.
@@ -63,18 +63,6 @@ test "each half about a trade keeps its own meaning" {
     join = if first is :wont_sing { "but" } else { "and" }
     expect promised("the bakers {first.of_several} {join} {second.of_several}")
       == Set.of(first.facts(bakers) + second.facts(bakers))
-  }
-}
-
-test "'no' covers a list of things as far as the next article" {
-  (goat, hat, tuba) = (Attribute.has(:goat), Attribute.has(:hat), Attribute.has(:tuba))
-  article = each("", "a", "a new", "the", "her own")
-  things = "no goat, tuba and {article} hat"
-  expected = [(goat, false), (tuba, false), (hat, article != "")].flat_map(
-    ((thing, is_so)) => personal_facts([:agnes], thing, is_so)
-  )
-  for line in ["Agnes gets {things}", "Agnes will have {things}", "{things} for Agnes"] {
-    expect promised(line) == Set.of(expected)
   }
 }
 
@@ -169,52 +157,6 @@ test "a typed condition is met by one person, unless its subject is named again"
 
   expect pledges[1].terms.text() != pledges[2].terms.text()
   for made in pledges[1..] { expect read(made.terms.text()) == made.terms }
-}
-
-// A line with a list of things after "no", which Agnes is the one to get or go without.
-table Denial | line: Str {
-  slogan     | "no THINGS for Agnes"
-  for_all    | "no THINGS for all"
-  gets       | "Agnes gets no THINGS"
-  will_have  | "the bakers will have no THINGS and the pub closes"
-  second     | "Iris sings and no THINGS go to the bakers"
-  after_if   | "if the pub closes, no THINGS for Agnes"
-  before_if  | "no THINGS for Agnes if the pub closes"
-}
-
-const agnes_has_hat = Fact { matter: :personal(:agnes, :has(:hat)), is_so: true }
-
-fn denies_hat(line: Str) -> Bool { is_accepted_with(line, agnes_has_hat.opposite()) }
-
-test "a thing that may be promised after a bare comma is never denied" {
-  line = each(Denial.all).line
-  for earlier in ["goats", "goats, tubas", "goats and tubas", "goats, tubas, and cakes"] {
-    for last in ["hats", "a hat", "free hats", "hats, medals", "hats, a medal"] {
-      expect not denies_hat(line.replace("THINGS", "{earlier}, {last}"))
-    }
-  }
-}
-
-test "'no' covers a list that ends with 'and', and stops at an article or a ', and'" {
-  line = each(Denial.all).line
-  for things in lists_of(["goats", "tubas", "hats"]) + ["goats, hats and a medal"] {
-    expect denies_hat(line.replace("THINGS", things))
-  }
-
-  for things in [
-    "goats, and hats",
-    "goats, a hat",
-    "goats and tubas, a hat",
-    "goats, and cakes, hats",
-  ] {
-    expect promised(line.replace("THINGS", things)).has(agnes_has_hat)
-  }
-}
-
-test "a bare comma after 'no' still ends a half that has its own subject" {
-  for line in ["Agnes gets no goat, hats for all", "if Agnes has no goat, hats for all"] {
-    expect promised(line).has_all(promised("hats for all"))
-  }
 }
 
 // Whether the half leans on an earlier verb, and whether it describes people.

@@ -1,8 +1,12 @@
 // How far "not", "won't" and "no" reach, in a promise, a gift and a condition.
 import server/scenarios
-import ../playing { disputes, events, expect_read_back, expect_refused }
-import ../town { Deed, personal_facts }
-import ./helpers { expect_same, expect_same_or_refused, is_refused, joins, promised, read_back }
+import ../playing { after_typing, disputes, events, expect_read_back, expect_refused }
+import ./helpers {
+  condition_frames, expect_same, expect_same_or_refused, is_accepted_with, is_refused, joins,
+  promised, read, read_back, times_met,
+}
+import ../samples { lists_of }
+import ../town { Attribute, Deed, Fact, personal_facts }
 
 test "what has no verb of its own shares the one before it" {
   line = each(
@@ -208,4 +212,266 @@ test "a half with no verb is still read where no negative reaches it" {
   )
 
   expect read_back(line).ends_with("and everyone will be dancing")
+}
+
+test "'no' covers a list of things as far as the next article" {
+  (goat, hat, tuba) = (Attribute.has(:goat), Attribute.has(:hat), Attribute.has(:tuba))
+  article = each("", "a", "a new", "the", "her own")
+  things = "no goat, tuba and {article} hat"
+  expected = [(goat, false), (tuba, false), (hat, article != "")].flat_map(
+    ((thing, is_so)) => personal_facts([:agnes], thing, is_so)
+  )
+  for line in ["Agnes gets {things}", "Agnes will have {things}", "{things} for Agnes"] {
+    expect promised(line) == Set.of(expected)
+  }
+}
+
+// A line with a list of things after "no", which Agnes is the one to get or go without.
+table Denial | line: Str {
+  slogan     | "no THINGS for Agnes"
+  for_all    | "no THINGS for all"
+  gets       | "Agnes gets no THINGS"
+  will_have  | "the bakers will have no THINGS and the pub closes"
+  second     | "Iris sings and no THINGS go to the bakers"
+  after_if   | "if the pub closes, no THINGS for Agnes"
+  before_if  | "no THINGS for Agnes if the pub closes"
+}
+
+const agnes_has_hat = Fact { matter: :personal(:agnes, :has(:hat)), is_so: true }
+
+fn denies_hat(line: Str) -> Bool { is_accepted_with(line, agnes_has_hat.opposite()) }
+
+test "a thing that may be promised after a bare comma is never denied" {
+  line = each(Denial.all).line
+  for earlier in ["goats", "goats, tubas", "goats and tubas", "goats, tubas, and cakes"] {
+    for last in ["hats", "a hat", "free hats", "hats, medals", "hats, a medal"] {
+      expect not denies_hat(line.replace("THINGS", "{earlier}, {last}"))
+    }
+  }
+}
+
+test "'no' covers a list that ends with 'and', and stops at an article or a ', and'" {
+  line = each(Denial.all).line
+  for things in lists_of(["goats", "tubas", "hats"]) + ["goats, hats and a medal"] {
+    expect denies_hat(line.replace("THINGS", things))
+  }
+
+  for things in [
+    "goats, and hats",
+    "goats, a hat",
+    "goats and tubas, a hat",
+    "goats, and cakes, hats",
+  ] {
+    expect promised(line.replace("THINGS", things)).has(agnes_has_hat)
+  }
+}
+
+test "a bare comma after 'no' still ends a half that has its own subject" {
+  for line in ["Agnes gets no goat, hats for all", "if Agnes has no goat, hats for all"] {
+    expect promised(line).has_all(promised("hats for all"))
+  }
+}
+
+test "a slogan's second half isn't denied along with its first" with scenarios {
+  after_typing("no goats, hats for all\nno tubas, medals for everyone", text => {
+    expect not text.contains("nobody will have a hat")
+    expect text.count("(Nothing was promised.)") == 2 and text.count("\", and\"") == 2
+  })
+}
+
+test "'and' shows whether a 'no' covers the last thing" with scenarios {
+  after_typing("no goats, and hats for all\nno goats, hats and tubas for the bakers", text => {
+    expect text.contains("Pledge 1: Nobody will have a goat and everyone will have a hat.")
+    expect text.contains(
+      "Pledge 2: No baker will have a goat, no baker will have a hat and no baker will have a tuba."
+    )
+  })
+}
+
+test "'not to anyone' isn't met by one person going without" {
+  expect read_back("if I don't give any baker a hat, the pub closes") fails :vague_denial
+}
+
+test "a gift that won't go to everyone is refused as a denial to none or to some" {
+  expect read_back("I won't give everyone a goat") fails :vague_denial
+}
+
+test "a negative before 'any' is about all of them, or is refused" {
+  (anyone, everyone) = each(
+    ("any baker", "every baker"),
+    ("a baker", "every baker"),
+    ("anybody", "everybody"),
+    ("anyone but Iris", "everyone but Iris"),
+    ("Iris and any farmer", "Iris and every farmer"),
+  )
+
+  half = each(
+    "I don't give WHO a hat",
+    "I never give a hat to WHO",
+    "I won't give hats for WHO",
+    "no hats go to WHO",
+    "no hats for WHO",
+  )
+
+  (said, plain) = (half.replace("WHO", anyone), "{everyone} has no hat")
+  expect_same_or_refused(said, plain)
+  expect_same_or_refused("if {said}, the pub closes", "if {plain}, the pub closes")
+  expect_same_or_refused("the pub closes if {said}", "if {plain}, the pub closes")
+}
+
+test "a gift that won't go to all of them isn't denied to any one of them" {
+  negative = each("I won't", "I will not", "we'll never", "I don't", "never", "I no longer")
+  whom = each(
+    "everyone",
+    "everybody but Iris",
+    "every farmer",
+    "each farmer",
+    "all the farmers",
+    "all of the farmers",
+    "both farmers",
+    "every baker and farmer",
+    "Agnes and every farmer",
+  )
+
+  for gift in ["{whom} a goat", "{whom} hats and goats", "goats to {whom}", "a goat for {whom}"] {
+    for frame in ["WHAT", "if the pub closes, WHAT", "Iris sings, and WHAT if the pub closes"] {
+      line = frame.replace("WHAT", "{negative} give {gift}")
+      expect not is_accepted_with(line, Fact {
+        matter: :personal(:cora, :has(:goat)),
+        is_so: false,
+      })
+    }
+  }
+}
+
+test "a denial that's plainly for all of them is still read" {
+  (line, plain) = each(
+    ("nobody gets a goat", "everyone has no goat"),
+    ("no goats for everyone", "everyone has no goat"),
+    ("I won't give the farmers a goat", "no farmer has a goat"),
+    ("I won't give goats to farmers and everyone sings", "no farmer has a goat and everyone sings"),
+    ("everyone sings and I won't give Cora a goat", "everyone sings and Cora has no goat"),
+    ("I won't close the pub, and give everyone a hat", "the pub is open and everyone has a hat"),
+  )
+
+  expect_same(line, plain)
+}
+
+test "not giving everyone a goat doesn't take the farmers' goats" with scenarios {
+  lines = [
+    "I won't give everyone a goat",
+    "I won't give every farmer a goat",
+    "I won't give goats to all the farmers",
+    "vote",
+  ]
+
+  after_typing(lines.join("\n"), text => {
+    expect not text.contains("lost their goat")
+    expect text.count("(Nothing was promised.)") == 3
+  })
+}
+
+test "a condition on what doesn't happen, or on what lasts, is refused with its reason" {
+  expect read_back("if the school doesn't close, Iris sings") fails :denied_change
+  expect read_back("if the pool closes and the pub not open, Iris sings") fails :denied_change
+  expect read_back(
+    "if the pool is closed and the pub will not open, Iris sings"
+  ) fails :denied_change
+  expect read_back("Iris sings if the school stays open") fails :lasting_condition
+  expect read_back("if the school is never closed, Iris sings") fails :lasting_condition
+}
+
+// A pledge, and ways to say that what it brings about doesn't happen.
+table Event | pledge: Str         | denials: Str {
+  closing   | "the school closes" | "the school NOT close;the school NOT get shut;I NOT close the pub and the school"
+  opening   | "the pool opens"    | "the pool NOT open;the pool NOT reopen;the pool isn't opened;I NOT open the pool"
+  overnight | "the library opens" | "the library NOT close;the library remains open"
+  gift      | "hats for all"      | "Agnes NOT get a hat;Agnes gets no hat;Agnes isn't given a hat;no baker gets a hat"
+  giving    | "hats for all"      | "I NOT give Agnes a hat;I give nobody a hat;no hats for Agnes;hats go to no baker"
+  second    | "hats for all"      | "Cora has a goat and gets no hat;any farmer has a goat and NOT get a hat"
+  deed      | "everyone sings"    | "Agnes NOT sing;nobody sings;no one starts singing;everyone but Iris NOT sing"
+  staying   | "the school closes" | "the school stays open;the pub and the school remain open;I keep the school open"
+  keeping   | "ban goats"         | "Cora keeps her goat;the farmers keep their goats;any farmer will keep a goat"
+  lasting   | "ban the strike"    | "Gwen stays on strike;Gwen keeps striking;Gwen has no hat and remains on strike"
+  never     | "the school closes" | "the school is never closed;the school will never be shut"
+  never_has | "hats for all"      | "Agnes never has a hat;any baker will never have a hat"
+}
+
+test "a pledge on what doesn't happen is never set off on a day when it does" {
+  event = each(Event.all)
+  denial = each(event.denials.split(';').list())
+  for negative in ["doesn't", "don't", "does not", "won't", "will not", "never", "no longer"] {
+    expect times_met(denial.replace("NOT", negative), [event.pledge]) == 0
+  }
+}
+
+test "a negative condition on how things are is read, and waits for no change" {
+  (said, plain) = each(
+    ("the school isn't closed", "the school is open"),
+    ("the pool won't be shut", "the pool is open"),
+    ("the pub is no longer open", "the pub is closed"),
+    ("the pool is closed and the pub not open", "the pool is closed and the pub is closed"),
+    ("Iris is singing and the pub no longer shut", "Iris is singing and the pub is open"),
+    ("Agnes doesn't have a hat", "Agnes has no hat"),
+    ("no baker has a goat", "every baker has no goat"),
+    ("nobody is singing", "everyone is not singing"),
+    ("any baker isn't on strike", "any baker is off strike"),
+  )
+
+  for frame in condition_frames {
+    taken = read(frame.replace("WHAT", said))
+    expect taken == read(frame.replace("WHAT", plain))
+    expect taken.conditions.all(one => one.requirements.all(required => not required.needs_change))
+  }
+}
+
+test "all of those words still make a promise, beside a condition or alone" {
+  event = each(Event.closing, Event.opening, Event.gift, Event.deed, Event.staying, Event.never)
+  promise = each(event.denials.split(';').list()).replace("NOT", "won't")
+  alone = read(promise)
+  for line in [
+    "if Iris dances, {promise}",
+    "if Iris dances then {promise}",
+    "if the pub closes {promise}",
+    "{promise} if Iris dances",
+  ] {
+    expect read(line).effects == alone.effects
+  }
+}
+
+test "a pledge on what doesn't happen isn't set off when it does happen" with scenarios {
+  lines = [
+    "the school closes",
+    "if the school doesn't close, Iris sings",
+    "Iris sings if the school stays open",
+    "vote",
+  ]
+
+  after_typing(lines.join("\n"), text => {
+    expect not text.contains("Iris started singing")
+    expect text.count("(Nothing was promised.)") == 2 and text.contains("took office with 1 pledge")
+  })
+}
+
+test "a condition that something doesn't happen, or lasts, is refused" with scenarios {
+  line = each(
+    "if no baker gets a goat, the pub closes",
+    "if the pub closes and nobody sings, Iris dances",
+    "if Cora keeps her goat, Iris sings",
+    "Iris sings if I don't close the school",
+    "if the pool never opens, Iris sings",
+    "if the library doesn't close, Iris sings",
+  )
+
+  after_typing(line, text => {
+    expect text.contains("(Nothing was promised.)") and text.contains("took office with 0 pledges")
+  })
+}
+
+test "a promise may still say what stays, or what doesn't happen" with scenarios {
+  after_typing("if the library closes, the school stays open and no baker gets a goat", text => {
+    expect text.contains(
+      "Pledge 1: If the library closes, the school will be open and no baker will have a goat."
+    )
+  })
 }

@@ -215,10 +215,6 @@ test "'every' and 'no' reach the second trade of a list" {
     == "if every baker gets a hat and every farmer gets a hat, the pub will be closed"
 }
 
-test "'not to anyone' isn't met by one person going without" {
-  expect read_back("if I don't give any baker a hat, the pub closes") fails :vague_denial
-}
-
 test "a condition on a state doesn't wait for a change, and one on a change does" {
   expect read_back("if the pool is closed and the pub open, Iris sings")
     == "if the pool is closed and the pub is open, Iris will be singing"
@@ -237,22 +233,8 @@ test "an end to the strike isn't read as a strike" {
   expect read_back(line) fails :loose_word(_)
 }
 
-test "a condition on what doesn't happen, or on what lasts, is refused with its reason" {
-  expect read_back("if the school doesn't close, Iris sings") fails :denied_change
-  expect read_back("if the pool closes and the pub not open, Iris sings") fails :denied_change
-  expect read_back(
-    "if the pool is closed and the pub will not open, Iris sings"
-  ) fails :denied_change
-  expect read_back("Iris sings if the school stays open") fails :lasting_condition
-  expect read_back("if the school is never closed, Iris sings") fails :lasting_condition
-}
-
 test "'again' is in the condition as far as the promise's first word, or the comma before that" {
   expect read_back("if the library closes again Iris sings") fails :ordered_condition
   expect read_back("if the library reopens, again Iris sings")
     == "if the library opens, Iris will be singing"
-}
-
-test "a gift that won't go to everyone is refused as a denial to none or to some" {
-  expect read_back("I won't give everyone a goat") fails :vague_denial
 }

@@ -1,9 +1,6 @@
 // Puts a pledge in many ways, and holds each to a plain wording of the same pledge.
 import ../samples { lists_of }
-import ../town { Fact }
-import ./helpers {
-  expect_same, expect_same_or_refused, is_accepted_with, is_refused, joins, lone_frames, read,
-}
+import ./helpers { expect_same, expect_same_or_refused, is_refused, joins, lone_frames, read }
 
 // A condition that has a list in it.
 table Listing  | start: Str                    | items: Str                                 | end: Str {
@@ -176,29 +173,6 @@ test "it doesn't cover a trade with an article, or one in the next half" {
   expect_same("hats for no bakers and farmers sing", "no bakers get hats and the farmers sing")
 }
 
-test "a negative before 'any' is about all of them, or is refused" {
-  (anyone, everyone) = each(
-    ("any baker", "every baker"),
-    ("a baker", "every baker"),
-    ("anybody", "everybody"),
-    ("anyone but Iris", "everyone but Iris"),
-    ("Iris and any farmer", "Iris and every farmer"),
-  )
-
-  half = each(
-    "I don't give WHO a hat",
-    "I never give a hat to WHO",
-    "I won't give hats for WHO",
-    "no hats go to WHO",
-    "no hats for WHO",
-  )
-
-  (said, plain) = (half.replace("WHO", anyone), "{everyone} has no hat")
-  expect_same_or_refused(said, plain)
-  expect_same_or_refused("if {said}, the pub closes", "if {plain}, the pub closes")
-  expect_same_or_refused("the pub closes if {said}", "if {plain}, the pub closes")
-}
-
 // A way to put a condition, and the read-back's words for it.
 table Putting  | said: Str                             | plain: Str {
   is_shut      | "the pool is shut"                    | "the pool is closed"
@@ -260,44 +234,6 @@ test "small words that undo a deed or a thing are never just skipped" {
 test "a thing may still be free, and may go to someone" {
   line = each("free new goats for all", "goats go free to everyone", "everyone gets a goat free")
   expect_same("if Iris sings {line}", "if Iris sings, everyone gets a goat")
-}
-
-test "a gift that won't go to all of them isn't denied to any one of them" {
-  negative = each("I won't", "I will not", "we'll never", "I don't", "never", "I no longer")
-  whom = each(
-    "everyone",
-    "everybody but Iris",
-    "every farmer",
-    "each farmer",
-    "all the farmers",
-    "all of the farmers",
-    "both farmers",
-    "every baker and farmer",
-    "Agnes and every farmer",
-  )
-
-  for gift in ["{whom} a goat", "{whom} hats and goats", "goats to {whom}", "a goat for {whom}"] {
-    for frame in ["WHAT", "if the pub closes, WHAT", "Iris sings, and WHAT if the pub closes"] {
-      line = frame.replace("WHAT", "{negative} give {gift}")
-      expect not is_accepted_with(line, Fact {
-        matter: :personal(:cora, :has(:goat)),
-        is_so: false,
-      })
-    }
-  }
-}
-
-test "a denial that's plainly for all of them is still read" {
-  (line, plain) = each(
-    ("nobody gets a goat", "everyone has no goat"),
-    ("no goats for everyone", "everyone has no goat"),
-    ("I won't give the farmers a goat", "no farmer has a goat"),
-    ("I won't give goats to farmers and everyone sings", "no farmer has a goat and everyone sings"),
-    ("everyone sings and I won't give Cora a goat", "everyone sings and Cora has no goat"),
-    ("I won't close the pub, and give everyone a hat", "the pub is open and everyone has a hat"),
-  )
-
-  expect_same(line, plain)
 }
 
 // A line in which HALF could pass for one more item of a list, and what such a half is about.
