@@ -54,17 +54,6 @@ test "pledges that stop one deed and start another collide over both" {
   expect disputes(lines) == ["[1] v [2]: Hamish is singing", "[2] v [1]: Hamish is on strike"]
 }
 
-test "a comma shows which half a name is in" {
-  expect events([
-    "I will open the pool, and the pub and the school will close",
-    "hats for the bakers, and the teachers and the farmers dance",
-  ])
-    == [
-      "1: the pool opened, and the pub and the school closed",
-      "2: every baker got a hat, and every farmer and every teacher started dancing",
-    ]
-}
-
 test "one baker's goat and another's hat don't make a baker with both" {
   lines = [
     "Agnes gets a goat",

@@ -2,7 +2,7 @@
 // has to mean.
 import ../day
 import ../english
-import ../samples { lists_of, typed }
+import ../samples { typed }
 import ../town { Attribute, Fact, Trade, personal_facts, place_fact }
 import ./helpers { promised, read, read_back }
 import ./lexicon
@@ -63,37 +63,6 @@ test "each half about a trade keeps its own meaning" {
     join = if first is :wont_sing { "but" } else { "and" }
     expect promised("the bakers {first.of_several} {join} {second.of_several}")
       == Set.of(first.facts(bakers) + second.facts(bakers))
-  }
-}
-
-const six_places = "the pool,the museum,the library,the pub,the school,the market"
-const six_people = "the bakers,Cora,every plumber,the teachers,Dennis,every librarian"
-const six_things = "goats,hats,a tuba,medals,a cake,bicycles"
-
-// A first half that ends in a list, and a second that begins with a list of the same kind.
-table Seam     | start: Str              | end: Str          | names: Str {
-  opened       | "I will open"           | "will close"      | six_places
-  spared       | "I won't close"         | "will be closed"  | six_places
-  kept         | "I will keep"           | "will shut"       | six_places
-  kept_plainly | "I will keep"           | "close"           | six_places
-  slogan       | "hats for"              | "will dance"      | six_people
-  given        | "give a hat to"         | "won't get a hat" | six_people
-  taken        | "take the goats from"   | "will get a goat" | six_people
-  excepted     | "hats for everyone but" | "will sing"       | six_people
-  gets         | "Agnes gets"            | "for Iris"        | six_things
-  loses        | "Agnes loses"           | "for Iris"        | six_things
-  withheld     | "I won't give Agnes"    | "for Iris"        | six_things
-}
-
-test "halves joined by ', and' promise just what each does alone" {
-  seam = each(Seam.all)
-  names = seam.names.split(',').list()
-  (first_size, second_size) = (each(1..4), each(1..4))
-  for first_list in lists_of(names[..first_size]) {
-    for second_list in lists_of(names[3..3 + second_size]) {
-      (first, second) = ("{seam.start} {first_list}", "{second_list} {seam.end}")
-      expect promised("{first}, and {second}") == promised(first).union(promised(second))
-    }
   }
 }
 

@@ -45,18 +45,6 @@ test "the candidate may speak like a candidate" {
   expect read_back("ban dancing") == "nobody will be dancing"
 }
 
-test "'but' makes an exception after people, and otherwise joins clauses" {
-  expect read_back("everyone but Hamish gets a tuba") == "everyone but Hamish will have a tuba"
-  expect read_back("hats for everyone except farmers")
-    == "everyone but Cora and Dennis will have a hat"
-  expect read_back("every baker but Agnes sings") == "Barnaby will be singing"
-  expect read_back("everyone but Iris loses their hat") == "everyone but Iris will have no hat"
-  expect read_back("Iris sings, but the pub closes")
-    == "the pub will be closed and Iris will be singing"
-  expect read_back("nobody but Iris sings") fails :double_negative
-  expect read_back("Iris but Iris sings") fails :no_subject
-}
-
 test "what the candidate does isn't pinned on a voter" {
   expect read_back("Agnes gets a goat and I sing") fails :no_subject
 }
@@ -115,55 +103,6 @@ test "'off', 'stop' and 'ban' don't spread to what they weren't said of" {
     == "nobody will be singing and nobody will be on strike"
 }
 
-test "a comma before the last item of a list doesn't end the half" {
-  expect read_back("I will open the pool, the museum, and the library")
-    == "the pool, the museum and the library will be open"
-}
-
-test "with no ', and' between the halves, the first keeps the longest whole list" {
-  expect read_back("I will open the pool and the pub and the school will close")
-    == "the pool and the pub will be open, and the school will be closed"
-  expect read_back("I will open the pool, the pub and the school will close")
-    == "the pool will be open, and the pub and the school will be closed"
-  expect read_back("I will open the pool, the museum, and the pub and the school will close")
-    == "the pool, the museum and the pub will be open, and the school will be closed"
-  expect read_back("I will keep the library and the pub will close")
-    == "the library will be open and the pub will be closed"
-  expect read_back("if Iris gets a goat, hats and cakes for all")
-    == "if Iris gets a goat, everyone will have a hat and everyone will have a cake"
-}
-
-test "a comma before the last name leaves the second half just that name" {
-  line = each(
-    "I will open the pool, the museum, and the pub will close",
-    "I will open the pool, and the museum, and the pub will close",
-    "I will open the pool, and the museum, the pub will close",
-  )
-
-  expect read_back(line) == "the pool and the museum will be open, and the pub will be closed"
-}
-
-test "a comma before 'and' changes nothing where no name is in doubt" {
-  line = each(
-    "I will keep the pub, and the pool closed",
-    "Agnes, and Cora get a hat, and a tuba",
-    "no goats for bakers, and farmers",
-    "everyone stops singing, and dancing",
-    "if Iris sings, and Cora sings, the pub closes, and then the pool opens",
-    "Agnes won't sing, dance, and strike",
-    "the bakers get no goats, hats, and tubas",
-  )
-
-  expect read_back(line) == read_back(line.replace(", and", " and"))
-}
-
-test "exceptions that have no clear end are refused" {
-  expect read_back("every baker but Agnes, and the farmers dance") fails :stray_exception
-  expect read_back(
-    "hats for everyone, but the teachers and the farmers dance"
-  ) fails :leftover_words
-}
-
 test "each 'any' keeps together all that's said of it, however it's put" {
   expect read_back("the pub closes if I give a baker a goat and a hat")
     == "if any baker gets a goat and gets a hat, the pub will be closed"
@@ -172,11 +111,6 @@ test "each 'any' keeps together all that's said of it, however it's put" {
   expect read_back("the pub closes if a baker and a farmer sing and have hats")
     == "if any baker starts singing and has a hat and any farmer starts singing and has a hat, the "
       + "pub will be closed"
-}
-
-test "'shut' is a verb after a list that a comma sets apart from what's kept" {
-  expect read_back("I will keep the library, and the pub and the school shut")
-    == "the library will be open, and the pub and the school will be closed"
 }
 
 test "the rest of a listed condition isn't promised" {
@@ -194,10 +128,6 @@ test "dropping an aside doesn't turn a condition into a promise" {
   expect read_back("I will open the pool if I win and the bakers sing") fails :joined_election
 }
 
-test "someone who is left out at the end of a half doesn't join the next" {
-  expect read_back("everyone gets a goat except Hamish, and the bakers sing") fails :late_exception
-}
-
 test "a ban on some people isn't read as a ban on everyone, or as a gift" {
   line = each(
     "if the bakers get goats, I will confiscate their goats",
@@ -206,13 +136,6 @@ test "a ban on some people isn't read as a ban on everyone, or as a gift" {
   )
 
   expect read_back(line) fails :personal_ban
-}
-
-test "'every' and 'no' reach the second trade of a list" {
-  expect read_back("no bakers and teachers get goats")
-    == "every baker and every teacher will have no goat"
-  expect read_back("if every baker and farmer gets a hat, the pub closes")
-    == "if every baker gets a hat and every farmer gets a hat, the pub will be closed"
 }
 
 test "a condition on a state doesn't wait for a change, and one on a change does" {

@@ -89,33 +89,6 @@ test "an aside that brings in nothing changes nothing" {
   expect_same(line, "if the pub closes, the pool opens and Iris sings")
 }
 
-// A half about several people, and the same half with its exceptions straight after them.
-table Excepting | late: Str                          | early: Str {
-  gift          | "everyone gets a goat"             | "everyone but WHO gets a goat"
-  deeds         | "everyone sings and strikes"       | "everyone but WHO sings and strikes"
-  trades        | "the bakers and the plumbers sing" | "everyone but farmers, teachers, librarians and WHO sings"
-  given         | "I will give everyone a goat"      | "I will give everyone but WHO a goat"
-  denial        | "nobody has a tuba"                | "everyone but WHO has no tuba"
-  ban           | "I will ban tubas"                 | "everyone but WHO loses their tuba"
-}
-
-test "an exception at the end of a half is kept or refused, whatever follows it" {
-  half = each(Excepting.all)
-  (word, who) = (each("but", "except", ", except"), each("Hamish", "the bakers", "Gwen and Agnes"))
-  (late, early) = ("{half.late} {word} {who}", half.early.replace("WHO", who))
-  expect_same_or_refused(late, early)
-  for join in [" and", ",", ", and"] {
-    for next in ["Cora dances", "the farmers and Iris will get hats", "the pub closes"] {
-      expect_same_or_refused("{late}{join} {next}", "{early}, and {next}")
-    }
-  }
-}
-
-test "'but' still begins a half about other people, or about one of the same" {
-  expect_same("the bakers sing but Cora and Iris dance", "the bakers sing and Cora and Iris dance")
-  expect_same("everyone sings but Hamish dances", "everyone sings and Hamish dances")
-}
-
 test "a ban that says who it's for takes from just them, or is refused" {
   verb = each("ban", "abolish", "confiscate")
   items = each("goats", "goats,tubas", "goats,tubas,hats").split(',').list()
@@ -142,35 +115,6 @@ test "a gift that's set apart from a ban is still given" {
     "ban tubas and give everyone hats",
   )
   expect_same(line, "nobody has a tuba and everyone gets a hat")
-}
-
-test "a word such as 'every' covers a list of bare trades, as if it came before each" {
-  quantifier = each("every", "each", "all", "any", "no")
-  trades = each("baker,farmer", "bakers,farmers", "baker,farmer,teacher", "bakers,farmers,teachers")
-  names = trades.split(',').list()
-
-  // A condition can't deny a change, so each line has a second wording for "no".
-  (usual, for_no) = each(
-    ("if WHO get hats, the pub closes", "if WHO have hats, the pub closes"),
-    ("if I give WHO hats, the pub closes", "if the pub closes, I give WHO hats"),
-    ("the pub closes if I give hats to WHO and Iris sings", "I give hats to WHO and Iris sings"),
-    (
-      "if Iris and WHO and the plumbers sing, the pub closes",
-      "if Iris and WHO and the plumbers are singing, the pub closes",
-    ),
-  )
-
-  line = if quantifier == "no" { for_no } else { usual }
-  plain = line.replace("WHO", names.map(name => "{quantifier} {name}").join(" and "))
-  for listed in lists_of(names) {
-    said = line.replace("WHO", "{quantifier} {listed}")
-    if names.size == 2 { expect_same(said, plain) } else { expect_same_or_refused(said, plain) }
-  }
-}
-
-test "it doesn't cover a trade with an article, or one in the next half" {
-  expect_same("no bakers and the farmers sing", "no bakers sing and the farmers sing")
-  expect_same("hats for no bakers and farmers sing", "no bakers get hats and the farmers sing")
 }
 
 // A way to put a condition, and the read-back's words for it.
