@@ -120,29 +120,6 @@ test "a condition on how things are, or on what stops, takes effect in its turn"
   after_typing(lines.join("\n"), text => { expect diary_order(text) == [1, 3, 2] })
 }
 
-test "a condition that asks for a second time, or for an order, is refused" with scenarios {
-  lines = [
-    "Cora dances",
-    "Agnes sings",
-    "if the library closes again, Iris sings",
-    "if the pub is open again, Iris sings",
-    "if Agnes sings and then Cora dances, the pub closes",
-    "vote",
-  ]
-
-  after_typing(lines.join("\n"), text => {
-    expect not text.contains("Iris started singing") and not text.contains("The pub closed")
-    expect text.count("(Nothing was promised.)") == 3
-  })
-}
-
-test "a promise may still say 'again' and 'and then'" with scenarios {
-  line = "if the library closes, I will open the library again and then close the pub"
-  after_typing(line, text => {
-    expect text.contains("The library opened and the pub closed.")
-  })
-}
-
 test "a pledge finds its people as the day unfolds" with scenarios {
   line = each(
     "anyone who has a goat gets a hat",
@@ -403,18 +380,6 @@ test "all that follows a trailing 'if' is a condition, even after ', and'" with 
   )
 }
 
-test "'off strike' and a list of places don't share the 'is' before them" with scenarios {
-  expect_read_back(
-    "if Agnes is singing and off strike, the pub closes",
-    "If Agnes is singing and Agnes comes off strike, the pub will be closed",
-  )
-
-  expect_read_back(
-    "if the pool is closed and the pub and the school open, Iris sings",
-    "If the pool is closed and the pub opens and the school opens, Iris will be singing",
-  )
-}
-
 test "a half doesn't take on the other half's meaning" with scenarios {
   expect_refused([
     "everyone gets a hat, and the goats must go",
@@ -509,19 +474,6 @@ test "'it' is still the place that's reopened or kept open" with scenarios {
     "if the pub closes, I will keep it open",
     "If the pub closes, the pub will be open",
   )
-}
-
-test "going on singing isn't starting to sing" with scenarios {
-  expect_refused(
-    ["if Agnes goes on singing, the pub closes", "if Agnes keeps singing, the pub closes"],
-    "\"if Cora loses her goat, Iris sings\".",
-  )
-}
-
-test "going on strike is still a change" with scenarios {
-  after_typing("if the plumbers go on strike, the pub closes", text => {
-    expect text.contains("9:00 The pub closed.")
-  })
 }
 
 const advice_on_yes =

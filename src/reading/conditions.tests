@@ -1,5 +1,11 @@
-// Holds a typed condition to what then happens in the day.
-import ./helpers { condition_frames, read, times_met }
+// Where a condition ends, what it waits for, and what then happens in the day.
+import server/scenarios
+import ../day
+import ../english
+import ../playing { after_typing, expect_read_back, expect_refused }
+import ../samples { lists_of, typed }
+import ../town { Attribute, Fact, Person, Trade, place_fact }
+import ./helpers { condition_frames, expect_same, read, read_back, times_met }
 
 test "a condition that came true is met wherever it stands" {
   expect times_met("the school closes", ["the school closes"]) == condition_frames.size
@@ -80,4 +86,180 @@ test "a deed that goes on is refused as a condition, and is still a promise" {
   expect read("give a medal to whoever {said}") fails :lasting_condition
   deed = read("Agnes {verb}").effects[0]
   expect read("if Iris sings, Agnes {said}").effects.has(deed)
+}
+
+test "'again' is in the condition as far as the promise's first word, or the comma before that" {
+  expect read_back("if the library closes again Iris sings") fails :ordered_condition
+  expect read_back("if the library reopens, again Iris sings")
+    == "if the library opens, Iris will be singing"
+}
+
+test "a condition that asks for a second time, or for an order, is refused" with scenarios {
+  lines = [
+    "Cora dances",
+    "Agnes sings",
+    "if the library closes again, Iris sings",
+    "if the pub is open again, Iris sings",
+    "if Agnes sings and then Cora dances, the pub closes",
+    "vote",
+  ]
+
+  after_typing(lines.join("\n"), text => {
+    expect not text.contains("Iris started singing") and not text.contains("The pub closed")
+    expect text.count("(Nothing was promised.)") == 3
+  })
+}
+
+test "a promise may still say 'again' and 'and then'" with scenarios {
+  line = "if the library closes, I will open the library again and then close the pub"
+  after_typing(line, text => {
+    expect text.contains("The library opened and the pub closed.")
+  })
+}
+
+test "going on singing isn't starting to sing" with scenarios {
+  expect_refused(
+    ["if Agnes goes on singing, the pub closes", "if Agnes keeps singing, the pub closes"],
+    "\"if Cora loses her goat, Iris sings\".",
+  )
+}
+
+test "going on strike is still a change" with scenarios {
+  after_typing("if the plumbers go on strike, the pub closes", text => {
+    expect text.contains("9:00 The pub closed.")
+  })
+}
+
+test "a condition can ask for a state, and wait for a change" {
+  expect read_back("if Agnes is singing and starts dancing, the pub closes")
+    == "if Agnes is singing and Agnes starts dancing, the pub will be closed"
+}
+
+test "a condition on a state doesn't wait for a change, and one on a change does" {
+  expect read_back("if the pool is closed and the pub open, Iris sings")
+    == "if the pool is closed and the pub is open, Iris will be singing"
+  expect read_back("if the bakers are off strike, Iris sings")
+    == "if no baker is on strike, Iris will be singing"
+  expect read_back("if the pub is reopened, Iris sings") == "if the pub opens, Iris will be singing"
+}
+
+// A way to put a condition, and the read-back's words for it.
+table Putting  | said: Str                             | plain: Str {
+  is_shut      | "the pool is shut"                    | "the pool is closed"
+  will_be      | "the pub will be open"                | "the pub is open"
+  must_be      | "the museum must be closed"           | "the museum is closed"
+  is_singing   | "Iris is singing"                     | "Iris is singing"
+  is_off       | "Agnes is off strike"                 | "Agnes is not on strike"
+  are_off      | "the bakers are off strike"           | "no baker is on strike"
+  comes_off    | "Gwen comes off strike"               | "Gwen stops striking"
+  is_opened    | "the market is opened"                | "the market opens"
+  are_reopened | "the pub and the market are reopened" | "the pub opens and the market opens"
+  gets_shut    | "the pool gets shut"                  | "the pool closes"
+  is_given     | "Cora is given a goat"                | "Cora gets a goat"
+  will_open    | "the pub will open"                   | "the pub opens"
+  both_open    | "the pub and the market open"         | "the pub opens and the market opens"
+}
+
+test "each condition waits for a change just when its own words ask for one" {
+  first = each(Putting.all)
+  expect_same("if {first.said}, Edith dances", "if {first.plain}, Edith dances")
+  for second in Putting.all {
+    expect_same(
+      "if {first.said} and {second.said}, Edith dances",
+      "if {first.plain} and {second.plain}, Edith dances",
+    )
+  }
+}
+
+test "a place with no verb of its own shares the 'is' before it" {
+  first = each(Putting.is_shut, Putting.will_be, Putting.must_be, Putting.is_singing)
+  (school, bridge) = (each("open", "shut", "closed"), each("open", "shut", "closed"))
+  plain = "if {first.plain} and the school is {school} and the bridge is {bridge}, Edith dances"
+  for listed in lists_of([first.said, "the school {school}", "the bridge {bridge}"]) {
+    expect_same("if {listed}, then Edith dances", plain)
+  }
+}
+
+test "'off strike' and a list of places don't share the 'is' before them" with scenarios {
+  expect_read_back(
+    "if Agnes is singing and off strike, the pub closes",
+    "If Agnes is singing and Agnes comes off strike, the pub will be closed",
+  )
+
+  expect_read_back(
+    "if the pool is closed and the pub and the school open, Iris sings",
+    "If the pool is closed and the pub opens and the school opens, Iris will be singing",
+  )
+}
+
+test "each 'any' keeps together all that's said of it, however it's put" {
+  expect read_back("the pub closes if I give a baker a goat and a hat")
+    == "if any baker gets a goat and gets a hat, the pub will be closed"
+  expect read_back("the pub closes if I take goats and hats from anyone but Iris")
+    == "if anyone but Iris loses their goat and loses their hat, the pub will be closed"
+  expect read_back("the pub closes if a baker and a farmer sing and have hats")
+    == "if any baker starts singing and has a hat and any farmer starts singing and has a hat, the "
+      + "pub will be closed"
+}
+
+table Wanted   | words: Str         | attribute: Attribute | is_so: Bool | needs_change: Bool {
+  gets_goat    | "gets a goat"      | :has(:goat)          | true        | true
+  has_goat     | "has a goat"       | :has(:goat)          | true        | false
+  gets_hat     | "gets a hat"       | :has(:hat)           | true        | true
+  has_no_hat   | "has no hat"       | :has(:hat)           | false       | false
+  loses_tuba   | "loses their tuba" | :has(:tuba)          | false       | true
+  sings        | "sings"            | :does(:sing)         | true        | true
+  dances       | "dances"           | :does(:dance)        | true        | true
+  is_on_strike | "is on strike"     | :does(:strike)       | true        | false
+}
+
+fn Wanted.fact(self, person: Person) -> Fact {
+  Fact { matter: :personal(person, @attribute), is_so: @is_so }
+}
+
+fn Wanted.is_met_by(self, person: Person, granted: [Fact]) -> Bool {
+  was_so = town.holds(town.dawn(), @fact(person))
+  is_so = granted.has(@fact(person)) or (was_so and not granted.has(@fact(person).opposite()))
+  is_so and not (@needs_change and was_so)
+}
+
+// A part of a condition, and whether it's promised to each of a trade's two members.
+data Part { wanted: Wanted, is_granted: [Bool; 2] }
+type Parts = List<Part> where 2 <= it.size <= 3
+
+test "a typed condition is met by one person, unless its subject is named again" (
+  trade: Trade,
+  parts: Parts,
+) {
+  subject = each("any {trade.name}", "a {trade.name}", "anyone")
+  group: List<Person> = if subject == "anyone" { Person.all } else { trade.members() }
+  var granted: List<Fact> = [place_fact(:pool, true)]
+  for part in parts {
+    for at, person in trade.members() {
+      fact = part.wanted.fact(person)
+      if part.is_granted[at] and not granted.has(fact.opposite()) { _ = granted.push_unique(fact) }
+    }
+  }
+
+  // The pool opens along with the rest, so the conditions are judged at just that moment.
+  said = parts.map(part => "{part.wanted.words}")
+  pledges = typed([
+    english.describe(granted, :promised),
+    "if the pool opens and {subject} {said.join(" and ")}, the pub closes",
+    "if the pool opens and {subject} {said.join(" and {subject} ")}, the pub closes",
+  ])
+
+  lived = day.live_through(town.dawn(), pledges)
+  qualified = group.filter(person => parts.all(part => part.wanted.is_met_by(person, granted)))
+  expect lived.carried_out(1) == (qualified.size > 0)
+  expect lived.carried_out(2)
+    == parts.all(part => group.any(person => part.wanted.is_met_by(person, granted)))
+  if qualified.size > 0 {
+    reasons = qualified.flat_map(person => parts.map(part => part.wanted.fact(person)))
+    expect Set.of(lived.steps[1].grounds.map(ground => ground.fact))
+      == Set.of(reasons + [granted[0]])
+  }
+
+  expect pledges[1].terms.text() != pledges[2].terms.text()
+  for made in pledges[1..] { expect read(made.terms.text()) == made.terms }
 }

@@ -1,10 +1,7 @@
 // Joins the halves of a line with "and" in many ways, and says from the tables here what each line
 // has to mean.
-import ../day
-import ../english
-import ../samples { typed }
-import ../town { Attribute, Fact, Trade, personal_facts, place_fact }
-import ./helpers { promised, read, read_back }
+import ../town { Attribute, Fact, personal_facts }
+import ./helpers { promised, read_back }
 import ./lexicon
 
 // What can be said of one person and of several, and how it's read back in a condition.
@@ -64,68 +61,6 @@ test "each half about a trade keeps its own meaning" {
     expect promised("the bakers {first.of_several} {join} {second.of_several}")
       == Set.of(first.facts(bakers) + second.facts(bakers))
   }
-}
-
-table Wanted   | words: Str         | attribute: Attribute | is_so: Bool | needs_change: Bool {
-  gets_goat    | "gets a goat"      | :has(:goat)          | true        | true
-  has_goat     | "has a goat"       | :has(:goat)          | true        | false
-  gets_hat     | "gets a hat"       | :has(:hat)           | true        | true
-  has_no_hat   | "has no hat"       | :has(:hat)           | false       | false
-  loses_tuba   | "loses their tuba" | :has(:tuba)          | false       | true
-  sings        | "sings"            | :does(:sing)         | true        | true
-  dances       | "dances"           | :does(:dance)        | true        | true
-  is_on_strike | "is on strike"     | :does(:strike)       | true        | false
-}
-
-fn Wanted.fact(self, person: Person) -> Fact {
-  Fact { matter: :personal(person, @attribute), is_so: @is_so }
-}
-
-fn Wanted.is_met_by(self, person: Person, granted: [Fact]) -> Bool {
-  was_so = town.holds(town.dawn(), @fact(person))
-  is_so = granted.has(@fact(person)) or (was_so and not granted.has(@fact(person).opposite()))
-  is_so and not (@needs_change and was_so)
-}
-
-// A part of a condition, and whether it's promised to each of a trade's two members.
-data Part { wanted: Wanted, is_granted: [Bool; 2] }
-type Parts = List<Part> where 2 <= it.size <= 3
-
-test "a typed condition is met by one person, unless its subject is named again" (
-  trade: Trade,
-  parts: Parts,
-) {
-  subject = each("any {trade.name}", "a {trade.name}", "anyone")
-  group: List<Person> = if subject == "anyone" { Person.all } else { trade.members() }
-  var granted: List<Fact> = [place_fact(:pool, true)]
-  for part in parts {
-    for at, person in trade.members() {
-      fact = part.wanted.fact(person)
-      if part.is_granted[at] and not granted.has(fact.opposite()) { _ = granted.push_unique(fact) }
-    }
-  }
-
-  // The pool opens along with the rest, so the conditions are judged at just that moment.
-  said = parts.map(part => "{part.wanted.words}")
-  pledges = typed([
-    english.describe(granted, :promised),
-    "if the pool opens and {subject} {said.join(" and ")}, the pub closes",
-    "if the pool opens and {subject} {said.join(" and {subject} ")}, the pub closes",
-  ])
-
-  lived = day.live_through(town.dawn(), pledges)
-  qualified = group.filter(person => parts.all(part => part.wanted.is_met_by(person, granted)))
-  expect lived.carried_out(1) == (qualified.size > 0)
-  expect lived.carried_out(2)
-    == parts.all(part => group.any(person => part.wanted.is_met_by(person, granted)))
-  if qualified.size > 0 {
-    reasons = qualified.flat_map(person => parts.map(part => part.wanted.fact(person)))
-    expect Set.of(lived.steps[1].grounds.map(ground => ground.fact))
-      == Set.of(reasons + [granted[0]])
-  }
-
-  expect pledges[1].terms.text() != pledges[2].terms.text()
-  for made in pledges[1..] { expect read(made.terms.text()) == made.terms }
 }
 
 // Whether the half leans on an earlier verb, and whether it describes people.

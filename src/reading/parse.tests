@@ -89,11 +89,6 @@ test "a garbled pledge is refused, or promises something possible" (sample: Samp
   }
 }
 
-test "a condition can ask for a state, and wait for a change" {
-  expect read_back("if Agnes is singing and starts dancing, the pub closes")
-    == "if Agnes is singing and Agnes starts dancing, the pub will be closed"
-}
-
 test "'off', 'stop' and 'ban' don't spread to what they weren't said of" {
   expect read_back("Gwen will be off strike and singing")
     == "Gwen will not be on strike and Gwen will be singing"
@@ -101,16 +96,6 @@ test "'off', 'stop' and 'ban' don't spread to what they weren't said of" {
   expect read_back("I will ban singing and start dancing") fails :no_subject
   expect read_back("ban singing and strikes")
     == "nobody will be singing and nobody will be on strike"
-}
-
-test "each 'any' keeps together all that's said of it, however it's put" {
-  expect read_back("the pub closes if I give a baker a goat and a hat")
-    == "if any baker gets a goat and gets a hat, the pub will be closed"
-  expect read_back("the pub closes if I take goats and hats from anyone but Iris")
-    == "if anyone but Iris loses their goat and loses their hat, the pub will be closed"
-  expect read_back("the pub closes if a baker and a farmer sing and have hats")
-    == "if any baker starts singing and has a hat and any farmer starts singing and has a hat, the "
-      + "pub will be closed"
 }
 
 test "the rest of a listed condition isn't promised" {
@@ -138,14 +123,6 @@ test "a ban on some people isn't read as a ban on everyone, or as a gift" {
   expect read_back(line) fails :personal_ban
 }
 
-test "a condition on a state doesn't wait for a change, and one on a change does" {
-  expect read_back("if the pool is closed and the pub open, Iris sings")
-    == "if the pool is closed and the pub is open, Iris will be singing"
-  expect read_back("if the bakers are off strike, Iris sings")
-    == "if no baker is on strike, Iris will be singing"
-  expect read_back("if the pub is reopened, Iris sings") == "if the pub opens, Iris will be singing"
-}
-
 test "an end to the strike isn't read as a strike" {
   line = each(
     "the plumbers will be strike free",
@@ -154,10 +131,4 @@ test "an end to the strike isn't read as a strike" {
   )
 
   expect read_back(line) fails :loose_word(_)
-}
-
-test "'again' is in the condition as far as the promise's first word, or the comma before that" {
-  expect read_back("if the library closes again Iris sings") fails :ordered_condition
-  expect read_back("if the library reopens, again Iris sings")
-    == "if the library opens, Iris will be singing"
 }

@@ -117,43 +117,6 @@ test "a gift that's set apart from a ban is still given" {
   expect_same(line, "nobody has a tuba and everyone gets a hat")
 }
 
-// A way to put a condition, and the read-back's words for it.
-table Putting  | said: Str                             | plain: Str {
-  is_shut      | "the pool is shut"                    | "the pool is closed"
-  will_be      | "the pub will be open"                | "the pub is open"
-  must_be      | "the museum must be closed"           | "the museum is closed"
-  is_singing   | "Iris is singing"                     | "Iris is singing"
-  is_off       | "Agnes is off strike"                 | "Agnes is not on strike"
-  are_off      | "the bakers are off strike"           | "no baker is on strike"
-  comes_off    | "Gwen comes off strike"               | "Gwen stops striking"
-  is_opened    | "the market is opened"                | "the market opens"
-  are_reopened | "the pub and the market are reopened" | "the pub opens and the market opens"
-  gets_shut    | "the pool gets shut"                  | "the pool closes"
-  is_given     | "Cora is given a goat"                | "Cora gets a goat"
-  will_open    | "the pub will open"                   | "the pub opens"
-  both_open    | "the pub and the market open"         | "the pub opens and the market opens"
-}
-
-test "each condition waits for a change just when its own words ask for one" {
-  first = each(Putting.all)
-  expect_same("if {first.said}, Edith dances", "if {first.plain}, Edith dances")
-  for second in Putting.all {
-    expect_same(
-      "if {first.said} and {second.said}, Edith dances",
-      "if {first.plain} and {second.plain}, Edith dances",
-    )
-  }
-}
-
-test "a place with no verb of its own shares the 'is' before it" {
-  first = each(Putting.is_shut, Putting.will_be, Putting.must_be, Putting.is_singing)
-  (school, bridge) = (each("open", "shut", "closed"), each("open", "shut", "closed"))
-  plain = "if {first.plain} and the school is {school} and the bridge is {bridge}, Edith dances"
-  for listed in lists_of([first.said, "the school {school}", "the bridge {bridge}"]) {
-    expect_same("if {listed}, then Edith dances", plain)
-  }
-}
-
 test "small words that undo a deed or a thing are never just skipped" {
   (half, meant) = each(
     ("the plumbers stay DEED free", "the plumbers aren't DEED"),
