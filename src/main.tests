@@ -373,13 +373,6 @@ test "full names and other words for the same things are read back plainly" with
   )
 }
 
-test "all that follows a trailing 'if' is a condition, even after ', and'" with scenarios {
-  expect_read_back(
-    "the pub closes if the pool opens, and the museum opens",
-    "If the pool opens and the museum opens, the pub will be closed",
-  )
-}
-
 test "a half doesn't take on the other half's meaning" with scenarios {
   expect_refused([
     "everyone gets a hat, and the goats must go",
@@ -388,17 +381,6 @@ test "a half doesn't take on the other half's meaning" with scenarios {
     "the bakers keep the goats away",
     "if Cora gets a hat and her goat goes away, the pub closes",
   ])
-}
-
-test "a plain list still shares its verb" with scenarios {
-  (line, meaning) = each(
-    ("everyone gets a hat and a goat", "Everyone will have a hat and everyone will have a goat"),
-    ("ban singing and dancing", "Nobody will be singing and nobody will be dancing"),
-    ("I will open the pool and the museum", "The pool and the museum will be open"),
-    ("take the goats away from the bakers", "No baker will have a goat"),
-  )
-
-  expect_read_back(line, meaning)
 }
 
 test "a reply of 'no' without its comma isn't reversed" with scenarios {
@@ -419,23 +401,6 @@ test "'no' with a comma is a reply, and before a trade or a thing it's a denial"
 
   line = each("no baker gets a goat", "no goats for the bakers")
   expect_read_back(line, "No baker will have a goat")
-}
-
-test "the end of a condition isn't promised" with scenarios {
-  expect_refused([
-    "if the plumbers strike on the bridge, the pub closes",
-    "if I close the school library, the pub closes",
-    "if I give hats to you bakers, the farmers sing",
-  ])
-}
-
-test "a condition still ends at its comma, or with none, where its words do" with scenarios {
-  (line, entry) = each(
-    ("if the plumbers strike, the bridge and the pub close", "The bridge and the pub closed."),
-    ("if the plumbers strike the pub closes", "The pub closed."),
-  )
-
-  after_typing(line, text => { expect text.contains("9:00 {entry}") })
 }
 
 test "a description of who qualifies isn't promised" with scenarios {

@@ -1,4 +1,4 @@
-import ./playing { disputes, events }
+import ./playing { events }
 import ./samples { Sample, pledges_of, prose, typed }
 import ./town
 
@@ -32,26 +32,6 @@ test "there's a paper even if nothing was promised" {
 
 test "every line fits a terminal" (samples: List<Sample>) {
   expect edition(pledges_of(samples)).lines.all(line => line.size < 80)
-}
-
-test "plumbers who stop striking and start dancing go on dancing" {
-  lines = [
-    "every plumber dances",
-    "if the library closes, the plumbers stop striking and start dancing",
-  ]
-
-  expect events(lines) == ["1: every plumber started dancing", "2: every plumber came off strike"]
-  expect disputes(lines).is_empty()
-}
-
-test "pledges that stop one deed and start another collide over both" {
-  lines = ["the plumbers come off strike and sing", "Hamish stops singing and goes on strike"]
-  expect events(lines) == [
-    "1: every plumber came off strike and every plumber started singing",
-    "2: Hamish stopped singing and Hamish went on strike",
-  ]
-
-  expect disputes(lines) == ["[1] v [2]: Hamish is singing", "[2] v [1]: Hamish is on strike"]
 }
 
 test "one baker's goat and another's hat don't make a baker with both" {

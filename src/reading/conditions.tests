@@ -3,9 +3,11 @@ import server/scenarios
 import ../day
 import ../english
 import ../playing { after_typing, expect_read_back, expect_refused }
+import ./helpers {
+  condition_frames, expect_same, expect_same_or_refused, read, read_back, times_met,
+}
 import ../samples { lists_of, typed }
 import ../town { Attribute, Fact, Person, Trade, place_fact }
-import ./helpers { condition_frames, expect_same, read, read_back, times_met }
 
 test "a condition that came true is met wherever it stands" {
   expect times_met("the school closes", ["the school closes"]) == condition_frames.size
@@ -262,4 +264,154 @@ test "a typed condition is met by one person, unless its subject is named again"
 
   expect pledges[1].terms.text() != pledges[2].terms.text()
   for made in pledges[1..] { expect read(made.terms.text()) == made.terms }
+}
+
+test "the rest of a listed condition isn't promised" {
+  line = each(
+    "if Agnes sings, Cora dances and Iris strikes, the pub closes",
+    "if I close the pub, the school and the market, the library will open",
+    "if I give a hat to Agnes, Cora and Iris, Gwen sings",
+  )
+
+  expect read_back(line) fails :unclear_condition
+}
+
+// A condition that has a list in it.
+table Listing  | start: Str                    | items: Str                                 | end: Str {
+  clauses      | ""                            | "Agnes sings,the pool opens,Iris gets a hat,I ban tubas" | ""
+  undertakings | "I"                           | "close the pub,open the pool,ban singing,give Iris a hat" | ""
+  gifts        | "I give"                      | "a hat to Agnes,a goat to Iris,cakes to the farmers,a tuba to you" | ""
+  places       | "I close"                     | "the pub,the school,the market,the bridge" | ""
+  recipients   | "I give a hat to"             | "Agnes,the farmers,Iris,every teacher"     | ""
+  exceptions   | "I give hats to everyone but" | "Agnes,the farmers,Iris,Felix"             | ""
+  things       | "Agnes gets"                  | "a goat,a hat,a tuba,a medal"              | ""
+  deeds        | "Agnes"                       | "sings,dances,strikes,gets a hat"          | ""
+  subjects     | ""                            | "Agnes,the farmers,Iris,every teacher"     | "sing"
+}
+
+test "all of a listed condition is a condition, whatever the promise begins with" {
+  listing = each(Listing.all)
+  items = listing.items.split(',').list().first_items(each(2..5))
+  promise = each(
+    "the library will open",
+    "the library and the museum open",
+    "Gwen dances",
+    "Gwen and Hamish dance and the library opens",
+    "bicycles for all",
+    "I will open the library",
+  )
+
+  plain = "if {listing.start} {items.join(" and ")} {listing.end} then {promise}"
+  for listed in lists_of(items) {
+    condition = "if {listing.start} {listed} {listing.end}"
+    expect_same("{condition}, then {promise}", plain)
+    expect_same_or_refused("{condition}, {promise}", plain)
+    expect_same_or_refused("{promise} {condition}", plain)
+  }
+}
+
+test "all of a listed promise is promised, after a condition and a comma" {
+  listing = each(Listing.all)
+  items = listing.items.split(',').list().first_items(each(2..5))
+  condition = each("the library opens", "I open the library", "I give bicycles to Gwen")
+  for listed in lists_of(items) {
+    promise = "{listing.start} {listed} {listing.end}"
+    expect_same("if {condition}, {promise}", "if {condition} then {promise}")
+  }
+}
+
+test "all that comes before a condition's comma is waited for, and isn't promised" {
+  condition = each(
+    "the plumbers strike",
+    "I close the school",
+    "the library closes",
+    "I give hats to you",
+    "I take the goats from the farmers",
+    "Cora gets a goat",
+    "Agnes is singing",
+  )
+
+  for tail in [
+    "library",
+    "the bridge",
+    "on the bridge",
+    "the bridge and the market",
+    "the bridge and the market shut",
+    "the bridge shut",
+    "bakers",
+    "Iris",
+    "every baker but Agnes",
+    "the bakers own",
+    "bakers on strike",
+    "bakers and the teachers sing",
+    "cake",
+    "no cakes",
+    "cakes and tubas",
+  ] {
+    for promise in [
+      "the pub closes",
+      "the pub and the bakery close",
+      "Gwen dances",
+      "the plumbers and Iris dance",
+      "medals for all",
+      "medals and bicycles for Iris",
+      "I will open the pool",
+    ] {
+      // A goat can't go on into "the bridge", so there it begins one whole list of places.
+      is_list = tail == "the bridge"
+        and promise.starts_with("the pub and")
+        and condition.words().last() is not "strike" | "closes"
+      meant = if is_list { "{tail}, {promise}" } else { promise }
+      expect_same_or_refused("if {condition} {tail}, {promise}", "if {condition}, {meant}")
+    }
+  }
+}
+
+test "a promise that plainly begins with no comma before it may have commas of its own" {
+  condition = each("the plumbers strike", "I close the school", "Cora gets a goat")
+  for promise in [
+    "the pub and the bakery close",
+    "the pub closes, and the pool opens",
+    "the pub and the bakery close, and the pool opens",
+    "the pub closes, the pool opens and Iris sings",
+    "Iris gets a hat, a goat and a tuba",
+    "I will close the pub, the bakery and the bridge",
+    "hats for Iris, Gwen and Felix",
+    "everyone but Iris sings, dances and gets a hat",
+  ] {
+    expect_same("if {condition} {promise}", "if {condition}, {promise}")
+  }
+
+  for (start, promise) in [
+    (condition, "Iris, Gwen and the bakers sing"),
+    (condition, "the bakers, Iris, and Gwen get hats"),
+    ("Agnes sings", "the pub, the bakery and the bridge close"),
+    ("I close the school", "the pub, the bakery and the bridge close"),
+  ] {
+    expect_same("if {start} {promise}", "if {start}, {promise}")
+  }
+}
+
+test "the end of a condition isn't promised" with scenarios {
+  expect_refused([
+    "if the plumbers strike on the bridge, the pub closes",
+    "if I close the school library, the pub closes",
+    "if I give hats to you bakers, the farmers sing",
+  ])
+}
+
+test "a condition still ends at its comma, or with none, where its words do" with scenarios {
+  (line, entry) = each(
+    ("if the plumbers strike, the bridge and the pub close", "The bridge and the pub closed."),
+    ("if the plumbers strike the pub closes", "The pub closed."),
+  )
+
+  after_typing(line, text => { expect text.contains("9:00 {entry}") })
+}
+
+test "all that follows a trailing 'if' is a condition, even after ', and'" with scenarios {
+  expect_read_back(
+    "the pub closes if the pool opens, and the museum opens",
+    "If the pool opens and the museum opens, the pub will be closed",
+  )
 }

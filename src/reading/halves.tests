@@ -1,7 +1,8 @@
-// Joins the halves of a line with "and" in many ways, and says from the tables here what each line
-// has to mean.
+// What the halves of a line share, and what a half with no verb means.
+import server/scenarios
+import ../playing { disputes, events, expect_read_back }
 import ../town { Attribute, Fact, personal_facts }
-import ./helpers { promised, read_back }
+import ./helpers { expect_same_or_refused, joins, promised, read_back }
 import ./lexicon
 
 // What can be said of one person and of several, and how it's read back in a condition.
@@ -78,4 +79,55 @@ test kinds {
   "Cora not dancing", false => (false, true)
   "Cora not dancing", true  => (true, true)
   "Cora dances", false      => (false, false)
+}
+
+test "'off', 'stop' and 'ban' don't spread to what they weren't said of" {
+  expect read_back("Gwen will be off strike and singing")
+    == "Gwen will not be on strike and Gwen will be singing"
+  expect read_back("Agnes stops singing but not dancing") fails :no_subject
+  expect read_back("I will ban singing and start dancing") fails :no_subject
+  expect read_back("ban singing and strikes")
+    == "nobody will be singing and nobody will be on strike"
+}
+
+test "a slogan's 'off' doesn't stop the deed after the strike" {
+  for join in joins {
+    for deed in ["singing", "dancing"] {
+      expect_same_or_refused(
+        "the plumbers off strike{join} {deed}",
+        "the plumbers are off strike and are {deed}",
+      )
+    }
+  }
+}
+
+test "a plain list still shares its verb" with scenarios {
+  (line, meaning) = each(
+    ("everyone gets a hat and a goat", "Everyone will have a hat and everyone will have a goat"),
+    ("ban singing and dancing", "Nobody will be singing and nobody will be dancing"),
+    ("I will open the pool and the museum", "The pool and the museum will be open"),
+    ("take the goats away from the bakers", "No baker will have a goat"),
+  )
+
+  expect_read_back(line, meaning)
+}
+
+test "plumbers who stop striking and start dancing go on dancing" {
+  lines = [
+    "every plumber dances",
+    "if the library closes, the plumbers stop striking and start dancing",
+  ]
+
+  expect events(lines) == ["1: every plumber started dancing", "2: every plumber came off strike"]
+  expect disputes(lines).is_empty()
+}
+
+test "pledges that stop one deed and start another collide over both" {
+  lines = ["the plumbers come off strike and sing", "Hamish stops singing and goes on strike"]
+  expect events(lines) == [
+    "1: every plumber came off strike and every plumber started singing",
+    "2: Hamish stopped singing and Hamish went on strike",
+  ]
+
+  expect disputes(lines) == ["[1] v [2]: Hamish is singing", "[2] v [1]: Hamish is on strike"]
 }

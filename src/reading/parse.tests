@@ -89,25 +89,6 @@ test "a garbled pledge is refused, or promises something possible" (sample: Samp
   }
 }
 
-test "'off', 'stop' and 'ban' don't spread to what they weren't said of" {
-  expect read_back("Gwen will be off strike and singing")
-    == "Gwen will not be on strike and Gwen will be singing"
-  expect read_back("Agnes stops singing but not dancing") fails :no_subject
-  expect read_back("I will ban singing and start dancing") fails :no_subject
-  expect read_back("ban singing and strikes")
-    == "nobody will be singing and nobody will be on strike"
-}
-
-test "the rest of a listed condition isn't promised" {
-  line = each(
-    "if Agnes sings, Cora dances and Iris strikes, the pub closes",
-    "if I close the pub, the school and the market, the library will open",
-    "if I give a hat to Agnes, Cora and Iris, Gwen sings",
-  )
-
-  expect read_back(line) fails :unclear_condition
-}
-
 test "dropping an aside doesn't turn a condition into a promise" {
   expect read_back("after all the bakers sing, the pub closes") fails :unknown_word("after")
   expect read_back("I will open the pool if I win and the bakers sing") fails :joined_election
