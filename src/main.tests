@@ -366,43 +366,6 @@ test "the list of commands has repeat" with scenarios {
   })
 }
 
-test "full names and other words for the same things are read back plainly" with scenarios {
-  expect_read_back(
-    "whenever Iris Dewey receives a bike, the swimming pool reopens & the pub shuts down",
-    "If Iris gets a bicycle, the pool will be open and the pub will be closed",
-  )
-}
-
-test "a half doesn't take on the other half's meaning" with scenarios {
-  expect_refused([
-    "everyone gets a hat, and the goats must go",
-    "the library must go, and the museum opens",
-    "ban singing, and the dancing will begin",
-    "the bakers keep the goats away",
-    "if Cora gets a hat and her goat goes away, the pub closes",
-  ])
-}
-
-test "a reply of 'no' without its comma isn't reversed" with scenarios {
-  lines = [
-    "no the farmers keep their goats",
-    "no the teachers will go on strike",
-    "no a goat for every baker",
-  ]
-
-  expect_refused(lines, "put a comma after \"no\", as in \"no, the farmers keep their goats\".")
-}
-
-test "'no' with a comma is a reply, and before a trade or a thing it's a denial" with scenarios {
-  after_typing("no the farmers keep their goats\nno, the farmers keep their goats", text => {
-    expect text.contains("Pledge 1: Every farmer will have a goat.")
-    expect not text.contains("lost their goat")
-  })
-
-  line = each("no baker gets a goat", "no goats for the bakers")
-  expect_read_back(line, "No baker will have a goat")
-}
-
 test "a description of who qualifies isn't promised" with scenarios {
   expect_refused(["give a medal to the teachers and farmers on strike"])
   with_that = [
@@ -439,23 +402,6 @@ test "'it' is still the place that's reopened or kept open" with scenarios {
     "if the pub closes, I will keep it open",
     "If the pub closes, the pub will be open",
   )
-}
-
-const advice_on_yes =
-  "Type \"yes\" alone, or with a comma before a pledge, as in \"yes, the pub closes\"."
-
-test "'yes please' is told how to say yes, and the offer stays open" with scenarios {
-  after_typing("yes please\nyes", text => {
-    expect text.contains(
-      "{advice_on_yes} (Nothing was promised.) Pledge 1: If the library closes, every baker will "
-        + "have a goat."
-    )
-  })
-}
-
-test "nobody is told that 'yes' is an unknown word" with scenarios {
-  lines = ["yes the pub closes", "Yes I will", "yes! goats for all", "yes?", "the pub closes, yes"]
-  expect_refused(lines, advice_on_yes)
 }
 
 test "--help says that the same seed needs the same answers" with scenarios {

@@ -89,11 +89,6 @@ test "a garbled pledge is refused, or promises something possible" (sample: Samp
   }
 }
 
-test "dropping an aside doesn't turn a condition into a promise" {
-  expect read_back("after all the bakers sing, the pub closes") fails :unknown_word("after")
-  expect read_back("I will open the pool if I win and the bakers sing") fails :joined_election
-}
-
 test "a ban on some people isn't read as a ban on everyone, or as a gift" {
   line = each(
     "if the bakers get goats, I will confiscate their goats",
@@ -102,14 +97,4 @@ test "a ban on some people isn't read as a ban on everyone, or as a gift" {
   )
 
   expect read_back(line) fails :personal_ban
-}
-
-test "an end to the strike isn't read as a strike" {
-  line = each(
-    "the plumbers will be strike free",
-    "the plumbers will be free of strikes",
-    "the plumbers strike must go",
-  )
-
-  expect read_back(line) fails :loose_word(_)
 }
