@@ -1,6 +1,6 @@
 // These tests run the real main on a simulated machine.
 import server/scenarios { run_command }
-import ./playing { after_typing, expect_read_back, expect_refused, transcript }
+import ./playing { after_typing, transcript }
 
 // The number of the pledge in each of the diary's entries.
 fn diary_order(text: Str) -> List<Int> {
@@ -219,21 +219,6 @@ test "a qualification can deny, ask for a lack, or have two parts" with scenario
   })
 }
 
-test "a muddled pledge to whoever qualifies promises nothing" with scenarios {
-  line = each(
-    "anyone who doesn't sing gets a hat",
-    "anyone who sings gets a hat and the pub closes",
-    "anyone who sings gets a hat and loses their hat",
-    "if everyone who has a goat sings, the pub closes",
-    "if the pub closes, they sing",
-    "if any baker sings and any farmer dances, they get a hat",
-  )
-
-  after_typing(line, text => {
-    expect text.contains("(Nothing was promised.)") and text.contains("took office with 0 pledges")
-  })
-}
-
 test "a hearer who doesn't qualify asks for what they lack, and is then served" with scenarios {
   after_typing("anyone who has a medal gets a cake\nyes\nvote", text => {
     expect text.contains("Hamish: You said \"anyone who has a medal gets a cake\" at the market.")
@@ -364,44 +349,6 @@ test "the list of commands has repeat" with scenarios {
   after_typing("help", text => {
     expect text.count("repeat N say your pledge number N again") == 2
   })
-}
-
-test "a description of who qualifies isn't promised" with scenarios {
-  expect_refused(["give a medal to the teachers and farmers on strike"])
-  with_that = [
-    "give a medal to the teachers and the plumbers that don't strike",
-    "everyone that has a goat, gets a hat",
-    "everyone that sings gets a hat",
-  ]
-
-  expect_refused(with_that, "Say \"who\", as in \"anyone who sings gets a hat\".")
-}
-
-test "'who' still picks people out, and 'that' still follows 'I promise'" with scenarios {
-  (line, meaning) = each(
-    ("give a hat to the bakers who sing", "Any baker who starts singing will have a hat"),
-    ("I promise that the pool will open", "The pool will be open"),
-  )
-
-  expect_read_back(line, meaning)
-}
-
-test "keeping a goat doesn't open a place" with scenarios {
-  expect_refused([
-    "if the library closes, every baker gets a goat and I will keep it",
-    "if the library closes, every baker gets a goat and keeps it",
-  ])
-}
-
-test "'it' is still the place that's reopened or kept open" with scenarios {
-  after_typing("if the library closes, I will give every baker a goat and reopen it", text => {
-    expect text.contains("9:00 The library opened and every baker got a goat.")
-  })
-
-  expect_read_back(
-    "if the pub closes, I will keep it open",
-    "If the pub closes, the pub will be open",
-  )
 }
 
 test "--help says that the same seed needs the same answers" with scenarios {

@@ -36,6 +36,25 @@ pub fn expect_same_or_refused(line: Str, plain: Str) {
   expect_same(line, plain)
 }
 
+// What can follow "who".
+pub const qualifications = [
+  "has a goat",
+  "gets a goat",
+  "is given a goat",
+  "has no goat",
+  "doesn't have a goat",
+  "loses their goat",
+  "sings",
+  "is singing",
+  "isn't singing",
+  "stops singing",
+  "goes on strike",
+  "is off strike",
+  "has a goat and a tuba",
+  "is on strike and has a bicycle",
+  "sings and dances but has no cake",
+]
+
 pub const joins = [" and", ",", ", and", " and then", " and also"]
 
 // The places in a line where its only condition can stand.

@@ -88,13 +88,3 @@ test "a garbled pledge is refused, or promises something possible" (sample: Samp
     }
   }
 }
-
-test "a ban on some people isn't read as a ban on everyone, or as a gift" {
-  line = each(
-    "if the bakers get goats, I will confiscate their goats",
-    "I will confiscate your goat",
-    "I will ban goats and tubas for the bakers",
-  )
-
-  expect read_back(line) fails :personal_ban
-}

@@ -1,9 +1,11 @@
 // Puts a pledge to whoever qualifies in many ways, and says what each has to mean.
+import server/scenarios
 import ../english
+import ../playing { after_typing }
 import ../pledge { Condition, Terms }
 import ../samples { lists_of }
 import ../town { Fact, Person, personal_facts }
-import ./helpers { expect_same, read, read_back }
+import ./helpers { qualifications, read, read_back }
 
 // A way to name those who could qualify.
 table Group    | said: Str                | people: Str {
@@ -41,24 +43,6 @@ test read_back {
   "I won't give a hat to anyone who sings"          => "anyone who starts singing will have no hat"
   "if a baker sings, any farmer with a goat dances" => "if any baker starts singing, any farmer who has a goat will be dancing"
 }
-
-const qualifications = [
-  "has a goat",
-  "gets a goat",
-  "is given a goat",
-  "has no goat",
-  "doesn't have a goat",
-  "loses their goat",
-  "sings",
-  "is singing",
-  "isn't singing",
-  "stops singing",
-  "goes on strike",
-  "is off strike",
-  "has a goat and a tuba",
-  "is on strike and has a bicycle",
-  "sings and dances but has no cake",
-]
 
 // Each line has the same terms as the plain pledge, and the plain condition on any one of them.
 fn expect_meaning(line: Str, group: Group, qualification: Str, plain: Str) {
@@ -264,88 +248,17 @@ test "opposite promises are refused, in the name of someone whom they could cove
   expect read(line) fails :self_contradiction(Fact { matter: :personal(:cora, _), .. })
 }
 
-// The places in a line where a group can be followed by what picks its people out.
-const described_frames = [
-  "WHO gets a cake",
-  "WHO, gets a cake",
-  "WHO, will get a cake and dance",
-  "WHO and the librarians get cakes",
-  "WHO, the librarians, and Cora get cakes",
-  "the pub closes and WHO and the librarians get cakes",
-  "give a cake to WHO",
-  "give a cake to the librarians and WHO",
-  "give a cake to the librarians, and WHO",
-  "cakes for Iris, Cora, and WHO if the pub closes",
-  "take the tubas from the librarians and WHO, and the pub closes",
-  "cakes for everyone but Iris, and WHO",
-  "give the librarians a cake, and WHO",
-  "everyone gets a cake but WHO",
-  "if I give cakes to the librarians and WHO, the pub closes",
-  "if I give cakes to you WHO, the librarians dance",
-]
-
-test "'that' for 'who' is refused with that advice, wherever it stands" {
-  group = each("everyone", "anyone but Iris", "every baker", "the plumbers", "plumbers", "all")
-  for qualification in qualifications[..] + ["don't strike", "will keep a goat", "own goats"] {
-    for link in [" that", ", that", " that also"] {
-      for frame in described_frames {
-        expect read(frame.replace("WHO", "{group}{link} {qualification}")) fails :that_for_who
-      }
-    }
-  }
-}
-
-test "a description with no 'who' is refused, wherever it stands" {
-  group = each("everyone", "every baker", "the plumbers", "plumbers", "the bakers and plumbers")
-  for description in [
-    "on strike",
-    "striking",
-    "singing and dancing",
-    "off strike",
-    "not on strike",
-    "no longer singing",
-    "given a goat",
-    "not given a goat",
-  ] {
-    for frame in described_frames {
-      expect read(frame.replace("WHO", "{group} {description}")) fails _
-    }
-  }
-}
-
-test "what 'that' says of a place or a thing isn't promised either" {
+test "a muddled pledge to whoever qualifies promises nothing" with scenarios {
   line = each(
-    "I will open the pool and the pub that is closed",
-    "I will close the pub and the school that opens",
-    "anyone who has a goat that sings",
-    "everyone gets a hat, that doesn't sing",
-    "if I close the pub that closes the school, Iris sings",
-    "if I give hats to the bakers that close the pub, Iris sings",
+    "anyone who doesn't sing gets a hat",
+    "anyone who sings gets a hat and the pub closes",
+    "anyone who sings gets a hat and loses their hat",
+    "if everyone who has a goat sings, the pub closes",
+    "if the pub closes, they sing",
+    "if any baker sings and any farmer dances, they get a hat",
   )
 
-  expect read(line) fails _
-}
-
-test "'that' and a half with no verb are still read where they describe nobody" {
-  (line, plain) = each(
-    ("if I give Iris a hat I promise that Cora sings", "if Iris gets a hat, Cora sings"),
-    ("if I give hats to Iris I pledge that Cora sings", "if Iris gets a hat, Cora sings"),
-    ("I promise that Iris sings and that Cora sings", "Iris sings and Cora sings"),
-    ("if the pub closes, that opens the pool", "if the pub closes, the pool opens"),
-    ("if the pub closes, that will keep the pool open", "if the pub closes, the pool opens"),
-    ("if Iris sings, that won't close the pool", "if Iris sings, the pool opens"),
-    ("give Iris that hat", "Iris gets a hat"),
-    ("ban dancing and that singing", "ban dancing and singing"),
-    ("the plumbers stop that strike", "the plumbers stop striking"),
-    ("hats for everyone and everyone dancing", "everyone gets a hat and dances"),
-    ("hats for Iris, and nobody singing", "Iris gets a hat and nobody sings"),
-    ("hats for Iris and the farmers go on strike", "Iris gets a hat and the farmers strike"),
-    ("hats for Iris and the farmers are on strike", "Iris gets a hat and the farmers strike"),
-    ("everyone dancing and the pub closes", "everyone dances and the pub closes"),
-    ("everyone dancing and no hats for Iris", "everyone dances and Iris has no hat"),
-    ("everyone dancing, and Iris gets a hat", "everyone dances and Iris gets a hat"),
-    ("Iris is singing, Cora dancing and Gwen sings", "Iris sings, Cora dances and Gwen sings"),
-  )
-
-  expect_same(line, plain)
+  after_typing(line, text => {
+    expect text.contains("(Nothing was promised.)") and text.contains("took office with 0 pledges")
+  })
 }

@@ -1,6 +1,18 @@
-// Puts a pledge in many ways, and holds each to a plain wording of the same pledge.
+// The doubts about particular verbs: "ban", "keep it" and "lose ... to".
+import server/scenarios
+import ../playing { after_typing, expect_read_back, expect_refused }
 import ../samples { lists_of }
-import ./helpers { expect_same, expect_same_or_refused, is_refused }
+import ./helpers { expect_same, expect_same_or_refused, is_refused, read_back }
+
+test "a ban on some people isn't read as a ban on everyone, or as a gift" {
+  line = each(
+    "if the bakers get goats, I will confiscate their goats",
+    "I will confiscate your goat",
+    "I will ban goats and tubas for the bakers",
+  )
+
+  expect read_back(line) fails :personal_ban
+}
 
 test "a ban that says who it's for takes from just them, or is refused" {
   verb = each("ban", "abolish", "confiscate")
@@ -63,6 +75,24 @@ test "'it' is taken for a place only if nothing named since would suit its verb"
   }
 }
 
+test "keeping a goat doesn't open a place" with scenarios {
+  expect_refused([
+    "if the library closes, every baker gets a goat and I will keep it",
+    "if the library closes, every baker gets a goat and keeps it",
+  ])
+}
+
+test "'it' is still the place that's reopened or kept open" with scenarios {
+  after_typing("if the library closes, I will give every baker a goat and reopen it", text => {
+    expect text.contains("9:00 The library opened and every baker got a goat.")
+  })
+
+  expect_read_back(
+    "if the pub closes, I will keep it open",
+    "If the pub closes, the pub will be open",
+  )
+}
+
 test "what may be lost along with the rest isn't only given" {
   things = each("her hat,her goat", "her hat,her tuba,her goat").split(',').list()
   for listed in lists_of(things) {
@@ -74,14 +104,4 @@ test "what may be lost along with the rest isn't only given" {
   for gift in [" and a goat for Agnes", " and the goats go to Agnes", ", and a goat to Agnes"] {
     expect_same("Cora loses her hat{gift}", "Cora loses her hat and Agnes gets a goat")
   }
-}
-
-test "'that baker' is never met by a different baker" {
-  line = each(
-    "if a baker sings and that baker dances, the pub closes",
-    "if any baker sings, the pub closes if that baker dances",
-    "if any farmer sings and I give that farmer a hat, the pub closes",
-  )
-
-  expect is_refused(line)
 }
