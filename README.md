@@ -1,133 +1,97 @@
 # Promises to Everyone
 
-A terminal game. You're running for mayor of Much Dithering and have run out of babies to kiss, so
-you answer questions with pledges. The voters in earshot remember them, and ask pointed follow-ups.
-After the vote, your pledges set each other off, and the local paper reports what happened, why,
-and which promises collided.
+This is a terminal game about saying yes to everybody. You're running for mayor of Much Dithering
+and have run out of babies to kiss, so you answer questions with pledges. The voters in earshot
+remember them, and ask pointed follow-ups. You always take office, and then your pledges set each
+other off. The local paper reports what happened, why, and which promises collided.
 
-    stet build
-    tmp/main             # --seed N plays the same game, given the same answers
+You can play for the mess, or see how many of the ten voters you can leave happier at dusk. The
+paper ends with that poll.
 
-Answer each question with a pledge of your own, or `yes` to promise what was asked, or `no`. About
-ten answers make a good paper. Then type `vote`. There are also `repeat N`, `town`, `pledges`,
-`help` and `quit`.
+## Building and playing
 
-    if the library closes, every baker gets a goat
-    if any baker gets a goat, the pub closes and everyone but Hamish sings
-    if the pub closes, take the goats away from the bakers
-    if everyone but Hamish sings, I will close the library
-    vote
+You need the Stet toolchain. Run these in the project's folder to build the game and start it.
 
-Those lines make a chain, a circle and a collision. For a game, see how many of the ten voters you
-can leave happier at dusk. The paper's last line has the poll.
+```sh
+stet build
+tmp/main --seed 1
+```
 
-## Repeating a pledge
+The same seed and the same answers always play the same game. Leave `--seed` out to meet the voters
+in a new order.
 
-`repeat N` says your pledge number N to the crowd in earshot, and counts as your answer. `pledges`
-lists the numbers.
+The game describes the town, and then a voter asks a question. Answer with a pledge of your own, or
+with one of these commands. You can go on for as long as you like, but about ten answers make a good
+paper.
 
-    Pledge 1, again: The pub will be open.
+| Command | What it does |
+|-|-|
+| `yes` | You promise what was asked. |
+| `no` | You duck the question. |
+| `repeat N` | You say your pledge number N again, to the crowd in earshot, as your answer. |
+| `pledges` | The game lists your pledges, with their numbers and who heard them. |
+| `town` | The game lists the people, places, things and doings that you can name. |
+| `help` | The game shows more ways to put a pledge. |
+| `vote` | The election is held and the paper is printed. The end of the input does the same. |
+| `quit` | You leave with no election. |
 
-It's still one pledge, with the same number, place and meaning, so its "you" is the voter who asked
-the first time, and the day is no different. Anyone who hadn't heard it can now follow it up, set it
-against other pledges, vote on it and write to the paper about it. Anyone who had counts it once.
-The paper names each hearer at the stop where they first heard it.
+### An example
 
-The command is refused, and the question stays open, unless it has just one number, in digits, of a
-pledge that someone in earshot hasn't heard. Typing a pledge out again makes a new one.
+With `--seed 1`, type these five lines, one for each question.
 
-## Pledges to whoever qualifies
+```text
+if the library closes, every baker gets a goat
+if any baker gets a goat, the pub closes and everyone but Hamish sings
+if the pub closes, take the goats away from the bakers
+if everyone but Hamish sings, I will close the library
+vote
+```
 
-One pledge can find its people as the day unfolds.
+The outgoing mayor closes the library overnight, and that starts a chain, a circle and a collision.
+Here is some of the paper.
 
-    anyone who has a goat gets a hat
-    every teacher without a hat dances
-    nobody who is on strike gets a tuba
-    if the pub closes, take the goats away from whoever sings
-    if any baker sings, they get a medal
+```text
+EVERY BAKER LOSES THEIR GOAT AS ONE THING LEADS TO ANOTHER
 
-The qualification is a condition on one person, with the same rules as an "if": "has" is how things
-are, "gets" needs a change, and parts joined by "and" have to be true together. "With" and "without"
-mean "who has" and "who has no". "They" or "them" is whoever met the condition on "anyone", "any
-baker" or "a baker".
+It began because the library closed overnight. And so every baker got a goat.
+That meant that the pub closed and everyone but Hamish started singing.
+Naturally, every baker lost their goat. "This was always the plan," said the
+mayor, from under the desk.
 
-It's a separate promise to each person, and is kept once at most for each. A person qualifies at the
-first moment when the qualification is true of them and any other conditions are met, and is owed
-from then on. Those who qualify together share a step in the diary, and anyone later gets a later
-one. The pledge collides only over people whom it served. Voters take it on trust, as a promise to
-everyone that it could cover, and one who doesn't qualify may ask you for what they lack.
+--- ROUND IN CIRCLES ---------------------------------------------------------
+* Pledge 1 set off pledge 2, which set off pledge 4, which promised that the
+  library will be closed: the very thing that set off pledge 1.
+The town clerk, who had a bus to catch, ruled that once round was enough.
 
-Such a pledge can't also promise something about a place or other people. It has one qualification,
-which can't be inside an "if", and "they" needs exactly one "any" to refer to.
+--- PROMISES THAT COLLIDED ---------------------------------------------------
+The mayor's word is that every baker will have a goat:
+  Pledge 1: "if the library closes, every baker gets a goat", heard at the
+            market by Agnes Crumb, Hamish Leek and Felix Primer.
+The mayor's other word is that no baker will have a goat:
+  Pledge 3: "if the pub closes, take the goats away from the bakers", heard at
+            the market by Agnes Crumb, Hamish Leek and Felix Primer.
+Each side had its turn. At dusk, no baker had a goat.
+```
 
-**Where the qualification ends.** It takes in every part that's joined to it by "and", "but" or the
-commas of a list such as "A, B and C". The promise has to follow straight on, with no comma or "and"
-before it, so "anyone who sings and gets a hat" and "anyone who sings, gets a hat" are refused.
-After "to" or "from", it runs to the end of the line or to an "if", so "give a hat to anyone who has
-a goat and a tuba" asks for both. Any other comma in it is refused, as in "who has a goat, and a
-tuba". So is "everyone but Iris who sings", where the singer may be Iris. Say "anyone but Iris who
-sings".
+### What you can promise
 
-## Where one half of a pledge ends
+A pledge opens or closes places, gives or takes things, or has people start or stop singing, dancing
+or striking. It can be as short as "hats for all", or it can have a condition. "If the pool closes"
+waits for that to happen, while "if the pool is closed" only needs it to be so. "You" is the voter
+who asked.
 
-Names can run from one half of a line into the next. Put ", and" between the halves, as in "I will
-open the pool, and the pub and the school will close". Without it, the first half keeps the longest
-whole list that it can, so "I will open the pool and the pub and the school will close" opens the
-pub. "A, B, and C" counts as one list, so another half after it needs another ", and". If a comma
-comes before the very last name, the second half gets only that name. Check the read-back, which
-says how your line was taken.
+A pledge can also go to whoever qualifies, and find its people as the day unfolds. In "anyone who
+has a goat gets a hat", the qualification is "has a goat". "Every teacher without a hat dances" and
+"if any baker sings, they get a medal" work in the same way.
 
-If a condition has commas of its own, put "then" before the promise, as in "if Agnes sings, Cora
-dances and Iris strikes, then the pub closes". With neither a comma nor "then" after the condition,
-the line is refused if the condition could run on to a later comma, as in "if I close the school
-library, the pub closes". The promise has plainly begun once its first name has a verb to itself, as
-in "if Agnes sings the pub closes, the pool opens". So it has with a whole list that can't be part
-of the condition, as in "if Agnes sings Cora, Iris and Gwen dance".
-
-## Wordings that are refused
-
-A refused line promises nothing, and the question stays open.
-
-- A condition on what doesn't happen, such as "if the school doesn't close" or "if no baker gets a
-  goat", or one with "stay", "remain", "keep", "never" or "goes on singing". Say how things are, as
-  in "if the school isn't closed" or "if no baker has a goat". A promise can use all of those words.
-- "Again" or "and then" in a condition.
-- "I won't give everyone a goat", or the same with "every" or "all". Say "nobody gets a goat", or
-  name those who go without.
-- "No goats, hats for all". Say "no goats, and hats for all".
-- A half that rests on "go", "begin" or "away", such as "the goats must go" or "the bakers keep the
-  goats away". Say "ban goats" or "the bakers lose their goats".
-- "Yes please", or "no the farmers keep their goats". A reply stands alone, or has a comma before
-  its pledge, as in "no, the farmers keep their goats".
-- "That" for "who", as in "everyone that sings gets a hat". Nor can you say "that baker". Say "if a
-  baker sings and dances".
-- "Cora loses her hat and her goat to Agnes", and "the plumbers off strike and dancing". Give each
-  half its own verb.
-- People with no verb, where that may be who the other half is for, as in "medals for the teachers
-  and the farmers on strike" or "the farmers on strike and the teachers get medals". Say "go on
-  strike", or use "who" in a pledge of its own.
-
-## Limits
-
-- "Won't" covers a list, so "won't sing and dance" promises neither. With a different verb, as in
-  "won't sing and get a hat" or "won't strike and close the school", the line is refused. So is
-  "nobody will strike and close the school". Say "and I will close the school".
-- Two pledges collide only if both take effect.
-- A name or a clause that could be on either side is placed by a fixed rule. Names are divided as
-  above. "If A, B, C" promises B, and "if A, B, then C" waits for it.
-- "Give your goat to Agnes" promises only the gift, and doesn't take yours.
-- "No" straight before a trade or a thing always denies it, so "no farmers keep their goats" takes
-  them away.
-- "It" is the last place named. "Keep it" and "save it" are refused if a thing or a deed has been
-  named since, as in "if the library closes, every baker gets a goat and keeps it".
-- A name in a list is always part of the pledge, even if it's the voter whom you're talking to. So
-  "Felix, the plumbers will lose their bicycles" takes his too.
+The game reads each pledge back, to show how it took your words. If it can't be sure what you meant,
+it refuses the line and says why. A refused line promises nothing, and the question stays open.
 
 ## What's proved
 
 The proofs are about the game's own record of the campaign and the day. They start from how your
 line was read, and stop short of the words that are printed. **That a line is read as you meant it
-is only tested,** so check the read-back. REVIEWS.md lists wordings that are known to be misread.
+is only tested,** so check the read-back. `stet prove` checks the proofs.
 
 **The campaign**
 
@@ -185,21 +149,128 @@ The proofs don't rule out a crash. Indexes and arithmetic are checked as the gam
 
 ## What's only tested
 
-- Reading what you type: tidying its blanks and punctuation, telling a command from a pledge, the
-  number after `repeat`, and a pledge's conditions, qualification and promises. Many pairs of halves
-  joined by "and" are tried. Many other ways to put a pledge are checked to mean the same as a plain
-  wording of it, or else to be refused.
-- The refusals above, and that the wordings which voters, the help and refusals offer are accepted.
-- Who the paper says heard a pledge. The wording is tried on all 720 possible crowds, and the whole
-  collision report is compared with a plain version, on generated pledges with three hearers each.
-  Generated games, with repeats, check it against who the screen said was in earshot.
-- That voters' questions and letters quote only what they heard, and from where they first heard it,
-  in the same generated games.
-- That the paper tells of the same day with and without repeats, and that a repeat moves on to the
-  next question.
-- That the paper is written from this campaign's day, that its diary gives each step's people,
-  consequences and reasons, and all the rest of the wording.
-- That voters notice anything to follow up, and what they then say.
-- The starting facts, the lead story, the list of circles, the vote and the letters.
+`stet test --scripts` runs the tests.
+
+- Reading what you type is only tested. That covers tidying its blanks and punctuation, telling a
+  command from a pledge, the number after `repeat`, and a pledge's conditions, qualification and
+  promises. Many pairs of halves joined by "and" are tried. Many other ways to put a pledge are
+  checked to mean the same as a plain wording of it, or else to be refused.
+- Tests check the refusals below, and that the wordings which voters, the help and refusals offer
+  are accepted.
+- Who the paper says heard a pledge is tested on all 720 possible crowds. The whole collision report
+  is compared with a plain version, on generated pledges with three hearers each. Generated games,
+  with repeats, check it against who the screen said was in earshot.
+- The same games check that voters' questions and letters quote only what they heard, and from where
+  they first heard it.
+- Tests check that the paper tells of the same day with and without repeats, and that a repeat moves
+  on to the next question.
+- Tests check that the paper is written from this campaign's day, and that its diary gives each
+  step's people, consequences and reasons. All the rest of the wording is only tested too.
+- It's only tested that voters notice anything to follow up, and what they then say.
+- So are the starting facts, the lead story, the list of circles, the vote and the letters.
 
 The day is also compared with a plain model, on generated pledges with and without qualifications.
+
+## Fine points
+
+You can play without these. They explain a refusal or a read-back that surprises you.
+
+### Repeating a pledge
+
+A repeated pledge is still one pledge, with the same number, place and meaning, so its "you" is the
+voter who asked the first time, and the day is no different. Anyone who hadn't heard it can now
+follow it up, set it against other pledges, vote on it and write to the paper about it. Anyone who
+had counts it once. The paper names each hearer at the stop where they first heard it.
+
+The command is refused unless it has just one number, in digits, of a pledge that someone in earshot
+hasn't heard. Typing a pledge out again makes a new one.
+
+### Pledges to whoever qualifies
+
+The qualification is a condition on one person, with the same rules as an "if": "has" is how things
+are, "gets" needs a change, and parts joined by "and" have to be true together. "With" and "without"
+mean "who has" and "who has no". "They" or "them" is whoever met the condition on "anyone", "any
+baker" or "a baker". You can also deny or take, as in "nobody who is on strike gets a tuba" and "if
+the pub closes, take the goats away from whoever sings".
+
+Such a pledge is a separate promise to each person, and is kept once at most for each. A person
+qualifies at the first moment when the qualification is true of them and any other conditions are
+met, and is owed from then on. Those who qualify together share a step in the diary, and anyone
+later gets a later one. The pledge collides only over people whom it served. Voters take it on
+trust, as a promise to everyone that it could cover, and one who doesn't qualify may ask you for
+what they lack.
+
+It can't also promise something about a place or other people. It has one qualification, which can't
+be inside an "if", and "they" needs exactly one "any" to refer to.
+
+The qualification takes in every part that's joined to it by "and", "but" or the
+commas of a list such as "A, B and C". The promise has to follow straight on, with no comma or "and"
+before it, so "anyone who sings and gets a hat" and "anyone who sings, gets a hat" are refused.
+After "to" or "from", it runs to the end of the line or to an "if", so "give a hat to anyone who has
+a goat and a tuba" asks for both. Any other comma in it is refused, as in "who has a goat, and a
+tuba". So is "everyone but Iris who sings", where the singer may be Iris. Say "anyone but Iris who
+sings".
+
+### Where one half of a pledge ends
+
+Names can run from one half of a line into the next. Put ", and" between the halves, as in "I will
+open the pool, and the pub and the school will close". Without it, the first half keeps the longest
+whole list that it can, so "I will open the pool and the pub and the school will close" opens the
+pub. "A, B, and C" counts as one list, so another half after it needs another ", and". If a comma
+comes before the very last name, the second half gets only that name.
+
+If a condition has commas of its own, put "then" before the promise, as in "if Agnes sings, Cora
+dances and Iris strikes, then the pub closes". With neither a comma nor "then" after the condition,
+the line is refused if the condition could run on to a later comma, as in "if I close the school
+library, the pub closes". The promise has plainly begun once its first name has a verb to itself, as
+in "if Agnes sings the pub closes, the pool opens". So it has with a whole list that can't be part
+of the condition, as in "if Agnes sings Cora, Iris and Gwen dance".
+
+### Wordings that are refused
+
+- A condition can't be about what doesn't happen, as in "if the school doesn't close" or "if no
+  baker gets a goat". Nor can it use "stay", "remain", "keep", "never" or "goes on singing". Say how
+  things are, as in "if the school isn't closed" or "if no baker has a goat". A promise can use all
+  of those words.
+- A condition can't use "again" or "and then".
+- You can't say "I won't give everyone a goat", or the same with "every" or "all". Say "nobody gets
+  a goat", or name those who go without.
+- You can't say "no goats, hats for all". Say "no goats, and hats for all".
+- A half can't rest on "go", "begin" or "away", as in "the goats must go" or "the bakers keep the
+  goats away". Say "ban goats" or "the bakers lose their goats".
+- You can't say "yes please" or "no the farmers keep their goats". A reply stands alone, or has a
+  comma before its pledge, as in "no, the farmers keep their goats".
+- "That" can't stand for "who", as in "everyone that sings gets a hat". Nor can you say "that
+  baker". Say "if a baker sings and dances".
+- You can't say "Cora loses her hat and her goat to Agnes" or "the plumbers off strike and dancing".
+  Give each half its own verb.
+- People need a verb wherever they may be who the other half is for, as in "medals for the teachers
+  and the farmers on strike" or "the farmers on strike and the teachers get medals". Say "go on
+  strike", or use "who" in a pledge of its own.
+
+### Limits
+
+- "Won't" covers a list, so "won't sing and dance" promises neither. With a different verb, as in
+  "won't sing and get a hat" or "won't strike and close the school", the line is refused. So is
+  "nobody will strike and close the school". Say "and I will close the school".
+- "Everyone won't" and "if everyone isn't" mean nobody, so "everyone won't get a goat" takes the
+  farmers' goats.
+- "No" straight before a trade or a thing always denies it, so "no farmers keep their goats" takes
+  them away.
+- Two pledges collide only if both take effect.
+- A name or a clause that could be on either side is placed by a fixed rule. Names are divided as
+  above. "If A, B, C" promises B, and "if A, B, then C" waits for it.
+- All that follows a trailing "if" is a condition, even after ", and". So "the pub closes if the
+  pool opens, and the museum opens" waits for the museum too.
+- "If Agnes is singing and off strike" waits for her to come off strike. Say "and is off strike".
+- "If the pool is closed and the pub and the school open" waits for both to open, though with one
+  place, "if the pool is closed and the pub open" waits for no change.
+- "Give your goat to Agnes" promises only the gift, and doesn't take yours.
+- "It" is the last place named. "Keep it" and "save it" are refused if a thing or a deed has been
+  named since, as in "if the library closes, every baker gets a goat and keeps it".
+- A name in a list is always part of the pledge, even if it's the voter whom you're talking to. So
+  "Felix, the plumbers will lose their bicycles" takes his too.
+- "Done" means `vote`, so it ends the campaign at once, and so does "election". Other short replies
+  mean `yes` or `no`. "Y", "sure", "of course", "absolutely", "ok", "I promise" and "I will" mean
+  `yes`, and "n", "pass", "dodge", "no comment" and "never" mean `no`. "?" is `help`, and "exit" is
+  `quit`.

@@ -18,6 +18,16 @@ test "pledges are taken until the vote, and then set each other off" with scenar
   })
 }
 
+const readme: [u8] = embed "../README.md"
+
+test "the README's example prints the paper that it shows" with scenarios {
+  blocks = readme.utf8_lossy().split_text("```text\n").map(rest => "{rest.cut_text("```").0}")
+  [_, answers, paper] = blocks[..] else panic("the README shows the answers, and then the paper")
+  after_typing(answers, text => {
+    for part in paper.split_text("\n\n") { expect text.contains(part.words().list().join(" ")) }
+  })
+}
+
 test "the end of the input holds the election, and quitting doesn't" with scenarios {
   is_quitting = each(false, true)
   after_typing(if is_quitting { "yes\nquit\n" } else { "yes" }, text => {

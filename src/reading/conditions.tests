@@ -3,11 +3,11 @@ import server/scenarios
 import ../day
 import ../english
 import ../playing { after_typing, expect_read_back, expect_refused }
+import ../samples { lists_of, typed }
+import ../town { Attribute, Fact, Person, Trade, place_fact }
 import ./helpers {
   condition_frames, expect_same, expect_same_or_refused, read, read_back, times_met,
 }
-import ../samples { lists_of, typed }
-import ../town { Attribute, Fact, Person, Trade, place_fact }
 
 test "a condition that came true is met wherever it stands" {
   expect times_met("the school closes", ["the school closes"]) == condition_frames.size

@@ -1,12 +1,12 @@
 // How far "not", "won't" and "no" reach, in a promise, a gift and a condition.
 import server/scenarios
 import ../playing { after_typing, disputes, events, expect_read_back, expect_refused }
+import ../samples { lists_of }
+import ../town { Attribute, Deed, Fact, personal_facts }
 import ./helpers {
   condition_frames, expect_same, expect_same_or_refused, is_accepted_with, is_refused, joins,
   promised, read, read_back, times_met,
 }
-import ../samples { lists_of }
-import ../town { Attribute, Deed, Fact, personal_facts }
 
 test "what has no verb of its own shares the one before it" {
   line = each(
