@@ -203,13 +203,12 @@ what they lack.
 It can't also promise something about a place or other people. It has one qualification, which can't
 be inside an "if", and "they" needs exactly one "any" to refer to.
 
-The qualification takes in every part that's joined to it by "and", "but" or the
-commas of a list such as "A, B and C". The promise has to follow straight on, with no comma or "and"
-before it, so "anyone who sings and gets a hat" and "anyone who sings, gets a hat" are refused.
-After "to" or "from", it runs to the end of the line or to an "if", so "give a hat to anyone who has
-a goat and a tuba" asks for both. Any other comma in it is refused, as in "who has a goat, and a
-tuba". So is "everyone but Iris who sings", where the singer may be Iris. Say "anyone but Iris who
-sings".
+The qualification takes in every part that's joined to it by "and", "but" or the commas of a list
+such as "A, B and C". The promise has to follow straight on, with no comma or "and" before it, so
+"anyone who sings and gets a hat" and "anyone who sings, gets a hat" are refused. After "to" or
+"from", it runs to the end of the line or to an "if", so "give a hat to anyone who has a goat and a
+tuba" asks for both. Any other comma in it is refused, as in "who has a goat, and a tuba". So is
+"everyone but Iris who sings", where the singer may be Iris. Say "anyone but Iris who sings".
 
 ### Where one half of a pledge ends
 
